@@ -1,0 +1,17 @@
+test "the odd byte of a page goes round its three users" {
+  expect [0, 1, 2].map(rank => share(0, 4096, 3, rank)) == [1366, 1365, 1365]
+  expect [0, 1, 2].map(rank => share(4096, 4096, 3, rank)) == [1365, 1366, 1365]
+  expect [0, 1, 2].map(rank => share(8192, 4096, 3, rank)) == [1365, 1365, 1366]
+}
+
+test "a page can have more users than bytes" {
+  expect share(0, 4096, 5000, 4095) == 1
+  expect share(0, 4096, 5000, 4096) == 0
+}
+
+test "a share is what dealing one byte at a time gives" (start: u32, size: u8, others: u8) {
+  users = Int(others) + 1
+  var hands = List.filled(users, 0)
+  for address in Int(start)..Int(start) + size { hands[address % users] += 1 }
+  for rank, hand in hands { expect share(start, size, users, rank) == hand }
+}
