@@ -1,0 +1,136 @@
+// Reads a capture's text a line at a time, so that the text is never all in memory. README.md
+// describes the format.
+import ./capture { Builder, Capture, Conflict, PageBits, PageCount, Pid, Store }
+
+pub table Syntax | message: Str {
+  unknown_line   | "a line has to start with process, region, ram, swap, end or #"
+  bad_pid        | "expected a pid from 1 to 4294967295"
+  bad_name       | "expected a name in UTF-8, with no control characters"
+  bad_address    | "expected an address in hexadecimal, below 2^63"
+  bad_page_size  | "expected a page size such as 4K, 2M or 1G, which is a power of two from 4K to 2^52"
+  bad_count      | "expected a count of pages from 1 to 4294967295"
+  extra_words    | "the line has too many words"
+  after_end      | "there's more after the end line"
+  cut_short      | "the capture stops without an end line, so it may have been cut short"
+}
+
+pub type Problem = syntax(Syntax) | conflict(Conflict)
+
+pub data BadCapture { line_number: Int, problem: Problem }
+
+BadCapture is Shown {
+  fn text(self) -> Text {
+    message = match @problem {
+      :syntax(syntax) => syntax.message
+      :conflict(conflict) => conflict.message
+    }
+
+    "line {@line_number}: {message}"
+  }
+}
+
+pub type Parser { builder: Builder, lines_read: Int = 0, has_ended: Bool = false }
+
+pub fn Parser.new() -> Parser { Parser { builder: Builder() } }
+
+pub fn Parser.add_line(edit self, line: [u8]) {
+  @lines_read += 1
+  @read_words(Words { rest: line }) catch e {
+    problem: Problem = match e {
+      Syntax(syntax) => :syntax(syntax)
+      Conflict(conflict) => :conflict(conflict)
+    }
+
+    fail BadCapture { line_number: @lines_read, problem }
+  }
+}
+
+pub fn Parser.finish(take self) -> Capture {
+  if not @has_ended {
+    fail BadCapture { line_number: @lines_read + 1, problem: :syntax(:cut_short) }
+  }
+
+  @builder.finish()
+}
+
+fn Parser.read_words(edit self, take words: Words) {
+  keyword = words.next()
+  if keyword.is_empty() or keyword[0] == '#' { return }
+  if @has_ended { fail Syntax.after_end }
+
+  if keyword == "ram" {
+    @read_mapping(:ram, edit words)
+  } else if keyword == "swap" {
+    @read_mapping(:swap, edit words)
+  } else if keyword == "region" {
+    start = parse_address(words.next())
+    end = parse_address(words.next())
+    @builder.add_region(start, end, parse_name(words.rest))
+  } else if keyword == "process" {
+    pid = parse_pid(words.next()) else fail Syntax.bad_pid
+    @builder.add_process(pid, parse_name(words.rest))
+  } else if keyword == "end" {
+    words.expect_end()
+    @has_ended = true
+  } else {
+    fail Syntax.unknown_line
+  }
+}
+
+fn Parser.read_mapping(edit self, store: Store, edit words: Words) {
+  virtual = parse_address(words.next())
+  address = parse_address(words.next())
+  page_bits = parse_page_size(words.next()) else fail Syntax.bad_page_size
+  count = parse_count(words.next()) else fail Syntax.bad_count
+  words.expect_end()
+  @builder.add_mapping(virtual, store, address, page_bits, count)
+}
+
+// The part of a line that hasn't been read yet.
+type Words { rest: [u8] }
+
+// Returns an empty word at the end of the line. Words are short, so plain loops find them fastest.
+fn Words.next(edit self) -> [u8] {
+  line = @rest
+  var start = 0
+  while start < line.size and is_blank(line[start]) { start += 1 }
+  var end = start
+  while end < line.size and not is_blank(line[end]) { end += 1 }
+  @rest = line[end..]
+  line[start..end]
+}
+
+fn Words.expect_end(self) {
+  if not @rest.all(is_blank) { fail Syntax.extra_words }
+}
+
+fn is_blank(byte: u8) -> Bool { byte is ' ' | '\t' }
+
+pub fn parse_pid(word: [u8]) -> Pid? { Pid.of(try word.parse_digits(10)) }
+
+fn parse_name(rest: [u8]) -> Str {
+  name = rest.trim().utf8() else fail Syntax.bad_name
+  if name.is_empty() or name.chars.any(c => c.is_unsafe_to_print()) { fail Syntax.bad_name }
+  name
+}
+
+fn parse_address(word: [u8]) -> Int {
+  (word.strip_prefix("0x") else word).parse_digits(16) else fail Syntax.bad_address
+}
+
+fn parse_page_size(word: [u8]) -> PageBits? {
+  unit_bits = match try word.last() {
+    'K' => 10
+    'M' => 20
+    'G' => 30
+    else => return none
+  }
+
+  units = try word[..word.size - 1].parse_digits(10)
+  if not units.is_power_of_two() { return none }
+  PageBits.of(units.trailing_zeros() + unit_bits)
+}
+
+fn parse_count(word: [u8]) -> PageCount? {
+  if word.is_empty() { 1 } else { PageCount.of(try word.parse_digits(10)) }
+}
