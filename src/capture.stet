@@ -28,6 +28,16 @@ pub fn store_of(location: Location) -> Store {
 // Returns the physical address, or the offset in swap.
 pub fn address_of(location: Location) -> Size { location % physical_limit }
 
+// A number of bytes in each store, or a change in them.
+pub data Amount { ram: Int = 0, swap: Int = 0 }
+
+pub fn Amount.add(edit self, store: Store, bytes: Int) {
+  match store {
+    :ram => @ram += bytes
+    :swap => @swap += bytes
+  }
+}
+
 // A run of pages of one size, which are consecutive in virtual memory and in their store. There are
 // millions of these, at 24 bytes each.
 pub data Mapping { virtual: Virtual, location: Location, count: PageCount, page_bits: PageBits }
