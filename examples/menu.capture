@@ -1,0 +1,43 @@
+# The game is at its menu, with a banner ad and a web page open.
+
+process 410 game
+  region 10000000 13000000 libgame.so
+    ram  10000000 20000000 4K 12288
+  region 20000000 40000000 heap
+    ram  20000000 40000000 2M 100
+    ram  30000000 50000000 4K 10240
+    swap 34000000        0 4K 2048
+  region 50000000 54000000 frame buffers
+    ram  50000000 60000000 2M 16
+  region 70000000 76000000 system libraries
+    ram  70000000 10000000 4K 24576
+
+process 522 ads
+  region 20000000 40000000 heap
+    ram  20000000 70000000 4K 5120
+    # These are shared with web until one of the two writes to them.
+    ram  22000000 72000000 4K 4096
+  region 50000000 50040000 banner
+    # This is a part of one of the game's large pages.
+    ram  50000000 60000000 4K 64
+  region 60000000 64000000 libwebview.so
+    ram  60000000 30000000 4K 16384
+  region 70000000 76000000 system libraries
+    ram  70000000 10000000 4K 24576
+
+process 523 web
+  region 20000000 40000000 heap
+    ram  20000000 80000000 4K 7680
+    ram  22000000 72000000 4K 4096
+    swap 24000000  1000000 4K 1024
+  # The same pages, mapped once to be run and once to be written.
+  region 48000000 48800000 jit code
+    ram  48000000 88000000 4K 2048
+  region 49000000 49800000 jit writable
+    ram  49000000 88000000 4K 2048
+  region 60000000 64000000 libwebview.so
+    ram  60000000 30000000 4K 16384
+  region 70000000 76000000 system libraries
+    ram  70000000 10000000 4K 24576
+
+end

@@ -1,0 +1,60 @@
+// Words each command's answer. Figures are in exact bytes, so that the columns add up.
+import unicode { Align }
+import ./capture { Amount, Capture, Pid }
+import ./usage { Usage }
+
+const usage_headings: List<Text> = [
+  "RESIDENT", "PRIVATE", "PROPORTIONAL", "ALIASED", "SWAPPED", "SWAP SHARE",
+]
+
+pub fn processes(capture: Capture) -> Text {
+  survey = usage.survey(capture)
+  var rows: List<List<Text>> = [["PROCESS"] + usage_headings]
+  for pid, used in survey.by_process { rows.push([label(capture, pid)] + usage_cells(used)) }
+  rows.push(["total"] + usage_cells(survey.total))
+
+  format_table(rows, label_columns: 1) + "\nIn use: {describe(survey.in_use)}.\n"
+}
+
+pub fn regions(capture: Capture, chosen: Set<Pid>) -> Text {
+  survey = usage.survey(capture)
+  var rows: List<List<Text>> = [["PROCESS", "REGION", "ADDRESSES"] + usage_headings]
+  var total = Usage {}
+  for index, region in capture.regions {
+    if not chosen.has(region.pid) { continue }
+    used = survey.by_region[index]
+    addresses = "{region.start.hex(8)}-{region.end.hex(8)}"
+    rows.push([label(capture, region.pid), region.name, addresses] + usage_cells(used))
+    total.add(used)
+  }
+
+  rows.push(["total", "", ""] + usage_cells(total))
+  format_table(rows, label_columns: 3)
+}
+
+fn label(capture: Capture, pid: Pid) -> Text { "{pid} {capture.name_of(pid)}" }
+
+fn usage_cells(used: Usage) -> List<Text> {
+  [used.resident, used.private, used.proportional, used.aliased, used.swapped, used.swap_share].map(
+    bytes => bytes.with_commas()
+  )
+}
+
+fn describe(amount: Amount) -> Text {
+  "{with_mebibytes(amount.ram)} of RAM and {with_mebibytes(amount.swap)} of swap"
+}
+
+fn with_mebibytes(bytes: Int) -> Text {
+  "{bytes.with_commas()} bytes ({(F64(bytes) / F64(1 << 20)).to_fixed(1)} MiB)"
+}
+
+// The first row has the headings. The columns after the labels hold figures.
+fn format_table(rows: [List<Text>], label_columns: Int) -> Text {
+  alignments = List.filled_by(rows[0].size, column => if column < label_columns {
+    Align.left
+  } else {
+    Align.right
+  })
+
+  unicode.format_table(rows, alignments)
+}
