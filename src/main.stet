@@ -11,6 +11,9 @@ import ./report
 type Command =
   | processes(capture: cli.FileOrDash)                     // show what each process uses
   | regions(capture: cli.FileOrDash, process: List<Text>)  // show what each region uses
+  | close(capture: cli.FileOrDash, process: Group)         // show what closing these would release
+
+type Group = List<Text> where it.size > 0
 
 Command is cli.Cli
 
@@ -67,6 +70,10 @@ fn answer(command: Command) -> Text {
       }
 
       report.regions(capture, chosen)
+    }
+    :close(file, words) => {
+      capture = load(file.text(), file.path())
+      report.closing(capture, find_processes(capture, words))
     }
   }
 }

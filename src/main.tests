@@ -47,6 +47,24 @@ test "regions lists the chosen processes, or all of them" with scenarios {
   })
 }
 
+test "close says what would be released, and why the rest wouldn't" with scenarios {
+  with_tool(() => {
+    expect run_command("close menu game") == printed("""
+      Closing 410 game would release 333,447,168 bytes (318.0 MiB) of RAM and 8,388,608 bytes (8.0 MiB) of swap.
+
+                                                           RAM       SWAP
+      released                                     333,447,168  8,388,608
+      still used by other processes                100,925,440          0
+      held in large pages that others use part of    1,835,008          0
+      total that the group maps                    436,207,616  8,388,608
+      """)
+    expect run_command("close menu web 522 ads").stdout
+      .starts_with("Closing 522 ads, 523 web would release 144,703,488 bytes (138.0 MiB) of RAM")
+    expect run_command("close menu game gam") == refused(2, "the capture has no process \"gam\"")
+    expect run_command("close menu").exit_code == 2
+  })
+}
+
 test "a name stands for every process that has it, and a number is only a pid" {
   capture = helpers.parse("process 1 web\nprocess 2 1\nprocess 3 web\nend")
   expect find_processes(capture, ["web"]).keys() == [1, 3]

@@ -1,6 +1,7 @@
 // Words each command's answer. Figures are in exact bytes, so that the columns add up.
 import unicode { Align }
 import ./capture { Amount, Capture, Pid }
+import ./release
 import ./usage { Usage }
 
 const usage_headings: List<Text> = [
@@ -32,12 +33,31 @@ pub fn regions(capture: Capture, chosen: Set<Pid>) -> Text {
   format_table(rows, label_columns: 3)
 }
 
+pub fn closing(capture: Capture, group: Set<Pid>) -> Text {
+  found = release.if_closed(capture, group)
+  members = group.keys().sorted().map(pid => label(capture, pid)).join(", ")
+  rows: List<List<Text>> = [
+    ["", "RAM", "SWAP"],
+    ["released"] + amount_cells(found.released),
+    ["still used by other processes"] + amount_cells(found.shared),
+    ["held in large pages that others use part of"] + amount_cells(found.pinned),
+    ["total that the group maps"] + amount_cells(found.mapped()),
+  ]
+
+  "Closing {members} would release {describe(found.released)}.\n\n"
+    + format_table(rows, label_columns: 1)
+}
+
 fn label(capture: Capture, pid: Pid) -> Text { "{pid} {capture.name_of(pid)}" }
 
 fn usage_cells(used: Usage) -> List<Text> {
   [used.resident, used.private, used.proportional, used.aliased, used.swapped, used.swap_share].map(
     bytes => bytes.with_commas()
   )
+}
+
+fn amount_cells(amount: Amount) -> List<Text> {
+  [amount.ram.with_commas(), amount.swap.with_commas()]
 }
 
 fn describe(amount: Amount) -> Text {

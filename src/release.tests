@@ -1,0 +1,84 @@
+import ./helpers { parse }
+import ./model { Entry, Machine, Page, machine_of, random_entries }
+import ./usage
+
+fn amount_where(machine: Machine, passes: fn(Page) -> Bool) -> Amount {
+  Amount { ram: machine.bytes_where(false, passes), swap: machine.bytes_where(true, passes) }
+}
+
+fn is_part_of(part: Page, of: Page) -> Bool {
+  part.is_swapped == of.is_swapped and part.address / of.whole == of.address / of.whole
+}
+
+fn expected_release(machine: Machine, group: [Int]) -> Release {
+  closing = machine.pages.filter(each => group.has(each.pid))
+  surviving = machine.pages.filter(each => not group.has(each.pid))
+  touched = closing.filter(each => surviving.any(other => is_part_of(other, each)))
+  shared = closing.filter(each => surviving.any(other => other.is_same_memory(each)))
+  held = closing.filter(each => touched.any(other => is_part_of(each, other)))
+  Release {
+    released: amount_where(machine, each => closing.has(each) and not held.has(each)),
+    shared: amount_where(machine, each => shared.has(each)),
+    pinned: amount_where(machine, each => held.has(each) and not shared.has(each)),
+  }
+}
+
+fn check_against_model(machine: Machine, is_closing: [Bool; 4]) {
+  group = model.pids.filter(pid => is_closing[pid - 1])
+  found = if_closed(parse(machine.text), Set.of(group.map(pid => Pid(pid))))
+  expect found == expected_release(machine, group)
+
+  // Whatever the rule, what's left has to be enough for everything that the survivors map.
+  in_use = amount_where(machine, _ => true)
+  needed = amount_where(machine, each => not group.has(each.pid))
+  expect in_use.ram - found.released.ram >= needed.ram
+  expect in_use.swap - found.released.swap >= needed.swap
+}
+
+test "a release matches the model" (entries: List<Entry>, is_closing: [Bool; 4]) {
+  check_against_model(machine_of(entries), is_closing)
+}
+
+test "a release matches the model on a busy machine" (seed: u32, is_closing: [Bool; 4]) {
+  check_against_model(machine_of(random_entries(seed)), is_closing)
+}
+
+test "closing everything releases all that's in use" (seed: u32) {
+  capture = parse(machine_of(random_entries(seed)).text)
+  expect if_closed(capture, Set.of(capture.pids()))
+    == Release { released: usage.survey(capture).in_use }
+}
+
+test "one small page of a survivor's holds one large page, and not its neighbors" {
+  capture = parse("""
+    process 1 game
+    region 0 600000 pool
+    ram 0 200000 2M 3
+    process 2 ads
+    region 0 1000 banner
+    ram 0 407000 4K
+    end
+    """)
+  shared = Amount { ram: 4096 }
+  expect if_closed(capture, Set.of([Pid(1)])) == Release {
+    released: Amount { ram: 4 << 20 },
+    shared,
+    pinned: Amount { ram: (2 << 20) - 4096 },
+  }
+
+  expect if_closed(capture, Set.of([Pid(2)])) == Release { shared }
+}
+
+test "the last page of RAM isn't held by the first page of swap" {
+  capture = parse("""
+    process 1 game
+    region 0 200000 pool
+    ram 0 fffffffe00000 2M
+    process 2 ads
+    region 0 1000 heap
+    swap 0 0 4K
+    end
+    """)
+  expect if_closed(capture, Set.of([Pid(1)])) == Release { released: Amount { ram: 2 << 20 } }
+  expect if_closed(capture, Set.of([Pid(2)])) == Release { released: Amount { swap: 4096 } }
+}
