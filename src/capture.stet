@@ -38,6 +38,10 @@ pub fn Amount.add(edit self, store: Store, bytes: Int) {
   }
 }
 
+pub fn Amount.plus(self, other: Amount) -> Amount {
+  Amount { ram: @ram + other.ram, swap: @swap + other.swap }
+}
+
 // A run of pages of one size, which are consecutive in virtual memory and in their store. There are
 // millions of these, at 24 bytes each.
 pub data Mapping { virtual: Virtual, location: Location, count: PageCount, page_bits: PageBits }
@@ -64,6 +68,10 @@ pub type Capture {
 }
 
 pub fn Capture.pids(self) -> List<Pid> { @names.keys().sorted() }
+
+pub fn Capture.has_process(self, pid: Pid, name: Str) -> Bool {
+  @names.get(pid) is some(found) and found == name
+}
 
 pub fn Capture.name_of(self, pid: Pid) -> Str {
   @names.get(pid) else panic("the pid should come from this capture")

@@ -9,12 +9,7 @@ pub data Release {
   pinned: Amount = Amount {},  // it's the rest of a large page that has a shared part
 }
 
-pub fn Release.mapped(self) -> Amount {
-  Amount {
-    ram: @released.ram + @shared.ram + @pinned.ram,
-    swap: @released.swap + @shared.swap + @pinned.swap,
-  }
-}
+pub fn Release.mapped(self) -> Amount { @released.plus(@shared).plus(@pinned) }
 
 type Mark {
   page_bits: u8 = 0,      // of the largest page that the group has here, or 0 if it has none

@@ -25,6 +25,12 @@ pub fn Piece.share(self) -> Int {
   if @is_alias { 0 } else { shares.share(address_of(@location), @size, @users, @rank) }
 }
 
+pub fn Piece.without_first(self, bytes: Size) -> Piece {
+  require bytes < @size
+
+  Piece { ..self, virtual: @virtual + bytes, location: @location + bytes, size: @size - bytes }
+}
+
 type Tally { users: u32 = 0, users_walked: u32 = 0, last_pid: Pid? = none }
 
 // Gives the pieces in order of pid, and then of virtual address.

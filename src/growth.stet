@@ -1,0 +1,168 @@
+// Explains the change in each process's proportional share between two captures.
+//
+// It walks both captures side by side, and compares what's at each virtual address. Every byte of
+// either capture's shares goes to exactly one cause, so the causes add up to the whole change.
+import ./capture { Amount, Capture, Pid }
+import ./walk { Piece, Walk }
+
+pub table Cause  | description: Str {
+  started        | "process started"
+  exited         | "process exited"
+  mapped_private | "mapped private pages"
+  mapped_shared  | "mapped shared pages"
+  unmapped       | "unmapped"
+  swapped_in     | "swapped in"
+  swapped_out    | "swapped out"
+  copied         | "shared pages became private copies"
+  replaced       | "replaced by other pages"
+  alias_moved    | "counted at another alias"
+  fewer_users    | "shared with fewer processes"
+  more_users     | "shared with more processes"
+  rounding       | "rounding among different sharers"
+}
+
+// Regions grow and move, and pids are reused, so the two captures are matched by names as well.
+pub data Owner { pid: Pid, process: Text, region: Text }
+
+pub data Change { owner: Owner, cause: Cause, amount: Amount }
+
+// There's at most one change for each owner and cause, and none that comes to nothing.
+pub data Growth { before: Amount, after: Amount, changes: List<Change> }
+
+pub fn Growth.total(self) -> Amount {
+  Amount { ram: @after.ram - @before.ram, swap: @after.swap - @before.swap }
+}
+
+pub fn explain(before: Capture, after: Capture) -> Growth {
+  var owners = Map<Owner, Size>()
+  var earlier = Side(before, after, edit owners), later = Side(after, before, edit owners)
+  var ledger = Ledger { amounts: List.filled(owners.size * Cause.all.size, Amount {}) }
+  compare(edit earlier, edit later, edit ledger)
+
+  var changes = List<Change>(), explained = Amount {}
+  for owner, number in owners {
+    for cause in Cause.all {
+      amount = ledger.amount(number, cause)
+      if amount != (Amount {}) { changes.push(Change { owner, cause, amount }) }
+      explained = explained.plus(amount)
+    }
+  }
+
+  growth = Growth { before: earlier.walk.in_use(), after: later.walk.in_use(), changes }
+  if explained != growth.total() { panic("the causes should add up to the change") }
+  growth
+}
+
+// Each step takes the lowest stretch of addresses over which neither capture's piece changes.
+fn compare(edit earlier: Side, edit later: Side, edit ledger: Ledger) {
+  loop {
+    if size_alone(earlier, later) is some(size) {
+      (origin, piece) = earlier.advance(size)
+      ledger.remove(origin, piece)
+    } else if size_alone(later, earlier) is some(size) {
+      (origin, piece) = later.advance(size)
+      ledger.add(origin, piece)
+    } else if (earlier.piece, later.piece) is (some(first), some(second)) {
+      size = min(first.size, second.size)
+      (old_origin, was) = earlier.advance(size)
+      (origin, now) = later.advance(size)
+      if old_origin.owner == origin.owner {
+        ledger.replace(origin, was, now)
+      } else {
+        ledger.remove(old_origin, was)
+        ledger.add(origin, now)
+      }
+    } else {
+      return
+    }
+  }
+}
+
+// Returns how much of this side's piece comes before the other side's, if any does.
+fn size_alone(side: Side, other: Side) -> Size? {
+  piece = try side.piece
+  next = other.piece else return piece.size
+  pid = side.origins[piece.region].pid
+  next_pid = other.origins[next.region].pid
+  if pid < next_pid { return piece.size }
+  if pid > next_pid or piece.virtual >= next.virtual { return none }
+  min(piece.size, next.virtual - piece.virtual)
+}
+
+// Says why one page of a region could cost a different amount in the two captures.
+fn cause_of(was: Piece, now: Piece) -> Cause {
+  if was.store() != now.store() {
+    return if now.store() is :ram { :swapped_in } else { :swapped_out }
+  }
+
+  if was.location != now.location {
+    return if was.users > 1 and now.users == 1 { :copied } else { :replaced }
+  }
+
+  if was.is_alias != now.is_alias { return :alias_moved }
+  if now.users < was.users { return :fewer_users }
+  if now.users > was.users { return :more_users }
+  :rounding
+}
+
+// What the comparison needs to know about a region, so that it never has to compare names.
+data Origin { pid: Pid, owner: Size, is_process_in_both: Bool }
+
+// One capture's walk, and the part of its current piece that hasn't been compared yet.
+type Side { walk: Walk, origins: List<Origin>, piece: Piece? }
+
+// Gives a number in `owners` to each of the capture's owners that doesn't have one yet.
+fn Side.new(capture: Capture, other: Capture, edit owners: Map<Owner, Size>) -> Side {
+  from capture
+
+  origins = capture.regions.map(region => {
+    process = capture.name_of(region.pid)
+    owner = Owner { pid: region.pid, process, region: region.name }
+    Origin {
+      pid: region.pid,
+      owner: owners.get_or_insert(owner, owners.size),
+      is_process_in_both: other.has_process(region.pid, process),
+    }
+  })
+
+  var walk = Walk(capture)
+  piece = walk.next()
+  Side { walk, origins, piece }
+}
+
+// Takes the first `size` bytes of the current piece.
+fn Side.advance(edit self, size: Size) -> (Origin, Piece) {
+  piece = @piece else panic("only a side that has a piece advances")
+  @piece = if size == piece.size { @walk.next() } else { piece.without_first(size) }
+  (@origins[piece.region], Piece { ..piece, size })
+}
+
+// An amount for each owner and cause.
+type Ledger { amounts: List<Amount> }
+
+fn Ledger.amount(self, owner: Size, cause: Cause) -> edit Amount {
+  @amounts[owner * Cause.all.size + Int(cause)]
+}
+
+fn Ledger.add(edit self, origin: Origin, now: Piece) {
+  cause: Cause = if not origin.is_process_in_both {
+    :started
+  } else if now.users == 1 {
+    :mapped_private
+  } else {
+    :mapped_shared
+  }
+
+  @amount(origin.owner, cause).add(now.store(), now.share())
+}
+
+fn Ledger.remove(edit self, origin: Origin, was: Piece) {
+  cause: Cause = if origin.is_process_in_both { :unmapped } else { :exited }
+  @amount(origin.owner, cause).add(was.store(), -was.share())
+}
+
+fn Ledger.replace(edit self, origin: Origin, was: Piece, now: Piece) {
+  edit amount = @amount(origin.owner, cause_of(was, now))
+  amount.add(was.store(), -was.share())
+  amount.add(now.store(), now.share())
+}
