@@ -12,6 +12,7 @@ type Command =
   | processes(capture: cli.FileOrDash)                     // show what each process uses
   | regions(capture: cli.FileOrDash, process: List<Text>)  // show what each region uses
   | close(capture: cli.FileOrDash, process: Group)         // show what closing these would release
+  | growth(before: cli.FileOrDash, after: cli.FileOrDash)  // explain what changed
 
 type Group = List<Text> where it.size > 0
 
@@ -74,6 +75,13 @@ fn answer(command: Command) -> Text {
     :close(file, words) => {
       capture = load(file.text(), file.path())
       report.closing(capture, find_processes(capture, words))
+    }
+    :growth(before, after) => {
+      if before.file() is none and after.file() is none {
+        fail Failure { fault: :bad_argument, message: "only one capture can be standard input" }
+      }
+
+      report.comparison(load(before.text(), before.path()), load(after.text(), after.path()))
     }
   }
 }

@@ -3,10 +3,12 @@ import server/scenarios { CommandResult, run_command, start_command, write_file 
 import ./helpers
 
 const menu: [u8] = embed "../examples/menu.capture"
+const video_ad: [u8] = embed "../examples/video-ad.capture"
 
 fn with_tool(scene: fn()) {
   scenarios.run(main, autostart: false, () => {
     write_file("menu", menu)
+    write_file("video-ad", video_ad)
     scene()
   })
 }
@@ -62,6 +64,41 @@ test "close says what would be released, and why the rest wouldn't" with scenari
       .starts_with("Closing 522 ads, 523 web would release 144,703,488 bytes (138.0 MiB) of RAM")
     expect run_command("close menu game gam") == refused(2, "the capture has no process \"gam\"")
     expect run_command("close menu").exit_code == 2
+  })
+}
+
+test "growth explains the change by cause, and then by process and region" with scenarios {
+  with_tool(() => {
+    expect run_command("growth menu video-ad") == printed("""
+      Before: 580,911,104 bytes (554.0 MiB) of RAM and 12,582,912 bytes (12.0 MiB) of swap.
+      After:  685,768,704 bytes (654.0 MiB) of RAM and 29,360,128 bytes (28.0 MiB) of swap.
+
+      CAUSE                                        RAM         SWAP
+      process started                      +75,497,472            0
+      mapped private pages                 +62,914,560            0
+      shared pages became private copies    +4,194,304            0
+      shared with fewer processes           +4,194,304            0
+      swapped out                          -16,777,216  +16,777,216
+      shared with more processes           -25,165,824            0
+      total                               +104,857,600  +16,777,216
+
+      PROCESS    REGION            CAUSE                                       RAM         SWAP
+      640 video                    total                               +75,497,472            0
+                 decoder buffers   process started                     +50,331,648            0
+                 system libraries  process started                     +25,165,824            0
+      522 ads                      total                               +58,720,256            0
+                 heap              mapped private pages                +62,914,560            0
+                 heap              shared pages became private copies   +4,194,304            0
+                 system libraries  shared with more processes           -8,388,608            0
+      523 web                      total                                -4,194,304            0
+                 heap              shared with fewer processes          +4,194,304            0
+                 system libraries  shared with more processes           -8,388,608            0
+      410 game                     total                               -25,165,824  +16,777,216
+                 system libraries  shared with more processes           -8,388,608            0
+                 heap              swapped out                         -16,777,216  +16,777,216
+      """)
+    expect run_command("growth menu menu").stdout.ends_with("No region's share has changed.\n")
+    expect run_command("growth - -") == refused(2, "only one capture can be standard input")
   })
 }
 

@@ -1,6 +1,7 @@
 // Words each command's answer. Figures are in exact bytes, so that the columns add up.
 import unicode { Align }
 import ./capture { Amount, Capture, Pid }
+import ./growth { Cause, Change }
 import ./release
 import ./usage { Usage }
 
@@ -48,6 +49,54 @@ pub fn closing(capture: Capture, group: Set<Pid>) -> Text {
     + format_table(rows, label_columns: 1)
 }
 
+pub fn comparison(before: Capture, after: Capture) -> Text {
+  found = growth.explain(before, after)
+  summary = "Before: {describe(found.before)}.\nAfter:  {describe(found.after)}.\n\n"
+  if found.changes.is_empty() { return summary + "No region's share has changed.\n" }
+
+  summary + cause_table(found.changes) + "\n" + change_table(found.changes)
+}
+
+fn cause_table(changes: [Change]) -> Text {
+  var by_cause = Map<Cause, Amount>()
+  for change in changes {
+    edit amount = by_cause.get_or_insert(change.cause, Amount {})
+    amount = amount.plus(change.amount)
+  }
+
+  var rows: List<List<Text>> = [["CAUSE", "RAM", "SWAP"]]
+  for entry in by_cause.entry_list().sorted_by(each => -each.value.ram) {
+    rows.push([entry.key.description] + change_cells(entry.value))
+  }
+
+  rows.push(["total"] + change_cells(total_of(changes)))
+  format_table(rows, label_columns: 1)
+}
+
+// The process that grew most comes first, and so does each process's largest growth.
+fn change_table(changes: [Change]) -> Text {
+  by_process = changes.group_by(change => "{change.owner.pid} {change.owner.process}")
+  var groups = by_process.map((process, own) => (process, total_of(own), own))
+  groups.sort_by(((_, total, _)) => -total.ram)
+
+  var rows: List<List<Text>> = [["PROCESS", "REGION", "CAUSE", "RAM", "SWAP"]]
+  for (process, total, own) in groups {
+    rows.push([process, "", "total"] + change_cells(total))
+    for change in own.sorted_by(each => -each.amount.ram) {
+      rows.push(["", change.owner.region, change.cause.description] + change_cells(change.amount))
+    }
+  }
+
+  format_table(rows, label_columns: 3)
+}
+
+fn total_of(changes: [Change]) -> Amount {
+  Amount {
+    ram: changes.sum(change => change.amount.ram),
+    swap: changes.sum(change => change.amount.swap),
+  }
+}
+
 fn label(capture: Capture, pid: Pid) -> Text { "{pid} {capture.name_of(pid)}" }
 
 fn usage_cells(used: Usage) -> List<Text> {
@@ -58,6 +107,10 @@ fn usage_cells(used: Usage) -> List<Text> {
 
 fn amount_cells(amount: Amount) -> List<Text> {
   [amount.ram.with_commas(), amount.swap.with_commas()]
+}
+
+fn change_cells(change: Amount) -> List<Text> {
+  [change.ram, change.swap].map(bytes => "{if bytes > 0 { "+" } else { "" }}{bytes.with_commas()}")
 }
 
 fn describe(amount: Amount) -> Text {
