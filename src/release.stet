@@ -55,16 +55,13 @@ fn mark_spans(capture: Capture, spans: Spans, group: Set<Pid>) -> List<Mark> {
   var marks = List.filled(spans.count(), Mark {})
   for region in capture.regions {
     is_closing = group.has(region.pid)
-    for mapping in capture.mappings_of(region) {
-      spans.each_of(mapping, span => {
-        edit mark = marks[span]
-        if is_closing {
-          mark.page_bits = max(mark.page_bits, mapping.page_bits)
-        } else {
-          mark.is_kept = true
-        }
-      })
-    }
+    spans.visit(capture.mappings, region, edit marks, (mapping, edit mark) => {
+      if is_closing {
+        mark.page_bits = max(mark.page_bits, mapping.page_bits)
+      } else {
+        mark.is_kept = true
+      }
+    })
   }
 
   marks

@@ -4,15 +4,21 @@
 // counted together. A large page is one span unless somebody maps a part of it. Spans are numbered
 // without gaps, so an array with an item for each grows with the mappings, and not with how large
 // or scattered the addresses are.
-import ./capture { Location, Mapping, min_page_bits }
+import ./capture { Location, Mapping, Region, min_page_bits }
 
 const pages_per_block = 64
+
+// How many mappings ahead to prefetch. Neighbors in a page table are seldom neighbors in RAM, so
+// without this most of a pass is spent waiting for memory.
+const lookahead = 16
 
 // The edges among 64 small pages. Bit n is set if there's one at the start of page n.
 type Block { bits: u64 = 0, edges_before: Size = 0 }
 
-// Span n is `edges[n]..edges[n + 1]`. It may be a gap that nobody maps.
-pub type Spans { blocks: Map<Int, Block>, pub readonly edges: List<Location> }
+pub type Spans {
+  pub readonly edges: List<Location>,  // span n is `edges[n]..edges[n + 1]`, and may be a gap
+  pub readonly first: List<Size>,      // the first span of each mapping
+}
 
 // Only the blocks are sorted, and there are usually far fewer of those than of mappings.
 pub fn Spans.new(mappings: [Mapping]) -> Spans {
@@ -35,26 +41,43 @@ pub fn Spans.new(mappings: [Mapping]) -> Spans {
     }
   }
 
-  Spans { blocks, edges }
+  first = mappings.map(mapping => {
+    block = blocks.get(block_number(mapping.location)) else panic("a mapping starts at an edge")
+    Size(block.edges_before + (block.bits & (bit_of(mapping.location) - 1)).count_ones())
+  })
+
+  Spans { edges, first }
 }
 
 pub fn Spans.count(self) -> Size {
   if @edges.is_empty() { 0 } else { @edges.size - 1 }
 }
 
-// Returns the first span of one of the mappings that these spans were made from.
-pub fn Spans.first_of(self, mapping: Mapping) -> Size {
-  block = @blocks.get(block_number(mapping.location)) else panic("a mapping starts at an edge")
-  block.edges_before + (block.bits & (bit_of(mapping.location) - 1)).count_ones()
+// Visits the item of `per_span` for each span of each of the region's mappings. `mappings` is
+// the whole list that these spans were made from.
+pub fn Spans.visit<T>(
+  self,
+  mappings: [Mapping],
+  region: Region,
+  edit per_span: [T],
+  visit: fn(Mapping, edit T),
+) {
+  for index in region.first_mapping..region.end_mapping {
+    @prefetch_after(index, per_span)
+    mapping = mappings[index]
+    var span = @first[index]
+    while @edges[span] < mapping.end() {
+      visit(mapping, edit per_span[span])
+      span += 1
+    }
+  }
 }
 
-pub fn Spans.each_of(self, mapping: Mapping, visit: fn(Size)) {
-  var span = @first_of(mapping)
-  loop {
-    visit(span)
-    span += 1
-    if @edges[span] == mapping.end() { return }
-  }
+// Starts to load what a pass will need a little after the mapping at this index.
+pub fn Spans.prefetch_after<T>(self, index: Size, per_span: [T]) {
+  span = @first.get(index + lookahead) else return
+  @edges.prefetch(span)
+  per_span.prefetch(span)
 }
 
 fn block_number(location: Location) -> Int { (location >> min_page_bits) / pages_per_block }

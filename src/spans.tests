@@ -4,10 +4,21 @@ fn pages(location: Location, count: u32, page_bits: u8 = 12) -> Mapping {
   Mapping { virtual: 0, location, count, page_bits }
 }
 
-fn Spans.list_of(self, mapping: Mapping) -> List<Int> {
-  var spans = List<Int>()
-  @each_of(mapping, span => spans.push(span))
-  spans
+// Returns the numbers of the spans that are visited for one of the mappings.
+fn spans_of(mappings: [Mapping], index: Size) -> List<Int> {
+  spans = Spans(mappings)
+  region = Region {
+    pid: 1,
+    name: "",
+    start: 0,
+    end: 0,
+    first_mapping: index,
+    end_mapping: index + 1,
+  }
+
+  var numbers = List.filled_by(spans.count(), span => span), visited = List<Int>()
+  spans.visit(mappings, region, edit numbers, (_, edit span) => visited.push(span))
+  visited
 }
 
 test "no mappings make no spans" { expect Spans([]).count() == 0 }
@@ -16,15 +27,12 @@ test "a large page is cut only where a part of it is mapped" {
   large = pages(1 << 30, 1, page_bits: 30)
   part = pages((1 << 30) + 0x5000, 2)
   expect Spans([large, large]).count() == 1
-
-  spans = Spans([large, part])
-  expect spans.list_of(large) == [0, 1, 2] and spans.list_of(part) == [1]
+  expect spans_of([large, part], 0) == [0, 1, 2] and spans_of([large, part], 1) == [1]
 }
 
 test "the first page of RAM and the last of swap have only a gap between them" {
-  last = pages(2 * physical_limit - 4096, 1)
-  spans = Spans([last, pages(0, 1)])
-  expect spans.count() == 3 and spans.list_of(last) == [2]
+  mappings = [pages(2 * physical_limit - 4096, 1), pages(0, 1)]
+  expect Spans(mappings).count() == 3 and spans_of(mappings, 0) == [2]
 }
 
 test "spans match a sorted list of the mappings' ends" (runs: List<(u8, u8)>) {
@@ -32,10 +40,9 @@ test "spans match a sorted list of the mappings' ends" (runs: List<(u8, u8)>) {
   var edges = (mappings.map(run => run.location) + mappings.map(run => run.end())).sorted()
   edges.dedup()
 
-  spans = Spans(mappings)
-  expect spans.edges == edges
-  for mapping in mappings {
+  expect Spans(mappings).edges == edges
+  for index, mapping in mappings {
     inside = edges.filter(edge => mapping.location <= edge < mapping.end())
-    expect spans.list_of(mapping).map(span => edges[span]) == inside
+    expect spans_of(mappings, index).map(span => edges[span]) == inside
   }
 }

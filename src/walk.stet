@@ -3,7 +3,7 @@
 // This takes two passes over the mappings. The first counts each span's users, and the second is
 // the walk. Both finish one process before they start the next, so a span only has to remember its
 // latest visitor to recognize an alias.
-import ./capture { Amount, Capture, Location, Pid, Store, Virtual, address_of, store_of }
+import ./capture { Amount, Capture, Location, Store, Virtual, address_of, store_of }
 import ./shares { Users }
 import ./spans { Spans }
 
@@ -31,7 +31,8 @@ pub fn Piece.without_first(self, bytes: Size) -> Piece {
   Piece { ..self, virtual: @virtual + bytes, location: @location + bytes, size: @size - bytes }
 }
 
-type Tally { users: u32 = 0, users_walked: u32 = 0, last_pid: Pid? = none }
+// No process has pid 0. An optional pid would make each tally a third larger.
+type Tally { users: u32 = 0, users_walked: u32 = 0, last_pid: u32 = 0 }
 
 // Gives the pieces in order of pid, and then of virtual address.
 pub type Walk {
@@ -50,13 +51,10 @@ pub fn Walk.new(capture: Capture) -> Walk {
   spans = Spans(capture.mappings)
   var tallies = List.filled(spans.count(), Tally {})
   for region in capture.regions {
-    for mapping in capture.mappings_of(region) {
-      spans.each_of(mapping, span => {
-        edit tally = tallies[span]
-        tally.users += u32(Int(tally.last_pid != region.pid))
-        tally.last_pid = region.pid
-      })
-    }
+    spans.visit(capture.mappings, region, edit tallies, (_, edit tally) => {
+      tally.users += u32(Int(tally.last_pid != region.pid))
+      tally.last_pid = region.pid
+    })
   }
 
   Walk { capture, spans, tallies }
@@ -81,8 +79,12 @@ pub Walk is Iterator {
     }
 
     region = @capture.regions[@region]
-    mapping = @capture.mappings_of(region)[@mappings_walked]
-    if @bytes_walked == 0 { @span = @spans.first_of(mapping) }
+    index = region.first_mapping + @mappings_walked
+    mapping = @capture.mappings[index]
+    if @bytes_walked == 0 {
+      @spans.prefetch_after(index, @tallies)
+      @span = @spans.first[index]
+    }
 
     // Until a span's first visit, its last_pid is left over from the count.
     edit tally = @tallies[@span]
