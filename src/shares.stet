@@ -63,6 +63,6 @@ proof fn first_shares_add_up(start: Size, size: Size, users: Users, count: Int) 
   if count > 0 {
     first_shares_add_up(start, size, users, count - 1)
     deal_to_next(start, users, count - 1)
-    deal_to_next(start + size, users, count - 1)
+    deal_to_next(start + size, users, count - 1)  // A share is the difference between two deals.
   }
 }

@@ -29,5 +29,10 @@ expect_text err 'cut short'
 expect_exit 2 "$PROGRAM" processes missing
 expect_text err 'no such file or folder'
 
+if [ -w /dev/full ]; then
+  expect_exit 3 sh -c '"$PROGRAM" processes "$1" > /dev/full' sh "$examples/menu.capture"
+  expect_text err 'the output is incomplete'
+fi
+
 expect_exit 0 "$PROGRAM" --help
 expect_text out usage
