@@ -15,4 +15,22 @@
 4. A page is called releasable only if every process that uses it is in the group being closed.
 5. A swapped page is never counted as RAM.
 6. The causes of growth add up exactly to the change between the two captures.
-7. A capture that's damaged or cut short is refused, and never gives figures.
+7. A capture that breaks the format or is cut short is refused, and never gives figures.
+
+## Other rules
+- Users are counted for each 4K part of a large page. So a part that nobody else maps is private,
+  though `close` may not call it releasable.
+- A mapping in swap and one in RAM are never the same page, so there's no swap cache.
+- Only the processes in the capture count as users. A released page of a file may stay in a real
+  kernel's cache until the memory is needed.
+- A number on the command line is a pid, even if some process has it as its name. A word that matches
+  no process is an error.
+- `growth` takes two processes to be the same if both pid and name match, and matches their regions
+  by name. Regions of one process that have the same name are reported together.
+- `growth` infers causes from the two captures alone. A page that went from a shared frame to a
+  different private one is called a copy, and any other change of frame is a replacement.
+- `growth` lists the largest growth in RAM first, and leaves out a region's cause that nets to zero.
+- A capture keeps to the limits of 64-bit hardware: virtual addresses up to 2^57, and physical
+  addresses and swap offsets up to 2^52. Pids and counts go from 1 to 2^32 - 1, and all the mappings
+  together can't exceed 2^62 bytes, so that no total overflows.
+- Names are UTF-8, with no control characters.
