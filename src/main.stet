@@ -1,9 +1,10 @@
-// The command line of whoowns. Only this module reads or writes anything.
+// The command line of whoowns. Only this module and input read or write anything.
 import cli
 import io
 import system
 import ./capture { Capture, Pid }
-import ./parser { Parser }
+import ./input
+import ./parser
 import ./report
 
 // Shows who owns the memory in a capture of page tables. A capture is a file, or - for standard
@@ -27,11 +28,7 @@ table Fault    | exit_code: u8 {
 data Failure { fault: Fault, message: Text }
 
 fn load(name: Str, path: Path?) -> Capture {
-  var reader = Parser()
-  {
-    io.reader_or_stdin(path).each_line(line => reader.add_line(line))
-    reader.finish()
-  } catch e {
+  input.load(path) catch e {
     fail match e {
       parser.BadCapture(bad) => Failure { fault: :bad_capture, message: "{name}: {bad}" }
       io.Error(error) => Failure { fault: :bad_argument, message: error.unquoted() }

@@ -1,5 +1,4 @@
-// Reads a capture's text a line at a time, so that the text is never all in memory. README.md
-// describes the format.
+// Turns a capture's lines into statements, and those into a capture. README.md has the format.
 import ./capture { Builder, Capture, Conflict, PageBits, PageCount, Pid, Store }
 
 pub table Syntax | message: Str {
@@ -29,20 +28,41 @@ BadCapture is Shown {
   }
 }
 
+// What a line says. That doesn't depend on the lines around it, so any core can work it out.
+pub type Statement =
+  | process(pid: Pid, name: Text)
+  | region(start: Int, end: Int, name: Text)
+  | mapping(virtual: Int, store: Store, address: Int, page_bits: PageBits, count: PageCount)
+  | end
+  | mistake(Syntax)
+
+// Consecutive lines of a capture. Each statement comes with how many of those lines are before it.
+pub data Passage { statements: List<(Int, Statement)> = [], line_count: Int = 0 }
+
+pub fn Passage.add_line(edit self, line: [u8]) {
+  if parse_line(line) is some(statement) { @statements.push((@line_count, statement)) }
+  @line_count += 1
+}
+
+// Takes a capture's passages in order, and checks that their statements fit together.
 pub type Parser { builder: Builder, lines_read: Int = 0, has_ended: Bool = false }
 
 pub fn Parser.new() -> Parser { Parser { builder: Builder() } }
 
-pub fn Parser.add_line(edit self, line: [u8]) {
-  @lines_read += 1
-  @read_words(Words { rest: line }) catch e {
-    problem: Problem = match e {
-      Syntax(syntax) => :syntax(syntax)
-      Conflict(conflict) => :conflict(conflict)
-    }
+pub fn Parser.add(edit self, take passage: Passage) {
+  for (lines_before, statement) in take passage.statements {
+    line_number = @lines_read + lines_before + 1
+    @apply(statement) catch e {
+      problem: Problem = match e {
+        Syntax(syntax) => :syntax(syntax)
+        Conflict(conflict) => :conflict(conflict)
+      }
 
-    fail BadCapture { line_number: @lines_read, problem }
+      fail BadCapture { line_number, problem }
+    }
   }
+
+  @lines_read += passage.line_count
 }
 
 pub fn Parser.finish(take self) -> Capture {
@@ -53,37 +73,54 @@ pub fn Parser.finish(take self) -> Capture {
   @builder.finish()
 }
 
-fn Parser.read_words(edit self, take words: Words) {
-  keyword = words.next()
-  if keyword.is_empty() or keyword[0] == '#' { return }
+fn Parser.apply(edit self, take statement: Statement) {
   if @has_ended { fail Syntax.after_end }
 
+  match take statement {
+    :process(pid, name) => @builder.add_process(pid, name)
+    :region(start, end, name) => @builder.add_region(start, end, name)
+    :mapping(virtual, store, address, page_bits, count) =>
+      @builder.add_mapping(virtual, store, address, page_bits, count)
+    :end => @has_ended = true
+    :mistake(syntax) => fail syntax
+  }
+}
+
+// Returns none for a blank line or a comment.
+fn parse_line(line: [u8]) -> Statement? {
+  var words = Words { rest: line }
+  keyword = words.next()
+  if keyword.is_empty() or keyword[0] == '#' { return none }
+  parse_statement(keyword, edit words) catch syntax { Statement.mistake(syntax) }
+}
+
+fn parse_statement(keyword: [u8], edit words: Words) -> Statement {
   if keyword == "ram" {
-    @read_mapping(:ram, edit words)
+    parse_mapping(:ram, edit words)
   } else if keyword == "swap" {
-    @read_mapping(:swap, edit words)
+    parse_mapping(:swap, edit words)
   } else if keyword == "region" {
     start = parse_address(words.next())
     end = parse_address(words.next())
-    @builder.add_region(start, end, parse_name(words.rest))
+    :region(start, end, parse_name(words.rest))
   } else if keyword == "process" {
     pid = parse_pid(words.next()) else fail Syntax.bad_pid
-    @builder.add_process(pid, parse_name(words.rest))
+    :process(pid, parse_name(words.rest))
   } else if keyword == "end" {
     words.expect_end()
-    @has_ended = true
+    :end
   } else {
     fail Syntax.unknown_line
   }
 }
 
-fn Parser.read_mapping(edit self, store: Store, edit words: Words) {
+fn parse_mapping(store: Store, edit words: Words) -> Statement {
   virtual = parse_address(words.next())
   address = parse_address(words.next())
   page_bits = parse_page_size(words.next()) else fail Syntax.bad_page_size
   count = parse_count(words.next()) else fail Syntax.bad_count
   words.expect_end()
-  @builder.add_mapping(virtual, store, address, page_bits, count)
+  :mapping(virtual, store, address, page_bits, count)
 }
 
 // The part of a line that hasn't been read yet.

@@ -1,0 +1,58 @@
+import sim
+import system { FakeDisk }
+import ./helpers { parse }
+import ./model { machine_of, random_entries }
+import ./parser { BadCapture }
+
+with Fs, Disk, FileInfo, FileControl = FakeDisk.new()
+
+type ChunkSize = Int where 1 <= it <= 700
+
+fn read_in_chunks(text: [u8], is_stream: Bool, chunk_size: Size) -> Capture {
+  io.save("capture", text)
+  file = io.open("capture")
+  if is_stream {
+    read_stream(file.into_reader(), chunk_size).finish()
+  } else {
+    read_file(file, text.size, chunk_size).finish()
+  }
+}
+
+test "a capture is the same wherever it's cut" (seed: u32, is_stream: Bool, size: ChunkSize) {
+  text = machine_of(random_entries(seed)).text
+  expect read_in_chunks(text, is_stream, size) == parse(text)
+}
+
+test "chunks can finish in any order" {
+  text = machine_of(random_entries(1)).text
+  simulate(only: [], () => {
+    expect read_in_chunks(text, sim.one_of([false, true]), 200) == parse(text)
+  })
+}
+
+test "a line can be longer than many chunks, and come after a byte order mark" {
+  text = "process 1 {"x".repeat(1500)}\r\n\r\nend"
+  expect read_in_chunks("\u{feff}{text}", each(false, true), each(2, 300)) == parse(text)
+}
+
+test "the first mistake is reported, with its line" (is_stream: Bool, size: ChunkSize) {
+  expect read_in_chunks(
+    "\n# a\nprocess 1 a\n\nprocess 1 b\nrom\n",
+    is_stream,
+    size,
+  ) fails BadCapture { line_number: 5, problem: :conflict(:repeated_pid) }
+  expect read_in_chunks("\n\nend\r", is_stream, size) fails BadCapture {
+    line_number: 3,
+    problem: :syntax(:unknown_line),
+  }
+
+  expect read_in_chunks("\n\n", is_stream, size) fails BadCapture {
+    line_number: 3,
+    problem: :syntax(:cut_short),
+  }
+}
+
+test "a file that shrinks while it's read is refused" {
+  io.save("capture", "end\n")
+  expect read_file(io.open("capture"), 5, 100) fails io.Error { reason: :busy, .. }
+}
