@@ -1,0 +1,84 @@
+import ./pages { address_of_frame, store_of_frame }
+import ./parser { Passage, Statement }
+
+type Padding = Int where 0 <= it <= 16
+
+data Style {
+  indent: u8,
+  is_aligned: Bool,
+  has_tabs: Bool,
+  has_prefix: Bool,
+  is_upper: Bool,
+  padding: Padding,
+  ending: u8,
+}
+
+fn Style.address(self, address: Int) -> Text {
+  digits = address.hex(@padding)
+  (if @has_prefix { "0x" } else { "" }) + (if @is_upper { digits.upper_ascii() } else { digits })
+}
+
+fn Style.line(self, virtual: Int, frame: Frame) -> Text {
+  words: List<Text> = [
+    " ".repeat(@indent % 5) + store_of_frame(frame).name.pad_end(if @is_aligned { 4 } else { 0 }),
+    @address(virtual),
+    @address(address_of_frame(frame)),
+    ["4K\n", "4K\r\n", "4K 1\n"][@ending % 3],
+  ]
+
+  words.join(if @has_tabs and not @is_aligned { "\t" } else { " " })
+}
+
+const base = 0x70_1000_0000
+
+// Reads lines with the layout of the first, and also returns those that are left.
+fn decode(lines: [u8]) -> (Pages, List<u8>) {
+  var decoder = Decoder(), is_aligned = false
+  layout = Layout.learn(lines.cut('\n').0, edit is_aligned) else panic("it should have a layout")
+  text = concat(["\n".repeat(margin), lines, "\n".repeat(margin)])
+  (found, end) = decoder.read(layout, base, text, margin, margin + lines.size)
+  (found, lines[end - margin..])
+}
+
+test "lines in each common style are decoded" (style: Style, seed: u32) {
+  var written = Pages { base }, text = ""
+  for index in 0..Int(seed % 450) + 1 {
+    scrambled = (seed +% u32(index)) *% 0x9e37_79b9
+    frame = (scrambled >> (4 + index % 24)) | 16 | (if index % 7 == 3 { swap_flag } else { 0 })
+    written.offsets.push(u16(index * 145))
+    written.frames.push(frame)
+    text.add(style.line(written.virtual(index), frame))
+  }
+
+  expect decode(text) == (written, [])
+  expect decode(text + "end\n" + text).0 == written
+}
+
+test "decoding stops at an address that doesn't go up" {
+  var text = ""
+  for index in 0..230 {
+    line = "ram 7010{index.hex(3)}000 7b000 4K\n"
+    text.add(line)
+    if index < 20 or index > 185 { expect decode(text + line).1 == line.bytes }
+  }
+}
+
+test "a line with any one byte changed is left, or read as the parser reads it" {
+  (first, second) = each(
+    ("ram 7010000000 5000000 4K\n", "swap 701a2f3000 9c0f3000 4K\n"),
+    ("  ram  0x7010000000 0x000005000000 4K\r\n", "  ram  0x701a2f3000 0x00009c0f3000 4K\r\n"),
+  )
+
+  at = each(0..second.size - 1)
+  for byte in concat([" \t\n\r/09:@AFG`afgoxKM#", [u8(0), 0x10, 0xb0, 0xe1, 0xff]]) {
+    var text = concat([first, second]), passage = Passage {}
+    text[first.size + at] = byte
+    for line in text.lines() { passage.add_line(line) }
+    (found, _) = decode(text)
+    for index, frame in found.frames {
+      statement: Statement =
+        :mapping(found.virtual(index), store_of_frame(frame), address_of_frame(frame), 12, 1)
+      expect passage.statements[index] == (index, statement)
+    }
+  }
+}

@@ -1,0 +1,22 @@
+// A compact form for the commonest mappings, which are of a single 4K page.
+import ./capture { Store, Virtual, min_page_bits }
+
+// The number of a 4K page in the first terabyte of a store, plus `swap_flag` if that's swap.
+pub type Frame = u32
+pub const swap_flag = 1 << 28
+
+pub fn has_frame(address: Int) -> Bool { address >> min_page_bits < swap_flag }
+
+pub fn store_of_frame(frame: Frame) -> Store {
+  if frame < swap_flag { :ram } else { :swap }
+}
+
+pub fn address_of_frame(frame: Frame) -> Size { Int(frame % swap_flag) << min_page_bits }
+
+// The mappings on consecutive lines, in order of address. Each is `offsets[n]` pages above `base`.
+pub data Pages { base: Virtual = 0, offsets: List<u16> = [], frames: List<Frame> = [] }
+
+// Returns the base that a page at this address has.
+pub fn base_of(virtual: Virtual) -> Virtual { virtual.round_down(1 << (16 + min_page_bits)) }
+
+pub fn Pages.virtual(self, index: Size) -> Int { @base + (Int(@offsets[index]) << min_page_bits) }
