@@ -1,5 +1,5 @@
 import ./pages { address_of_frame, store_of_frame }
-import ./parser { Passage, Statement }
+import ./parser { Passage, Statement, parse_line }
 
 type Padding = Int where 0 <= it <= 16
 
@@ -73,7 +73,7 @@ test "a line with any one byte changed is left, or read as the parser reads it" 
   for byte in concat([" \t\n\r/09:@AFG`afgoxKM#", [u8(0), 0x10, 0xb0, 0xe1, 0xff]]) {
     var text = concat([first, second]), passage = Passage {}
     text[first.size + at] = byte
-    for line in text.lines() { passage.add_line(line) }
+    for line in text.lines() { passage.add(parse_line(line)) }
     (found, _) = decode(text)
     for index, frame in found.frames {
       statement: Statement =

@@ -1,10 +1,24 @@
 import ./capture { Capture }
-import ./parser { Parser, Passage }
+import ./decoder { margin }
+import ./parser { Parser, Passage, parse_line }
+import ./scanner { Chunk, Tuning, scan }
 
 // This is the plain way to read a capture: a line at a time, with a mapping for each.
 pub fn parse(text: [u8]) -> Capture {
   var passage = Passage {}, parser = Parser()
-  for line in text.lines() { passage.add_line(line) }
+  for line in text.lines() { passage.add(parse_line(line)) }
   parser.add(passage)
+  parser.finish()
+}
+
+pub fn chunk_of(lines: [u8]) -> Chunk {
+  text = concat(["\n".repeat(margin), lines, "\n".repeat(margin)])
+  Chunk { text, start: margin, end: margin + lines.size }
+}
+
+// Reads a capture as the command does, but decodes even a single page if it can.
+pub fn parse_fast(text: [u8]) -> Capture {
+  var parser = Parser()
+  parser.add(scan(chunk_of(text), Tuning { min_pages: 1 }))
   parser.finish()
 }

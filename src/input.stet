@@ -2,21 +2,19 @@
 import cores
 import io
 import ./capture { Capture }
+import ./decoder { margin }
 import ./parser { Parser }
-import ./scanner { Chunk, scan }
-
-// A chunk of this size stays in a core's own cache while it's scanned.
-const usual_chunk_size = 512 * 1024
+import ./scanner { Chunk, Tuning, scan }
 
 // How much of a file to read on each side of a chunk, which is usually enough to end its last line.
-const overlap = 256
+const overlap = 4 * margin
 
 const byte_order_mark = "\u{feff}"
 
-pub fn load(path: Path?, chunk_size: Size = usual_chunk_size) -> Capture {
+pub fn load(path: Path?, tuning: Tuning = Tuning {}) -> Capture {
   parser = match take open(path) {
-    :file(file, size) => read_file(file, size, chunk_size)
-    :stream(reader) => read_stream(reader, chunk_size)
+    :file(file, size) => read_file(file, size, tuning)
+    :stream(reader) => read_stream(reader, tuning)
   }
 
   parser.finish()
@@ -41,12 +39,13 @@ fn open(path: Path?) -> Source {
   }
 }
 
-fn read_file(file: io.File, size: Size, chunk_size: Size) -> Parser {
+fn read_file(file: io.File, size: Size, tuning: Tuning) -> Parser {
+  chunk_size = tuning.chunk_size
   cores.fold(
     List.filled_by(size.ceil_div(chunk_size), number => number * chunk_size),
     :in_order,
     Parser(),
-    start => scan(read_chunk(file, size, start, min(start + chunk_size, size))),
+    start => scan(read_chunk(file, size, start, min(start + chunk_size, size)), tuning),
     (edit parser, take passage) => parser.add(passage),
   )
 }
@@ -76,33 +75,35 @@ fn next_line_start(text: [u8], at: Size) -> Size {
   at + (text[at - 1..].find('\n') else return text.size)
 }
 
-fn read_stream(take reader: io.Reader, chunk_size: Size) -> Parser {
+fn read_stream(take reader: io.Reader, tuning: Tuning) -> Parser {
   (parser, _) = cores.fold_stream(
     reader,
-    (edit source) => next_chunk(edit source, chunk_size),
+    (edit source) => next_chunk(edit source, tuning.chunk_size),
     :in_order,
     Parser(),
-    (take chunk) => scan(chunk),
+    (take chunk) => scan(chunk, tuning),
     (edit so_far, take passage) => so_far.add(passage),
   )
 
   parser
 }
 
-// Takes `chunk_size` bytes and the rest of the line that they end in.
+// Takes `chunk_size` bytes and the rest of the line that they end in, and gives them margins.
 fn next_chunk(edit reader: io.Reader, chunk_size: Size) -> Chunk? {
   if reader.fill(1) == 0 { return none }
 
   is_first = reader.position() == 0
-  var text = List<u8>()
+  var text = List.filled(margin, u8('\n'))
   text.reserve(min(chunk_size, reader.position()) + overlap)
   while reader.fill(1) > 0 {
     ready = reader.buffered()
-    size = next_line_start(ready, (chunk_size - text.size).clamp(1, ready.size))
+    size = next_line_start(ready, (margin + chunk_size - text.size).clamp(1, ready.size))
     text.extend(ready[..size])
     reader.skip(size)
-    if text.size >= chunk_size and text.ends_with("\n") { break }
+    if text.size >= margin + chunk_size and text.ends_with("\n") { break }
   }
 
-  Chunk { start: if is_first { first_line_start(text) } else { 0 }, end: text.size, text }
+  start = margin + (if is_first { first_line_start(text[margin..]) } else { 0 })
+  text.grow_by(margin, '\n')
+  Chunk { start, end: text.size - margin, text }
 }

@@ -1,5 +1,6 @@
 // Turns a capture's lines into statements, and those into a capture. README.md has the format.
-import ./capture { Builder, Capture, Conflict, PageBits, PageCount, Pid, Store }
+import ./capture { Builder, Capture, Conflict, PageBits, PageCount, Pid, Store, min_page_bits }
+import ./pages { Pages, address_of_frame, store_of_frame }
 
 pub table Syntax | message: Str {
   unknown_line   | "a line has to start with process, region, ram, swap, end or #"
@@ -33,15 +34,17 @@ pub type Statement =
   | process(pid: Pid, name: Text)
   | region(start: Int, end: Int, name: Text)
   | mapping(virtual: Int, store: Store, address: Int, page_bits: PageBits, count: PageCount)
+  | pages(Pages)  // stands for a line for each page
   | end
   | mistake(Syntax)
 
 // Consecutive lines of a capture. Each statement comes with how many of those lines are before it.
 pub data Passage { statements: List<(Int, Statement)> = [], line_count: Int = 0 }
 
-pub fn Passage.add_line(edit self, line: [u8]) {
-  if parse_line(line) is some(statement) { @statements.push((@line_count, statement)) }
-  @line_count += 1
+pub fn Passage.add(edit self, take next: Statement?) {
+  lines_before = @line_count
+  @line_count += if next is some(:pages(found)) { found.frames.size } else { 1 }
+  if take next is some(statement) { @statements.push((lines_before, statement)) }
 }
 
 // Takes a capture's passages in order, and checks that their statements fit together.
@@ -51,8 +54,8 @@ pub fn Parser.new() -> Parser { Parser { builder: Builder() } }
 
 pub fn Parser.add(edit self, take passage: Passage) {
   for (lines_before, statement) in take passage.statements {
-    line_number = @lines_read + lines_before + 1
-    @apply(statement) catch e {
+    var line_number = @lines_read + lines_before + 1
+    @apply(statement, edit line_number) catch e {
       problem: Problem = match e {
         Syntax(syntax) => :syntax(syntax)
         Conflict(conflict) => :conflict(conflict)
@@ -73,7 +76,8 @@ pub fn Parser.finish(take self) -> Capture {
   @builder.finish()
 }
 
-fn Parser.apply(edit self, take statement: Statement) {
+// Moves `line_number` on to the line that's at fault, if the statement has several.
+fn Parser.apply(edit self, take statement: Statement, edit line_number: Int) {
   if @has_ended { fail Syntax.after_end }
 
   match take statement {
@@ -81,13 +85,18 @@ fn Parser.apply(edit self, take statement: Statement) {
     :region(start, end, name) => @builder.add_region(start, end, name)
     :mapping(virtual, store, address, page_bits, count) =>
       @builder.add_mapping(virtual, store, address, page_bits, count)
+    :pages(found) => for index, frame in found.frames {
+      (store, address) = (store_of_frame(frame), address_of_frame(frame))
+      @builder.add_mapping(found.virtual(index), store, address, min_page_bits, 1)
+      line_number += 1
+    }
     :end => @has_ended = true
     :mistake(syntax) => fail syntax
   }
 }
 
 // Returns none for a blank line or a comment.
-fn parse_line(line: [u8]) -> Statement? {
+pub fn parse_line(line: [u8]) -> Statement? {
   var words = Words { rest: line }
   keyword = words.next()
   if keyword.is_empty() or keyword[0] == '#' { return none }
