@@ -1,0 +1,214 @@
+// Sorts single pages by zone, so that their users can be counted in a table that stays in the
+// cache.
+//
+// A zone is 256 MB of one store, and a page's slot is its place in its zone. Zones share nothing,
+// so each core can take its own.
+import masks
+import ./capture { Mapping, Pid, Store, address_of, min_page_bits, store_of }
+import ./pages { Frame, store_of_frame, swap_flag }
+
+const slot_bits = 16
+pub const slot_count = 1 << slot_bits
+const zone_count = 2 * swap_flag / slot_count
+
+pub const max_block_size = 0xffff
+
+// The tables can tell this many processes apart.
+pub const max_processes = 0x7ffe
+
+// About how many jobs to make of the zones.
+const band_count = 16
+
+// How many segments ahead to prefetch. Each is short, and in a different block.
+const lookahead = 6
+
+// Where a zone's pages end in a block.
+data Cut { zone: u16, end: u16 }
+
+// Some of one process's pages, in order of zone and then of virtual address. A page's tag, added
+// to `first_account`, says what it's charged to. There are no tags if they would all be 0.
+pub type Block<Tag> {
+  pub pid: Pid = 1,
+  pub first_account: Size = 0,
+  pub readonly slots: List<u16>,
+  pub readonly tags: List<Tag>,
+  cuts: List<Cut>,
+}
+
+// `tag_of` is given the number of one of the lists, and an index into that.
+pub simd fn Block.of<Tag: Plain>(
+  lists: [[Frame]],
+  has_tags: Bool,
+  tag_of: fn(Int, Int) -> Tag,
+) -> Block<Tag> {
+  var next = [u16(0); zone_count], cuts = List<Cut>(), size: u16 = 0
+  for frames in lists {
+    for frame in frames { next[frame >> slot_bits] += 1 }
+  }
+
+  for first in 0..zone_count by 32 {
+    var used = u64(masks.bitmask_x32(k => next[first + k] != 0))
+    while used != 0 {
+      zone = first + masks.first_set_bit(used)
+      (next[zone], size) = (size, size + next[zone])
+      cuts.push(Cut { zone: u16(zone), end: size })
+      used = masks.clear_first_set_bit(used)
+    }
+  }
+
+  var slots = List.filled(size, u16(0))
+  var tags = List.filled(if has_tags { size } else { 0 }, tag_of(0, 0))
+  for number, frames in lists {
+    if has_tags {
+      place(frames, edit next, edit slots, (index, at) => { tags[at] = tag_of(number, index) })
+    } else {
+      place(frames, edit next, edit slots, (_, _) => {})
+    }
+  }
+
+  Block { slots, tags, cuts }
+}
+
+inline fn place(
+  frames: [Frame],
+  edit next: [u16; zone_count],
+  edit slots: [u16],
+  placed: fn(Int, Int),
+) {
+  for index, frame in frames {
+    at = next[frame >> slot_bits]
+    next[frame >> slot_bits] = at + 1
+    slots[at] = u16(frame % slot_count)
+    placed(index, at)
+  }
+}
+
+// Consecutive zones of one store, which are one job.
+pub type Band { first: Size, end: Size }
+
+pub fn Band.store(self) -> Store { store_of_frame(Frame(@first * slot_count)) }
+
+// Divides the zones that have pages into bands with about as many each.
+pub fn bands_of<Tag>(blocks: [Block<Tag>]) -> List<Band> {
+  if blocks.is_empty() { return [] }
+
+  var sizes = List.filled(zone_count, 0)
+  for block in blocks {
+    var start: u16 = 0
+    for cut in block.cuts {
+      sizes[cut.zone] += cut.end - start
+      start = cut.end
+    }
+  }
+
+  wanted = sizes.sum().ceil_div(band_count)
+  var bands = List<Band>(), before = 0, last = (-1, Store.ram)
+  for zone, size in sizes {
+    if size == 0 { continue }
+    band = Band { first: zone, end: zone + 1 }
+    key = (before / wanted, band.store())
+    if key == last { bands[bands.size - 1].end = band.end } else { bands.push(band) }
+    (before, last) = (before + size, key)
+  }
+
+  bands
+}
+
+// A block's pages in one zone. `process` numbers the zone's processes in order of pid, from 1.
+pub data Segment { block: u32, process: u32, start: u16, end: u16 }
+
+pub type Zone {
+  pub readonly first_frame: Frame,
+  pub readonly segments: List<Segment> = [],
+  pub readonly page_count: Size = 0,
+  pub readonly process_count: u32 = 0,
+  last_pid: u32 = 0,
+}
+
+// Returns those that have pages. The blocks are in order of pid, and then of address.
+pub fn Band.zones<Tag>(self, blocks: [Block<Tag>]) -> List<Zone> {
+  var zones = List.filled_by(@end - @first, index => Zone {
+    first_frame: Frame((@first + index) * slot_count),
+  })
+
+  for number, block in blocks {
+    first_cut = block.cuts.partition_point(cut => cut.zone < @first)
+    var start: u16 = if first_cut == 0 { 0 } else { block.cuts[first_cut - 1].end }
+    for cut in block.cuts[first_cut..] {
+      if cut.zone >= @end { break }
+
+      edit zone = zones[cut.zone - @first]
+      zone.process_count += u32(Int(zone.last_pid != block.pid))
+      zone.last_pid = block.pid
+      zone.page_count += cut.end - start
+      zone.segments.push(Segment {
+        block: u32(number),
+        process: zone.process_count,
+        start,
+        end: cut.end,
+      })
+
+      start = cut.end
+    }
+  }
+
+  zones.into_filtered(zone => zone.page_count > 0)
+}
+
+// Visits each segment and its block, with the number of the zone's pages that come before it.
+pub inline fn Zone.visit<Tag>(self, blocks: [Block<Tag>], visit: fn(Segment, Block<Tag>, Size)) {
+  var pages_before: Size = 0
+  for index, segment in @segments {
+    if @segments.get(index + lookahead) is some(later) {
+      block = blocks[later.block]
+      for line in 0..4 { block.slots.prefetch(Int(later.start) + line * 32) }
+      for at in [later.start, later.end] { block.tags.prefetch(at) }
+    }
+
+    visit(segment, blocks[segment.block], pages_before)
+    pages_before += segment.end - segment.start
+  }
+}
+
+data Frames { start: Frame, end: Frame }
+
+// The frames that mappings cover. Zones know nothing of mappings, so a single page that's on one of
+// these is a *stray*, and has to be counted as a mapping too.
+pub type Coverage { ranges: List<Frames> }
+
+pub fn Coverage.of(lists: [[Mapping]]) -> Coverage {
+  var ranges = List<Frames>()
+  for mappings in lists {
+    for mapping in mappings {
+      first = address_of(mapping.location) >> min_page_bits
+      end = min(first + (mapping.size() >> min_page_bits), swap_flag)
+      flag = if store_of(mapping.location) is :swap { swap_flag } else { 0 }
+      if first < end {
+        ranges.push(Frames { start: Frame(flag + first), end: Frame(flag + end) })
+      }
+    }
+  }
+
+  ranges.sort_by_int(range => range.start)
+  var joined = List<Frames>()
+  for range in ranges {
+    if edit joined.last() is some(last) and range.start <= last.end {
+      last.end = max(last.end, range.end)
+    } else {
+      joined.push(range)
+    }
+  }
+
+  Coverage { ranges: joined }
+}
+
+// Puts `mark` in each slot whose pages are strays. All are, if the zone has too many processes.
+pub fn Coverage.mark<T: Plain>(self, zone: Zone, edit table: [T], mark: T) {
+  if zone.process_count > max_processes { table.fill(mark) }
+
+  first: Int = zone.first_frame
+  for range in @ranges[@ranges.partition_point(each => each.end <= first)..] {
+    if range.start >= first + slot_count { break }
+    table[max(range.start - first, 0)..min(range.end - first, slot_count)].fill(mark)
+  }
+}

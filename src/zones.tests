@@ -1,0 +1,48 @@
+import ./capture { physical_limit }
+
+type AnyFrame = u32 where it < 2 * swap_flag
+
+test "zones give back every page in order" (lists: List<List<AnyFrame>>) {
+  var blocks = List<Block<Int>>(), expected = List<(Frame, Int, Int)>()
+  for number, frames in lists {
+    var block = Block.of([frames[..]], true, (_, index) => index)
+    (block.pid, block.first_account) = (Pid(1 + number / 2), number)
+    blocks.push(block)
+    for index, frame in frames { expected.push((frame, number, index)) }
+  }
+
+  var found = List<(Frame, Int, Int)>()
+  for band in bands_of(blocks) {
+    for zone in band.zones(blocks) {
+      expect store_of_frame(zone.first_frame) == band.store()
+      expect zone.process_count == Set.of(zone.segments.map(each => blocks[each.block].pid)).size
+      zone.visit(blocks, (segment, block, _) => {
+        for at in segment.start..segment.end {
+          found.push((zone.first_frame + block.slots[at], block.first_account, block.tags[at]))
+        }
+      })
+    }
+  }
+
+  expect found == expected.sorted_by(((frame, _, _)) => frame / slot_count)
+}
+
+fn covered_slots(mappings: [(Int, Int)], first_frame: Frame) -> List<Int> {
+  runs = mappings.map(((page, count)) => Mapping {
+    virtual: 0,
+    location: page << 12,
+    count: u32(count),
+    page_bits: 12,
+  })
+
+  var table = List.filled(slot_count, false)
+  Coverage.of([runs[..]]).mark(Zone { first_frame }, edit table, true)
+  List.filled_by(slot_count, slot => slot).filter(slot => table[slot])
+}
+
+test "coverage crosses zones, but doesn't run from RAM into swap" {
+  mappings = [(slot_count + 5, 3), (slot_count - 1, 3), (slot_count + 6, 1)]
+  expect covered_slots(mappings, 0) == [slot_count - 1]
+  expect covered_slots(mappings, slot_count) == [0, 1, 5, 6, 7]
+  expect covered_slots([(swap_flag - 1, 5), ((physical_limit >> 12) + 9, 1)], swap_flag) == [9]
+}
