@@ -1,7 +1,10 @@
 // The page tables of all the processes at one moment, and the rules that they have to follow.
+import ./pages { Frame, Pages, address_of_frame, store_of_frame }
+import ./zones { Block }
 
 // These are the limits of 64-bit hardware with five levels of page tables.
 pub const min_page_bits = 12
+pub const min_page_size = 1 << min_page_bits
 pub const virtual_limit = 1 << 57
 pub const physical_limit = 1 << 52
 
@@ -49,7 +52,19 @@ pub data Mapping { virtual: Virtual, location: Location, count: PageCount, page_
 pub fn Mapping.size(self) -> Size { Int(@count) << @page_bits }
 pub fn Mapping.end(self) -> Location { @location + @size() }
 
-// A named range of a process's addresses. Its mappings are `first_mapping..end_mapping`.
+// Single pages on consecutive lines, which are kept in a few bytes each, and not as mappings.
+pub data Stretch {
+  start: Virtual,
+  end: Virtual,
+  mappings_before: Size,  // where its lines come among the capture's mappings
+  pages: Pages,           // empty once they've been put in a block
+}
+
+// A page of a stretch that has to become a mapping after all.
+pub data Stray { stretch: Size, virtual: Virtual, frame: Frame }
+
+// A named range of a process's addresses. Its mappings are `first_mapping..end_mapping`, and its
+// stretches likewise.
 pub data Region {
   pid: Pid,
   name: Text,
@@ -57,6 +72,8 @@ pub data Region {
   end: Virtual,
   first_mapping: Size,
   end_mapping: Size,
+  first_stretch: Size = 0,
+  end_stretch: Size = 0,
 }
 
 // The regions are in order of pid and then of address, and a region's mappings are in order of
@@ -65,6 +82,8 @@ pub type Capture {
   names: Map<Pid, Text>,
   pub readonly regions: List<Region>,
   pub readonly mappings: List<Mapping>,
+  pub readonly stretches: List<Stretch> = [],
+  pub readonly blocks: List<Block<u8>> = [],  // in order of pid, with stretches as their accounts
 }
 
 pub fn Capture.pids(self) -> List<Pid> { @names.keys().sorted() }
@@ -79,6 +98,48 @@ pub fn Capture.name_of(self, pid: Pid) -> Str {
 
 pub fn Capture.mappings_of(self, region: Region) -> [Mapping] {
   @mappings[region.first_mapping..region.end_mapping]
+}
+
+// A block doesn't keep addresses. The stretch's own puts the page in order among the mappings.
+pub fn Capture.stray(self, stretch: Size, frame: Frame) -> Stray {
+  Stray { stretch, virtual: @stretches[stretch].start, frame }
+}
+
+// Drops the blocks, once they've been counted, and makes a mapping of each stray. The strays are in
+// order of stretch.
+pub fn Capture.keep_strays(edit self, strays: [Stray]) {
+  @blocks = []
+  if strays.is_empty() { return }
+
+  var unmoved = @mappings.size
+  @mappings.grow_by(strays.size, Mapping {
+    virtual: 0,
+    location: 0,
+    count: 1,
+    page_bits: min_page_bits,
+  })
+
+  for earlier, stray in reverse strays {
+    at = @stretches[stray.stretch].mappings_before
+    @mappings.copy_items(at, at + earlier + 1, unmoved - at)
+    location = store_of_frame(stray.frame).base + address_of_frame(stray.frame)
+    @mappings[at + earlier] = Mapping {
+      virtual: stray.virtual,
+      location,
+      count: 1,
+      page_bits: min_page_bits,
+    }
+
+    unmoved = at
+  }
+
+  var strays_before = List.filled(@stretches.size + 1, 0)
+  for stray in strays { strays_before[stray.stretch + 1] += 1 }
+  for stretch in 0..@stretches.size { strays_before[stretch + 1] += strays_before[stretch] }
+  for edit region in @regions {
+    region.first_mapping += strays_before[region.first_stretch]
+    region.end_mapping += strays_before[region.end_stretch]
+  }
 }
 
 pub table Conflict  | message: Str {
@@ -125,8 +186,18 @@ pub fn Builder.add_region(edit self, start: Int, end: Int, name: Str) {
   if @region is some(previous) and start < previous.end { fail Conflict.region_order }
 
   @close_region()
-  first_mapping = @capture.mappings.size
-  @region = Region { pid, name, start, end, first_mapping, end_mapping: first_mapping }
+  (first_mapping, first_stretch) = (@capture.mappings.size, @capture.stretches.size)
+  @region = Region {
+    pid,
+    name,
+    start,
+    end,
+    first_mapping,
+    end_mapping: first_mapping,
+    first_stretch,
+    end_stretch: first_stretch,
+  }
+
   @mapped_up_to = start
 }
 
@@ -154,9 +225,40 @@ pub fn Builder.add_mapping(
   @mapped_bytes += size
 }
 
+// Whether `add_mapping` would accept each of the pages in turn.
+pub fn Builder.has_room_for(self, found: Pages) -> Bool {
+  region = @region else return false
+  @mapped_up_to <= found.virtual(0)
+    and found.end() <= region.end
+    and found.size() <= max_mapped_bytes - @mapped_bytes
+}
+
+pub fn Builder.add_stretch(edit self, take found: Pages) {
+  edit region = @region else panic("there should be room for the pages")
+  region.end_stretch += 1
+  @mapped_up_to = found.end()
+  @mapped_bytes += found.size()
+  mappings_before = @capture.mappings.size
+  @capture.stretches.push(Stretch {
+    start: found.virtual(0),
+    end: found.end(),
+    mappings_before,
+    pages: found,
+  })
+}
+
+// The block takes the place of the pages of the latest few stretches.
+pub fn Builder.add_block(edit self, take block: Block<u8>, stretch_count: Size) {
+  block.pid = @pid else panic("a block comes after its stretches")
+  block.first_account = @capture.stretches.size - stretch_count
+  for edit stretch in @capture.stretches[block.first_account..] { stretch.pages = Pages {} }
+  @capture.blocks.push(block)
+}
+
 pub fn Builder.finish(take self) -> Capture {
   @close_region()
   @capture.regions.sort_by_int(region => region.pid)
+  @capture.blocks.sort_by_int(block => block.pid)
   @capture
 }
 

@@ -1,7 +1,7 @@
 import ./capture { Capture }
 import ./decoder { margin }
 import ./parser { Parser, Passage, parse_line }
-import ./scanner { Chunk, Tuning, scan }
+import ./scanner { Chunk, Detail, Tuning, scan }
 
 // This is the plain way to read a capture: a line at a time, with a mapping for each.
 pub fn parse(text: [u8]) -> Capture {
@@ -17,8 +17,8 @@ pub fn chunk_of(lines: [u8]) -> Chunk {
 }
 
 // Reads a capture as the command does, but decodes even a single page if it can.
-pub fn parse_fast(text: [u8]) -> Capture {
-  var parser = Parser()
-  parser.add(scan(chunk_of(text), Tuning { min_pages: 1 }))
+pub fn parse_fast(text: [u8], detail: Detail) -> Capture {
+  var parser = Parser(true)
+  parser.add(scan(chunk_of(text), detail, Tuning { min_pages: 1 }))
   parser.finish()
 }

@@ -4,17 +4,17 @@ import io
 import ./capture { Capture }
 import ./decoder { margin }
 import ./parser { Parser }
-import ./scanner { Chunk, Tuning, scan }
+import ./scanner { Chunk, Detail, Tuning, scan }
 
 // How much of a file to read on each side of a chunk, which is usually enough to end its last line.
 const overlap = 4 * margin
 
 const byte_order_mark = "\u{feff}"
 
-pub fn load(path: Path?, tuning: Tuning = Tuning {}) -> Capture {
+pub fn load(path: Path?, detail: Detail, tuning: Tuning = Tuning {}) -> Capture {
   parser = match take open(path) {
-    :file(file, size) => read_file(file, size, tuning)
-    :stream(reader) => read_stream(reader, tuning)
+    :file(file, size) => read_file(file, size, detail, tuning)
+    :stream(reader) => read_stream(reader, detail, tuning)
   }
 
   parser.finish()
@@ -39,13 +39,13 @@ fn open(path: Path?) -> Source {
   }
 }
 
-fn read_file(file: io.File, size: Size, tuning: Tuning) -> Parser {
+fn read_file(file: io.File, size: Size, detail: Detail, tuning: Tuning) -> Parser {
   chunk_size = tuning.chunk_size
   cores.fold(
     List.filled_by(size.ceil_div(chunk_size), number => number * chunk_size),
     :in_order,
-    Parser(),
-    start => scan(read_chunk(file, size, start, min(start + chunk_size, size)), tuning),
+    Parser(detail is not :address),
+    start => scan(read_chunk(file, size, start, min(start + chunk_size, size)), detail, tuning),
     (edit parser, take passage) => parser.add(passage),
   )
 }
@@ -75,13 +75,13 @@ fn next_line_start(text: [u8], at: Size) -> Size {
   at + (text[at - 1..].find('\n') else return text.size)
 }
 
-fn read_stream(take reader: io.Reader, tuning: Tuning) -> Parser {
+fn read_stream(take reader: io.Reader, detail: Detail, tuning: Tuning) -> Parser {
   (parser, _) = cores.fold_stream(
     reader,
     (edit source) => next_chunk(edit source, tuning.chunk_size),
     :in_order,
-    Parser(),
-    (take chunk) => scan(chunk, tuning),
+    Parser(detail is not :address),
+    (take chunk) => scan(chunk, detail, tuning),
     (edit so_far, take passage) => so_far.add(passage),
   )
 

@@ -12,9 +12,9 @@ fn read_in_chunks(text: [u8], is_stream: Bool, chunk_size: Size) -> Capture {
   io.save("capture", text)
   file = io.open("capture")
   if is_stream {
-    read_stream(file.into_reader(), Tuning { chunk_size, min_pages: 1 }).finish()
+    read_stream(file.into_reader(), :address, Tuning { chunk_size, min_pages: 1 }).finish()
   } else {
-    read_file(file, text.size, Tuning { chunk_size, min_pages: 1 }).finish()
+    read_file(file, text.size, :address, Tuning { chunk_size, min_pages: 1 }).finish()
   }
 }
 
@@ -54,5 +54,5 @@ test "the first mistake is reported, with its line" (is_stream: Bool, size: Chun
 
 test "a file that shrinks while it's read is refused" {
   io.save("capture", "end\n")
-  expect read_file(io.open("capture"), 5, Tuning {}) fails io.Error { reason: :busy, .. }
+  expect read_file(io.open("capture"), 5, :address, Tuning {}) fails io.Error { reason: :busy, .. }
 }

@@ -1,11 +1,13 @@
 // The command line of whoowns. Only this module and input read or write anything.
 import cli
+import cores
 import io
 import system
 import ./capture { Capture, Pid }
 import ./input
 import ./parser
 import ./report
+import ./scanner { Detail }
 
 // Shows who owns the memory in a capture of page tables. A capture is a file, or - for standard
 // input, and a process is a pid or a name.
@@ -27,8 +29,8 @@ table Fault    | exit_code: u8 {
 
 data Failure { fault: Fault, message: Text }
 
-fn load(name: Str, path: Path?) -> Capture {
-  input.load(path) catch e {
+fn load(name: Str, path: Path?, detail: Detail) -> Capture {
+  input.load(path, detail) catch e {
     fail match e {
       parser.BadCapture(bad) => Failure { fault: :bad_capture, message: "{name}: {bad}" }
       io.Error(error) => Failure { fault: :bad_argument, message: error.unquoted() }
@@ -58,9 +60,9 @@ fn find_processes(capture: Capture, words: [Text]) -> Set<Pid> {
 
 fn answer(command: Command) -> Text {
   match command {
-    :processes(file) => report.processes(load(file.text(), file.path()))
+    :processes(file) => report.processes(load(file.text(), file.path(), :process))
     :regions(file, words) => {
-      capture = load(file.text(), file.path())
+      capture = load(file.text(), file.path(), :region)
       chosen = if words.is_empty() {
         Set.of(capture.pids())
       } else {
@@ -70,7 +72,7 @@ fn answer(command: Command) -> Text {
       report.regions(capture, chosen)
     }
     :close(file, words) => {
-      capture = load(file.text(), file.path())
+      capture = load(file.text(), file.path(), :address)
       report.closing(capture, find_processes(capture, words))
     }
     :growth(before, after) => {
@@ -78,7 +80,10 @@ fn answer(command: Command) -> Text {
         fail Failure { fault: :bad_argument, message: "only one capture can be standard input" }
       }
 
-      report.comparison(load(before.text(), before.path()), load(after.text(), after.path()))
+      report.comparison(
+        load(before.text(), before.path(), :address),
+        load(after.text(), after.path(), :address),
+      )
     }
   }
 }
@@ -91,6 +96,7 @@ fn run(command: Command) {
 }
 
 fn main() -> u8 {
+  cores.use_huge_pages()
   command = cli.read<Command>("whoowns") catch e { return cli.report(e) }
   run(command) catch e {
     return io.report(e.fault.exit_code, "whoowns: {system.unquoted_line(e.message)}")

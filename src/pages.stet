@@ -1,5 +1,5 @@
 // A compact form for the commonest mappings, which are of a single 4K page.
-import ./capture { Store, Virtual, min_page_bits }
+import ./capture { Store, Virtual, min_page_bits, min_page_size }
 
 // The number of a 4K page in the first terabyte of a store, plus `swap_flag` if that's swap.
 pub type Frame = u32
@@ -20,3 +20,5 @@ pub data Pages { base: Virtual = 0, offsets: List<u16> = [], frames: List<Frame>
 pub fn base_of(virtual: Virtual) -> Virtual { virtual.round_down(1 << (16 + min_page_bits)) }
 
 pub fn Pages.virtual(self, index: Size) -> Int { @base + (Int(@offsets[index]) << min_page_bits) }
+pub fn Pages.end(self) -> Int { @virtual(@offsets.size - 1) + min_page_size }
+pub fn Pages.size(self) -> Int { @offsets.size * min_page_size }

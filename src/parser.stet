@@ -1,6 +1,7 @@
 // Turns a capture's lines into statements, and those into a capture. README.md has the format.
 import ./capture { Builder, Capture, Conflict, PageBits, PageCount, Pid, Store, min_page_bits }
 import ./pages { Pages, address_of_frame, store_of_frame }
+import ./zones { Block }
 
 pub table Syntax | message: Str {
   unknown_line   | "a line has to start with process, region, ram, swap, end or #"
@@ -34,7 +35,8 @@ pub type Statement =
   | process(pid: Pid, name: Text)
   | region(start: Int, end: Int, name: Text)
   | mapping(virtual: Int, store: Store, address: Int, page_bits: PageBits, count: PageCount)
-  | pages(Pages)  // stands for a line for each page
+  | pages(Pages)                           // stands for a line for each page
+  | block(Block<u8>, stretch_count: Size)  // has no line, and sorts the latest few `pages`
   | end
   | mistake(Syntax)
 
@@ -43,14 +45,26 @@ pub data Passage { statements: List<(Int, Statement)> = [], line_count: Int = 0 
 
 pub fn Passage.add(edit self, take next: Statement?) {
   lines_before = @line_count
-  @line_count += if next is some(:pages(found)) { found.frames.size } else { 1 }
+  @line_count += match next {
+    some(:pages(found)) => found.offsets.size
+    some(:block(_, _)) => 0
+    else => 1
+  }
+
   if take next is some(statement) { @statements.push((lines_before, statement)) }
 }
 
 // Takes a capture's passages in order, and checks that their statements fit together.
-pub type Parser { builder: Builder, lines_read: Int = 0, has_ended: Bool = false }
+pub type Parser {
+  builder: Builder,
+  keeps_stretches: Bool,
+  lines_read: Int = 0,
+  has_ended: Bool = false,
+}
 
-pub fn Parser.new() -> Parser { Parser { builder: Builder() } }
+pub fn Parser.new(keeps_stretches: Bool = false) -> Parser {
+  Parser { builder: Builder(), keeps_stretches }
+}
 
 pub fn Parser.add(edit self, take passage: Passage) {
   for (lines_before, statement) in take passage.statements {
@@ -85,6 +99,9 @@ fn Parser.apply(edit self, take statement: Statement, edit line_number: Int) {
     :region(start, end, name) => @builder.add_region(start, end, name)
     :mapping(virtual, store, address, page_bits, count) =>
       @builder.add_mapping(virtual, store, address, page_bits, count)
+    :pages(found) if @keeps_stretches and @builder.has_room_for(found) =>
+      @builder.add_stretch(found)
+    :block(block, stretch_count) => @builder.add_block(block, stretch_count)
     :pages(found) => for index, frame in found.frames {
       (store, address) = (store_of_frame(frame), address_of_frame(frame))
       @builder.add_mapping(found.virtual(index), store, address, min_page_bits, 1)

@@ -9,24 +9,26 @@ const usage_headings: List<Text> = [
   "RESIDENT", "PRIVATE", "PROPORTIONAL", "ALIASED", "SWAPPED", "SWAP SHARE",
 ]
 
-pub fn processes(capture: Capture) -> Text {
+pub fn processes(take capture: Capture) -> Text {
+  labels = labels_of(capture)
   survey = usage.survey(capture)
   var rows: List<List<Text>> = [["PROCESS"] + usage_headings]
-  for pid, used in survey.by_process { rows.push([label(capture, pid)] + usage_cells(used)) }
+  for pid, used in survey.by_process { rows.push([label_in(labels, pid)] + usage_cells(used)) }
   rows.push(["total"] + usage_cells(survey.total))
 
   format_table(rows, label_columns: 1) + "\nIn use: {describe(survey.in_use)}.\n"
 }
 
-pub fn regions(capture: Capture, chosen: Set<Pid>) -> Text {
+pub fn regions(take capture: Capture, chosen: Set<Pid>) -> Text {
+  (labels, listed) = (labels_of(capture), copy capture.regions)
   survey = usage.survey(capture)
   var rows: List<List<Text>> = [["PROCESS", "REGION", "ADDRESSES"] + usage_headings]
   var total = Usage {}
-  for index, region in capture.regions {
+  for index, region in listed {
     if not chosen.has(region.pid) { continue }
     used = survey.by_region[index]
     addresses = "{region.start.hex(8)}-{region.end.hex(8)}"
-    rows.push([label(capture, region.pid), region.name, addresses] + usage_cells(used))
+    rows.push([label_in(labels, region.pid), region.name, addresses] + usage_cells(used))
     total.add(used)
   }
 
@@ -98,6 +100,14 @@ fn total_of(changes: [Change]) -> Amount {
 }
 
 fn label(capture: Capture, pid: Pid) -> Text { "{pid} {capture.name_of(pid)}" }
+
+fn labels_of(capture: Capture) -> Map<Pid, Text> {
+  Map.of(capture.pids(), pid => (pid, label(capture, pid)))
+}
+
+fn label_in(labels: Map<Pid, Text>, pid: Pid) -> Text {
+  labels.get(pid) else panic("every process has a label")
+}
 
 fn usage_cells(used: Usage) -> List<Text> {
   [used.resident, used.private, used.proportional, used.aliased, used.swapped, used.swap_share].map(

@@ -21,6 +21,39 @@ pub fn share(start: Size, size: Size, users: Users, rank: Int) -> Int {
   (start + size + offset) / users - (start + offset) / users
 }
 
+// Divides one 4K page among a number of users with a multiplication, in place of two divisions.
+// Multiplying by `reciprocal` wraps around to a number's remainder, as a fraction of 2^64.
+pub type PageDivider { users: u64, reciprocal: u64, least: u64, odd_above: u64 }
+
+// The divider is exact for these.
+pub type FewUsers = Int where 1 <= it < 1 << 16
+pub type LowAddress = u64 where it < 1 << 40
+
+pub fn PageDivider.new(users: FewUsers) -> PageDivider {
+  reciprocal = u64.max_value() / u64(users) +% 1
+  PageDivider {
+    users: u64(users),
+    reciprocal,
+    least: u64(4096 / users),
+    odd_above: reciprocal *% u64(users - 4096 % users) -% 1,
+  }
+}
+
+// `place` is one more than the user's rank.
+pub inline fn PageDivider.share(self, address: u64, place: u16) -> u64 {
+  remainder = @reciprocal *% (address +% @users -% u64(place))
+  @least +% u64(Int(remainder > @odd_above))
+}
+
+// Returns a divider for each number of users up to `most`. The one for no users gives nothing.
+pub fn page_dividers(most: u16) -> List<PageDivider> {
+  List.filled_by(Int(most) + 1, users => if users == 0 {
+    PageDivider { users: 0, reciprocal: 0, least: 0, odd_above: 0 }
+  } else {
+    PageDivider(users)
+  })
+}
+
 // How many of the bytes below `limit` go to the user with this rank.
 spec fn dealt_below(limit: Int, users: Users, rank: Int) -> Int {
   (limit + users - 1 - rank) / users

@@ -15,3 +15,9 @@ test "a share is what dealing one byte at a time gives" (start: u32, size: u8, o
   for address in Int(start)..Int(start) + size { hands[address % users] += 1 }
   for rank, hand in hands { expect share(start, size, users, rank) == hand }
 }
+
+test "a divider gives the same share" (address: LowAddress, users: FewUsers, number: u16) {
+  rank = number % users
+  expect Int(PageDivider(users).share(address, u16(rank + 1)))
+    == share(Int(address), 4096, users, rank)
+}

@@ -1,5 +1,6 @@
 // Adds up what each region and each process uses.
-import ./capture { Amount, Capture, Pid }
+import ./capture { Amount, Capture, Pid, Store }
+import ./page_usage { Charge }
 import ./walk { Piece, Walk }
 
 // All in bytes. Only `aliased` counts a page that the process has at a lower address too.
@@ -21,20 +22,25 @@ pub fn Usage.add(edit self, other: Usage) {
   @swap_share += other.swap_share
 }
 
-fn Usage.add_piece(edit self, piece: Piece) {
-  match piece.store() {
-    :ram if piece.is_alias => @aliased += piece.size
+fn Usage.add_charge(edit self, store: Store, charge: Charge) {
+  match store {
     :ram => {
-      @resident += piece.size
-      @proportional += piece.share()
-      if piece.users == 1 { @private += piece.size }
+      @resident += charge.counted
+      @private += charge.private
+      @proportional += charge.share
+      @aliased += charge.aliased
     }
-    :swap if piece.is_alias => {}
     :swap => {
-      @swapped += piece.size
-      @swap_share += piece.share()
+      @swapped += charge.counted
+      @swap_share += charge.share
     }
   }
+}
+
+fn charge_for(piece: Piece) -> Charge {
+  if piece.is_alias { return Charge { aliased: piece.size } }
+  private = if piece.users == 1 { piece.size } else { 0 }
+  Charge { counted: piece.size, private, share: piece.share() }
 }
 
 pub data Survey {
@@ -44,9 +50,23 @@ pub data Survey {
   in_use: Amount,  // counted from the physical pages, and not from the shares
 }
 
-pub fn survey(capture: Capture) -> Survey {
-  var walk = Walk(capture), by_region = List.filled(capture.regions.size, Usage {})
-  while walk.next() is some(piece) { by_region[piece.region].add_piece(piece) }
+// If the capture was read without its pages' regions, only each process's total is right.
+pub fn survey(take capture: Capture) -> Survey {
+  singles = page_usage.count(capture)
+  var by_region = capture.regions.map(region => {
+    var usage = Usage {}
+    for stretch in region.first_stretch..region.end_stretch {
+      for store in Store.all { usage.add_charge(store, singles.charge(stretch, store)) }
+    }
+
+    usage
+  })
+
+  capture.keep_strays(singles.strays)
+  var walk = Walk(capture)
+  while walk.next() is some(piece) {
+    by_region[piece.region].add_charge(piece.store(), charge_for(piece))
+  }
 
   var by_process = Map.of(capture.pids(), pid => (pid, Usage {})), total = Usage {}
   for index, usage in by_region {
@@ -54,7 +74,7 @@ pub fn survey(capture: Capture) -> Survey {
     total.add(usage)
   }
 
-  in_use = walk.in_use()
+  in_use = walk.in_use().plus(singles.in_use)
   if in_use != (Amount { ram: total.proportional, swap: total.swap_share }) {
     panic("the shares should add up to the bytes in use")
   }

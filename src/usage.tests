@@ -1,4 +1,5 @@
-import ./helpers { parse }
+import ./helpers { parse, parse_fast }
+import ./crowd { crowd }
 import ./model { Entry, Machine, Page, machine_of, page, random_entries }
 
 fn expected_usage(machine: Machine, pages: [Page]) -> Usage {
@@ -17,6 +18,7 @@ fn expected_usage(machine: Machine, pages: [Page]) -> Usage {
 
 fn check_against_model(machine: Machine) {
   found = survey(parse(machine.text))
+  expect survey(parse_fast(machine.text, :region)) == found
   expect found.total.proportional == machine.bytes_where(false, _ => true)
   expect found.total.swap_share == machine.bytes_where(true, _ => true)
   for pid in model.pids {
@@ -35,6 +37,22 @@ test "usage matches the model" (entries: List<Entry>) { check_against_model(mach
 
 test "usage matches the model on a busy machine" (seed: u32) {
   check_against_model(machine_of(random_entries(seed)))
+}
+
+test "single pages are counted as mappings would be" (seed: u32) {
+  text = crowd(seed)
+  plain = survey(parse(text))
+  expect survey(parse_fast(text, :region)) == plain
+  expect survey(parse_fast(text, :process)).by_process == plain.by_process
+}
+
+test "a process can have more regions than a block has tags" {
+  var text = "process 1 a\n"
+  for number in 100..400 {
+    text.add("region {number}000 {number + 1}000 r\nram {number}000 {number / 3}000 4K\n")
+  }
+
+  expect survey(parse_fast(text + "end", :region)) == survey(parse(text + "end"))
 }
 
 test "mapping a shared page twice doesn't raise a process's share" {

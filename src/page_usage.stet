@@ -1,0 +1,171 @@
+// Counts the users of the single pages, and charges each stretch for its own.
+//
+// This takes two passes over each zone's pages. The first counts each slot's users, and the second
+// divides the pages. Both go in order of pid, as a Walk does over the mappings.
+import hint
+import parallel
+import ./capture { Amount, Capture, Store, Stray, min_page_bits, min_page_size }
+import ./pages { address_of_frame }
+import ./shares { PageDivider }
+import ./zones { Band, Coverage, Zone, max_processes, slot_count }
+
+// In bytes. Only `aliased` counts a page that the process has at a lower address too.
+pub data Charge { counted: Int = 0, private: Int = 0, share: Int = 0, aliased: Int = 0 }
+
+// A stretch's charge in one store. Three counts share a word, so that a page takes one addition. A
+// stretch fits in a block, so none of them overflows into the next.
+type Account = u64
+const one_private: u64 = 1 << 32
+const one_counted: u64 = 1 << 48
+
+// A slot's users are in the low half, and the number of the latest of them is in the high half.
+type Tally = u32
+const stray_tally: Tally = 0xffff_0000
+
+// What was counted in some of the zones of one store.
+type Count {
+  accounts: List<Account>,  // one for each stretch
+  aliases: List<u16>,       // likewise
+  frames_in_use: Int = 0,
+  strays: List<Stray> = [],
+}
+
+fn Count.new(stretch_count: Size) -> Count {
+  Count { accounts: List.filled(stretch_count, 0), aliases: List.filled(stretch_count, 0) }
+}
+
+// The figures leave out the strays.
+pub type PageUsage {
+  by_store: List<Count>,
+  pub readonly in_use: Amount,
+  pub readonly strays: List<Stray>,  // in order of stretch
+}
+
+pub fn PageUsage.charge(self, stretch: Size, store: Store) -> Charge {
+  account = @by_store[Int(store)].accounts[stretch]
+  Charge {
+    counted: Int(account / one_counted) * min_page_size,
+    private: Int(account % one_counted / one_private) * min_page_size,
+    share: Int(account % one_private),
+    aliased: Int(@by_store[Int(store)].aliases[stretch]) * min_page_size,
+  }
+}
+
+pub fn count(capture: Capture) -> PageUsage {
+  bands = zones.bands_of(capture.blocks)
+  coverage = Coverage.of(if bands.is_empty() { [] } else { [capture.mappings[..]] })
+  counts = parallel.map(bands, band => count_band(capture, coverage, band))
+
+  var by_store = Store.all.map(_ => Count(capture.stretches.size))
+  var in_use = Amount {}, strays = List<Stray>()
+  for index, part in counts {
+    store = bands[index].store()
+    edit total = by_store[Int(store)]
+    for stretch, account in part.accounts { total.accounts[stretch] += account }
+    for stretch, aliases in part.aliases { total.aliases[stretch] += aliases }
+    in_use.add(store, part.frames_in_use * min_page_size)
+    strays.extend(part.strays)
+  }
+
+  strays.sort_by_int(stray => stray.stretch)
+  PageUsage { by_store, in_use, strays }
+}
+
+fn count_band(capture: Capture, coverage: Coverage, band: Band) -> Count {
+  var found = Count(capture.stretches.size)
+  var tallies = List.filled(slot_count, Tally(0)), places = List<u16>()
+  for zone in band.zones(capture.blocks) {
+    coverage.mark(zone, edit tallies, stray_tally)
+    places.grow_to(zone.page_count, 0)
+    found.count_users(capture, zone, edit tallies, edit places)
+    found.divide(capture, zone, tallies, places)
+    found.frames_in_use += clear(edit tallies)
+  }
+
+  found
+}
+
+// Gives each page its process's place among the users, from 1, or 0 if it's an alias or a stray.
+simd fn Count.count_users(
+  edit self,
+  capture: Capture,
+  zone: Zone,
+  edit tallies: [Tally],
+  edit places: [u16],
+) {
+  require tallies.size == slot_count
+
+  zone.visit(capture.blocks, (segment, block, pages_before) => {
+    slots = block.slots[segment.start..segment.end]
+    edit own_places = places[pages_before..][..slots.size]
+    latest = segment.process <<% 16
+    for index, slot in slots {
+      tally = tallies[slot]
+      if tally < latest {
+        tallies[slot] = latest | (tally % 0x1_0000 + 1)
+        own_places[index] = u16.wrap(tally % 0x1_0000 + 1)
+        continue
+      }
+
+      hint.cold_path()
+      own_places[index] = 0
+      stretch = block.first_account + (block.tags.get(segment.start + index) else 0)
+      if tally == stray_tally {
+        @strays.push(capture.stray(stretch, zone.first_frame + slot))
+      } else {
+        @aliases[stretch] += 1
+      }
+    }
+  })
+}
+
+simd fn Count.divide(edit self, capture: Capture, zone: Zone, tallies: [Tally], places: [u16]) {
+  require tallies.size == slot_count
+
+  dividers = shares.page_dividers(u16(min(zone.process_count, max_processes)))
+  base = u64(address_of_frame(zone.first_frame))
+  zone.visit(capture.blocks, (segment, block, pages_before) => {
+    slots = block.slots[segment.start..segment.end]
+    own_places = places[pages_before..][..slots.size]
+    edit accounts = @accounts[block.first_account..]
+    if block.tags.is_empty() {
+      var sum: Account = 0
+      for index, slot in slots {
+        sum += charge_for(dividers[tallies[slot] % 0x1_0000], base, slot, own_places[index])
+      }
+
+      accounts[0] += sum
+    } else {
+      tags = block.tags[segment.start..segment.end]
+      for index, slot in slots {
+        accounts[tags[index]] += charge_for(
+          dividers[tallies[slot] % 0x1_0000],
+          base,
+          slot,
+          own_places[index],
+        )
+      }
+    }
+  })
+}
+
+inline fn charge_for(divider: PageDivider, base: u64, slot: u16, place: u16) -> Account {
+  if place == 0 { return 0 }
+
+  // Only a page's sole user has all of it as a share.
+  share = divider.share(base | (u64(slot) << min_page_bits), place)
+  share | ((share & min_page_size) * (one_private / min_page_size)) | one_counted
+}
+
+// Returns how many of the slots had users.
+simd fn clear(edit tallies: [Tally]) -> Int {
+  require tallies.size == slot_count
+
+  var used: u32 = 0
+  for edit tally in tallies {
+    used += u32(Int(tally % 0x1_0000 != 0))
+    tally = 0
+  }
+
+  used
+}
