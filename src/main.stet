@@ -72,7 +72,7 @@ fn answer(command: Command) -> Text {
       report.regions(capture, chosen)
     }
     :close(file, words) => {
-      capture = load(file.text(), file.path(), :address)
+      capture = load(file.text(), file.path(), :process)
       report.closing(capture, find_processes(capture, words))
     }
     :growth(before, after) => {

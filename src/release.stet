@@ -1,5 +1,6 @@
 // Works out what closing a group of processes would release.
 import ./capture { Amount, Capture, Location, Pid, store_of }
+import ./page_release
 import ./spans { Spans }
 
 // These three divide up the memory that the group maps.
@@ -18,8 +19,19 @@ type Mark {
 
 data Extent { start: Location, end: Location }
 
+pub fn if_closed(take capture: Capture, group: Set<Pid>) -> Release {
+  singles = page_release.if_closed(capture, group)
+  capture.keep_strays(singles.strays)
+  rest = release_of_mappings(capture, group)
+  Release {
+    released: rest.released.plus(singles.released),
+    shared: rest.shared.plus(singles.shared),
+    pinned: rest.pinned,
+  }
+}
+
 // This takes one pass over the mappings, and then sweeps the spans.
-pub fn if_closed(capture: Capture, group: Set<Pid>) -> Release {
+fn release_of_mappings(capture: Capture, group: Set<Pid>) -> Release {
   spans = Spans(capture.mappings)
   marks = mark_spans(capture, spans, group)
   var release = Release {}

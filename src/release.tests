@@ -1,4 +1,5 @@
-import ./helpers { parse }
+import ./crowd { crowd }
+import ./helpers { parse, parse_fast }
 import ./model { Entry, Machine, Page, machine_of, random_entries }
 import ./usage
 
@@ -25,8 +26,10 @@ fn expected_release(machine: Machine, group: [Int]) -> Release {
 
 fn check_against_model(machine: Machine, is_closing: [Bool; 4]) {
   group = model.pids.filter(pid => is_closing[pid - 1])
-  found = if_closed(parse(machine.text), Set.of(group.map(pid => Pid(pid))))
+  pids = Set.of(group.map(pid => Pid(pid)))
+  found = if_closed(parse(machine.text), pids)
   expect found == expected_release(machine, group)
+  expect if_closed(parse_fast(machine.text, :process), pids) == found
 
   // Whatever the rule, what's left has to be enough for everything that the survivors map.
   in_use = amount_where(machine, _ => true)
@@ -41,6 +44,12 @@ test "a release matches the model" (entries: List<Entry>, is_closing: [Bool; 4])
 
 test "a release matches the model on a busy machine" (seed: u32, is_closing: [Bool; 4]) {
   check_against_model(machine_of(random_entries(seed)), is_closing)
+}
+
+test "single pages are released as mappings would be" (seed: u32, is_closing: [Bool; 8]) {
+  text = crowd(seed)
+  group = Set.of(parse(text).pids().filter(pid => is_closing[pid]))
+  expect if_closed(parse_fast(text, :process), group) == if_closed(parse(text), group)
 }
 
 test "closing everything releases all that's in use" (seed: u32) {

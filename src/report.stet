@@ -36,9 +36,9 @@ pub fn regions(take capture: Capture, chosen: Set<Pid>) -> Text {
   format_table(rows, label_columns: 3)
 }
 
-pub fn closing(capture: Capture, group: Set<Pid>) -> Text {
-  found = release.if_closed(capture, group)
+pub fn closing(take capture: Capture, group: Set<Pid>) -> Text {
   members = group.keys().sorted().map(pid => label(capture, pid)).join(", ")
+  found = release.if_closed(capture, group)
   rows: List<List<Text>> = [
     ["", "RAM", "SWAP"],
     ["released"] + amount_cells(found.released),
