@@ -1,0 +1,90 @@
+// Lines up one process's stretches in two captures, by virtual address.
+import ./capture { Capture, Pid, Region, Virtual, min_page_size, virtual_limit }
+
+pub const max_interval_pages = 4096
+
+// One process in one capture. It has no name and no regions if it isn't there.
+pub data View { capture: read Capture, name: Str?, regions: [Region] }
+
+// A range of addresses, and the stretch that has its pages in each capture. If there are two, their
+// regions have the same owner. Otherwise, the other capture has nothing for that owner there,
+// unless the interval faces mappings.
+pub data Interval {
+  pid: Pid,
+  start: Virtual,
+  end: Virtual,
+  stretches: [Size?; 2],
+  faces_mappings: Bool = false,
+}
+
+// A stretch, or else consecutive mappings.
+data Extent { start: Virtual, end: Virtual, region: Size, stretch: Size? }
+
+// The intervals have each page of each stretch once, in order of address.
+pub fn line_up(pid: Pid, before: View, after: View) -> List<Interval> {
+  extents = [extents_of(before), extents_of(after)]
+  var intervals = List<Interval>(), next = [0, 0], start: Virtual = 0
+  while start < virtual_limit {
+    // The interval goes on until an extent of either side starts or ends.
+    var here: [Extent?; 2] = [none, none], end: Virtual = virtual_limit
+    for side in 0..2 {
+      if extents[side].get(next[side]) is some(passed) and passed.end == start { next[side] += 1 }
+      extent = extents[side].get(next[side]) else continue
+      if extent.start <= start { here[side] = extent }
+      end = min(end, if extent.start <= start { extent.end } else { extent.start })
+    }
+
+    stretches = [here[0]?.stretch, here[1]?.stretch]
+    if stretches != [none, none] { end = min(end, start + max_interval_pages * min_page_size) }
+
+    faces_mappings = here.any(each => each is some(Extent { stretch: none, .. }))
+    has_one_owner = here is [some(was), some(now)]
+      and before.name == after.name
+      and before.regions[was.region].name == after.regions[now.region].name
+    parts: [[Size?; 2]; 2] = if has_one_owner {
+      [stretches, [none, none]]
+    } else {
+      [[stretches[0], none], [none, stretches[1]]]
+    }
+
+    for part in parts {
+      if part != [none, none] {
+        intervals.push(Interval { pid, start, end, stretches: part, faces_mappings })
+      }
+    }
+
+    start = end
+  }
+
+  intervals
+}
+
+fn extents_of(view: View) -> List<Extent> {
+  var extents = List<Extent>()
+  for number, region in view.regions {
+    var first = region.first_mapping
+    for index in region.first_stretch..region.end_stretch {
+      stretch = view.capture.stretches[index]
+      add_mappings(edit extents, view, number, first, stretch.mappings_before)
+      extents.push(Extent {
+        start: stretch.start,
+        end: stretch.end,
+        region: number,
+        stretch: index,
+      })
+
+      first = stretch.mappings_before
+    }
+
+    add_mappings(edit extents, view, number, first, region.end_mapping)
+  }
+
+  extents
+}
+
+fn add_mappings(edit extents: List<Extent>, view: View, region: Size, first: Size, end: Size) {
+  mappings = view.capture.mappings[first..end]
+  last = mappings.last() else return
+  start = mappings[0].virtual
+  extents.push(Extent { start, end: last.virtual + last.size(), region, stretch: none })
+}

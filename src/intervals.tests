@@ -1,0 +1,25 @@
+import ./helpers { parse_fast }
+
+// Each capture is a process's lines, with semicolons between them. Addresses are shown in pages.
+fn lined_up(before: Str, after: Str) -> Text {
+  captures =
+    [before, after].map(lines => parse_fast("process 1 a;{lines};end".replace(";", "\n"), :address))
+  views = captures.map(each => View { capture: each, name: "a", regions: each.regions })
+  line_up(1, views[0], views[1])
+    .map(each => {
+      sides = each.stretches.map(stretch => if stretch is some(number) { "{number}" } else { "-" })
+      "{each.start >> 12}..{each.end >> 12} {sides.join(if each.faces_mappings { "!" } else { "/" })}"
+    })
+    .join(", ")
+}
+
+const heap = "region 0 10000000 heap"
+const low = "ram 1000 50000 4K;ram 4000 60000 4K"
+const high = "ram 3000 50000 4K;ram 8000 60000 4K"
+
+test lined_up {
+  "{heap};{low}", "{heap};{high}"                        => "1..3 0/-, 3..5 0/0, 5..9 -/0"
+  "{heap};{low}", "region 0 9000 stack;{low}"            => "1..5 0/-, 1..5 -/0"
+  "{heap};ram 4000 0 8K", "{heap};{high}"                => "3..4 -/0, 4..6 -!0, 6..9 -/0"
+  "{heap};ram 1000000 50000 4K;ram 2000000 50000 4K", "" => "4096..8192 0/-, 8192..8193 0/-"
+}

@@ -1,0 +1,203 @@
+// Compares the single pages at each virtual address of two captures, and sorts them into blocks.
+//
+// Most pages are on the same frame in both, so they're sorted once, and later counted once.
+import masks
+import parallel
+import ./capture { Capture, Stray, min_page_size }
+import ./intervals { Interval, max_interval_pages }
+import ./pages { Frame, Pages, store_of_frame }
+import ./zones { Block, max_block_size }
+
+// What became of a page. If its frame changed, the old frame and the new are listed separately.
+pub table Fate  | sides: [Bool; 2] {
+  kept          | [true, true]
+  unmapped      | [true, false]
+  mapped        | [false, true]
+  left_store    | [true, false]
+  entered_store | [false, true]
+  moved_from    | [true, false]
+  moved_to      | [false, true]
+}
+
+// A page's fate, and a number within its block. That's its move's if it moved to another frame of
+// the same store, and otherwise its interval's.
+pub type Tag = u16
+pub const tag_numbers = 1 << 13
+
+pub fn fate_of(tag: Tag) -> Fate { Fate.all[tag / tag_numbers] }
+
+fn tag_for(fate: Fate, number: Size) -> Tag { Tag(Int(fate) * tag_numbers + number) }
+
+// About how many pages of the two captures make one job.
+const job_pages = 60_000
+
+// The blocks' accounts are the intervals. Moves are numbered in order, through all the intervals.
+pub data Pairing {
+  intervals: List<Interval> = [],
+  move_counts: List<Size> = [],  // one for each interval
+  blocks: List<Block<Tag>> = [],
+
+  // Each capture's pages that have to be compared with the other's mappings.
+  facing_mappings: [List<Stray>; 2] = [[], []],
+}
+
+// Each process's intervals are together, in order of address.
+pub fn Pairing.add(edit self, before: Capture, after: Capture, intervals: [Interval]) {
+  var jobs = List<[Interval]>()
+  for own in intervals.chunks_by(interval => interval.pid) {
+    var first = 0, pages = 0
+    for index, interval in own {
+      pages += most_pages(before, interval, 0) + most_pages(after, interval, 1)
+      if pages >= job_pages or index == own.size - 1 {
+        jobs.push(own[first..index + 1])
+        (first, pages) = (index + 1, 0)
+      }
+    }
+  }
+
+  for part in take parallel.map(jobs, job => pair(before, after, job)) { @append(part) }
+}
+
+fn most_pages(capture: Capture, interval: Interval, side: Size) -> Int {
+  stretch = interval.stretches[side] else return 0
+  min(capture.stretches[stretch].pages.size(), interval.end - interval.start) / min_page_size
+}
+
+fn Pairing.append(edit self, take part: Pairing) {
+  for edit block in part.blocks { block.first_account += @intervals.size }
+  @blocks.append(take part.blocks)
+  @intervals.extend(part.intervals)
+  @move_counts.extend(part.move_counts)
+  for side in 0..2 { @facing_mappings[side].extend(part.facing_mappings[side]) }
+}
+
+fn pair(before: Capture, after: Capture, intervals: [Interval]) -> Pairing {
+  var pairing = Pairing {}, batch = Batch {}
+  for interval in intervals {
+    parts = [part_of(before, interval, 0), part_of(after, interval, 1)]
+    if interval.faces_mappings {
+      for side, part in parts {
+        stretch = interval.stretches[side] else continue
+        for index, frame in part.frames {
+          virtual = part.base + Int(part.offsets[index]) * min_page_size
+          pairing.facing_mappings[side].push(Stray { stretch, virtual, frame })
+        }
+      }
+
+      continue
+    }
+
+    if not batch.has_room() { pairing.add_block(replace(edit batch, Batch {})) }
+    pairing.intervals.push(interval)
+    pairing.move_counts.push(batch.add(parts[0], parts[1]))
+  }
+
+  pairing.add_block(batch)
+  pairing
+}
+
+fn Pairing.add_block(edit self, batch: Batch) {
+  if batch.frames.is_empty() { return }
+
+  var block = Block.of([batch.frames[..]], true, (_, index) => batch.tags[index])
+  block.first_account = @intervals.size - batch.interval_count
+  block.pid = @intervals[block.first_account].pid
+  @blocks.push(block)
+}
+
+// Some of a stretch's pages.
+data Part { base: Int = 0, offsets: [u16] = [], frames: [Frame] = [] }
+
+fn part_of(capture: Capture, interval: Interval, side: Size) -> Part {
+  from capture
+
+  whole = capture.stretches[interval.stretches[side] else return Part {}].pages
+  (first, end) = (count_below(whole, interval.start), count_below(whole, interval.end))
+  Part { base: whole.base, offsets: whole.offsets[first..end], frames: whole.frames[first..end] }
+}
+
+fn count_below(whole: Pages, virtual: Int) -> Size {
+  if virtual <= whole.virtual(0) { return 0 }
+  if virtual >= whole.end() { return whole.offsets.size }
+  whole.offsets.partition_point(offset => offset < (virtual - whole.base) / min_page_size)
+}
+
+// The pages for one block, in order of address.
+type Batch {
+  frames: List<Frame> = [],
+  tags: List<Tag> = [],
+  interval_count: Size = 0,
+  move_count: Size = 0,
+}
+
+// Whether any interval would fit.
+fn Batch.has_room(self) -> Bool {
+  @frames.size + 2 * max_interval_pages <= max_block_size
+    and @move_count + max_interval_pages <= tag_numbers
+    and @interval_count < tag_numbers
+}
+
+const lanes = 16
+
+// Adds an interval's pages, and returns how many of them moved. Stretches that overlap have the
+// same base, so their offsets can be compared.
+simd fn Batch.add(edit self, was: Part, now: Part) -> Size {
+  require was.offsets.size == was.frames.size, now.offsets.size == now.frames.size
+
+  var size = @frames.size, moves = @move_count, old_at: Size = 0, new_at: Size = 0
+  @frames.grow_by(was.frames.size + now.frames.size, 0)
+  @tags.grow_by(was.frames.size + now.frames.size, tag_for(:kept, @interval_count))
+  edit frames = @frames[..]
+  edit tags = @tags[..frames.size]
+  number = @interval_count
+  while old_at < was.frames.size and new_at < now.frames.size {
+    if old_at + lanes < was.frames.size and new_at + lanes < now.frames.size {
+      same = count_same(was, old_at, now, new_at)
+      frames[size..size + lanes].copy_from(was.frames[old_at..old_at + lanes])
+      if same == lanes {
+        (size, old_at, new_at) = (size + lanes, old_at + lanes, new_at + lanes)
+        continue
+      }
+
+      (size, old_at, new_at) = (size + same, old_at + same, new_at + same)
+    }
+
+    (old_frame, new_frame) = (was.frames[old_at], now.frames[new_at])
+    if was.offsets[old_at] < now.offsets[new_at] {
+      (frames[size], tags[size]) = (old_frame, tag_for(:unmapped, number))
+      (size, old_at) = (size + 1, old_at + 1)
+    } else if was.offsets[old_at] > now.offsets[new_at] {
+      (frames[size], tags[size]) = (new_frame, tag_for(:mapped, number))
+      (size, new_at) = (size + 1, new_at + 1)
+    } else if old_frame == new_frame {
+      frames[size] = old_frame
+      (size, old_at, new_at) = (size + 1, old_at + 1, new_at + 1)
+    } else {
+      is_move = store_of_frame(old_frame) == store_of_frame(new_frame)
+      tag = if is_move { tag_for(:moved_from, moves) } else { tag_for(:left_store, number) }
+      (frames[size], frames[size + 1]) = (old_frame, new_frame)
+      (tags[size], tags[size + 1]) = (tag, tag + tag_numbers)  // The next fate is the new frame's.
+      moves += Int(is_move)
+      (size, old_at, new_at) = (size + 2, old_at + 1, new_at + 1)
+    }
+  }
+
+  @frames.truncate(size)
+  @tags.truncate(size)
+  @add_all(was.frames[old_at..], tag_for(:unmapped, number))
+  @add_all(now.frames[new_at..], tag_for(:mapped, number))
+  @interval_count += 1
+  moves - replace(edit @move_count, moves)
+}
+
+fn Batch.add_all(edit self, frames: [Frame], tag: Tag) {
+  @frames.extend(frames)
+  @tags.grow_by(frames.size, tag)
+}
+
+// Returns how many of the next few pages haven't changed.
+inline fn count_same(was: Part, old_at: Size, now: Part, new_at: Size) -> Size {
+  offsets = masks.bitmask_x16(k => was.offsets[old_at + k] != now.offsets[new_at + k])
+  frames = masks.bitmask_x16(k => was.frames[old_at + k] != now.frames[new_at + k])
+  (offsets | frames).trailing_zeros()
+}
