@@ -45,9 +45,15 @@ pub fn Amount.plus(self, other: Amount) -> Amount {
   Amount { ram: @ram + other.ram, swap: @swap + other.swap }
 }
 
-// A run of pages of one size, which are consecutive in virtual memory and in their store. There are
-// millions of these, at 24 bytes each.
-pub data Mapping { virtual: Virtual, location: Location, count: PageCount, page_bits: PageBits }
+// A run of pages of one size, which are consecutive in virtual memory and in their store. There can
+// be millions of these, at 24 bytes each.
+pub data Mapping {
+  virtual: Virtual,
+  location: Location,
+  count: PageCount,
+  page_bits: PageBits,
+  is_stand_in: Bool = false,  // see Stray
+}
 
 pub fn Mapping.size(self) -> Size { Int(@count) << @page_bits }
 pub fn Mapping.end(self) -> Location { @location + @size() }
@@ -60,8 +66,20 @@ pub data Stretch {
   pages: Pages,           // empty once they've been put in a block
 }
 
-// A page of a stretch that has to become a mapping after all.
-pub data Stray { stretch: Size, virtual: Virtual, frame: Frame }
+// A page of a stretch that has to become a mapping after all. A block doesn't keep addresses,
+// so a page from one gets a *stand-in*, whose address only puts it in order among the mappings.
+pub data Stray { stretch: Size, virtual: Virtual, frame: Frame, is_stand_in: Bool }
+
+pub fn Stray.mapping(self) -> Mapping {
+  location = store_of_frame(@frame).base + address_of_frame(@frame)
+  Mapping {
+    virtual: @virtual,
+    location,
+    count: 1,
+    page_bits: min_page_bits,
+    is_stand_in: @is_stand_in,
+  }
+}
 
 // A named range of a process's addresses. Its mappings are `first_mapping..end_mapping`, and its
 // stretches likewise.
@@ -100,9 +118,8 @@ pub fn Capture.mappings_of(self, region: Region) -> [Mapping] {
   @mappings[region.first_mapping..region.end_mapping]
 }
 
-// A block doesn't keep addresses. The stretch's own puts the page in order among the mappings.
 pub fn Capture.stray(self, stretch: Size, frame: Frame) -> Stray {
-  Stray { stretch, virtual: @stretches[stretch].start, frame }
+  Stray { stretch, virtual: @stretches[stretch].start, frame, is_stand_in: true }
 }
 
 // Drops the blocks, once they've been counted, and makes a mapping of each stray. The strays are in
@@ -112,24 +129,11 @@ pub fn Capture.keep_strays(edit self, strays: [Stray]) {
   if strays.is_empty() { return }
 
   var unmoved = @mappings.size
-  @mappings.grow_by(strays.size, Mapping {
-    virtual: 0,
-    location: 0,
-    count: 1,
-    page_bits: min_page_bits,
-  })
-
+  @mappings.grow_by(strays.size, strays[0].mapping())
   for earlier, stray in reverse strays {
     at = @stretches[stray.stretch].mappings_before
     @mappings.copy_items(at, at + earlier + 1, unmoved - at)
-    location = store_of_frame(stray.frame).base + address_of_frame(stray.frame)
-    @mappings[at + earlier] = Mapping {
-      virtual: stray.virtual,
-      location,
-      count: 1,
-      page_bits: min_page_bits,
-    }
-
+    @mappings[at + earlier] = stray.mapping()
     unmoved = at
   }
 
@@ -159,7 +163,11 @@ pub table Conflict  | message: Str {
 
 // Puts a capture together, in the order of a walk through each process's page table.
 pub type Builder {
-  capture: Capture = Capture { names: Map(), regions: [], mappings: [] },
+  pub readonly capture: Capture = Capture { names: Map(), regions: [], mappings: [] },
+
+  // Where each complete process's regions start and end. They aren't in order of pid yet.
+  pub readonly complete: Map<Pid, (Size, Size)> = Map(),
+  first_region: Size = 0,
   pid: Pid? = none,        // the process that's being added
   region: Region? = none,  // its latest region, which isn't in the capture yet
   mapped_up_to: Virtual = 0,
@@ -171,7 +179,7 @@ pub fn Builder.new() -> Builder { Builder {} }
 pub fn Builder.add_process(edit self, pid: Pid, name: Str) {
   if @capture.names.has(pid) { fail Conflict.repeated_pid }
 
-  @close_region()
+  @end_process()
   @capture.names[pid] = name
   @pid = pid
 }
@@ -255,8 +263,24 @@ pub fn Builder.add_block(edit self, take block: Block<u8>, stretch_count: Size) 
   @capture.blocks.push(block)
 }
 
-pub fn Builder.finish(take self) -> Capture {
+// Frees the pages of a complete process's stretches.
+pub fn Builder.drop_pages(edit self, pid: Pid) {
+  (first, end) = @complete.get(pid) else return
+  for region in @capture.regions[first..end] {
+    for edit stretch in @capture.stretches[region.first_stretch..region.end_stretch] {
+      stretch.pages = Pages {}
+    }
+  }
+}
+
+pub fn Builder.end_process(edit self) {
   @close_region()
+  if @pid.take() is some(pid) { @complete[pid] = (@first_region, @capture.regions.size) }
+  @first_region = @capture.regions.size
+}
+
+pub fn Builder.finish(take self) -> Capture {
+  @end_process()
   @capture.regions.sort_by_int(region => region.pid)
   @capture.blocks.sort_by_int(block => block.pid)
   @capture

@@ -1,25 +1,13 @@
 // Explains the change in each process's proportional share between two captures.
 //
-// It walks both captures side by side, and compares what's at each virtual address. Every byte of
-// either capture's shares goes to exactly one cause, so the causes add up to the whole change.
-import ./capture { Amount, Capture, Pid }
+// It walks both captures' mappings side by side, and compares what's at each virtual address. Every
+// byte of either capture's shares goes to exactly one cause, so the causes add up to the whole
+// change.
+import ./capture { Amount, Capture, Pid, Store }
+import ./causes { Cause }
+import ./page_growth
+import ./pairing { Paired }
 import ./walk { Piece, Walk }
-
-pub table Cause  | description: Str {
-  started        | "process started"
-  exited         | "process exited"
-  mapped_private | "mapped private pages"
-  mapped_shared  | "mapped shared pages"
-  unmapped       | "unmapped"
-  swapped_in     | "swapped in"
-  swapped_out    | "swapped out"
-  copied         | "shared pages became private copies"
-  replaced       | "replaced by other pages"
-  alias_moved    | "counted at another alias"
-  fewer_users    | "shared with fewer processes"
-  more_users     | "shared with more processes"
-  rounding       | "rounding among different sharers"
-}
 
 // Regions grow and move, and pids are reused, so the two captures are matched by names as well.
 pub data Owner { pid: Pid, process: Text, region: Text }
@@ -33,11 +21,24 @@ pub fn Growth.total(self) -> Amount {
   Amount { ram: @after.ram - @before.ram, swap: @after.swap - @before.swap }
 }
 
-pub fn explain(before: Capture, after: Capture) -> Growth {
+pub fn explain(take paired: Paired) -> Growth {
+  var singles = page_growth.count(paired)
+  var before = take paired.before, after = take paired.after
+  before.keep_strays(singles.strays_in(paired.pairing, 0))
+  after.keep_strays(singles.strays_in(paired.pairing, 1))
+
   var owners = Map<Owner, Size>()
   var earlier = Side(before, after, edit owners), later = Side(after, before, edit owners)
   var ledger = Ledger { amounts: List.filled(owners.size * Cause.all.size, Amount {}) }
   compare(edit earlier, edit later, edit ledger)
+
+  singles.settle(paired.pairing, earlier.stand_ins, later.stand_ins)
+  origins = [earlier.stretch_origins(before), later.stretch_origins(after)]
+  for number, interval in paired.pairing.intervals {
+    side = if interval.stretches[0] is none { 1 } else { 0 }
+    origin = origins[side][interval.stretch(side)]
+    singles.visit_changes(number, (cause, store, bytes) => ledger.post(origin, cause, store, bytes))
+  }
 
   var changes = List<Change>(), explained = Amount {}
   for owner, number in owners {
@@ -48,7 +49,12 @@ pub fn explain(before: Capture, after: Capture) -> Growth {
     }
   }
 
-  growth = Growth { before: earlier.walk.in_use(), after: later.walk.in_use(), changes }
+  growth = Growth {
+    before: earlier.walk.in_use().plus(singles.in_use[0]),
+    after: later.walk.in_use().plus(singles.in_use[1]),
+    changes,
+  }
+
   if explained != growth.total() { panic("the causes should add up to the change") }
   growth
 }
@@ -91,25 +97,16 @@ fn size_alone(side: Side, other: Side) -> Size? {
 
 // Says why one page of a region could cost a different amount in the two captures.
 fn cause_of(was: Piece, now: Piece) -> Cause {
-  if was.store() != now.store() {
-    return if now.store() is :ram { :swapped_in } else { :swapped_out }
-  }
-
-  if was.location != now.location {
-    return if was.users > 1 and now.users == 1 { :copied } else { :replaced }
-  }
-
-  if was.is_alias != now.is_alias { return :alias_moved }
-  if now.users < was.users { return :fewer_users }
-  if now.users > was.users { return :more_users }
-  :rounding
+  if was.store() != now.store() { return causes.of_swap(now.store()) }
+  if was.location != now.location { return causes.of_move(was.users > 1, now.users > 1) }
+  causes.of_kept_page(was.users, now.users, was.is_alias != now.is_alias)
 }
 
 // What the comparison needs to know about a region, so that it never has to compare names.
 data Origin { pid: Pid, owner: Size, is_process_in_both: Bool }
 
 // One capture's walk, and the part of its current piece that hasn't been compared yet.
-type Side { walk: Walk, origins: List<Origin>, piece: Piece? }
+type Side { walk: Walk, origins: List<Origin>, piece: Piece? = none, stand_ins: List<Piece> = [] }
 
 // Gives a number in `owners` to each of the capture's owners that doesn't have one yet.
 fn Side.new(capture: Capture, other: Capture, edit owners: Map<Owner, Size>) -> Side {
@@ -125,15 +122,33 @@ fn Side.new(capture: Capture, other: Capture, edit owners: Map<Owner, Size>) -> 
     }
   })
 
-  var walk = Walk(capture)
-  piece = walk.next()
-  Side { walk, origins, piece }
+  var side = Side { walk: Walk(capture), origins }
+  side.next_piece()
+  side
+}
+
+fn Side.stretch_origins(self, capture: Capture) -> List<Origin> {
+  var regions = List.filled(capture.stretches.size, 0)
+  for index, region in capture.regions {
+    regions[region.first_stretch..region.end_stretch].fill(index)
+  }
+
+  regions.map(region => @origins[region])
+}
+
+// A stand-in has been compared already, as a single page, so its piece is only set aside.
+fn Side.next_piece(edit self) {
+  @piece = @walk.next()
+  while @piece is some(piece) and piece.is_stand_in {
+    @stand_ins.push(piece)
+    @piece = @walk.next()
+  }
 }
 
 // Takes the first `size` bytes of the current piece.
 fn Side.advance(edit self, size: Size) -> (Origin, Piece) {
   piece = @piece else panic("only a side that has a piece advances")
-  @piece = if size == piece.size { @walk.next() } else { piece.without_first(size) }
+  if size == piece.size { @next_piece() } else { @piece = piece.without_first(size) }
   (@origins[piece.region], Piece { ..piece, size })
 }
 
@@ -144,21 +159,18 @@ fn Ledger.amount(self, owner: Size, cause: Cause) -> edit Amount {
   @amounts[owner * Cause.all.size + Int(cause)]
 }
 
-fn Ledger.add(edit self, origin: Origin, now: Piece) {
-  cause: Cause = if not origin.is_process_in_both {
-    :started
-  } else if now.users == 1 {
-    :mapped_private
-  } else {
-    :mapped_shared
-  }
+// A process that's in only one of the captures has started or exited, whatever its pages did.
+fn Ledger.post(edit self, origin: Origin, cause: Cause, store: Store, bytes: Int) {
+  as_whole: Cause = if cause is :unmapped { :exited } else { :started }
+  @amount(origin.owner, if origin.is_process_in_both { cause } else { as_whole }).add(store, bytes)
+}
 
-  @amount(origin.owner, cause).add(now.store(), now.share())
+fn Ledger.add(edit self, origin: Origin, now: Piece) {
+  @post(origin, causes.of_new_page(now.users), now.store(), now.share())
 }
 
 fn Ledger.remove(edit self, origin: Origin, was: Piece) {
-  cause: Cause = if origin.is_process_in_both { :unmapped } else { :exited }
-  @amount(origin.owner, cause).add(was.store(), -was.share())
+  @post(origin, :unmapped, was.store(), -was.share())
 }
 
 fn Ledger.replace(edit self, origin: Origin, was: Piece, now: Piece) {

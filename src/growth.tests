@@ -1,4 +1,5 @@
-import ./helpers { parse }
+import ./crowd { crowd }
+import ./helpers { pair, pair_fast }
 import ./model { Entry, Machine, Page, machine_of, random_entries }
 
 fn expected_cause(before: Machine, was: Page?, after: Machine, now: Page?) -> Cause {
@@ -33,7 +34,9 @@ fn check_against_model(before: Machine, after: Machine) {
 
   expected.retain((_, bytes) => bytes != 0)
 
-  growth = explain(parse(before.text), parse(after.text))
+  growth = explain(pair(before.text, after.text))
+  expect explain(pair_fast(before.text, after.text)) == growth
+
   var found = Map<(Int, Text, Cause, Bool), Int>()
   for change in growth.changes {
     for (is_swapped, bytes) in [(false, change.amount.ram), (true, change.amount.swap)] {
@@ -58,14 +61,31 @@ test "growth matches the model when a busy machine changes a little" (seed: u32,
 }
 
 test "a capture doesn't differ from itself" (seed: u32) {
-  capture = parse(machine_of(random_entries(seed)).text)
-  expect explain(capture, capture).changes.is_empty()
+  text = machine_of(random_entries(seed)).text
+  expect explain(pair(text, text)).changes.is_empty()
+  expect explain(pair_fast(text, text)).changes.is_empty()
+}
+
+test "single pages are explained as mappings would be" (seed: u32, variant: u32) {
+  (before, after) = (crowd(seed), crowd(seed +% variant % 4 / 3, variant))
+  expect explain(pair_fast(before, after)) == explain(pair(before, after))
+}
+
+test "a page can have more users than a zone's table can count" {
+  var before = "", after = ""
+  for pid in 1..=each(1022, 1023) {
+    lines = "process {pid} p\nregion 1000 2000 code\nram 1000 77000 4K\n"
+    before.add(lines)
+    if pid != 5 { after.add(lines) }
+  }
+
+  (before, after) = (before + "end", after + "end")
+  expect explain(pair_fast(before, after)) == explain(pair(before, after))
 }
 
 // Each capture is given with semicolons between its lines.
 fn ram_changes(before: Str, after: Str) -> Text {
-  growth =
-    explain(parse("{before};end".replace(";", "\n")), parse("{after};end".replace(";", "\n")))
+  growth = explain(pair("{before};end".replace(";", "\n"), "{after};end".replace(";", "\n")))
   growth.changes
     .map(each => "{each.owner.process} {each.owner.region} {each.cause.name} {each.amount.ram}")
     .join(", ")

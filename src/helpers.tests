@@ -1,5 +1,6 @@
 import ./capture { Capture }
 import ./decoder { margin }
+import ./pairing { Paired, Pairer, Pairing }
 import ./parser { Parser, Passage, parse_line }
 import ./scanner { Chunk, Detail, Tuning, scan }
 
@@ -17,8 +18,18 @@ pub fn chunk_of(lines: [u8]) -> Chunk {
 }
 
 // Reads a capture as the command does, but decodes even a single page if it can.
-pub fn parse_fast(text: [u8], detail: Detail) -> Capture {
-  var parser = Parser(true)
+fn read_fast(text: [u8], detail: Detail) -> Parser {
+  var parser = Parser()
   parser.add(scan(chunk_of(text), detail, Tuning { min_pages: 1 }))
-  parser.finish()
+  parser
+}
+
+pub fn parse_fast(text: [u8], detail: Detail) -> Capture { read_fast(text, detail).finish() }
+
+pub fn pair(before: [u8], after: [u8]) -> Paired {
+  Paired { before: parse(before), after: parse(after), pairing: Pairing {} }
+}
+
+pub fn pair_fast(before: [u8], after: [u8]) -> Paired {
+  Pairer().finish(read_fast(before, :address).builder, read_fast(after, :address).builder)
 }

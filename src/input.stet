@@ -1,7 +1,7 @@
 // Reads a capture on all cores, a chunk at a time, so that its text is never all in memory.
 import cores
 import io
-import ./capture { Capture }
+import ./capture { Builder }
 import ./decoder { margin }
 import ./parser { Parser }
 import ./scanner { Chunk, Detail, Tuning, scan }
@@ -11,13 +11,14 @@ const overlap = 4 * margin
 
 const byte_order_mark = "\u{feff}"
 
-pub fn load(path: Path?, detail: Detail, tuning: Tuning = Tuning {}) -> Capture {
+pub fn load(path: Path?, detail: Detail, tuning: Tuning = Tuning {}) -> Builder {
   parser = match take open(path) {
     :file(file, size) => read_file(file, size, detail, tuning)
     :stream(reader) => read_stream(reader, detail, tuning)
   }
 
-  parser.finish()
+  parser.check_ended()
+  parser.builder
 }
 
 // Only a file can be read out of order.
@@ -44,7 +45,7 @@ fn read_file(file: io.File, size: Size, detail: Detail, tuning: Tuning) -> Parse
   cores.fold(
     List.filled_by(size.ceil_div(chunk_size), number => number * chunk_size),
     :in_order,
-    Parser(detail is not :address),
+    Parser(),
     start => scan(read_chunk(file, size, start, min(start + chunk_size, size)), detail, tuning),
     (edit parser, take passage) => parser.add(passage),
   )
@@ -80,7 +81,7 @@ fn read_stream(take reader: io.Reader, detail: Detail, tuning: Tuning) -> Parser
     reader,
     (edit source) => next_chunk(edit source, tuning.chunk_size),
     :in_order,
-    Parser(detail is not :address),
+    Parser(),
     (take chunk) => scan(chunk, detail, tuning),
     (edit so_far, take passage) => so_far.add(passage),
   )

@@ -1,5 +1,6 @@
 import sim
 import system { FakeDisk }
+import ./capture { Capture, Mapping, Region, Stray }
 import ./helpers { parse }
 import ./model { machine_of, random_entries }
 import ./parser { BadCapture }
@@ -18,15 +19,29 @@ fn read_in_chunks(text: [u8], is_stream: Bool, chunk_size: Size) -> Capture {
   }
 }
 
+// Returns all that a capture says, with a mapping for each page of its stretches.
+fn contents(take whole: Capture) -> (List<Text>, List<Region>, List<Mapping>) {
+  var singles = List<Stray>()
+  for stretch, each in whole.stretches {
+    for index, frame in each.pages.frames {
+      singles.push(Stray { stretch, virtual: each.pages.virtual(index), frame, is_stand_in: false })
+    }
+  }
+
+  whole.keep_strays(singles)
+  regions = whole.regions.map(region => Region { ..region, first_stretch: 0, end_stretch: 0 })
+  (whole.pids().map(pid => "{pid} {whole.name_of(pid)}"), regions, whole.mappings)
+}
+
 test "a capture is the same wherever it's cut" (seed: u32, is_stream: Bool, size: ChunkSize) {
   text = machine_of(random_entries(seed)).text
-  expect read_in_chunks(text, is_stream, size) == parse(text)
+  expect contents(read_in_chunks(text, is_stream, size)) == contents(parse(text))
 }
 
 test "chunks can finish in any order" {
   text = machine_of(random_entries(1)).text
   simulate(only: [], () => {
-    expect read_in_chunks(text, sim.one_of([false, true]), 200) == parse(text)
+    expect contents(read_in_chunks(text, sim.one_of([false, true]), 200)) == contents(parse(text))
   })
 }
 

@@ -17,6 +17,10 @@ pub data Interval {
   faces_mappings: Bool = false,
 }
 
+pub fn Interval.stretch(self, side: Size) -> Size {
+  @stretches[side] else panic("the interval should have pages in that capture")
+}
+
 // A stretch, or else consecutive mappings.
 data Extent { start: Virtual, end: Virtual, region: Size, stretch: Size? }
 

@@ -3,8 +3,9 @@ import cli
 import cores
 import io
 import system
-import ./capture { Capture, Pid }
+import ./capture { Builder, Capture, Pid }
 import ./input
+import ./pairing { Pairer }
 import ./parser
 import ./report
 import ./scanner { Detail }
@@ -29,7 +30,9 @@ table Fault    | exit_code: u8 {
 
 data Failure { fault: Fault, message: Text }
 
-fn load(name: Str, path: Path?, detail: Detail) -> Capture {
+fn load(name: Str, path: Path?, detail: Detail) -> Capture { read(name, path, detail).finish() }
+
+fn read(name: Str, path: Path?, detail: Detail) -> Builder {
   input.load(path, detail) catch e {
     fail match e {
       parser.BadCapture(bad) => Failure { fault: :bad_capture, message: "{name}: {bad}" }
@@ -80,10 +83,8 @@ fn answer(command: Command) -> Text {
         fail Failure { fault: :bad_argument, message: "only one capture can be standard input" }
       }
 
-      report.comparison(
-        load(before.text(), before.path(), :address),
-        load(after.text(), after.path(), :address),
-      )
+      earlier = read(before.text(), before.path(), :address)
+      report.comparison(Pairer().finish(earlier, read(after.text(), after.path(), :address)))
     }
   }
 }

@@ -37,7 +37,7 @@ pub fn if_closed(capture: Capture, group: Set<Pid>) -> PageRelease {
 simd fn mark_band(capture: Capture, coverage: Coverage, sides: [u8], band: Band) -> PageRelease {
   var found = PageRelease {}, marks = [u8(0); slot_count]
   for zone in band.zones(capture.blocks) {
-    coverage.mark(zone, edit marks, stray_mark)
+    coverage.mark(zone, zone.process_count, edit marks, stray_mark)
     zone.visit(capture.blocks, (segment, block, _) => {
       side = sides[segment.block]
       for slot in block.slots[segment.start..segment.end] {

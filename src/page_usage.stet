@@ -7,7 +7,7 @@ import parallel
 import ./capture { Amount, Capture, Store, Stray, min_page_bits, min_page_size }
 import ./pages { address_of_frame }
 import ./shares { PageDivider }
-import ./zones { Band, Coverage, Zone, max_processes, slot_count }
+import ./zones { Band, Coverage, Zone, slot_count }
 
 // In bytes. Only `aliased` counts a page that the process has at a lower address too.
 pub data Charge { counted: Int = 0, private: Int = 0, share: Int = 0, aliased: Int = 0 }
@@ -21,6 +21,7 @@ const one_counted: u64 = 1 << 48
 // A slot's users are in the low half, and the number of the latest of them is in the high half.
 type Tally = u32
 const stray_tally: Tally = 0xffff_0000
+const max_processes = 0xfffe
 
 // What was counted in some of the zones of one store.
 type Count {
@@ -75,7 +76,7 @@ fn count_band(capture: Capture, coverage: Coverage, band: Band) -> Count {
   var found = Count(capture.stretches.size)
   var tallies = List.filled(slot_count, Tally(0)), places = List<u16>()
   for zone in band.zones(capture.blocks) {
-    coverage.mark(zone, edit tallies, stray_tally)
+    coverage.mark(zone, max_processes, edit tallies, stray_tally)
     places.grow_to(zone.page_count, 0)
     found.count_users(capture, zone, edit tallies, edit places)
     found.divide(capture, zone, tallies, places)

@@ -3,8 +3,8 @@
 // Most pages are on the same frame in both, so they're sorted once, and later counted once.
 import masks
 import parallel
-import ./capture { Capture, Stray, min_page_size }
-import ./intervals { Interval, max_interval_pages }
+import ./capture { Builder, Capture, Pid, Stray, min_page_size }
+import ./intervals { Interval, View, line_up, max_interval_pages }
 import ./pages { Frame, Pages, store_of_frame }
 import ./zones { Block, max_block_size }
 
@@ -34,15 +34,69 @@ const job_pages = 60_000
 // The blocks' accounts are the intervals. Moves are numbered in order, through all the intervals.
 pub data Pairing {
   intervals: List<Interval> = [],
-  move_counts: List<Size> = [],  // one for each interval
+  first_moves: List<Size> = [0],  // one for each interval, and then the end of the last
   blocks: List<Block<Tag>> = [],
 
   // Each capture's pages that have to be compared with the other's mappings.
   facing_mappings: [List<Stray>; 2] = [[], []],
 }
 
+pub fn Pairing.move_count(self) -> Size { @first_moves[@first_moves.size - 1] }
+
+// Two captures, whose stretches' pages are now in the pairing. Its blocks are in order of pid.
+pub data Paired { before: Capture, after: Capture, pairing: Pairing }
+
+// Pairs each process as soon as both captures have all of it, and then frees its pages.
+pub type Pairer {
+  pairing: Pairing = Pairing {},
+  seen: [Size; 2] = [0, 0],  // how many of each capture's processes were complete last time
+  waiting: Set<Pid> = Set(),
+}
+
+pub fn Pairer.new() -> Pairer { Pairer {} }
+
+pub fn Pairer.catch_up(edit self, edit before: Builder, edit after: Builder) {
+  var ready = List<Pid>()
+  @find_ready(before, 0, edit ready)
+  @find_ready(after, 1, edit ready)
+  @pair_processes(edit before, edit after, ready)
+}
+
+// The processes that still wait are in only one of the two.
+pub fn Pairer.finish(take self, take before: Builder, take after: Builder) -> Paired {
+  @catch_up(edit before, edit after)
+  @pair_processes(edit before, edit after, @waiting.keys())
+  @pairing.blocks.sort_by_int(block => block.pid)
+  Paired { before: before.finish(), after: after.finish(), pairing: @pairing }
+}
+
+fn Pairer.find_ready(edit self, builder: Builder, side: Size, edit ready: List<Pid>) {
+  for index in @seen[side]..builder.complete.size {
+    pid = builder.complete.key_at(index)
+    if @waiting.swap_remove(pid) { ready.push(pid) } else { @waiting.add(pid) }
+  }
+
+  @seen[side] = builder.complete.size
+}
+
+fn Pairer.pair_processes(edit self, edit before: Builder, edit after: Builder, pids: [Pid]) {
+  lined_up = pids.flat_map(pid => line_up(pid, view_of(before, pid), view_of(after, pid)))
+  @pairing.add(before.capture, after.capture, lined_up)
+  for pid in pids {
+    before.drop_pages(pid)
+    after.drop_pages(pid)
+  }
+}
+
+fn view_of(builder: Builder, pid: Pid) -> View {
+  whole = builder.capture
+  (first, end) = builder.complete.get(pid)
+    else return View { capture: whole, name: none, regions: [] }
+  View { capture: whole, name: whole.name_of(pid), regions: whole.regions[first..end] }
+}
+
 // Each process's intervals are together, in order of address.
-pub fn Pairing.add(edit self, before: Capture, after: Capture, intervals: [Interval]) {
+fn Pairing.add(edit self, before: Capture, after: Capture, intervals: [Interval]) {
   var jobs = List<[Interval]>()
   for own in intervals.chunks_by(interval => interval.pid) {
     var first = 0, pages = 0
@@ -67,7 +121,8 @@ fn Pairing.append(edit self, take part: Pairing) {
   for edit block in part.blocks { block.first_account += @intervals.size }
   @blocks.append(take part.blocks)
   @intervals.extend(part.intervals)
-  @move_counts.extend(part.move_counts)
+  earlier_moves = @move_count()
+  for end in part.first_moves[1..] { @first_moves.push(earlier_moves + end) }
   for side in 0..2 { @facing_mappings[side].extend(part.facing_mappings[side]) }
 }
 
@@ -80,7 +135,7 @@ fn pair(before: Capture, after: Capture, intervals: [Interval]) -> Pairing {
         stretch = interval.stretches[side] else continue
         for index, frame in part.frames {
           virtual = part.base + Int(part.offsets[index]) * min_page_size
-          pairing.facing_mappings[side].push(Stray { stretch, virtual, frame })
+          pairing.facing_mappings[side].push(Stray { stretch, virtual, frame, is_stand_in: false })
         }
       }
 
@@ -89,7 +144,7 @@ fn pair(before: Capture, after: Capture, intervals: [Interval]) -> Pairing {
 
     if not batch.has_room() { pairing.add_block(replace(edit batch, Batch {})) }
     pairing.intervals.push(interval)
-    pairing.move_counts.push(batch.add(parts[0], parts[1]))
+    pairing.first_moves.push(pairing.move_count() + batch.add(parts[0], parts[1]))
   }
 
   pairing.add_block(batch)

@@ -34,7 +34,7 @@ test "each change is found, wherever it comes among unchanged pages" {
   same = List.filled(each(0, 15, 16, 17, 40), 9)
   pairing = paired(same + [1, 0, 3, 4, -5] + same, same + [0, 2, -3, 6, -7] + same)
   fates = pairing.blocks[0].tags.map(fate_of)
-  expect fates.count(fate => fate is :kept) == 2 * same.size and pairing.move_counts.sum() == 2
+  expect fates.count(fate => fate is :kept) == 2 * same.size and pairing.move_count() == 2
   expect fates.filter(fate => fate is not :kept) == [
     :unmapped,
     :mapped,

@@ -55,16 +55,9 @@ pub fn Passage.add(edit self, take next: Statement?) {
 }
 
 // Takes a capture's passages in order, and checks that their statements fit together.
-pub type Parser {
-  builder: Builder,
-  keeps_stretches: Bool,
-  lines_read: Int = 0,
-  has_ended: Bool = false,
-}
+pub type Parser { pub builder: Builder, lines_read: Int = 0, has_ended: Bool = false }
 
-pub fn Parser.new(keeps_stretches: Bool = false) -> Parser {
-  Parser { builder: Builder(), keeps_stretches }
-}
+pub fn Parser.new() -> Parser { Parser { builder: Builder() } }
 
 pub fn Parser.add(edit self, take passage: Passage) {
   for (lines_before, statement) in take passage.statements {
@@ -82,11 +75,15 @@ pub fn Parser.add(edit self, take passage: Passage) {
   @lines_read += passage.line_count
 }
 
-pub fn Parser.finish(take self) -> Capture {
+// Call this when the text has run out.
+pub fn Parser.check_ended(self) {
   if not @has_ended {
     fail BadCapture { line_number: @lines_read + 1, problem: :syntax(:cut_short) }
   }
+}
 
+pub fn Parser.finish(take self) -> Capture {
+  @check_ended()
   @builder.finish()
 }
 
@@ -99,15 +96,17 @@ fn Parser.apply(edit self, take statement: Statement, edit line_number: Int) {
     :region(start, end, name) => @builder.add_region(start, end, name)
     :mapping(virtual, store, address, page_bits, count) =>
       @builder.add_mapping(virtual, store, address, page_bits, count)
-    :pages(found) if @keeps_stretches and @builder.has_room_for(found) =>
-      @builder.add_stretch(found)
+    :pages(found) if @builder.has_room_for(found) => @builder.add_stretch(found)
     :block(block, stretch_count) => @builder.add_block(block, stretch_count)
     :pages(found) => for index, frame in found.frames {
       (store, address) = (store_of_frame(frame), address_of_frame(frame))
       @builder.add_mapping(found.virtual(index), store, address, min_page_bits, 1)
       line_number += 1
     }
-    :end => @has_ended = true
+    :end => {
+      @builder.end_process()
+      @has_ended = true
+    }
     :mistake(syntax) => fail syntax
   }
 }

@@ -1,7 +1,9 @@
 // Words each command's answer. Figures are in exact bytes, so that the columns add up.
 import unicode { Align }
 import ./capture { Amount, Capture, Pid }
-import ./growth { Cause, Change }
+import ./causes { Cause }
+import ./growth { Change }
+import ./pairing { Paired }
 import ./release
 import ./usage { Usage }
 
@@ -51,8 +53,8 @@ pub fn closing(take capture: Capture, group: Set<Pid>) -> Text {
     + format_table(rows, label_columns: 1)
 }
 
-pub fn comparison(before: Capture, after: Capture) -> Text {
-  found = growth.explain(before, after)
+pub fn comparison(take paired: Paired) -> Text {
+  found = growth.explain(paired)
   summary = "Before: {describe(found.before)}.\nAfter:  {describe(found.after)}.\n\n"
   if found.changes.is_empty() { return summary + "No region's share has changed.\n" }
 

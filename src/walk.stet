@@ -16,6 +16,7 @@ pub data Piece {
   users: Users,
   rank: u32,       // how many of the users have a lower pid
   is_alias: Bool,  // whether the process also maps these pages at a lower address
+  is_stand_in: Bool,
 } where rank < users
 
 pub fn Piece.store(self) -> Store { store_of(@location) }
@@ -101,6 +102,7 @@ pub Walk is Iterator {
       users: tally.users,
       rank: tally.users_walked - 1,
       is_alias,
+      is_stand_in: mapping.is_stand_in,
     }
 
     @span += 1

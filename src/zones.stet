@@ -13,9 +13,6 @@ const zone_count = 2 * swap_flag / slot_count
 
 pub const max_block_size = 0xffff
 
-// The tables can tell this many processes apart.
-pub const max_processes = 0x7ffe
-
 // About how many jobs to make of the zones.
 const band_count = 16
 
@@ -202,8 +199,9 @@ pub fn Coverage.of(lists: [[Mapping]]) -> Coverage {
   Coverage { ranges: joined }
 }
 
-// Puts `mark` in each slot whose pages are strays. All are, if the zone has too many processes.
-pub fn Coverage.mark<T: Plain>(self, zone: Zone, edit table: [T], mark: T) {
+// Puts `mark` in each slot whose pages are strays. All are, if the zone has more processes
+// than the table can tell apart.
+pub fn Coverage.mark<T: Plain>(self, zone: Zone, max_processes: Size, edit table: [T], mark: T) {
   if zone.process_count > max_processes { table.fill(mark) }
 
   first: Int = zone.first_frame

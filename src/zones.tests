@@ -36,7 +36,7 @@ fn covered_slots(mappings: [(Int, Int)], first_frame: Frame) -> List<Int> {
   })
 
   var table = List.filled(slot_count, false)
-  Coverage.of([runs[..]]).mark(Zone { first_frame }, edit table, true)
+  Coverage.of([runs[..]]).mark(Zone { first_frame }, 1, edit table, true)
   List.filled_by(slot_count, slot => slot).filter(slot => table[slot])
 }
 
