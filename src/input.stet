@@ -1,9 +1,10 @@
 // Reads a capture on all cores, a chunk at a time, so that its text is never all in memory.
 import cores
 import io
-import ./capture { Builder }
+import ./capture { Capture }
 import ./decoder { margin }
-import ./parser { Parser }
+import ./pairing { Paired, Pairer }
+import ./parser { BadCapture, Parser }
 import ./scanner { Chunk, Detail, Tuning, scan }
 
 // How much of a file to read on each side of a chunk, which is usually enough to end its last line.
@@ -11,18 +12,87 @@ const overlap = 4 * margin
 
 const byte_order_mark = "\u{feff}"
 
-pub fn load(path: Path?, detail: Detail, tuning: Tuning = Tuning {}) -> Builder {
-  parser = match take open(path) {
-    :file(file, size) => read_file(file, size, detail, tuning)
-    :stream(reader) => read_stream(reader, detail, tuning)
+// How many chunks of each of two captures to read before pairing the processes that are complete.
+const chunks_per_turn = 64
+
+// What went wrong, and the name that the command line has for the capture.
+pub type LoadError = bad_capture(name: Text, BadCapture) | unreadable(io.Error)
+
+// A path of none stands for standard input.
+pub data Named { name: Text, path: Path? }
+
+pub fn load(named: Named, detail: Detail, tuning: Tuning = Tuning {}) -> Capture {
+  var input = Input(named, detail, tuning)
+  input.read_rest()
+  input.parser.builder.finish()
+}
+
+// Reads two files in turns, so that only a few processes are ever waiting to be paired. It still
+// fails as if it had read all of the first before opening the second.
+pub fn load_pair(before: Named, after: Named, tuning: Tuning = Tuning {}) -> Paired {
+  var earlier = Input(before, :address, tuning), pairer = Pairer()
+
+  // One program may be writing both, so never wait for the second until the first has been read.
+  if earlier.source is :stream(_) { earlier.read_rest() }
+  var later = Input(after, :address, tuning) catch e { fail earlier.first_failure(e) }
+  if later.source is :stream(_) { earlier.read_rest() }
+
+  while earlier.source is not :finished or later.source is not :finished {
+    earlier.read(chunks_per_turn)
+    later.read(chunks_per_turn) catch e { fail earlier.first_failure(e) }
+    pairer.catch_up(edit earlier.parser.builder, edit later.parser.builder)
   }
 
-  parser.check_ended()
-  parser.builder
+  pairer.finish(earlier.parser.builder, later.parser.builder)
+}
+
+// A capture that's being read.
+type Input { name: Text, source: Source, detail: Detail, tuning: Tuning, parser: Parser }
+
+fn Input.new(named: Named, detail: Detail, tuning: Tuning) -> Input {
+  source = open(named.path) catch e { fail LoadError.unreadable(e) }
+  Input { name: named.name, source, detail, tuning, parser: Parser() }
+}
+
+fn Input.read_rest(edit self) { @read(Size.largest()) }
+
+// Returns a later capture's failure, unless this one has a failure of its own.
+fn Input.first_failure(edit self, take later: LoadError) -> LoadError {
+  @read_rest() catch e { return e }
+  later
+}
+
+// Reads some more of a file, or all of a stream.
+fn Input.read(edit self, max_chunks: Size) {
+  parser = replace(edit @parser, Parser())
+  {
+    @parser = match replace(edit @source, :finished) {
+      :file(file, size, start) => {
+        starts = List.filled_by(
+          min((size - start).ceil_div(@tuning.chunk_size), max_chunks),
+          number => start + number * @tuning.chunk_size,
+        )
+
+        end = start + starts.size * @tuning.chunk_size
+        further = read_file(parser, file, size, starts, @detail, @tuning)
+        if end < size { @source = :file(file, size, end) }
+        further
+      }
+      :stream(reader) => read_stream(parser, reader, @detail, @tuning)
+      :finished => parser
+    }
+
+    if @source is :finished { @parser.check_ended() }
+  } catch e {
+    fail match e {
+      BadCapture(bad) => LoadError.bad_capture(@name, bad)
+      io.Error(error) => LoadError.unreadable(error)
+    }
+  }
 }
 
 // Only a file can be read out of order.
-type Source = file(io.File, size: Size) | stream(io.Reader)
+type Source = file(io.File, size: Size, position: Size) | stream(io.Reader) | finished
 
 fn open(path: Path?) -> Source {
   file = match path {
@@ -34,20 +104,30 @@ fn open(path: Path?) -> Source {
   // small.
   stat = file.stat()
   if stat.kind is :file and stat.size > 1 << 16 {
-    :file(file, stat.size)
+    :file(file, stat.size, 0)
   } else {
     :stream(file.into_reader())
   }
 }
 
-fn read_file(file: io.File, size: Size, detail: Detail, tuning: Tuning) -> Parser {
-  chunk_size = tuning.chunk_size
+fn read_file(
+  take parser: Parser,
+  file: io.File,
+  size: Size,
+  starts: [Int],
+  detail: Detail,
+  tuning: Tuning,
+) -> Parser {
   cores.fold(
-    List.filled_by(size.ceil_div(chunk_size), number => number * chunk_size),
+    starts,
     :in_order,
-    Parser(),
-    start => scan(read_chunk(file, size, start, min(start + chunk_size, size)), detail, tuning),
-    (edit parser, take passage) => parser.add(passage),
+    parser,
+    start => scan(
+      read_chunk(file, size, start, min(start + tuning.chunk_size, size)),
+      detail,
+      tuning,
+    ),
+    (edit so_far, take passage) => so_far.add(passage),
   )
 }
 
@@ -76,17 +156,27 @@ fn next_line_start(text: [u8], at: Size) -> Size {
   at + (text[at - 1..].find('\n') else return text.size)
 }
 
-fn read_stream(take reader: io.Reader, detail: Detail, tuning: Tuning) -> Parser {
-  (parser, _) = cores.fold_stream(
+fn read_stream(
+  take parser: Parser,
+  take reader: io.Reader,
+  detail: Detail,
+  tuning: Tuning,
+) -> Parser {
+  // A small capture is read in less time than the other cores take to start.
+  first = next_chunk(edit reader, tuning.chunk_size) else return parser
+  parser.add(scan(first, detail, tuning))
+  if reader.fill(1) == 0 { return parser }
+
+  (further, _) = cores.fold_stream(
     reader,
     (edit source) => next_chunk(edit source, tuning.chunk_size),
     :in_order,
-    Parser(),
+    parser,
     (take chunk) => scan(chunk, detail, tuning),
     (edit so_far, take passage) => so_far.add(passage),
   )
 
-  parser
+  further
 }
 
 // Takes `chunk_size` bytes and the rest of the line that they end in, and gives them margins.

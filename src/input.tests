@@ -1,9 +1,11 @@
 import sim
 import system { FakeDisk }
-import ./capture { Capture, Mapping, Region, Stray }
-import ./helpers { parse }
+import ./capture { Mapping, Region, Stray }
+import ./crowd { crowd }
+import ./growth
+import ./helpers { pair, parse }
 import ./model { machine_of, random_entries }
-import ./parser { BadCapture }
+import ./usage
 
 with Fs, Disk, FileInfo, FileControl = FakeDisk.new()
 
@@ -12,10 +14,12 @@ type ChunkSize = Int where 1 <= it <= 700
 fn read_in_chunks(text: [u8], is_stream: Bool, chunk_size: Size) -> Capture {
   io.save("capture", text)
   file = io.open("capture")
+  tuning = Tuning { chunk_size, min_pages: 1 }
   if is_stream {
-    read_stream(file.into_reader(), :address, Tuning { chunk_size, min_pages: 1 }).finish()
+    read_stream(Parser(), file.into_reader(), :address, tuning).finish()
   } else {
-    read_file(file, text.size, :address, Tuning { chunk_size, min_pages: 1 }).finish()
+    starts = List.filled_by(text.size.ceil_div(chunk_size), number => number * chunk_size)
+    read_file(Parser(), file, text.size, starts, :address, tuning).finish()
   }
 }
 
@@ -69,5 +73,31 @@ test "the first mistake is reported, with its line" (is_stream: Bool, size: Chun
 
 test "a file that shrinks while it's read is refused" {
   io.save("capture", "end\n")
-  expect read_file(io.open("capture"), 5, :address, Tuning {}) fails io.Error { reason: :busy, .. }
+  expect read_file(Parser(), io.open("capture"), 5, [0], :address, Tuning {}) fails io.Error {
+    reason: :busy,
+    ..,
+  }
+}
+
+// Pads the text with a comment, so that it's too large to be read as a stream.
+fn saved(name: Str, text: Str) -> Named {
+  io.save("./{name}", "{text}#{" ".repeat(1 << 16)}")
+  Named { name, path: "./{name}" }
+}
+
+test "the figures are the same in many chunks and turns" (seed: u32, variant: u32, size: u8) {
+  (before, after) = (crowd(seed), crowd(seed, variant))
+  tuning = Tuning { chunk_size: 100 + Int(size), min_pages: 1 + size % 3 }
+  expect usage.survey(load(saved("a", before), :region, tuning)) == usage.survey(parse(before))
+  expect growth.explain(load_pair(saved("a", before), saved("b", after), tuning))
+    == growth.explain(pair(before, after))
+}
+
+test "a mistake late in the first capture comes before anything that's wrong with the second" {
+  first = saved("a", "#{" ".repeat(40_000)}\nrom\n")
+  second = if each(false, true) { saved("b", "rom\n") } else { Named { name: "c", path: "c" } }
+  expect load_pair(first, second, Tuning { chunk_size: 500 }) fails :bad_capture("a", BadCapture {
+    line_number: 2,
+    ..,
+  })
 }

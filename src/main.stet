@@ -3,12 +3,10 @@ import cli
 import cores
 import io
 import system
-import ./capture { Builder, Capture, Pid }
-import ./input
-import ./pairing { Pairer }
+import ./capture { Capture, Pid }
+import ./input { LoadError, Named }
 import ./parser
 import ./report
-import ./scanner { Detail }
 
 // Shows who owns the memory in a capture of page tables. A capture is a file, or - for standard
 // input, and a process is a pid or a name.
@@ -30,14 +28,10 @@ table Fault    | exit_code: u8 {
 
 data Failure { fault: Fault, message: Text }
 
-fn load(name: Str, path: Path?, detail: Detail) -> Capture { read(name, path, detail).finish() }
-
-fn read(name: Str, path: Path?, detail: Detail) -> Builder {
-  input.load(path, detail) catch e {
-    fail match e {
-      parser.BadCapture(bad) => Failure { fault: :bad_capture, message: "{name}: {bad}" }
-      io.Error(error) => Failure { fault: :bad_argument, message: error.unquoted() }
-    }
+fn failure_of(error: LoadError) -> Failure {
+  match error {
+    :bad_capture(name, bad) => Failure { fault: :bad_capture, message: "{name}: {bad}" }
+    :unreadable(reason) => Failure { fault: :bad_argument, message: reason.unquoted() }
   }
 }
 
@@ -63,9 +57,10 @@ fn find_processes(capture: Capture, words: [Text]) -> Set<Pid> {
 
 fn answer(command: Command) -> Text {
   match command {
-    :processes(file) => report.processes(load(file.text(), file.path(), :process))
+    :processes(file) =>
+      report.processes(input.load(Named { name: file.text(), path: file.path() }, :process))
     :regions(file, words) => {
-      capture = load(file.text(), file.path(), :region)
+      capture = input.load(Named { name: file.text(), path: file.path() }, :region)
       chosen = if words.is_empty() {
         Set.of(capture.pids())
       } else {
@@ -75,7 +70,7 @@ fn answer(command: Command) -> Text {
       report.regions(capture, chosen)
     }
     :close(file, words) => {
-      capture = load(file.text(), file.path(), :process)
+      capture = input.load(Named { name: file.text(), path: file.path() }, :process)
       report.closing(capture, find_processes(capture, words))
     }
     :growth(before, after) => {
@@ -83,14 +78,18 @@ fn answer(command: Command) -> Text {
         fail Failure { fault: :bad_argument, message: "only one capture can be standard input" }
       }
 
-      earlier = read(before.text(), before.path(), :address)
-      report.comparison(Pairer().finish(earlier, read(after.text(), after.path(), :address)))
+      report.comparison(
+        input.load_pair(
+          Named { name: before.text(), path: before.path() },
+          Named { name: after.text(), path: after.path() },
+        )
+      )
     }
   }
 }
 
 fn run(command: Command) {
-  output = answer(command)
+  output = answer(command) catch LoadError(error) { fail failure_of(error) }
   io.with_stdout(add => add(output)) catch e {
     fail Failure { fault: :lost_output, message: "the output is incomplete: {e.text()}" }
   }
