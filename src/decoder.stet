@@ -183,7 +183,7 @@ inline fn Stages.decode_frames(edit self, layout: Layout, first: Size, edit fram
     if layout.tail.differences(0, @words[0][first + k]) != 0 { shift[k] = 64 }
   }
 
-  for k in 0..lanes { frames[first + k] = u32.wrap(frame[k]) }
+  for k in 0..lanes { frames[first + k] = u32.wrap(frame[k]) % swap_flag }
   for k in 0..lanes { @shifts[first + k] = shift[k] }
 }
 
@@ -212,7 +212,7 @@ inline fn Stages.decode_heads<parts>(edit self, layout: Layout, first: Size, edi
     @page_digits.store_le32((first + k) * max_page_digits, u32.wrap(digits[k]))
   }
 
-  for k in 0..lanes { frames[first + k] |= u32.wrap(store[k]) }
+  for k in 0..lanes { frames[first + k] |= u32.wrap(store[k]) & swap_flag }
 }
 
 // Decodes sixteen pages' digits, and returns a bit for each line that doesn't fit.

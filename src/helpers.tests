@@ -2,7 +2,7 @@ import ./capture { Capture }
 import ./decoder { margin }
 import ./pairing { Paired, Pairer, Pairing }
 import ./parser { Parser, Passage, parse_line }
-import ./scanner { Chunk, Detail, Tuning, scan }
+import ./scanner { Detail, Scanner, Tuning }
 
 // This is the plain way to read a capture: a line at a time, with a mapping for each.
 pub fn parse(text: [u8]) -> Capture {
@@ -12,15 +12,17 @@ pub fn parse(text: [u8]) -> Capture {
   parser.finish()
 }
 
-pub fn chunk_of(lines: [u8]) -> Chunk {
+pub fn scan(lines: [u8], detail: Detail, tuning: Tuning) -> Passage {
+  var scanner = Scanner(detail, tuning)
   text = concat(["\n".repeat(margin), lines, "\n".repeat(margin)])
-  Chunk { text, start: margin, end: margin + lines.size }
+  scanner.add_chunk(text, margin, margin + lines.size)
+  scanner.finish()
 }
 
 // Reads a capture as the command does, but decodes even a single page if it can.
 fn read_fast(text: [u8], detail: Detail) -> Parser {
   var parser = Parser()
-  parser.add(scan(chunk_of(text), detail, Tuning { min_pages: 1 }))
+  parser.add(scan(text, detail, Tuning { min_pages: 1 }))
   parser
 }
 

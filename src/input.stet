@@ -4,16 +4,16 @@ import io
 import ./capture { Capture }
 import ./decoder { margin }
 import ./pairing { Paired, Pairer }
-import ./parser { BadCapture, Parser }
-import ./scanner { Chunk, Detail, Tuning, scan }
+import ./parser { BadCapture, Parser, Passage }
+import ./scanner { Detail, Scanner, Tuning }
 
 // How much of a file to read on each side of a chunk, which is usually enough to end its last line.
 const overlap = 4 * margin
 
 const byte_order_mark = "\u{feff}"
 
-// How many chunks of each of two captures to read before pairing the processes that are complete.
-const chunks_per_turn = 64
+// How many jobs of each of two captures to read before pairing the processes that are complete.
+const jobs_per_turn = 24
 
 // What went wrong, and the name that the command line has for the capture.
 pub type LoadError = bad_capture(name: Text, BadCapture) | unreadable(io.Error)
@@ -38,8 +38,8 @@ pub fn load_pair(before: Named, after: Named, tuning: Tuning = Tuning {}) -> Pai
   if later.source is :stream(_) { earlier.read_rest() }
 
   while earlier.source is not :finished or later.source is not :finished {
-    earlier.read(chunks_per_turn)
-    later.read(chunks_per_turn) catch e { fail earlier.first_failure(e) }
+    earlier.read(jobs_per_turn)
+    later.read(jobs_per_turn) catch e { fail earlier.first_failure(e) }
     pairer.catch_up(edit earlier.parser.builder, edit later.parser.builder)
   }
 
@@ -63,23 +63,12 @@ fn Input.first_failure(edit self, take later: LoadError) -> LoadError {
 }
 
 // Reads some more of a file, or all of a stream.
-fn Input.read(edit self, max_chunks: Size) {
-  parser = replace(edit @parser, Parser())
+fn Input.read(edit self, max_jobs: Size) {
   {
-    @parser = match replace(edit @source, :finished) {
-      :file(file, size, start) => {
-        starts = List.filled_by(
-          min((size - start).ceil_div(@tuning.chunk_size), max_chunks),
-          number => start + number * @tuning.chunk_size,
-        )
-
-        end = start + starts.size * @tuning.chunk_size
-        further = read_file(parser, file, size, starts, @detail, @tuning)
-        if end < size { @source = :file(file, size, end) }
-        further
-      }
-      :stream(reader) => read_stream(parser, reader, @detail, @tuning)
-      :finished => parser
+    match replace(edit @source, :finished) {
+      :file(file, size, start) => @read_file(file, size, start, max_jobs)
+      :stream(reader) => @read_stream(reader)
+      :finished => {}
     }
 
     if @source is :finished { @parser.check_ended() }
@@ -110,39 +99,52 @@ fn open(path: Path?) -> Source {
   }
 }
 
-fn read_file(
-  take parser: Parser,
-  file: io.File,
-  size: Size,
-  starts: [Int],
-  detail: Detail,
-  tuning: Tuning,
-) -> Parser {
-  cores.fold(
-    starts,
+fn Input.read_file(edit self, take file: io.File, size: Size, position: Size, max_jobs: Size) {
+  (detail, tuning) = (@detail, @tuning)
+  job_size = tuning.chunk_size * tuning.chunks_per_job
+  job_count = min((size - position).ceil_div(job_size), max_jobs)
+  @parser = cores.fold(
+    List.filled_by(job_count, number => position + number * job_size),
     :in_order,
-    parser,
-    start => scan(
-      read_chunk(file, size, start, min(start + tuning.chunk_size, size)),
-      detail,
-      tuning,
-    ),
-    (edit so_far, take passage) => so_far.add(passage),
+    replace(edit @parser, Parser()),
+    first => {
+      var scanner = Scanner(detail, tuning), buffer = List<u8>()
+      for start in first..min(first + job_size, size) by tuning.chunk_size {
+        (from, to) =
+          read_chunk(file, size, start, min(start + tuning.chunk_size, size), edit buffer)
+        scanner.add_chunk(buffer, from, to)
+      }
+
+      scanner.finish()
+    },
+    (edit parser, take passage) => parser.add(passage),
   )
+
+  end = position + job_count * job_size
+  if end < size { @source = :file(file, size, end) }
 }
 
-// Returns the lines of the file that begin in `start..end`.
-fn read_chunk(file: io.File, file_size: Size, start: Size, end: Size) -> Chunk {
+// Reads the lines of the file that begin in `start..end`, and returns where they are in `text`.
+fn read_chunk(
+  file: io.File,
+  file_size: Size,
+  start: Size,
+  end: Size,
+  edit text: List<u8>,
+) -> (Size, Size) {
   offset = max(start - overlap, 0)
   var extra = overlap
   loop {
     limit = min(end + extra, file_size)
-    text = file.read_exact(offset, limit - offset) else fail file.error(:busy)
+    text.grow_to(limit - offset, 0)
+    text.truncate(limit - offset)
+    if file.read_at(offset, edit text) < text.size { fail file.error(:busy) }
+
     first = if start == 0 { first_line_start(text) } else { next_line_start(text, start - offset) }
-    if first >= end - offset and start > 0 { return Chunk { text: [], start: 0, end: 0 } }
+    if first >= end - offset and start > 0 { return (0, 0) }
 
     last = next_line_start(text, end - offset)
-    if last < text.size or limit == file_size { return Chunk { text, start: first, end: last } }
+    if last < text.size or limit == file_size { return (first, last) }
     extra *= 2
   }
 }
@@ -156,33 +158,43 @@ fn next_line_start(text: [u8], at: Size) -> Size {
   at + (text[at - 1..].find('\n') else return text.size)
 }
 
-fn read_stream(
-  take parser: Parser,
-  take reader: io.Reader,
-  detail: Detail,
-  tuning: Tuning,
-) -> Parser {
+fn Input.read_stream(edit self, take reader: io.Reader) {
+  (detail, tuning) = (@detail, @tuning)
+
   // A small capture is read in less time than the other cores take to start.
-  first = next_chunk(edit reader, tuning.chunk_size) else return parser
-  parser.add(scan(first, detail, tuning))
-  if reader.fill(1) == 0 { return parser }
+  if next_job(edit reader, tuning) is some(job) { @parser.add(scan(job, detail, tuning)) }
+  if reader.fill(1) == 0 { return }
 
-  (further, _) = cores.fold_stream(
+  (@parser, _) = cores.fold_stream(
     reader,
-    (edit source) => next_chunk(edit source, tuning.chunk_size),
+    (edit source) => next_job(edit source, tuning),
     :in_order,
-    parser,
-    (take chunk) => scan(chunk, detail, tuning),
-    (edit so_far, take passage) => so_far.add(passage),
+    replace(edit @parser, Parser()),
+    (take job) => scan(job, detail, tuning),
+    (edit parser, take passage) => parser.add(passage),
   )
+}
 
-  further
+// The whole lines in `text[start..end]`.
+data Chunk { text: List<u8>, start: Size, end: Size }
+
+fn scan(job: [Chunk], detail: Detail, tuning: Tuning) -> Passage {
+  var scanner = Scanner(detail, tuning)
+  for chunk in job { scanner.add_chunk(chunk.text, chunk.start, chunk.end) }
+  scanner.finish()
+}
+
+fn next_job(edit reader: io.Reader, tuning: Tuning) -> List<Chunk>? {
+  var job = List<Chunk>()
+  while job.size < tuning.chunks_per_job and reader.fill(1) > 0 {
+    job.push(next_chunk(edit reader, tuning.chunk_size))
+  }
+
+  if job.is_empty() { none } else { job }
 }
 
 // Takes `chunk_size` bytes and the rest of the line that they end in, and gives them margins.
-fn next_chunk(edit reader: io.Reader, chunk_size: Size) -> Chunk? {
-  if reader.fill(1) == 0 { return none }
-
+fn next_chunk(edit reader: io.Reader, chunk_size: Size) -> Chunk {
   is_first = reader.position() == 0
   var text = List.filled(margin, u8('\n'))
   text.reserve(min(chunk_size, reader.position()) + overlap)

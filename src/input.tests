@@ -11,16 +11,22 @@ with Fs, Disk, FileInfo, FileControl = FakeDisk.new()
 
 type ChunkSize = Int where 1 <= it <= 700
 
-fn read_in_chunks(text: [u8], is_stream: Bool, chunk_size: Size) -> Capture {
+fn input_of(text: [u8], is_stream: Bool, chunk_size: Size) -> Input {
   io.save("capture", text)
   file = io.open("capture")
-  tuning = Tuning { chunk_size, min_pages: 1 }
-  if is_stream {
-    read_stream(Parser(), file.into_reader(), :address, tuning).finish()
-  } else {
-    starts = List.filled_by(text.size.ceil_div(chunk_size), number => number * chunk_size)
-    read_file(Parser(), file, text.size, starts, :address, tuning).finish()
+  Input {
+    name: "capture",
+    source: if is_stream { :stream(file.into_reader()) } else { :file(file, text.size, 0) },
+    detail: :address,
+    tuning: Tuning { chunk_size, chunks_per_job: 2, min_pages: 1 },
+    parser: Parser(),
   }
+}
+
+fn read_in_chunks(text: [u8], is_stream: Bool, chunk_size: Size) -> Capture {
+  var input = input_of(text, is_stream, chunk_size)
+  input.read_rest() catch :bad_capture(_, bad) { fail bad }
+  input.parser.finish()
 }
 
 // Returns all that a capture says, with a mapping for each page of its stretches.
@@ -45,7 +51,7 @@ test "a capture is the same wherever it's cut" (seed: u32, is_stream: Bool, size
 test "chunks can finish in any order" {
   text = machine_of(random_entries(1)).text
   simulate(only: [], () => {
-    expect contents(read_in_chunks(text, sim.one_of([false, true]), 200)) == contents(parse(text))
+    expect contents(read_in_chunks(text, sim.one_of([false, true]), 100)) == contents(parse(text))
   })
 }
 
@@ -72,11 +78,9 @@ test "the first mistake is reported, with its line" (is_stream: Bool, size: Chun
 }
 
 test "a file that shrinks while it's read is refused" {
-  io.save("capture", "end\n")
-  expect read_file(Parser(), io.open("capture"), 5, [0], :address, Tuning {}) fails io.Error {
-    reason: :busy,
-    ..,
-  }
+  var input = input_of("end\n\n", false, 100)
+  io.open_to_write("capture").resize(4)
+  expect input.read_rest() fails :unreadable(io.Error { reason: :busy, .. })
 }
 
 // Pads the text with a comment, so that it's too large to be read as a stream.
@@ -87,7 +91,12 @@ fn saved(name: Str, text: Str) -> Named {
 
 test "the figures are the same in many chunks and turns" (seed: u32, variant: u32, size: u8) {
   (before, after) = (crowd(seed), crowd(seed, variant))
-  tuning = Tuning { chunk_size: 100 + Int(size), min_pages: 1 + size % 3 }
+  tuning = Tuning {
+    chunk_size: 100 + Int(size),
+    chunks_per_job: 1 + size % 2,
+    min_pages: 1 + size % 3,
+  }
+
   expect usage.survey(load(saved("a", before), :region, tuning)) == usage.survey(parse(before))
   expect growth.explain(load_pair(saved("a", before), saved("b", after), tuning))
     == growth.explain(pair(before, after))
@@ -96,7 +105,7 @@ test "the figures are the same in many chunks and turns" (seed: u32, variant: u3
 test "a mistake late in the first capture comes before anything that's wrong with the second" {
   first = saved("a", "#{" ".repeat(40_000)}\nrom\n")
   second = if each(false, true) { saved("b", "rom\n") } else { Named { name: "c", path: "c" } }
-  expect load_pair(first, second, Tuning { chunk_size: 500 }) fails :bad_capture("a", BadCapture {
+  expect load_pair(first, second, Tuning { chunk_size: 100 }) fails :bad_capture("a", BadCapture {
     line_number: 2,
     ..,
   })

@@ -2,7 +2,7 @@
 import ./capture { Store, Virtual, min_page_bits, min_page_size }
 
 // The number of a 4K page in the first terabyte of a store, plus `swap_flag` if that's swap.
-pub type Frame = u32
+pub type Frame = u32 where it < 2 * swap_flag
 pub const swap_flag = 1 << 28
 
 pub fn has_frame(address: Int) -> Bool { address >> min_page_bits < swap_flag }

@@ -1,5 +1,5 @@
 import ./capture { Capture }
-import ./helpers { chunk_of, parse, parse_fast }
+import ./helpers { parse, parse_fast, scan }
 import ./parser { BadCapture }
 
 fn lines_of(offsets: [Int]) -> Text {
@@ -10,7 +10,7 @@ fn lines_of(offsets: [Int]) -> Text {
 
 test "ordinary lines are decoded, and a few on their own aren't" {
   text = lines_of(List.filled_by(500, offset => offset)) + "\n" + lines_of([600, 601])
-  passage = scan(chunk_of(text), :address, Tuning {})
+  passage = scan(text, :address, Tuning {})
   sizes =
     passage.statements.map(((_, each)) => if each is :pages(found) { found.frames.size } else { 0 })
   expect sizes == [16, 484, 0, 0] and passage.line_count == 503

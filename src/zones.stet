@@ -38,17 +38,21 @@ pub simd fn Block.of<Tag: Plain>(
   has_tags: Bool,
   tag_of: fn(Int, Int) -> Tag,
 ) -> Block<Tag> {
-  var next = [u16(0); zone_count], cuts = List<Cut>(), size: u16 = 0
+  var next = [0; zone_count], cuts = List<Cut>(), size = 0
   for frames in lists {
     for frame in frames { next[frame >> slot_bits] += 1 }
   }
 
-  for first in 0..zone_count by 32 {
-    var used = u64(masks.bitmask_x32(k => next[first + k] != 0))
+  for first in 0..zone_count by 8 {
+    var used = u64(0)
+    for k in 0..8 {
+      used |= if next[first + k] != 0 { u64(1) << k } else { 0 }
+    }
+
     while used != 0 {
       zone = first + masks.first_set_bit(used)
       (next[zone], size) = (size, size + next[zone])
-      cuts.push(Cut { zone: u16(zone), end: size })
+      cuts.push(Cut { zone: u16(zone), end: u16(size) })
       used = masks.clear_first_set_bit(used)
     }
   }
@@ -68,14 +72,14 @@ pub simd fn Block.of<Tag: Plain>(
 
 inline fn place(
   frames: [Frame],
-  edit next: [u16; zone_count],
+  edit next: [Int; zone_count],
   edit slots: [u16],
   placed: fn(Int, Int),
 ) {
   for index, frame in frames {
     at = next[frame >> slot_bits]
-    next[frame >> slot_bits] = at + 1
     slots[at] = u16(frame % slot_count)
+    next[frame >> slot_bits] = at + 1
     placed(index, at)
   }
 }
@@ -167,7 +171,7 @@ pub inline fn Zone.visit<Tag>(self, blocks: [Block<Tag>], visit: fn(Segment, Blo
   }
 }
 
-data Frames { start: Frame, end: Frame }
+data Frames { start: u32, end: u32 }
 
 // The frames that mappings cover. Zones know nothing of mappings, so a single page that's on one of
 // these is a *stray*, and has to be counted as a mapping too.
@@ -181,7 +185,7 @@ pub fn Coverage.of(lists: [[Mapping]]) -> Coverage {
       end = min(first + (mapping.size() >> min_page_bits), swap_flag)
       flag = if store_of(mapping.location) is :swap { swap_flag } else { 0 }
       if first < end {
-        ranges.push(Frames { start: Frame(flag + first), end: Frame(flag + end) })
+        ranges.push(Frames { start: u32(flag + first), end: u32(flag + end) })
       }
     }
   }

@@ -1,8 +1,6 @@
 import ./capture { physical_limit }
 
-type AnyFrame = u32 where it < 2 * swap_flag
-
-test "zones give back every page in order" (lists: List<List<AnyFrame>>) {
+test "zones give back every page in order" (lists: List<List<Frame>>) {
   var blocks = List<Block<Int>>(), expected = List<(Frame, Int, Int)>()
   for number, frames in lists {
     var block = Block.of([frames[..]], true, (_, index) => index)
