@@ -1,14 +1,13 @@
 // Counts the users of the single pages in both captures at once, and puts each change in a share
 // down to an interval and a cause. It takes the same two passes over a zone as page_usage does.
 import hint
-import parallel
 import ./capture { Amount, Store, Stray, min_page_bits, min_page_size }
 import ./causes { Cause }
 import ./pages { Frame, address_of_frame, store_of_frame }
 import ./pairing { Fate, Paired, Pairing, Tag, fate_of, tag_numbers }
 import ./shares
 import ./walk { Piece }
-import ./zones { Band, Block, Coverage, Zone, slot_count }
+import ./zones { Block, Coverage, Zone, slot_count }
 
 // From its lowest bit up, this has a slot's users in each capture, whether its latest process uses
 // it in each, and that process's number.
@@ -97,15 +96,19 @@ pub type PageGrowth {
 
 pub fn count(paired: Paired) -> PageGrowth {
   pairing = paired.pairing
-  bands = zones.bands_of(pairing.blocks)
-  coverage = if bands.is_empty() { Coverage.of([]) } else { coverage_of(paired) }
-  counts = parallel.map(bands, band => count_band(pairing, coverage, band))
+  coverage = if pairing.blocks.is_empty() { Coverage.of([]) } else { coverage_of(paired) }
+  workers = zones.sweep(
+    pairing.blocks,
+    store => Worker { found: Count(store, pairing) },
+    (edit worker, zone) => worker.add_zone(pairing, coverage, zone),
+  )
 
   var by_store = Store.all.map(store => Count(store, pairing))
   for edit total in by_store {
     store = total.store
     total.accounts.parallel_chunks(1024, (first, edit accounts) => {
-      for part in counts {
+      for worker in workers {
+        part = worker.found
         if part.store == store { add_accounts(edit accounts, part.accounts[first..]) }
       }
     })
@@ -113,7 +116,8 @@ pub fn count(paired: Paired) -> PageGrowth {
 
   var move_ends = List.filled(2 * pairing.move_count(), MoveEnd {})
   var strays = List<StrayPage>(), in_use = [Amount {}; 2]
-  for part in counts {
+  for worker in workers {
+    part = worker.found
     for (number, end) in part.move_ends { move_ends[number] = end }
     for side in 0..2 {
       in_use[side].add(part.store, part.frames_in_use[side] * min_page_size)
@@ -197,18 +201,18 @@ pub fn PageGrowth.visit_changes(self, interval: Size, visit: fn(Cause, Store, In
   }
 }
 
-fn count_band(pairing: Pairing, coverage: Coverage, band: Band) -> Count {
-  var found = Count(band.store(), pairing)
-  var tallies = List.filled(slot_count, Tally(0)), places = List<Tally>()
-  for zone in band.zones(pairing.blocks) {
-    coverage.mark(zone, max_processes, edit tallies, stray_tally)
-    places.grow_to(zone.page_count, 0)
-    found.count_users(pairing, zone, edit tallies, edit places)
-    found.divide(pairing, zone, tallies, places)
-    found.clear(edit tallies)
-  }
+type Worker {
+  found: Count,
+  tallies: List<Tally> = List.filled(slot_count, 0),
+  places: List<Tally> = [],
+}
 
-  found
+fn Worker.add_zone(edit self, pairing: Pairing, coverage: Coverage, zone: Zone) {
+  coverage.mark(zone, max_processes, edit @tallies, stray_tally)
+  @places.grow_to(zone.page_count, 0)
+  @found.count_users(pairing, zone, edit @tallies, edit @places)
+  @found.divide(pairing, zone, @tallies, @places)
+  @found.clear(edit @tallies)
 }
 
 // Gives each page its process's place among the users in each capture, from 1, or 0 if it's an

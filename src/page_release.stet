@@ -1,8 +1,7 @@
 // Finds which single pages a group maps, and which of those a survivor maps too.
-import hint
-import parallel
 import ./capture { Amount, Capture, Pid, Stray, min_page_size }
-import ./zones { Band, Coverage, slot_count }
+import ./pages { store_of_frame }
+import ./zones { Coverage, Zone, slot_count }
 
 // The figures leave out the strays. No other single page is part of a large one, so none is pinned.
 pub data PageRelease {
@@ -22,8 +21,12 @@ pub fn if_closed(capture: Capture, group: Set<Pid>) -> PageRelease {
 
   coverage = Coverage.of([capture.mappings[..]])
   sides = capture.blocks.map(block => if group.has(block.pid) { by_group } else { by_survivor })
-  bands = zones.bands_of(capture.blocks)
-  for part in parallel.map(bands, band => mark_band(capture, coverage, sides, band)) {
+  parts = zones.sweep(
+    capture.blocks,
+    _ => PageRelease {},
+    (edit found, zone) => found.add_zone(capture, coverage, sides, zone),
+  )
+  for part in parts {
     total.released = total.released.plus(part.released)
     total.shared = total.shared.plus(part.shared)
     total.strays.extend(part.strays)
@@ -34,32 +37,43 @@ pub fn if_closed(capture: Capture, group: Set<Pid>) -> PageRelease {
 }
 
 // `sides` has the bit that each block's pages are marked with.
-simd fn mark_band(capture: Capture, coverage: Coverage, sides: [u8], band: Band) -> PageRelease {
-  var found = PageRelease {}, marks = [u8(0); slot_count]
-  for zone in band.zones(capture.blocks) {
-    coverage.mark(zone, zone.process_count, edit marks, stray_mark)
-    zone.visit(capture.blocks, (segment, block, _) => {
-      side = sides[segment.block]
-      for slot in block.slots[segment.start..segment.end] {
-        if marks[slot] >= stray_mark {
-          hint.cold_path()
-          found.strays.push(capture.stray(block.first_account, zone.first_frame + slot))
-        }
+simd fn PageRelease.add_zone(
+  edit self,
+  capture: Capture,
+  coverage: Coverage,
+  sides: [u8],
+  zone: Zone,
+) {
+  var marks = [u8(0); slot_count]
+  coverage.mark(zone, Size.largest(), edit marks, stray_mark)
+  zone.visit(capture.blocks, (segment, block, _) => {
+    slots = block.slots[segment.start..segment.end]
+    if mark_all(edit marks, slots, sides[segment.block]) < stray_mark { return }
 
-        marks[slot] |= side
+    for slot in slots {
+      if marks[slot] >= stray_mark {
+        @strays.push(capture.stray(block.first_account, zone.first_frame + slot))
       }
-    })
-
-    var released: u32 = 0, shared: u32 = 0
-    for edit mark in marks {
-      released += u32(Int(mark == by_group))
-      shared += u32(Int(mark == by_group | by_survivor))
-      mark = 0
     }
+  })
 
-    found.released.add(band.store(), Int(released) * min_page_size)
-    found.shared.add(band.store(), Int(shared) * min_page_size)
+  var released: u32 = 0, shared: u32 = 0
+  for mark in marks {
+    released += u32(Int(mark == by_group))
+    shared += u32(Int(mark == by_group | by_survivor))
   }
 
-  found
+  @released.add(store_of_frame(zone.first_frame), Int(released) * min_page_size)
+  @shared.add(store_of_frame(zone.first_frame), Int(shared) * min_page_size)
+}
+
+// Returns all the bits that these slots had already.
+fn mark_all(edit marks: [u8; slot_count], slots: [u16], side: u8) -> u8 {
+  var met: u8 = 0
+  for slot in slots {
+    met |= marks[slot]
+    marks[slot] |= side
+  }
+
+  met
 }

@@ -3,11 +3,10 @@
 // This takes two passes over each zone's pages. The first counts each slot's users, and the second
 // divides the pages. Both go in order of pid, as a Walk does over the mappings.
 import hint
-import parallel
 import ./capture { Amount, Capture, Store, Stray, min_page_bits, min_page_size }
 import ./pages { address_of_frame }
 import ./shares { PageDivider }
-import ./zones { Band, Coverage, Zone, slot_count }
+import ./zones { Coverage, Zone, slot_count }
 
 // In bytes. Only `aliased` counts a page that the process has at a lower address too.
 pub data Charge { counted: Int = 0, private: Int = 0, share: Int = 0, aliased: Int = 0 }
@@ -53,14 +52,18 @@ pub fn PageUsage.charge(self, stretch: Size, store: Store) -> Charge {
 }
 
 pub fn count(capture: Capture) -> PageUsage {
-  bands = zones.bands_of(capture.blocks)
-  coverage = Coverage.of(if bands.is_empty() { [] } else { [capture.mappings[..]] })
-  counts = parallel.map(bands, band => count_band(capture, coverage, band))
+  coverage = Coverage.of(if capture.blocks.is_empty() { [] } else { [capture.mappings[..]] })
+  workers = zones.sweep(
+    capture.blocks,
+    store => Worker { store, found: Count(capture.stretches.size) },
+    (edit worker, zone) => worker.add_zone(capture, coverage, zone),
+  )
 
   var by_store = Store.all.map(_ => Count(capture.stretches.size))
   var in_use = Amount {}, strays = List<Stray>()
-  for index, part in counts {
-    store = bands[index].store()
+  for worker in workers {
+    store = worker.store
+    part = worker.found
     edit total = by_store[Int(store)]
     for stretch, account in part.accounts { total.accounts[stretch] += account }
     for stretch, aliases in part.aliases { total.aliases[stretch] += aliases }
@@ -72,18 +75,19 @@ pub fn count(capture: Capture) -> PageUsage {
   PageUsage { by_store, in_use, strays }
 }
 
-fn count_band(capture: Capture, coverage: Coverage, band: Band) -> Count {
-  var found = Count(capture.stretches.size)
-  var tallies = List.filled(slot_count, Tally(0)), places = List<u16>()
-  for zone in band.zones(capture.blocks) {
-    coverage.mark(zone, max_processes, edit tallies, stray_tally)
-    places.grow_to(zone.page_count, 0)
-    found.count_users(capture, zone, edit tallies, edit places)
-    found.divide(capture, zone, tallies, places)
-    found.frames_in_use += clear(edit tallies)
-  }
+type Worker {
+  store: Store,
+  found: Count,
+  tallies: List<Tally> = List.filled(slot_count, 0),
+  places: List<u16> = [],
+}
 
-  found
+fn Worker.add_zone(edit self, capture: Capture, coverage: Coverage, zone: Zone) {
+  coverage.mark(zone, max_processes, edit @tallies, stray_tally)
+  @places.grow_to(zone.page_count, 0)
+  @found.count_users(capture, zone, edit @tallies, edit @places)
+  @found.divide(capture, zone, @tallies, @places)
+  @found.frames_in_use += clear(edit @tallies)
 }
 
 // Gives each page its process's place among the users, from 1, or 0 if it's an alias or a stray.

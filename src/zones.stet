@@ -3,7 +3,9 @@
 //
 // A zone is 256 MB of one store, and a page's slot is its place in its zone. Zones share nothing,
 // so each core can take its own.
+import cores
 import masks
+import parallel
 import ./capture { Mapping, Pid, Store, address_of, min_page_bits, store_of }
 import ./pages { Frame, store_of_frame, swap_flag }
 
@@ -14,7 +16,7 @@ const zone_count = 2 * swap_flag / slot_count
 pub const max_block_size = 0xffff
 
 // About how many jobs to make of the zones.
-const band_count = 16
+const band_count = 64
 
 // How many segments ahead to prefetch. Each is short, and in a different block.
 const lookahead = 6
@@ -84,15 +86,47 @@ inline fn place(
   }
 }
 
-// Consecutive zones of one store, which are one job.
-pub type Band { first: Size, end: Size }
-
-pub fn Band.store(self) -> Store { store_of_frame(Frame(@first * slot_count)) }
-
-// Divides the zones that have pages into bands with about as many each.
-pub fn bands_of<Tag>(blocks: [Block<Tag>]) -> List<Band> {
+// Visits every zone that has pages, on all cores. A worker keeps its tables and its sums from zone
+// to zone of one store. Which zones it gets differs from run to run, so only their total means
+// anything. The blocks are in order of pid, and then of address.
+pub fn sweep<Tag, Worker: Owned>(
+  blocks: [Block<Tag>],
+  new_worker: pure fn(Store) -> Worker,
+  visit: pure fn(edit Worker, Zone),
+) -> List<Worker> {
   if blocks.is_empty() { return [] }
 
+  finished = parallel.work_through(
+    Agenda<Worker> { bands: bands_of(blocks), idle: [[], []] },
+    at_once: cores.count(),
+    next: (edit agenda) => {
+      band = try agenda.bands.pop()
+      some((band, agenda.idle[Int(band.store())].pop()))
+    },
+    run: (take job) => {
+      band = job.0
+      var worker = take job.1 else new_worker(band.store())
+      for zone in band.zones(blocks) { visit(edit worker, zone) }
+      (band, worker)
+    },
+    finish: (edit agenda, take done) => agenda.idle[Int(done.0.store())].push(take done.1),
+  )
+
+  var workers = List<Worker>()
+  for idle in take finished.idle { workers.append(idle) }
+  workers
+}
+
+// There's a list of idle workers for each store.
+type Agenda<Worker> { bands: List<Band>, idle: List<List<Worker>> }
+
+// Consecutive zones of one store, which are one job.
+type Band { first: Size, end: Size }
+
+fn Band.store(self) -> Store { store_of_frame(Frame(@first * slot_count)) }
+
+// Divides the zones that have pages into bands with about as many each.
+fn bands_of<Tag>(blocks: [Block<Tag>]) -> List<Band> {
   var sizes = List.filled(zone_count, 0)
   for block in blocks {
     var start: u16 = 0
@@ -126,8 +160,8 @@ pub type Zone {
   last_pid: u32 = 0,
 }
 
-// Returns those that have pages. The blocks are in order of pid, and then of address.
-pub fn Band.zones<Tag>(self, blocks: [Block<Tag>]) -> List<Zone> {
+// Returns those that have pages.
+fn Band.zones<Tag>(self, blocks: [Block<Tag>]) -> List<Zone> {
   var zones = List.filled_by(@end - @first, index => Zone {
     first_frame: Frame((@first + index) * slot_count),
   })

@@ -9,19 +9,22 @@ test "zones give back every page in order" (lists: List<List<Frame>>) {
     for index, frame in frames { expected.push((frame, number, index)) }
   }
 
-  var found = List<(Frame, Int, Int)>()
-  for band in bands_of(blocks) {
-    for zone in band.zones(blocks) {
-      expect store_of_frame(zone.first_frame) == band.store()
-      expect zone.process_count == Set.of(zone.segments.map(each => blocks[each.block].pid)).size
+  workers = sweep(
+    blocks,
+    store => (store, List<(Frame, Int, Int)>()),
+    (edit worker, zone) => {
+      if store_of_frame(zone.first_frame) != worker.0 { panic("a worker keeps to one store") }
+      pids = Set.of(zone.segments.map(each => blocks[each.block].pid))
+      if zone.process_count != pids.size { panic("a zone counts its processes") }
       zone.visit(blocks, (segment, block, _) => {
         for at in segment.start..segment.end {
-          found.push((zone.first_frame + block.slots[at], block.first_account, block.tags[at]))
+          worker.1.push((zone.first_frame + block.slots[at], block.first_account, block.tags[at]))
         }
       })
-    }
-  }
+    },
+  )
 
+  found = workers.flat_map(worker => worker.1).sorted_by(((frame, _, _)) => frame / slot_count)
   expect found == expected.sorted_by(((frame, _, _)) => frame / slot_count)
 }
 
