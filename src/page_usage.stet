@@ -3,10 +3,10 @@
 // This takes two passes over each zone's pages. The first counts each slot's users, and the second
 // divides the pages. Both go in order of pid, as a Walk does over the mappings.
 import hint
-import ./capture { Amount, Capture, Store, Stray, min_page_bits, min_page_size }
-import ./pages { address_of_frame }
-import ./shares { PageDivider }
-import ./zones { Coverage, Zone, slot_count }
+import ./capture { Amount, Capture, Store, Stray, min_page_size }
+import ./pages { Frame }
+import ./shares { page_share }
+import ./zones { Coverage, Zone, lanes, slot_count }
 
 // In bytes. Only `aliased` counts a page that the process has at a lower address too.
 pub data Charge { counted: Int = 0, private: Int = 0, share: Int = 0, aliased: Int = 0 }
@@ -21,6 +21,8 @@ const one_counted: u64 = 1 << 48
 type Tally = u32
 const stray_tally: Tally = 0xffff_0000
 const max_processes = 0xfffe
+
+inline fn users_in(tally: Tally) -> u16 { u16(tally % 0x1_0000) }
 
 // What was counted in some of the zones of one store.
 type Count {
@@ -84,7 +86,7 @@ type Worker {
 
 fn Worker.add_zone(edit self, capture: Capture, coverage: Coverage, zone: Zone) {
   coverage.mark(zone, max_processes, edit @tallies, stray_tally)
-  @places.grow_to(zone.page_count, 0)
+  @places.grow_to(zone.page_count + lanes, 0)
   @found.count_users(capture, zone, edit @tallies, edit @places)
   @found.divide(capture, zone, @tallies, @places)
   @found.frames_in_use += clear(edit @tallies)
@@ -103,12 +105,12 @@ simd fn Count.count_users(
   zone.visit(capture.blocks, (segment, block, pages_before) => {
     slots = block.slots[segment.start..segment.end]
     edit own_places = places[pages_before..][..slots.size]
-    latest = segment.process <<% 16
+    latest = min(segment.process, max_processes) << 16
     for index, slot in slots {
       tally = tallies[slot]
       if tally < latest {
-        tallies[slot] = latest | (tally % 0x1_0000 + 1)
-        own_places[index] = u16.wrap(tally % 0x1_0000 + 1)
+        tallies[slot] = latest | (u32(users_in(tally)) + 1)
+        own_places[index] = users_in(tallies[slot])
         continue
       }
 
@@ -124,42 +126,61 @@ simd fn Count.count_users(
   })
 }
 
-simd fn Count.divide(edit self, capture: Capture, zone: Zone, tallies: [Tally], places: [u16]) {
-  require tallies.size == slot_count
-
-  dividers = shares.page_dividers(u16(min(zone.process_count, max_processes)))
-  base = u64(address_of_frame(zone.first_frame))
+fn Count.divide(edit self, capture: Capture, zone: Zone, tallies: [Tally], places: [u16]) {
+  var finals = List<Tally>(), charges = List<Account>()
   zone.visit(capture.blocks, (segment, block, pages_before) => {
-    slots = block.slots[segment.start..segment.end]
-    own_places = places[pages_before..][..slots.size]
-    edit accounts = @accounts[block.first_account..]
-    if block.tags.is_empty() {
-      var sum: Account = 0
-      for index, slot in slots {
-        sum += charge_for(dividers[tallies[slot] % 0x1_0000], base, slot, own_places[index])
-      }
-
-      accounts[0] += sum
-    } else {
-      tags = block.tags[segment.start..segment.end]
-      for index, slot in slots {
-        accounts[tags[index]] += charge_for(
-          dividers[tallies[slot] % 0x1_0000],
-          base,
-          slot,
-          own_places[index],
-        )
-      }
-    }
+    size = Int(segment.end - segment.start)
+    slots = block.slots[segment.start..][..size.round_up(lanes)]
+    zones.look_up(tallies, slots, edit finals)
+    charges.grow_to(slots.size, 0)
+    find_charges(zone.first_frame, slots, finals, places[pages_before..], edit charges)
+    tags = block.tags.slice(segment.start, segment.end)
+    post(charges[..size], tags, edit @accounts[block.first_account..])
   })
 }
 
-inline fn charge_for(divider: PageDivider, base: u64, slot: u16, place: u16) -> Account {
-  if place == 0 { return 0 }
+// The slots are padded to whole lanes.
+simd fn find_charges(
+  first_frame: Frame,
+  slots: [u16],
+  finals: [Tally],
+  places: [u16],
+  edit charges: [Account],
+) {
+  require finals.size >= slots.size, places.size >= slots.size, charges.size >= slots.size
 
-  // Only a page's sole user has all of it as a share.
-  share = divider.share(base | (u64(slot) << min_page_bits), place)
-  share | ((share & min_page_size) * (one_private / min_page_size)) | one_counted
+  zone = zones.number_in_store(first_frame)
+  for group in 0..slots.size / lanes {
+    at = group * lanes
+    var share = [u32(0); lanes], counts = [u32(0); lanes]
+    for k in 0..lanes {
+      share[k] = page_share(zone, slots[at + k], users_in(finals[at + k]), places[at + k])
+    }
+
+    // Only a page's sole user has all of it as a share.
+    for k in 0..lanes {
+      is_counted = u32(places[at + k]) != 0
+      counts[k] = if is_counted {
+        (share[k] / min_page_size) | u32(one_counted / one_private)
+      } else {
+        0
+      }
+
+      share[k] = if is_counted { share[k] } else { 0 }
+    }
+
+    for k in 0..lanes {
+      charges[at + k] = u64(share[k]) | (u64(counts[k]) * one_private)
+    }
+  }
+}
+
+simd fn post(charges: [Account], tags: [u8]?, edit accounts: [Account]) {
+  if tags is some(numbers) {
+    for index, number in numbers[..charges.size] { accounts[number] += charges[index] }
+  } else {
+    accounts[0] += charges.sum()
+  }
 }
 
 // Returns how many of the slots had users.
@@ -168,7 +189,7 @@ simd fn clear(edit tallies: [Tally]) -> Int {
 
   var used: u32 = 0
   for edit tally in tallies {
-    used += u32(Int(tally % 0x1_0000 != 0))
+    used += u32(Int(users_in(tally) != 0))
     tally = 0
   }
 

@@ -33,7 +33,8 @@ fn paired(old_frames: [Int], new_frames: [Int]) -> Pairing {
 test "each change is found, wherever it comes among unchanged pages" {
   same = List.filled(each(0, 15, 16, 17, 40), 9)
   pairing = paired(same + [1, 0, 3, 4, -5] + same, same + [0, 2, -3, 6, -7] + same)
-  fates = pairing.blocks[0].tags.map(fate_of)
+  fates = pairing.blocks[0].tags[..2 * same.size + 8].map(fate_of)
+  expect pairing.blocks[0].tags.size == fates.size + zones.lanes
   expect fates.count(fate => fate is :kept) == 2 * same.size and pairing.move_count() == 2
   expect fates.filter(fate => fate is not :kept) == [
     :unmapped,
@@ -49,5 +50,5 @@ test "each change is found, wherever it comes among unchanged pages" {
 
 test "a block ends before it has more moves than its tags can number" {
   pairing = paired(List.filled(tag_numbers + 1, 1), List.filled(tag_numbers + 1, 2))
-  expect pairing.blocks.map(block => block.slots.size) == [2 * tag_numbers, 2]
+  expect pairing.blocks.map(block => block.slots.size - zones.lanes) == [2 * tag_numbers, 2]
 }

@@ -21,38 +21,32 @@ pub fn share(start: Size, size: Size, users: Users, rank: Int) -> Int {
   (start + size + offset) / users - (start + offset) / users
 }
 
-// Divides one 4K page among a number of users with a multiplication, in place of two divisions.
-// Multiplying by `reciprocal` wraps around to a number's remainder, as a fraction of 2^64.
-pub type PageDivider { users: u64, reciprocal: u64, least: u64, odd_above: u64 }
-
-// The divider is exact for these.
-pub type FewUsers = Int where 1 <= it < 1 << 16
-pub type LowAddress = u64 where it < 1 << 40
-
-pub fn PageDivider.new(users: FewUsers) -> PageDivider {
-  reciprocal = u64.max_value() / u64(users) +% 1
-  PageDivider {
-    users: u64(users),
-    reciprocal,
-    least: u64(4096 / users),
-    odd_above: reciprocal *% u64(users - 4096 % users) -% 1,
+// The same for the 4K page in a slot of a zone, in arithmetic that vectors have. `place` is one
+// more than the rank.
+//
+// The floats give the exact answer. Only the address's remainder matters, so each part of it is
+// brought below 2^18. Half a byte then keeps a quotient at least 1 / (2 * users) from a whole
+// number, and its rounding errors come to less than an eighth of that.
+pub inline fn page_share(zone: ZoneNumber, slot: u16, users: u16, place: u16) -> u32 {
+  tested claim if 1 <= place <= users {
+    result == exact_share((Int(zone) * 0x1_0000 + slot) * 4096, 4096, users, place - 1)
   }
+
+  (divisor, inverse) = (F32(users), 1.0 / F32(users))
+  high = reduce(F32(zone) * F32(1 << 28), divisor, inverse)
+  low = reduce(F32(slot) * 4096.0, divisor, inverse)
+  start = high + low + (0.5 - F32(place))
+
+  // The result is never outside this range, unless there are no users.
+  u32((((start + 4096.0) * inverse).floor() - (start * inverse).floor()).to_int_clamped(0, 4096))
 }
 
-// `place` is one more than the user's rank.
-pub inline fn PageDivider.share(self, address: u64, place: u16) -> u64 {
-  remainder = @reciprocal *% (address +% @users -% u64(place))
-  @least +% u64(Int(remainder > @odd_above))
+// Takes away about the largest multiple of the divisor. What's left is small, so it isn't rounded.
+inline fn reduce(number: F32, divisor: F32, inverse: F32) -> F32 {
+  (number * inverse).floor().mul_add(-divisor, number)
 }
 
-// Returns a divider for each number of users up to `most`. The one for no users gives nothing.
-pub fn page_dividers(most: u16) -> List<PageDivider> {
-  List.filled_by(Int(most) + 1, users => if users == 0 {
-    PageDivider { users: 0, reciprocal: 0, least: 0, odd_above: 0 }
-  } else {
-    PageDivider(users)
-  })
-}
+pub type ZoneNumber = u16 where it < 4096
 
 // How many of the bytes below `limit` go to the user with this rank.
 spec fn dealt_below(limit: Int, users: Users, rank: Int) -> Int {

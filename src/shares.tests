@@ -16,8 +16,14 @@ test "a share is what dealing one byte at a time gives" (start: u32, size: u8, o
   for rank, hand in hands { expect share(start, size, users, rank) == hand }
 }
 
-test "a divider gives the same share" (address: LowAddress, users: FewUsers, number: u16) {
+test "a page's share is the same in floats" (
+  zone: ZoneNumber,
+  slot: u16,
+  others: u16,
+  number: u16,
+) {
+  users = max(others, 1)
   rank = number % users
-  expect Int(PageDivider(users).share(address, u16(rank + 1)))
-    == share(Int(address), 4096, users, rank)
+  expect page_share(zone, slot, users, rank + 1)
+    == share((Int(zone) << 28) + Int(slot) * 4096, 4096, users, rank)
 }

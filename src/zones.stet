@@ -4,10 +4,12 @@
 // A zone is 256 MB of one store, and a page's slot is its place in its zone. Zones share nothing,
 // so each core can take its own.
 import cores
+import hint
 import masks
 import parallel
 import ./capture { Mapping, Pid, Store, address_of, min_page_bits, store_of }
 import ./pages { Frame, store_of_frame, swap_flag }
+import ./shares
 
 const slot_bits = 16
 pub const slot_count = 1 << slot_bits
@@ -15,11 +17,14 @@ const zone_count = 2 * swap_flag / slot_count
 
 pub const max_block_size = 0xffff
 
+// Pages are divided this many at a time, so a block's lists have as many spare items at the end.
+pub const lanes = 16
+
 // About how many jobs to make of the zones.
 const band_count = 64
 
 // How many segments ahead to prefetch. Each is short, and in a different block.
-const lookahead = 6
+const lookahead = 2
 
 // Where a zone's pages end in a block.
 data Cut { zone: u16, end: u16 }
@@ -59,8 +64,8 @@ pub simd fn Block.of<Tag: Plain>(
     }
   }
 
-  var slots = List.filled(size, u16(0))
-  var tags = List.filled(if has_tags { size } else { 0 }, tag_of(0, 0))
+  var slots = List.filled(size + lanes, u16(0))
+  var tags = List.filled(if has_tags { size + lanes } else { 0 }, tag_of(0, 0))
   for number, frames in lists {
     if has_tags {
       place(frames, edit next, edit slots, (index, at) => { tags[at] = tag_of(number, index) })
@@ -149,6 +154,8 @@ fn bands_of<Tag>(blocks: [Block<Tag>]) -> List<Band> {
   bands
 }
 
+pub fn number_in_store(frame: Frame) -> shares.ZoneNumber { u16(frame % swap_flag / slot_count) }
+
 // A block's pages in one zone. `process` numbers the zone's processes in order of pid, from 1.
 pub data Segment { block: u32, process: u32, start: u16, end: u16 }
 
@@ -196,13 +203,26 @@ pub inline fn Zone.visit<Tag>(self, blocks: [Block<Tag>], visit: fn(Segment, Blo
   for index, segment in @segments {
     if @segments.get(index + lookahead) is some(later) {
       block = blocks[later.block]
-      for line in 0..4 { block.slots.prefetch(Int(later.start) + line * 32) }
-      for at in [later.start, later.end] { block.tags.prefetch(at) }
+      for line in 0..8 {
+        block.slots.prefetch(Int(later.start) + line * 32)
+        if not block.tags.is_empty() { block.tags.prefetch(Int(later.start) + line * 32) }
+      }
     }
 
     visit(segment, blocks[segment.block], pages_before)
     pages_before += segment.end - segment.start
   }
+}
+
+// Copies each slot's item of a zone's table, so that vectors can work on them.
+pub fn look_up(table: [u32], slots: [u16], edit found: List<u32>) {
+  require table.size == slot_count
+
+  hint.no_inline()
+
+  found.grow_to(slots.size, 0)
+  edit items = found[..slots.size]
+  for index, slot in slots { items[index] = table[slot] }
 }
 
 data Frames { start: u32, end: u32 }
