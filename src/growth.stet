@@ -12,7 +12,7 @@ import ./walk { Piece, Walk }
 // Regions grow and move, and pids are reused, so the two captures are matched by names as well.
 pub data Owner { pid: Pid, process: Text, region: Text }
 
-pub data Change { owner: Owner, cause: Cause, amount: Amount }
+pub data Change { owner: Frozen<Owner>, cause: Cause, amount: Amount }
 
 // There's at most one change for each owner and cause, and none that comes to nothing.
 pub data Growth { before: Amount, after: Amount, changes: List<Change> }
@@ -27,8 +27,8 @@ pub fn explain(take paired: Paired) -> Growth {
   before.keep_strays(singles.strays_in(paired.pairing, 0))
   after.keep_strays(singles.strays_in(paired.pairing, 1))
 
-  var owners = Map<Owner, Size>()
-  var earlier = Side(before, after, edit owners), later = Side(after, before, edit owners)
+  (owners, by_region) = find_owners(before, after)
+  var earlier = Side(before, by_region[0]), later = Side(after, by_region[1])
   var ledger = Ledger { amounts: List.filled(owners.size * Cause.all.size, Amount {}) }
   compare(edit earlier, edit later, edit ledger)
 
@@ -41,7 +41,7 @@ pub fn explain(take paired: Paired) -> Growth {
   }
 
   var changes = List<Change>(), explained = Amount {}
-  for owner, number in owners {
+  for number, owner in owners {
     for cause in Cause.all {
       amount = ledger.amount(number, cause)
       if amount != (Amount {}) { changes.push(Change { owner, cause, amount }) }
@@ -105,23 +105,34 @@ fn cause_of(was: Piece, now: Piece) -> Cause {
 // What the comparison needs to know about a region, so that it never has to compare names.
 data Origin { pid: Pid, owner: Size, is_process_in_both: Bool }
 
-// One capture's walk, and the part of its current piece that hasn't been compared yet.
-type Side { walk: Walk, origins: List<Origin>, piece: Piece? = none, stand_ins: List<Piece> = [] }
+// Numbers the owners as they first appear, and returns the origin of each region of each capture.
+fn find_owners(before: Capture, after: Capture) -> (List<Frozen<Owner>>, [List<Origin>; 2]) {
+  var owners = List<Frozen<Owner>>(), origins: [List<Origin>; 2] = [[], []]
+  var numbers = Map<(Pid, Str, Str), Size>()
+  for side in 0..2 {
+    whole = if side == 0 { before } else { after }
+    for own in whole.regions.chunks_by(region => region.pid) {
+      pid = own[0].pid
+      process = whole.name_of(pid)
+      is_process_in_both = before.has_process(pid, process) and after.has_process(pid, process)
+      for region in own {
+        owner = numbers.get_or_insert((pid, process, region.name[..]), owners.size)
+        if owner == owners.size {
+          owners.push(Frozen.of(Owner { pid, process, region: region.name }))
+        }
 
-// Gives a number in `owners` to each of the capture's owners that doesn't have one yet.
-fn Side.new(capture: Capture, other: Capture, edit owners: Map<Owner, Size>) -> Side {
-  from capture
-
-  origins = capture.regions.map(region => {
-    process = capture.name_of(region.pid)
-    owner = Owner { pid: region.pid, process, region: region.name }
-    Origin {
-      pid: region.pid,
-      owner: owners.get_or_insert(owner, owners.size),
-      is_process_in_both: other.has_process(region.pid, process),
+        origins[side].push(Origin { pid, owner, is_process_in_both })
+      }
     }
-  })
+  }
 
+  (owners, origins)
+}
+
+// One capture's walk, and the part of its current piece that hasn't been compared yet.
+type Side { walk: Walk, origins: [Origin], piece: Piece? = none, stand_ins: List<Piece> = [] }
+
+fn Side.new(capture: Capture, origins: [Origin]) -> Side {
   var side = Side { walk: Walk(capture), origins }
   side.next_piece()
   side

@@ -1,10 +1,10 @@
 // Words each command's answer. Figures are in exact bytes, so that the columns add up.
-import unicode { Align }
 import ./capture { Amount, Capture, Pid }
 import ./causes { Cause }
 import ./growth { Change }
 import ./pairing { Paired }
 import ./release
+import ./tables { Table }
 import ./usage { Usage }
 
 const usage_headings: List<Text> = [
@@ -14,43 +14,40 @@ const usage_headings: List<Text> = [
 pub fn processes(take capture: Capture) -> Text {
   labels = labels_of(capture)
   survey = usage.survey(capture)
-  var rows: List<List<Text>> = [["PROCESS"] + usage_headings]
-  for pid, used in survey.by_process { rows.push([label_in(labels, pid)] + usage_cells(used)) }
-  rows.push(["total"] + usage_cells(survey.total))
+  var table = Table(["PROCESS"] + usage_headings, label_columns: 1)
+  for pid, used in survey.by_process { table.add([label_in(labels, pid)], usage_figures(used)) }
+  table.add(["total"], usage_figures(survey.total))
 
-  format_table(rows, label_columns: 1) + "\nIn use: {describe(survey.in_use)}.\n"
+  table.text() + "\nIn use: {describe(survey.in_use)}.\n"
 }
 
 pub fn regions(take capture: Capture, chosen: Set<Pid>) -> Text {
   (labels, listed) = (labels_of(capture), copy capture.regions)
+  addresses = listed.map(region => "{region.start.hex(8)}-{region.end.hex(8)}")
   survey = usage.survey(capture)
-  var rows: List<List<Text>> = [["PROCESS", "REGION", "ADDRESSES"] + usage_headings]
+  var table = Table(["PROCESS", "REGION", "ADDRESSES"] + usage_headings, label_columns: 3)
   var total = Usage {}
   for index, region in listed {
     if not chosen.has(region.pid) { continue }
     used = survey.by_region[index]
-    addresses = "{region.start.hex(8)}-{region.end.hex(8)}"
-    rows.push([label_in(labels, region.pid), region.name, addresses] + usage_cells(used))
+    table.add([label_in(labels, region.pid), region.name, addresses[index]], usage_figures(used))
     total.add(used)
   }
 
-  rows.push(["total", "", ""] + usage_cells(total))
-  format_table(rows, label_columns: 3)
+  table.add(["total", "", ""], usage_figures(total))
+  table.text()
 }
 
 pub fn closing(take capture: Capture, group: Set<Pid>) -> Text {
   members = group.keys().sorted().map(pid => label(capture, pid)).join(", ")
   found = release.if_closed(capture, group)
-  rows: List<List<Text>> = [
-    ["", "RAM", "SWAP"],
-    ["released"] + amount_cells(found.released),
-    ["still used by other processes"] + amount_cells(found.shared),
-    ["held in large pages that others use part of"] + amount_cells(found.pinned),
-    ["total that the group maps"] + amount_cells(found.mapped()),
-  ]
+  var table = Table(["", "RAM", "SWAP"], label_columns: 1)
+  table.add(["released"], figures(found.released))
+  table.add(["still used by other processes"], figures(found.shared))
+  table.add(["held in large pages that others use part of"], figures(found.pinned))
+  table.add(["total that the group maps"], figures(found.mapped()))
 
-  "Closing {members} would release {describe(found.released)}.\n\n"
-    + format_table(rows, label_columns: 1)
+  "Closing {members} would release {describe(found.released)}.\n\n" + table.text()
 }
 
 pub fn comparison(take paired: Paired) -> Text {
@@ -68,30 +65,36 @@ fn cause_table(changes: [Change]) -> Text {
     amount = amount.plus(change.amount)
   }
 
-  var rows: List<List<Text>> = [["CAUSE", "RAM", "SWAP"]]
+  var table = Table(["CAUSE", "RAM", "SWAP"], label_columns: 1, shows_plus: true)
   for entry in by_cause.entry_list().sorted_by(each => -each.value.ram) {
-    rows.push([entry.key.description] + change_cells(entry.value))
+    table.add([entry.key.description], figures(entry.value))
   }
 
-  rows.push(["total"] + change_cells(total_of(changes)))
-  format_table(rows, label_columns: 1)
+  table.add(["total"], figures(total_of(changes)))
+  table.text()
 }
 
 // The process that grew most comes first, and so does each process's largest growth.
 fn change_table(changes: [Change]) -> Text {
-  by_process = changes.group_by(change => "{change.owner.pid} {change.owner.process}")
-  var groups = by_process.map((process, own) => (process, total_of(own), own))
+  var by_process = Map<Text, List<Change>>()
+  for run in changes.chunks_by(change => (change.owner.pid, change.owner.process[..])) {
+    by_process.get_or_insert("{run[0].owner.pid} {run[0].owner.process}", []).extend(run)
+  }
+
+  for _, edit own in by_process { own.sort_by_int(change => -change.amount.ram) }
+  var groups = by_process.map((process, own) => (process[..], total_of(own), own[..]))
   groups.sort_by(((_, total, _)) => -total.ram)
 
-  var rows: List<List<Text>> = [["PROCESS", "REGION", "CAUSE", "RAM", "SWAP"]]
+  var table =
+    Table(["PROCESS", "REGION", "CAUSE", "RAM", "SWAP"], label_columns: 3, shows_plus: true)
   for (process, total, own) in groups {
-    rows.push([process, "", "total"] + change_cells(total))
-    for change in own.sorted_by(each => -each.amount.ram) {
-      rows.push(["", change.owner.region, change.cause.description] + change_cells(change.amount))
+    table.add([process, "", "total"], figures(total))
+    for change in own {
+      table.add(["", change.owner.region, change.cause.description], figures(change.amount))
     }
   }
 
-  format_table(rows, label_columns: 3)
+  table.text()
 }
 
 fn total_of(changes: [Change]) -> Amount {
@@ -107,23 +110,15 @@ fn labels_of(capture: Capture) -> Map<Pid, Text> {
   Map.of(capture.pids(), pid => (pid, label(capture, pid)))
 }
 
-fn label_in(labels: Map<Pid, Text>, pid: Pid) -> Text {
+fn label_in(labels: Map<Pid, Text>, pid: Pid) -> Str {
   labels.get(pid) else panic("every process has a label")
 }
 
-fn usage_cells(used: Usage) -> List<Text> {
-  [used.resident, used.private, used.proportional, used.aliased, used.swapped, used.swap_share].map(
-    bytes => bytes.with_commas()
-  )
+fn usage_figures(used: Usage) -> [Int; 6] {
+  [used.resident, used.private, used.proportional, used.aliased, used.swapped, used.swap_share]
 }
 
-fn amount_cells(amount: Amount) -> List<Text> {
-  [amount.ram.with_commas(), amount.swap.with_commas()]
-}
-
-fn change_cells(change: Amount) -> List<Text> {
-  [change.ram, change.swap].map(bytes => "{if bytes > 0 { "+" } else { "" }}{bytes.with_commas()}")
-}
+fn figures(amount: Amount) -> [Int; 2] { [amount.ram, amount.swap] }
 
 fn describe(amount: Amount) -> Text {
   "{with_mebibytes(amount.ram)} of RAM and {with_mebibytes(amount.swap)} of swap"
@@ -131,15 +126,4 @@ fn describe(amount: Amount) -> Text {
 
 fn with_mebibytes(bytes: Int) -> Text {
   "{bytes.with_commas()} bytes ({(F64(bytes) / F64(1 << 20)).to_fixed(1)} MiB)"
-}
-
-// The first row has the headings. The columns after the labels hold figures.
-fn format_table(rows: [List<Text>], label_columns: Int) -> Text {
-  alignments = List.filled_by(rows[0].size, column => if column < label_columns {
-    Align.left
-  } else {
-    Align.right
-  })
-
-  unicode.format_table(rows, alignments)
 }
