@@ -3,9 +3,8 @@
 // The last bytes of each line are copied to a row, and each row then gets a lane of the vectors.
 // The work is done in short stages, which overlap better in the processor than one long one does.
 import masks
-import ./capture { Virtual }
 import ./layout { Layout, PairShift, max_frame_digits, max_page_digits, max_words }
-import ./pages { Frame, Pages, swap_flag }
+import ./pages { Frame, swap_flag }
 
 const lanes = 8
 const block_size = 64
@@ -30,23 +29,33 @@ type Stages {
   page_digits: [u8; max_rows * max_page_digits] = [0; max_rows * max_page_digits],
 }
 
-// Scratch space, to be used again for each run of lines.
-pub type Decoder { stages: Stages = Stages {}, offsets: List<u16> = [], frames: List<Frame> = [] }
+// The lists are scratch space, and are longer than what has been read into them.
+pub type Decoder {
+  stages: Stages = Stages {},
+  pub readonly offsets: List<u16> = [],
+  pub readonly frames: List<Frame> = [],
+}
 
-pub fn Decoder.new() -> Decoder { Decoder {} }
+pub fn Decoder.new(expected_pages: Size) -> Decoder {
+  var decoder = Decoder {}
+  decoder.offsets.reserve(expected_pages)
+  decoder.frames.reserve(expected_pages)
+  decoder
+}
 
 // Reads the lines in `text[start..end]` for as long as they fit the layout and their addresses go
-// up. Returns their pages, and where the next line begins.
+// up, and stores their pages from index `first` on. Returns how many, and where the next line
+// begins.
 pub fn Decoder.read(
   edit self,
   layout: Layout,
-  base: Virtual,
   text: [u8],
   start: Size,
   end: Size,
-) -> (Pages, Size) {
+  first: Size,
+) -> (Size, Size) {
   limit = min(end, text.size - margin)
-  var at = start, count: Size = 0
+  var at = start, count = first
   while margin <= at < limit {
     @offsets.grow_to(count + max_rows, 0)
     @frames.grow_to(count + max_rows, 0)
@@ -56,7 +65,7 @@ pub fn Decoder.read(
       @read_window<max_parts>(layout, text, at, limit, count)
     }
 
-    previous = max(count - 1, 0)
+    previous = max(count - 1, first)
     accepted = previous + count_rising(@offsets[previous..count + decoded]) - count
     count += accepted
     if accepted < window.row_count or accepted == 0 {
@@ -67,7 +76,7 @@ pub fn Decoder.read(
     at = 1 + (text[..window.end].find_last('\n') else panic("each row ends at an LF"))
   }
 
-  (Pages { base, offsets: @offsets[..count], frames: @frames[..count] }, at)
+  (count - first, at)
 }
 
 // The text up to `end`, which has the ends of this many lines.

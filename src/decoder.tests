@@ -1,4 +1,4 @@
-import ./pages { address_of_frame, store_of_frame }
+import ./pages { Pages, address_of_frame, store_of_frame }
 import ./parser { Passage, Statement, parse_line }
 
 type Padding = Int where 0 <= it <= 16
@@ -33,10 +33,11 @@ const base = 0x70_1000_0000
 
 // Reads lines with the layout of the first, and also returns those that are left.
 fn decode(lines: [u8]) -> (Pages, List<u8>) {
-  var decoder = Decoder(), is_aligned = false
+  var decoder = Decoder(0), is_aligned = false
   layout = Layout.learn(lines.cut('\n').0, edit is_aligned) else panic("it should have a layout")
   text = concat(["\n".repeat(margin), lines, "\n".repeat(margin)])
-  (found, end) = decoder.read(layout, base, text, margin, margin + lines.size)
+  (count, end) = decoder.read(layout, text, margin, margin + lines.size, 0)
+  found = Pages { base, offsets: decoder.offsets[..count], frames: decoder.frames[..count] }
   (found, lines[end - margin..])
 }
 

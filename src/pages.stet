@@ -14,6 +14,7 @@ pub fn store_of_frame(frame: Frame) -> Store {
 pub fn address_of_frame(frame: Frame) -> Size { Int(frame % swap_flag) << min_page_bits }
 
 // The mappings on consecutive lines, in order of address. Each is `offsets[n]` pages above `base`.
+// The frames are left out if they go straight into a block.
 pub data Pages { base: Virtual = 0, offsets: List<u16> = [], frames: List<Frame> = [] }
 
 // Returns the base that a page at this address has.

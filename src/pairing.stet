@@ -29,7 +29,7 @@ pub fn fate_of(tag: Tag) -> Fate { Fate.all[tag / tag_numbers] }
 fn tag_for(fate: Fate, number: Size) -> Tag { Tag(Int(fate) * tag_numbers + number) }
 
 // About how many pages of the two captures make one job.
-const job_pages = 60_000
+const job_pages = 100_000
 
 // The blocks' accounts are the intervals. Moves are numbered in order, through all the intervals.
 pub data Pairing {
@@ -127,7 +127,7 @@ fn Pairing.append(edit self, take part: Pairing) {
 }
 
 fn pair(before: Capture, after: Capture, intervals: [Interval]) -> Pairing {
-  var pairing = Pairing {}, batch = Batch {}
+  var pairing = Pairing {}, batch = Batch()
   for interval in intervals {
     parts = [part_of(before, interval, 0), part_of(after, interval, 1)]
     if interval.faces_mappings {
@@ -142,7 +142,7 @@ fn pair(before: Capture, after: Capture, intervals: [Interval]) -> Pairing {
       continue
     }
 
-    if not batch.has_room() { pairing.add_block(replace(edit batch, Batch {})) }
+    if not batch.has_room() { pairing.add_block(replace(edit batch, Batch())) }
     pairing.intervals.push(interval)
     pairing.first_moves.push(pairing.move_count() + batch.add(parts[0], parts[1]))
   }
@@ -162,6 +162,11 @@ fn Pairing.add_block(edit self, batch: Batch) {
 
 // Some of a stretch's pages.
 data Part { base: Int = 0, offsets: [u16] = [], frames: [Frame] = [] }
+
+inline fn Part.prefetch(self, at: Size) {
+  @offsets.prefetch(at + 256)
+  @frames.prefetch(at + 256)
+}
 
 fn part_of(capture: Capture, interval: Interval, side: Size) -> Part {
   from capture
@@ -183,6 +188,13 @@ type Batch {
   tags: List<Tag> = [],
   interval_count: Size = 0,
   move_count: Size = 0,
+}
+
+fn Batch.new() -> Batch {
+  var batch = Batch {}
+  batch.frames.reserve(max_block_size)
+  batch.tags.reserve(max_block_size)
+  batch
 }
 
 // Whether any interval would fit.
@@ -207,6 +219,8 @@ simd fn Batch.add(edit self, was: Part, now: Part) -> Size {
   number = @interval_count
   while old_at < was.frames.size and new_at < now.frames.size {
     if old_at + lanes < was.frames.size and new_at + lanes < now.frames.size {
+      was.prefetch(old_at)
+      now.prefetch(new_at)
       same = count_same(was, old_at, now, new_at)
       frames[size..size + lanes].copy_from(was.frames[old_at..old_at + lanes])
       if same == lanes {

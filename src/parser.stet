@@ -1,6 +1,6 @@
 // Turns a capture's lines into statements, and those into a capture. README.md has the format.
 import ./capture { Builder, Capture, Conflict, PageBits, PageCount, Pid, Store, min_page_bits }
-import ./pages { Pages, address_of_frame, store_of_frame }
+import ./pages { Pages }
 import ./zones { Block }
 
 pub table Syntax | message: Str {
@@ -98,10 +98,14 @@ fn Parser.apply(edit self, take statement: Statement, edit line_number: Int) {
       @builder.add_mapping(virtual, store, address, page_bits, count)
     :pages(found) if @builder.has_room_for(found) => @builder.add_stretch(found)
     :block(block, stretch_count) => @builder.add_block(block, stretch_count)
-    :pages(found) => for index, frame in found.frames {
-      (store, address) = (store_of_frame(frame), address_of_frame(frame))
-      @builder.add_mapping(found.virtual(index), store, address, min_page_bits, 1)
-      line_number += 1
+    :pages(found) => {
+      // One of them is at fault. That isn't for its frame, since any frame is valid.
+      for index in 0..found.offsets.size {
+        @builder.add_mapping(found.virtual(index), :ram, 0, min_page_bits, 1)
+        line_number += 1
+      }
+
+      panic("the builder should refuse a page that it has no room for")
     }
     :end => {
       @builder.end_process()

@@ -2,7 +2,7 @@
 import ./capture { Virtual, min_page_bits }
 import ./decoder { Decoder }
 import ./layout { Layout }
-import ./pages { Pages, base_of, has_frame }
+import ./pages { Frame, Pages, base_of, has_frame }
 import ./parser { Passage, Statement, parse_line }
 import ./zones { Block, max_block_size }
 
@@ -19,17 +19,19 @@ pub type Detail = process | region | address
 // A block's tags are bytes.
 const max_stretches = 256
 
+// The decoder reads no line that's shorter than this.
+const min_line_size = "ram 1000 10000 4K\n".size
+
 // Makes one passage of consecutive chunks.
 pub type Scanner {
   detail: Detail,
   min_pages: Size,
   passage: Passage = Passage {},
-  decoder: Decoder = Decoder(),
+  decoder: Decoder = Decoder(max_block_size),
   is_aligned: Bool = false,
 
-  // The indexes of the statements whose pages aren't in a block yet, and how many pages that is.
+  // Where each stretch that isn't in a block yet ends, in the decoder's lists.
   unsorted: List<Size> = [],
-  unsorted_pages: Size = 0,
 }
 
 pub fn Scanner.new(detail: Detail, tuning: Tuning) -> Scanner {
@@ -44,9 +46,10 @@ pub fn Scanner.add_chunk(edit self, text: [u8], start: Size, end: Size) {
     statement = parse_line(if rest is none { line } else { line.strip_suffix("\r") else line })
     if @passage.line_count >= next_try and single_page(statement) is some(virtual) {
       if Layout.learn(line, edit @is_aligned) is some(layout) {
-        (found, after) = @decoder.read(layout, base_of(virtual), text, at, end)
-        if found.frames.size >= @min_pages {
-          @add_pages(found)
+        @make_room(end - at)
+        (count, after) = @decoder.read(layout, text, at, end, @unsorted_pages())
+        if count >= @min_pages {
+          @add_pages(base_of(virtual), count)
           (at, misses) = (after, 0)
           continue
         }
@@ -78,27 +81,31 @@ fn single_page(statement: Statement?) -> Virtual? {
   }
 }
 
-fn Scanner.add_pages(edit self, take found: Pages) {
-  if @detail is not :address {
-    is_full =
-      @unsorted.size == max_stretches or @unsorted_pages + found.frames.size > max_block_size
-    if is_full { @add_block() }
-    @unsorted.push(@passage.statements.size)
-    @unsorted_pages += found.frames.size
-  }
-
+// Adds the pages that were just decoded.
+fn Scanner.add_pages(edit self, base: Virtual, count: Size) {
+  (first, end) = (@unsorted_pages(), @unsorted_pages() + count)
+  var found = Pages { base, offsets: @decoder.offsets[first..end] }
+  if @detail is :address { found.frames = @decoder.frames[first..end] } else { @unsorted.push(end) }
   @passage.add(:pages(found))
+}
+
+fn Scanner.unsorted_pages(self) -> Size { @unsorted.last() else 0 }
+
+// Ends the block, unless it has room for any stretch that this much text could have.
+fn Scanner.make_room(edit self, text_size: Size) {
+  most_pages = @unsorted_pages() + text_size / min_line_size
+  if @unsorted.size == max_stretches or most_pages > max_block_size { @add_block() }
 }
 
 fn Scanner.add_block(edit self) {
   if @unsorted.is_empty() { return }
 
-  lists = @unsorted.map(index => {
-    :pages(found) = @passage.statements[index].1 else panic("only pages are left unsorted")
-    found.frames[..]
-  })
+  var lists = List<[Frame]>(), first = 0
+  for end in @unsorted.take() {
+    lists.push(@decoder.frames[first..end])
+    first = end
+  }
 
   block = Block.of(lists, @detail is :region and lists.size > 1, (stretch, _) => u8(stretch))
-  @passage.add(:block(block, @unsorted.size))
-  (@unsorted, @unsorted_pages) = ([], 0)
+  @passage.add(:block(block, lists.size))
 }
