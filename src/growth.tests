@@ -73,7 +73,7 @@ test "single pages are explained as mappings would be" (seed: u32, variant: u32)
 
 test "a page can have more users than a zone's table can count" {
   var before = "", after = ""
-  for pid in 1..=each(1022, 1023) {
+  for pid in 1..=each(1022, 1030) {
     lines = "process {pid} p\nregion 1000 2000 code\nram 1000 77000 4K\n"
     before.add(lines)
     if pid != 5 { after.add(lines) }

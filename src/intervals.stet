@@ -6,15 +6,15 @@ pub const max_interval_pages = 4096
 // One process in one capture. It has no name and no regions if it isn't there.
 pub data View { capture: read Capture, name: Str?, regions: [Region] }
 
-// A range of addresses, and the stretch that has its pages in each capture. If there are two, their
-// regions have the same owner. Otherwise, the other capture has nothing for that owner there,
-// unless the interval faces mappings.
+// A range of addresses, and the stretch that has one owner's pages there in each capture. If the
+// other capture has mappings there, the pages have to become mappings too, to be compared with
+// them.
 pub data Interval {
   pid: Pid,
   start: Virtual,
   end: Virtual,
   stretches: [Size?; 2],
-  faces_mappings: Bool = false,
+  becomes_mappings: Bool = false,
 }
 
 pub fn Interval.stretch(self, side: Size) -> Size {
@@ -41,7 +41,7 @@ pub fn line_up(pid: Pid, before: View, after: View) -> List<Interval> {
     stretches = [here[0]?.stretch, here[1]?.stretch]
     if stretches != [none, none] { end = min(end, start + max_interval_pages * min_page_size) }
 
-    faces_mappings = here.any(each => each is some(Extent { stretch: none, .. }))
+    becomes_mappings = here.any(each => each is some(Extent { stretch: none, .. }))
     has_one_owner = here is [some(was), some(now)]
       and before.name == after.name
       and before.regions[was.region].name == after.regions[now.region].name
@@ -53,7 +53,7 @@ pub fn line_up(pid: Pid, before: View, after: View) -> List<Interval> {
 
     for part in parts {
       if part != [none, none] {
-        intervals.push(Interval { pid, start, end, stretches: part, faces_mappings })
+        intervals.push(Interval { pid, start, end, stretches: part, becomes_mappings })
       }
     }
 

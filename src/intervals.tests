@@ -8,7 +8,7 @@ fn lined_up(before: Str, after: Str) -> Text {
   line_up(1, views[0], views[1])
     .map(each => {
       sides = each.stretches.map(stretch => if stretch is some(number) { "{number}" } else { "-" })
-      "{each.start >> 12}..{each.end >> 12} {sides.join(if each.faces_mappings { "!" } else { "/" })}"
+      "{each.start >> 12}..{each.end >> 12} {sides.join(if each.becomes_mappings { "!" } else { "/" })}"
     })
     .join(", ")
 }

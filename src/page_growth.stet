@@ -4,8 +4,9 @@ part zone_growth
 
 import ./capture { Amount, Store, Stray, min_page_size }
 import ./causes { Cause }
+import ./counting_sort { sort_by_small_key }
 import ./pages { Frame, store_of_frame }
-import ./pairing { Fate, Paired, Pairing, Tag, fate_of, tag_numbers }
+import ./pairing { Fate, Paired, Pairing, Tag, fate_of, max_processes, tag_numbers }
 import ./walk { Piece }
 import ./zones { Block, Coverage, Zone, lanes, slot_count }
 
@@ -58,16 +59,13 @@ inline fn Count.charge(
   was: Use,
   now: Use,
 ) {
-  cause = cause_of(fate_of(tag), @store, was, now) else return @add_move_end(
-    pairing,
-    block,
-    tag,
-    if fate_of(tag) is :moved_from { was } else { now },
-  )
-
-  @accounts[account_of(block.first_account + tag % tag_numbers, cause)] += i32(
-    now.share - was.share
-  )
+  fate = fate_of(tag)
+  if cause_of(fate, @store, was, now) is some(cause) {
+    interval = block.first_account + tag % tag_numbers
+    @accounts[account_of(interval, cause)] += i32(now.share - was.share)
+  } else {
+    @add_move_end(pairing, block, tag, if fate is :moved_from { was } else { now })
+  }
 }
 
 inline fn Count.add_move_end(edit self, pairing: Pairing, block: Block<Tag>, tag: Tag, use: Use) {
@@ -78,7 +76,7 @@ inline fn Count.add_move_end(edit self, pairing: Pairing, block: Block<Tag>, tag
 
 // The changes are incomplete until it's settled.
 pub type PageGrowth {
-  by_store: List<Count>,
+  by_store: List<Count>,  // a store with no pages has no accounts
   move_ends: List<MoveEnd>,
   strays: List<StrayPage>,           // in the order of a Walk
   pub readonly in_use: [Amount; 2],  // in each capture, without the strays
@@ -93,44 +91,36 @@ pub fn count(paired: Paired) -> PageGrowth {
     (edit worker, zone) => worker.add_zone(pairing, coverage, zone),
   )
 
-  var by_store = Store.all.map(store => Count(store, pairing))
-  for edit total in by_store {
-    store = total.store
-    total.accounts.parallel_chunks(1 << 14, (first, edit accounts) => {
-      for worker in workers {
-        part = worker.found
-        if part.store == store { add_accounts(edit accounts, part.accounts[first..]) }
-      }
-    })
-  }
-
+  var by_store = Store.all.map(store => Count { store, accounts: [] })
   var move_ends = List.filled(2 * pairing.move_count(), MoveEnd {})
   var strays = List<StrayPage>(), in_use = [Amount {}; 2]
-  for worker in workers {
-    part = worker.found
+  for worker in take workers {
+    part = take worker.found
     for (number, end) in part.move_ends { move_ends[number] = end }
     for side in 0..2 {
       in_use[side].add(part.store, part.frames_in_use[side] * min_page_size)
     }
 
     strays.extend(part.strays)
+    add_accounts(edit by_store[Int(part.store)].accounts, take part.accounts)
   }
 
-  strays.sort_by_int(
-    stray => Int(stray.block) * tag_numbers
-      + stray.interval(pairing)
-      - pairing.blocks[stray.block].first_account
-  )
+  sort_by_small_key(edit strays, pairing.intervals.size, stray => stray.interval(pairing))
+  sort_by_small_key(edit strays, pairing.blocks.size, stray => stray.block)
   PageGrowth { by_store, move_ends, strays, in_use }
 }
 
 fn coverage_of(paired: Paired) -> Coverage {
-  facing = paired.pairing.facing_mappings.flat_map(strays => strays.map(stray => stray.mapping()))
-  Coverage.of([paired.before.mappings[..], paired.after.mappings[..], facing[..]])
+  unpaired = paired.pairing.unpaired.flat_map(strays => strays.map(stray => stray.mapping()))
+  Coverage.of([paired.before.mappings[..], paired.after.mappings[..], unpaired[..]])
 }
 
-simd fn add_accounts(edit totals: [Account], parts: [Account]) {
-  for index, edit total in totals { total += parts[index] }
+simd fn add_accounts(edit totals: List<Account>, take parts: List<Account>) {
+  if totals.is_empty() {
+    totals = parts
+  } else {
+    for index, part in parts[..totals.size] { totals[index] += part }
+  }
 }
 
 fn StrayPage.interval(self, pairing: Pairing) -> Size {
@@ -142,7 +132,7 @@ fn StrayPage.interval(self, pairing: Pairing) -> Size {
 
 // Returns the pages that have to be mappings in one of the captures, in order of stretch.
 pub fn PageGrowth.strays_in(self, pairing: Pairing, side: Size) -> List<Stray> {
-  var found = copy pairing.facing_mappings[side]
+  var found = copy pairing.unpaired[side]
   for stray in @strays {
     if not fate_of(stray.tag).sides[side] { continue }
     interval = pairing.intervals[stray.interval(pairing)]
@@ -150,8 +140,9 @@ pub fn PageGrowth.strays_in(self, pairing: Pairing, side: Size) -> List<Stray> {
     found.push(Stray { stretch, virtual: interval.start, frame: stray.frame, is_stand_in: true })
   }
 
-  found.sort_by_int(stray => stray.virtual)
-  found.sort_by_int(stray => stray.stretch)
+  last = found.max_by(stray => stray.stretch)?.stretch else 0
+  sort_by_small_key(edit found, pages.offset_count, stray => pages.offset_of(stray.virtual))
+  sort_by_small_key(edit found, last + 1, stray => stray.stretch)
   found
 }
 
@@ -176,14 +167,15 @@ pub fn PageGrowth.settle(edit self, pairing: Pairing, earlier: [Piece], later: [
     for move in pairing.first_moves[interval]..pairing.first_moves[interval + 1] {
       (was, now) = (@move_ends[2 * move], @move_ends[2 * move + 1])
       cause = causes.of_move(was.is_shared, now.is_shared)
-      @by_store[Int(now.store)].accounts[account_of(interval, cause)] += i32(now.share)
-        - i32(was.share)
+      change = i32(now.share) - i32(was.share)
+      @by_store[Int(now.store)].accounts[account_of(interval, cause)] += change
     }
   }
 }
 
 pub fn PageGrowth.visit_changes(self, interval: Size, visit: fn(Cause, Store, Int)) {
   for total in @by_store {
+    if total.accounts.is_empty() { continue }
     for cause, bytes in total.accounts.chunk(interval, Cause.all.size) {
       if bytes != 0 { visit(Cause.all[cause], total.store, bytes) }
     }

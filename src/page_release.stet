@@ -1,5 +1,6 @@
 // Finds which single pages a group maps, and which of those a survivor maps too.
 import ./capture { Amount, Capture, Pid, Stray, min_page_size }
+import ./counting_sort { sort_by_small_key }
 import ./pages { store_of_frame }
 import ./zones { Coverage, Zone, slot_count }
 
@@ -32,7 +33,7 @@ pub fn if_closed(capture: Capture, group: Set<Pid>) -> PageRelease {
     total.strays.extend(part.strays)
   }
 
-  total.strays.sort_by_int(stray => stray.stretch)
+  sort_by_small_key(edit total.strays, capture.stretches.size, stray => stray.stretch)
   total
 }
 

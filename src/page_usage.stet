@@ -4,6 +4,7 @@
 // divides the pages. Both go in order of pid, as a Walk does over the mappings.
 import hint
 import ./capture { Amount, Capture, Store, Stray, min_page_size }
+import ./counting_sort { sort_by_small_key }
 import ./pages { Frame }
 import ./shares { page_share }
 import ./zones { Coverage, Zone, lanes, slot_count }
@@ -73,7 +74,7 @@ pub fn count(capture: Capture) -> PageUsage {
     strays.extend(part.strays)
   }
 
-  strays.sort_by_int(stray => stray.stretch)
+  sort_by_small_key(edit strays, capture.stretches.size, stray => stray.stretch)
   PageUsage { by_store, in_use, strays }
 }
 

@@ -17,8 +17,11 @@ pub fn address_of_frame(frame: Frame) -> Size { Int(frame % swap_flag) << min_pa
 // The frames are left out if they go straight into a block.
 pub data Pages { base: Virtual = 0, offsets: List<u16> = [], frames: List<Frame> = [] }
 
-// Returns the base that a page at this address has.
-pub fn base_of(virtual: Virtual) -> Virtual { virtual.round_down(1 << (16 + min_page_bits)) }
+pub const offset_count = 1 << 16
+
+// These give the base and the offset of a page at this address.
+pub fn base_of(virtual: Virtual) -> Virtual { virtual.round_down(offset_count * min_page_size) }
+pub fn offset_of(virtual: Virtual) -> Size { virtual / min_page_size % offset_count }
 
 pub fn Pages.virtual(self, index: Size) -> Int { @base + (Int(@offsets[index]) << min_page_bits) }
 pub fn Pages.end(self) -> Int { @virtual(@offsets.size - 1) + min_page_size }

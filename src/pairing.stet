@@ -28,6 +28,9 @@ pub fn fate_of(tag: Tag) -> Fate { Fate.all[tag / tag_numbers] }
 
 fn tag_for(fate: Fate, number: Size) -> Tag { Tag(Int(fate) * tag_numbers + number) }
 
+// A zone's table for two captures can count this many processes. Any others are left unpaired.
+pub const max_processes = 1022
+
 // About how many pages of the two captures make one job.
 const job_pages = 100_000
 
@@ -37,8 +40,8 @@ pub data Pairing {
   first_moves: List<Size> = [0],  // one for each interval, and then the end of the last
   blocks: List<Block<Tag>> = [],
 
-  // Each capture's pages that have to be compared with the other's mappings.
-  facing_mappings: [List<Stray>; 2] = [[], []],
+  // Each capture's pages that have to be compared as mappings.
+  unpaired: [List<Stray>; 2] = [[], []],
 }
 
 pub fn Pairing.move_count(self) -> Size { @first_moves[@first_moves.size - 1] }
@@ -51,6 +54,7 @@ pub type Pairer {
   pairing: Pairing = Pairing {},
   seen: [Size; 2] = [0, 0],  // how many of each capture's processes were complete last time
   waiting: Set<Pid> = Set(),
+  process_count: Size = 0,  // of those with single pages
 }
 
 pub fn Pairer.new() -> Pairer { Pairer {} }
@@ -80,7 +84,17 @@ fn Pairer.find_ready(edit self, builder: Builder, side: Size, edit ready: List<P
 }
 
 fn Pairer.pair_processes(edit self, edit before: Builder, edit after: Builder, pids: [Pid]) {
-  lined_up = pids.flat_map(pid => line_up(pid, view_of(before, pid), view_of(after, pid)))
+  var lined_up = List<Interval>()
+  for pid in pids {
+    var own = line_up(pid, view_of(before, pid), view_of(after, pid))
+    @process_count += Int(not own.is_empty())
+    if @process_count > max_processes {
+      for edit interval in own { interval.becomes_mappings = true }
+    }
+
+    lined_up.append(own)
+  }
+
   @pairing.add(before.capture, after.capture, lined_up)
   for pid in pids {
     before.drop_pages(pid)
@@ -123,19 +137,19 @@ fn Pairing.append(edit self, take part: Pairing) {
   @intervals.extend(part.intervals)
   earlier_moves = @move_count()
   for end in part.first_moves[1..] { @first_moves.push(earlier_moves + end) }
-  for side in 0..2 { @facing_mappings[side].extend(part.facing_mappings[side]) }
+  for side in 0..2 { @unpaired[side].extend(part.unpaired[side]) }
 }
 
 fn pair(before: Capture, after: Capture, intervals: [Interval]) -> Pairing {
   var pairing = Pairing {}, batch = Batch()
   for interval in intervals {
     parts = [part_of(before, interval, 0), part_of(after, interval, 1)]
-    if interval.faces_mappings {
+    if interval.becomes_mappings {
       for side, part in parts {
         stretch = interval.stretches[side] else continue
         for index, frame in part.frames {
           virtual = part.base + Int(part.offsets[index]) * min_page_size
-          pairing.facing_mappings[side].push(Stray { stretch, virtual, frame, is_stand_in: false })
+          pairing.unpaired[side].push(Stray { stretch, virtual, frame, is_stand_in: false })
         }
       }
 

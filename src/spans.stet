@@ -41,9 +41,13 @@ pub fn Spans.new(mappings: [Mapping]) -> Spans {
     }
   }
 
-  first = mappings.map(mapping => {
-    block = blocks.get(block_number(mapping.location)) else panic("a mapping starts at an edge")
-    Size(block.edges_before + (block.bits & (bit_of(mapping.location) - 1)).count_ones())
+  var first = List.filled(mappings.size, Size(0))
+  first.parallel_chunks(1 << 16, (start, edit part) => {
+    for index, edit span in part {
+      location = mappings[start + index].location
+      block = blocks.get(block_number(location)) else panic("a mapping starts at an edge")
+      span = block.edges_before + (block.bits & (bit_of(location) - 1)).count_ones()
+    }
   })
 
   Spans { edges, first }

@@ -13,7 +13,6 @@ const seen_shift = 2 * count_bits
 const process_shift = seen_shift + 2
 const counts_mask: Tally = (1 << seen_shift) - 1
 const stray_tally: Tally = ~counts_mask
-const max_processes = (1 << count_bits) - 2
 
 inline fn count_in(tally: Tally, side: Size) -> u16 {
   u16((tally >> (side * count_bits)) % (1 << count_bits))

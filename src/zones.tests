@@ -47,3 +47,10 @@ test "coverage crosses zones, but doesn't run from RAM into swap" {
   expect covered_slots(mappings, slot_count) == [0, 1, 5, 6, 7]
   expect covered_slots([(swap_flag - 1, 5), ((physical_limit >> 12) + 9, 1)], swap_flag) == [9]
 }
+
+test "every page is a stray in a zone that has too many processes" {
+  var table = List.filled(slot_count, false)
+  process_count = u32(each(3, 4))
+  Coverage.of([]).mark(Zone { first_frame: 0, process_count }, 3, edit table, true)
+  expect table.all(is_stray => is_stray == (process_count > 3))
+}
