@@ -2,7 +2,6 @@
 //
 // This takes two passes over each zone's pages. The first counts each slot's users, and the second
 // divides the pages. Both go in order of pid, as a Walk does over the mappings.
-import hint
 import ./capture { Amount, Capture, Store, Stray, min_page_size }
 import ./counting_sort { sort_by_small_key }
 import ./pages { Frame }
@@ -115,7 +114,6 @@ simd fn Count.count_users(
         continue
       }
 
-      hint.cold_path()
       own_places[index] = 0
       stretch = block.first_account + (block.tags.get(segment.start + index) else 0)
       if tally == stray_tally {

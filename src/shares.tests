@@ -27,3 +27,14 @@ test "a page's share is the same in floats" (
   expect page_share(zone, slot, users, rank + 1)
     == share((Int(zone) << 28) + Int(slot) * 4096, 4096, users, rank)
 }
+
+// A rounding error would show first in those who get the page's first and last bytes.
+test "floats deal the odd bytes exactly, even at the highest addresses" (slot: u16) {
+  start = (4095 << 28) + Int(slot) * 4096
+  for users in [1, 2, 3, 7, 41, 1021, 4095, 4096, 4097, 65_521, 65_535] {
+    for byte in [-1, 0, 4095, 4096] {
+      rank = (start + byte) % users
+      expect page_share(4095, slot, u16(users), u16(rank + 1)) == share(start, 4096, users, rank)
+    }
+  }
+}

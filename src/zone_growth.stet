@@ -1,7 +1,6 @@
 // The two passes over a zone's pages, which are those of page_usage for two captures at once.
 part of page_growth
 
-import hint
 import masks
 import ./shares { ZoneNumber, page_share }
 
@@ -66,7 +65,6 @@ simd fn Count.count_users(
         continue
       }
 
-      hint.cold_path()
       if tally == stray_tally {
         frame = zone.first_frame + slot
         @strays.push(StrayPage { block: segment.block, tag: tags[index], frame })
@@ -231,8 +229,6 @@ inline fn Counted.repeated_use(self, index: Size, side: Size) -> Use {
 
 fn post(numbers: [u32], changes: [i32], edit accounts: [Account]) {
   require changes.size >= numbers.size
-
-  hint.no_inline()
 
   for index, number in numbers { accounts[number] += changes[index] }
 }

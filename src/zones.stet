@@ -4,7 +4,6 @@
 // A zone is 256 MB of one store, and a page's slot is its place in its zone. Zones share nothing,
 // so each core can take its own.
 import cores
-import hint
 import masks
 import parallel
 import ./capture { Mapping, Pid, Store, address_of, min_page_bits, store_of }
@@ -217,8 +216,6 @@ pub inline fn Zone.visit<Tag>(self, blocks: [Block<Tag>], visit: fn(Segment, Blo
 // Copies each slot's item of a zone's table, so that vectors can work on them.
 pub fn look_up(table: [u32], slots: [u16], edit found: List<u32>) {
   require table.size == slot_count
-
-  hint.no_inline()
 
   found.grow_to(slots.size, 0)
   edit items = found[..slots.size]

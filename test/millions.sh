@@ -59,3 +59,12 @@ expect_text "others use part of $((large - 4096)) 0"
 run growth before after
 expect_text "mapped private pages +$((8 * 10000 * 4096)) 0"
 expect_text "total +$((8 * 10000 * 4096)) 0"
+
+# The decoder leaves lines that end like this to the parser, so each becomes a mapping and is walked.
+# That compares the zones, on real threads, with the plain code. So does reading from a pipe.
+for name in before after; do sed 's/4K$/4K 0001/' $name > $name.plain; done
+for command in 'processes FIRST' 'regions FIRST' 'close FIRST 1 4 5' 'growth FIRST SECOND'; do
+  run $(echo "$command" | sed 's/FIRST/before.plain/; s/SECOND/after.plain/')
+  "$PROGRAM" $(echo "$command" | sed 's/FIRST/before/; s/SECOND/after/') | cmp - raw
+  cat before | "$PROGRAM" $(echo "$command" | sed 's/FIRST/-/; s/SECOND/after/') | cmp - raw
+done
