@@ -71,26 +71,50 @@ of it. A process's regions and mappings go up in address, and don't overlap.
 
 ## Speed
 
-A mapping takes 24 bytes in one flat array. Physical memory is cut into spans wherever a mapping
-starts or ends, so a large page is counted in one step, and memory use doesn't depend on how high
-the addresses are. After two passes over the mappings to number the spans, one counts each span's
-users and one charges them. A pass takes a step for each span of each mapping, so a large page that
-one process maps in small parts costs that many steps for each of its other mappings too.
+bench/phone.stet prints two captures of a busy phone, each with over 16 million scattered mappings
+in about 465 MB of text. These times are for four cores, with the files in the system's cache.
 
-| Scattered 4K mappings, one on each line | `processes` | `close` | `growth` |
+    stet build bench/phone.stet -o tmp/phone
+    tmp/phone before > tmp/before; tmp/phone after > tmp/after
+
+| Command | With AVX-512 | With AVX2 | Memory |
 |-|-|-|-|
-| 4 million (103 MB of text) | 0.5 s, 215 MB | 0.3 s, 170 MB | 1.1 s, 430 MB |
-| 30 million | 3.9 s, 1.6 GB | 2.9 s, 1.3 GB | |
+| `processes tmp/before` | 40 ms | 55 ms | 55 MB |
+| `regions tmp/before` | 47 ms | 64 ms | 75 MB |
+| `close tmp/before helper1` | 33 ms | 46 ms | 52 MB |
+| `growth tmp/before tmp/after` | 108 ms | 140 ms | 128 MB |
+
+All cores read the text, a chunk at a time. A mapping then goes one of two ways, which give the same
+figures.
+
+**Single 4K pages** take the fast way, if eight or more lines in a row are written alike and their
+physical addresses or swap offsets are below 1 TB.
+- They're decoded eight at a time, by the layout of the first line (`layout`, `decoder`).
+- They're sorted into zones of 256 MB, at two to four bytes each (`zones`).
+- A core counts a zone's users in one pass, in a table that fits its cache, and charges them in a
+  second (`page_usage`, `page_growth`). `close` needs only one (`page_release`).
+- `growth` reads both files in turns and pairs their pages by virtual address, so a page that hasn't
+  changed is kept and counted once (`intervals`, `pairing`).
+
+**Every other mapping** takes 24 bytes in one flat array, and so does a single page that's on the
+same memory as one of those. Physical memory is cut into spans wherever a mapping starts or ends, so a
+large page is counted in one step, and memory use doesn't depend on how high the addresses are
+(`spans`, `walk`). A pass takes a step for each span of each mapping, so a large page that one process
+maps in small parts costs that many steps for each of its other mappings too.
+
+Five million 16K pages take 0.9 s and 250 MB that way. The worst case for memory is `growth` on
+captures that mix the two kinds finely, where five million mappings each can take 870 MB.
 
 ## What's proved, and what isn't
 
 **Proved,** for every input:
 - Given a stretch of memory and its number of users, their shares add up exactly to its size, and each
   is less than a byte from an equal part. Cutting the stretch in two changes nobody's share. Counting
-  and ranking the users is only tested.
+  and ranking the users is only tested. So is the faster arithmetic that divides most single 4K pages,
+  which is compared with the proved formula (`shares.page_share`).
 - Given a stretch that no surviving process maps, and a page size, a byte of the group's is called
   releasable exactly when its whole page is inside that stretch. Finding those stretches and page
-  sizes is only tested.
+  sizes is only tested, and so is the release of single pages that take the fast way.
 
 **Checked on every run,** which stops rather than print a wrong total:
 - The proportional shares add up to the bytes in use, in RAM and in swap.
@@ -100,6 +124,8 @@ one process maps in small parts costs that many steps for each of its other mapp
 - Usage, releases and growth match a slow model that looks at one 4K page at a time, on generated
   machines with aliases, large pages and swap. That's what checks that a page mapped twice counts
   once, that swap isn't counted as RAM, and that nothing a survivor uses is called releasable.
+- The fast way gives the same figures and the same errors as reading a line at a time and walking every
+  mapping, wherever the text is cut into chunks.
 - A capture that breaks the format or is cut short is refused. There's no checksum, so damage that
   leaves a valid capture isn't noticed.
 - Each command's output, on the examples and on four million mappings.

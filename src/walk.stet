@@ -1,4 +1,5 @@
-// Walks every process's page table, and says who else uses each page that it comes to.
+// Walks every process's mappings, and says who else uses each page that it comes to. It doesn't see
+// the stretches, so their strays have to have been made mappings first.
 //
 // This takes two passes over the mappings. The first counts each span's users, and the second is
 // the walk. Both finish one process before they start the next, so a span only has to remember its
