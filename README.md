@@ -102,8 +102,8 @@ large page is counted in one step, and memory use doesn't depend on how high the
 (`spans`, `walk`). A pass takes a step for each span of each mapping, so a large page that one process
 maps in small parts costs that many steps for each of its other mappings too.
 
-Five million 16K pages take 0.9 s and 250 MB that way. The worst case for memory is `growth` on
-captures that mix the two kinds finely, where five million mappings each can take 870 MB.
+Four million 16K pages take 0.9 s and 250 MB that way. The worst case for memory is `growth` on
+captures that mix the two kinds finely, where four million mappings each can take 870 MB.
 
 ## What's proved, and what isn't
 

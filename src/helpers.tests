@@ -4,12 +4,17 @@ import ./pairing { Paired, Pairer, Pairing }
 import ./parser { Parser, Passage, parse_line }
 import ./scanner { Detail, Scanner, Tuning }
 
+pub fn finish(take parser: Parser) -> Capture {
+  parser.check_ended()
+  parser.builder.finish()
+}
+
 // This is the plain way to read a capture: a line at a time, with a mapping for each.
 pub fn parse(text: [u8]) -> Capture {
   var passage = Passage {}, parser = Parser()
   for line in text.lines() { passage.add(parse_line(line)) }
   parser.add(passage)
-  parser.finish()
+  finish(parser)
 }
 
 pub fn scan(lines: [u8], detail: Detail, tuning: Tuning) -> Passage {
@@ -26,7 +31,7 @@ fn read_fast(text: [u8], detail: Detail) -> Parser {
   parser
 }
 
-pub fn parse_fast(text: [u8], detail: Detail) -> Capture { read_fast(text, detail).finish() }
+pub fn parse_fast(text: [u8], detail: Detail) -> Capture { finish(read_fast(text, detail)) }
 
 pub fn pair(before: [u8], after: [u8]) -> Paired {
   Paired { before: parse(before), after: parse(after), pairing: Pairing {} }

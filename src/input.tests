@@ -26,7 +26,7 @@ fn input_of(text: [u8], is_stream: Bool, chunk_size: Size) -> Input {
 fn read_in_chunks(text: [u8], is_stream: Bool, chunk_size: Size) -> Capture {
   var input = input_of(text, is_stream, chunk_size)
   input.read_rest() catch :bad_capture(_, bad) { fail bad }
-  input.parser.finish()
+  input.parser.builder.finish()
 }
 
 // Returns all that a capture says, with a mapping for each page of its stretches.

@@ -82,11 +82,6 @@ pub fn Parser.check_ended(self) {
   }
 }
 
-pub fn Parser.finish(take self) -> Capture {
-  @check_ended()
-  @builder.finish()
-}
-
 // Moves `line_number` on to the line that's at fault, if the statement has several.
 fn Parser.apply(edit self, take statement: Statement, edit line_number: Int) {
   if @has_ended { fail Syntax.after_end }
