@@ -290,6 +290,6 @@ fn Builder.close_region(edit self) {
   if @region.take() is some(region) { @capture.regions.push(region) }
 }
 
-fn are_aligned(first: Int, second: Int, page_bits: PageBits) -> Bool {
+pub fn are_aligned(first: Int, second: Int, page_bits: PageBits) -> Bool {
   (first | second) & ((1 << page_bits) - 1) == 0
 }

@@ -1,4 +1,4 @@
-import ./capture { Capture }
+import ./capture { Capture, Mapping, Region, Stray }
 import ./decoder { margin }
 import ./pairing { Paired, Pairer, Pairing }
 import ./parser { Parser, Passage, parse_line }
@@ -39,4 +39,18 @@ pub fn pair(before: [u8], after: [u8]) -> Paired {
 
 pub fn pair_fast(before: [u8], after: [u8]) -> Paired {
   Pairer().finish(read_fast(before, :address).builder, read_fast(after, :address).builder)
+}
+
+// Returns all that a capture says, with a mapping for each page of its stretches.
+pub fn contents(take whole: Capture) -> (List<Text>, List<Region>, List<Mapping>) {
+  var singles = List<Stray>()
+  for stretch, each in whole.stretches {
+    for index, frame in each.pages.frames {
+      singles.push(Stray { stretch, virtual: each.pages.virtual(index), frame, is_stand_in: false })
+    }
+  }
+
+  whole.keep_strays(singles)
+  regions = whole.regions.map(region => Region { ..region, first_stretch: 0, end_stretch: 0 })
+  (whole.pids().map(pid => "{pid} {whole.name_of(pid)}"), regions, whole.mappings)
 }

@@ -1,9 +1,8 @@
 import sim
 import system { FakeDisk }
-import ./capture { Mapping, Region, Stray }
 import ./crowd { crowd }
 import ./growth
-import ./helpers { pair, parse }
+import ./helpers { contents, pair, parse }
 import ./model { machine_of, random_entries }
 import ./usage
 
@@ -27,20 +26,6 @@ fn read_in_chunks(text: [u8], is_stream: Bool, chunk_size: Size) -> Capture {
   var input = input_of(text, is_stream, chunk_size)
   input.read_rest() catch :bad_capture(_, bad) { fail bad }
   input.parser.builder.finish()
-}
-
-// Returns all that a capture says, with a mapping for each page of its stretches.
-fn contents(take whole: Capture) -> (List<Text>, List<Region>, List<Mapping>) {
-  var singles = List<Stray>()
-  for stretch, each in whole.stretches {
-    for index, frame in each.pages.frames {
-      singles.push(Stray { stretch, virtual: each.pages.virtual(index), frame, is_stand_in: false })
-    }
-  }
-
-  whole.keep_strays(singles)
-  regions = whole.regions.map(region => Region { ..region, first_stretch: 0, end_stretch: 0 })
-  (whole.pids().map(pid => "{pid} {whole.name_of(pid)}"), regions, whole.mappings)
 }
 
 test "a capture is the same wherever it's cut" (seed: u32, is_stream: Bool, size: ChunkSize) {

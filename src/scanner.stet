@@ -1,5 +1,5 @@
 // Finds the statements in a capture's text, with the decoder where it can and else with the parser.
-import ./capture { Virtual, min_page_bits }
+import ./capture { Virtual, are_aligned, min_page_bits }
 import ./decoder { Decoder }
 import ./layout { Layout }
 import ./pages { Frame, Pages, base_of, has_frame }
@@ -74,6 +74,9 @@ pub fn Scanner.finish(edit self) -> Passage {
 // Returns its virtual address, if the statement maps one page that a stretch could hold.
 fn single_page(statement: Statement?) -> Virtual? {
   some(:mapping(virtual, _, address, page_bits, count)) = statement else return none
+
+  // The builder never sees a decoded line's last three digits, so it couldn't refuse this one.
+  if not are_aligned(virtual, address, min_page_bits) { return none }
   if page_bits == min_page_bits and count == 1 and has_frame(address) {
     Virtual.of(virtual)
   } else {

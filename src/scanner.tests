@@ -1,5 +1,5 @@
 import ./capture { Capture }
-import ./helpers { parse, parse_fast, scan }
+import ./helpers { contents, parse, parse_fast, scan }
 import ./parser { BadCapture }
 
 fn lines_of(offsets: [Int]) -> Text {
@@ -35,4 +35,36 @@ test "a mistake among decoded lines is found on its own line" (
 fn mistake_in(load: fn() -> Capture fails BadCapture) -> BadCapture? {
   _ = load() catch e { return e }
   none
+}
+
+test "a run of lines whose addresses are all unaligned is refused" {
+  (virtual_end, physical_end) = each(("800", "000"), ("000", "123"))
+  var text = "process 1 a\nregion 0 100000 heap\n"
+  for page in 16..40 {
+    text.add("ram {page.hex(1)}{virtual_end} {page.hex(1)}{physical_end} 4K\n")
+  }
+
+  expect mistake_in(() => parse_fast(text + "end\n", each(Detail.all)))
+    == BadCapture { line_number: 3, problem: :conflict(:unaligned_mapping) }
+}
+
+// The decoder trusts whatever a line has in common with the first, so this changes them all alike.
+test "lines that all have the same byte changed are read or refused as the parser would" {
+  (head, tail) = each(("ram 7010", "000 5a000 4K"), (" swap 0x701", "000 0x0005a000 4K 1"))
+  at = each(0..head.size + 1 + tail.size)
+  for byte in concat([" \t\r0128afgxKM#", [u8(0), 0xff]]) {
+    var text = concat(["process 1 a\nregion 0 100000000000 heap\n"])
+    for page in 0..3 {
+      var line = concat(["{head}{page}{tail}\n"])
+      line[at] = byte
+      text.append(line)
+    }
+
+    text.extend("end\n")
+    mistake = mistake_in(() => parse(text))
+    expect mistake_in(() => parse_fast(text, :address)) == mistake
+    if mistake is none {
+      expect contents(parse_fast(text, :address)) == contents(parse(text))
+    }
+  }
 }
