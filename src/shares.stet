@@ -5,6 +5,8 @@
 // from page to page, and a large page is divided exactly as its small pages would be.
 must not panic
 
+part proofs/shares
+
 pub type Users = Int where 1 <= it < 1 << 32
 
 // Returns how many of the `size` bytes at `start` go to the user with this rank.
@@ -24,27 +26,57 @@ pub fn share(start: Size, size: Size, users: Users, rank: Int) -> Int {
 // The same for the 4K page in a slot of a zone, in arithmetic that vectors have. `place` is one
 // more than the rank.
 //
-// The floats give the exact answer. Only the address's remainder matters, so each part of it is
-// brought below 2^18. Half a byte then keeps a quotient at least 1 / (2 * users) from a whole
-// number, and its rounding errors come to less than an eighth of that.
+// Vectors can't divide integers, so floats find the quotients. Only the address's remainder
+// matters, so it's first made small enough for those to be exact. Nothing wraps, except in a spare
+// lane that has no such user.
 pub inline fn page_share(zone: ZoneNumber, slot: u16, users: u16, place: u16) -> u32 {
-  tested claim if 1 <= place <= users {
-    result == exact_share((Int(zone) * 0x1_0000 + slot) * 4096, 4096, users, place - 1)
+  claim if 1 <= place <= users {
+    result == exact_share(page_address(zone, slot), 4096, users, place - 1)
   }
 
-  (divisor, inverse) = (F32(users), 1.0 / F32(users))
-  high = reduce(F32(zone) * F32(1 << 28), divisor, inverse)
-  low = reduce(F32(slot) * 4096.0, divisor, inverse)
-  start = high + low + (0.5 - F32(place))
+  page = i32(zone) * 0x1_0000 + i32(slot)
+  small_page = reduce(page, users)
+  address = reduce(small_page *% 4096, users)
+  start = address +% i32(users) -% i32(place)
+  proof if 1 <= place <= users {
+    prove small_page *% 4096 == small_page * 4096
+    prove start == address + users - place and start +% 4096 == start + 4096
+    same_remainder_same_share(small_page * 4096, address, 1, users, place - 1)
+    same_remainder_same_share(page, small_page, 4096, users, place - 1)
+    prove 0 <= exact_share(address, 4096, users, place - 1) <= 4096
+  }
 
-  // The result is never outside this range, unless there are no users.
-  u32((((start + 4096.0) * inverse).floor() - (start * inverse).floor()).to_int_clamped(0, 4096))
+  min(u32.wrap(quotient(start +% 4096, users) - quotient(start, users)), 4096)
 }
 
-// Takes away about the largest multiple of the divisor. What's left is small, so it isn't rounded.
-inline fn reduce(number: F32, divisor: F32, inverse: F32) -> F32 {
-  (number * inverse).floor().mul_add(-divisor, number)
+// Takes away nearly the largest multiple of the divisor. The factor outweighs the rounding errors,
+// so that it never takes too much.
+inline fn reduce(number: i32, divisor: u16) -> i32 {
+  claim if 0 <= number < 1 << 29 and divisor >= 1 {
+    0 <= result <= number and result < divisor + 1000 and (number - result) % divisor == 0
+  }
+
+  estimate = F32(number) * (1.0 / F32(divisor) * 0.999_999)
+  times = i32(estimate.to_int_clamped(0, 1 << 30))
+  prove if 0 <= number < 1 << 29 and divisor >= 1 { 0 <= number - times * divisor < divisor + 1000 }
+
+  number -% times *% i32(divisor)
 }
+
+// The half keeps the estimate further from a whole number than rounding can move it.
+inline fn quotient(number: i32, divisor: u16) -> i32 {
+  claim if 0 <= number < 1 << 18 and divisor >= 1 { result == number / divisor }
+
+  estimate = (F32(number) + 0.5) * (1.0 / F32(divisor))
+  times = estimate.to_int_clamped(0, 1 << 30)
+  prove if 0 <= number < 1 << 18 and divisor >= 1 {
+    times * divisor <= number < (times + 1) * divisor
+  }
+
+  i32(times)
+}
+
+pub spec fn page_address(zone: Int, slot: Int) -> Int { (zone * 0x1_0000 + slot) * 4096 }
 
 pub type ZoneNumber = u16 where it < 4096
 
@@ -68,28 +100,4 @@ pub proof fn shares_add_up(start: Size, size: Size, users: Users) {
 pub proof fn cuts_change_nothing(start: Size, front: Size, back: Size, users: Users, rank: Int) {
   claim exact_share(start, front, users, rank) + exact_share(start + front, back, users, rank)
     == exact_share(start, front + back, users, rank)
-}
-
-// How many of the bytes below `limit` go to the first `count` users: one each from every full
-// round, and then those of the round that's under way.
-spec fn dealt_to_first(limit: Int, users: Users, count: Int) -> Int {
-  limit / users * count + min(limit % users, count)
-}
-
-proof fn deal_to_next(limit: Int, users: Users, rank: Int) {
-  require limit >= 0, 0 <= rank < users
-  claim dealt_to_first(limit, users, rank + 1)
-    == dealt_to_first(limit, users, rank) + dealt_below(limit, users, rank)
-}
-
-proof fn first_shares_add_up(start: Size, size: Size, users: Users, count: Int) {
-  require 0 <= count <= users
-  claim range_list(0, count).sum(rank => exact_share(start, size, users, rank))
-    == dealt_to_first(start + size, users, count) - dealt_to_first(start, users, count)
-
-  if count > 0 {
-    first_shares_add_up(start, size, users, count - 1)
-    deal_to_next(start, users, count - 1)
-    deal_to_next(start + size, users, count - 1)  // A share is the difference between two deals.
-  }
 }
