@@ -54,8 +54,17 @@ pub data Mapping {
   page_bits: PageBits,
   is_stand_in: Bool = false,  // see Stray
 }
+  where location % min_page_size == 0
+    and location % physical_limit + (count << page_bits) <= physical_limit
+    and location < 2 * physical_limit
 
-pub fn Mapping.size(self) -> Size { Int(@count) << @page_bits }
+pub fn Mapping.size(self) -> Size {
+  claim result == @count << @page_bits
+  claim result > 0 and result % min_page_size == 0 by { cases @page_bits }
+
+  Int(@count) << @page_bits
+}
+
 pub fn Mapping.end(self) -> Location { @location + @size() }
 
 // Single pages on consecutive lines, which are kept in a few bytes each, and not as mappings.
