@@ -34,6 +34,10 @@ pub fn address_of(location: Location) -> Size { location % physical_limit }
 // A number of bytes in each store, or a change in them.
 pub data Amount { ram: Int = 0, swap: Int = 0 }
 
+pub spec fn Amount.of(self, store: Store) -> Int {
+  if store is :ram { @ram } else { @swap }
+}
+
 pub fn Amount.add(edit self, store: Store, bytes: Int) {
   match store {
     :ram => @ram += bytes
@@ -60,7 +64,7 @@ pub data Mapping {
 
 pub fn Mapping.size(self) -> Size {
   claim result == @count << @page_bits
-  claim result > 0 and result % min_page_size == 0 by { cases @page_bits }
+  claim result > 0 and result % min_page_size == 0
 
   Int(@count) << @page_bits
 }
@@ -101,7 +105,7 @@ pub data Region {
   end_mapping: Size,
   first_stretch: Size = 0,
   end_stretch: Size = 0,
-}
+} where first_mapping <= end_mapping and first_stretch <= end_stretch
 
 // The regions are in order of pid and then of address, and a region's mappings are in order of
 // address. None of a process's regions or mappings overlap.
@@ -150,8 +154,8 @@ pub fn Capture.keep_strays(edit self, strays: [Stray]) {
   for stray in strays { strays_before[stray.stretch + 1] += 1 }
   for stretch in 0..@stretches.size { strays_before[stretch + 1] += strays_before[stretch] }
   for edit region in @regions {
-    region.first_mapping += strays_before[region.first_stretch]
     region.end_mapping += strays_before[region.end_stretch]
+    region.first_mapping += strays_before[region.first_stretch]
   }
 }
 

@@ -1,5 +1,8 @@
 // Works out what closing a group of processes would release.
-import ./capture { Amount, Capture, Location, Pid, store_of }
+part proofs/release
+
+import ./capture { Amount, Capture, Location, PageBits, Pid, Store, physical_limit, store_of }
+import ./ownership { Closing, Outcome, bytes_where, covers }
 import ./page_release
 import ./spans { Spans }
 
@@ -15,7 +18,7 @@ pub fn Release.mapped(self) -> Amount { @released.plus(@shared).plus(@pinned) }
 type Mark {
   page_bits: u8 = 0,      // of the largest page that the group has here, or 0 if it has none
   is_kept: Bool = false,  // whether a process outside the group maps the span
-}
+} where page_bits <= 52
 
 data Extent { start: Location, end: Location }
 
@@ -30,53 +33,131 @@ pub fn if_closed(take capture: Capture, group: Set<Pid>) -> Release {
   }
 }
 
+pub spec fn Release.bytes(self, store: Store, outcome: Outcome) -> Int {
+  match outcome {
+    :unaffected => 0
+    :released => @released.of(store)
+    :shared => @shared.of(store)
+    :pinned => @pinned.of(store)
+  }
+}
+
+// Whether each figure is exactly the number of bytes that have its outcome.
+spec fn Release.is_right(self, closing: Closing) -> Bool {
+  every store: Store {
+    every outcome: Outcome {
+      outcome is :unaffected
+        or @bytes(store, outcome) == bytes_where(store, byte => closing.outcome_of(byte) == outcome)
+    }
+  }
+}
+
 // This takes one pass over the mappings, and then sweeps the spans.
 fn release_of_mappings(capture: Capture, group: Set<Pid>) -> Release {
+  spec closing = Closing { capture, group }
+  claim result.is_right(closing)
+
   spans = Spans(capture.mappings)
   marks = mark_spans(capture, spans, group)
   var release = Release {}
+  proof sweep_starts(closing, spans)
 
   // `unkept` is the stretch around the span that no survivor maps. It ends at span `next_kept`.
-  var unkept = Extent { start: 0, end: 0 }, next_kept = 0
+  var unkept = Extent { start: 0, end: 0 }, next_kept: Size = 0
   for span, mark in marks {
+    // The figures are right for all the bytes below this span.
+    invariant is_swept(closing, release, spans.edges.get(span) else 0)
+    invariant span >= next_kept or ends_unkept(spans, marks, span, next_kept, unkept.end)
+
+    spec before = release
     extent = Extent { start: spans.edges[span], end: spans.edges[span + 1] }
-    size = extent.end - extent.start
-    store = store_of(extent.start)
     if mark.is_kept {
-      if mark.page_bits > 0 { release.shared.add(store, size) }
-      continue
+      unkept.start = extent.end
+    } else if span >= next_kept {
+      (next_kept, unkept.end) = find_kept(spans, marks, span)
     }
 
-    if span >= next_kept {
-      next_kept = span + (marks[span..].find_where(later => later.is_kept) else marks.size - span)
-      unkept = Extent { start: extent.start, end: spans.edges[next_kept] }
-    }
-
-    if mark.page_bits > 0 {
-      freed = releasable_part(extent, 1 << mark.page_bits, unkept)
-      release.released.add(store, freed.end - freed.start)
-      release.pinned.add(store, size - (freed.end - freed.start))
-    }
+    release.add_span(extent, mark, unkept)
+    proof sweep_goes_on(closing, spans, marks, span, next_kept, unkept, before, release)
   }
 
+  proof sweep_ends(closing, spans, release)
   release
+}
+
+// Returns the first span from this one on that a survivor maps, and where that starts.
+fn find_kept(spans: Spans, marks: [Mark], span: Size) -> (Size, Location) {
+  claim ends_unkept(spans, marks, span, result.0, result.1)
+
+  for later in span..marks.size {
+    if marks[later].is_kept { return (later, spans.edges[later]) }
+  }
+
+  (marks.size, 2 * physical_limit)
+}
+
+inline fn Release.add_span(edit self, extent: Extent, mark: Mark, unkept: Extent) {
+  claim adds_span(old self, self, extent, mark, unkept)
+
+  if mark.page_bits == 0 { return }
+  (store, size) = (store_of(extent.start), extent.end - extent.start)
+  if mark.is_kept {
+    @shared.add(store, size)
+  } else {
+    freed = releasable_part(extent, 1 << mark.page_bits, unkept)
+    @released.add(store, freed.end - freed.start)
+    @pinned.add(store, size - (freed.end - freed.start))
+  }
 }
 
 // Pages are aligned, so the largest one at a span contains all the others that are there.
 fn mark_spans(capture: Capture, spans: Spans, group: Set<Pid>) -> List<Mark> {
+  spec closing = Closing { capture, group }
+  proved require spans.fit(capture.mappings)
+  claim are_marked(closing, spans, result)
+
   var marks = List.filled(spans.count(), Mark {})
-  for region in capture.regions {
+  for number, region in capture.regions {
+    // The marks are right for the regions before this one.
+    invariant are_marked_up_to(closing, spans, marks, number, 0)
+
     is_closing = group.has(region.pid)
-    spans.visit(capture.mappings, region, edit marks, (mapping, edit mark) => {
-      if is_closing {
-        mark.page_bits = max(mark.page_bits, mapping.page_bits)
-      } else {
-        mark.is_kept = true
-      }
-    })
+    proof region_starts(closing, spans, marks, number)
+    for index in region.first_mapping..region.end_mapping {
+      spec before = marks
+      spans.prefetch_after(index, marks)
+      (first, end) = spans.range_of(capture.mappings, index)
+      mark_range(edit marks, first, end, is_closing, capture.mappings[index].page_bits)
+      proof mapping_is_marked(closing, spans, before, marks, number, index, first, end)
+    }
+
+    proof region_ends(closing, spans, marks, number)
   }
 
+  proof all_are_marked(closing, spans, marks)
   marks
+}
+
+inline fn mark_range(
+  edit marks: [Mark],
+  first: Size,
+  end: Size,
+  is_closing: Bool,
+  page_bits: PageBits,
+) {
+  claim every span, mark in old marks {
+    marks[span] == if first <= span < end { mark.with_page(is_closing, page_bits) } else { mark }
+  }
+
+  for span in first..end { marks[span] = marks[span].with_page(is_closing, page_bits) }
+}
+
+inline fn Mark.with_page(self, is_closing: Bool, page_bits: PageBits) -> Mark {
+  if is_closing {
+    Mark { ..self, page_bits: max(@page_bits, page_bits) }
+  } else {
+    Mark { ..self, is_kept: true }
+  }
 }
 
 // Returns the part of `extent` whose pages lie wholly inside `unkept`.

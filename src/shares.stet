@@ -39,8 +39,6 @@ pub inline fn page_share(zone: ZoneNumber, slot: u16, users: u16, place: u16) ->
   address = reduce(small_page *% 4096, users)
   start = address +% i32(users) -% i32(place)
   proof if 1 <= place <= users {
-    prove small_page *% 4096 == small_page * 4096
-    prove start == address + users - place and start +% 4096 == start + 4096
     same_remainder_same_share(small_page * 4096, address, 1, users, place - 1)
     same_remainder_same_share(page, small_page, 4096, users, place - 1)
     prove 0 <= exact_share(address, 4096, users, place - 1) <= 4096

@@ -29,6 +29,10 @@ pub spec fn Spans.fit(self, mappings: [Mapping]) -> Bool {
   }
 }
 
+pub spec fn Spans.holds(self, span: Int, byte: Int) -> Bool {
+  0 <= span < @edges.size - 1 and @edges[span] <= byte < @edges[span + 1]
+}
+
 pub spec fn is_rising(edges: [Location]) -> Bool {
   every later in 0..edges.size {
     every earlier in 0..later { edges[earlier] < edges[later] }
@@ -40,10 +44,8 @@ pub fn Spans.new(mappings: [Mapping]) -> Spans {
   claim result.fit(mappings)
 
   var blocks = mark_edges(mappings)
-  spec marked = blocks
   edges = list_edges(edit blocks)
   first = first_spans(mappings, blocks)
-  proof edges_are_found(mappings, marked, blocks, edges)
   Spans { edges, first }
 }
 
@@ -151,8 +153,6 @@ inline fn list_block(number: Int, block: Block, edit edges: List<Location>) {
   while bits != 0 {
     spec next = bits.trailing_zeros()
 
-    invariant is_rest_of(block.bits, bits)
-    invariant is_rising(edges), (old edges).is_prefix_of(edges)
     invariant edges.size == block.edges_before + count_below(block.bits, next)
     invariant every edge in edges { edge < location_of(number, next) }
     invariant every page in 0..next {
@@ -169,6 +169,19 @@ inline fn list_block(number: Int, block: Block, edit edges: List<Location>) {
 
 pub fn Spans.count(self) -> Size {
   if @edges.is_empty() { 0 } else { @edges.size - 1 }
+}
+
+// Returns the first of a mapping's spans, and the end of its last. `mappings` is the whole list
+// that these spans were made from.
+pub inline fn Spans.range_of(self, mappings: [Mapping], index: Size) -> (Size, Size) {
+  proved require @fit(mappings)
+  claim index < mappings.size and result.0 < result.1 < @edges.size
+  claim @edges[result.0] == mappings[index].location and @edges[result.1] == mappings[index].end()
+
+  var end = @first[index]
+  while @edges[end] < mappings[index].end() { end += 1 }
+
+  (@first[index], end)
 }
 
 // Visits the item of `per_span` for each span of each of the region's mappings. `mappings` is

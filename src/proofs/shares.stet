@@ -30,7 +30,6 @@ proof fn same_remainder_same_share(high: Int, low: Int, unit: Int, users: Users,
   claim exact_share(high * unit, 4096, users, rank) == exact_share(low * unit, 4096, users, rank)
 
   rounds = (high - low) / users * unit
-  prove high * unit == low * unit + rounds * users
   deal_whole_rounds(low * unit, rounds, users, rank)
   deal_whole_rounds(low * unit + 4096, rounds, users, rank)
 }

@@ -42,30 +42,6 @@ spec fn is_listed(number: Int, block: Block, edges: [Location]) -> Bool {
   }
 }
 
-proof fn edges_are_found(
-  mappings: [Mapping],
-  marked: Map<Int, Block>,
-  blocks: Map<Int, Block>,
-  edges: [Location],
-) {
-  require every mapping in mappings {
-    is_edge(marked, mapping.location) and is_edge(marked, mapping.end())
-  }
-
-  require every edge: Location {
-    if edge % min_page_size == 0 and is_edge(marked, edge) {
-      edges.get(span_at(blocks, edge)) == edge
-    }
-  }
-
-  claim every mapping in mappings {
-    edges.get(span_at(blocks, mapping.location)) == mapping.location and edges.has(mapping.end())
-  } by {
-    prove mapping.end() % min_page_size == 0
-    prove edges.get(span_at(blocks, mapping.end())) == mapping.end()
-  }
-}
-
 proof fn stays_listed(edges: [Location], more: [Location]) {
   require edges.is_prefix_of(more)
   claim every number: Int {
@@ -97,13 +73,11 @@ proof fn clearing_the_lowest_bit(bits: u64, rest: u64) {
     no_bit_is_skipped(bits, rest, page)
   }
 
-  prove is_rest_of(bits, rest & (rest - 1))
   counts_the_cleared(bits, rest)
   counts_the_cleared(bits, rest & (rest - 1))
   prove (bits ^ (rest & (rest - 1))).count_ones() == (bits ^ rest).count_ones() + 1 by {
     unfold is_rest_of(bits, rest)
     prove bits ^ (rest & (rest - 1)) == (bits ^ rest) | (u64(1) << lowest) by bits
-    prove ((bits ^ rest) >> lowest) & 1 == 0 by bits
     counting_a_new_bit(bits ^ rest, lowest)
   }
 }
@@ -117,7 +91,6 @@ proof fn counts_the_cleared(bits: u64, rest: u64) {
   require is_rest_of(bits, rest)
   claim count_below(bits, rest.trailing_zeros()) == (bits ^ rest).count_ones()
 
-  unfold is_rest_of(bits, rest)
   if rest != 0 {
     prove bits & ((u64(1) << rest.trailing_zeros()) - 1) == bits ^ rest by bits
   }

@@ -1,0 +1,71 @@
+// What the figures mean, one byte at a time. The claims of `usage` and `release` are in these
+// words. None of this is ever run.
+import ./capture {
+  Amount, Capture, Location, Mapping, PageBits, Pid, Store, physical_limit, store_of,
+}
+
+// How many of a store's bytes pass a test. A byte is given by its location.
+pub spec fn bytes_where(store: Store, passes: fn(Int) -> Bool) -> Int {
+  range_list(store.base, store.base + physical_limit).count(passes)
+}
+
+pub spec fn covers(mapping: Mapping, byte: Int) -> Bool {
+  mapping.location <= byte < mapping.location + (mapping.count << mapping.page_bits)
+}
+
+// Whether this is one of the process's mappings.
+pub spec fn has_mapping(capture: Capture, pid: Int, mapping: Mapping) -> Bool {
+  any region in capture.regions {
+    region.pid == pid and any index in region.first_mapping..region.end_mapping {
+      capture.mappings.get(index) == mapping
+    }
+  }
+}
+
+// Whether the process maps the byte as a part of a page of this size.
+pub spec fn maps_in_page(capture: Capture, pid: Int, byte: Int, page_bits: Int) -> Bool {
+  opaque
+  any mapping: Mapping {
+    has_mapping(capture, pid, mapping) and covers(mapping, byte) and mapping.page_bits == page_bits
+  }
+}
+
+// Whether the process maps the byte, at any number of addresses.
+pub spec fn maps(capture: Capture, pid: Int, byte: Int) -> Bool {
+  opaque
+  any page_bits in 12..=52 { maps_in_page(capture, pid, byte, page_bits) }
+}
+
+// A group of a capture's processes that are to be closed. The others are the survivors.
+pub spec data Closing { capture: Capture, group: Set<Pid> }
+
+pub spec fn Closing.group_maps(self, byte: Int) -> Bool {
+  any pid: Pid { @group.has(pid) and maps(@capture, pid, byte) }
+}
+
+pub spec fn Closing.survivor_maps(self, byte: Int) -> Bool {
+  any pid: Pid { not @group.has(pid) and maps(@capture, pid, byte) }
+}
+
+pub spec fn Closing.group_has_page(self, byte: Int, page_bits: Int) -> Bool {
+  any pid: Pid {
+    @group.has(pid) and maps_in_page(@capture, pid, byte, page_bits)
+  }
+}
+
+// Whether a survivor maps any part of the page of this size that the byte is in.
+pub spec fn Closing.is_held(self, byte: Int, page_bits: PageBits) -> Bool {
+  any other: Location {
+    other >> page_bits == byte >> page_bits and @survivor_maps(other)
+  }
+}
+
+pub type Outcome = unaffected | released | shared | pinned
+
+pub spec fn Closing.outcome_of(self, byte: Int) -> Outcome {
+  opaque
+  if not @group_maps(byte) { return :unaffected }
+  if @survivor_maps(byte) { return :shared }
+  is_pinned = any bits: PageBits { @group_has_page(byte, bits) and @is_held(byte, bits) }
+  if is_pinned { :pinned } else { :released }
+}

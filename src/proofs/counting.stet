@@ -1,0 +1,34 @@
+// Lemmas about counting bytes.
+import ../capture { Location, Store, physical_limit, store_of }
+import ../ownership { bytes_where }
+
+// How many of a store's bytes below `limit` pass a test.
+pub spec fn bytes_below(store: Store, limit: Int, passes: fn(Int) -> Bool) -> Int {
+  range_list(store.base, min(limit, store.base + physical_limit)).count(passes)
+}
+
+// `from..to` is in one store, unless none of it passes.
+pub proof fn count_goes_on(store: Store, from: Location, to: Location, passes: fn(Int) -> Bool) {
+  spec more = range_list(from, to).count(passes)
+
+  require from <= to, more == 0 or not from < physical_limit < to
+
+  claim bytes_below(store, to, passes)
+    == bytes_below(store, from, passes) + if store == store_of(from) { more } else { 0 }
+
+  if from < physical_limit < to {
+    range_list_join(from, physical_limit, to)
+    range_list_join(0, from, physical_limit)
+  } else if store == store_of(from) {
+    range_list_join(store.base, from, to)
+  }
+}
+
+// Counts the bytes of `from..to`, if just those in `start..end` pass.
+pub proof fn count_of_extent(from: Int, to: Int, start: Int, end: Int, passes: fn(Int) -> Bool) {
+  require every byte in from..to { passes(byte) == (start <= byte < end) }
+  decreases to - from
+  claim range_list(from, to).count(passes) == max(min(end, to) - max(start, from), 0)
+
+  if from < to { count_of_extent(from, to - 1, start, end, passes) }
+}
