@@ -117,6 +117,12 @@ pub type Capture {
   pub readonly blocks: List<Block<u8>> = [],  // in order of pid, with stretches as their accounts
 }
 
+pub spec fn are_in_order(regions: [Region]) -> Bool {
+  every later in 0..regions.size {
+    every earlier in 0..later { regions[earlier].pid <= regions[later].pid }
+  }
+}
+
 pub fn Capture.pids(self) -> List<Pid> { @names.keys().sorted() }
 
 pub fn Capture.has_process(self, pid: Pid, name: Str) -> Bool {

@@ -36,6 +36,43 @@ pub spec fn maps(capture: Capture, pid: Int, byte: Int) -> Bool {
   any page_bits in 12..=52 { maps_in_page(capture, pid, byte, page_bits) }
 }
 
+pub const pid_limit = 1 << 32
+
+// How many processes map the byte.
+pub spec fn users_of(capture: Capture, byte: Int) -> Int {
+  range_list(1, pid_limit).count(pid => maps(capture, pid, byte))
+}
+
+// How many of those have a lower pid than this.
+pub spec fn rank_of(capture: Capture, pid: Int, byte: Int) -> Int {
+  range_list(1, pid).count(lower => maps(capture, lower, byte))
+}
+
+pub table Figure | store: Store {
+  resident       | :ram
+  private        | :ram
+  proportional   | :ram
+  swapped        | :swap
+  swap_share     | :swap
+}
+
+// Whether the byte counts toward one of the process's figures.
+pub spec fn counts_in(capture: Capture, pid: Int, figure: Figure, byte: Int) -> Bool {
+  opaque
+  users = users_of(capture, byte)
+  maps(capture, pid, byte) and match figure {
+    :resident | :swapped => true
+    :private => users == 1
+    :proportional | :swap_share =>
+      users > 0 and byte % physical_limit % users == rank_of(capture, pid, byte)
+  }
+}
+
+// What the figure should be. It counts bytes and not mappings, so an alias adds nothing to it.
+pub spec fn figure_of(capture: Capture, pid: Int, figure: Figure) -> Int {
+  bytes_where(figure.store, byte => counts_in(capture, pid, figure, byte))
+}
+
 // A group of a capture's processes that are to be closed. The others are the survivors.
 pub spec data Closing { capture: Capture, group: Set<Pid> }
 

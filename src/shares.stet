@@ -83,7 +83,7 @@ spec fn dealt_below(limit: Int, users: Users, rank: Int) -> Int {
   (limit + users - 1 - rank) / users
 }
 
-spec fn exact_share(start: Int, size: Int, users: Users, rank: Int) -> Int {
+pub spec fn exact_share(start: Int, size: Int, users: Users, rank: Int) -> Int {
   dealt_below(start + size, users, rank) - dealt_below(start, users, rank)
 }
 
@@ -92,6 +92,18 @@ pub proof fn shares_add_up(start: Size, size: Size, users: Users) {
   claim range_list(0, users).sum(rank => exact_share(start, size, users, rank)) == size
 
   first_shares_add_up(start, size, users, users)
+}
+
+// A share is the number of bytes that are dealt to that rank.
+pub proof fn share_is_dealt(start: Size, size: Size, users: Users, rank: Int) {
+  require 0 <= rank < users
+  claim exact_share(start, size, users, rank)
+    == range_list(start, start + size).count(address => address % users == rank)
+
+  if size > 0 {
+    share_is_dealt(start, size - 1, users, rank)
+    deal_one_byte(start + size - 1, users, rank)
+  }
 }
 
 // Cutting a range in two doesn't change anyone's share of it.

@@ -6,7 +6,7 @@
 // or scattered the addresses are.
 part proofs/spans
 
-import ./capture { Location, Mapping, Region, min_page_bits, min_page_size }
+import ./capture { Location, Mapping, min_page_bits, min_page_size }
 
 const pages_per_block = 64
 
@@ -182,26 +182,6 @@ pub inline fn Spans.range_of(self, mappings: [Mapping], index: Size) -> (Size, S
   while @edges[end] < mappings[index].end() { end += 1 }
 
   (@first[index], end)
-}
-
-// Visits the item of `per_span` for each span of each of the region's mappings. `mappings` is
-// the whole list that these spans were made from.
-pub fn Spans.visit<T>(
-  self,
-  mappings: [Mapping],
-  region: Region,
-  edit per_span: [T],
-  visit: fn(Mapping, edit T),
-) {
-  for index in region.first_mapping..region.end_mapping {
-    @prefetch_after(index, per_span)
-    mapping = mappings[index]
-    var span = @first[index]
-    while @edges[span] < mapping.end() {
-      visit(mapping, edit per_span[span])
-      span += 1
-    }
-  }
 }
 
 // Starts to load what a pass will need a little after the mapping at this index.

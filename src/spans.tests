@@ -4,21 +4,10 @@ fn pages(location: Location, count: u32, page_bits: u8 = 12) -> Mapping {
   Mapping { virtual: 0, location, count, page_bits }
 }
 
-// Returns the numbers of the spans that are visited for one of the mappings.
+// Returns the numbers of the spans of one of the mappings.
 fn spans_of(mappings: [Mapping], index: Size) -> List<Int> {
-  spans = Spans(mappings)
-  region = Region {
-    pid: 1,
-    name: "",
-    start: 0,
-    end: 0,
-    first_mapping: index,
-    end_mapping: index + 1,
-  }
-
-  var numbers = List.filled_by(spans.count(), span => span), visited = List<Int>()
-  spans.visit(mappings, region, edit numbers, (_, edit span) => visited.push(span))
-  visited
+  (first, end) = Spans(mappings).range_of(mappings, index)
+  List.filled_by(end - first, offset => first + offset)
 }
 
 test "no mappings make no spans" { expect Spans([]).count() == 0 }

@@ -24,6 +24,26 @@ pub proof fn count_goes_on(store: Store, from: Location, to: Location, passes: f
   }
 }
 
+// If two tests differ only in `start..end`, their counts differ only by what's counted there.
+pub proof fn counts_differ_in(
+  store: Store,
+  start: Int,
+  end: Int,
+  was: fn(Int) -> Bool,
+  now: fn(Int) -> Bool,
+) {
+  require store.base <= start <= end <= store.base + physical_limit
+  require every byte: Location { start <= byte < end or was(byte) == now(byte) }
+  claim bytes_where(store, now) - range_list(start, end).count(now)
+    == bytes_where(store, was) - range_list(start, end).count(was)
+
+  limit = store.base + physical_limit
+  range_list_join(store.base, start, end)
+  range_list_join(store.base, end, limit)
+  count_same(range_list(store.base, start), was, now)
+  count_same(range_list(end, limit), was, now)
+}
+
 // Counts the bytes of `from..to`, if just those in `start..end` pass.
 pub proof fn count_of_extent(from: Int, to: Int, start: Int, end: Int, passes: fn(Int) -> Bool) {
   require every byte in from..to { passes(byte) == (start <= byte < end) }
