@@ -4,12 +4,21 @@
 // divides the pages. Both go in order of pid, as a Walk does over the mappings.
 import ./capture { Amount, Capture, Store, Stray, min_page_size }
 import ./counting_sort { sort_by_small_key }
+import ./ownership { Figure }
 import ./pages { Frame }
 import ./shares { page_share }
 import ./zones { Coverage, Zone, lanes, slot_count }
 
 // In bytes. Only `aliased` counts a page that the process has at a lower address too.
 pub data Charge { counted: Int = 0, private: Int = 0, share: Int = 0, aliased: Int = 0 }
+
+pub spec fn Charge.of(self, figure: Figure) -> Int {
+  match figure {
+    :resident | :swapped => @counted
+    :private => @private
+    :proportional | :swap_share => @share
+  }
+}
 
 // A stretch's charge in one store. Three counts share a word, so that a page takes one addition. A
 // stretch fits in a block, so none of them overflows into the next.

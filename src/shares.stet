@@ -94,16 +94,13 @@ pub proof fn shares_add_up(start: Size, size: Size, users: Users) {
   first_shares_add_up(start, size, users, users)
 }
 
-// A share is the number of bytes that are dealt to that rank.
-pub proof fn share_is_dealt(start: Size, size: Size, users: Users, rank: Int) {
+// A share is what dealing one byte at a time gives.
+pub proof fn one_more_byte(start: Size, size: Size, users: Users, rank: Int) {
   require 0 <= rank < users
-  claim exact_share(start, size, users, rank)
-    == range_list(start, start + size).count(address => address % users == rank)
+  claim exact_share(start, size + 1, users, rank)
+    == exact_share(start, size, users, rank) + Int((start + size) % users == rank)
 
-  if size > 0 {
-    share_is_dealt(start, size - 1, users, rank)
-    deal_one_byte(start + size - 1, users, rank)
-  }
+  deal_one_byte(start + size, users, rank)
 }
 
 // Cutting a range in two doesn't change anyone's share of it.

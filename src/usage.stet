@@ -1,7 +1,10 @@
 // Adds up what each region and each process uses.
-import ./capture { Amount, Capture, Pid, Store }
+part proofs/usage
+
+import ./capture { Amount, Capture, Location, Pid, Region, Store, address_of, physical_limit }
+import ./ownership { Figure, bytes_where, counts_in, figure_of }
 import ./page_usage { Charge }
-import ./walk { Piece, Walk }
+import ./walk { Piece, Walk, is_step }
 
 // All in bytes. Only `aliased` counts a page that the process has at a lower address too.
 pub data Usage {
@@ -11,6 +14,16 @@ pub data Usage {
   aliased: Int = 0,       // further mappings of RAM that's already counted
   swapped: Int = 0,       // swap, with shared pages in full
   swap_share: Int = 0,    // swap, with a fair share of each shared page
+}
+
+pub spec fn Usage.of(self, figure: Figure) -> Int {
+  match figure {
+    :resident => @resident
+    :private => @private
+    :proportional => @proportional
+    :swapped => @swapped
+    :swap_share => @swap_share
+  }
 }
 
 pub fn Usage.add(edit self, other: Usage) {
@@ -63,10 +76,7 @@ pub fn survey(take capture: Capture) -> Survey {
   })
 
   capture.keep_strays(singles.strays)
-  var walk = Walk(capture)
-  while walk.next() is some(piece) {
-    by_region[piece.region].add_charge(piece.store(), charge_for(piece))
-  }
+  in_use = charge_mappings(capture, edit by_region).plus(singles.in_use)
 
   var by_process = Map.of(capture.pids(), pid => (pid, Usage {})), total = Usage {}
   for index, usage in by_region {
@@ -74,10 +84,37 @@ pub fn survey(take capture: Capture) -> Survey {
     total.add(usage)
   }
 
-  in_use = walk.in_use().plus(singles.in_use)
   if in_use != (Amount { ram: total.proportional, swap: total.swap_share }) {
     panic("the shares should add up to the bytes in use")
   }
 
   Survey { by_region, by_process, total, in_use }
+}
+
+// Returns the bytes in use.
+fn charge_mappings(capture: Capture, edit by_region: List<Usage>) -> Amount {
+  require by_region.size == capture.regions.size
+  claim by_region.size == capture.regions.size
+  claim every pid: Pid {
+    every figure: Figure {
+      charged(capture.regions, by_region, pid, figure)
+        == charged(capture.regions, old by_region, pid, figure) + figure_of(capture, pid, figure)
+    }
+  }
+
+  var walk = Walk(capture)
+  proof nothing_is_given(walk)
+  loop {
+    // Each process has been charged for just the bytes that the walk has given it.
+    invariant identical(walk.capture, capture), has_charged(walk, old by_region, by_region)
+
+    spec (before, earlier_charges) = (walk, by_region)
+    piece = walk.next() else {
+      proof everything_is_given(before)
+      return walk.in_use()
+    }
+
+    by_region[piece.region].add_charge(piece.store(), charge_for(piece))
+    proof piece_is_charged(before, piece, walk, old by_region, earlier_charges, by_region)
+  }
 }

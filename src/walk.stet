@@ -139,7 +139,11 @@ pub fn Walk.in_use(self) -> Amount {
 pub Walk is Iterator {
   fn next(edit self) -> Piece? {
     claim identical(@capture, old @capture)
-    claim if result is some(piece) { is_step(old self, piece, self) } else { @has_given_all() }
+    claim if result is some(piece) {
+      is_step(old self, piece, self)
+    } else {
+      (old self).has_given_all()
+    }
 
     @at = @at.next_mapped(@capture, proof_only(@spans))
     if @at.region == @capture.regions.size {

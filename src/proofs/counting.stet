@@ -1,6 +1,7 @@
 // Lemmas about counting bytes.
-import ../capture { Location, Store, physical_limit, store_of }
-import ../ownership { bytes_where }
+import ../capture { Capture, Location, Pid, Store, address_of, physical_limit, store_of }
+import ../ownership { Figure, bytes_where, counts_in, maps, rank_of, users_of }
+import ../shares { Users, exact_share }
 
 // How many of a store's bytes below `limit` pass a test.
 pub spec fn bytes_below(store: Store, limit: Int, passes: fn(Int) -> Bool) -> Int {
@@ -51,4 +52,46 @@ pub proof fn count_of_extent(from: Int, to: Int, start: Int, end: Int, passes: f
   claim range_list(from, to).count(passes) == max(min(end, to) - max(start, from), 0)
 
   if from < to { count_of_extent(from, to - 1, start, end, passes) }
+}
+
+// What some bytes that all have the same users add to a figure of one of them.
+pub spec fn part_of_figure(
+  figure: Figure,
+  address: Int,
+  size: Int,
+  users: Users,
+  rank: Int,
+) -> Int {
+  match figure {
+    :resident | :swapped => size
+    :private => if users == 1 { size } else { 0 }
+    :proportional | :swap_share => exact_share(address, size, users, rank)
+  }
+}
+
+pub proof fn figure_of_extent(
+  capture: Capture,
+  pid: Pid,
+  figure: Figure,
+  start: Location,
+  size: Size,
+  users: Users,
+  rank: Int,
+) {
+  require 0 <= rank < users, start + size <= store_of(start).base + physical_limit
+  require every byte in start..start + size {
+    maps(capture, pid, byte)
+      and users_of(capture, byte) == users
+      and rank_of(capture, pid, byte) == rank
+  }
+
+  claim range_list(start, start + size).count(byte => counts_in(capture, pid, figure, byte))
+    == part_of_figure(figure, address_of(start), size, users, rank)
+
+  if size > 0 {
+    last = start + size - 1
+    figure_of_extent(capture, pid, figure, start, size - 1, users, rank)
+    prove last % physical_limit == address_of(start) + size - 1
+    shares.one_more_byte(address_of(start), size - 1, users, rank)
+  }
 }
