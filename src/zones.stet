@@ -3,8 +3,9 @@
 //
 // A zone is 256 MB of one store, and a page's slot is its place in its zone. Zones share nothing,
 // so each core can take its own.
+part proofs/blocks
+
 import cores
-import masks
 import parallel
 import ./capture { Mapping, Pid, Store, address_of, min_page_bits, store_of }
 import ./pages { Frame, store_of_frame, swap_flag }
@@ -37,6 +38,20 @@ pub type Block<Tag> {
   pub readonly tags: List<Tag>,
   cuts: List<Cut>,
 }
+  claim are_rising(@cuts)
+
+pub spec fn Block.has(self, frame: Int) -> Bool {
+  any index, cut in @cuts {
+    cut.zone == frame / slot_count
+      and has_slot(@slots, start_of(@cuts, index), cut.end, frame % slot_count)
+  }
+}
+
+pub spec fn has_slot(slots: [u16], start: Int, end: Int, slot: Int) -> Bool {
+  any at in start..end { 0 <= at < slots.size and slots[at] == slot }
+}
+
+spec fn start_of(cuts: [Cut], index: Int) -> Int { cuts.get(index - 1)?.end else 0 }
 
 // `tag_of` is given the number of one of the lists, and an index into that.
 pub simd fn Block.of<Tag: Plain>(
@@ -44,46 +59,102 @@ pub simd fn Block.of<Tag: Plain>(
   has_tags: Bool,
   tag_of: fn(Int, Int) -> Tag,
 ) -> Block<Tag> {
-  var next = [0; zone_count], cuts = List<Cut>(), size = 0
-  for frames in lists {
-    for frame in frames { next[frame >> slot_bits] += 1 }
+  // Sorting neither loses a frame nor makes one up.
+  claim every frame: Frame {
+    result.has(frame) == any frames in lists { frames.has(frame) }
   }
 
-  for first in 0..zone_count by 8 {
-    var used = u64(0)
-    for k in 0..8 {
-      used |= if next[first + k] != 0 { u64(1) << k } else { 0 }
-    }
+  var next = [0; zone_count]
+  for number, frames in lists {
+    invariant every zone in 0..zone_count { next[zone] == count_in(joined(lists, number), zone) }
 
-    while used != 0 {
-      zone = first + masks.first_set_bit(used)
-      (next[zone], size) = (size, size + next[zone])
-      cuts.push(Cut { zone: u16(zone), end: u16(size) })
-      used = masks.clear_first_set_bit(used)
-    }
+    count_by_zone(frames, edit next)
   }
+
+  spec sizes = next
+  (cuts, size) = find_cuts(edit next)
+  spec room = Room { starts: next, sizes }
 
   var slots = List.filled(size + lanes, u16(0))
   var tags = List.filled(if has_tags { size + lanes } else { 0 }, tag_of(0, 0))
   for number, frames in lists {
+    invariant room.holds(joined(lists, number), next, slots)
+
+    proof joined_grows(lists, number + 1, lists.size)
+    progress: ProofOnly<Progress> = proof_only(Progress { room, done: joined(lists, number) })
     if has_tags {
-      place(frames, edit next, edit slots, (index, at) => { tags[at] = tag_of(number, index) })
+      place(frames, edit next, edit slots, progress, (index, at) => {
+        tags[at] = tag_of(number, index)
+      })
     } else {
-      place(frames, edit next, edit slots, (_, _) => {})
+      place(frames, edit next, edit slots, progress, (_, _) => {})
     }
   }
 
+  proof all_are_placed(room, cuts, joined(lists, lists.size), next, slots)
   Block { slots, tags, cuts }
+}
+
+inline fn count_by_zone(frames: [Frame], edit sizes: [Int; zone_count]) {
+  claim every zone in 0..zone_count { sizes[zone] == (old sizes)[zone] + count_in(frames, zone) }
+
+  for index, frame in frames {
+    invariant every zone in 0..zone_count {
+      sizes[zone] == (old sizes)[zone] + count_in(frames[..index], zone)
+    }
+
+    sizes[frame >> slot_bits] += 1
+  }
+}
+
+// Turns each zone's number of pages into where they start, and also returns the total.
+inline fn find_cuts(edit next: [Int; zone_count]) -> (List<Cut>, Int) {
+  proved require every size in next { size >= 0 }
+  claim Room { starts: next, sizes: old next }.is_cut_up_to(result.0, zone_count)
+
+  var cuts = List<Cut>(), size = 0
+  for group in 0..zone_count / 8 {
+    invariant Room { starts: next, sizes: old next }.is_cut_up_to(cuts, group * 8)
+    invariant size == start_of(cuts, cuts.size)
+
+    first = group * 8
+    var used = u64(0)
+    for k in 0..8 {
+      invariant (used == 0) == every earlier in 0..k { next[first + earlier] == 0 }
+
+      used |= u64.wrap(next[first + k])
+    }
+
+    if used == 0 { continue }
+    for zone in first..first + 8 {
+      invariant Room { starts: next, sizes: old next }.is_cut_up_to(cuts, zone)
+      invariant size == start_of(cuts, cuts.size)
+
+      if next[zone] == 0 { continue }
+      (next[zone], size) = (size, size + next[zone])
+      cuts.push(Cut { zone: u16(zone), end: u16(size) })
+    }
+  }
+
+  (cuts, size)
 }
 
 inline fn place(
   frames: [Frame],
   edit next: [Int; zone_count],
   edit slots: [u16],
+  progress: ProofOnly<Progress>,
   placed: fn(Int, Int),
 ) {
+  proved require progress.room.holds(progress.done, next, slots)
+  proved require progress.room.fits(progress.done + frames)
+  claim progress.room.holds(progress.done + frames, next, slots)
+
   for index, frame in frames {
+    invariant progress.room.holds(progress.done + frames[..index], next, slots)
+
     at = next[frame >> slot_bits]
+    proof if 0 <= at < slots.size { page_is_placed(progress, frames, index, next, slots) }
     slots[at] = u16(frame % slot_count)
     next[frame >> slot_bits] = at + 1
     placed(index, at)
