@@ -3,7 +3,7 @@
 //
 // A zone is 256 MB of one store, and a page's slot is its place in its zone. Zones share nothing,
 // so each core can take its own.
-part proofs/blocks
+part proofs/blocks, proofs/zones
 
 import cores
 import parallel
@@ -13,7 +13,7 @@ import ./shares
 
 const slot_bits = 16
 pub const slot_count = 1 << slot_bits
-const zone_count = 2 * swap_flag / slot_count
+pub const zone_count = 2 * swap_flag / slot_count
 
 pub const max_block_size = 0xffff
 
@@ -21,7 +21,7 @@ pub const max_block_size = 0xffff
 pub const lanes = 16
 
 // About how many jobs to make of the zones.
-const band_count = 64
+pub const band_count = 64
 
 // How many segments ahead to prefetch. Each is short, and in a different block.
 const lookahead = 2
@@ -172,7 +172,10 @@ pub fn sweep<Tag, Worker: Owned>(
   if blocks.is_empty() { return [] }
 
   finished = parallel.work_through(
-    Agenda<Worker> { bands: bands_of(blocks), idle: [[], []] },
+    Agenda<Worker> {
+      bands: bands_of(blocks, band_count).filter(band => band.has_pages),
+      idle: [[], []],
+    },
     at_once: cores.count(),
     next: (edit agenda) => {
       band = try agenda.bands.pop()
@@ -181,7 +184,10 @@ pub fn sweep<Tag, Worker: Owned>(
     run: (take job) => {
       band = job.0
       var worker = take job.1 else new_worker(band.store())
-      for zone in band.zones(blocks) { visit(edit worker, zone) }
+      for zone in band.zones(blocks) {
+        if not zone.segments.is_empty() { visit(edit worker, zone) }
+      }
+
       (band, worker)
     },
     finish: (edit agenda, take done) => agenda.idle[Int(done.0.store())].push(take done.1),
@@ -196,12 +202,25 @@ pub fn sweep<Tag, Worker: Owned>(
 type Agenda<Worker> { bands: List<Band>, idle: List<List<Worker>> }
 
 // Consecutive zones of one store, which are one job.
-type Band { first: Size, end: Size }
+pub data Band { first: Size, end: Size, has_pages: Bool = false } where first < end <= zone_count
 
-fn Band.store(self) -> Store { store_of_frame(Frame(@first * slot_count)) }
+pub fn Band.store(self) -> Store { store_of_frame(Frame(@first * slot_count)) }
 
-// Divides the zones that have pages into bands with about as many each.
-fn bands_of<Tag>(blocks: [Block<Tag>]) -> List<Band> {
+pub spec fn Band.is_in_one_store(self) -> Bool { not @first < zone_count / 2 < @end }
+
+// Whether each band starts where the one before it ends, from zone 0 up to `limit`.
+pub spec fn tile(bands: [Band], limit: Int) -> Bool {
+  end_of(bands, bands.size) == limit and every index, band in bands {
+    band.first == end_of(bands, index) and band.is_in_one_store()
+  }
+}
+
+pub spec fn end_of(bands: [Band], count: Int) -> Int { bands.get(count - 1)?.end else 0 }
+
+// Divides all the zones into about `count` bands, with about as many pages each.
+pub fn bands_of<Tag>(blocks: [Block<Tag>], count: Size) -> List<Band> {
+  claim tile(result, zone_count)
+
   var sizes = List.filled(zone_count, 0)
   for block in blocks {
     var start: u16 = 0
@@ -211,14 +230,20 @@ fn bands_of<Tag>(blocks: [Block<Tag>]) -> List<Band> {
     }
   }
 
-  wanted = sizes.sum().ceil_div(band_count)
-  var bands = List<Band>(), before = 0, last = (-1, Store.ram)
+  wanted = max(sizes.sum().ceil_div(count), 1)
+  var bands = List<Band>(), before = 0, full_at = 0
   for zone, size in sizes {
-    if size == 0 { continue }
-    band = Band { first: zone, end: zone + 1 }
-    key = (before / wanted, band.store())
-    if key == last { bands[bands.size - 1].end = band.end } else { bands.push(band) }
-    (before, last) = (before + size, key)
+    invariant tile(bands, zone)
+
+    if zone % (zone_count / 2) == 0 or (size > 0 and before >= full_at) {
+      bands.push(Band { first: zone, end: zone + 1, has_pages: size > 0 })
+      full_at = before.round_down(wanted) + wanted
+    } else {
+      edit band = bands[bands.size - 1]
+      band = Band { first: band.first, end: zone + 1, has_pages: band.has_pages or size > 0 }
+    }
+
+    before += size
   }
 
   bands
@@ -237,34 +262,98 @@ pub type Zone {
   last_pid: u32 = 0,
 }
 
-// Returns those that have pages.
-fn Band.zones<Tag>(self, blocks: [Block<Tag>]) -> List<Zone> {
+// Whether the process has a single page on this frame.
+pub spec fn has_page<Tag>(blocks: [Block<Tag>], pid: Int, frame: Int) -> Bool {
+  opaque
+  any block in blocks { block.pid == pid and block.has(frame) }
+}
+
+pub spec fn are_in_order<Tag>(blocks: [Block<Tag>]) -> Bool {
+  every later in 0..blocks.size {
+    every earlier in 0..later { blocks[earlier].pid <= blocks[later].pid }
+  }
+}
+
+pub spec fn Segment.pid<Tag>(self, blocks: [Block<Tag>]) -> Int { blocks.get(@block)?.pid else 0 }
+
+pub spec fn Segment.has<Tag>(self, blocks: [Block<Tag>], slot: Int) -> Bool {
+  blocks.get(@block) is some(block) and has_slot(block.slots, @start, @end, slot)
+}
+
+// Whether the segments have all the pages that are in this zone and no others, and number their
+// processes in order of pid.
+pub spec fn Zone.is_of<Tag>(self, blocks: [Block<Tag>]) -> Bool {
+  @first_frame % slot_count == 0
+    and @process_count == pids_in(blocks, blocks.size, @first_frame / slot_count).size
+    and @is_numbered(blocks)
+    and every pid: Pid {
+      every slot: u16 {
+        has_page(blocks, pid, @first_frame + slot)
+          == any segment in @segments { segment.pid(blocks) == pid and segment.has(blocks, slot) }
+      }
+    }
+}
+
+pub spec fn Zone.is_numbered<Tag>(self, blocks: [Block<Tag>]) -> Bool {
+  every index, later in @segments {
+    later.block < blocks.size and 1 <= later.process <= @process_count and every at in 0..index {
+      earlier = @segments[at]
+      earlier.process <= later.process
+        and earlier.pid(blocks) <= later.pid(blocks)
+        and (earlier.process == later.process) == (earlier.pid(blocks) == later.pid(blocks))
+    }
+  }
+}
+
+pub fn Band.zones<Tag>(self, blocks: [Block<Tag>]) -> List<Zone> {
+  claim result.size == @end - @first
+  claim every index, zone in result {
+    zone.first_frame == (@first + index) * slot_count
+      and (zone.is_of(blocks) or not are_in_order(blocks))
+  }
+
   var zones = List.filled_by(@end - @first, index => Zone {
     first_frame: Frame((@first + index) * slot_count),
   })
 
   for number, block in blocks {
+    // Each zone has its segments of the blocks before this one.
+    invariant every index, zone in zones { zone.is_built(blocks, number, @first + index) }
+
     first_cut = block.cuts.partition_point(cut => cut.zone < @first)
-    var start: u16 = if first_cut == 0 { 0 } else { block.cuts[first_cut - 1].end }
-    for cut in block.cuts[first_cut..] {
-      if cut.zone >= @end { break }
+    var at = first_cut
+    while at < block.cuts.size and block.cuts[at].zone < @end {
+      invariant first_cut <= at <= block.cuts.size
+      invariant every index, zone in zones {
+        zone.is_built(blocks, number + Int(has_cut(block.cuts, at, @first + index)), @first + index)
+      }
 
+      cut = block.cuts[at]
       edit zone = zones[cut.zone - @first]
-      zone.process_count += u32(Int(zone.last_pid != block.pid))
-      zone.last_pid = block.pid
-      zone.page_count += cut.end - start
-      zone.segments.push(Segment {
-        block: u32(number),
-        process: zone.process_count,
-        start,
-        end: cut.end,
-      })
-
-      start = cut.end
+      spec before = zone
+      zone.add(u32(number), block.pid, if at == 0 { 0 } else { block.cuts[at - 1].end }, cut.end)
+      proof segment_is_added(blocks, number, at, before, zone)
+      at += 1
     }
+
+    proof block_is_finished(blocks, number, at, self, zones)
   }
 
-  zones.into_filtered(zone => zone.page_count > 0)
+  prove every index, zone in zones {
+    zone.first_frame == (@first + index) * slot_count
+      and (zone.is_of(blocks) or not are_in_order(blocks))
+  } by {
+    zone_is_finished(blocks, zone, @first + index)
+  }
+
+  zones
+}
+
+inline fn Zone.add(edit self, block: u32, pid: Pid, start: u16, end: u16) {
+  @process_count += u32(Int(@last_pid != pid))
+  @last_pid = pid
+  @page_count += end - start
+  @segments.push(Segment { block, process: @process_count, start, end })
 }
 
 // Visits each segment and its block, with the number of the zone's pages that come before it.
