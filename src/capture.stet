@@ -1,5 +1,5 @@
 // The page tables of all the processes at one moment, and the rules that they have to follow.
-import ./pages { Frame, Pages, address_of_frame, store_of_frame }
+import ./pages { Frame, Pages, location_of }
 import ./zones { Block }
 
 // These are the limits of 64-bit hardware with five levels of page tables.
@@ -84,10 +84,9 @@ pub data Stretch {
 pub data Stray { stretch: Size, virtual: Virtual, frame: Frame, is_stand_in: Bool }
 
 pub fn Stray.mapping(self) -> Mapping {
-  location = store_of_frame(@frame).base + address_of_frame(@frame)
   Mapping {
     virtual: @virtual,
-    location,
+    location: location_of(@frame),
     count: 1,
     page_bits: min_page_bits,
     is_stand_in: @is_stand_in,

@@ -5,10 +5,11 @@ part zone_growth
 import ./capture { Amount, Store, Stray, min_page_size }
 import ./causes { Cause }
 import ./counting_sort { sort_by_small_key }
+import ./coverage { Coverage }
 import ./pages { Frame, store_of_frame }
 import ./pairing { Fate, Paired, Pairing, Tag, fate_of, max_processes, tag_numbers }
 import ./walk { Piece }
-import ./zones { Block, Coverage, Zone, lanes, slot_count }
+import ./zones { Block, Zone, lanes, slot_count }
 
 // One page in one capture.
 data Use { users: Int = 0, share: Int = 0, is_alias: Bool = false }

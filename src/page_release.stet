@@ -1,8 +1,9 @@
 // Finds which single pages a group maps, and which of those a survivor maps too.
 import ./capture { Amount, Capture, Pid, Stray, min_page_size }
 import ./counting_sort { sort_by_small_key }
+import ./coverage { Coverage }
 import ./pages { store_of_frame }
-import ./zones { Coverage, Zone, slot_count }
+import ./zones { Zone, slot_count }
 
 // The figures leave out the strays. No other single page is part of a large one, so none is pinned.
 pub data PageRelease {

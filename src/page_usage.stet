@@ -4,10 +4,11 @@
 // divides the pages. Both go in order of pid, as a Walk does over the mappings.
 import ./capture { Amount, Capture, Store, Stray, min_page_size }
 import ./counting_sort { sort_by_small_key }
+import ./coverage { Coverage }
 import ./ownership { Figure }
 import ./pages { Frame }
 import ./shares { page_share }
-import ./zones { Coverage, Zone, lanes, slot_count }
+import ./zones { Zone, lanes, slot_count }
 
 // In bytes. Only `aliased` counts a page that the process has at a lower address too.
 pub data Charge { counted: Int = 0, private: Int = 0, share: Int = 0, aliased: Int = 0 }

@@ -1,5 +1,5 @@
 // A compact form for the commonest mappings, which are of a single 4K page.
-import ./capture { Store, Virtual, min_page_bits, min_page_size }
+import ./capture { Location, Store, Virtual, min_page_bits, min_page_size }
 
 // The number of a 4K page in the first terabyte of a store, plus `swap_flag` if that's swap.
 pub type Frame = u32 where it < 2 * swap_flag
@@ -12,6 +12,14 @@ pub fn store_of_frame(frame: Frame) -> Store {
 }
 
 pub fn address_of_frame(frame: Frame) -> Size { Int(frame % swap_flag) << min_page_bits }
+
+pub fn location_of(frame: Frame) -> Location {
+  store_of_frame(frame).base + address_of_frame(frame)
+}
+
+pub spec fn is_on_frame(frame: Frame, byte: Int) -> Bool {
+  location_of(frame) <= byte < location_of(frame) + min_page_size
+}
 
 // The mappings on consecutive lines, in order of address. Each is `offsets[n]` pages above `base`.
 // The frames are left out if they go straight into a block.

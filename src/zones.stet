@@ -7,7 +7,7 @@ part proofs/blocks, proofs/zones
 
 import cores
 import parallel
-import ./capture { Mapping, Pid, Store, address_of, min_page_bits, store_of }
+import ./capture { Pid, Store }
 import ./pages { Frame, store_of_frame, swap_flag }
 import ./shares
 
@@ -380,48 +380,4 @@ pub fn look_up(table: [u32], slots: [u16], edit found: List<u32>) {
   found.grow_to(slots.size, 0)
   edit items = found[..slots.size]
   for index, slot in slots { items[index] = table[slot] }
-}
-
-data Frames { start: u32, end: u32 }
-
-// The frames that mappings cover. Zones know nothing of mappings, so a single page that's on one of
-// these is a *stray*, and has to be counted as a mapping too.
-pub type Coverage { ranges: List<Frames> }
-
-pub fn Coverage.of(lists: [[Mapping]]) -> Coverage {
-  var ranges = List<Frames>()
-  for mappings in lists {
-    for mapping in mappings {
-      first = address_of(mapping.location) >> min_page_bits
-      end = min(first + (mapping.size() >> min_page_bits), swap_flag)
-      flag = if store_of(mapping.location) is :swap { swap_flag } else { 0 }
-      if first < end {
-        ranges.push(Frames { start: u32(flag + first), end: u32(flag + end) })
-      }
-    }
-  }
-
-  ranges.sort_by_int(range => range.start)
-  var joined = List<Frames>()
-  for range in ranges {
-    if edit joined.last() is some(last) and range.start <= last.end {
-      last.end = max(last.end, range.end)
-    } else {
-      joined.push(range)
-    }
-  }
-
-  Coverage { ranges: joined }
-}
-
-// Puts `mark` in each slot whose pages are strays. All are, if the zone has more processes
-// than the table can tell apart.
-pub fn Coverage.mark<T: Plain>(self, zone: Zone, max_processes: Size, edit table: [T], mark: T) {
-  if zone.process_count > max_processes { table.fill(mark) }
-
-  first: Int = zone.first_frame
-  for range in @ranges[@ranges.partition_point(each => each.end <= first)..] {
-    if range.start >= first + slot_count { break }
-    table[max(range.start - first, 0)..min(range.end - first, slot_count)].fill(mark)
-  }
 }
