@@ -1,4 +1,6 @@
 // The page tables of all the processes at one moment, and the rules that they have to follow.
+part proofs/capture
+
 import ./pages { Frame, Pages, location_of }
 import ./zones { Block }
 
@@ -73,6 +75,7 @@ pub fn Mapping.end(self) -> Location { @location + @size() }
 
 // Single pages on consecutive lines, which are kept in a few bytes each, and not as mappings.
 pub data Stretch {
+  pid: Pid,
   start: Virtual,
   end: Virtual,
   mappings_before: Size,  // where its lines come among the capture's mappings
@@ -114,6 +117,14 @@ pub type Capture {
   pub readonly mappings: List<Mapping>,
   pub readonly stretches: List<Stretch> = [],
   pub readonly blocks: List<Block<u8>> = [],  // in order of pid, with stretches as their accounts
+}
+
+// What the counting relies on.
+pub spec fn Capture.is_well_formed(self) -> Bool {
+  are_in_order(@regions)
+    and zones.are_in_order(@blocks)
+    and are_laid_out(@regions, @stretches, @mappings.size)
+    and have_own_accounts(@blocks, @stretches)
 }
 
 pub spec fn are_in_order(regions: [Region]) -> Bool {
@@ -191,6 +202,17 @@ pub type Builder {
   mapped_up_to: Virtual = 0,
   mapped_bytes: Int = 0,
 }
+  claim are_laid_out(
+    with_open(@capture.regions, @region),
+    @capture.stretches,
+    @capture.mappings.size,
+  )
+  claim have_own_accounts(@capture.blocks, @capture.stretches)
+  claim if @region is some(open) {
+    open.pid == @pid
+      and open.end_mapping == @capture.mappings.size
+      and open.end_stretch == @capture.stretches.size
+  }
 
 pub fn Builder.new() -> Builder { Builder {} }
 
@@ -266,6 +288,7 @@ pub fn Builder.add_stretch(edit self, take found: Pages) {
   @mapped_bytes += found.size()
   mappings_before = @capture.mappings.size
   @capture.stretches.push(Stretch {
+    pid: region.pid,
     start: found.virtual(0),
     end: found.end(),
     mappings_before,
@@ -275,19 +298,34 @@ pub fn Builder.add_stretch(edit self, take found: Pages) {
 
 // The block takes the place of the pages of the latest few stretches.
 pub fn Builder.add_block(edit self, take block: Block<u8>, stretch_count: Size) {
+  require stretch_count > 0
+
   block.pid = @pid else panic("a block comes after its stretches")
   block.first_account = @capture.stretches.size - stretch_count
-  for edit stretch in @capture.stretches[block.first_account..] { stretch.pages = Pages {} }
+  block.account_count = stretch_count
+  if @capture.stretches[block.first_account..].any(stretch => stretch.pid != block.pid) {
+    panic("a block should have only one process's pages")
+  }
+
+  @free_pages(block.first_account, @capture.stretches.size)
   @capture.blocks.push(block)
 }
 
 // Frees the pages of a complete process's stretches.
 pub fn Builder.drop_pages(edit self, pid: Pid) {
   (first, end) = @complete.get(pid) else return
-  for region in @capture.regions[first..end] {
-    for edit stretch in @capture.stretches[region.first_stretch..region.end_stretch] {
-      stretch.pages = Pages {}
-    }
+  for number in first..end {
+    @free_pages(@capture.regions[number].first_stretch, @capture.regions[number].end_stretch)
+  }
+}
+
+fn Builder.free_pages(edit self, first_stretch: Size, end_stretch: Size) {
+  claim are_alike(old @capture.stretches, @capture.stretches)
+
+  for index in first_stretch..end_stretch {
+    invariant are_alike(old @capture.stretches, @capture.stretches)
+
+    @capture.stretches[index].pages = Pages {}
   }
 }
 
@@ -298,10 +336,13 @@ pub fn Builder.end_process(edit self) {
 }
 
 pub fn Builder.finish(take self) -> Capture {
+  claim result.is_well_formed()
+
   @end_process()
-  @capture.regions.sort_by_int(region => region.pid)
-  @capture.blocks.sort_by_int(block => block.pid)
-  @capture
+  var whole = take @capture
+  whole.regions.sort_by_int(region => region.pid)
+  whole.blocks.sort_by_int(block => block.pid)
+  whole
 }
 
 fn Builder.close_region(edit self) {

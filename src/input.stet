@@ -22,6 +22,8 @@ pub type LoadError = bad_capture(name: Text, BadCapture) | unreadable(io.Error)
 pub data Named { name: Text, path: Path? }
 
 pub fn load(named: Named, detail: Detail, tuning: Tuning = Tuning {}) -> Capture {
+  claim if succeeds { result.is_well_formed() }
+
   var input = Input(named, detail, tuning)
   input.read_rest()
   input.parser.builder.finish()

@@ -170,6 +170,7 @@ fn Pairing.add_block(edit self, batch: Batch) {
 
   var block = Block.of([batch.frames[..]], true, (_, index) => batch.tags[index])
   block.first_account = @intervals.size - batch.interval_count
+  block.account_count = batch.interval_count
   block.pid = @intervals[block.first_account].pid
   @blocks.push(block)
 }

@@ -34,6 +34,7 @@ data Cut { zone: u16, end: u16 }
 pub type Block<Tag> {
   pub pid: Pid = 1,
   pub first_account: Size = 0,
+  pub account_count: Size = 1,
   pub readonly slots: List<u16>,
   pub readonly tags: List<Tag>,
   cuts: List<Cut>,
