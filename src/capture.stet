@@ -96,6 +96,16 @@ pub fn Stray.mapping(self) -> Mapping {
   }
 }
 
+pub spec fn Stray.is_of(self, capture: Capture, pid: Int) -> Bool {
+  capture.stretches.get(@stretch)?.pid == pid
+}
+
+pub spec fn are_sorted(strays: [Stray]) -> Bool {
+  every later in 0..strays.size {
+    every earlier in 0..later { strays[earlier].stretch <= strays[later].stretch }
+  }
+}
+
 // A named range of a process's addresses. Its mappings are `first_mapping..end_mapping`, and its
 // stretches likewise.
 pub data Region {
@@ -147,6 +157,17 @@ pub fn Capture.mappings_of(self, region: Region) -> [Mapping] {
   @mappings[region.first_mapping..region.end_mapping]
 }
 
+// Whether this is one of the process's mappings.
+pub spec fn Capture.has_mapping(self, pid: Int, mapping: Mapping) -> Bool {
+  any region in @regions {
+    region.pid == pid and is_among(mapping, @mappings, region.first_mapping, region.end_mapping)
+  }
+}
+
+spec fn is_among(mapping: Mapping, mappings: [Mapping], first: Int, end: Int) -> Bool {
+  any index in first..end { mappings.get(index) == mapping }
+}
+
 pub fn Capture.stray(self, stretch: Size, frame: Frame) -> Stray {
   Stray { stretch, virtual: @stretches[stretch].start, frame, is_stand_in: true }
 }
@@ -154,25 +175,67 @@ pub fn Capture.stray(self, stretch: Size, frame: Frame) -> Stray {
 // Drops the blocks, once they've been counted, and makes a mapping of each stray. The strays are in
 // order of stretch.
 pub fn Capture.keep_strays(edit self, strays: [Stray]) {
+  claim @blocks.is_empty() and @regions.size == old @regions.size
+  claim every index, region in @regions { region.pid == (old @regions)[index].pid }
+
+  // Each process keeps its own mappings, and gains just its own strays.
+  claim if (old self).is_well_formed() and are_sorted(strays) {
+    every pid: Pid {
+      every mapping: Mapping {
+        @has_mapping(pid, mapping)
+          == ((old self).has_mapping(pid, mapping)
+            or any stray in strays { stray.is_of(old self, pid) and stray.mapping() == mapping })
+      }
+    }
+  }
+
   @blocks = []
   if strays.is_empty() { return }
 
-  var unmoved = @mappings.size
-  @mappings.grow_by(strays.size, strays[0].mapping())
-  for earlier, stray in reverse strays {
-    at = @stretches[stray.stretch].mappings_before
-    @mappings.copy_items(at, at + earlier + 1, unmoved - at)
-    @mappings[at + earlier] = stray.mapping()
-    unmoved = at
+  insert_strays(edit @mappings, @stretches, strays)
+  for index in 0..@regions.size {
+    invariant every other, region in old @regions {
+      if other < index {
+        is_moved(region, @regions[other], strays)
+      } else {
+        @regions[other] == region
+      }
+    }
+
+    @regions[index].move_past(strays)
   }
 
-  var strays_before = List.filled(@stretches.size + 1, 0)
-  for stray in strays { strays_before[stray.stretch + 1] += 1 }
-  for stretch in 0..@stretches.size { strays_before[stretch + 1] += strays_before[stretch] }
-  for edit region in @regions {
-    region.end_mapping += strays_before[region.end_stretch]
-    region.first_mapping += strays_before[region.first_stretch]
+  proof if (old self).is_well_formed() and are_sorted(strays) {
+    strays_are_kept(old self, self, strays)
   }
+}
+
+fn insert_strays(edit mappings: List<Mapping>, stretches: [Stretch], strays: [Stray]) {
+  spec merge = Merge { mappings: old mappings, stretches, strays }
+  claim every stray in strays { stray.stretch < stretches.size }
+  claim if merge.is_possible() { merge.is_done_from(0, 0, mappings) }
+
+  var unmoved = mappings.size
+  mappings.grow_by(strays.size, strays[0].mapping())
+  for earlier, stray in reverse strays {
+    invariant every done in earlier..strays.size { strays[done].stretch < stretches.size }
+    invariant unmoved == merge.place(earlier) and mappings.size == merge.mappings.size + strays.size
+    invariant if merge.is_possible() { merge.is_done_from(earlier, unmoved, mappings) }
+
+    spec before = mappings
+    at = stretches[stray.stretch].mappings_before
+    mappings.copy_items(at, at + earlier + 1, unmoved - at)
+    mappings[at + earlier] = stray.mapping()
+    proof if merge.is_possible() { stray_is_inserted(merge, earlier, before, mappings) }
+    unmoved = at
+  }
+}
+
+inline fn Region.move_past(edit self, strays: [Stray]) {
+  claim is_moved(old self, self, strays)
+
+  @end_mapping += strays.partition_point(stray => stray.stretch < @end_stretch)
+  @first_mapping += strays.partition_point(stray => stray.stretch < @first_stretch)
 }
 
 pub table Conflict  | message: Str {

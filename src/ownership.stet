@@ -13,20 +13,11 @@ pub spec fn covers(mapping: Mapping, byte: Int) -> Bool {
   mapping.location <= byte < mapping.location + (mapping.count << mapping.page_bits)
 }
 
-// Whether this is one of the process's mappings.
-pub spec fn has_mapping(capture: Capture, pid: Int, mapping: Mapping) -> Bool {
-  any region in capture.regions {
-    region.pid == pid and any index in region.first_mapping..region.end_mapping {
-      capture.mappings.get(index) == mapping
-    }
-  }
-}
-
 // Whether the process maps the byte as a part of a page of this size.
 pub spec fn maps_in_page(capture: Capture, pid: Int, byte: Int, page_bits: Int) -> Bool {
   opaque
   any mapping: Mapping {
-    has_mapping(capture, pid, mapping) and covers(mapping, byte) and mapping.page_bits == page_bits
+    capture.has_mapping(pid, mapping) and covers(mapping, byte) and mapping.page_bits == page_bits
   }
 }
 

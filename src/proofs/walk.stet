@@ -315,7 +315,7 @@ proof fn span_is_passed(
   prove every byte: Location {
     if spans.holds(span, byte) { maps(capture, own, byte) }
   } by {
-    prove ownership.has_mapping(capture, own, mapping) and covers(mapping, byte)
+    prove capture.has_mapping(own, mapping) and covers(mapping, byte)
   }
 
   prove every byte: Location {
