@@ -1,5 +1,5 @@
 // Finds the single pages that can't be counted in their zones.
-import ./capture { Location, Mapping, address_of, min_page_bits, store_of }
+import ./capture { Capture, Location, Mapping, address_of, min_page_bits, store_of }
 import ./ownership { covers }
 import ./pages { Frame, is_on_frame, swap_flag }
 import ./zones { Block, Zone, pids_in, slot_count }
@@ -51,6 +51,12 @@ pub fn Coverage.of(lists: [[Mapping]]) -> Coverage {
   }
 
   Coverage { ranges: join(ranges) }
+}
+
+pub fn Coverage.for_singles_of(capture: Capture) -> Coverage {
+  claim capture.blocks.is_empty() or result.has_all(capture.mappings)
+
+  Coverage.of(if capture.blocks.is_empty() { [] } else { [capture.mappings[..]] })
 }
 
 // Returns none if the mapping is above all the frames of its store.

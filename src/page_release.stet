@@ -1,9 +1,12 @@
 // Finds which single pages a group maps, and which of those a survivor maps too.
-import ./capture { Amount, Capture, Pid, Stray, min_page_size }
+part proofs/page_release
+
+import parallel
+import ./capture { Amount, Capture, Pid, Store, Stray, are_sorted, min_page_size }
 import ./counting_sort { sort_by_small_key }
 import ./coverage { Coverage }
-import ./pages { store_of_frame }
-import ./zones { Zone, slot_count }
+import ./pages { Frame, frame_count, store_of_frame }
+import ./zones { Band, Block, Segment, Zone, band_count, slot_count }
 
 // The figures leave out the strays. No other single page is part of a large one, so none is pinned.
 pub data PageRelease {
@@ -17,65 +20,201 @@ const by_group: u8 = 1
 const by_survivor: u8 = 2
 const stray_mark: u8 = 4
 
-pub fn if_closed(capture: Capture, group: Set<Pid>) -> PageRelease {
-  var total = PageRelease {}
-  if capture.blocks.is_empty() { return total }
+// A mark doesn't count processes, so a zone can't have too many.
+pub const max_processes = Size.largest()
 
-  coverage = Coverage.of([capture.mappings[..]])
-  sides = capture.blocks.map(block => if group.has(block.pid) { by_group } else { by_survivor })
-  parts = zones.sweep(
-    capture.blocks,
-    _ => PageRelease {},
-    (edit found, zone) => found.add_zone(capture, coverage, sides, zone),
-  )
-  for part in parts {
-    total.released = total.released.plus(part.released)
-    total.shared = total.shared.plus(part.shared)
-    total.strays.extend(part.strays)
+pub fn if_closed(capture: Capture, coverage: Coverage, group: Set<Pid>) -> PageRelease {
+  spec job = Job { capture, coverage, group }
+  proved require capture.is_well_formed()
+  claim result.is_of(job, 0, frame_count) and are_sorted(result.strays)
+
+  var total = PageRelease {}
+  if capture.blocks.is_empty() {
+    proof nothing_is_found(job, 0, frame_count)
+    return total
+  }
+
+  sides = capture.blocks.map(block => side_of(group, block.pid))
+  members: ProofOnly<Set<Pid>> = proof_only(group)
+  bands = zones.bands_of(capture.blocks, band_count)
+  parts = parallel.map(bands, band => release_of_band(capture, coverage, sides, band, members))
+  for index, part in parts {
+    invariant total.is_of(job, 0, zones.end_of(bands, index) * slot_count)
+
+    spec before = total
+    total.add(part)
+    proof parts_add_up(
+      job,
+      0,
+      bands[index].first * slot_count,
+      bands[index].end * slot_count,
+      before,
+      part,
+      total,
+    )
   }
 
   sort_by_small_key(edit total.strays, capture.stretches.size, stray => stray.stretch)
   total
 }
 
+fn side_of(group: Set<Pid>, pid: Pid) -> u8 {
+  if group.has(pid) { by_group } else { by_survivor }
+}
+
+fn PageRelease.add(edit self, other: PageRelease) {
+  claim is_sum(self, old self, other)
+
+  @released = @released.plus(other.released)
+  @shared = @shared.plus(other.shared)
+  @strays.extend(other.strays)
+}
+
 // `sides` has the bit that each block's pages are marked with.
-simd fn PageRelease.add_zone(
-  edit self,
+fn release_of_band(
+  capture: Capture,
+  coverage: Coverage,
+  sides: [u8],
+  band: Band,
+  group: ProofOnly<Set<Pid>>,
+) -> PageRelease {
+  spec job = Job { capture, coverage, group }
+  proved require job.has_sides(sides)
+  claim result.is_of(job, band.first * slot_count, band.end * slot_count)
+
+  var total = PageRelease {}
+  for index, zone in band.zones(capture.blocks) {
+    invariant total.is_of(job, band.first * slot_count, (band.first + index) * slot_count)
+
+    spec before = total
+    part = release_of_zone(capture, coverage, sides, zone, group)
+    total.add(part)
+    proof parts_add_up(
+      job,
+      band.first * slot_count,
+      zone.first_frame,
+      zone.first_frame + slot_count,
+      before,
+      part,
+      total,
+    )
+  }
+
+  total
+}
+
+simd fn release_of_zone(
   capture: Capture,
   coverage: Coverage,
   sides: [u8],
   zone: Zone,
-) {
-  var marks = [u8(0); slot_count]
-  coverage.mark(zone, Size.largest(), edit marks, stray_mark)
-  zone.visit(capture.blocks, (segment, block, _) => {
-    slots = block.slots[segment.start..segment.end]
-    if mark_all(edit marks, slots, sides[segment.block]) < stray_mark { return }
+  group: ProofOnly<Set<Pid>>,
+) -> PageRelease {
+  spec job = Job { capture, coverage, group }
+  proved require job.has_sides(sides), zone.is_of(capture.blocks)
+  claim result.is_of(job, zone.first_frame, zone.first_frame + slot_count)
 
-    for slot in slots {
-      if marks[slot] >= stray_mark {
-        @strays.push(capture.stray(block.first_account, zone.first_frame + slot))
-      }
-    }
-  })
-
-  var released: u32 = 0, shared: u32 = 0
-  for mark in marks {
-    released += u32(Int(mark == by_group))
-    shared += u32(Int(mark == by_group | by_survivor))
+  var found = PageRelease {}
+  if zone.segments.is_empty() {
+    proof empty_zone_has_nothing(job, zone)
+    return found
   }
 
-  @released.add(store_of_frame(zone.first_frame), Int(released) * min_page_size)
-  @shared.add(store_of_frame(zone.first_frame), Int(shared) * min_page_size)
+  var marks = [u8(0); slot_count]
+  coverage.mark(zone, max_processes, edit marks, stray_mark)
+  for index, segment in zone.segments {
+    // The marks and the strays are right for the segments before this one.
+    invariant are_marked(job, zone, index, marks),
+      job.singles().are_strays_so_far(found.strays, zone, index)
+
+    spec (marks_before, strays_before) = (marks, found.strays)
+    zone.prefetch_after(index, capture.blocks)
+    block = capture.blocks[segment.block]
+    slots = segment.slots_in(block)
+    if mark_all(edit marks, slots, sides[segment.block]) {
+      add_strays(edit found.strays, capture, block.first_account, zone.first_frame, slots, marks)
+    }
+
+    proof segment_is_marked(
+      job, zone, index, slots, marks_before, marks, strays_before, found.strays,
+    )
+  }
+
+  (released, shared) = count_marks(marks)
+  found.released.add(store_of_frame(zone.first_frame), Int(released) * min_page_size)
+  found.shared.add(store_of_frame(zone.first_frame), Int(shared) * min_page_size)
+  proof zone_is_counted(job, zone, marks, found)
+  found
 }
 
-// Returns all the bits that these slots had already.
-fn mark_all(edit marks: [u8; slot_count], slots: [u16], side: u8) -> u8 {
+// Returns whether any of these slots is a stray's.
+fn mark_all(edit marks: [u8; slot_count], slots: [u16], side: u8) -> Bool {
+  proved require side < stray_mark
+  claim every slot: u16 {
+    marks[slot] == (old marks)[slot] | (if slots.has(slot) { side } else { 0 })
+  }
+
+  claim result or every slot in slots { marks[slot] < stray_mark }
+
   var met: u8 = 0
-  for slot in slots {
+  for index, slot in slots {
+    invariant every other: u16 {
+      marks[other] == (old marks)[other] | (if slots[..index].has(other) { side } else { 0 })
+    }
+
+    invariant met >= stray_mark
+      or every earlier in 0..index { (old marks)[slots[earlier]] < stray_mark }
+
     met |= marks[slot]
     marks[slot] |= side
   }
 
-  met
+  met >= stray_mark
+}
+
+fn add_strays(
+  edit strays: List<Stray>,
+  capture: Capture,
+  stretch: Size,
+  first_frame: Frame,
+  slots: [u16],
+  marks: [u8; slot_count],
+) {
+  claim every pid: Pid {
+    every frame: Frame {
+      has_stray(capture, strays, pid, frame)
+        == (has_stray(capture, old strays, pid, frame)
+          or (capture.stretches.get(stretch)?.pid == pid
+            and is_stray_among(slots, marks, frame - first_frame)))
+    }
+  }
+
+  for index, slot in slots {
+    invariant every pid: Pid {
+      every frame: Frame {
+        has_stray(capture, strays, pid, frame)
+          == (has_stray(capture, old strays, pid, frame)
+            or (capture.stretches.get(stretch)?.pid == pid
+              and is_stray_among(slots[..index], marks, frame - first_frame)))
+      }
+    }
+
+    if marks[slot] >= stray_mark { strays.push(capture.stray(stretch, first_frame + slot)) }
+  }
+}
+
+// Returns how many slots only the group uses, and how many it shares.
+inline fn count_marks(marks: [u8; slot_count]) -> (u32, u32) {
+  claim result.0 == marks.count_of(by_group) and result.1 == marks.count_of(by_group | by_survivor)
+
+  var released: u32 = 0, shared: u32 = 0
+  for slot, mark in marks {
+    invariant released == marks[..slot].count_of(by_group)
+    invariant shared == marks[..slot].count_of(by_group | by_survivor)
+
+    released += u32(Int(mark == by_group))
+    shared += u32(Int(mark == by_group | by_survivor))
+  }
+
+  (released, shared)
 }

@@ -2,8 +2,9 @@
 import ./capture { Location, Store, Virtual, min_page_bits, min_page_size }
 
 // The number of a 4K page in the first terabyte of a store, plus `swap_flag` if that's swap.
-pub type Frame = u32 where it < 2 * swap_flag
+pub type Frame = u32 where it < frame_count
 pub const swap_flag = 1 << 28
+pub const frame_count = 2 * swap_flag
 
 pub fn has_frame(address: Int) -> Bool { address >> min_page_bits < swap_flag }
 

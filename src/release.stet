@@ -2,6 +2,7 @@
 part proofs/release
 
 import ./capture { Amount, Capture, Location, PageBits, Pid, Store, physical_limit, store_of }
+import ./coverage { Coverage }
 import ./ownership { Closing, Outcome, bytes_where, covers }
 import ./page_release
 import ./spans { Spans }
@@ -23,7 +24,10 @@ type Mark {
 data Extent { start: Location, end: Location }
 
 pub fn if_closed(take capture: Capture, group: Set<Pid>) -> Release {
-  singles = page_release.if_closed(capture, group)
+  proved require capture.is_well_formed()
+
+  coverage = Coverage.for_singles_of(capture)
+  singles = page_release.if_closed(capture, coverage, group)
   capture.keep_strays(singles.strays)
   rest = release_of_mappings(capture, group)
   Release {

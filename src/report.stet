@@ -39,6 +39,8 @@ pub fn regions(take capture: Capture, chosen: Set<Pid>) -> Text {
 }
 
 pub fn closing(take capture: Capture, group: Set<Pid>) -> Text {
+  proved require capture.is_well_formed()
+
   members = group.keys().sorted().map(pid => label(capture, pid)).join(", ")
   found = release.if_closed(capture, group)
   var table = Table(["", "RAM", "SWAP"], label_columns: 1)

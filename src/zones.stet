@@ -281,6 +281,15 @@ pub spec fn Segment.has<Tag>(self, blocks: [Block<Tag>], slot: Int) -> Bool {
   blocks.get(@block) is some(block) and has_slot(block.slots, @start, @end, slot)
 }
 
+pub inline fn Segment.slots_in<Tag>(self, block: Block<Tag>) -> [u16] {
+  claim @start <= @end <= block.slots.size and result == block.slots[@start..@end]
+  claim every slot: u16 {
+    result.has(slot) == has_slot(block.slots, @start, @end, slot)
+  }
+
+  block.slots[@start..@end]
+}
+
 // Whether the segments have all the pages that are in this zone and no others, and number their
 // processes in order of pid.
 pub spec fn Zone.is_of<Tag>(self, blocks: [Block<Tag>]) -> Bool {
@@ -361,16 +370,19 @@ inline fn Zone.add(edit self, block: u32, pid: Pid, start: u16, end: u16) {
 pub inline fn Zone.visit<Tag>(self, blocks: [Block<Tag>], visit: fn(Segment, Block<Tag>, Size)) {
   var pages_before: Size = 0
   for index, segment in @segments {
-    if @segments.get(index + lookahead) is some(later) {
-      block = blocks[later.block]
-      for line in 0..8 {
-        block.slots.prefetch(Int(later.start) + line * 32)
-        if not block.tags.is_empty() { block.tags.prefetch(Int(later.start) + line * 32) }
-      }
-    }
-
+    @prefetch_after(index, blocks)
     visit(segment, blocks[segment.block], pages_before)
     pages_before += segment.end - segment.start
+  }
+}
+
+// Starts to load what a pass will need a little after the segment at this index.
+pub inline fn Zone.prefetch_after<Tag>(self, index: Size, blocks: [Block<Tag>]) {
+  later = @segments.get(index + lookahead) else return
+  block = blocks[later.block]
+  for line in 0..8 {
+    block.slots.prefetch(Int(later.start) + line * 32)
+    if not block.tags.is_empty() { block.tags.prefetch(Int(later.start) + line * 32) }
   }
 }
 
