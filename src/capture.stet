@@ -60,7 +60,7 @@ pub data Mapping {
   page_bits: PageBits,
   is_stand_in: Bool = false,  // see Stray
 }
-  where location % min_page_size == 0
+  where (location >> page_bits) << page_bits == location
     and location % physical_limit + (count << page_bits) <= physical_limit
     and location < 2 * physical_limit
 
@@ -71,7 +71,12 @@ pub fn Mapping.size(self) -> Size {
   Int(@count) << @page_bits
 }
 
-pub fn Mapping.end(self) -> Location { @location + @size() }
+pub fn Mapping.end(self) -> Location {
+  claim result == @location + (@count << @page_bits)
+  claim @location % min_page_size == 0 and result % min_page_size == 0 by { cases @page_bits }
+
+  @location + @size()
+}
 
 // Single pages on consecutive lines, which are kept in a few bytes each, and not as mappings.
 pub data Stretch {

@@ -3,6 +3,8 @@
 import ./capture {
   Amount, Capture, Location, Mapping, PageBits, Pid, Store, physical_limit, store_of,
 }
+import ./pages { Frame, is_on_frame }
+import ./zones { has_page }
 
 // How many of a store's bytes pass a test. A byte is given by its location.
 pub spec fn bytes_where(store: Store, passes: fn(Int) -> Bool) -> Int {
@@ -16,9 +18,15 @@ pub spec fn covers(mapping: Mapping, byte: Int) -> Bool {
 // Whether the process maps the byte as a part of a page of this size.
 pub spec fn maps_in_page(capture: Capture, pid: Int, byte: Int, page_bits: Int) -> Bool {
   opaque
-  any mapping: Mapping {
+  is_in_mapping = any mapping: Mapping {
     capture.has_mapping(pid, mapping) and covers(mapping, byte) and mapping.page_bits == page_bits
   }
+
+  is_in_block = any frame: Frame {
+    has_page(capture.blocks, pid, frame) and is_on_frame(frame, byte)
+  }
+
+  is_in_mapping or (is_in_block and page_bits == 12)
 }
 
 // Whether the process maps the byte, at any number of addresses.
@@ -96,4 +104,8 @@ pub spec fn Closing.outcome_of(self, byte: Int) -> Outcome {
   if @survivor_maps(byte) { return :shared }
   is_pinned = any bits: PageBits { @group_has_page(byte, bits) and @is_held(byte, bits) }
   if is_pinned { :pinned } else { :released }
+}
+
+pub spec fn Closing.bytes(self, store: Store, outcome: Outcome) -> Int {
+  bytes_where(store, byte => @outcome_of(byte) == outcome)
 }

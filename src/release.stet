@@ -4,7 +4,8 @@ part proofs/release
 import ./capture { Amount, Capture, Location, PageBits, Pid, Store, physical_limit, store_of }
 import ./coverage { Coverage }
 import ./ownership { Closing, Outcome, bytes_where, covers }
-import ./page_release
+import ./page_release { Job, PageRelease }
+import ./pages { Frame, is_on_frame }
 import ./spans { Spans }
 
 // These three divide up the memory that the group maps.
@@ -24,17 +25,34 @@ type Mark {
 data Extent { start: Location, end: Location }
 
 pub fn if_closed(take capture: Capture, group: Set<Pid>) -> Release {
+  spec closing = Closing { capture: old capture, group }
   proved require capture.is_well_formed()
 
+  // Each figure is exactly the number of bytes that have its outcome.
+  claim result.is_right(closing)
+
+  // No more is called releasable than the memory whose users are all in the group.
+  claim every store: Store {
+    result.released.of(store)
+      <= bytes_where(store, byte => closing.group_maps(byte) and not closing.survivor_maps(byte))
+  }
+
   coverage = Coverage.for_singles_of(capture)
-  singles = page_release.if_closed(capture, coverage, group)
-  capture.keep_strays(singles.strays)
+  spec job = Job { capture, coverage, group }
+  found = page_release.if_closed(capture, coverage, group)
+  capture.keep_strays(found.strays)
   rest = release_of_mappings(capture, group)
-  Release {
-    released: rest.released.plus(singles.released),
-    shared: rest.shared.plus(singles.shared),
+  proof singles.strays_leave_the_rest(job.singles(), found.strays, capture)
+
+  release = Release {
+    released: rest.released.plus(found.released),
+    shared: rest.shared.plus(found.shared),
     pinned: rest.pinned,
   }
+
+  proof both_ways_add_up(job, capture, found, rest, release)
+  proof nothing_in_use_is_released(closing, release)
+  release
 }
 
 pub spec fn Release.bytes(self, store: Store, outcome: Outcome) -> Int {
@@ -46,12 +64,10 @@ pub spec fn Release.bytes(self, store: Store, outcome: Outcome) -> Int {
   }
 }
 
-// Whether each figure is exactly the number of bytes that have its outcome.
-spec fn Release.is_right(self, closing: Closing) -> Bool {
+pub spec fn Release.is_right(self, closing: Closing) -> Bool {
   every store: Store {
     every outcome: Outcome {
-      outcome is :unaffected
-        or @bytes(store, outcome) == bytes_where(store, byte => closing.outcome_of(byte) == outcome)
+      outcome is :unaffected or @bytes(store, outcome) == closing.bytes(store, outcome)
     }
   }
 }
@@ -59,6 +75,7 @@ spec fn Release.is_right(self, closing: Closing) -> Bool {
 // This takes one pass over the mappings, and then sweeps the spans.
 fn release_of_mappings(capture: Capture, group: Set<Pid>) -> Release {
   spec closing = Closing { capture, group }
+  proved require capture.blocks.is_empty()
   claim result.is_right(closing)
 
   spans = Spans(capture.mappings)
@@ -117,7 +134,7 @@ inline fn Release.add_span(edit self, extent: Extent, mark: Mark, unkept: Extent
 // Pages are aligned, so the largest one at a span contains all the others that are there.
 fn mark_spans(capture: Capture, spans: Spans, group: Set<Pid>) -> List<Mark> {
   spec closing = Closing { capture, group }
-  proved require spans.fit(capture.mappings)
+  proved require are_spans_of(capture, spans)
   claim are_marked(closing, spans, result)
 
   var marks = List.filled(spans.count(), Mark {})

@@ -75,7 +75,7 @@ pub spec fn Piece.is_true_of(self, capture: Capture, pid: Int) -> Bool {
 }
 
 pub fn Walk.new(capture: Capture) -> Walk {
-  require capture.regions.is_sorted_by(region => region.pid)
+  require capture.blocks.is_empty(), capture.regions.is_sorted_by(region => region.pid)
   claim identical(result.capture, capture)
   claim every pid: Pid {
     every byte: Location { not result.has_given(pid, byte) }

@@ -1,6 +1,9 @@
 // Lemmas about counting bytes.
-import ../capture { Capture, Location, Pid, Store, address_of, physical_limit, store_of }
+import ../capture {
+  Capture, Location, Pid, Store, address_of, min_page_size, physical_limit, store_of,
+}
 import ../ownership { Figure, bytes_where, counts_in, maps, rank_of, users_of }
+import ../pages { Frame, frame_count, location_of, store_of_frame, swap_flag }
 import ../shares { Users, exact_share }
 
 // How many of a store's bytes below `limit` pass a test.
@@ -94,4 +97,50 @@ pub proof fn figure_of_extent(
     prove last % physical_limit == address_of(start) + size - 1
     shares.one_more_byte(address_of(start), size - 1, users, rank)
   }
+}
+
+pub spec fn bytes_of_frame(frame: Frame) -> [Int] {
+  range_list(location_of(frame), location_of(frame) + min_page_size)
+}
+
+// If two tests differ only on frames, and by a known number of bytes on each, their counts differ
+// by the sum of those.
+pub proof fn frames_add_up(
+  store: Store,
+  whole: fn(Int) -> Bool,
+  rest: fn(Int) -> Bool,
+  more: fn(Int) -> Int,
+) {
+  require every frame: Frame {
+    more(frame)
+      == if store_of_frame(frame) == store {
+        bytes_of_frame(frame).count(whole) - bytes_of_frame(frame).count(rest)
+      } else {
+        0
+      }
+  }
+
+  spec above = range_list(store.base + swap_flag * min_page_size, store.base + physical_limit)
+
+  require every byte in above { whole(byte) == rest(byte) }
+
+  claim bytes_where(store, whole) == bytes_where(store, rest) + range_list(0, frame_count).sum(more)
+
+  first = Int(store) * swap_flag
+  prove every count in 0..=swap_flag {
+    bytes = range_list(store.base, store.base + count * min_page_size)
+    bytes.count(whole) == bytes.count(rest) + range_list(first, first + count).sum(more)
+  } by {
+    if count > 0 {
+      start = store.base + (count - 1) * min_page_size
+      prove location_of(Frame(first + count - 1)) == start
+        and store_of_frame(Frame(first + count - 1)) == store
+      range_list_join(store.base, start, start + min_page_size)
+    }
+  }
+
+  range_list_join(store.base, store.base + swap_flag * min_page_size, store.base + physical_limit)
+  count_same(above, whole, rest)
+  range_list_join(0, swap_flag, frame_count)
+  sum_bounds(range_list(swap_flag - first, frame_count - first), more, 0, 0)
 }

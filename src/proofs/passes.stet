@@ -1,6 +1,12 @@
 // Lemmas about a pass over a capture's mappings.
 import ../capture { Capture, PageBits, Pid }
 import ../ownership { covers, maps_in_page }
+import ../spans { Spans }
+
+// Whether the spans have all of the capture's memory.
+pub spec fn are_spans_of(capture: Capture, spans: Spans) -> Bool {
+  capture.blocks.is_empty() and spans.fit(capture.mappings)
+}
 
 // The passes go through the regions, and through each one's mappings. This is `maps_in_page` for
 // what comes before mapping `index` of region `number`.
@@ -64,6 +70,7 @@ pub proof fn meets_a_region(capture: Capture, number: Int, byte: Int) {
 }
 
 pub proof fn meets_everything(capture: Capture, byte: Int) {
+  require capture.blocks.is_empty()
   claim every pid: Pid {
     every page_bits: PageBits {
       has_met(capture, capture.regions.size, 0, pid, byte, page_bits)

@@ -1,7 +1,8 @@
 part of release
 
-import ./counting { bytes_below }
-import ./passes { has_met }
+import ./counting { bytes_below, bytes_of_frame }
+import ./passes { are_spans_of, has_met }
+import ./singles
 
 // First, the marks say who maps each byte.
 
@@ -57,7 +58,7 @@ spec fn is_mark(closing: Closing, mark: Mark, byte: Int) -> Bool {
 }
 
 spec fn are_marked(closing: Closing, spans: Spans, marks: [Mark]) -> Bool {
-  spans.fit(closing.capture.mappings)
+  are_spans_of(closing.capture, spans)
     and marks.size == spans.count()
     and every span, mark in marks {
       every byte: Location {
@@ -108,7 +109,7 @@ proof fn mapping_is_marked(
   spec region = closing.capture.regions[number]
   spec mapping = closing.capture.mappings[index]
 
-  require region.first_mapping <= index < region.end_mapping, spans.fit(closing.capture.mappings)
+  require region.first_mapping <= index < region.end_mapping, are_spans_of(closing.capture, spans)
   require spans.edges[first] == mapping.location, spans.edges[end] == mapping.end()
   require are_marked_up_to(closing, spans, before, number, index), marks.size == before.size
   require every span, mark in before {
@@ -134,7 +135,7 @@ proof fn mapping_is_marked(
 }
 
 proof fn all_are_marked(closing: Closing, spans: Spans, marks: [Mark]) {
-  require spans.fit(closing.capture.mappings)
+  require are_spans_of(closing.capture, spans)
   require are_marked_up_to(closing, spans, marks, closing.capture.regions.size, 0)
   claim are_marked(closing, spans, marks)
 
@@ -216,13 +217,13 @@ spec fn adds_span(
 }
 
 proof fn only_spans_are_mapped(capture: Capture, spans: Spans, byte: Int) {
-  require spans.fit(capture.mappings)
+  require are_spans_of(capture, spans)
   require spans.edges.is_empty() or byte < spans.edges[0] or byte >= spans.edges[spans.count()]
   claim every pid: Pid { not ownership.maps(capture, pid, byte) }
 }
 
 proof fn sweep_starts(closing: Closing, spans: Spans) {
-  require spans.fit(closing.capture.mappings)
+  require are_spans_of(closing.capture, spans)
 
   spec first = spans.edges.get(0) else 0
   claim is_swept(closing, Release {}, first), is_unkept_since(closing, 0, first)
@@ -237,7 +238,7 @@ proof fn sweep_starts(closing: Closing, spans: Spans) {
 proof fn sweep_ends(closing: Closing, spans: Spans, release: Release) {
   spec last = spans.edges.get(spans.count()) else 0
 
-  require spans.fit(closing.capture.mappings), is_swept(closing, release, last)
+  require are_spans_of(closing.capture, spans), is_swept(closing, release, last)
 
   claim release.is_right(closing)
 
@@ -379,7 +380,169 @@ proof fn sweep_goes_on(
 }
 
 proof fn mapped_span_is_in_one_store(capture: Capture, spans: Spans, span: Size) {
-  require spans.fit(capture.mappings), span < spans.count()
+  require are_spans_of(capture, spans), span < spans.count()
   require any pid: Pid { ownership.maps(capture, pid, spans.edges[span]) }
   claim not spans.edges[span] < physical_limit < spans.edges[span + 1]
+}
+
+// Last, each byte is counted either in its zone or among the mappings, and never in both.
+
+proof fn page_is_in_mapping(mapping: capture.Mapping, byte: Location, other: Location) {
+  require covers(mapping, byte), other >> mapping.page_bits == byte >> mapping.page_bits
+  claim covers(mapping, other) by { cases mapping.page_bits }
+}
+
+// A page that has a byte outside the zones has none in them, so the same survivors hold it.
+proof fn outcome_is_left(job: Job, rest: Capture, byte: Location) {
+  spec whole = Closing { capture: job.capture, group: job.group }
+  spec left = Closing { capture: rest, group: job.group }
+
+  require job.singles().leaves(rest)
+
+  claim left.outcome_of(byte)
+    == if job.singles().is_in_zone(byte) { :unaffected } else { whole.outcome_of(byte) }
+
+  singles.rest_maps(job.singles(), rest)
+  if not job.singles().is_in_zone(byte) {
+    prove every bits: PageBits {
+      every other: Location {
+        if whole.group_has_page(byte, bits) and other >> bits == byte >> bits {
+          not job.singles().is_in_zone(other)
+        }
+      }
+    } by {
+      prove every mapping in job.capture.mappings {
+        if covers(mapping, byte) and mapping.page_bits == bits { covers(mapping, other) }
+      } by {
+        page_is_in_mapping(mapping, byte, other)
+      }
+
+      prove every frame: Frame {
+        bits != 12 or is_on_frame(frame, byte) == is_on_frame(frame, other)
+      }
+    }
+  }
+}
+
+proof fn outcome_in_zone(job: Job, rest: Capture, frame: Frame, byte: Location) {
+  spec whole = Closing { capture: job.capture, group: job.group }
+
+  require job.singles().leaves(rest), is_on_frame(frame, byte), not job.singles().is_stray(frame)
+
+  claim whole.outcome_of(byte) is not :pinned
+  claim (whole.outcome_of(byte) is :released) == (job.bytes_of(frame, store_of(byte), false) > 0)
+  claim (whole.outcome_of(byte) is :shared) == (job.bytes_of(frame, store_of(byte), true) > 0)
+
+  singles.zone_maps(job.singles(), rest, frame, byte)
+  prove every other: Location {
+    if other >> 12 == byte >> 12 { whole.survivor_maps(other) == whole.survivor_maps(byte) }
+  } by {
+    singles.zone_maps(job.singles(), rest, frame, other)
+  }
+}
+
+spec fn bytes_in_zone(job: Job, frame: Int, store: Store, outcome: Outcome) -> Int {
+  if outcome is :pinned { 0 } else { job.bytes_of(frame, store, outcome is :shared) }
+}
+
+proof fn frame_adds_up(job: Job, rest: Capture, frame: Frame, outcome: Outcome) {
+  spec whole = Closing { capture: job.capture, group: job.group }
+  spec left = Closing { capture: rest, group: job.group }
+  spec in_zone = bytes_in_zone(job, frame, pages.store_of_frame(frame), outcome)
+
+  require job.singles().leaves(rest), outcome is not :unaffected
+
+  claim bytes_of_frame(frame).count(byte => whole.outcome_of(byte) == outcome)
+    == bytes_of_frame(frame).count(byte => left.outcome_of(byte) == outcome) + in_zone
+
+  if job.singles().is_stray(frame) {
+    prove every byte in bytes_of_frame(frame) {
+      left.outcome_of(byte) == whole.outcome_of(byte)
+    } by {
+      outcome_is_left(job, rest, byte)
+    }
+  } else {
+    prove every byte in bytes_of_frame(frame) {
+      left.outcome_of(byte) != outcome and (whole.outcome_of(byte) == outcome) == (in_zone > 0)
+    } by {
+      outcome_is_left(job, rest, byte)
+      outcome_in_zone(job, rest, frame, byte)
+    }
+  }
+}
+
+proof fn both_ways_add_up(
+  job: Job,
+  rest: Capture,
+  found: PageRelease,
+  mapped: Release,
+  total: Release,
+) {
+  spec whole = Closing { capture: job.capture, group: job.group }
+  spec left = Closing { capture: rest, group: job.group }
+
+  require job.singles().leaves(rest), found.is_of(job, 0, pages.frame_count), mapped.is_right(left)
+  require total.pinned == mapped.pinned and every store: Store {
+    total.released.of(store) == mapped.released.of(store) + found.released.of(store)
+      and total.shared.of(store) == mapped.shared.of(store) + found.shared.of(store)
+  }
+
+  claim total.is_right(whole)
+
+  prove every store: Store {
+    every outcome: Outcome {
+      if outcome is not :unaffected { total.bytes(store, outcome) == whole.bytes(store, outcome) }
+    }
+  } by {
+    prove mapped.bytes(store, outcome) == left.bytes(store, outcome)
+    prove total.bytes(store, outcome) - mapped.bytes(store, outcome)
+        == range_list(0, pages.frame_count)
+          .sum(frame => bytes_in_zone(job, frame, store, outcome)) by {
+      cases outcome
+    }
+
+    outcome_adds_up(job, rest, store, outcome)
+  }
+}
+
+proof fn outcome_adds_up(job: Job, rest: Capture, store: Store, outcome: Outcome) {
+  spec whole = Closing { capture: job.capture, group: job.group }
+  spec left = Closing { capture: rest, group: job.group }
+
+  require job.singles().leaves(rest), outcome is not :unaffected
+
+  claim whole.bytes(store, outcome)
+    == left.bytes(store, outcome)
+      + range_list(0, pages.frame_count).sum(frame => bytes_in_zone(job, frame, store, outcome))
+
+  prove every frame: Frame {
+    more = bytes_of_frame(frame).count(byte => whole.outcome_of(byte) == outcome)
+      - bytes_of_frame(frame).count(byte => left.outcome_of(byte) == outcome)
+    bytes_in_zone(job, frame, store, outcome)
+      == if pages.store_of_frame(frame) == store { more } else { 0 }
+  } by {
+    frame_adds_up(job, rest, frame, outcome)
+  }
+
+  prove every byte in store.base + (1 << 40)..store.base + physical_limit {
+    left.outcome_of(byte) == whole.outcome_of(byte)
+  } by {
+    prove not job.singles().is_in_zone(byte)
+    outcome_is_left(job, rest, byte)
+  }
+
+  counting.frames_add_up(
+    store,
+    byte => whole.outcome_of(byte) == outcome,
+    byte => left.outcome_of(byte) == outcome,
+    frame => bytes_in_zone(job, frame, store, outcome),
+  )
+}
+
+proof fn nothing_in_use_is_released(closing: Closing, release: Release) {
+  require release.is_right(closing)
+  claim every store: Store {
+    release.bytes(store, :released)
+      <= bytes_where(store, byte => closing.group_maps(byte) and not closing.survivor_maps(byte))
+  }
 }

@@ -1,14 +1,16 @@
 // How a capture's single pages are divided into those that are counted in zones, and the strays.
-import ../capture { Capture, Pid, Stray }
+import ../capture { Capture, Location, Mapping, PageBits, Pid, Stray }
 import ../coverage { Coverage }
-import ../pages { Frame }
+import ../ownership { covers, maps, maps_in_page }
+import ../pages { Frame, is_on_frame }
 import ../zones { Zone, has_page, slot_count }
 
 pub spec data Singles { capture: Capture, coverage: Coverage, max_processes: Int }
 
+// Whether the frame is left to the mappings. With no blocks, every frame is.
 pub spec fn Singles.is_stray(self, frame: Int) -> Bool {
   opaque
-  @coverage.is_stray(@capture.blocks, @max_processes, frame)
+  @capture.blocks.is_empty() or @coverage.is_stray(@capture.blocks, @max_processes, frame)
 }
 
 pub spec fn Singles.has(self, pid: Int, frame: Int) -> Bool {
@@ -56,6 +58,99 @@ pub proof fn meets_whole_zone(singles: Singles, zone: Zone) {
     if u16.of(frame - zone.first_frame) is some(slot) {
       prove singles.has(pid, zone.first_frame + slot)
         == singles.has_met(zone, zone.segments.size, pid, slot)
+    }
+  }
+}
+
+// Whether the byte is counted in its zone.
+pub spec fn Singles.is_in_zone(self, byte: Int) -> Bool {
+  any frame: Frame { is_on_frame(frame, byte) and not @is_stray(frame) }
+}
+
+// Whether `rest` has just the memory that isn't counted in zones, which includes every mapping.
+pub spec fn Singles.leaves(self, rest: Capture) -> Bool {
+  every byte: Location {
+    (every mapping in @capture.mappings { not (covers(mapping, byte) and @is_in_zone(byte)) })
+      and every pid: Pid {
+        every bits: PageBits {
+          maps_in_page(rest, pid, byte, bits)
+            == (maps_in_page(@capture, pid, byte, bits) and not @is_in_zone(byte))
+        }
+      }
+  }
+}
+
+proof fn frames_are_apart(byte: Int) {
+  claim every frame: Frame {
+    every other: Frame {
+      frame == other or not (is_on_frame(frame, byte) and is_on_frame(other, byte))
+    }
+  }
+}
+
+pub proof fn strays_leave_the_rest(singles: Singles, strays: [Stray], rest: Capture) {
+  spec whole = singles.capture
+
+  require whole.blocks.is_empty() or singles.coverage.has_all(whole.mappings),
+    rest.blocks.is_empty()
+  require singles.are_strays(strays, 0, pages.frame_count)
+  require every pid: Pid {
+    every mapping: Mapping {
+      rest.has_mapping(pid, mapping)
+        == (whole.has_mapping(pid, mapping)
+          or any stray in strays { stray.is_of(whole, pid) and stray.mapping() == mapping })
+    }
+  }
+
+  claim singles.leaves(rest)
+
+  prove every byte: Location {
+    every mapping in whole.mappings { not (covers(mapping, byte) and singles.is_in_zone(byte)) }
+  }
+
+  prove every byte: Location {
+    every pid: Pid {
+      every bits: PageBits {
+        maps_in_page(rest, pid, byte, bits)
+          == (maps_in_page(whole, pid, byte, bits) and not singles.is_in_zone(byte))
+      }
+    }
+  } by {
+    frames_are_apart(byte)
+    prove every stray in strays {
+      stray.mapping().page_bits == 12
+        and covers(stray.mapping(), byte) == is_on_frame(stray.frame, byte)
+        and (rest.has_mapping(pid, stray.mapping()) or not stray.is_of(whole, pid))
+    }
+
+    unfold maps_in_page(rest, pid, byte, bits)
+    unfold maps_in_page(whole, pid, byte, bits)
+  }
+}
+
+pub proof fn rest_maps(singles: Singles, rest: Capture) {
+  require singles.leaves(rest)
+  claim every byte: Location {
+    every pid: Pid {
+      maps(rest, pid, byte) == (maps(singles.capture, pid, byte) and not singles.is_in_zone(byte))
+    }
+  }
+}
+
+// Only single pages are on a frame that's counted in its zone.
+pub proof fn zone_maps(singles: Singles, rest: Capture, frame: Frame, byte: Location) {
+  require singles.leaves(rest), is_on_frame(frame, byte), not singles.is_stray(frame)
+  claim every pid: Pid { maps(singles.capture, pid, byte) == singles.has(pid, frame) }
+  claim every pid: Pid {
+    every bits: PageBits {
+      bits == 12 or not maps_in_page(singles.capture, pid, byte, bits)
+    }
+  }
+
+  frames_are_apart(byte)
+  prove every pid: Pid {
+    every bits: PageBits {
+      maps_in_page(singles.capture, pid, byte, bits) == (bits == 12 and singles.has(pid, frame))
     }
   }
 }

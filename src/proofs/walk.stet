@@ -1,9 +1,9 @@
 part of walk
 
-import ./passes { has_met }
+import ./passes { are_spans_of, has_met }
 
 spec fn can_walk(capture: Capture, spans: Spans) -> Bool {
-  spans.fit(capture.mappings) and are_in_order(capture.regions)
+  are_spans_of(capture, spans) and are_in_order(capture.regions)
 }
 
 // Both passes keep, for each byte, how many processes they've seen there and the last of them.
@@ -45,7 +45,7 @@ spec fn was_met(capture: Capture, number: Int, index: Int, pid: Int, byte: Int) 
 
 // A pass has met all of the processes with lower pids than this region's, and none with higher.
 proof fn meets_in_order(capture: Capture, number: Size, index: Int, byte: Int) {
-  require are_in_order(capture.regions), number < capture.regions.size
+  require capture.blocks.is_empty(), are_in_order(capture.regions), number < capture.regions.size
 
   spec own = capture.regions[number].pid
   claim every pid: Pid {
@@ -268,7 +268,7 @@ proof fn region_is_finished(capture: Capture, spans: Spans, at: Position) {
 }
 
 proof fn ends_past_everything(capture: Capture, at: Position) {
-  require at.region == capture.regions.size
+  require capture.blocks.is_empty(), at.region == capture.regions.size
   claim every byte: Location {
     every pid: Pid { at.is_past(capture, pid, byte) == maps(capture, pid, byte) }
   } by {
