@@ -2,30 +2,13 @@
 //
 // This takes two passes over each zone's pages. The first counts each slot's users, and the second
 // divides the pages. Both go in order of pid, as a Walk does over the mappings.
+import ./accounts { Account, Charge, charge_of_page, halves_for, join_halves, post }
 import ./capture { Amount, Capture, Store, Stray, min_page_size }
 import ./counting_sort { sort_by_small_key }
 import ./coverage { Coverage }
-import ./ownership { Figure }
 import ./pages { Frame }
-import ./shares { page_share }
+import ./shares { ZoneNumber, page_share }
 import ./zones { Zone, lanes, slot_count }
-
-// In bytes. Only `aliased` counts a page that the process has at a lower address too.
-pub data Charge { counted: Int = 0, private: Int = 0, share: Int = 0, aliased: Int = 0 }
-
-pub spec fn Charge.of(self, figure: Figure) -> Int {
-  match figure {
-    :resident | :swapped => @counted
-    :private => @private
-    :proportional | :swap_share => @share
-  }
-}
-
-// A stretch's charge in one store. Three counts share a word, so that a page takes one addition. A
-// stretch fits in a block, so none of them overflows into the next.
-type Account = u64
-const one_private: u64 = 1 << 32
-const one_counted: u64 = 1 << 48
 
 // A slot's users are in the low half, and the number of the latest of them is in the high half.
 type Tally = u32
@@ -54,12 +37,10 @@ pub type PageUsage {
 }
 
 pub fn PageUsage.charge(self, stretch: Size, store: Store) -> Charge {
-  account = @by_store[Int(store)].accounts[stretch]
+  total = @by_store[Int(store)]
   Charge {
-    counted: Int(account / one_counted) * min_page_size,
-    private: Int(account % one_counted / one_private) * min_page_size,
-    share: Int(account % one_private),
-    aliased: Int(@by_store[Int(store)].aliases[stretch]) * min_page_size,
+    ..accounts.unpack(total.accounts[stretch]),
+    aliased: Int(total.aliases[stretch]) * min_page_size,
   }
 }
 
@@ -142,7 +123,13 @@ fn Count.divide(edit self, capture: Capture, zone: Zone, tallies: [Tally], place
     slots = block.slots[segment.start..][..size.round_up(lanes)]
     zones.look_up(tallies, slots, edit finals)
     charges.grow_to(slots.size, 0)
-    find_charges(zone.first_frame, slots, finals, places[pages_before..], edit charges)
+    find_charges(
+      zones.number_in_store(zone.first_frame),
+      slots,
+      finals,
+      places[pages_before..],
+      edit charges,
+    )
     tags = block.tags.slice(segment.start, segment.end)
     post(charges[..size], tags, edit @accounts[block.first_account..])
   })
@@ -150,45 +137,39 @@ fn Count.divide(edit self, capture: Capture, zone: Zone, tallies: [Tally], place
 
 // The slots are padded to whole lanes.
 simd fn find_charges(
-  first_frame: Frame,
+  zone: ZoneNumber,
   slots: [u16],
   finals: [Tally],
   places: [u16],
   edit charges: [Account],
 ) {
   require finals.size >= slots.size, places.size >= slots.size, charges.size >= slots.size
+  claim every at in 0..slots.size / lanes * lanes {
+    charges[at] == charge_of_page(zone, slots[at], users_in(finals[at]), places[at])
+  }
 
-  zone = zones.number_in_store(first_frame)
   for group in 0..slots.size / lanes {
+    invariant every done in 0..group * lanes {
+      charges[done] == charge_of_page(zone, slots[done], users_in(finals[done]), places[done])
+    }
+
     at = group * lanes
     var share = [u32(0); lanes], counts = [u32(0); lanes]
     for k in 0..lanes {
       share[k] = page_share(zone, slots[at + k], users_in(finals[at + k]), places[at + k])
     }
 
-    // Only a page's sole user has all of it as a share.
-    for k in 0..lanes {
-      is_counted = u32(places[at + k]) != 0
-      counts[k] = if is_counted {
-        (share[k] / min_page_size) | u32(one_counted / one_private)
-      } else {
-        0
-      }
-
-      share[k] = if is_counted { share[k] } else { 0 }
+    spec shares = share
+    prove every k in 0..lanes {
+      shares[k] == page_share(zone, slots[at + k], users_in(finals[at + k]), places[at + k])
     }
 
-    for k in 0..lanes {
-      charges[at + k] = u64(share[k]) | (u64(counts[k]) * one_private)
+    for k in 0..lanes { (share[k], counts[k]) = halves_for(share[k], places[at + k]) }
+    prove every k in 0..lanes {
+      (share[k], counts[k]) == halves_for(shares[k], places[at + k])
     }
-  }
-}
 
-simd fn post(charges: [Account], tags: [u8]?, edit accounts: [Account]) {
-  if tags is some(numbers) {
-    for index, number in numbers[..charges.size] { accounts[number] += charges[index] }
-  } else {
-    accounts[0] += charges.sum()
+    for k in 0..lanes { charges[at + k] = join_halves(share[k], counts[k]) }
   }
 }
 

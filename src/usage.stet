@@ -1,9 +1,10 @@
 // Adds up what each region and each process uses.
 part proofs/usage
 
+import ./accounts { Charge }
 import ./capture { Amount, Capture, Location, Pid, Region, Store, address_of, physical_limit }
 import ./ownership { Figure, bytes_where, counts_in, figure_of }
-import ./page_usage { Charge }
+import ./page_usage
 import ./walk { Piece, Walk, is_step }
 
 // All in bytes. Only `aliased` counts a page that the process has at a lower address too.
