@@ -2,20 +2,27 @@
 //
 // This takes two passes over each zone's pages. The first counts each slot's users, and the second
 // divides the pages. Both go in order of pid, as a Walk does over the mappings.
+part proofs/page_users
+
+import parallel
 import ./accounts { Account, Charge, charge_of_page, halves_for, join_halves, post }
-import ./capture { Amount, Capture, Store, Stray, min_page_size }
+import ./capture { Amount, Capture, Pid, Store, Stray, min_page_size }
 import ./counting_sort { sort_by_small_key }
 import ./coverage { Coverage }
+import ./ownership { pid_limit }
 import ./pages { Frame }
 import ./shares { ZoneNumber, page_share }
-import ./zones { Zone, lanes, slot_count }
+import ./zones { Band, Block, Zone, lanes, slot_count }
 
 // A slot's users are in the low half, and the number of the latest of them is in the high half.
 type Tally = u32
 const stray_tally: Tally = 0xffff_0000
-const max_processes = 0xfffe
+pub const max_processes = 0xfffe
 
 inline fn users_in(tally: Tally) -> u16 { u16(tally % 0x1_0000) }
+
+// Each band has an account for every stretch, so there are fewer than `close` makes.
+const band_count = 16
 
 // What was counted in some of the zones of one store.
 type Count {
@@ -44,19 +51,16 @@ pub fn PageUsage.charge(self, stretch: Size, store: Store) -> Charge {
   }
 }
 
-pub fn count(capture: Capture) -> PageUsage {
-  coverage = Coverage.of(if capture.blocks.is_empty() { [] } else { [capture.mappings[..]] })
-  workers = zones.sweep(
-    capture.blocks,
-    store => Worker { store, found: Count(capture.stretches.size) },
-    (edit worker, zone) => worker.add_zone(capture, coverage, zone),
-  )
+pub fn count(capture: Capture, coverage: Coverage) -> PageUsage {
+  proved require capture.is_well_formed()
+
+  bands = zones.bands_of(capture.blocks, band_count)
+  parts = parallel.map(bands, band => count_band(capture, coverage, band))
 
   var by_store = Store.all.map(_ => Count(capture.stretches.size))
   var in_use = Amount {}, strays = List<Stray>()
-  for worker in workers {
-    store = worker.store
-    part = worker.found
+  for index, part in parts {
+    store = bands[index].store()
     edit total = by_store[Int(store)]
     for stretch, account in part.accounts { total.accounts[stretch] += account }
     for stretch, aliases in part.aliases { total.aliases[stretch] += aliases }
@@ -68,52 +72,126 @@ pub fn count(capture: Capture) -> PageUsage {
   PageUsage { by_store, in_use, strays }
 }
 
-type Worker {
-  store: Store,
-  found: Count,
-  tallies: List<Tally> = List.filled(slot_count, 0),
-  places: List<u16> = [],
-}
+fn count_band(capture: Capture, coverage: Coverage, band: Band) -> Count {
+  proved require capture.is_well_formed()
 
-fn Worker.add_zone(edit self, capture: Capture, coverage: Coverage, zone: Zone) {
-  coverage.mark(zone, max_processes, edit @tallies, stray_tally)
-  @places.grow_to(zone.page_count + lanes, 0)
-  @found.count_users(capture, zone, edit @tallies, edit @places)
-  @found.divide(capture, zone, @tallies, @places)
-  @found.frames_in_use += clear(edit @tallies)
+  var found = Count(capture.stretches.size)
+  var tallies = List.filled(slot_count, Tally(0)), places = List<u16>()
+  for zone in band.zones(capture.blocks) {
+    invariant every tally in tallies { tally == 0 }
+
+    if zone.segments.is_empty() { continue }
+
+    pass: ProofOnly<Pass> =
+      proof_only(Pass { singles: Singles { capture, coverage, max_processes }, zone })
+    coverage.mark(zone, max_processes, edit tallies, stray_tally)
+    places.grow_to(zone.page_count + lanes, 0)
+    proof pass_starts(pass, tallies)
+    strays = count_users(capture, zone, edit tallies, edit places, edit found.aliases, pass)
+    found.strays.append(strays)
+    found.divide(capture, zone, tallies, places)
+    found.frames_in_use += clear(edit tallies)
+  }
+
+  found
 }
 
 // Gives each page its process's place among the users, from 1, or 0 if it's an alias or a stray.
-simd fn Count.count_users(
-  edit self,
+// Returns the strays.
+simd fn count_users(
   capture: Capture,
   zone: Zone,
   edit tallies: [Tally],
   edit places: [u16],
-) {
+  edit aliases: [u16],
+  pass: ProofOnly<Pass>,
+) -> List<Stray> {
   require tallies.size == slot_count
+  proved require pass.is_over(capture, zone), pass.are_tallied(tallies, 0, 0)
+  claim pass.has_users(tallies) and pass.has_places(places, zone.segments.size)
+  claim pass.singles.are_strays(result, zone.first_frame, zone.first_frame + slot_count)
 
-  zone.visit(capture.blocks, (segment, block, pages_before) => {
-    slots = block.slots[segment.start..segment.end]
-    edit own_places = places[pages_before..][..slots.size]
-    latest = min(segment.process, max_processes) << 16
-    for index, slot in slots {
-      tally = tallies[slot]
-      if tally < latest {
-        tallies[slot] = latest | (u32(users_in(tally)) + 1)
-        own_places[index] = users_in(tallies[slot])
-        continue
-      }
+  var strays = List<Stray>(), pages_before: Size = 0
+  for index, segment in zone.segments {
+    // All three are right for the segments before this one.
+    invariant pass.are_tallied(tallies, index, 0),
+      pass.has_places(places, index),
+      pass.has_strays(strays, index, 0)
+    invariant pages_before == pass.pages_before(index)
 
-      own_places[index] = 0
-      stretch = block.first_account + (block.tags.get(segment.start + index) else 0)
-      if tally == stray_tally {
-        @strays.push(capture.stray(stretch, zone.first_frame + slot))
-      } else {
-        @aliases[stretch] += 1
-      }
+    zone.prefetch_after(index, capture.blocks)
+    end = pages_before + (segment.end - segment.start)
+    spec before = places
+    count_segment(
+      capture,
+      zone,
+      index,
+      edit tallies,
+      edit places[pages_before..end],
+      edit aliases,
+      edit strays,
+      pass,
+    )
+    proof places_are_kept(pass, index, before, places)
+    proof segment_ends(pass, index, tallies, strays)
+    pages_before = end
+  }
+
+  proof pass_ends(pass, tallies, strays)
+  strays
+}
+
+inline fn count_segment(
+  capture: Capture,
+  zone: Zone,
+  index: Size,
+  edit tallies: [Tally],
+  edit places: [u16],
+  edit aliases: [u16],
+  edit strays: List<Stray>,
+  pass: ProofOnly<Pass>,
+) {
+  spec size = pass.slots(index).size
+  proved require pass.is_over(capture, zone)
+  proved require pass.are_tallied(tallies, index, 0), pass.has_strays(strays, index, 0)
+  claim pass.are_tallied(tallies, index, size), pass.has_strays(strays, index, size)
+  claim pass.is_whole(index), every at in 0..size { places.get(at) == pass.place_of(index, at) }
+
+  segment = zone.segments[index]
+  block = capture.blocks[segment.block]
+  slots = segment.slots_in(block)
+  latest = min(segment.process, max_processes) << 16
+  for at, slot in slots {
+    invariant pass.are_tallied(tallies, index, at), pass.has_strays(strays, index, at)
+    invariant every done in 0..at { places.get(done) == pass.place_of(index, done) }
+
+    proof page_is_tallied(pass, tallies, index, at)
+    proof page_is_seen(pass, index, at)
+    tally = tallies[slot]
+    if tally < latest {
+      tallies[slot] = with_user(tally, latest)
+      places[at] = users_in(tallies[slot])
+      continue
     }
-  })
+
+    places[at] = 0
+    stretch = stretch_of(block, segment.start + at)
+    if tally == stray_tally {
+      strays.push(capture.stray(stretch, zone.first_frame + slot))
+    } else {
+      aliases[stretch] += 1
+    }
+  }
+}
+
+inline fn with_user(tally: Tally, latest: Tally) -> Tally { latest | (u32(users_in(tally)) + 1) }
+
+inline fn stretch_of(block: Block<u8>, at: Size) -> Size {
+  claim block.first_account <= result < block.first_account + block.account_count
+
+  tag = block.tags.get(at) else 0
+  if tag >= block.account_count { panic("a tag should be one of its block's stretches") }
+  block.first_account + tag
 }
 
 fn Count.divide(edit self, capture: Capture, zone: Zone, tallies: [Tally], places: [u16]) {
@@ -176,6 +254,7 @@ simd fn find_charges(
 // Returns how many of the slots had users.
 simd fn clear(edit tallies: [Tally]) -> Int {
   require tallies.size == slot_count
+  claim every tally in tallies { tally == 0 }
 
   var used: u32 = 0
   for edit tally in tallies {

@@ -12,6 +12,8 @@ const usage_headings: List<Text> = [
 ]
 
 pub fn processes(take capture: Capture) -> Text {
+  proved require capture.is_well_formed()
+
   labels = labels_of(capture)
   survey = usage.survey(capture)
   var table = Table(["PROCESS"] + usage_headings, label_columns: 1)
@@ -22,6 +24,8 @@ pub fn processes(take capture: Capture) -> Text {
 }
 
 pub fn regions(take capture: Capture, chosen: Set<Pid>) -> Text {
+  proved require capture.is_well_formed()
+
   (labels, listed) = (labels_of(capture), copy capture.regions)
   addresses = listed.map(region => "{region.start.hex(8)}-{region.end.hex(8)}")
   survey = usage.survey(capture)

@@ -3,6 +3,7 @@ part proofs/usage
 
 import ./accounts { Charge }
 import ./capture { Amount, Capture, Location, Pid, Region, Store, address_of, physical_limit }
+import ./coverage { Coverage }
 import ./ownership { Figure, bytes_where, counts_in, figure_of }
 import ./page_usage
 import ./walk { Piece, Walk, is_step }
@@ -66,7 +67,9 @@ pub data Survey {
 
 // If the capture was read without its pages' regions, only each process's total is right.
 pub fn survey(take capture: Capture) -> Survey {
-  singles = page_usage.count(capture)
+  proved require capture.is_well_formed()
+
+  singles = page_usage.count(capture, Coverage.for_singles_of(capture))
   var by_region = capture.regions.map(region => {
     var usage = Usage {}
     for stretch in region.first_stretch..region.end_stretch {

@@ -17,6 +17,11 @@ pub spec fn Singles.has(self, pid: Int, frame: Int) -> Bool {
   has_page(@capture.blocks, pid, frame)
 }
 
+// How many processes with pids below `limit` have a page on the frame.
+pub spec fn Singles.users_below(self, limit: Int, frame: Int) -> Int {
+  range_list(1, limit).count(pid => @has(pid, frame))
+}
+
 pub spec fn has_stray(capture: Capture, strays: [Stray], pid: Int, frame: Int) -> Bool {
   any stray in strays { stray.is_of(capture, pid) and stray.frame == frame }
 }
