@@ -2,15 +2,17 @@
 //
 // This takes two passes over each zone's pages. The first counts each slot's users, and the second
 // divides the pages. Both go in order of pid, as a Walk does over the mappings.
-part proofs/page_users
+part proofs/page_users, proofs/page_charges
 
 import parallel
-import ./accounts { Account, Charge, charge_of_page, halves_for, join_halves, post }
-import ./capture { Amount, Capture, Pid, Store, Stray, min_page_size }
+import ./accounts {
+  Account, Charge, are_sound, charge_of_page, figure_in, halves_for, join_halves, total_in,
+}
+import ./capture { Amount, Capture, Pid, Store, Stray, Stretch, are_sorted, min_page_size }
 import ./counting_sort { sort_by_small_key }
 import ./coverage { Coverage }
-import ./ownership { pid_limit }
-import ./pages { Frame }
+import ./ownership { Figure, pid_limit }
+import ./pages { Frame, frame_count }
 import ./shares { ZoneNumber, page_share }
 import ./zones { Band, Block, Zone, lanes, slot_count }
 
@@ -21,29 +23,53 @@ pub const max_processes = 0xfffe
 
 inline fn users_in(tally: Tally) -> u16 { u16(tally % 0x1_0000) }
 
-// Each band has an account for every stretch, so there are fewer than `close` makes.
-const band_count = 16
+// Each band has an account for every stretch, so a capture that has very many gets fewer bands.
+fn band_count(capture: Capture) -> Size {
+  if capture.stretches.size < 100_000 { 16 } else { 4 }
+}
 
 // What was counted in some of the zones of one store.
 type Count {
   accounts: List<Account>,  // one for each stretch
   aliases: List<u16>,       // likewise
   frames_in_use: Int = 0,
-  strays: List<Stray> = [],
 }
 
 fn Count.new(stretch_count: Size) -> Count {
+  claim result.accounts.size == stretch_count and every account in result.accounts { account == 0 }
+
   Count { accounts: List.filled(stretch_count, 0), aliases: List.filled(stretch_count, 0) }
+}
+
+fn Count.add(edit self, other: Count) {
+  require other.accounts.size == @accounts.size
+  claim is_sum(self, old self, other)
+
+  for stretch, account in other.accounts { accounts.add(edit @accounts[stretch], account) }
+  for stretch, aliases in other.aliases { @aliases[stretch] += aliases }
+  @frames_in_use += other.frames_in_use
 }
 
 // The figures leave out the strays.
 pub type PageUsage {
   by_store: List<Count>,
-  pub readonly in_use: Amount,
   pub readonly strays: List<Stray>,  // in order of stretch
 }
 
+pub fn PageUsage.in_use(self) -> Amount {
+  var in_use = Amount {}
+  for store in Store.all {
+    in_use.add(store, @by_store[Int(store)].frames_in_use * min_page_size)
+  }
+
+  in_use
+}
+
 pub fn PageUsage.charge(self, stretch: Size, store: Store) -> Charge {
+  claim every figure: Figure {
+    figure.store != store or result.of(figure) == @figure_of(stretch, figure)
+  }
+
   total = @by_store[Int(store)]
   Charge {
     ..accounts.unpack(total.accounts[stretch]),
@@ -51,49 +77,69 @@ pub fn PageUsage.charge(self, stretch: Size, store: Store) -> Charge {
   }
 }
 
+// Whether each process's stretches are charged just what its single pages come to.
+pub spec fn PageUsage.is_of(self, singles: Singles) -> Bool {
+  singles.are_strays(@strays, 0, frame_count) and are_charged(singles, @by_store, frame_count)
+}
+
 pub fn count(capture: Capture, coverage: Coverage) -> PageUsage {
+  spec singles = Singles { capture, coverage, max_processes }
   proved require capture.is_well_formed()
+  claim result.is_of(singles) and are_sorted(result.strays)
 
-  bands = zones.bands_of(capture.blocks, band_count)
+  var by_store = Store.all.map(_ => Count(capture.stretches.size)), strays = List<Stray>()
+  proof counts_start_empty(singles, by_store)
+  if capture.blocks.is_empty() { return PageUsage { by_store, strays } }
+
+  bands = zones.bands_of(capture.blocks, band_count(capture))
   parts = parallel.map(bands, band => count_band(capture, coverage, band))
-
-  var by_store = Store.all.map(_ => Count(capture.stretches.size))
-  var in_use = Amount {}, strays = List<Stray>()
   for index, part in parts {
-    store = bands[index].store()
-    edit total = by_store[Int(store)]
-    for stretch, account in part.accounts { total.accounts[stretch] += account }
-    for stretch, aliases in part.aliases { total.aliases[stretch] += aliases }
-    in_use.add(store, part.frames_in_use * min_page_size)
-    strays.extend(part.strays)
+    spec done = zones.end_of(bands, index) * slot_count
+
+    invariant are_charged(singles, by_store, done), singles.are_strays(strays, 0, done)
+
+    spec before = by_store
+    by_store[Int(bands[index].store())].add(part.0)
+    proof band_is_added(singles, bands[index], part.0, before, by_store)
+    strays.extend(part.1)
   }
 
   sort_by_small_key(edit strays, capture.stretches.size, stray => stray.stretch)
-  PageUsage { by_store, in_use, strays }
+  PageUsage { by_store, strays }
 }
 
-fn count_band(capture: Capture, coverage: Coverage, band: Band) -> Count {
+fn count_band(capture: Capture, coverage: Coverage, band: Band) -> (Count, List<Stray>) {
+  spec singles = Singles { capture, coverage, max_processes }
+  spec first = band.first * slot_count
   proved require capture.is_well_formed()
+  claim is_charged(singles, result.0.accounts, first, band.end * slot_count)
+  claim singles.are_strays(result.1, first, band.end * slot_count)
 
-  var found = Count(capture.stretches.size)
+  var found = Count(capture.stretches.size), strays = List<Stray>()
   var tallies = List.filled(slot_count, Tally(0)), places = List<u16>()
-  for zone in band.zones(capture.blocks) {
+  for index, zone in band.zones(capture.blocks) {
+    invariant is_charged(singles, found.accounts, first, first + index * slot_count)
+    invariant singles.are_strays(strays, first, first + index * slot_count)
     invariant every tally in tallies { tally == 0 }
 
-    if zone.segments.is_empty() { continue }
+    if zone.segments.is_empty() {
+      proof empty_zone_adds_nothing(singles, zone, first, found.accounts, strays)
+      continue
+    }
 
-    pass: ProofOnly<Pass> =
-      proof_only(Pass { singles: Singles { capture, coverage, max_processes }, zone })
+    pass: ProofOnly<Pass> = proof_only(Pass { singles, zone })
     coverage.mark(zone, max_processes, edit tallies, stray_tally)
     places.grow_to(zone.page_count + lanes, 0)
     proof pass_starts(pass, tallies)
-    strays = count_users(capture, zone, edit tallies, edit places, edit found.aliases, pass)
-    found.strays.append(strays)
-    found.divide(capture, zone, tallies, places)
+    strays.append(count_users(capture, zone, edit tallies, edit places, edit found.aliases, pass))
+
+    spec before = found.accounts
+    divide(capture, zone, tallies, places, edit found.accounts, pass)
+    proof zone_is_added(pass, first, before, found.accounts)
     found.frames_in_use += clear(edit tallies)
   }
 
-  found
+  (found, strays)
 }
 
 // Gives each page its process's place among the users, from 1, or 0 if it's an alias or a stray.
@@ -194,23 +240,44 @@ inline fn stretch_of(block: Block<u8>, at: Size) -> Size {
   block.first_account + tag
 }
 
-fn Count.divide(edit self, capture: Capture, zone: Zone, tallies: [Tally], places: [u16]) {
-  var finals = List<Tally>(), charges = List<Account>()
-  zone.visit(capture.blocks, (segment, block, pages_before) => {
-    size = Int(segment.end - segment.start)
+fn divide(
+  capture: Capture,
+  zone: Zone,
+  tallies: [Tally],
+  places: [u16],
+  edit totals: [Account],
+  pass: ProofOnly<Pass>,
+) {
+  proved require pass.is_over(capture, zone), are_sound(totals)
+  proved require pass.has_users(tallies), pass.has_places(places, zone.segments.size)
+  claim pass.has_charged(old totals, totals, zone.segments.size)
+
+  zone_number = zones.number_in_store(zone.first_frame)
+  var finals = List<Tally>(), charges = List<Account>(), pages_before: Size = 0
+  proof nothing_is_seen(pass)
+  for index, segment in zone.segments {
+    // Each process has been charged for its pages in the segments before this one.
+    invariant pass.has_charged(old totals, totals, index), pages_before == pass.pages_before(index)
+
+    zone.prefetch_after(index, capture.blocks)
+    block = capture.blocks[segment.block]
+    size = segment.slots_in(block).size
     slots = block.slots[segment.start..][..size.round_up(lanes)]
     zones.look_up(tallies, slots, edit finals)
     charges.grow_to(slots.size, 0)
-    find_charges(
-      zones.number_in_store(zone.first_frame),
-      slots,
-      finals,
-      places[pages_before..],
-      edit charges,
+    find_charges(zone_number, slots, finals, places[pages_before..], edit charges)
+    proof segment_is_divided(pass, index, tallies, places, charges[..size])
+
+    spec before = totals
+    (first, end) = (block.first_account, block.first_account + block.account_count)
+    accounts.post(
+      charges[..size],
+      block.tags.slice(segment.start, segment.end),
+      edit totals[first..end],
     )
-    tags = block.tags.slice(segment.start, segment.end)
-    post(charges[..size], tags, edit @accounts[block.first_account..])
-  })
+    proof segment_is_posted(pass, index, charges[..size], old totals, before, totals)
+    pages_before += size
+  }
 }
 
 // The slots are padded to whole lanes.

@@ -80,7 +80,7 @@ pub fn survey(take capture: Capture) -> Survey {
   })
 
   capture.keep_strays(singles.strays)
-  in_use = charge_mappings(capture, edit by_region).plus(singles.in_use)
+  in_use = charge_mappings(capture, edit by_region).plus(singles.in_use())
 
   var by_process = Map.of(capture.pids(), pid => (pid, Usage {})), total = Usage {}
   for index, usage in by_region {

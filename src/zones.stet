@@ -389,6 +389,7 @@ pub inline fn Zone.prefetch_after<Tag>(self, index: Size, blocks: [Block<Tag>]) 
 // Copies each slot's item of a zone's table, so that vectors can work on them.
 pub fn look_up(table: [u32], slots: [u16], edit found: List<u32>) {
   require table.size == slot_count
+  claim every index, slot in slots { found.get(index) == table[slot] }
 
   found.grow_to(slots.size, 0)
   edit items = found[..slots.size]

@@ -1,9 +1,10 @@
 // How a capture's single pages are divided into those that are counted in zones, and the strays.
 import ../capture { Capture, Location, Mapping, PageBits, Pid, Stray }
 import ../coverage { Coverage }
-import ../ownership { covers, maps, maps_in_page }
-import ../pages { Frame, is_on_frame }
+import ../ownership { Figure, covers, maps, maps_in_page, pid_limit }
+import ../pages { Frame, address_of_frame, is_on_frame, store_of_frame }
 import ../zones { Zone, has_page, slot_count }
+import ./counting { part_of_figure }
 
 pub spec data Singles { capture: Capture, coverage: Coverage, max_processes: Int }
 
@@ -20,6 +21,24 @@ pub spec fn Singles.has(self, pid: Int, frame: Int) -> Bool {
 // How many processes with pids below `limit` have a page on the frame.
 pub spec fn Singles.users_below(self, limit: Int, frame: Int) -> Int {
   range_list(1, limit).count(pid => @has(pid, frame))
+}
+
+// What a frame that's counted in its zone adds to a process's figure, if it's in the figure's
+// store.
+pub spec fn Singles.charge_for(self, pid: Int, figure: Figure, number: Int) -> Int {
+  opaque
+  users = @users_below(pid_limit, number)
+  is_counted = 0 <= number < pages.frame_count and @has(pid, number) and not @is_stray(number)
+  if not is_counted or not 1 <= users < pid_limit { return 0 }
+  part_of_figure(figure, address_of_frame(Frame(number)), 4096, users, @users_below(pid, number))
+}
+
+pub spec fn Singles.figure_for(self, pid: Int, figure: Figure, number: Int) -> Int {
+  if (number < pages.swap_flag) == (figure.store is :ram) {
+    @charge_for(pid, figure, number)
+  } else {
+    0
+  }
 }
 
 pub spec fn has_stray(capture: Capture, strays: [Stray], pid: Int, frame: Int) -> Bool {
