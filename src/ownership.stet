@@ -35,6 +35,10 @@ pub spec fn maps(capture: Capture, pid: Int, byte: Int) -> Bool {
   any page_bits in 12..=52 { maps_in_page(capture, pid, byte, page_bits) }
 }
 
+pub spec fn is_in_use(capture: Capture, byte: Int) -> Bool {
+  any pid: Pid { maps(capture, pid, byte) }
+}
+
 pub const pid_limit = 1 << 32
 
 // How many processes map the byte.

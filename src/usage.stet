@@ -4,8 +4,11 @@ part proofs/usage
 import ./accounts { Charge }
 import ./capture { Amount, Capture, Location, Pid, Region, Store, address_of, physical_limit }
 import ./coverage { Coverage }
-import ./ownership { Figure, bytes_where, counts_in, figure_of }
-import ./page_usage
+import ./ownership {
+  Figure, bytes_where, counts_in, figure_of, is_in_use, maps, pid_limit, rank_of, users_of,
+}
+import ./page_usage { PageUsage, figure_if_own }
+import ./pages { Frame, frame_count, is_on_frame }
 import ./walk { Piece, Walk, is_step }
 
 // All in bytes. Only `aliased` counts a page that the process has at a lower address too.
@@ -67,25 +70,36 @@ pub data Survey {
 
 // If the capture was read without its pages' regions, only each process's total is right.
 pub fn survey(take capture: Capture) -> Survey {
+  spec whole = old capture
   proved require capture.is_well_formed()
 
-  singles = page_usage.count(capture, Coverage.for_singles_of(capture))
-  var by_region = capture.regions.map(region => {
-    var usage = Usage {}
-    for stretch in region.first_stretch..region.end_stretch {
-      for store in Store.all { usage.add_charge(store, singles.charge(stretch, store)) }
-    }
+  // Every process is listed, and each of its figures is exactly what it should be.
+  claim every pid in whole.pids() { result.by_process.has(pid) }
+  claim every pid, usage in result.by_process {
+    every figure: Figure { usage.of(figure) == figure_of(whole, pid, figure) }
+  }
 
-    usage
-  })
+  // A byte counts once for a process, however often the process maps it.
+  claim every pid, usage in result.by_process {
+    usage.resident == bytes_where(:ram, byte => maps(whole, pid, byte))
+      and usage.swapped == bytes_where(:swap, byte => maps(whole, pid, byte))
+  }
 
-  capture.keep_strays(singles.strays)
-  in_use = charge_mappings(capture, edit by_region).plus(singles.in_use())
+  // The shares add up exactly to the bytes that anybody maps.
+  claim every figure: Figure {
+    result.total.of(figure) == result.by_process.values().sum(usage => usage.of(figure))
+  }
 
-  var by_process = Map.of(capture.pids(), pid => (pid, Usage {})), total = Usage {}
-  for index, usage in by_region {
-    by_process.get_or_insert(capture.regions[index].pid, Usage {}).add(usage)
-    total.add(usage)
+  claim result.total.proportional == bytes_where(:ram, byte => is_in_use(whole, byte))
+  claim result.total.swap_share == bytes_where(:swap, byte => is_in_use(whole, byte))
+
+  pids = capture.pids()
+  (by_region, in_use) = charge_regions(edit capture)
+  (by_process, total) = add_up(pids, capture.regions, by_region)
+  proof {
+    totals_are_in_use(whole, capture.regions, by_region, :proportional)
+    totals_are_in_use(whole, capture.regions, by_region, :swap_share)
+    aliases_count_once(whole)
   }
 
   if in_use != (Amount { ram: total.proportional, swap: total.swap_share }) {
@@ -93,6 +107,66 @@ pub fn survey(take capture: Capture) -> Survey {
   }
 
   Survey { by_region, by_process, total, in_use }
+}
+
+// Also returns the bytes in use. The capture is left with only its mappings and its strays.
+fn charge_regions(edit capture: Capture) -> (List<Usage>, Amount) {
+  proved require capture.is_well_formed()
+  claim are_right(old capture, capture.regions, result.0)
+
+  coverage = Coverage.for_singles_of(capture)
+  spec all = Singles { capture, coverage, max_processes: page_usage.max_processes }
+  found = page_usage.count(capture, coverage)
+  var by_region = capture.regions.map(region => usage_of_singles(found, region))
+  proof singles_are_charged(all, found, by_region)
+
+  spec of_singles = by_region
+  capture.keep_strays(found.strays)
+  in_use = charge_mappings(capture, edit by_region).plus(found.in_use())
+  proof {
+    singles.strays_leave_the_rest(all, found.strays, capture)
+    both_ways_add_up(all, capture, of_singles, by_region)
+  }
+
+  (by_region, in_use)
+}
+
+fn usage_of_singles(found: PageUsage, region: Region) -> Usage {
+  claim is_of_stretches(result, found, region.first_stretch, region.end_stretch)
+
+  var usage = Usage {}
+  for stretch in region.first_stretch..region.end_stretch {
+    invariant is_of_stretches(usage, found, region.first_stretch, stretch)
+
+    usage.add_charge(:ram, found.charge(stretch, :ram))
+    usage.add_charge(:swap, found.charge(stretch, :swap))
+  }
+
+  usage
+}
+
+// Returns each process's usage, and the total.
+fn add_up(pids: [Pid], regions: [Region], by_region: [Usage]) -> (Map<Pid, Usage>, Usage) {
+  claim every pid in pids { result.0.has(pid) }
+  claim are_added_up(regions, by_region, by_region.size, result.0, result.1)
+
+  var by_process = Map<Pid, Usage>(), total = Usage {}
+  for index, pid in pids {
+    invariant every done in 0..index { by_process.has(pids[done]) }
+    invariant every _, usage in by_process { usage == Usage {} }
+
+    by_process[pid] = Usage {}
+  }
+
+  for index, usage in by_region {
+    invariant every pid in pids { by_process.has(pid) }
+    invariant are_added_up(regions, by_region, index, by_process, total)
+
+    by_process.get_or_insert(regions[index].pid, Usage {}).add(usage)
+    total.add(usage)
+  }
+
+  (by_process, total)
 }
 
 // Returns the bytes in use.

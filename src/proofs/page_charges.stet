@@ -220,6 +220,21 @@ proof fn only_one_owes_more(
   }
 }
 
+proof fn segment_is_charged(pass: Pass, index: Size, pid: Pid, figure: Figure) {
+  spec size = pass.slots(index).size
+
+  require pass.is_whole(index)
+
+  claim pass.charges_seen(index + 1, 0, pid, figure) == pass.charges_seen(index, size, pid, figure)
+
+  segment_is_seen(pass, index)
+  sum_same(
+    range_list(pass.zone.first_frame, pass.zone.first_frame + slot_count),
+    frame => pass.charge_seen(index + 1, 0, pid, figure, frame),
+    frame => pass.charge_seen(index, size, pid, figure, frame),
+  )
+}
+
 proof fn segment_is_posted(
   pass: Pass,
   index: Size,
@@ -243,21 +258,14 @@ proof fn segment_is_posted(
   claim pass.has_charged(at_first, now, index + 1)
 
   stretches = pass.singles.capture.stretches
-  prove every at, account in now {
-    if first <= at < end { account == now[first..end][at - first] } else { account == was[at] }
-  }
-
   prove are_sound(now)
-  prove every at in first..end { stretches.get(at)?.pid == block.pid }
   prove every pid: Pid {
     every figure: Figure {
       owed(stretches, now, pid, figure) - owed(stretches, was, pid, figure)
         == pass.charges_seen(index + 1, 0, pid, figure) - pass.charges_seen(index, 0, pid, figure)
     }
   } by {
-    segment_is_seen(pass, index)
-    prove pass.charges_seen(index + 1, 0, pid, figure)
-      == pass.charges_seen(index, charges.size, pid, figure)
+    segment_is_charged(pass, index, pid, figure)
     only_one_owes_more(stretches, was, now, first, end, block.pid, pid, figure)
   }
 }
@@ -362,4 +370,34 @@ proof fn band_is_added(singles: Singles, band: Band, part: Count, was: [Count], 
     prove range_list(first, end).sum(frame => singles.figure_for(pid, figure, frame))
       == if figure.store == band.store() { owed(stretches, part.accounts, pid, figure) } else { 0 }
   }
+}
+
+pub spec fn figure_if_own(
+  capture: Capture,
+  found: PageUsage,
+  stretch: Int,
+  pid: Int,
+  figure: Figure,
+) -> Int {
+  if capture.stretches.get(stretch)?.pid == pid { found.figure_of(stretch, figure) } else { 0 }
+}
+
+pub proof fn stretches_are_charged(singles: Singles, found: PageUsage, pid: Pid, figure: Figure) {
+  spec stretches = singles.capture.stretches
+
+  require found.is_of(singles)
+
+  claim range_list(0, stretches.size)
+      .sum(stretch => figure_if_own(singles.capture, found, stretch, pid, figure))
+    == range_list(0, frame_count).sum(frame => singles.figure_for(pid, figure, frame))
+
+  totals = found.by_store[Int(figure.store)].accounts
+  sum_same(
+    range_list(0, stretches.size),
+    stretch => figure_if_own(singles.capture, found, stretch, pid, figure),
+    stretch => owed_at(stretches, totals, stretch, pid, figure),
+  )
+  prove owed(stretches, totals, pid, figure)
+    == range_list(0, frame_count).sum(frame => singles.figure_for(pid, figure, frame))
+  unfold owed(stretches, totals, pid, figure)
 }

@@ -1,6 +1,7 @@
 part of usage
 
-import ./counting
+import ./counting { bytes_of_frame }
+import ./singles { Singles }
 
 // One figure of all of a process's regions.
 spec fn charged(regions: [Region], by_region: [Usage], pid: Int, figure: Figure) -> Int {
@@ -21,6 +22,16 @@ spec fn charged_to(
     0
   }
 }
+
+spec fn are_right(capture: Capture, regions: [Region], by_region: [Usage]) -> Bool {
+  by_region.size == regions.size and every pid: Pid {
+    every figure: Figure {
+      charged(regions, by_region, pid, figure) == figure_of(capture, pid, figure)
+    }
+  }
+}
+
+// First, the walk charges each process for its mappings.
 
 // The part of a process's figure that the walk has got to.
 spec fn given(walk: Walk, pid: Int, figure: Figure) -> Int {
@@ -137,4 +148,269 @@ proof fn piece_is_charged(
       index => charged_to(regions, now, index, pid, figure),
     )
   }
+}
+
+// The zones charge it for its single pages, and each stretch's charge goes to just one region.
+
+spec fn is_of_stretches(usage: Usage, found: PageUsage, first: Int, end: Int) -> Bool {
+  every figure: Figure {
+    usage.of(figure) == range_list(first, end).sum(stretch => found.figure_of(stretch, figure))
+  }
+}
+
+spec fn figure_in_zones(all: Singles, pid: Int, figure: Figure) -> Int {
+  range_list(0, frame_count).sum(frame => all.figure_for(pid, figure, frame))
+}
+
+spec fn has_singles(all: Singles, by_region: [Usage]) -> Bool {
+  every pid: Pid {
+    every figure: Figure {
+      charged(all.capture.regions, by_region, pid, figure) == figure_in_zones(all, pid, figure)
+    }
+  }
+}
+
+proof fn sum_by_regions(regions: [Region], count: Size, amount: fn(Int) -> Int) {
+  require every stretch in 0..count { regions.count(region => region.has_stretch(stretch)) == 1 }
+  claim regions.sum(
+    region => range_list(region.first_stretch, min(region.end_stretch, count)).sum(amount)
+  ) == range_list(0, count).sum(amount)
+
+  if count > 0 {
+    sum_by_regions(regions, count - 1, amount)
+    one_more_stretch(regions, count - 1, amount)
+  }
+}
+
+proof fn one_more_stretch(regions: [Region], last: Size, amount: fn(Int) -> Int) {
+  claim regions.sum(
+    region => range_list(region.first_stretch, min(region.end_stretch, last + 1)).sum(amount)
+  )
+    == regions.sum(
+      region => range_list(region.first_stretch, min(region.end_stretch, last)).sum(amount)
+    ) + regions.count(region => region.has_stretch(last)) * amount(last)
+
+  if regions.size > 0 { one_more_stretch(regions[..regions.size - 1], last, amount) }
+}
+
+proof fn singles_are_charged(all: Singles, found: PageUsage, by_region: [Usage]) {
+  spec (whole, regions) = (all.capture, all.capture.regions)
+
+  require whole.is_well_formed(), found.is_of(all), by_region.size == regions.size
+  require every index, region in regions {
+    is_of_stretches(by_region[index], found, region.first_stretch, region.end_stretch)
+  }
+
+  claim has_singles(all, by_region)
+
+  count = whole.stretches.size
+  prove every pid: Pid {
+    every figure: Figure {
+      charged(regions, by_region, pid, figure) == figure_in_zones(all, pid, figure)
+    }
+  } by {
+    page_usage.stretches_are_charged(all, found, pid, figure)
+    sum_by_regions(regions, count, stretch => figure_if_own(whole, found, stretch, pid, figure))
+    prove every index, region in regions {
+      charged_to(regions, by_region, index, pid, figure)
+        == range_list(region.first_stretch, min(region.end_stretch, count))
+          .sum(stretch => figure_if_own(whole, found, stretch, pid, figure))
+    }
+  }
+}
+
+// Each byte is counted either in its zone or among the mappings, and never in both.
+
+proof fn byte_is_left(all: Singles, rest: Capture, pid: Pid, figure: Figure, byte: Location) {
+  require all.leaves(rest)
+  claim counts_in(rest, pid, figure, byte)
+    == (counts_in(all.capture, pid, figure, byte) and not all.is_in_zone(byte))
+
+  singles.rest_maps(all, rest)
+  if not all.is_in_zone(byte) {
+    prove users_of(rest, byte) == users_of(all.capture, byte),
+      rank_of(rest, pid, byte) == rank_of(all.capture, pid, byte)
+  }
+}
+
+proof fn frame_is_charged(all: Singles, rest: Capture, pid: Pid, figure: Figure, frame: Frame) {
+  require all.leaves(rest), not all.is_stray(frame)
+  claim bytes_of_frame(frame).count(byte => counts_in(all.capture, pid, figure, byte))
+    == all.charge_for(pid, figure, frame)
+
+  (start, users, rank) =
+    (pages.location_of(frame), all.users_below(pid_limit, frame), all.users_below(pid, frame))
+  prove every byte in start..start + 4096 {
+    maps(all.capture, pid, byte) == all.has(pid, frame)
+      and users_of(all.capture, byte) == users
+      and rank_of(all.capture, pid, byte) == rank
+  } by {
+    singles.zone_maps(all, rest, frame, byte)
+  }
+
+  if all.has(pid, frame) {
+    range_list_join(1, pid + 1, pid_limit)
+    prove 0 <= rank < users < pid_limit
+    counting.figure_of_extent(all.capture, pid, figure, start, 4096, users, rank)
+  }
+}
+
+proof fn figure_adds_up(all: Singles, rest: Capture, pid: Pid, figure: Figure) {
+  require all.leaves(rest)
+  claim figure_of(all.capture, pid, figure)
+    == figure_of(rest, pid, figure) + figure_in_zones(all, pid, figure)
+
+  prove every frame: Frame {
+    bytes_of_frame(frame).count(byte => counts_in(all.capture, pid, figure, byte))
+      == bytes_of_frame(frame).count(byte => counts_in(rest, pid, figure, byte))
+        + all.charge_for(pid, figure, frame)
+  } by {
+    prove every byte in bytes_of_frame(frame) {
+      counts_in(rest, pid, figure, byte)
+        == (counts_in(all.capture, pid, figure, byte) and all.is_stray(frame))
+    } by {
+      byte_is_left(all, rest, pid, figure, byte)
+    }
+
+    if not all.is_stray(frame) { frame_is_charged(all, rest, pid, figure, frame) }
+  }
+
+  prove every byte in figure.store.base + (1 << 40)..figure.store.base + physical_limit {
+    counts_in(rest, pid, figure, byte) == counts_in(all.capture, pid, figure, byte)
+  } by {
+    byte_is_left(all, rest, pid, figure, byte)
+  }
+
+  counting.frames_add_up(
+    figure.store,
+    byte => counts_in(all.capture, pid, figure, byte),
+    byte => counts_in(rest, pid, figure, byte),
+    frame => all.figure_for(pid, figure, frame),
+  )
+}
+
+proof fn both_ways_add_up(all: Singles, rest: Capture, of_singles: [Usage], by_region: [Usage]) {
+  require all.leaves(rest), has_singles(all, of_singles)
+  require rest.regions.size == all.capture.regions.size, by_region.size == rest.regions.size
+  require every index, region in rest.regions { region.pid == all.capture.regions[index].pid }
+  require every pid: Pid {
+    every figure: Figure {
+      charged(rest.regions, by_region, pid, figure)
+        == charged(rest.regions, of_singles, pid, figure) + figure_of(rest, pid, figure)
+    }
+  }
+
+  claim are_right(all.capture, rest.regions, by_region)
+
+  prove every pid: Pid {
+    every figure: Figure {
+      charged(rest.regions, by_region, pid, figure) == figure_of(all.capture, pid, figure)
+    }
+  } by {
+    prove charged(rest.regions, of_singles, pid, figure)
+      == charged(all.capture.regions, of_singles, pid, figure)
+    figure_adds_up(all, rest, pid, figure)
+  }
+}
+
+// Last, the totals.
+
+spec fn are_added_up(
+  regions: [Region],
+  by_region: [Usage],
+  count: Int,
+  by_process: Map<Pid, Usage>,
+  total: Usage,
+) -> Bool {
+  0 <= count <= by_region.size and every figure: Figure {
+    total.of(figure) == by_region[..count].sum(usage => usage.of(figure))
+      and total.of(figure) == by_process.values().sum(usage => usage.of(figure))
+      and every pid: Pid {
+        (by_process.get(pid) else Usage {}).of(figure)
+          == range_list(0, count).sum(index => charged_to(regions, by_region, index, pid, figure))
+      }
+  }
+}
+
+proof fn aliases_count_once(capture: Capture) {
+  claim every pid: Pid {
+    figure_of(capture, pid, :resident) == bytes_where(:ram, byte => maps(capture, pid, byte))
+      and figure_of(capture, pid, :swapped) == bytes_where(:swap, byte => maps(capture, pid, byte))
+  }
+}
+
+// A byte that's in use is dealt to exactly one process.
+proof fn has_one_owner(capture: Capture, figure: Figure, byte: Location) {
+  require figure is :proportional | :swap_share
+  claim range_list(1, pid_limit).sum(pid => Int(counts_in(capture, pid, figure, byte)))
+    == Int(is_in_use(capture, byte))
+
+  users = users_of(capture, byte)
+  prove every pid: Pid {
+    if maps(capture, pid, byte) { users > 0 }
+  } by {
+    range_list_join(1, pid + 1, pid_limit)
+  }
+
+  prove (users > 0) == is_in_use(capture, byte)
+  if users > 0 {
+    prove every limit in 1..=pid_limit {
+      range_list(1, limit).sum(pid => Int(counts_in(capture, pid, figure, byte)))
+        == Int(rank_of(capture, limit, byte) > byte % physical_limit % users)
+    }
+  }
+}
+
+proof fn shares_add_up(capture: Capture, figure: Figure) {
+  require figure is :proportional | :swap_share
+  claim range_list(1, pid_limit).sum(pid => figure_of(capture, pid, figure))
+    == bytes_where(figure.store, byte => is_in_use(capture, byte))
+
+  bytes = range_list(figure.store.base, figure.store.base + physical_limit)
+  prove every byte in bytes {
+    range_list(1, pid_limit).sum(pid => Int(counts_in(capture, pid, figure, byte)))
+      == Int(is_in_use(capture, byte))
+  } by {
+    has_one_owner(capture, figure, byte)
+  }
+
+  sum_by_rows_or_columns(
+    range_list(1, pid_limit),
+    bytes,
+    (pid, byte) => Int(counts_in(capture, pid, figure, byte)),
+    pid => figure_of(capture, pid, figure),
+    byte => Int(is_in_use(capture, byte)),
+  )
+}
+
+proof fn totals_are_in_use(
+  capture: Capture,
+  regions: [Region],
+  by_region: [Usage],
+  figure: Figure,
+) {
+  require figure is :proportional | :swap_share, are_right(capture, regions, by_region)
+  claim by_region.sum(usage => usage.of(figure))
+    == bytes_where(figure.store, byte => is_in_use(capture, byte))
+
+  shares_add_up(capture, figure)
+  prove every index, usage in by_region {
+    range_list(1, pid_limit).sum(pid => charged_to(regions, by_region, index, pid, figure))
+      == usage.of(figure)
+  } by {
+    sum_differs_at(
+      range_list(1, pid_limit),
+      regions[index].pid - 1,
+      pid => charged_to(regions, by_region, index, pid, figure),
+      _ => 0,
+    )
+  }
+
+  sum_by_rows_or_columns(
+    range_list(1, pid_limit),
+    range_list(0, by_region.size),
+    (pid, index) => charged_to(regions, by_region, index, pid, figure),
+    pid => figure_of(capture, pid, figure),
+    index => (by_region.get(index) else Usage {}).of(figure),
+  )
 }
