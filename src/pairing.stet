@@ -26,7 +26,12 @@ pub const tag_numbers = 1 << 13
 
 pub fn fate_of(tag: Tag) -> Fate { Fate.all[tag / tag_numbers] }
 
-fn tag_for(fate: Fate, number: Size) -> Tag { Tag(Int(fate) * tag_numbers + number) }
+fn tag_for(fate: Fate, number: Size) -> Tag {
+  require number < tag_numbers
+  claim fate_of(result) == fate and result % tag_numbers == number
+
+  Tag(Int(fate) * tag_numbers + number)
+}
 
 // A zone's table for two captures can count this many processes. Any others are left unpaired.
 pub const max_processes = 1022

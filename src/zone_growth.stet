@@ -19,6 +19,19 @@ inline fn count_in(tally: Tally, side: Size) -> u16 {
 
 inline fn is_seen(tally: Tally, side: Size) -> Bool { tally & (u32(1) << (seen_shift + side)) != 0 }
 
+// A slot's users are limited by the number of its latest process, so they fit in their bits.
+spec fn is_sound(tally: Tally) -> Bool {
+  opaque
+  number = tally >> process_shift
+  tally == stray_tally
+    or (number <= max_processes
+      and every side in 0..2 { count_in(tally, side) <= number + Int(is_seen(tally, side)) })
+}
+
+spec fn are_sound(tallies: [Tally]) -> Bool {
+  every tally in tallies { is_sound(tally) }
+}
+
 // What a process's first page in a slot adds to the tally, for one of the captures.
 fn step_for(side: Size) -> Tally {
   Tally((1 << (side * count_bits)) | (1 << (seen_shift + side)))
@@ -32,6 +45,7 @@ type Worker {
   tallies: List<Tally> = List.filled(slot_count, 0),
   places: List<Tally> = [],
 }
+  claim every tally in @tallies { tally == 0 }
 
 fn Worker.add_zone(edit self, pairing: Pairing, coverage: Coverage, zone: Zone) {
   coverage.mark(zone, max_processes, edit @tallies, stray_tally)
@@ -51,16 +65,21 @@ simd fn Count.count_users(
   edit places: [Tally],
 ) {
   require tallies.size == slot_count
+  proved require are_sound(tallies)
 
   zone.visit(pairing.blocks, (segment, block, pages_before) => {
+    invariant are_sound(tallies)
+
     slots = block.slots[segment.start..segment.end]
     tags = block.tags[segment.start..segment.end]
     edit own_places = places[pages_before..][..slots.size]
     latest = min(segment.process, max_processes) << process_shift
     for index, slot in slots {
+      invariant are_sound(tallies)
+
       tally = tallies[slot]
       if tally < latest {
-        tallies[slot] = ((tally & counts_mask) | latest) + steps_by_fate[tags[index] / tag_numbers]
+        tallies[slot] = count_first(tally, latest, tags[index])
         own_places[index] = tallies[slot]
         continue
       }
@@ -76,9 +95,46 @@ simd fn Count.count_users(
   })
 }
 
+// Counts a process's first page in a slot. `latest` is the process's number, in its place.
+inline fn count_first(tally: Tally, latest: Tally, tag: Tag) -> Tally {
+  proved require is_sound(tally), tally < latest
+  proved require latest % (1 << process_shift) == 0, latest >> process_shift <= max_processes
+  claim is_sound(result) and result >> process_shift == latest >> process_shift
+
+  // It adds one user in each capture that has the page.
+  claim every side in 0..2 {
+    is_there = fate_of(tag).sides[side]
+    count_in(result, side) == count_in(tally, side) + Int(is_there)
+      and is_seen(result, side) == is_there
+  }
+
+  prove (tally & counts_mask) | latest == latest + tally % (1 << seen_shift)
+  ((tally & counts_mask) | latest) + step_of(tag)
+}
+
+inline fn step_of(tag: Tag) -> Tally {
+  claim result
+      == Int(fate_of(tag).sides[0]) * step_for(0) + Int(fate_of(tag).sides[1]) * step_for(1) by {
+    cases tag / tag_numbers
+  }
+
+  steps_by_fate[tag / tag_numbers]
+}
+
 // Counts a page in a slot where its process already has one, in either capture, and returns its
 // places. Those have no process's number, which is how they're told from a first page's.
 fn count_again(edit tally: Tally, fate: Fate) -> Tally {
+  proved require is_sound(tally), tally != stray_tally
+  claim is_sound(tally) and tally >> process_shift == (old tally) >> process_shift
+
+  // An alias adds no user, and has no place.
+  claim every side in 0..2 {
+    is_new = fate.sides[side] and not is_seen(old tally, side)
+    count_in(tally, side) == count_in(old tally, side) + Int(is_new)
+      and is_seen(tally, side) == (is_new or is_seen(old tally, side))
+      and count_in(result, side) == if is_new { count_in(tally, side) } else { 0 }
+  }
+
   var places: Tally = 0
   for side in 0..2 {
     if fate.sides[side] and tally & step_for(side) & ~counts_mask == 0 {
@@ -236,6 +292,7 @@ fn post(numbers: [u32], changes: [i32], edit accounts: [Account]) {
 // Also counts the slots that had users.
 simd fn Count.clear(edit self, edit tallies: [Tally]) {
   require tallies.size == slot_count
+  claim every tally in tallies { tally == 0 }
 
   var before: u32 = 0, after: u32 = 0
   for edit tally in tallies {
