@@ -150,6 +150,11 @@ pub spec fn are_in_order(regions: [Region]) -> Bool {
 
 pub fn Capture.pids(self) -> List<Pid> { @names.keys().sorted() }
 
+// Only blocks and mappings are counted, so a page that was left in its stretch would be lost.
+pub fn Capture.has_sorted_its_pages(self) -> Bool {
+  @stretches.all(stretch => stretch.pages.offsets.is_empty())
+}
+
 pub fn Capture.has_process(self, pid: Pid, name: Str) -> Bool {
   @names.get(pid) is some(found) and found == name
 }
@@ -375,26 +380,38 @@ pub fn Builder.add_block(edit self, take block: Block<u8>, stretch_count: Size) 
     panic("a block should have only one process's pages")
   }
 
-  @free_pages(block.first_account, @capture.stretches.size)
+  line_count = @free_pages(block.first_account, @capture.stretches.size)
+  if block.page_count() != line_count { panic("a block should have a page for each of its lines") }
   @capture.blocks.push(block)
 }
 
-// Frees the pages of a complete process's stretches.
-pub fn Builder.drop_pages(edit self, pid: Pid) {
-  (first, end) = @complete.get(pid) else return
+// Frees the pages of a complete process's stretches, and returns how many there were.
+pub fn Builder.drop_pages(edit self, pid: Pid) -> Int {
+  (first, end) = @complete.get(pid) else return 0
+  var count = 0
   for number in first..end {
-    @free_pages(@capture.regions[number].first_stretch, @capture.regions[number].end_stretch)
+    count += @free_pages(
+      @capture.regions[number].first_stretch,
+      @capture.regions[number].end_stretch,
+    )
   }
+
+  count
 }
 
-fn Builder.free_pages(edit self, first_stretch: Size, end_stretch: Size) {
+// Returns how many there were.
+fn Builder.free_pages(edit self, first_stretch: Size, end_stretch: Size) -> Int {
   claim are_alike(old @capture.stretches, @capture.stretches)
 
+  var count = 0
   for index in first_stretch..end_stretch {
     invariant are_alike(old @capture.stretches, @capture.stretches)
 
+    count += @capture.stretches[index].pages.offsets.size
     @capture.stretches[index].pages = Pages {}
   }
+
+  count
 }
 
 pub fn Builder.end_process(edit self) {

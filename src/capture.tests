@@ -1,3 +1,5 @@
+import ./helpers { does_panic }
+
 fn with_heap(start: Int, end: Int) -> Builder {
   var builder = Builder()
   builder.add_process(7, "game")
@@ -60,4 +62,20 @@ test "mappings whose total could overflow are refused" {
   }
 
   expect builder.add_mapping(0, :ram, 0, 12, 1) fails :too_much_mapped
+}
+
+test "a block that has lost a page, or has another process's, stops the run" {
+  block = Block.of([[Frame(5)][..]], false, (_, _) => u8(0))
+  (line_count, is_own) = each((1, true), (2, true), (1, false))
+  is_stopped = does_panic(() => {
+    var builder = with_heap(0, 0x9000) catch _ { return }
+    builder.add_stretch(Pages { offsets: List.filled_by(line_count, index => u16(index)) })
+    if not is_own {
+      builder.add_process(8, "next") catch _ { return }
+    }
+
+    builder.add_block(block, 1)
+  })
+
+  expect is_stopped == (line_count == 2 or not is_own)
 }

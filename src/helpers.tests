@@ -1,3 +1,5 @@
+import sim
+import tasks
 import ./capture { Capture, Mapping, Region, Stray }
 import ./decoder { margin }
 import ./pairing { Paired, Pairer, Pairing }
@@ -53,4 +55,10 @@ pub fn contents(take whole: Capture) -> (List<Text>, List<Region>, List<Mapping>
   whole.keep_strays(singles)
   regions = whole.regions.map(region => Region { ..region, first_stretch: 0, end_stretch: 0 })
   (whole.pids().map(pid => "{pid} {whole.name_of(pid)}"), regions, whole.mappings)
+}
+
+pub fn does_panic(work: fn()) -> Bool {
+  sim.allow_panics(2)
+  tasks.isolated(() => work()) catch _ { return true }
+  false
 }

@@ -47,6 +47,7 @@ pub data Pairing {
 
   // Each capture's pages that have to be compared as mappings.
   unpaired: [List<Stray>; 2] = [[], []],
+  page_counts: [Int; 2] = [0, 0],  // how many of each capture's pages are in the blocks
 }
 
 pub fn Pairing.move_count(self) -> Size { @first_moves[@first_moves.size - 1] }
@@ -60,6 +61,7 @@ pub type Pairer {
   seen: [Size; 2] = [0, 0],  // how many of each capture's processes were complete last time
   waiting: Set<Pid> = Set(),
   process_count: Size = 0,  // of those with single pages
+  pages_dropped: [Int; 2] = [0, 0],
 }
 
 pub fn Pairer.new() -> Pairer { Pairer {} }
@@ -75,6 +77,14 @@ pub fn Pairer.catch_up(edit self, edit before: Builder, edit after: Builder) {
 pub fn Pairer.finish(take self, take before: Builder, take after: Builder) -> Paired {
   @catch_up(edit before, edit after)
   @pair_processes(edit before, edit after, @waiting.keys())
+  for side in 0..2 {
+    whole = if side == 0 { before.capture } else { after.capture }
+    kept = @pairing.page_counts[side] + @pairing.unpaired[side].size
+    if kept != @pages_dropped[side] or not whole.has_sorted_its_pages() {
+      panic("the pairing should have each page that was read")
+    }
+  }
+
   @pairing.blocks.sort_by_int(block => block.pid)
   Paired { before: before.finish(), after: after.finish(), pairing: @pairing }
 }
@@ -102,8 +112,8 @@ fn Pairer.pair_processes(edit self, edit before: Builder, edit after: Builder, p
 
   @pairing.add(before.capture, after.capture, lined_up)
   for pid in pids {
-    before.drop_pages(pid)
-    after.drop_pages(pid)
+    @pages_dropped[0] += before.drop_pages(pid)
+    @pages_dropped[1] += after.drop_pages(pid)
   }
 }
 
@@ -142,7 +152,10 @@ fn Pairing.append(edit self, take part: Pairing) {
   @intervals.extend(part.intervals)
   earlier_moves = @move_count()
   for end in part.first_moves[1..] { @first_moves.push(earlier_moves + end) }
-  for side in 0..2 { @unpaired[side].extend(part.unpaired[side]) }
+  for side in 0..2 {
+    @unpaired[side].extend(part.unpaired[side])
+    @page_counts[side] += part.page_counts[side]
+  }
 }
 
 fn pair(before: Capture, after: Capture, intervals: [Interval]) -> Pairing {
@@ -178,6 +191,17 @@ fn Pairing.add_block(edit self, batch: Batch) {
   block.account_count = batch.interval_count
   block.pid = @intervals[block.first_account].pid
   @blocks.push(block)
+  for side in 0..2 { @page_counts[side] += count_pages(batch.tags, side) }
+}
+
+// Returns how many of the tags are of pages in one of the captures.
+simd fn count_pages(tags: [Tag], side: Size) -> Int {
+  require tags.size <= max_block_size
+
+  fates = u32(Fate.all.sum(fate => Int(fate.sides[side]) << Int(fate)))
+  var count: u32 = 0
+  for tag in tags { count += (fates >> Int(tag / tag_numbers)) & 1 }
+  count
 }
 
 // Some of a stretch's pages.

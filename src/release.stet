@@ -26,6 +26,7 @@ data Extent { start: Location, end: Location }
 
 pub fn if_closed(take capture: Capture, group: Set<Pid>) -> Release {
   spec closing = Closing { capture: old capture, group }
+  require capture.has_sorted_its_pages()
   proved require capture.is_well_formed()
 
   // Each figure is exactly the number of bytes that have its outcome.

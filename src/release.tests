@@ -1,5 +1,5 @@
 import ./crowd { crowd }
-import ./helpers { parse, parse_fast }
+import ./helpers { does_panic, parse, parse_fast }
 import ./model { Entry, Machine, Page, machine_of, random_entries }
 import ./usage
 
@@ -90,4 +90,10 @@ test "the last page of RAM isn't held by the first page of swap" {
     """)
   expect if_closed(capture, Set.of([Pid(1)])) == Release { released: Amount { ram: 2 << 20 } }
   expect if_closed(capture, Set.of([Pid(2)])) == Release { released: Amount { swap: 4096 } }
+}
+
+test "a page that never got into a block stops the run" {
+  capture = parse_fast("process 1 a\nregion 0 2000 heap\nram 1000 70000 4K\nend\n", :address)
+  expect does_panic(() => { _ = if_closed(capture, Set.of([Pid(1)])) })
+  expect does_panic(() => { _ = usage.survey(capture) })
 }

@@ -2,7 +2,7 @@
 import ./capture { Virtual, are_aligned, min_page_bits }
 import ./decoder { Decoder }
 import ./layout { Layout }
-import ./pages { Frame, Pages, base_of, has_frame }
+import ./pages { Frame, Pages, address_of_frame, base_of, has_frame, store_of_frame }
 import ./parser { Passage, Statement, parse_line }
 import ./zones { Block, max_block_size }
 
@@ -49,6 +49,7 @@ pub fn Scanner.add_chunk(edit self, text: [u8], start: Size, end: Size) {
         @make_room(end - at)
         (count, after) = @decoder.read(layout, text, at, end, @unsorted_pages())
         if count >= @min_pages {
+          @check_ends(text[at..after], base_of(virtual), count)
           @add_pages(base_of(virtual), count)
           (at, misses) = (after, 0)
           continue
@@ -81,6 +82,23 @@ fn single_page(statement: Statement?) -> Virtual? {
     Virtual.of(virtual)
   } else {
     none
+  }
+}
+
+// The decoder isn't proved, so the parser reads the first and the last of its lines again.
+fn Scanner.check_ends(self, lines: [u8], base: Virtual, count: Size) {
+  (earlier, last) = lines[..lines.size - 1].cut_last('\n')
+  @check_line(lines.cut('\n').0, base, @unsorted_pages())
+  @check_line(last else earlier, base, @unsorted_pages() + count - 1)
+}
+
+fn Scanner.check_line(self, line: [u8], base: Virtual, index: Size) {
+  frame = @decoder.frames[index]
+  virtual = base + (Int(@decoder.offsets[index]) << min_page_bits)
+  decoded: Statement =
+    :mapping(virtual, store_of_frame(frame), address_of_frame(frame), min_page_bits, 1)
+  if parse_line(line.strip_suffix("\r") else line) != decoded {
+    panic("the decoder should read a line as the parser does")
   }
 }
 

@@ -1,5 +1,5 @@
 import ./capture { Capture }
-import ./helpers { contents, parse, parse_fast, scan }
+import ./helpers { contents, does_panic, parse, parse_fast, scan }
 import ./parser { BadCapture }
 
 fn lines_of(offsets: [Int]) -> Text {
@@ -67,4 +67,15 @@ test "lines that all have the same byte changed are read or refused as the parse
       expect contents(parse_fast(text, :address)) == contents(parse(text))
     }
   }
+}
+
+test "a first or last line that was decoded wrongly stops the run" {
+  lines = lines_of([1, 2, 3])
+  var scanner = Scanner(:address, Tuning { min_pages: 1 })
+  padding = "\n".repeat(decoder.margin)
+  scanner.add_chunk(padding + lines + padding, padding.size, padding.size + lines.size)
+
+  expect not does_panic(() => scanner.check_ends(lines, 0, 3))
+  expect does_panic(() => scanner.check_ends(lines_of([0, 2, 3]), 0, 3))
+  expect does_panic(() => scanner.check_ends(lines_of([1, 2, 3, 4]), 0, 3))
 }

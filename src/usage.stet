@@ -71,6 +71,7 @@ pub data Survey {
 // If the capture was read without its pages' regions, only each process's total is right.
 pub fn survey(take capture: Capture) -> Survey {
   spec whole = old capture
+  require capture.has_sorted_its_pages()
   proved require capture.is_well_formed()
 
   // Every process is listed, and each of its figures is exactly what it should be.

@@ -41,6 +41,8 @@ pub type Block<Tag> {
 }
   claim are_rising(@cuts)
 
+pub fn Block.page_count(self) -> Int { @cuts.last()?.end else 0 }
+
 pub spec fn Block.has(self, frame: Int) -> Bool {
   any index, cut in @cuts {
     cut.zone == frame / slot_count
