@@ -1,6 +1,7 @@
 import ./crowd { crowd }
-import ./helpers { pair, pair_fast }
+import ./helpers { pair, pair_fast, parse }
 import ./model { Entry, Machine, Page, machine_of, random_entries }
+import ./usage { Usage }
 
 fn expected_cause(before: Machine, was: Page?, after: Machine, now: Page?) -> Cause {
   second = now else return :unmapped
@@ -69,6 +70,21 @@ test "a capture doesn't differ from itself" (seed: u32) {
 test "single pages are explained as mappings would be" (seed: u32, variant: u32) {
   (before, after) = (crowd(seed), crowd(seed +% variant % 4 / 3, variant))
   expect explain(pair_fast(before, after)) == explain(pair(before, after))
+}
+
+// A survey is proved, and growth counts single pages with code of its own.
+test "each process's causes add up to the change in its survey" (seed: u32, variant: u32) {
+  (before, after) = (crowd(seed), crowd(seed, variant))
+  (earlier, later) = (usage.survey(parse(before)), usage.survey(parse(after)))
+  growth = explain(pair_fast(before, after))
+  expect growth.before == earlier.in_use and growth.after == later.in_use
+  for pid in 1..=7 {
+    was = earlier.by_process.get(Pid(pid)) else Usage {}
+    now = later.by_process.get(Pid(pid)) else Usage {}
+    own = growth.changes.filter(change => change.owner.pid == pid)
+    expect own.sum(change => change.amount.ram) == now.proportional - was.proportional
+    expect own.sum(change => change.amount.swap) == now.swap_share - was.swap_share
+  }
 }
 
 test "a page can have more users than a zone's table can count" {

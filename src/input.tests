@@ -1,9 +1,12 @@
+import random
 import sim
 import system { FakeDisk }
 import ./crowd { crowd }
 import ./growth
 import ./helpers { contents, pair, parse }
 import ./model { machine_of, random_entries }
+import ./pages { Frame, frame_count }
+import ./styles { Style }
 import ./usage
 
 with Fs, Disk, FileInfo, FileControl = FakeDisk.new()
@@ -31,6 +34,66 @@ fn read_in_chunks(text: [u8], is_stream: Bool, chunk_size: Size) -> Capture {
 test "a capture is the same wherever it's cut" (seed: u32, is_stream: Bool, size: ChunkSize) {
   text = machine_of(random_entries(seed)).text
   expect contents(read_in_chunks(text, is_stream, size)) == contents(parse(text))
+}
+
+// Runs of single pages, whose addresses have all sorts of lengths and cross multiples of 256 MB.
+fn runs_in(styles: [Style], edit rng: random.Rng) -> List<Text> {
+  var lines: List<Text> = ["process 1 a\n", "region 0 200000000000000 all\n"], page = 0
+  for style in styles {
+    page = max(page, (1 << rng.below(45)) - rng.below(20))
+    for _ in 0..rng.below(30) {
+      lines.push(
+        style.line(page << 12, Frame(rng.below(frame_count) >> rng.below(1 + rng.below(29))))
+      )
+      page += 1 + rng.below(2)
+    }
+  }
+
+  lines + ["end\n"]
+}
+
+type Damage =
+  | nothing
+  | changed_byte
+  | lost_byte
+  | extra_byte
+  | repeated_line
+  | swapped_lines
+  | cut_short
+
+test "runs in any style are read or refused as the parser would, however they're damaged" (
+  styles: [Style; 3],
+  damage: Damage,
+  seed: u32,
+  is_stream: Bool,
+  size: ChunkSize,
+) {
+  var rng = random.new(seed), lines = runs_in(styles, edit rng)
+  line = rng.below(lines.size - 1)
+  if damage is :repeated_line { lines.insert(line, lines[line]) }
+  if damage is :swapped_lines { lines.swap(line, line + 1) }
+
+  var text = lines.join("").into_bytes()
+  (at, byte) = (rng.below(text.size), " \t\r\n019afgxKM#"[rng.below(14)])
+  match damage {
+    :changed_byte => text[at] = byte
+    :lost_byte => _ = text.remove(at)
+    :extra_byte => text.insert(at, byte)
+    :cut_short => text.truncate(at)
+    :nothing | :repeated_line | :swapped_lines => {}
+  }
+
+  expected = parse(text) catch mistake {
+    expect damage is not :nothing
+    expect read_in_chunks(text, is_stream, 60 + 4 * size) fails BadCapture {
+      line_number: mistake.line_number,
+      problem: mistake.problem,
+    }
+
+    return
+  }
+
+  expect contents(read_in_chunks(text, is_stream, 60 + 4 * size)) == contents(expected)
 }
 
 test "chunks can finish in any order" {

@@ -79,3 +79,18 @@ test "a first or last line that was decoded wrongly stops the run" {
   expect does_panic(() => scanner.check_ends(lines_of([0, 2, 3]), 0, 3))
   expect does_panic(() => scanner.check_ends(lines_of([1, 2, 3, 4]), 0, 3))
 }
+
+test "decoded lines can bring the mappings up to their limit, but not past it" {
+  var text = ""
+  for pid in 1..=1024 {
+    text.add("process {pid} hog\nregion 0 10000000000000 all\n")
+    if pid < 1024 { text.add("ram 0 0 4194304G\n") }
+  }
+
+  // This leaves room for two pages.
+  text.add("ram 0 0 1G 4194303\nram fffffc0000000 0 4K 262142\n")
+  text.add("process 1025 last\nregion 0 10000000 heap\n")
+  expect mistake_in(() => parse_fast("{text}{lines_of([1, 2])}end\n", :process)) is none
+  expect mistake_in(() => parse_fast("{text}{lines_of([1, 2, 3])}end\n", :process))
+    == BadCapture { line_number: text.lines().size + 3, problem: :conflict(:too_much_mapped) }
+}
