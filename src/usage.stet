@@ -80,6 +80,9 @@ pub fn survey(take capture: Capture) -> Survey {
     every figure: Figure { usage.of(figure) == figure_of(whole, pid, figure) }
   }
 
+  // Each process's regions add up to those figures too.
+  claim are_right(whole, result.by_region)
+
   // A byte counts once for a process, however often the process maps it.
   claim every pid, usage in result.by_process {
     usage.resident == bytes_where(:ram, byte => maps(whole, pid, byte))
@@ -98,9 +101,10 @@ pub fn survey(take capture: Capture) -> Survey {
   (by_region, in_use) = charge_regions(edit capture)
   (by_process, total) = add_up(pids, capture.regions, by_region)
   proof {
-    totals_are_in_use(whole, capture.regions, by_region, :proportional)
-    totals_are_in_use(whole, capture.regions, by_region, :swap_share)
+    totals_are_in_use(whole, by_region, :proportional)
+    totals_are_in_use(whole, by_region, :swap_share)
     aliases_count_once(whole)
+    only_pids_matter(whole.regions, capture.regions, by_region)
   }
 
   if in_use != (Amount { ram: total.proportional, swap: total.swap_share }) {
@@ -113,7 +117,7 @@ pub fn survey(take capture: Capture) -> Survey {
 // Also returns the bytes in use. The capture is left with only its mappings and its strays.
 fn charge_regions(edit capture: Capture) -> (List<Usage>, Amount) {
   proved require capture.is_well_formed()
-  claim are_right(old capture, capture.regions, result.0)
+  claim are_right(old capture, result.0) and have_same_pids(old capture.regions, capture.regions)
 
   coverage = Coverage.for_singles_of(capture)
   spec all = Singles { capture, coverage, max_processes: page_usage.max_processes }

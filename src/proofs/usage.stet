@@ -23,10 +23,24 @@ spec fn charged_to(
   }
 }
 
-spec fn are_right(capture: Capture, regions: [Region], by_region: [Usage]) -> Bool {
+spec fn are_right(capture: Capture, by_region: [Usage]) -> Bool {
+  regions = capture.regions
   by_region.size == regions.size and every pid: Pid {
     every figure: Figure {
       charged(regions, by_region, pid, figure) == figure_of(capture, pid, figure)
+    }
+  }
+}
+
+spec fn have_same_pids(regions: [Region], others: [Region]) -> Bool {
+  regions.size == others.size and every index, region in regions { region.pid == others[index].pid }
+}
+
+proof fn only_pids_matter(regions: [Region], others: [Region], by_region: [Usage]) {
+  require have_same_pids(regions, others)
+  claim every pid: Pid {
+    every figure: Figure {
+      charged(regions, by_region, pid, figure) == charged(others, by_region, pid, figure)
     }
   }
 }
@@ -300,8 +314,9 @@ proof fn both_ways_add_up(all: Singles, rest: Capture, of_singles: [Usage], by_r
     }
   }
 
-  claim are_right(all.capture, rest.regions, by_region)
+  claim are_right(all.capture, by_region)
 
+  only_pids_matter(all.capture.regions, rest.regions, by_region)
   prove every pid: Pid {
     every figure: Figure {
       charged(rest.regions, by_region, pid, figure) == figure_of(all.capture, pid, figure)
@@ -383,13 +398,11 @@ proof fn shares_add_up(capture: Capture, figure: Figure) {
   )
 }
 
-proof fn totals_are_in_use(
-  capture: Capture,
-  regions: [Region],
-  by_region: [Usage],
-  figure: Figure,
-) {
-  require figure is :proportional | :swap_share, are_right(capture, regions, by_region)
+proof fn totals_are_in_use(capture: Capture, by_region: [Usage], figure: Figure) {
+  spec regions = capture.regions
+
+  require figure is :proportional | :swap_share, are_right(capture, by_region)
+
   claim by_region.sum(usage => usage.of(figure))
     == bytes_where(figure.store, byte => is_in_use(capture, byte))
 
