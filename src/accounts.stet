@@ -83,9 +83,7 @@ pub proof fn page_is_charged(zone: ZoneNumber, slot: u16, users: u16, place: u16
 
   if place > 0 {
     share = page_share(zone, slot, users, place)
-    prove share == shares.share(page_address(zone, slot), 4096, users, place - 1)
     prove share <= 4096 and (share == 4096) == (users == 1)
-    prove charge == share + Int(users == 1) * one_private + one_counted
   }
 }
 
@@ -95,11 +93,7 @@ pub simd fn post(charges: [Account], tags: [u8]?, edit accounts: [Account]) {
   claim if starts_sound { is_posted(charges, old accounts, accounts) }
 
   if tags is some(numbers) {
-    for index, number in numbers[..charges.size] {
-      invariant if starts_sound { is_posted(charges[..index], old accounts, accounts) }
-
-      add(edit accounts[number], charges[index])
-    }
+    for index, number in numbers[..charges.size] { add(edit accounts[number], charges[index]) }
   } else {
     total = charges.sum()
     proof if starts_sound { sum_is_sound(charges) }

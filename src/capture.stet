@@ -73,7 +73,7 @@ pub fn Mapping.size(self) -> Size {
 
 pub fn Mapping.end(self) -> Location {
   claim result == @location + (@count << @page_bits)
-  claim @location % min_page_size == 0 and result % min_page_size == 0 by { cases @page_bits }
+  claim @location % min_page_size == 0 and result % min_page_size == 0
 
   @location + @size()
 }
@@ -203,17 +203,7 @@ pub fn Capture.keep_strays(edit self, strays: [Stray]) {
   if strays.is_empty() { return }
 
   insert_strays(edit @mappings, @stretches, strays)
-  for index in 0..@regions.size {
-    invariant every other, region in old @regions {
-      if other < index {
-        is_moved(region, @regions[other], strays)
-      } else {
-        @regions[other] == region
-      }
-    }
-
-    @regions[index].move_past(strays)
-  }
+  for index in 0..@regions.size { @regions[index].move_past(strays) }
 
   proof if (old self).is_well_formed() and are_sorted(strays) {
     strays_are_kept(old self, self, strays)
@@ -228,7 +218,6 @@ fn insert_strays(edit mappings: List<Mapping>, stretches: [Stretch], strays: [St
   var unmoved = mappings.size
   mappings.grow_by(strays.size, strays[0].mapping())
   for earlier, stray in reverse strays {
-    invariant every done in earlier..strays.size { strays[done].stretch < stretches.size }
     invariant unmoved == merge.place(earlier) and mappings.size == merge.mappings.size + strays.size
     invariant if merge.is_possible() { merge.is_done_from(earlier, unmoved, mappings) }
 
@@ -405,8 +394,6 @@ fn Builder.free_pages(edit self, first_stretch: Size, end_stretch: Size) -> Int 
 
   var count = 0
   for index in first_stretch..end_stretch {
-    invariant are_alike(old @capture.stretches, @capture.stretches)
-
     count += @capture.stretches[index].pages.offsets.size
     @capture.stretches[index].pages = Pages {}
   }

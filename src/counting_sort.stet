@@ -31,7 +31,6 @@ pub fn sort_by_small_key<T: Plain>(
       next[other] == if other <= key { start_of(keys, other) } else { keys.count_of(other - 1) }
     }
 
-    proof next_start(keys, key)
     next[key + 1] += next[key]
   }
 

@@ -40,8 +40,6 @@ pub fn Coverage.of(lists: [[Mapping]]) -> Coverage {
 
   var ranges = List<Frames>()
   for number, mappings in lists {
-    invariant every done in 0..number { are_covered(lists[done], ranges) }
-
     for index, mapping in mappings {
       invariant every done in 0..number { are_covered(lists[done], ranges) }
       invariant are_covered(mappings[..index], ranges)
@@ -78,7 +76,6 @@ fn join(take ranges: List<Frames>) -> List<Frames> {
   ranges.sort_by_int(range => range.start)
   var merged = List<Frames>()
   for index, range in ranges {
-    invariant are_apart(merged)
     invariant every frame: Frame {
       is_in_any(merged, frame) == is_in_any(ranges[..index], frame)
     }

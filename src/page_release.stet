@@ -157,14 +157,7 @@ fn mark_all(edit marks: [u8; slot_count], slots: [u16], side: u8) -> Bool {
   claim result or every slot in slots { marks[slot] < stray_mark }
 
   var met: u8 = 0
-  for index, slot in slots {
-    invariant every other: u16 {
-      marks[other] == (old marks)[other] | (if slots[..index].has(other) { side } else { 0 })
-    }
-
-    invariant met >= stray_mark
-      or every earlier in 0..index { (old marks)[slots[earlier]] < stray_mark }
-
+  for slot in slots {
     met |= marks[slot]
     marks[slot] |= side
   }
@@ -189,16 +182,7 @@ fn add_strays(
     }
   }
 
-  for index, slot in slots {
-    invariant every pid: Pid {
-      every frame: Frame {
-        has_stray(capture, strays, pid, frame)
-          == (has_stray(capture, old strays, pid, frame)
-            or (capture.stretches.get(stretch)?.pid == pid
-              and is_stray_among(slots[..index], marks, frame - first_frame)))
-      }
-    }
-
+  for slot in slots {
     if marks[slot] >= stray_mark { strays.push(capture.stray(stretch, first_frame + slot)) }
   }
 }

@@ -209,7 +209,6 @@ inline fn count_segment(
   latest = min(segment.process, max_processes) << 16
   for at, slot in slots {
     invariant pass.are_tallied(tallies, index, at), pass.has_strays(strays, index, at)
-    invariant every done in 0..at { places.get(done) == pass.place_of(index, done) }
 
     proof page_is_tallied(pass, tallies, index, at)
     proof page_is_seen(pass, index, at)
@@ -294,25 +293,13 @@ simd fn find_charges(
   }
 
   for group in 0..slots.size / lanes {
-    invariant every done in 0..group * lanes {
-      charges[done] == charge_of_page(zone, slots[done], users_in(finals[done]), places[done])
-    }
-
     at = group * lanes
     var share = [u32(0); lanes], counts = [u32(0); lanes]
     for k in 0..lanes {
       share[k] = page_share(zone, slots[at + k], users_in(finals[at + k]), places[at + k])
     }
 
-    spec shares = share
-    prove every k in 0..lanes {
-      shares[k] == page_share(zone, slots[at + k], users_in(finals[at + k]), places[at + k])
-    }
-
     for k in 0..lanes { (share[k], counts[k]) = halves_for(share[k], places[at + k]) }
-    prove every k in 0..lanes {
-      (share[k], counts[k]) == halves_for(shares[k], places[at + k])
-    }
 
     for k in 0..lanes { charges[at + k] = join_halves(share[k], counts[k]) }
   }

@@ -99,8 +99,6 @@ pub proof fn one_more_byte(start: Size, size: Size, users: Users, rank: Int) {
   require 0 <= rank < users
   claim exact_share(start, size + 1, users, rank)
     == exact_share(start, size, users, rank) + Int((start + size) % users == rank)
-
-  deal_one_byte(start + size, users, rank)
 }
 
 // Cutting a range in two doesn't change anyone's share of it.

@@ -74,11 +74,7 @@ fn mark_edges(mappings: [Mapping]) -> Map<Int, Block> {
   }
 
   var blocks = Map<Int, Block>()
-  for index, mapping in mappings {
-    invariant every earlier in 0..index {
-      is_edge(blocks, mappings[earlier].location) and is_edge(blocks, mappings[earlier].end())
-    }
-
+  for mapping in mappings {
     mark_edge(edit blocks, mapping.location)
     mark_edge(edit blocks, mapping.end())
   }

@@ -141,8 +141,6 @@ fn usage_of_singles(found: PageUsage, region: Region) -> Usage {
 
   var usage = Usage {}
   for stretch in region.first_stretch..region.end_stretch {
-    invariant is_of_stretches(usage, found, region.first_stretch, stretch)
-
     usage.add_charge(:ram, found.charge(stretch, :ram))
     usage.add_charge(:swap, found.charge(stretch, :swap))
   }
@@ -186,7 +184,6 @@ fn charge_mappings(capture: Capture, edit by_region: List<Usage>) -> Amount {
   }
 
   var walk = Walk(capture)
-  proof nothing_is_given(walk)
   loop {
     // Each process has been charged for just the bytes that the walk has given it.
     invariant identical(walk.capture, capture), has_charged(walk, old by_region, by_region)

@@ -97,8 +97,6 @@ fn count_users(capture: Capture, spans: Spans) -> List<Tally> {
 
     proof region_starts(capture, spans, tallies, number)
     for index in region.first_mapping..region.end_mapping {
-      invariant are_counted(capture, spans, tallies, number, index)
-
       spec before = tallies
       spans.prefetch_after(index, tallies)
       (first, end) = spans.range_of(capture.mappings, index)
@@ -184,8 +182,6 @@ inline fn Position.next_mapped(self, capture: Capture, spans: ProofOnly<Spans>) 
   var at = self
   while capture.regions.get(at.region) is some(region)
       and at.mappings_walked == capture.mappings_of(region).size {
-    invariant at.is_in(capture, spans), is_same_place(capture, self, at)
-
     proof region_is_finished(capture, spans, at)
     at = Position { region: at.region + 1 }
   }

@@ -75,8 +75,6 @@ simd fn Count.count_users(
     edit own_places = places[pages_before..][..slots.size]
     latest = min(segment.process, max_processes) << process_shift
     for index, slot in slots {
-      invariant are_sound(tallies)
-
       tally = tallies[slot]
       if tally < latest {
         tallies[slot] = count_first(tally, latest, tags[index])
@@ -114,9 +112,7 @@ inline fn count_first(tally: Tally, latest: Tally, tag: Tag) -> Tally {
 
 inline fn step_of(tag: Tag) -> Tally {
   claim result
-      == Int(fate_of(tag).sides[0]) * step_for(0) + Int(fate_of(tag).sides[1]) * step_for(1) by {
-    cases tag / tag_numbers
-  }
+    == Int(fate_of(tag).sides[0]) * step_for(0) + Int(fate_of(tag).sides[1]) * step_for(1)
 
   steps_by_fate[tag / tag_numbers]
 }

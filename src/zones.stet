@@ -101,13 +101,7 @@ pub simd fn Block.of<Tag: Plain>(
 inline fn count_by_zone(frames: [Frame], edit sizes: [Int; zone_count]) {
   claim every zone in 0..zone_count { sizes[zone] == (old sizes)[zone] + count_in(frames, zone) }
 
-  for index, frame in frames {
-    invariant every zone in 0..zone_count {
-      sizes[zone] == (old sizes)[zone] + count_in(frames[..index], zone)
-    }
-
-    sizes[frame >> slot_bits] += 1
-  }
+  for frame in frames { sizes[frame >> slot_bits] += 1 }
 }
 
 // Turns each zone's number of pages into where they start, and also returns the total.
@@ -117,7 +111,6 @@ inline fn find_cuts(edit next: [Int; zone_count]) -> (List<Cut>, Int) {
 
   var cuts = List<Cut>(), size = 0
   for group in 0..zone_count / 8 {
-    invariant Room { starts: next, sizes: old next }.is_cut_up_to(cuts, group * 8)
     invariant size == start_of(cuts, cuts.size)
 
     first = group * 8
@@ -154,6 +147,7 @@ inline fn place(
   claim progress.room.holds(progress.done + frames, next, slots)
 
   for index, frame in frames {
+    // Each zone's slots so far are those of its frames so far.
     invariant progress.room.holds(progress.done + frames[..index], next, slots)
 
     at = next[frame >> slot_bits]
@@ -335,7 +329,6 @@ pub fn Band.zones<Tag>(self, blocks: [Block<Tag>]) -> List<Zone> {
     first_cut = block.cuts.partition_point(cut => cut.zone < @first)
     var at = first_cut
     while at < block.cuts.size and block.cuts[at].zone < @end {
-      invariant first_cut <= at <= block.cuts.size
       invariant every index, zone in zones {
         zone.is_built(blocks, number + Int(has_cut(block.cuts, at, @first + index)), @first + index)
       }
@@ -347,8 +340,6 @@ pub fn Band.zones<Tag>(self, blocks: [Block<Tag>]) -> List<Zone> {
       proof segment_is_added(blocks, number, at, before, zone)
       at += 1
     }
-
-    proof block_is_finished(blocks, number, at, self, zones)
   }
 
   prove every index, zone in zones {

@@ -99,20 +99,8 @@ proof fn page_is_placed(
     }
   }
 
-  prove progress.done + frames[..index + 1] == done + [frames[index]]
-  prove progress.done + frames == done + [frames[index]] + frames[index + 1..]
   prove every other in 0..zone_count {
     count_in(done, other) + Int(other == zone) <= room.sizes[other]
-  }
-
-  prove every other in 0..zone_count {
-    other == zone or not room.starts[other] <= next[zone] < next[other]
-  }
-
-  prove every frame: Frame {
-    other = frame / slot_count
-    has_slot(new_slots, room.starts[other], next[other] + Int(other == zone), frame % slot_count)
-      == (done.has(frame) or frame == frames[index])
   }
 }
 
@@ -130,7 +118,5 @@ proof fn all_are_placed(
       cut.zone == frame / slot_count
         and has_slot(slots, start_of(cuts, index), cut.end, frame % slot_count)
     }
-  } by {
-    prove if frames.has(frame) { room.sizes[frame / slot_count] > 0 }
   }
 }

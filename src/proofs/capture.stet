@@ -140,10 +140,6 @@ proof fn range_is_merged(
   if low < high {
     range_is_merged(merge, merged, first, start, low, high - 1, mapping)
   }
-
-  prove every at in start + high..end + high { merged.get(at) == merge.mappings.get(at - high) }
-  prove is_among(mapping, merged, start + high, end + high)
-    == is_among(mapping, merge.mappings, start, end)
 }
 
 proof fn strays_are_kept(was: Capture, now: Capture, strays: [Stray]) {

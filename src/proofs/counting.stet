@@ -42,8 +42,6 @@ pub proof fn counts_differ_in(
     == bytes_where(store, was) - range_list(start, end).count(was)
 
   limit = store.base + physical_limit
-  range_list_join(store.base, start, end)
-  range_list_join(store.base, end, limit)
   count_same(range_list(store.base, start), was, now)
   count_same(range_list(end, limit), was, now)
 }
@@ -92,9 +90,7 @@ pub proof fn figure_of_extent(
     == part_of_figure(figure, address_of(start), size, users, rank)
 
   if size > 0 {
-    last = start + size - 1
     figure_of_extent(capture, pid, figure, start, size - 1, users, rank)
-    prove last % physical_limit == address_of(start) + size - 1
     shares.one_more_byte(address_of(start), size - 1, users, rank)
   }
 }
@@ -140,7 +136,6 @@ pub proof fn frames_add_up(
   }
 
   range_list_join(store.base, store.base + swap_flag * min_page_size, store.base + physical_limit)
-  count_same(above, whole, rest)
   range_list_join(0, swap_flag, frame_count)
   sum_bounds(range_list(swap_flag - first, frame_count - first), more, 0, 0)
 }

@@ -24,9 +24,6 @@ proof fn places_go_by_key(keys: [Int], earlier: Int, later: Int) {
 
   if keys[earlier] == keys[later] {
     prove keys[..later] == keys[..earlier] + [keys[earlier]] + keys[earlier + 1..later]
-  } else {
-    prove start_of(keys, min(keys[earlier], keys[later]) + 1)
-      <= start_of(keys, max(keys[earlier], keys[later]))
   }
 }
 

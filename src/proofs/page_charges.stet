@@ -133,9 +133,6 @@ proof fn page_is_divided(
     }
 
   prove pass.zone.segments[index].has(pass.singles.capture.blocks, slot)
-  prove pass.singles.has(own, frame)
-  range_list_join(1, own + 1, pid_limit)
-  prove pass.singles.users_below(own, frame) < pass.singles.users_below(pid_limit, frame)
   prove shares.page_address(zone, slot) == pages.address_of_frame(Frame(frame))
   accounts.page_is_charged(zone, slot, users, place, figure)
 }
@@ -174,7 +171,6 @@ proof fn segment_is_divided(
       }
     } by {
       page_is_divided(pass, index, at, users_in(tallies[slot]), place, figure)
-      page_is_seen(pass, index, at)
       sum_differs_at(
         range_list(pass.zone.first_frame, pass.zone.first_frame + slot_count),
         slot,
@@ -228,11 +224,6 @@ proof fn segment_is_charged(pass: Pass, index: Size, pid: Pid, figure: Figure) {
   claim pass.charges_seen(index + 1, 0, pid, figure) == pass.charges_seen(index, size, pid, figure)
 
   segment_is_seen(pass, index)
-  sum_same(
-    range_list(pass.zone.first_frame, pass.zone.first_frame + slot_count),
-    frame => pass.charge_seen(index + 1, 0, pid, figure, frame),
-    frame => pass.charge_seen(index, size, pid, figure, frame),
-  )
 }
 
 proof fn segment_is_posted(
@@ -258,7 +249,6 @@ proof fn segment_is_posted(
   claim pass.has_charged(at_first, now, index + 1)
 
   stretches = pass.singles.capture.stretches
-  prove are_sound(now)
   prove every pid: Pid {
     every figure: Figure {
       owed(stretches, now, pid, figure) - owed(stretches, was, pid, figure)
@@ -278,7 +268,6 @@ proof fn zone_is_added(pass: Pass, first: Int, was: [Account], now: [Account]) {
 
   claim is_charged(pass.singles, now, first, end)
 
-  range_list_join(first, start, end)
   prove every pid: Pid {
     every figure: Figure {
       pass.charges_seen(pass.zone.segments.size, 0, pid, figure)
@@ -357,7 +346,6 @@ proof fn band_is_added(singles: Singles, band: Band, part: Count, was: [Count], 
         == range_list(0, end).sum(frame => singles.figure_for(pid, figure, frame))
     }
   } by {
-    range_list_join(0, first, end)
     prove every index in 0..stretches.size {
       owed_at(stretches, now[store].accounts, index, pid, figure)
         == owed_at(stretches, was[store].accounts, index, pid, figure)
@@ -397,7 +385,4 @@ pub proof fn stretches_are_charged(singles: Singles, found: PageUsage, pid: Pid,
     stretch => figure_if_own(singles.capture, found, stretch, pid, figure),
     stretch => owed_at(stretches, totals, stretch, pid, figure),
   )
-  prove owed(stretches, totals, pid, figure)
-    == range_list(0, frame_count).sum(frame => singles.figure_for(pid, figure, frame))
-  unfold owed(stretches, totals, pid, figure)
 }

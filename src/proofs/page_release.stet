@@ -82,7 +82,6 @@ proof fn empty_zone_has_nothing(job: Job, zone: Zone) {
   require zone.is_of(job.capture.blocks), zone.segments.is_empty()
   claim PageRelease {}.is_of(job, zone.first_frame, zone.first_frame + slot_count)
 
-  meets_whole_zone(job.singles(), zone)
   nothing_is_found(job, zone.first_frame, zone.first_frame + slot_count)
 }
 

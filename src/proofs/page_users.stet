@@ -116,9 +116,6 @@ proof fn segment_is_seen(pass: Pass, index: Size) {
       pass.has_seen(index + 1, 0, pid, slot)
         == pass.has_seen(index, pass.slots(index).size, pid, slot)
     }
-  } by {
-    prove zones.has_slot(pass.slots(index), 0, pass.slots(index).size, slot)
-      == pass.zone.segments[index].has(pass.singles.capture.blocks, slot)
   }
 }
 
@@ -142,11 +139,6 @@ proof fn pass_starts(pass: Pass, tallies: [Tally]) {
   }
 
   claim pass.are_tallied(tallies, 0, 0)
-
-  prove every slot, tally in tallies { pass.is_tally(tally, 0, 0, slot) } by {
-    prove pass.is_stray(slot) == pass.singles.coverage.marks(pass.zone, max_processes, slot)
-    prove every pid: Int { not pass.has_seen(0, 0, pid, slot) }
-  }
 }
 
 proof fn page_is_tallied(pass: Pass, tallies: [Tally], index: Size, at: Size) {
@@ -219,8 +211,6 @@ proof fn places_are_kept(pass: Pass, index: Size, was: [u16], now: [u16]) {
   }
 
   claim pass.has_places(now, index + 1)
-
-  prove every earlier in 0..index { pass.pages_before(earlier + 1) <= pass.pages_before(index) }
 }
 
 proof fn segment_ends(pass: Pass, index: Size, tallies: [Tally], strays: [Stray]) {
@@ -244,7 +234,6 @@ proof fn pass_ends(pass: Pass, tallies: [Tally], strays: [Stray]) {
   claim pass.has_users(tallies)
   claim pass.singles.are_strays(strays, pass.zone.first_frame, pass.zone.first_frame + slot_count)
 
-  meets_whole_zone(pass.singles, pass.zone)
   prove every slot: u16 {
     every pid: Pid {
       pass.has_seen(count, 0, pid, slot) == pass.singles.has(pid, pass.zone.first_frame + slot)

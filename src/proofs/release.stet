@@ -82,14 +82,6 @@ proof fn region_ends(closing: Closing, spans: Spans, marks: [Mark], number: Size
   require are_marked_up_to(closing, spans, marks, number, end)
 
   claim are_marked_up_to(closing, spans, marks, number + 1, 0)
-
-  prove every byte: Location {
-    every mark: Mark {
-      if is_mark_up_to(closing, mark, byte, number, end) {
-        is_mark_up_to(closing, mark, byte, number + 1, 0)
-      }
-    }
-  }
 }
 
 proof fn mapping_is_marked(
@@ -389,7 +381,7 @@ proof fn mapped_span_is_in_one_store(capture: Capture, spans: Spans, span: Size)
 
 proof fn page_is_in_mapping(mapping: capture.Mapping, byte: Location, other: Location) {
   require covers(mapping, byte), other >> mapping.page_bits == byte >> mapping.page_bits
-  claim covers(mapping, other) by { cases mapping.page_bits }
+  claim covers(mapping, other)
 }
 
 // A page that has a byte outside the zones has none in them, so the same survivors hold it.
@@ -415,10 +407,6 @@ proof fn outcome_is_left(job: Job, rest: Capture, byte: Location) {
         if covers(mapping, byte) and mapping.page_bits == bits { covers(mapping, other) }
       } by {
         page_is_in_mapping(mapping, byte, other)
-      }
-
-      prove every frame: Frame {
-        bits != 12 or is_on_frame(frame, byte) == is_on_frame(frame, other)
       }
     }
   }
@@ -465,7 +453,6 @@ proof fn frame_adds_up(job: Job, rest: Capture, frame: Frame, outcome: Outcome) 
     prove every byte in bytes_of_frame(frame) {
       left.outcome_of(byte) != outcome and (whole.outcome_of(byte) == outcome) == (in_zone > 0)
     } by {
-      outcome_is_left(job, rest, byte)
       outcome_in_zone(job, rest, frame, byte)
     }
   }
@@ -494,12 +481,8 @@ proof fn both_ways_add_up(
       if outcome is not :unaffected { total.bytes(store, outcome) == whole.bytes(store, outcome) }
     }
   } by {
-    prove mapped.bytes(store, outcome) == left.bytes(store, outcome)
     prove total.bytes(store, outcome) - mapped.bytes(store, outcome)
-        == range_list(0, pages.frame_count)
-          .sum(frame => bytes_in_zone(job, frame, store, outcome)) by {
-      cases outcome
-    }
+      == range_list(0, pages.frame_count).sum(frame => bytes_in_zone(job, frame, store, outcome))
 
     outcome_adds_up(job, rest, store, outcome)
   }
@@ -527,7 +510,6 @@ proof fn outcome_adds_up(job: Job, rest: Capture, store: Store, outcome: Outcome
   prove every byte in store.base + (1 << 40)..store.base + physical_limit {
     left.outcome_of(byte) == whole.outcome_of(byte)
   } by {
-    prove not job.singles().is_in_zone(byte)
     outcome_is_left(job, rest, byte)
   }
 

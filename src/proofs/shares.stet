@@ -38,9 +38,3 @@ proof fn deal_whole_rounds(limit: Int, rounds: Int, users: Users, rank: Int) {
   require limit >= 0, rounds >= 0, 0 <= rank < users
   claim dealt_below(limit + rounds * users, users, rank) == dealt_below(limit, users, rank) + rounds
 }
-
-proof fn deal_one_byte(address: Int, users: Users, rank: Int) {
-  require address >= 0, 0 <= rank < users
-  claim dealt_below(address + 1, users, rank)
-    == dealt_below(address, users, rank) + Int(address % users == rank)
-}

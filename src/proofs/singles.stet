@@ -78,11 +78,6 @@ pub proof fn meets_whole_zone(singles: Singles, zone: Zone) {
       singles.has_met(zone, zone.segments.size, pid, frame - zone.first_frame)
         == (zone.first_frame <= frame < zone.first_frame + slot_count and singles.has(pid, frame))
     }
-  } by {
-    if u16.of(frame - zone.first_frame) is some(slot) {
-      prove singles.has(pid, zone.first_frame + slot)
-        == singles.has_met(zone, zone.segments.size, pid, slot)
-    }
   }
 }
 
@@ -101,14 +96,6 @@ pub spec fn Singles.leaves(self, rest: Capture) -> Bool {
             == (maps_in_page(@capture, pid, byte, bits) and not @is_in_zone(byte))
         }
       }
-  }
-}
-
-proof fn frames_are_apart(byte: Int) {
-  claim every frame: Frame {
-    every other: Frame {
-      frame == other or not (is_on_frame(frame, byte) and is_on_frame(other, byte))
-    }
   }
 }
 
@@ -140,15 +127,11 @@ pub proof fn strays_leave_the_rest(singles: Singles, strays: [Stray], rest: Capt
       }
     }
   } by {
-    frames_are_apart(byte)
     prove every stray in strays {
       stray.mapping().page_bits == 12
         and covers(stray.mapping(), byte) == is_on_frame(stray.frame, byte)
         and (rest.has_mapping(pid, stray.mapping()) or not stray.is_of(whole, pid))
     }
-
-    unfold maps_in_page(rest, pid, byte, bits)
-    unfold maps_in_page(whole, pid, byte, bits)
   }
 }
 
@@ -171,7 +154,6 @@ pub proof fn zone_maps(singles: Singles, rest: Capture, frame: Frame, byte: Loca
     }
   }
 
-  frames_are_apart(byte)
   prove every pid: Pid {
     every bits: PageBits {
       maps_in_page(singles.capture, pid, byte, bits) == (bits == 12 and singles.has(pid, frame))

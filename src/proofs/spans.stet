@@ -74,9 +74,7 @@ proof fn clearing_the_lowest_bit(bits: u64, rest: u64) {
   }
 
   counts_the_cleared(bits, rest)
-  counts_the_cleared(bits, rest & (rest - 1))
   prove (bits ^ (rest & (rest - 1))).count_ones() == (bits ^ rest).count_ones() + 1 by {
-    unfold is_rest_of(bits, rest)
     prove bits ^ (rest & (rest - 1)) == (bits ^ rest) | (u64(1) << lowest) by bits
     counting_a_new_bit(bits ^ rest, lowest)
   }

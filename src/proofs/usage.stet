@@ -67,16 +67,6 @@ spec fn has_charged(walk: Walk, at_first: [Usage], by_region: [Usage]) -> Bool {
   }
 }
 
-proof fn nothing_is_given(walk: Walk) {
-  require every pid: Pid {
-    every byte: Location { not walk.has_given(pid, byte) }
-  }
-
-  claim every pid: Pid {
-    every figure: Figure { given(walk, pid, figure) == 0 }
-  }
-}
-
 proof fn everything_is_given(walk: Walk) {
   require walk.has_given_all()
   claim every pid: Pid {
@@ -122,10 +112,6 @@ proof fn piece_is_given(before: Walk, piece: Piece, after: Walk, pid: Pid, figur
       byte => is_given(after, pid, figure, byte),
       byte => counts_in(before.capture, pid, figure, byte),
     )
-  } else {
-    prove every byte in figure.store.base..figure.store.base + physical_limit {
-      is_given(after, pid, figure, byte) == is_given(before, pid, figure, byte)
-    }
   }
 }
 
@@ -263,8 +249,6 @@ proof fn frame_is_charged(all: Singles, rest: Capture, pid: Pid, figure: Figure,
   }
 
   if all.has(pid, frame) {
-    range_list_join(1, pid + 1, pid_limit)
-    prove 0 <= rank < users < pid_limit
     counting.figure_of_extent(all.capture, pid, figure, start, 4096, users, rank)
   }
 }
@@ -367,7 +351,6 @@ proof fn has_one_owner(capture: Capture, figure: Figure, byte: Location) {
     range_list_join(1, pid + 1, pid_limit)
   }
 
-  prove (users > 0) == is_in_use(capture, byte)
   if users > 0 {
     prove every limit in 1..=pid_limit {
       range_list(1, limit).sum(pid => Int(counts_in(capture, pid, figure, byte)))

@@ -34,7 +34,6 @@ proof fn sees_a_process(
   claim range_list(1, own).count(was) == count - Int(was(own))
 
   count_differs_at(range_list(1, pid_limit), own - 1, was, now)
-  range_list_join(1, own + 1, pid_limit)
   count_range(range_list(own + 1, pid_limit), was)
 }
 
@@ -99,7 +98,6 @@ proof fn region_starts(capture: Capture, spans: Spans, tallies: [Tally], number:
       }
     }
   } by {
-    passes.meets_a_region(capture, number, byte)
     prove every pid: Pid {
       was_met(capture, number, 0, pid, byte) == was_met(capture, number, first, pid, byte)
     }
@@ -122,7 +120,6 @@ proof fn region_ends(capture: Capture, spans: Spans, tallies: [Tally], number: S
       }
     }
   } by {
-    passes.meets_a_region(capture, number, byte)
     prove every pid: Pid {
       was_met(capture, number, end, pid, byte) == was_met(capture, number + 1, 0, pid, byte)
     }
@@ -262,8 +259,6 @@ proof fn region_is_finished(capture: Capture, spans: Spans, at: Position) {
     every pid: Pid {
       next.is_past(capture, pid, byte) == at.is_past(capture, pid, byte)
     }
-  } by {
-    passes.meets_a_region(capture, at.region, byte)
   }
 }
 
@@ -271,8 +266,6 @@ proof fn ends_past_everything(capture: Capture, at: Position) {
   require capture.blocks.is_empty(), at.region == capture.regions.size
   claim every byte: Location {
     every pid: Pid { at.is_past(capture, pid, byte) == maps(capture, pid, byte) }
-  } by {
-    passes.meets_everything(capture, byte)
   }
 }
 
@@ -314,8 +307,6 @@ proof fn span_is_passed(
   prove spans.edges[span + 1] <= mapping.end()
   prove every byte: Location {
     if spans.holds(span, byte) { maps(capture, own, byte) }
-  } by {
-    prove capture.has_mapping(own, mapping) and covers(mapping, byte)
   }
 
   prove every byte: Location {

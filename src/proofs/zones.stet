@@ -74,47 +74,16 @@ proof fn segment_is_added<Tag>(
     and added.is_cut(block, index, number)
 
   claim now.is_built(blocks, count + 1, number)
-
-  unfold was.is_built(blocks, count, number)
-  unfold now.is_built(blocks, count + 1, number)
-}
-
-proof fn block_is_finished<Tag>(
-  blocks: [Block<Tag>],
-  count: Size,
-  at: Size,
-  band: Band,
-  zones: [Zone],
-) {
-  require count < blocks.size, zones.size == band.end - band.first
-
-  spec cuts = blocks[count].cuts
-
-  require at >= cuts.size or cuts[at].zone >= band.end
-  require every index, zone in zones {
-    zone.is_built(blocks, count + Int(has_cut(cuts, at, band.first + index)), band.first + index)
-  }
-
-  claim every index, zone in zones { zone.is_built(blocks, count + 1, band.first + index) } by {
-    prove has_cut(cuts, at, band.first + index) == has_cut(cuts, cuts.size, band.first + index)
-    unfold zone.is_built(blocks, count, band.first + index)
-    unfold zone.is_built(blocks, count + 1, band.first + index)
-  }
 }
 
 proof fn zone_is_finished<Tag>(blocks: [Block<Tag>], zone: Zone, number: Size) {
   require zone.is_built(blocks, blocks.size, number)
   claim zone.first_frame == number * slot_count, zone.is_of(blocks) or not are_in_order(blocks)
 
-  unfold zone.is_built(blocks, blocks.size, number)
   prove every pid: Pid {
     every slot: u16 {
       has_page(blocks, pid, zone.first_frame + slot)
         == any segment in zone.segments { segment.pid(blocks) == pid and segment.has(blocks, slot) }
     }
-  } by {
-    prove (zone.first_frame + slot) / slot_count == number,
-      (zone.first_frame + slot) % slot_count == slot
-    unfold has_page(blocks, pid, zone.first_frame + slot)
   }
 }
