@@ -52,7 +52,7 @@ pub fn Amount.plus(self, other: Amount) -> Amount {
 }
 
 // A run of pages of one size, which are consecutive in virtual memory and in their store. There can
-// be millions of these, at 24 bytes each.
+// be millions of these, at 24 bytes each. One is aligned to its page size, and is all in one store.
 pub data Mapping {
   virtual: Virtual,
   location: Location,

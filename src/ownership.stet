@@ -1,8 +1,6 @@
 // What the figures mean, one byte at a time. The claims of `usage` and `release` are in these
 // words. None of this is ever run.
-import ./capture {
-  Amount, Capture, Location, Mapping, PageBits, Pid, Store, physical_limit, store_of,
-}
+import ./capture { Capture, Location, Mapping, PageBits, Pid, Store, physical_limit }
 import ./pages { Frame, is_on_frame }
 import ./zones { has_page }
 

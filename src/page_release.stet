@@ -6,7 +6,7 @@ import ./capture { Amount, Capture, Pid, Store, Stray, are_sorted, min_page_size
 import ./counting_sort { sort_by_small_key }
 import ./coverage { Coverage }
 import ./pages { Frame, frame_count, store_of_frame }
-import ./zones { Band, Block, Segment, Zone, band_count, slot_count }
+import ./zones { Band, Zone, band_count, slot_count }
 
 // The figures leave out the strays. No other single page is part of a large one, so none is pinned.
 pub data PageRelease {

@@ -15,6 +15,9 @@ pub fn store_of_frame(frame: Frame) -> Store {
 pub fn address_of_frame(frame: Frame) -> Size { Int(frame % swap_flag) << min_page_bits }
 
 pub fn location_of(frame: Frame) -> Location {
+  // The claims about ownership use this too, so it's pinned to numbers of its own.
+  claim result == frame % (1 << 28) * 4096 + frame / (1 << 28) * (1 << 52)
+
   store_of_frame(frame).base + address_of_frame(frame)
 }
 

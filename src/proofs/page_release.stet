@@ -1,3 +1,4 @@
+// Why a zone's marks say who maps each of its frames.
 part of page_release
 
 import ./singles { Singles, has_stray, meets_whole_zone }

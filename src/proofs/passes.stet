@@ -50,25 +50,6 @@ pub proof fn meets_a_mapping(capture: Capture, number: Int, index: Int, byte: In
   }
 }
 
-pub proof fn meets_a_region(capture: Capture, number: Int, byte: Int) {
-  require 0 <= number < capture.regions.size
-
-  spec region = capture.regions[number]
-  claim every pid: Pid {
-    every page_bits: PageBits {
-      has_met(capture, number, region.first_mapping, pid, byte, page_bits)
-        == has_met(capture, number, 0, pid, byte, page_bits)
-    }
-  }
-
-  claim every pid: Pid {
-    every page_bits: PageBits {
-      has_met(capture, number + 1, 0, pid, byte, page_bits)
-        == has_met(capture, number, region.end_mapping, pid, byte, page_bits)
-    }
-  }
-}
-
 pub proof fn meets_everything(capture: Capture, byte: Int) {
   require capture.blocks.is_empty()
   claim every pid: Pid {

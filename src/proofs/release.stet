@@ -1,3 +1,4 @@
+// Why the figures of a release count just the bytes that have each outcome.
 part of release
 
 import ./counting { bytes_below, bytes_of_frame }

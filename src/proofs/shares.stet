@@ -1,3 +1,4 @@
+// Lemmas about dealing bytes.
 part of shares
 
 // How many of the bytes below `limit` go to the first `count` users: one each from every full

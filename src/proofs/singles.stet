@@ -2,7 +2,7 @@
 import ../capture { Capture, Location, Mapping, PageBits, Pid, Stray }
 import ../coverage { Coverage }
 import ../ownership { Figure, covers, maps, maps_in_page, pid_limit }
-import ../pages { Frame, address_of_frame, is_on_frame, store_of_frame }
+import ../pages { Frame, address_of_frame, is_on_frame }
 import ../zones { Zone, has_page, slot_count }
 import ./counting { part_of_figure }
 

@@ -1,3 +1,4 @@
+// Why counting a block's bits finds an edge's place in the list.
 part of spans
 
 spec fn location_of(block: Int, page: Int) -> Int {

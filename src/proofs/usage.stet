@@ -1,3 +1,4 @@
+// Why a survey's figures count just the bytes that they should.
 part of usage
 
 import ./counting { bytes_of_frame }

@@ -1,3 +1,4 @@
+// Why a walk's pieces have the right users and ranks, and which of them are aliases.
 part of walk
 
 import ./passes { are_spans_of, has_met }
