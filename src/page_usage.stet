@@ -23,9 +23,10 @@ pub const max_processes = 0xfffe
 
 inline fn users_in(tally: Tally) -> u16 { u16(tally % 0x1_0000) }
 
-// Each band has an account for every stretch, so a capture that has very many gets fewer bands.
+// Each band has an account for every stretch, so a capture whose stretches are short gets fewer.
 fn band_count(capture: Capture) -> Size {
-  if capture.stretches.size < 100_000 { 16 } else { 4 }
+  page_count = capture.blocks.sum(block => block.page_count())
+  (page_count / (2 * capture.stretches.size)).clamp(4, 16)
 }
 
 // What was counted in some of the zones of one store.

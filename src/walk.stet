@@ -143,7 +143,7 @@ pub Walk is Iterator {
       (old self).has_given_all()
     }
 
-    @at = @at.next_mapped(@capture, proof_only(@spans))
+    @at.skip_finished(@capture, proof_only(@spans))
     if @at.region == @capture.regions.size {
       proof ends_past_everything(@capture, @at)
       return none
@@ -174,19 +174,16 @@ pub spec fn Walk.has_given_all(self) -> Bool {
 }
 
 // Skips the regions that have no mappings left.
-inline fn Position.next_mapped(self, capture: Capture, spans: ProofOnly<Spans>) -> Position {
+inline fn Position.skip_finished(edit self, capture: Capture, spans: ProofOnly<Spans>) {
   proved require @is_in(capture, spans)
-  claim result.is_in(capture, spans), is_same_place(capture, self, result)
-  claim result.region == capture.regions.size or result.has_piece(capture)
+  claim @is_in(capture, spans), is_same_place(capture, old self, self)
+  claim @region == capture.regions.size or @has_piece(capture)
 
-  var at = self
-  while capture.regions.get(at.region) is some(region)
-      and at.mappings_walked == capture.mappings_of(region).size {
-    proof region_is_finished(capture, spans, at)
-    at = Position { region: at.region + 1 }
+  while capture.regions.get(@region) is some(region)
+      and @mappings_walked == capture.mappings_of(region).size {
+    proof region_is_finished(capture, spans, self)
+    (@region, @mappings_walked, @bytes_walked, @span) = (@region + 1, 0, 0, 0)
   }
-
-  at
 }
 
 inline fn Walk.take_piece(edit self) -> Piece {
@@ -218,19 +215,17 @@ inline fn Walk.take_piece(edit self) -> Piece {
     is_stand_in: mapping.is_stand_in,
   }
 
-  @at = @at.after(span, piece.size, mapping.size())
+  @at.span = span + 1
+  @at.bytes_walked += piece.size
+  if @at.bytes_walked == mapping.size() {
+    @at.mappings_walked += 1
+    @at.bytes_walked = 0
+  }
+
   proof {
     span_is_passed(@capture, @spans, before, span, @at)
     piece_is_tallied(@capture, @spans, tallies, @tallies, before, @at, span, piece)
   }
 
   piece
-}
-
-inline fn Position.after(self, span: Size, span_size: Size, mapping_size: Size) -> Position {
-  if @bytes_walked + span_size == mapping_size {
-    Position { region: @region, mappings_walked: @mappings_walked + 1 }
-  } else {
-    Position { ..self, bytes_walked: @bytes_walked + span_size, span: span + 1 }
-  }
 }

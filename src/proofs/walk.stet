@@ -300,7 +300,12 @@ proof fn span_is_passed(
   spec own = capture.regions[before.region].pid
 
   require span < spans.count(), spans.edges[span] == mapping.location + before.bytes_walked
-  require after == before.after(span, spans.edges[span + 1] - spans.edges[span], mapping.size())
+
+  spec is_last = spans.edges[span + 1] == mapping.end()
+
+  require after.region == before.region, after.span == span + 1
+  require after.mappings_walked == before.mappings_walked + Int(is_last)
+  require after.bytes_walked == if is_last { 0 } else { spans.edges[span + 1] - mapping.location }
 
   claim after.is_in(capture, spans), is_span_between(capture, spans, before, span, after)
   claim spans.edges[span + 1] <= store_of(spans.edges[span]).base + physical_limit
