@@ -73,6 +73,7 @@ of it. A process's regions and mappings go up in address, and don't overlap.
 
 bench/phone.stet prints two captures of a busy phone, each with over 16 million scattered mappings
 in about 465 MB of text. These times are for four cores, with the files in the system's cache.
+They were taken before the counting was proved and the reading checked, which added 2 to 5%.
 
     stet build bench/phone.stet -o tmp/phone
     tmp/phone before > tmp/before; tmp/phone after > tmp/after
@@ -107,25 +108,49 @@ captures that mix the two kinds finely, where four million mappings each can tak
 
 ## What's proved, and what isn't
 
-**Proved,** for every input:
-- Given a stretch of memory and its number of users, their shares add up exactly to its size, and each
-  is less than a byte from an equal part. Cutting the stretch in two changes nobody's share. Counting
-  and ranking the users is only tested. So is the faster arithmetic that divides most single 4K pages,
-  which is compared with the proved formula (`shares.page_share`).
-- Given a stretch that no surviving process maps, and a page size, a byte of the group's is called
-  releasable exactly when its whole page is inside that stretch. Finding those stretches and page
-  sizes is only tested, and so is the release of single pages that take the fast way.
+src/ownership.stet says what each figure means, one byte at a time. The main claims are on
+`usage.survey`, which `processes` and `regions` call, and on `release.if_closed`, which `close` calls.
+Their lemmas are in src/proofs/.
 
-**Checked on every run,** which stops rather than print a wrong total:
-- The proportional shares add up to the bytes in use, in RAM and in swap.
+**Proved,** for every capture, with its single pages and its other mappings together:
+- The proportional shares add up exactly to the bytes of RAM that any process maps, and the swap
+  shares to the bytes of swap.
+- A page that a process maps twice counts once for it. Each process's resident, private, proportional,
+  swapped and swap share figures are exactly as the table above defines them, so no swap is counted as
+  RAM. Its regions add up to those figures.
+- Dealing gives each user of a shared page an equal part of it, to within a byte.
+- A byte is called releasable only if every process that maps it is in the group. The figures for
+  what's released, still used and held are exact.
+- None of the counters that are packed into one word carries into another, in any command. That's
+  the tallies of a zone's users, and the accounts of what a stretch is charged.
+
+**Where the proofs stop:**
+- They start from the capture as it's held in memory, and end at the figures. Sorting frames into a
+  block is proved to lose none, but reading the text and printing the tables are only tested.
+- They cover the runs that finish. A bug could still stop one, as an account would if it were given
+  more than the 65,535 pages that a block can have.
+- For `growth`, they cover the users and shares of the mappings that are walked, the share of a single
+  page given its users and rank, and each step of a tally. Its figures as a whole aren't proved.
+
+**Checked on every run,** which stops with exit code 101 and no figures:
+- In every command, the first and last line of each decoded run are read again by the plain parser,
+  and as many pages are sorted as were decoded. That wouldn't notice a line that the decoder misread
+  or skipped in the middle of a run.
+- A block has only one process's pages, and is only charged to its own stretches. The proofs rely on
+  that check.
+- The bytes in use, which are counted separately, equal the total of the shares.
 - The causes of growth add up to the change in the bytes in use.
 
 **Only tested:**
-- Usage, releases and growth match a slow model that looks at one 4K page at a time, on generated
-  machines with aliases, large pages and swap. That's what checks that a page mapped twice counts
-  once, that swap isn't counted as RAM, and that nothing a survivor uses is called releasable.
-- The fast way gives the same figures and the same errors as reading a line at a time and walking every
-  mapping, wherever the text is cut into chunks.
+- The aliased column, which of a process's regions pays for a page, and all that `growth` reports.
+  These match a slow model that looks at one 4K page at a time, on generated machines with aliases,
+  large pages and swap, and so do the proved figures. Each process's growth is also compared with the
+  change in its proved share.
+- The decoder gives the same capture and the same errors as reading a line at a time, in many styles,
+  with damage, and wherever the text is cut into chunks.
 - A capture that breaks the format or is cut short is refused. There's no checksum, so damage that
   leaves a valid capture isn't noticed.
-- Each command's output, on the examples and on four million mappings.
+- Finding the processes that the command line names.
+- Each command's output, on the examples and on four million mappings. `processes` and `regions` are
+  also run on a page with 65,534 users and `growth` on one with 1,022, which are the most that their
+  tallies count, and each with one user more.
