@@ -73,7 +73,7 @@ of it. A process's regions and mappings go up in address, and don't overlap.
 
 bench/phone.stet prints two captures of a busy phone, each with over 16 million scattered mappings
 in about 465 MB of text. These times are for four cores, with the files in the system's cache.
-They were taken before the counting was proved and the reading checked, which added 2 to 5%.
+They were taken before the counting was proved and the reading checked, which added 2 to 6%.
 
     stet build bench/phone.stet -o tmp/phone
     tmp/phone before > tmp/before; tmp/phone after > tmp/after
@@ -136,8 +136,8 @@ Their lemmas are in src/proofs/.
 - In every command, the first and last line of each decoded run are read again by the plain parser,
   and as many pages are sorted as were decoded. That wouldn't notice a line that the decoder misread
   or skipped in the middle of a run.
-- A block has only one process's pages, and is only charged to its own stretches. The proofs rely on
-  that check.
+- Except in `growth`, a block has only one process's pages, and is only charged to its own stretches.
+  The proofs rely on that check.
 - The bytes in use, which are counted separately, equal the total of the shares.
 - The causes of growth add up to the change in the bytes in use.
 
