@@ -1,4 +1,5 @@
 // These tests run the real main on a simulated machine.
+import sim
 import server/scenarios { CommandResult, run_command, start_command, write_file }
 import ./helpers
 
@@ -126,6 +127,31 @@ test "a mistake gets a message and an exit code, and no figures" with scenarios 
     expect run_command("processes gone") == refused(2, "gone: no such file or folder")
     expect run_command("regions menu web 9") == refused(2, "the capture has no process \"9\"")
     expect run_command("").exit_code == 2
+  })
+}
+
+// Two processes that share their only page, with a comment of this size between them.
+fn sharing(address: Str, gap: Size) -> Text {
+  page = "region 0 1000 heap\nram 0 {address} 4K"
+  "process 1 game\n{page}\n#{" ".repeat(gap)}\nprocess 2 ads\n{page}\nend\n"
+}
+
+test "a shared page isn't released because the capture was rewritten meanwhile" with scenarios {
+  with_tool(() => {
+    // A small file is read in order, and a large one in chunks.
+    gap = each(5000, 300_000)
+    write_file("capture", sharing("1000", gap))
+    operation = each(1..=12)
+    (result, rewrite) = sim.pause_at_file_operation(
+      operation,
+      1m,
+      () => run_command("close capture game"),
+      _ => write_file("capture", sharing("2000", gap)),
+    )
+
+    if operation == 12 { expect rewrite is none }  // So no operation was left out.
+    expect result.stdout.starts_with("Closing 1 game would release 0 bytes")
+      or result == refused(2, "capture: it has changed since it was read")
   })
 }
 
