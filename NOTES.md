@@ -33,4 +33,6 @@
 - A capture keeps to the limits of 64-bit hardware: virtual addresses up to 2^57, and physical
   addresses and swap offsets up to 2^52. Pids and counts go from 1 to 2^32 - 1, and all the mappings
   together can't exceed 2^62 bytes, so that no total overflows.
+- A file whose size or modification time changes while it's read is refused, with exit code 2. One
+  that's renamed over or removed is read as it was.
 - Names are UTF-8, with no control characters.

@@ -64,11 +64,15 @@ fn Input.first_failure(edit self, take later: LoadError) -> LoadError {
   later
 }
 
-// Reads some more of a file, or all of a stream.
+// Reads some more of a large file, or all of anything else.
 fn Input.read(edit self, max_jobs: Size) {
   {
     match replace(edit @source, :finished) {
-      :file(file, size, start) => @read_file(file, size, start, max_jobs)
+      :file(file, opened, start) => {
+        end = unless_changed(file, opened, () => @read_file(file, opened.size, start, max_jobs))
+        if end < opened.size { @source = :file(file, opened, end) }
+      }
+      :small_file(file, opened) => unless_changed(file, opened, () => @read_stream(file.reader()))
       :stream(reader) => @read_stream(reader)
       :finished => {}
     }
@@ -83,7 +87,11 @@ fn Input.read(edit self, max_jobs: Size) {
 }
 
 // Only a file can be read out of order.
-type Source = file(io.File, size: Size, position: Size) | stream(io.Reader) | finished
+type Source =
+  | file(io.File, opened: io.Stat, position: Size)
+  | small_file(io.File, opened: io.Stat)
+  | stream(io.Reader)
+  | finished
 
 fn open(path: Path?) -> Source {
   file = match path {
@@ -91,17 +99,37 @@ fn open(path: Path?) -> Source {
     none => io.open_stdin() else return :stream(io.stdin())
   }
 
+  stat = file.stat()
+  if stat.kind is not :file { return :stream(file.into_reader()) }
+
   // The files in /proc and /sys have more or less in them than their sizes say, but those are
   // small.
-  stat = file.stat()
-  if stat.kind is :file and stat.size > 1 << 16 {
-    :file(file, stat.size, 0)
-  } else {
-    :stream(file.into_reader())
-  }
+  if stat.size > 1 << 16 { :file(file, stat, 0) } else { :small_file(file, stat) }
 }
 
-fn Input.read_file(edit self, take file: io.File, size: Size, position: Size, max_jobs: Size) {
+// Parts of two versions of a file can make a valid capture that never existed, or seem to have a
+// mistake that neither has. So a change since it was opened outranks whatever `work` found.
+fn unless_changed<T: Plain, E>(
+  file: io.File,
+  opened: io.Stat,
+  work: fn() -> T fails E | io.Error,
+) -> T {
+  found = work() catch e {
+    check_unchanged(file, opened)
+    fail e
+  }
+
+  check_unchanged(file, opened)
+  found
+}
+
+fn check_unchanged(file: io.File, opened: io.Stat) {
+  now = file.stat()
+  if now.size != opened.size or now.modified != opened.modified { fail file.error(:changed) }
+}
+
+// Returns how far it got.
+fn Input.read_file(edit self, file: io.File, size: Size, position: Size, max_jobs: Size) -> Size {
   (detail, tuning) = (@detail, @tuning)
   job_size = tuning.chunk_size * tuning.chunks_per_job
   job_count = min((size - position).ceil_div(job_size), max_jobs)
@@ -122,8 +150,7 @@ fn Input.read_file(edit self, take file: io.File, size: Size, position: Size, ma
     (edit parser, take passage) => parser.add(passage),
   )
 
-  end = position + job_count * job_size
-  if end < size { @source = :file(file, size, end) }
+  position + job_count * job_size
 }
 
 // Reads the lines of the file that begin in `start..end`, and returns where they are in `text`.
@@ -140,7 +167,7 @@ fn read_chunk(
     limit = min(end + extra, file_size)
     text.grow_to(limit - offset, 0)
     text.truncate(limit - offset)
-    if file.read_at(offset, edit text) < text.size { fail file.error(:busy) }
+    if file.read_at(offset, edit text) < text.size { fail file.error(:changed) }
 
     first = if start == 0 { first_line_start(text) } else { next_line_start(text, start - offset) }
     if first >= end - offset and start > 0 { return (0, 0) }

@@ -18,7 +18,7 @@ fn input_of(text: [u8], is_stream: Bool, chunk_size: Size) -> Input {
   file = io.open("capture")
   Input {
     name: "capture",
-    source: if is_stream { :stream(file.into_reader()) } else { :file(file, text.size, 0) },
+    source: if is_stream { :stream(file.into_reader()) } else { :file(file, file.stat(), 0) },
     detail: :address,
     tuning: Tuning { chunk_size, chunks_per_job: 2, min_pages: 1 },
     parser: Parser(),
@@ -128,10 +128,17 @@ test "the first mistake is reported, with its line" (is_stream: Bool, size: Chun
 test "a file that shrinks while it's read is refused" {
   var input = input_of("end\n\n", false, 100)
   io.open_to_write("capture").resize(4)
-  expect input.read_rest() fails :unreadable(io.Error { reason: :busy, .. })
+  expect input.read_rest() fails :unreadable(io.Error { reason: :changed, .. })
 }
 
-// Pads the text with a comment, so that it's too large to be read as a stream.
+test "a file that's replaced by another of the same name is read as it was" {
+  var input = input_of("process 1 a\nend\n", false, 100)
+  io.save("capture", "end\n")
+  input.read_rest()
+  expect input.parser.builder.finish().pids() == [1]
+}
+
+// Pads the text with a comment, so that it's large enough to be read in chunks.
 fn saved(name: Str, text: Str) -> Named {
   io.save("./{name}", "{text}#{" ".repeat(1 << 16)}")
   Named { name, path: "./{name}" }

@@ -144,7 +144,7 @@ test "a shared page isn't released because the capture was rewritten meanwhile" 
     // A small file is read in order, and a large one in chunks.
     gap = each(5000, 300_000)
     write_file("capture", sharing("1000", gap))
-    operation = each(1..=12)
+    operation = each(1..=16)
     (result, rewrite) = sim.pause_at_file_operation(
       operation,
       1m,
@@ -152,7 +152,7 @@ test "a shared page isn't released because the capture was rewritten meanwhile" 
       _ => write_file("capture", sharing("2000", gap)),
     )
 
-    if operation == 12 { expect rewrite is none }  // So no operation was left out.
+    if operation == 16 { expect rewrite is none }  // So no operation was left out.
     expect result.stdout.starts_with("Closing 1 game would release 0 bytes")
       or result == refused_as_changed()
   })
