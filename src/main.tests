@@ -110,6 +110,14 @@ test "a name stands for every process that has it, and a number is only a pid" {
   expect find_processes(capture, ["1"]).keys() == [1]
 }
 
+test "a number that can't be a pid doesn't stand for a name" {
+  capture = helpers.parse("process 1 0\nprocess 2 4294967296\nend")
+  expect find_processes(capture, [each("0", "4294967296")]) fails Failure {
+    fault: :bad_argument,
+    ..,
+  }
+}
+
 test "a capture can come from standard input, with CR LF or without a last newline" with scenarios {
   with_tool(() => {
     text = menu.utf8_lossy().trim().replace("\n", "\r\n")
