@@ -118,6 +118,16 @@ test "a number that can't be a pid doesn't stand for a name" {
   }
 }
 
+test "no number of any length finds a process by its name" (number: u64, zeros: u8, is_long: Bool) {
+  word = "{"0".repeat(zeros % 3)}{number}{if is_long { "0".repeat(20) } else { "" }}"
+  capture = helpers.parse("process 7 {word}\nend")
+  if number == 7 and not is_long {
+    expect find_processes(capture, [word]).keys() == [7]
+  } else {
+    expect find_processes(capture, [word]) fails Failure { fault: :bad_argument, .. }
+  }
+}
+
 test "a capture can come from standard input, with CR LF or without a last newline" with scenarios {
   with_tool(() => {
     text = menu.utf8_lossy().trim().replace("\n", "\r\n")
