@@ -40,9 +40,11 @@ fn find_processes(capture: Capture, words: [Text]) -> Set<Pid> {
   pids = capture.pids()
   var found = Set<Pid>()
   for word in words {
-    matches = match parser.parse_pid(word) {
-      some(wanted) => pids.filter(pid => pid == wanted)
-      none => pids.filter(pid => capture.name_of(pid) == word)
+    matches = if word.bytes.all(byte => byte.is_digit()) {
+      wanted = parser.parse_pid(word)
+      pids.filter(pid => pid == wanted)
+    } else {
+      pids.filter(pid => capture.name_of(pid) == word)
     }
 
     if matches.is_empty() {
