@@ -23,3 +23,22 @@ test lined_up {
   "{heap};ram 4000 0 8K", "{heap};{high}"                => "3..4 -/0, 4..6 -!0, 6..9 -/0"
   "{heap};ram 1000000 50000 4K;ram 2000000 50000 4K", "" => "4096..8192 0/-, 8192..8193 0/-"
 }
+
+// One process, with this many single pages, each `stride` pages above the one before.
+fn spaced(count: Size, stride: Size) -> Text {
+  lines = List.filled_by(count, index => "ram {(0x1_0000 + index * stride).hex(1)}000 50000 4K\n")
+  "process 1 a\nregion 0 100000000000 heap\n{lines.join("")}end"
+}
+
+fn intervals_of(before: Capture, after: Capture) -> List<Interval> {
+  line_up(
+    1,
+    View { capture: before, name: "a", regions: before.regions },
+    View { capture: after, name: "a", regions: after.regions },
+  )
+}
+
+test "eight pages that are far apart take one interval" {
+  capture = parse_fast(spaced(8, 8192), :address)
+  expect intervals_of(capture, capture).size == 1
+}
