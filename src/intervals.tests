@@ -1,4 +1,6 @@
-import ./helpers { parse_fast }
+import random
+import ./growth { explain }
+import ./helpers { pair, pair_fast, parse_fast }
 
 // Each capture is a process's lines, with semicolons between them. Addresses are shown in pages.
 fn lined_up(before: Str, after: Str) -> Text {
@@ -26,8 +28,11 @@ test lined_up {
 
 // One process, with this many single pages, each `stride` pages above the one before.
 fn spaced(count: Size, stride: Size) -> Text {
-  lines = List.filled_by(count, index => "ram {(0x1_0000 + index * stride).hex(1)}000 50000 4K\n")
-  "process 1 a\nregion 0 100000000000 heap\n{lines.join("")}end"
+  lines = List.filled_by(count, index => {
+    "ram {(0x1_0000 + index * stride).hex(1)}000 {(0x50 + index % 977).hex(1)}000 4K\n"
+  })
+
+  "process 1 a\nregion 0 1000000000000 heap\n{lines.join("")}end"
 }
 
 fn intervals_of(before: Capture, after: Capture) -> List<Interval> {
@@ -41,4 +46,28 @@ fn intervals_of(before: Capture, after: Capture) -> List<Interval> {
 test "eight pages that are far apart take one interval" {
   capture = parse_fast(spaced(8, 8192), :address)
   expect intervals_of(capture, capture).size == 1
+}
+
+// There's a limit on each side: too many intervals waste memory, and one with too many pages could
+// overflow its block.
+test "the pages decide how many intervals there are, however they're spaced" (seed: u32) {
+  var rng = random.new(seed)
+  texts = List.filled_by(
+    2,
+    _ => spaced(1 + rng.below(1 << rng.below(15)), 1 + rng.below(1 << rng.below(15))),
+  )
+  captures = texts.map(text => parse_fast(text, :address))
+  stretches = captures.flat_map(each => each.stretches)
+  intervals = intervals_of(captures[0], captures[1])
+  expect intervals.size <= stretches.sum(each => 2 + each.pages.offsets.size / 256)
+
+  for interval in intervals {
+    for side, whole in captures {
+      pages = whole.stretches[interval.stretches[side] else continue].pages
+      (first, end) = ((interval.start - pages.base) >> 12, (interval.end - pages.base) >> 12)
+      expect pages.offsets.count(offset => first <= offset < end) <= max_interval_pages
+    }
+  }
+
+  expect explain(pair_fast(texts[0], texts[1])) == explain(pair(texts[0], texts[1]))
 }
