@@ -1,6 +1,7 @@
 // Lines up one process's stretches in two captures, by virtual address.
 import ./capture { Capture, Pid, Region, Virtual, min_page_size, virtual_limit }
 
+// The most pages that an interval has in each capture. If they're far apart, it spans many more.
 pub const max_interval_pages = 4096
 
 // One process in one capture. It has no name and no regions if it isn't there.
@@ -22,7 +23,7 @@ pub fn Interval.stretch(self, side: Size) -> Size {
 }
 
 // A stretch, or else consecutive mappings.
-data Extent { start: Virtual, end: Virtual, region: Size, stretch: Size? }
+data Extent { start: Virtual, end: Virtual, region: Size, stretch: Size?, needs_cuts: Bool = false }
 
 // The intervals have each page of each stretch once, in order of address.
 pub fn line_up(pid: Pid, before: View, after: View) -> List<Interval> {
@@ -38,9 +39,11 @@ pub fn line_up(pid: Pid, before: View, after: View) -> List<Interval> {
       end = min(end, if extent.start <= start { extent.end } else { extent.start })
     }
 
-    stretches = [here[0]?.stretch, here[1]?.stretch]
-    if stretches != [none, none] { end = min(end, start + max_interval_pages * min_page_size) }
+    if here.any(each => each is some(Extent { needs_cuts: true, .. })) {
+      end = min(end, start + max_interval_pages * min_page_size)
+    }
 
+    stretches = [here[0]?.stretch, here[1]?.stretch]
     becomes_mappings = here.any(each => each is some(Extent { stretch: none, .. }))
     has_one_owner = here is [some(was), some(now)]
       and before.name == after.name
@@ -75,6 +78,7 @@ fn extents_of(view: View) -> List<Extent> {
         end: stretch.end,
         region: number,
         stretch: index,
+        needs_cuts: stretch.pages.offsets.size > max_interval_pages,
       })
 
       first = stretch.mappings_before

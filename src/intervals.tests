@@ -23,7 +23,7 @@ test lined_up {
   "{heap};{low}", "{heap};{high}"                        => "1..3 0/-, 3..5 0/0, 5..9 -/0"
   "{heap};{low}", "region 0 9000 stack;{low}"            => "1..5 0/-, 1..5 -/0"
   "{heap};ram 4000 0 8K", "{heap};{high}"                => "3..4 -/0, 4..6 -!0, 6..9 -/0"
-  "{heap};ram 1000000 50000 4K;ram 2000000 50000 4K", "" => "4096..8192 0/-, 8192..8193 0/-"
+  "{heap};ram 1000000 50000 4K;ram 2000000 50000 4K", "" => "4096..8193 0/-"
 }
 
 // One process, with this many single pages, each `stride` pages above the one before.
@@ -48,14 +48,19 @@ test "eight pages that are far apart take one interval" {
   expect intervals_of(capture, capture).size == 1
 }
 
+test "a stretch is cut once it has more pages than an interval can" {
+  extra = each(0, 1)
+  capture = parse_fast(spaced(max_interval_pages + extra, 2), :address)
+  expect intervals_of(capture, capture).size == [1, 3][extra]
+}
+
+fn any_scale(edit rng: random.Rng) -> Size { 1 + rng.below(1 << rng.below(15)) }
+
 // There's a limit on each side: too many intervals waste memory, and one with too many pages could
 // overflow its block.
 test "the pages decide how many intervals there are, however they're spaced" (seed: u32) {
   var rng = random.new(seed)
-  texts = List.filled_by(
-    2,
-    _ => spaced(1 + rng.below(1 << rng.below(15)), 1 + rng.below(1 << rng.below(15))),
-  )
+  texts = List.filled_by(2, _ => spaced(any_scale(edit rng), any_scale(edit rng)))
   captures = texts.map(text => parse_fast(text, :address))
   stretches = captures.flat_map(each => each.stretches)
   intervals = intervals_of(captures[0], captures[1])

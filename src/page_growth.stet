@@ -26,7 +26,7 @@ inline fn cause_of(fate: Fate, store: Store, was: Use, now: Use) -> Cause? {
   }
 }
 
-// The change in an interval's share of one store, for one cause. An interval is far below 2 GB.
+// The change in an interval's share of one store, for one cause. Its pages are far below 2 GB.
 type Account = i32
 
 inline fn account_of(interval: Size, cause: Cause) -> Int { interval * Cause.all.size + Int(cause) }
