@@ -7,6 +7,13 @@
   and `close` shows the rest on a line of its own.
 - **Which region pays for a page that one process maps in two regions?** The one with the lower
   virtual address. The other shows it as aliased, so a process's regions add up to the process.
+- **Are "a few passes" enough, if a pass can take many steps for one line?** A mapping takes a step
+  for each part that any other mapping cuts it into. If 300 processes each map the same 4 GB in one
+  line, and another maps it as a million single pages, `processes` takes 4 s and `growth` 11 s. We
+  take that to be unlike a phone. Counting by ranges would avoid it, but the walk and its proofs
+  would have to be rewritten.
+- **Should a capture have a checksum?** It has none, so that one can be written by hand. A changed
+  digit or a lost line that leaves it valid gives wrong figures with no warning.
 
 ## Rules that must always hold
 1. The proportional shares add up exactly to the mapped physical bytes in use.

@@ -103,8 +103,9 @@ large page is counted in one step, and memory use doesn't depend on how high the
 (`spans`, `walk`). A pass takes a step for each span of each mapping, so a large page that one process
 maps in small parts costs that many steps for each of its other mappings too.
 
-Four million 16K pages take 0.9 s and 250 MB that way. The worst case for memory is `growth` on
-captures that mix the two kinds finely, where four million mappings each can take 870 MB.
+Four million 16K pages take 0.9 s and 250 MB that way. `growth` takes the most memory. On captures
+that mix the two kinds finely, four million mappings each have taken 1.1 GB. Regions cost more than
+mappings do, and two million of them take 1.3 GB.
 
 ## What's proved, and what isn't
 
@@ -138,8 +139,9 @@ Their lemmas are in src/proofs/.
   or skipped in the middle of a run.
 - Except in `growth`, a block has only one process's pages, and is only charged to its own stretches.
   The proofs rely on that check.
-- The bytes in use, which are counted separately, equal the total of the shares.
-- The causes of growth add up to the change in the bytes in use.
+- In `processes` and `regions`, the bytes in use, which are counted separately, equal the total of
+  the shares.
+- In `growth`, the causes add up to the change in the bytes in use.
 
 **Only tested:**
 - The aliased column, which of a process's regions pays for a page, and all that `growth` reports.
@@ -150,6 +152,8 @@ Their lemmas are in src/proofs/.
   with damage, and wherever the text is cut into chunks.
 - A capture that breaks the format or is cut short is refused. There's no checksum, so damage that
   leaves a valid capture isn't noticed.
+- A file that changes while it's read is refused, so that two captures are never mixed. That goes by
+  its size and modification time, and doesn't cover a pipe or standard input that's partly read.
 - Finding the processes that the command line names.
 - Each command's output, on the examples and on four million mappings. `processes` and `regions` are
   also run on a page with 65,534 users and `growth` on one with 1,022, which are the most that their
