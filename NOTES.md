@@ -1,19 +1,7 @@
 # Notes
 
 ## Open questions about the spec
-- **What does a capture look like?** The spec gives no format, so README.md defines one in text.
-- **Is the rest of a large page released if a survivor uses one part of it?** That depends on
-  whether the kernel splits the page. We take the safer answer: none of it is called releasable,
-  and `close` shows the rest on a line of its own.
-- **Which region pays for a page that one process maps in two regions?** The one with the lower
-  virtual address. The other shows it as aliased, so a process's regions add up to the process.
-- **Are "a few passes" enough, if a pass can take many steps for one line?** A mapping takes a step
-  for each part that any other mapping cuts it into. If 300 processes each map the same 4 GB in one
-  line, and another maps it as a million single pages, `processes` takes 4 s and `growth` 11 s. We
-  take that to be unlike a phone. Counting by ranges would avoid it, but the walk and its proofs
-  would have to be rewritten.
-- **Should a capture have a checksum?** It has none, so that one can be written by hand. A changed
-  digit or a lost line that leaves it valid gives wrong figures with no warning.
+None.
 
 ## Rules that must always hold
 1. The proportional shares add up exactly to the mapped physical bytes in use.
@@ -23,8 +11,23 @@
 5. A swapped page is never counted as RAM.
 6. The causes of growth add up exactly to the change between the two captures.
 7. A capture that breaks the format or is cut short is refused, and never gives figures.
+8. A group that `free` offers has only candidates, really releases the amount by `close`'s rules, and
+   has no member that could be spared. With up to 20 candidates, no smaller group is enough.
+9. `free` says "Not enough" only when no group of the candidates is enough.
+10. Every figure of `free` agrees with `close` on the same capture, with aliases, large pages and swap.
 
 ## Other rules
+The owner has settled these five:
+- Captures are text, in the format that README.md defines.
+- No part of a large page is releasable if a survivor uses any part of it.
+- If a process maps a page in two regions, the one with the lower virtual address pays for it.
+- A finely cut mapping may take many steps: one for each part that other mappings cut it into.
+- A capture has no checksum, so damage that leaves it valid gives wrong figures with no warning.
+
+The rest are our own choices:
+- `free` checks its amount before it reads the capture, so a bad amount is the error that's reported
+  if both are bad. An amount may have leading zeros.
+- "Not enough" is an answer, so `free` prints nothing on standard error with exit code 4.
 - Users are counted for each 4K part of a large page. So a part that nobody else maps is private,
   though `close` may not call it releasable.
 - A mapping in swap and one in RAM are never the same page, so there's no swap cache.
