@@ -1,0 +1,69 @@
+import ./helpers { parse }
+import ./model { Entry, machine_of, random_entries }
+import ./release
+
+// Tries every group of the candidates, and every process's stake in it.
+fn check_against_close(capture: Capture, is_candidate: [Bool; 8]) {
+  candidates = Set.of(capture.pids().filter(pid => is_candidate[pid]))
+  held = Holdings(capture, candidates)
+  for mask in 0..1 << candidates.size {
+    group = List.filled_by(held.pids.size, number => (mask >> number) & 1 == 1)
+    expect lots.released_by(held.lots, group) == by_close(capture, held, group)
+
+    for number, stake in lots.stakes_of(held.lots, group) {
+      var closed = copy group, open = copy group
+      (closed[number], open[number]) = (true, false)
+      expect stake == by_close(capture, held, closed) - by_close(capture, held, open)
+    }
+  }
+}
+
+fn by_close(capture: Capture, held: Holdings, group: [Bool]) -> Int {
+  var pids = Set<Pid>()
+  for number, pid in held.pids {
+    if group[number] { pids.add(pid) }
+  }
+
+  release.if_closed(capture, pids).released.ram
+}
+
+test "the lots give what close does" (entries: List<Entry>, is_candidate: [Bool; 8]) {
+  check_against_close(parse(machine_of(entries).text), is_candidate)
+}
+
+test "the lots give what close does on a busy machine" (seed: u32, is_candidate: [Bool; 8]) {
+  check_against_close(parse(machine_of(random_entries(seed)).text), is_candidate)
+}
+
+test "processes that map different parts of a large page both hold all of it" {
+  capture = parse("""
+    process 1 game
+    region 0 600000 pool
+    ram 0 200000 2M 3
+    process 2 ads
+    region 0 2000 banner
+    ram 0 3ff000 4K 2
+    process 3 web
+    region 0 1000 page
+    ram 0 407000 4K
+    end
+    """)
+  expect Holdings(capture, Set.of(capture.pids())).lots == [
+    Lot { holders: [0, 1], bytes: 2 << 20 },
+    Lot { holders: [0, 1, 2], bytes: 2 << 20 },
+    Lot { holders: [0], bytes: 2 << 20 },
+  ]
+}
+
+test "all of RAM can be one lot, and the first page of swap isn't part of it" {
+  capture = parse("""
+    process 1 game
+    region 0 10000000000000 pool
+    ram 0 0 4194304G
+    process 2 ads
+    region 0 1000 heap
+    swap 0 0 4K
+    end
+    """)
+  expect Holdings(capture, Set.of(capture.pids())).lots == [Lot { holders: [0], bytes: 1 << 52 }]
+}
