@@ -3,22 +3,28 @@
 // A process *holds* a byte if it maps any part of the largest page that the byte is in. Pages are
 // aligned, so that page contains all the others that are there, and `close` releases the byte just
 // if all of its holders are in the group.
-import ./capture { Capture, Location, Mapping, Pid, store_of }
+import parallel
+import ./capture { Capture, Location, Mapping, Pid, Stray, min_page_size, store_of }
+import ./counting_sort { sort_by_small_key }
+import ./coverage { Coverage }
 import ./lots { Lot }
 import ./spans { Spans }
+import ./zones { Zone, band_count, slot_count }
 
 // The candidates are numbered first, in order of pid. RAM that two of the other processes hold is
 // left out, since `free` never asks about closing two of those.
 pub data Holdings { pids: List<Pid>, lots: List<Lot> }
 
-pub fn Holdings.new(capture: Capture, candidates: Set<Pid>) -> Holdings {
-  require capture.blocks.is_empty()
+pub fn Holdings.new(take capture: Capture, candidates: Set<Pid>) -> Holdings {
+  require capture.has_sorted_its_pages()
 
   pids = candidates.keys().sorted() + capture.pids().filter(pid => not candidates.has(pid))
   var numbers = Map<Pid, u32>()
   for number, pid in pids { numbers[pid] = u32(number) }
 
   var ledger = Ledger { candidate_count: candidates.size }
+  strays = ledger.add_single_pages(capture, numbers)
+  capture.keep_strays(strays)
   ledger.add_edges(edges_of(capture, numbers), pids.size)
   Holdings { pids, lots: ledger.into_lots() }
 }
@@ -41,6 +47,66 @@ fn Ledger.into_lots(take self) -> List<Lot> {
   var found = List<Lot>()
   for holders, bytes in take @bytes { found.push(Lot { holders, bytes }) }
   found
+}
+
+// Returns the strays in order of stretch, and leaves them out of the ledger.
+fn Ledger.add_single_pages(edit self, capture: Capture, numbers: Map<Pid, u32>) -> List<Stray> {
+  (coverage, candidate_count) = (Coverage.for_singles_of(capture), @candidate_count)
+  owners = capture.blocks.map(block => number_in(numbers, block.pid))
+  bands = zones.bands_of(capture.blocks, band_count).filter(band => band.store() is :ram)
+  parts = parallel.map(bands, band => {
+    var part = Ledger { candidate_count }, found = List<Stray>()
+    for zone in band.zones(capture.blocks) {
+      if not zone.segments.is_empty() { part.add_zone(capture, coverage, owners, zone, edit found) }
+    }
+
+    (part, found)
+  })
+
+  var strays = List<Stray>()
+  for (part, found) in take parts {
+    for holders, bytes in part.bytes { @add(holders, bytes) }
+    strays.extend(found)
+  }
+
+  sort_by_small_key(edit strays, capture.stretches.size, stray => stray.stretch)
+  strays
+}
+
+data SinglePage { slot: u16, holder: u32 }
+
+// `owners` has the number of each block's process.
+fn Ledger.add_zone(
+  edit self,
+  capture: Capture,
+  coverage: Coverage,
+  owners: [u32],
+  zone: Zone,
+  edit strays: List<Stray>,
+) {
+  var is_stray = [false; slot_count], pages = List<SinglePage>()
+  coverage.mark(zone, Size.largest(), edit is_stray, true)
+  for segment in zone.segments.sorted_by(each => owners[each.block]) {
+    block = capture.blocks[segment.block]
+    for slot in segment.slots_in(block) {
+      if is_stray[slot] {
+        strays.push(capture.stray(block.first_account, zone.first_frame + slot))
+      } else {
+        pages.push(SinglePage { slot, holder: owners[segment.block] })
+      }
+    }
+  }
+
+  // The sort is stable, so a slot's holders are still in order, with any aliases side by side.
+  sort_by_small_key(edit pages, slot_count, page => page.slot)
+  var holders = List<u32>()
+  for index, page in pages {
+    if holders.last() != page.holder { holders.push(page.holder) }
+    if pages.get(index + 1)?.slot != page.slot {
+      @add(holders, min_page_size)
+      holders.clear()
+    }
+  }
 }
 
 // Where the RAM that one mapping holds starts or ends.

@@ -1,4 +1,5 @@
-import ./helpers { parse }
+import ./crowd { crowd }
+import ./helpers { parse, parse_fast }
 import ./model { Entry, machine_of, random_entries }
 import ./release
 
@@ -32,7 +33,21 @@ test "the lots give what close does" (entries: List<Entry>, is_candidate: [Bool;
 }
 
 test "the lots give what close does on a busy machine" (seed: u32, is_candidate: [Bool; 8]) {
-  check_against_close(parse(machine_of(random_entries(seed)).text), is_candidate)
+  text = machine_of(random_entries(seed)).text
+  check_against_close(parse(text), is_candidate)
+  check_singles_against_mappings(text, is_candidate)
+}
+
+fn check_singles_against_mappings(text: Str, is_candidate: [Bool; 8]) {
+  candidates = Set.of(parse(text).pids().filter(pid => is_candidate[pid]))
+  fast = Holdings(parse_fast(text, :process), candidates)
+  plain = Holdings(parse(text), candidates)
+  expect fast.pids == plain.pids
+  expect fast.lots.sorted_by(lot => lot.holders[..]) == plain.lots.sorted_by(lot => lot.holders[..])
+}
+
+test "single pages make the same lots as mappings would" (seed: u32, is_candidate: [Bool; 8]) {
+  check_singles_against_mappings(crowd(seed), is_candidate)
 }
 
 test "processes that map different parts of a large page both hold all of it" {
