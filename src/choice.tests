@@ -1,0 +1,43 @@
+// The slow model here is written from the ticket. Its groups are lists of numbers in rising order.
+import random
+
+// The sizes are small, so that groups often tie.
+fn random_lots(seed: u32, process_count: Size) -> List<Lot> {
+  var rng = random.new(seed)
+  List.filled_by(rng.below(3 * process_count), _ => {
+    holders = List.filled_by(1 + rng.below(3), _ => u32(rng.below(process_count)))
+    Lot { holders: Set.of(holders).keys().sorted(), bytes: 1 + rng.below(3) }
+  })
+}
+
+fn Need.slow_release(self, group: [Int]) -> Int {
+  @lots.filter(lot => lot.holders.all(holder => group.has(holder))).sum(lot => lot.bytes)
+}
+
+fn Need.slow_fewest(self) -> List<Int> {
+  var groups: List<List<Int>> = [[]]
+  for number in 0..@candidate_count { groups += groups.map(group => group + [number]) }
+
+  enough = groups.filter(group => @slow_release(group) >= @bytes)
+  enough.min_by(group => (group.size, -@slow_release(group), group[..])) else @everyone()
+}
+
+fn Need.everyone(self) -> List<Int> { List.filled_by(@candidate_count, number => number) }
+
+fn members(group: [Bool]) -> List<Int> {
+  List.filled_by(group.size, number => Int(number)).filter(number => group[number])
+}
+
+test "a few candidates give the best of all their groups, for any amount" (seed: u32) {
+  drawn = random_lots(seed, 7)
+  for bytes in 1..=drawn.sum(lot => lot.bytes) + 1 {
+    need = Need { lots: drawn, process_count: 7, candidate_count: 7 - seed % 4, bytes }
+    expect members(need.choose()) == need.slow_fewest()
+  }
+}
+
+test "a tie goes by the first difference, and not by the last" {
+  pairs = [Lot { holders: [1, 2], bytes: 1 }, Lot { holders: [0, 19], bytes: 1 }]
+  need = Need { lots: pairs, process_count: 40, candidate_count: 20, bytes: 1 }
+  expect members(need.choose()) == [0, 19]
+}
