@@ -12,7 +12,7 @@ pub data Need { lots: [Lot], process_count: Size, candidate_count: Size, bytes: 
 pub fn Need.choose(self) -> List<Bool> {
   candidates = List.filled_by(@process_count, number => number < @candidate_count)
   if lots.released_by(@lots, candidates) < @bytes { return candidates }
-  @fewest()
+  if @candidate_count <= exact_limit { @fewest() } else { @spare_in_turn(candidates) }
 }
 
 // A group of a few candidates, with bit n set if it has number n.
@@ -68,4 +68,51 @@ fn mask_of(lot: Lot, candidate_count: Size) -> Mask? {
   }
 
   mask
+}
+
+// Spares the member with the least stake, for as long as the rest are enough.
+fn Need.spare_in_turn(self, take group: List<Bool>) -> List<Bool> {
+  held = lots_by_holder(@lots, @process_count)
+  var stakes = lots.stakes_of(@lots, group), released = lots.released_by(@lots, group)
+  var is_released = @lots.map(lot => lot.is_released_by(group))
+  while least_stake(group[..@candidate_count], stakes) is some(spared)
+      and released - stakes[spared] >= @bytes {
+    released -= stakes[spared]
+    group[spared] = false
+    keep_lots(@lots, held[spared], edit is_released, edit stakes)
+  }
+
+  group
+}
+
+// Returns the highest number on a tie, or none if the group is empty.
+fn least_stake(group: [Bool], stakes: [Int]) -> Size? {
+  var found: Size? = none, least = Int.max_value()
+  for number, is_member in group {
+    if is_member and stakes[number] <= least { (found, least) = (number, stakes[number]) }
+  }
+
+  found
+}
+
+// Returns the indexes of each process's lots.
+fn lots_by_holder(all_lots: [Lot], process_count: Size) -> List<List<u32>> {
+  var held = List.filled(process_count, List<u32>())
+  for index, lot in all_lots {
+    for holder in lot.holders { held[holder].push(u32(index)) }
+  }
+
+  held
+}
+
+// Takes a spared process's lots out of their holders' stakes. That happens just once to each lot,
+// so keeping the stakes fresh costs one pass in all.
+fn keep_lots(all_lots: [Lot], kept: [u32], edit is_released: [Bool], edit stakes: [Int]) {
+  for index in kept {
+    if is_released[index] {
+      lots.add_to_each(edit stakes, all_lots[index], -all_lots[index].bytes)
+    }
+
+    is_released[index] = false
+  }
 }

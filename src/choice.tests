@@ -22,6 +22,16 @@ fn Need.slow_fewest(self) -> List<Int> {
   enough.min_by(group => (group.size, -@slow_release(group), group[..])) else @everyone()
 }
 
+fn Need.slow_sparing(self) -> List<Int> {
+  var group = @everyone()
+  loop {
+    left = group.map(spared => (@slow_release(group.filter(each => each != spared)), spared))
+    (bytes, spared) = left.max() else return group
+    if bytes < @bytes { return group }
+    group.retain(each => each != spared)
+  }
+}
+
 fn Need.everyone(self) -> List<Int> { List.filled_by(@candidate_count, number => number) }
 
 fn members(group: [Bool]) -> List<Int> {
@@ -40,4 +50,11 @@ test "a tie goes by the first difference, and not by the last" {
   pairs = [Lot { holders: [1, 2], bytes: 1 }, Lot { holders: [0, 19], bytes: 1 }]
   need = Need { lots: pairs, process_count: 40, candidate_count: 20, bytes: 1 }
   expect members(need.choose()) == [0, 19]
+}
+
+test "many candidates are spared one at a time, with fresh figures" (seed: u32, percent: u8) {
+  drawn = random_lots(seed, 24)
+  bytes = 1 + drawn.sum(lot => lot.bytes) * (percent % 101) / 100
+  need = Need { lots: drawn, process_count: 24, candidate_count: 24 - seed % 4, bytes }
+  expect members(need.choose()) == need.slow_sparing()
 }

@@ -6,10 +6,12 @@
 pub data Lot { holders: List<u32>, bytes: Size }
   where holders.size > 0 and every at in 1..holders.size { holders[at - 1] < holders[at] }
 
+pub fn Lot.is_released_by(self, group: [Bool]) -> Bool { @holders.all(holder => group[holder]) }
+
 pub fn released_by(lots: [Lot], group: [Bool]) -> Int {
   var bytes = 0
   for lot in lots {
-    if lot.holders.all(holder => group[holder]) { bytes += lot.bytes }
+    if lot.is_released_by(group) { bytes += lot.bytes }
   }
 
   bytes
