@@ -1,0 +1,63 @@
+// Works out which of some processes to close, to release an amount of RAM.
+import ./capture { Capture, Pid }
+import ./choice { Need }
+import ./holdings { Holdings }
+import ./lots
+import ./release { Release }
+
+// A stake is the RAM whose release depends on just this process.
+pub data Stake { pid: Pid, bytes: Int }
+
+// A plan that's enough has the stakes of its members. One that falls short has all the candidates
+// as its group, and the stakes of the other processes.
+pub data Plan { group: Set<Pid>, release: Release, is_enough: Bool, stakes: List<Stake> }
+
+pub fn plan(take capture: Capture, candidates: Set<Pid>, bytes: Int) -> Plan {
+  proved require capture.is_well_formed()
+
+  held = Holdings(capture, candidates)
+  need = Need {
+    lots: held.lots,
+    process_count: held.pids.size,
+    candidate_count: candidates.size,
+    bytes,
+  }
+
+  chosen = need.choose()
+  group = pids_of(held.pids, chosen)
+
+  // The verdict and the group's own figures come from the code that `close` runs.
+  found = release.if_closed(capture, group)
+  if found.released.ram != lots.released_by(held.lots, chosen) {
+    panic("the lots should add up to what close releases")
+  }
+
+  is_enough = found.released.ram >= bytes
+  Plan {
+    group,
+    release: found,
+    is_enough,
+    stakes: list_stakes(held, chosen, of_members: is_enough),
+  }
+}
+
+fn pids_of(pids: [Pid], group: [Bool]) -> Set<Pid> {
+  var found = Set<Pid>()
+  for number, pid in pids {
+    if group[number] { found.add(pid) }
+  }
+
+  found
+}
+
+// Leaves out zeros, and puts the largest stake first, and then the lowest pid.
+fn list_stakes(held: Holdings, group: [Bool], of_members: Bool) -> List<Stake> {
+  var stakes = List<Stake>()
+  for number, bytes in lots.stakes_of(held.lots, group) {
+    if group[number] == of_members and bytes > 0 {
+      stakes.push(Stake { pid: held.pids[number], bytes })
+    }
+  }
+
+  stakes.sorted_by(stake => (-stake.bytes, stake.pid))
+}
