@@ -10,10 +10,16 @@ import ./report
 
 // Shows who owns the memory in a capture of page tables. A capture is a file, or - for standard
 // input, and a process is a pid or a name.
+//
+// free chooses which of the processes to close to release an amount of RAM, in bytes or with K, M
+// or G, as in `whoowns free menu.capture 100M ads web`. With up to 20 candidates it finds the
+// fewest, and with more a smaller group may exist. It exits with 4 if they aren't enough.
 type Command =
   | processes(capture: cli.FileOrDash)                     // show what each process uses
   | regions(capture: cli.FileOrDash, process: List<Text>)  // show what each region uses
   | close(capture: cli.FileOrDash, process: Group)         // show what closing these would release
+  // find which of these to close to release an amount
+  | free(capture: cli.FileOrDash, amount: cli.AnyText, process: Group)
   | growth(before: cli.FileOrDash, after: cli.FileOrDash)  // explain what changed
 
 type Group = List<Text> where it.size > 0
@@ -26,6 +32,10 @@ table Fault    | exit_code: u8 {
   lost_output  | 3
 }
 
+// This isn't a fault, since it comes with a whole answer.
+const not_enough_code: u8 = 4
+
+data Answer { text: Text, exit_code: u8 = 0 }
 data Failure { fault: Fault, message: Text }
 
 fn failure_of(error: LoadError) -> Failure {
@@ -57,8 +67,23 @@ fn find_processes(capture: Capture, words: [Text]) -> Set<Pid> {
   found
 }
 
-fn answer(command: Command) -> Text {
-  match command {
+const max_amount = 1 << 62
+
+fn parse_amount(word: [u8]) -> Int? {
+  unit = match try word.last() {
+    'K' => 1 << 10
+    'M' => 1 << 20
+    'G' => 1 << 30
+    else => 1
+  }
+
+  digits = if unit == 1 { word } else { word[..word.size - 1] }
+  units = try digits.parse_digits(10)
+  if 1 <= units <= max_amount / unit { units * unit } else { none }
+}
+
+fn answer(command: Command) -> Answer {
+  text = match command {
     :processes(file) =>
       report.processes(input.load(Named { name: file.text(), path: file.path() }, :process))
     :regions(file, words) => {
@@ -75,6 +100,16 @@ fn answer(command: Command) -> Text {
       capture = input.load(Named { name: file.text(), path: file.path() }, :process)
       report.closing(capture, find_processes(capture, words))
     }
+    :free(file, amount, words) => {
+      bytes = parse_amount(amount.text()) else fail Failure {
+        fault: :bad_argument,
+        message: "\"{amount.text()}\" isn't an amount from 1 to 2^62 bytes, such as 4096 or 100M",
+      }
+
+      capture = input.load(Named { name: file.text(), path: file.path() }, :process)
+      (advice, is_enough) = report.what_to_close(capture, find_processes(capture, words), bytes)
+      return Answer { text: advice, exit_code: if is_enough { 0 } else { not_enough_code } }
+    }
     :growth(before, after) => {
       if before.file() is none and after.file() is none {
         fail Failure { fault: :bad_argument, message: "only one capture can be standard input" }
@@ -88,21 +123,24 @@ fn answer(command: Command) -> Text {
       )
     }
   }
+
+  Answer { text }
 }
 
-fn run(command: Command) {
+// Returns the exit code.
+fn run(command: Command) -> u8 {
   output = answer(command) catch LoadError(error) { fail failure_of(error) }
-  io.with_stdout(add => add(output)) catch e {
+  io.with_stdout(add => add(output.text)) catch e {
     fail Failure { fault: :lost_output, message: "the output is incomplete: {e.text()}" }
   }
+
+  output.exit_code
 }
 
 fn main() -> u8 {
   cores.use_huge_pages()
   command = cli.read<Command>("whoowns") catch e { return cli.report(e) }
   run(command) catch e {
-    return io.report(e.fault.exit_code, "whoowns: {system.unquoted_line(e.message)}")
+    io.report(e.fault.exit_code, "whoowns: {system.unquoted_line(e.message)}")
   }
-
-  0
 }

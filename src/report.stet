@@ -1,9 +1,11 @@
 // Words each command's answer. Figures are in exact bytes, so that the columns add up.
 import ./capture { Amount, Capture, Pid }
 import ./causes { Cause }
+import ./choice { exact_limit }
+import ./freeing { Stake }
 import ./growth { Change }
 import ./pairing { Paired }
-import ./release
+import ./release { Release }
 import ./tables { Table }
 import ./usage { Usage }
 
@@ -46,7 +48,10 @@ pub fn closing(take capture: Capture, group: Set<Pid>) -> Text {
   proved require capture.is_well_formed()
 
   members = group.keys().sorted().map(pid => label(capture, pid)).join(", ")
-  found = release.if_closed(capture, group)
+  release_text(members, release.if_closed(capture, group))
+}
+
+fn release_text(members: Str, found: Release) -> Text {
   var table = Table(["", "RAM", "SWAP"], label_columns: 1)
   table.add(["released"], figures(found.released))
   table.add(["still used by other processes"], figures(found.shared))
@@ -54,6 +59,36 @@ pub fn closing(take capture: Capture, group: Set<Pid>) -> Text {
   table.add(["total that the group maps"], figures(found.mapped()))
 
   "Closing {members} would release {describe(found.released)}.\n\n" + table.text()
+}
+
+// Also returns whether the candidates are enough.
+pub fn what_to_close(take capture: Capture, candidates: Set<Pid>, bytes: Int) -> (Text, Bool) {
+  proved require capture.is_well_formed()
+
+  labels = labels_of(capture)
+  plan = freeing.plan(capture, candidates, bytes)
+  members = plan.group.keys().sorted().map(pid => label_in(labels, pid)).join(", ")
+  var parts: List<Text> = [release_text(members, plan.release)]
+  if plan.is_enough {
+    parts.push(stake_table("LESS IF IT STAYS", plan.stakes, labels))
+    if candidates.size > exact_limit {
+      parts.push("With more than {exact_limit} candidates, a smaller group may exist.\n")
+    }
+  } else {
+    if plan.stakes.size > 0 {
+      parts.push(stake_table("MORE IF IT CLOSES", plan.stakes, labels))
+    }
+
+    parts.push("Not enough: {with_mebibytes(bytes - plan.release.released.ram)} short.\n")
+  }
+
+  (parts.join("\n"), plan.is_enough)
+}
+
+fn stake_table(heading: Str, stakes: [Stake], labels: Map<Pid, Text>) -> Text {
+  var table = Table(["PROCESS", heading], label_columns: 1)
+  for stake in stakes { table.add([label_in(labels, stake.pid)], [stake.bytes]) }
+  table.text()
 }
 
 pub fn comparison(take paired: Paired) -> Text {

@@ -29,10 +29,16 @@ expect_text err 'cut short'
 expect_exit 2 "$PROGRAM" processes missing
 expect_text err 'no such file or folder'
 
+expect_exit 4 "$PROGRAM" free "$examples/menu.capture" 139M ads web
+expect_text out 'Not enough: 1,048,576 bytes (1.0 MiB) short.'
+
 if [ -w /dev/full ]; then
   expect_exit 3 sh -c '"$PROGRAM" processes "$1" > /dev/full' sh "$examples/menu.capture"
   expect_text err 'the output is incomplete'
+  expect_exit 3 sh -c '"$PROGRAM" free "$1" 139M ads web > /dev/full' sh "$examples/menu.capture"
 fi
 
 expect_exit 0 "$PROGRAM" --help
 expect_text out usage
+expect_text out 'free CAPTURE AMOUNT PROCESS...'
+expect_text out 'up to 20 candidates'
