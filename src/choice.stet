@@ -95,24 +95,35 @@ fn least_stake(group: [Bool], stakes: [Int]) -> Size? {
   found
 }
 
-// Returns the indexes of each process's lots.
-fn lots_by_holder(all_lots: [Lot], process_count: Size) -> List<List<u32>> {
-  var held = List.filled(process_count, List<u32>())
+// The lots `first..end`. A long mapping holds many lots in a row, where others overlap it.
+data Run { first: u32, end: u32 }
+
+fn lots_by_holder(all_lots: [Lot], process_count: Size) -> List<List<Run>> {
+  var held = List.filled(process_count, List<Run>())
+  var latest = List.filled(process_count, Run { first: 0, end: 0 })
   for index, lot in all_lots {
-    for holder in lot.holders { held[holder].push(u32(index)) }
+    for holder in lot.holders {
+      edit run = latest[holder]
+      if run.end != index {
+        held[holder].push(run)
+        run.first = u32(index)
+      }
+
+      run.end = u32(index + 1)
+    }
   }
 
+  for holder, run in latest { held[holder].push(run) }
   held
 }
 
-// Takes a spared process's lots out of their holders' stakes. That happens just once to each lot,
-// so keeping the stakes fresh costs one pass in all.
-fn keep_lots(all_lots: [Lot], kept: [u32], edit is_released: [Bool], edit stakes: [Int]) {
-  for index in kept {
-    if is_released[index] {
+// Takes a spared process's lots out of their holders' stakes, which happens just once to each lot.
+fn keep_lots(all_lots: [Lot], kept: [Run], edit is_released: [Bool], edit stakes: [Int]) {
+  for run in kept {
+    for index in run.first..run.end {
+      if not is_released[index] { continue }
+      is_released[index] = false
       lots.add_to_each(edit stakes, all_lots[index], -all_lots[index].bytes)
     }
-
-    is_released[index] = false
   }
 }
