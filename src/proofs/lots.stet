@@ -1,0 +1,20 @@
+// Why a stake can be added up a lot at a time.
+part of lots
+
+// Whether this process is a holder, and all the other holders are in the group.
+spec fn Lot.depends_on(self, group: [Bool], number: Int) -> Bool {
+  @has(number) and every holder in @holders { holder == number or group.get(holder) == true }
+}
+
+proof fn holders_rise(lot: Lot) {
+  claim every later in 0..lot.holders.size {
+    every earlier in 0..later { lot.holders[earlier] < lot.holders[later] }
+  }
+}
+
+proof fn one_more_lot(lots: [Lot], index: Size, group: [Bool], number: Size) {
+  require index < lots.size, number < group.size
+  claim stake_of(lots[..index + 1], group, number)
+    == stake_of(lots[..index], group, number)
+      + if lots[index].depends_on(group, number) { lots[index].bytes } else { 0 }
+}
