@@ -1,5 +1,7 @@
 // Chooses a group of the candidates that releases enough RAM.
-import ./lots { Lot }
+part proofs/choice
+
+import ./lots { Lot, release_of, stake_of }
 
 // Every group is tried if there are no more candidates than this.
 pub const exact_limit = 20
@@ -8,31 +10,110 @@ pub const exact_limit = 20
 pub data Need { lots: [Lot], process_count: Size, candidate_count: Size, bytes: Int }
   where candidate_count <= process_count
 
+// Whether the group has only candidates.
+pub spec fn Need.allows(self, group: [Bool]) -> Bool {
+  group.size == @process_count
+    and every number in @candidate_count..@process_count { not group[number] }
+}
+
+pub spec fn Need.is_met_by(self, group: [Bool]) -> Bool { release_of(@lots, group) >= @bytes }
+
+// Whether the group is enough, and wouldn't be if any one member stayed open.
+pub spec fn Need.takes_all_of(self, group: [Bool]) -> Bool {
+  @is_met_by(group) and every number, is_member in group {
+    not (is_member and @is_met_by(group.with_item_at(number, false)))
+  }
+}
+
+// Whether the group has fewer members than the other, or as many and releases at least as much.
+pub spec fn Need.is_as_good(self, group: [Bool], other: [Bool]) -> Bool {
+  if group.count_of(true) == other.count_of(true) {
+    release_of(@lots, group) >= release_of(@lots, other)
+  } else {
+    group.count_of(true) < other.count_of(true)
+  }
+}
+
+pub spec fn Need.is_best_met_by(self, group: [Bool]) -> Bool {
+  @is_met_by(group) and every other: List<Bool> {
+    if @allows(other) and @is_met_by(other) { @is_as_good(group, other) }
+  }
+}
+
 // Returns all the candidates if even they aren't enough.
 pub fn Need.choose(self) -> List<Bool> {
+  claim @allows(result)
+  claim if @is_met_by(result) {
+    @takes_all_of(result) and (@candidate_count > 20 or @is_best_met_by(result))
+  } else {
+    every number in 0..@candidate_count { result[number] }
+  }
+
   candidates = List.filled_by(@process_count, number => number < @candidate_count)
   if lots.released_by(@lots, candidates) < @bytes { return candidates }
-  if @candidate_count <= exact_limit { @fewest() } else { @spare_in_turn(candidates) }
+  if @candidate_count > exact_limit { return @spare_in_turn(candidates) }
+
+  group = @fewest()
+  proof nobody_can_be_spared(self, group)
+  group
 }
 
 // A group of a few candidates, with bit n set if it has number n.
 type Mask = u32 where it < 1 << exact_limit
+type Bit = Int where 0 <= it < exact_limit
 
 fn has_bit(mask: Mask, number: Int) -> Bool {
   0 <= number < exact_limit and (mask >> number) & 1 == 1
 }
 
-fn Need.fewest(self) -> List<Bool> {
-  require @candidate_count <= exact_limit
-
-  released = released_by_mask(@lots, @candidate_count)
-  var best = Mask(released.size - 1)
-  for index, bytes in released {
-    mask = Mask(index)
-    if bytes >= @bytes and is_better(mask, bytes, best, released[best]) { best = mask }
+fn with_bit(mask: Mask, bit: Bit) -> Mask {
+  claim every number: Bit {
+    has_bit(result, number) == (has_bit(mask, number) or number == bit)
   }
 
-  List.filled_by(@process_count, number => has_bit(best, number))
+  mask | (u32(1) << bit)
+}
+
+fn without_bit(mask: Mask, bit: Bit) -> Mask {
+  claim result <= mask
+  claim every number: Bit {
+    has_bit(result, number) == (has_bit(mask, number) and number != bit)
+  }
+
+  mask & ~(u32(1) << bit)
+}
+
+fn Need.fewest(self) -> List<Bool> {
+  require @candidate_count <= exact_limit
+  claim @allows(result), @is_best_met_by(result)
+
+  released = released_by_mask(@lots, @candidate_count)
+  best = best_mask(released, @bytes)
+  group = List.filled_by(@process_count, number => has_bit(best, number))
+  proof best_mask_is_best_group(self, released, best, group)
+  group
+}
+
+fn best_mask(released: [Int], wanted: Int) -> Mask {
+  claim is_best_mask(released, wanted, result)
+
+  var best: Mask? = none
+  for index, bytes in released {
+    invariant if best is some(found) {
+      is_best_mask(released[..index], wanted, found)
+    } else {
+      every earlier in 0..index { released[earlier] < wanted }
+    }
+
+    if bytes < wanted { continue }
+    if best is some(other) and not is_better(Mask(index), bytes, other, released[other]) {
+      continue
+    }
+
+    best = Mask(index)
+  }
+
+  best else panic("all the candidates together are enough")
 }
 
 // Fewer members are better, then more RAM, and then the lower number at the first difference.
@@ -45,15 +126,25 @@ fn is_better(mask: Mask, bytes: Int, other: Mask, other_bytes: Int) -> Bool {
 // Each lot is given to the group of just its holders. Then, for one candidate at a time, each group
 // that has it gains what that group has without it.
 fn released_by_mask(all_lots: [Lot], candidate_count: Size) -> List<Int> {
+  require candidate_count <= exact_limit
+  claim result.size == 1 << candidate_count, are_summed(all_lots, result, candidate_count)
+
   var released = List.filled(1 << candidate_count, 0)
-  for lot in all_lots {
-    if mask_of(lot, candidate_count) is some(mask) { released[mask] += lot.bytes }
+  for index, lot in all_lots {
+    invariant are_summed(all_lots[..index], released, 0)
+
+    spec before = released
+    own = mask_of(lot, candidate_count)
+    if own is some(mask) { released[mask] += lot.bytes }
+    proof lot_is_given(all_lots, index, candidate_count, own, before, released)
   }
 
   for number in 0..candidate_count {
-    for mask in 0..released.size {
-      if has_bit(Mask(mask), number) { released[mask] += released[mask - (1 << number)] }
-    }
+    invariant are_summed(all_lots, released, number)
+
+    spec before = released
+    gain_without(edit released, number)
+    proof candidate_is_summed(all_lots, number, before, released)
   }
 
   released
@@ -61,34 +152,69 @@ fn released_by_mask(all_lots: [Lot], candidate_count: Size) -> List<Int> {
 
 // Returns none if a holder isn't a candidate.
 fn mask_of(lot: Lot, candidate_count: Size) -> Mask? {
+  require candidate_count <= exact_limit
+  claim is_mask_of(result, lot, candidate_count)
+
   var mask: Mask = 0
-  for holder in lot.holders {
+  for at, holder in lot.holders {
+    invariant every done in 0..at { lot.holders[done] < candidate_count }
+    invariant every number: Bit {
+      has_bit(mask, number) == any done in 0..at { lot.holders[done] == number }
+    }
+
     if holder >= candidate_count { return none }
-    mask |= u32(1) << holder
+    mask = with_bit(mask, holder)
   }
 
   mask
 }
 
+fn gain_without(edit released: [Int], number: Bit) {
+  claim have_gained(old released, released, number, released.size)
+
+  for index in 0..released.size {
+    invariant have_gained(old released, released, number, index)
+
+    mask = Mask(index)
+    if has_bit(mask, number) { released[mask] += released[without_bit(mask, number)] }
+  }
+}
+
 // Spares the member with the least stake, for as long as the rest are enough.
 fn Need.spare_in_turn(self, take group: List<Bool>) -> List<Bool> {
+  proved require @allows(group), @is_met_by(group)
+  claim @allows(result), @takes_all_of(result)
+
   held = lots_by_holder(@lots, @process_count)
   var stakes = lots.stakes_of(@lots, group), released = lots.released_by(@lots, group)
   var is_released = @lots.map(lot => lot.is_released_by(group))
   while least_stake(group[..@candidate_count], stakes) is some(spared)
       and released - stakes[spared] >= @bytes {
+    invariant @allows(group), released == release_of(@lots, group), released >= @bytes
+
+    // The members' stakes are what they'd be if they were worked out again.
+    invariant are_fresh(@lots, group, is_released, stakes)
+
+    spec (was, was_released, old_stakes) = (group, is_released, stakes)
     released -= stakes[spared]
     group[spared] = false
     keep_lots(@lots, held[spared], edit is_released, edit stakes)
+    proof stakes_stay_fresh(@lots, was, spared, was_released, is_released, old_stakes, stakes)
   }
 
+  proof members_lose_their_stakes(@lots, group)
   group
 }
 
 // Returns the highest number on a tie, or none if the group is empty.
 fn least_stake(group: [Bool], stakes: [Int]) -> Size? {
+  claim is_least_stake(group, stakes, result)
+
   var found: Size? = none, least = Int.max_value()
   for number, is_member in group {
+    invariant is_least_stake(group[..number], stakes, found)
+    invariant if found is some(at) { stakes.get(at) == least } else { least == Int.max_value() }
+
     if is_member and stakes[number] <= least { (found, least) = (number, stakes[number]) }
   }
 
@@ -96,34 +222,70 @@ fn least_stake(group: [Bool], stakes: [Int]) -> Size? {
 }
 
 // The lots `first..end`. A long mapping holds many lots in a row, where others overlap it.
-data Run { first: u32, end: u32 }
+data Run { first: u32, end: u32 } where first < end
 
 fn lots_by_holder(all_lots: [Lot], process_count: Size) -> List<List<Run>> {
+  claim result.size == process_count
+  claim every number, runs in result {
+    every index, lot in all_lots { is_in_runs(runs, index) == lot.has(number) }
+  }
+
   var held = List.filled(process_count, List<Run>())
-  var latest = List.filled(process_count, Run { first: 0, end: 0 })
   for index, lot in all_lots {
-    for holder in lot.holders {
-      edit run = latest[holder]
-      if run.end != index {
-        held[holder].push(run)
-        run.first = u32(index)
+    for at, holder in lot.holders {
+      invariant every number, runs in held {
+        every other, each in all_lots {
+          is_in_runs(runs, other)
+            == ((other < index and each.has(number))
+              or (other == index and any done in 0..at { lot.holders[done] == number }))
+        }
       }
 
-      run.end = u32(index + 1)
+      add_to_runs(edit held[holder], u32(index))
     }
   }
 
-  for holder, run in latest { held[holder].push(run) }
   held
+}
+
+inline fn add_to_runs(edit runs: List<Run>, index: u32) {
+  claim every other: Size {
+    is_in_runs(runs, other) == (is_in_runs(old runs, other) or other == index)
+  }
+
+  if edit runs.last() is some(run) and run.end == index {
+    run.end += 1
+  } else {
+    runs.push(Run { first: index, end: index + 1 })
+  }
 }
 
 // Takes a spared process's lots out of their holders' stakes, which happens just once to each lot.
 fn keep_lots(all_lots: [Lot], kept: [Run], edit is_released: [Bool], edit stakes: [Int]) {
-  for run in kept {
+  claim every index, was in old is_released {
+    is_released[index] == (was and not is_in_runs(kept, index))
+  }
+
+  claim keep_pace(all_lots, old is_released, is_released, old stakes, stakes)
+
+  for done, run in kept {
+    invariant every other, was in old is_released {
+      is_released[other] == (was and not is_in_runs(kept[..done], other))
+    }
+
     for index in run.first..run.end {
+      invariant every other, was in old is_released {
+        is_released[other]
+          == (was and not is_in_runs(kept[..done], other) and not run.first <= other < index)
+      }
+
+      invariant keep_pace(all_lots, old is_released, is_released, old stakes, stakes)
+
       if not is_released[index] { continue }
+      lot = all_lots[index]
+      proof lot_is_kept(all_lots, is_released, index)
       is_released[index] = false
-      lots.add_to_each(edit stakes, all_lots[index], -all_lots[index].bytes)
+      lots.add_to_each(edit stakes, lot, -lot.bytes)
     }
   }
 }

@@ -2,7 +2,7 @@
 part of lots
 
 // Whether this process is a holder, and all the other holders are in the group.
-spec fn Lot.depends_on(self, group: [Bool], number: Int) -> Bool {
+pub spec fn Lot.depends_on(self, group: [Bool], number: Int) -> Bool {
   @has(number) and every holder in @holders { holder == number or group.get(holder) == true }
 }
 
@@ -12,8 +12,8 @@ proof fn holders_rise(lot: Lot) {
   }
 }
 
-proof fn one_more_lot(lots: [Lot], index: Size, group: [Bool], number: Size) {
-  require index < lots.size, number < group.size
+pub proof fn one_more_lot(lots: [Lot], index: Int, group: [Bool], number: Int) {
+  require 0 <= index < lots.size, 0 <= number < group.size
   claim stake_of(lots[..index + 1], group, number)
     == stake_of(lots[..index], group, number)
       + if lots[index].depends_on(group, number) { lots[index].bytes } else { 0 }
