@@ -1,8 +1,11 @@
 // Works out which of some processes to close, to release an amount of RAM.
-import ./capture { Capture, Pid }
+part proofs/freeing
+
+import ./capture { Capture, Location, Pid }
 import ./choice { Need }
 import ./holdings { Holdings }
 import ./lots
+import ./ownership { Closing }
 import ./release { Release }
 
 // A stake is the RAM whose release depends on just this process.
@@ -12,8 +15,24 @@ pub data Stake { pid: Pid, bytes: Int }
 // as its group, and the stakes of the other processes.
 pub data Plan { group: Set<Pid>, release: Release, is_enough: Bool, stakes: List<Stake> }
 
+// The RAM that `close` would release.
+pub spec fn ram_released(capture: Capture, group: Set<Pid>) -> Int {
+  Closing { capture, group }.bytes(:ram, :released)
+}
+
 pub fn plan(take capture: Capture, candidates: Set<Pid>, bytes: Int) -> Plan {
   proved require capture.is_well_formed()
+
+  // The group has only candidates, and its figures and the verdict are by close's rules.
+  claim candidates.has_all(result.group)
+  claim result.release.is_right(Closing { capture: old capture, group: result.group })
+  claim result.is_enough == (ram_released(old capture, result.group) >= bytes)
+
+  // It only falls short if every group of the candidates does.
+  claim result.is_enough or result.group.has_all(candidates)
+  claim result.is_enough or every other: Set<Pid> {
+    if candidates.has_all(other) { ram_released(old capture, other) < bytes }
+  }
 
   held = Holdings(capture, candidates)
   need = Need {
@@ -25,6 +44,7 @@ pub fn plan(take capture: Capture, candidates: Set<Pid>, bytes: Int) -> Plan {
 
   chosen = need.choose()
   group = pids_of(held.pids, chosen)
+  proof a_part_releases_no_more(capture, group)
 
   // The verdict and the group's own figures come from the code that `close` runs.
   found = release.if_closed(capture, group)
@@ -42,6 +62,10 @@ pub fn plan(take capture: Capture, candidates: Set<Pid>, bytes: Int) -> Plan {
 }
 
 fn pids_of(pids: [Pid], group: [Bool]) -> Set<Pid> {
+  claim every pid: Pid {
+    result.has(pid) == any number, each in pids { each == pid and group.get(number) == true }
+  }
+
   var found = Set<Pid>()
   for number, pid in pids {
     if group[number] { found.add(pid) }

@@ -17,6 +17,10 @@ pub data Holdings { pids: List<Pid>, lots: List<Lot> }
 
 pub fn Holdings.new(take capture: Capture, candidates: Set<Pid>) -> Holdings {
   require capture.has_sorted_its_pages()
+  claim result.pids.size >= candidates.size
+  claim every pid: Pid {
+    result.pids[..candidates.size].has(pid) == candidates.has(pid)
+  }
 
   pids = candidates.keys().sorted() + capture.pids().filter(pid => not candidates.has(pid))
   var numbers = Map<Pid, u32>()
@@ -138,6 +142,8 @@ fn edges_of(capture: Capture, numbers: Map<Pid, u32>) -> List<Edge> {
 
 // Returns the page_bits of the largest page at each span.
 fn largest_pages(mappings: [Mapping], spans: Spans) -> List<u8> {
+  proved require spans.fit(mappings)
+
   var page_bits = List.filled(spans.count(), u8(0))
   for index, mapping in mappings {
     spans.prefetch_after(index, page_bits)
