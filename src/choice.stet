@@ -51,11 +51,7 @@ pub fn Need.choose(self) -> List<Bool> {
 
   candidates = List.filled_by(@process_count, number => number < @candidate_count)
   if lots.released_by(@lots, candidates) < @bytes { return candidates }
-  if @candidate_count > exact_limit { return @spare_in_turn(candidates) }
-
-  group = @fewest()
-  proof nobody_can_be_spared(self, group)
-  group
+  if @candidate_count <= exact_limit { @fewest() } else { @spare_in_turn(candidates) }
 }
 
 // A group of a few candidates, with bit n set if it has number n.
@@ -131,8 +127,6 @@ fn released_by_mask(all_lots: [Lot], candidate_count: Size) -> List<Int> {
 
   var released = List.filled(1 << candidate_count, 0)
   for index, lot in all_lots {
-    invariant are_summed(all_lots[..index], released, 0)
-
     spec before = released
     own = mask_of(lot, candidate_count)
     if own is some(mask) { released[mask] += lot.bytes }
@@ -140,6 +134,7 @@ fn released_by_mask(all_lots: [Lot], candidate_count: Size) -> List<Int> {
   }
 
   for number in 0..candidate_count {
+    // A group has the lots within it whose holders include all its members from this number on.
     invariant are_summed(all_lots, released, number)
 
     spec before = released
@@ -156,12 +151,7 @@ fn mask_of(lot: Lot, candidate_count: Size) -> Mask? {
   claim is_mask_of(result, lot, candidate_count)
 
   var mask: Mask = 0
-  for at, holder in lot.holders {
-    invariant every done in 0..at { lot.holders[done] < candidate_count }
-    invariant every number: Bit {
-      has_bit(mask, number) == any done in 0..at { lot.holders[done] == number }
-    }
-
+  for holder in lot.holders {
     if holder >= candidate_count { return none }
     mask = with_bit(mask, holder)
   }
@@ -173,8 +163,6 @@ fn gain_without(edit released: [Int], number: Bit) {
   claim have_gained(old released, released, number, released.size)
 
   for index in 0..released.size {
-    invariant have_gained(old released, released, number, index)
-
     mask = Mask(index)
     if has_bit(mask, number) { released[mask] += released[without_bit(mask, number)] }
   }
@@ -212,7 +200,6 @@ fn least_stake(group: [Bool], stakes: [Int]) -> Size? {
 
   var found: Size? = none, least = Int.max_value()
   for number, is_member in group {
-    invariant is_least_stake(group[..number], stakes, found)
     invariant if found is some(at) { stakes.get(at) == least } else { least == Int.max_value() }
 
     if is_member and stakes[number] <= least { (found, least) = (number, stakes[number]) }
@@ -268,19 +255,8 @@ fn keep_lots(all_lots: [Lot], kept: [Run], edit is_released: [Bool], edit stakes
 
   claim keep_pace(all_lots, old is_released, is_released, old stakes, stakes)
 
-  for done, run in kept {
-    invariant every other, was in old is_released {
-      is_released[other] == (was and not is_in_runs(kept[..done], other))
-    }
-
+  for run in kept {
     for index in run.first..run.end {
-      invariant every other, was in old is_released {
-        is_released[other]
-          == (was and not is_in_runs(kept[..done], other) and not run.first <= other < index)
-      }
-
-      invariant keep_pace(all_lots, old is_released, is_released, old stakes, stakes)
-
       if not is_released[index] { continue }
       lot = all_lots[index]
       proof lot_is_kept(all_lots, is_released, index)

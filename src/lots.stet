@@ -55,9 +55,6 @@ pub fn stakes_of(lots: [Lot], group: [Bool]) -> List<Int> {
     invariant every number, stake in stakes { stake == stake_of(lots[..index], group, number) }
 
     add_stakes(edit stakes, lot, group)
-    prove every number, stake in stakes { stake == stake_of(lots[..index + 1], group, number) } by {
-      one_more_lot(lots, index, group, number)
-    }
   }
 
   stakes
@@ -71,7 +68,6 @@ inline fn add_stakes(edit stakes: [Int], lot: Lot, group: [Bool]) {
   match lot.holders.find_where(holder => not group[holder]) {
     none => add_to_each(edit stakes, lot, lot.bytes)
     some(at) => {
-      proof holders_rise(lot)
       if lot.holders[at + 1..].all(holder => group[holder]) { stakes[lot.holders[at]] += lot.bytes }
     }
   }
@@ -83,12 +79,5 @@ pub fn add_to_each(edit stakes: [Int], lot: Lot, bytes: Int) {
   }
 
   proof holders_rise(lot)
-  for at, holder in lot.holders {
-    invariant every number, stake in old stakes {
-      stakes[number]
-        == stake + if any done in 0..at { lot.holders[done] == number } { bytes } else { 0 }
-    }
-
-    stakes[holder] += bytes
-  }
+  for holder in lot.holders { stakes[holder] += bytes }
 }

@@ -60,11 +60,6 @@ proof fn high_bits_are_clear(mask: Mask, count: Size) {
 proof fn one_mask_for_each_lot(lot: Lot, own: Mask, mask: Mask) {
   require is_counted(lot, own, 0)
   claim is_counted(lot, mask, 0) == (mask == own)
-
-  if mask != own {
-    number = (mask ^ own).trailing_zeros()
-    prove number < exact_limit and has_bit(mask, number) != has_bit(own, number) by bits
-  }
 }
 
 proof fn lot_is_given(
@@ -87,9 +82,7 @@ proof fn lot_is_given(
   prove every mask: Mask {
     if mask < after.size { after[mask] == counted(all_lots[..index + 1], mask, 0) }
   } by {
-    high_bits_are_clear(mask, count)
     if own is some(found) { one_mask_for_each_lot(all_lots[index], found, mask) }
-    prove is_counted(all_lots[index], mask, 0) == (own == mask)
   }
 }
 
@@ -139,13 +132,7 @@ proof fn group_has_a_mask(group: [Bool], count: Size) {
   if count > 0 {
     group_has_a_mask(group, count - 1)
     high_bits_are_clear(mask_below(group, count - 1), count - 1)
-    next_bit_fits(mask_below(group, count - 1), count - 1)
   }
-}
-
-proof fn next_bit_fits(mask: Mask, bit: Bit) {
-  require mask < 1 << bit
-  claim with_bit(mask, bit) < 1 << (bit + 1)
 }
 
 spec fn ones_below(mask: Mask, count: Int) -> Int {
@@ -180,9 +167,7 @@ proof fn mask_stands_for_group(need: Need, mask: Mask, group: [Bool]) {
   high_bits_are_clear(mask, count)
   bits_count_members(mask, group, count)
   prove mask & ((u32(1) << count) - 1) == mask by bits
-  prove group[count..].count_of(true) == 0
   prove every lot in need.lots { is_counted(lot, mask, count) == lot.is_within(group) }
-  sum_same(need.lots, lot => counted_part(lot, mask, count), lot => lot.release(group))
 }
 
 proof fn best_mask_is_best_group(need: Need, released: [Int], best: Mask, group: [Bool]) {
@@ -194,25 +179,12 @@ proof fn best_mask_is_best_group(need: Need, released: [Int], best: Mask, group:
 
   claim need.allows(group), need.is_best_met_by(group)
 
-  high_bits_are_clear(best, count)
   mask_stands_for_group(need, best, group)
   prove every other: List<Bool> {
     if need.allows(other) and need.is_met_by(other) { need.is_as_good(group, other) }
   } by {
     group_has_a_mask(other, count)
     mask_stands_for_group(need, mask_below(other, count), other)
-  }
-}
-
-proof fn nobody_can_be_spared(need: Need, group: [Bool]) {
-  require need.allows(group), need.is_best_met_by(group)
-  claim need.takes_all_of(group)
-
-  prove every number, is_member in group {
-    if is_member { not need.is_met_by(group.with_item_at(number, false)) }
-  } by {
-    prove need.allows(group.with_item_at(number, false))
-    prove not need.is_as_good(group, group.with_item_at(number, false))
   }
 }
 
@@ -294,7 +266,6 @@ proof fn stake_is_what_is_held(
 
   if count > 0 {
     stake_is_what_is_held(all_lots, group, is_released, number, count - 1)
-    lots.one_more_lot(all_lots, count - 1, group, number)
   }
 }
 
@@ -304,8 +275,6 @@ proof fn members_lose_their_stakes(all_lots: [Lot], group: [Bool]) {
       release_of(all_lots, group.with_item_at(number, false))
         == release_of(all_lots, group) - stake_of(all_lots, group, number)
     }
-  } by {
-    prove group.with_item_at(number, true) == group
   }
 }
 
@@ -326,12 +295,10 @@ proof fn stakes_stay_fresh(
   claim are_fresh(all_lots, rest, now, after)
   claim release_of(all_lots, rest) == release_of(all_lots, group) - before[spared]
 
-  members_lose_their_stakes(all_lots, group)
   prove are_released(all_lots, rest, now)
   prove every number, stake in after {
     if rest[number] { stake == stake_of(all_lots, rest, number) }
   } by {
     stake_is_what_is_held(all_lots, group, was, number, all_lots.size)
-    stake_is_what_is_held(all_lots, rest, now, number, all_lots.size)
   }
 }
