@@ -56,6 +56,14 @@ run close before 2 3 4 5 6 7 8
 expect_text "released $((7 * private)) $((7 * swapped))"
 expect_text "others use part of $((large - 4096)) 0"
 
+# The shared pages and the large one are only released if all eight close.
+run free before $((7 * private + 1)) helper
+expect_text "released $((8 * private + shared + large)) $((8 * swapped))"
+expect_text "1 helper $((private + shared + large))"
+
+run free before $((private + 1)) helper
+expect_text "Closing 1 helper 2 helper would release $((2 * private)) bytes"
+
 run growth before after
 expect_text "mapped private pages +$((8 * 10000 * 4096)) 0"
 expect_text "total +$((8 * 10000 * 4096)) 0"
@@ -63,7 +71,8 @@ expect_text "total +$((8 * 10000 * 4096)) 0"
 # The decoder leaves lines that end like this to the parser, so each becomes a mapping and is walked.
 # That compares the zones, on real threads, with the plain code. So does reading from a pipe.
 for name in before after; do sed 's/4K$/4K 0001/' $name > $name.plain; done
-for command in 'processes FIRST' 'regions FIRST' 'close FIRST 1 4 5' 'growth FIRST SECOND'; do
+for command in 'processes FIRST' 'regions FIRST' 'close FIRST 1 4 5' 'free FIRST 12G helper' \
+  'growth FIRST SECOND'; do
   run $(echo "$command" | sed 's/FIRST/before.plain/; s/SECOND/after.plain/')
   "$PROGRAM" $(echo "$command" | sed 's/FIRST/before/; s/SECOND/after/') | cmp - raw
   cat before | "$PROGRAM" $(echo "$command" | sed 's/FIRST/-/; s/SECOND/after/') | cmp - raw
