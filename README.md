@@ -2,18 +2,20 @@
 
 A game and its helper processes can report more memory than the phone has, because each one counts
 the pages that they share. `whoowns` walks their simulated page tables, divides shared pages fairly,
-shows what closing any group of them would release, and explains the growth between two captures.
+shows what closing any group of them would release, finds which to close to free an amount, and
+explains the growth between two captures.
 
     stet build -o tmp/whoowns
 
     tmp/whoowns processes examples/menu.capture
     tmp/whoowns regions examples/menu.capture web
     tmp/whoowns close examples/menu.capture ads 523
+    tmp/whoowns free examples/menu.capture 100M ads web
     tmp/whoowns growth examples/menu.capture examples/video-ad.capture
 
 A capture is a file, or `-` for standard input. A process is a pid, or a name, which stands for every
 process that has it. The exit code is 1 for a bad capture, 2 for a bad argument or a file that can't
-be read, and 3 if output was lost.
+be read, 3 if output was lost, and otherwise 4 if the candidates of `free` aren't enough.
 
 ## What the figures mean
 
@@ -46,6 +48,38 @@ what's held because it's the rest of a large page that another process uses part
 `growth` compares each process's pages at each virtual address. It puts every change in a
 proportional share down to a region and a cause, such as new private pages, swapping, a copy on
 write, or another process letting go of a shared page.
+
+## Freeing an amount
+
+`free CAPTURE AMOUNT PROCESS...` chooses which of the named processes, the *candidates*, to close. All
+others stay open. AMOUNT is decimal digits, optionally followed by `K`, `M` or `G` (powers of 1,024),
+from 1 byte to 2^62 bytes. A group is enough if `close` would release that much RAM for it, so swap
+and what's held in large pages don't count.
+
+In the example above, ads alone releases 20 MiB and web 38, so 100 MiB takes both:
+
+    Closing 522 ads, 523 web would release 144,703,488 bytes (138.0 MiB) of RAM and 4,194,304 bytes (4.0 MiB) of swap.
+
+                                                         RAM       SWAP
+    released                                     144,703,488  4,194,304
+    still used by other processes                100,925,440          0
+    held in large pages that others use part of            0          0
+    total that the group maps                    245,628,928  4,194,304
+
+    PROCESS  LESS IF IT STAYS
+    523 web       123,731,968
+    522 ads       104,857,600
+
+That's what `close` prints for the group, and then how much less RAM is released if just one member
+stays open.
+
+- **With up to 20 candidates,** it chooses the fewest that are enough. A tie goes to the group that
+  releases most RAM, and then to the one with the lower pid at the first difference.
+- **With more than 20,** it starts from them all, and spares the one whose staying open leaves most RAM
+  released, or the highest pid on a tie. It repeats that with fresh figures while the rest are enough.
+  A smaller group may exist, and the answer says so.
+- **If all the candidates aren't enough,** it prints what `close` does for them all, how much more each
+  other process would release by closing too (leaving out zeros), and the shortfall. It exits with 4.
 
 ## Captures
 
@@ -107,11 +141,27 @@ Four million 16K pages take 0.9 s and 250 MB that way. `growth` takes the most m
 that mix the two kinds finely, four million mappings each have taken 1.1 GB. Regions cost more than
 mappings do, and two million of them take 1.3 GB.
 
+**`free`** divides RAM into *lots*, each of which is released only if all of its holders close
+(`holdings`), and chooses from those (`choice`). These times are from a machine on which
+`close tmp/before helper1` takes 80 ms.
+
+| Candidates | Time | Memory |
+|-|-|-|
+| 20 of the busy phone's helpers | 0.25 s | 95 MB |
+| All 39 | 0.7 s | 180 MB |
+| 1,000, with a hundred scattered pages each | 0.05 s | 20 MB |
+| 1,000, with a hundred long mappings each that overlap most of the others' | 3.6 s | 780 MB |
+| 100,000, with two mappings each | 7 s | 100 MB |
+
+Sparing looks at every candidate in each round, so its time grows with the square of their number.
+Finely cut mappings cost `free` up to about twice what they cost `close`. If 100,000 long mappings
+nearly all overlap each other, at different edges, `close` takes 13 s and `free` 22 s.
+
 ## What's proved, and what isn't
 
 src/ownership.stet says what each figure means, one byte at a time. The main claims are on
-`usage.survey`, which `processes` and `regions` call, and on `release.if_closed`, which `close` calls.
-Their lemmas are in src/proofs/.
+`usage.survey`, which `processes` and `regions` call, on `release.if_closed`, which `close` calls, and
+on `freeing.plan` and `choice.Need.choose`, which `free` calls. Their lemmas are in src/proofs/.
 
 **Proved,** for every capture, with its single pages and its other mappings together:
 - The proportional shares add up exactly to the bytes of RAM that any process maps, and the swap
@@ -122,6 +172,9 @@ Their lemmas are in src/proofs/.
 - Dealing gives each user of a shared page an equal part of it, to within a byte.
 - A byte is called releasable only if every process that maps it is in the group. The figures for
   what's released, still used and held are exact.
+- A group that `free` offers has only candidates, and releases the amount by `close`'s rules. Its
+  figures for what's released, still used and held are exact.
+- `free` says "Not enough" only when no group of the candidates is enough.
 - None of the counters that are packed into one word carries into another, in any command. That's
   the tallies of a zone's users, and the accounts of what a stretch is charged.
 
@@ -130,6 +183,9 @@ Their lemmas are in src/proofs/.
   block is proved to lose none, but reading the text and printing the tables are only tested.
 - They cover the runs that finish. A bug could still stop one, as an account would if it were given
   more than the 65,535 pages that a block can have.
+- For `free`, the rest is proved of the lots that were found: no member can be spared, and each
+  process's "less" or "more" is the difference that it makes. With up to 20 candidates, no smaller
+  group is enough, and none of the same size releases more. Finding the lots is only tested.
 - For `growth`, they cover the users and shares of the mappings that are walked, the share of a single
   page given its users and rank, and each step of a tally. Its figures as a whole aren't proved.
 
@@ -141,6 +197,7 @@ Their lemmas are in src/proofs/.
   The proofs rely on that check.
 - In `processes` and `regions`, the bytes in use, which are counted separately, equal the total of
   the shares.
+- In `free`, the group's lots add up to the RAM that `close` releases for it.
 - In `growth`, the causes add up to the change in the bytes in use.
 
 **Only tested:**
@@ -148,13 +205,16 @@ Their lemmas are in src/proofs/.
   These match a slow model that looks at one 4K page at a time, on generated machines with aliases,
   large pages and swap, and so do the proved figures. Each process's growth is also compared with the
   change in its proved share.
+- The lots give the same figures as `close`, for every group of the candidates on such machines. The
+  whole answer of `free`, with its ties, its order of sparing and its rows, matches a slow search that
+  asks `close` about each group.
 - The decoder gives the same capture and the same errors as reading a line at a time, in many styles,
   with damage, and wherever the text is cut into chunks.
 - A capture that breaks the format or is cut short is refused. There's no checksum, so damage that
   leaves a valid capture isn't noticed.
 - A file that changes while it's read is refused, so that two captures are never mixed. That goes by
   its size and modification time, and doesn't cover a pipe or standard input that's partly read.
-- Finding the processes that the command line names.
+- Finding the processes that the command line names, and reading its amount.
 - Each command's output, on the examples and on four million mappings. `processes` and `regions` are
   also run on a page with 65,534 users and `growth` on one with 1,022, which are the most that their
-  tallies count, and each with one user more.
+  tallies count, and each with one user more. `free` is also run with 1,000 candidates.
