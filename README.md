@@ -154,7 +154,7 @@ mappings do, and two million of them take 1.3 GB.
 | 100,000, with two mappings each | 7 s | 100 MB |
 
 Sparing looks at every candidate in each round, so its time grows with the square of their number.
-Finely cut mappings cost `free` up to about twice what they cost `close`. If 100,000 long mappings
+Finely cut mappings take many steps here too, and more than in `close`. If 100,000 long mappings
 nearly all overlap each other, at different edges, `close` takes 13 s and `free` 22 s.
 
 ## What's proved, and what isn't
