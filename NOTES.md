@@ -15,6 +15,9 @@ None.
    has no member that could be spared. With up to 20 candidates, no smaller group is enough.
 9. `free` says "Not enough" only when no group of the candidates is enough.
 10. Every figure of `free` agrees with `close` on the same capture, with aliases, large pages and swap.
+11. `--region` only chooses what's counted. It never changes a row of `regions`, or which of `close`'s
+    rows a byte is in.
+12. Choosing every name in the capture gives the same figures as leaving `--region` out.
 
 ## Other rules
 The owner has settled these five:
@@ -25,6 +28,12 @@ The owner has settled these five:
 - A capture has no checksum, so damage that leaves it valid gives wrong figures with no warning.
 
 The rest are our own choices:
+- `close --region` counts a byte once if any member maps it in a chosen region, even as an alias that
+  another region pays for in `regions`. So the figures for separate names can overlap.
+- With `--region`, the group still closes whole. Its other regions keep nothing in use, but a large page
+  in one of them can hold a chosen byte, as it does without the option.
+- The word after `--region` is the name, even if it starts with a dash. An unknown process is reported
+  before an unknown region, and of several unknown regions, the first.
 - `free` checks its amount before it reads the capture, so a bad amount is the error that's reported
   if both are bad. An amount may have leading zeros.
 - "Not enough" is an answer, so `free` prints nothing on standard error with exit code 4.
