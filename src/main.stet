@@ -7,6 +7,7 @@ import ./capture { Capture, Pid }
 import ./input { LoadError, Named }
 import ./parser
 import ./report
+import ./scope { Scope }
 
 // Shows who owns the memory in a capture of page tables. A capture is a file, or - for standard
 // input, and a process is a pid or a name.
@@ -15,16 +16,22 @@ import ./report
 // or G, as in `whoowns free menu.capture 100M ads web`. With up to 20 candidates it finds the
 // fewest, and with more a smaller group may exist. It exits with 4 if they aren't enough.
 type Command =
-  | processes(capture: cli.FileOrDash)                     // show what each process uses
-  | regions(capture: cli.FileOrDash, process: List<Text>)  // show what each region uses
-  | close(capture: cli.FileOrDash, process: Group)         // show what closing these would release
+  | processes(capture: cli.FileOrDash)  // show what each process uses
+  // show what each region uses
+  | regions(capture: cli.FileOrDash, process: List<Text>, Narrowing)
+  | close(capture: cli.FileOrDash, process: Group)  // show what closing these would release
   // find which of these to close to release an amount
   | free(capture: cli.FileOrDash, amount: cli.AnyText, process: Group)
   | growth(before: cli.FileOrDash, after: cli.FileOrDash)  // explain what changed
 
 type Group = List<Text> where it.size > 0
 
+data Narrowing {
+  names: List<cli.AnyText>,  // count only the regions that have exactly this name
+}
+
 Command is cli.Cli
+Narrowing is cli.Cli { names as "--region NAME" }
 
 table Fault    | exit_code: u8 {
   bad_capture  | 1
@@ -67,6 +74,23 @@ fn find_processes(capture: Capture, words: [Text]) -> Set<Pid> {
   found
 }
 
+fn find_scope(capture: Capture, narrowing: Narrowing) -> Scope {
+  if narrowing.names.is_empty() { return :everything }
+
+  names = narrowing.names.map(name => name.text())
+  scope = Scope.only(Set.of(names))
+  var found = Set<Text>()
+  for region in capture.regions {
+    if scope.has(region) { found.add(region.name) }
+  }
+
+  if names.first_where(name => not found.has(name)) is some(unknown) {
+    fail Failure { fault: :bad_argument, message: "the capture has no region \"{unknown}\"" }
+  }
+
+  scope
+}
+
 const max_amount = 1 << 62
 
 fn parse_amount(word: [u8]) -> Int? {
@@ -86,7 +110,7 @@ fn answer(command: Command) -> Answer {
   text = match command {
     :processes(file) =>
       report.processes(input.load(Named { name: file.text(), path: file.path() }, :process))
-    :regions(file, words) => {
+    :regions(file, words, narrowing) => {
       capture = input.load(Named { name: file.text(), path: file.path() }, :region)
       chosen = if words.is_empty() {
         Set.of(capture.pids())
@@ -94,7 +118,7 @@ fn answer(command: Command) -> Answer {
         find_processes(capture, words)
       }
 
-      report.regions(capture, chosen)
+      report.regions(capture, chosen, find_scope(capture, narrowing))
     }
     :close(file, words) => {
       capture = input.load(Named { name: file.text(), path: file.path() }, :process)

@@ -6,6 +6,7 @@ import ./freeing { Stake }
 import ./growth { Change }
 import ./pairing { Paired }
 import ./release { Release }
+import ./scope { Scope }
 import ./tables { Table }
 import ./usage { Usage }
 
@@ -25,7 +26,7 @@ pub fn processes(take capture: Capture) -> Text {
   table.text() + "\nIn use: {describe(survey.in_use)}.\n"
 }
 
-pub fn regions(take capture: Capture, chosen: Set<Pid>) -> Text {
+pub fn regions(take capture: Capture, chosen: Set<Pid>, scope: Scope) -> Text {
   proved require capture.is_well_formed()
 
   (labels, listed) = (labels_of(capture), copy capture.regions)
@@ -34,7 +35,7 @@ pub fn regions(take capture: Capture, chosen: Set<Pid>) -> Text {
   var table = Table(["PROCESS", "REGION", "ADDRESSES"] + usage_headings, label_columns: 3)
   var total = Usage {}
   for index, region in listed {
-    if not chosen.has(region.pid) { continue }
+    if not chosen.has(region.pid) or not scope.has(region) { continue }
     used = survey.by_region[index]
     table.add([label_in(labels, region.pid), region.name, addresses[index]], usage_figures(used))
     total.add(used)
