@@ -87,6 +87,15 @@ pub data Stretch {
   pages: Pages,           // empty once they've been put in a block
 }
 
+// Returns the stretch that a block's page is charged to.
+pub inline fn stretch_of(block: Block<u8>, at: Size) -> Size {
+  claim block.first_account <= result < block.first_account + block.account_count
+
+  tag = block.tags.get(at) else 0
+  if tag >= block.account_count { panic("a tag should be one of its block's stretches") }
+  block.first_account + tag
+}
+
 // A page of a stretch that has to become a mapping after all. A block doesn't keep addresses,
 // so a page from one gets a *stand-in*, whose address only puts it in order among the mappings.
 pub data Stray { stretch: Size, virtual: Virtual, frame: Frame, is_stand_in: Bool }
@@ -153,6 +162,11 @@ pub fn Capture.pids(self) -> List<Pid> { @names.keys().sorted() }
 // Only blocks and mappings are counted, so a page that was left in its stretch would be lost.
 pub fn Capture.has_sorted_its_pages(self) -> Bool {
   @stretches.all(stretch => stretch.pages.offsets.is_empty())
+}
+
+// Whether it was read in enough detail to tell which region each single page is in.
+pub fn Capture.has_tagged_its_pages(self) -> Bool {
+  @blocks.all(block => block.account_count == 1 or not block.tags.is_empty())
 }
 
 pub fn Capture.has_process(self, pid: Pid, name: Str) -> Bool {

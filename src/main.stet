@@ -7,10 +7,14 @@ import ./capture { Capture, Pid }
 import ./input { LoadError, Named }
 import ./parser
 import ./report
+import ./scanner { Detail }
 import ./scope { Scope }
 
 // Shows who owns the memory in a capture of page tables. A capture is a file, or - for standard
 // input, and a process is a pid or a name.
+//
+// regions and close take --region NAME, to count only the regions that have exactly that name, as
+// in `whoowns close menu.capture ads web --region heap`. Repeat it to choose several names.
 //
 // free chooses which of the processes to close to release an amount of RAM, in bytes or with K, M
 // or G, as in `whoowns free menu.capture 100M ads web`. With up to 20 candidates it finds the
@@ -19,7 +23,8 @@ type Command =
   | processes(capture: cli.FileOrDash)  // show what each process uses
   // show what each region uses
   | regions(capture: cli.FileOrDash, process: List<Text>, Narrowing)
-  | close(capture: cli.FileOrDash, process: Group)  // show what closing these would release
+  // show what closing these would release
+  | close(capture: cli.FileOrDash, process: Group, Narrowing)
   // find which of these to close to release an amount
   | free(capture: cli.FileOrDash, amount: cli.AnyText, process: Group)
   | growth(before: cli.FileOrDash, after: cli.FileOrDash)  // explain what changed
@@ -120,9 +125,10 @@ fn answer(command: Command) -> Answer {
 
       report.regions(capture, chosen, find_scope(capture, narrowing))
     }
-    :close(file, words) => {
-      capture = input.load(Named { name: file.text(), path: file.path() }, :process)
-      report.closing(capture, find_processes(capture, words))
+    :close(file, words, narrowing) => {
+      detail: Detail = if narrowing.names.is_empty() { :process } else { :region }
+      capture = input.load(Named { name: file.text(), path: file.path() }, detail)
+      report.closing(capture, find_processes(capture, words), find_scope(capture, narrowing))
     }
     :free(file, amount, words) => {
       bytes = parse_amount(amount.text()) else fail Failure {

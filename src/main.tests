@@ -140,11 +140,77 @@ test "regions lists only the regions that have a chosen name" with scenarios {
   })
 }
 
+test "close counts only what the group maps in the chosen regions" with scenarios {
+  with_tool(() => {
+    write_file("phone", named_regions)
+    expect run_command("close phone ads web --region heap") == printed("""
+      Closing 522 ads, 523 web would release 6,332,416 bytes (6.0 MiB) of RAM and 2,097,152 bytes (2.0 MiB) of swap.
+
+                                                         RAM       SWAP
+      released                                     6,332,416  2,097,152
+      still used by other processes                        0          0
+      held in large pages that others use part of          0          0
+      total that the group maps                    6,332,416  2,097,152
+
+      Counting only: heap.
+      """)
+    expect run_command(
+      "close phone --region libwebview.so --region heap 523 --region libwebview.so"
+    )
+      == printed("""
+        Closing 523 web would release 5,283,840 bytes (5.0 MiB) of RAM and 2,097,152 bytes (2.0 MiB) of swap.
+
+                                                            RAM       SWAP
+        released                                      5,283,840  2,097,152
+        still used by other processes                 5,242,880          0
+        held in large pages that others use part of           0          0
+        total that the group maps                    10,526,720  2,097,152
+
+        Counting only: libwebview.so, heap.
+        """)
+    expect run_command("close phone game --region 'frame buffers'") == printed("""
+      Closing 410 game would release 2,097,152 bytes (2.0 MiB) of RAM and 0 bytes (0.0 MiB) of swap.
+
+                                                         RAM  SWAP
+      released                                     2,097,152     0
+      still used by other processes                  524,288     0
+      held in large pages that others use part of  1,572,864     0
+      total that the group maps                    4,194,304     0
+
+      Counting only: frame buffers.
+      """)
+    expect run_command("close phone game --region 'heap 2'") == printed("""
+      Closing 410 game would release 0 bytes (0.0 MiB) of RAM and 0 bytes (0.0 MiB) of swap.
+
+                                                   RAM  SWAP
+      released                                       0     0
+      still used by other processes                  0     0
+      held in large pages that others use part of    0     0
+      total that the group maps                      0     0
+
+      Counting only: heap 2.
+      """)
+  })
+}
+
+test "choosing every name gives the same figures as leaving the option out" with scenarios {
+  with_tool(() => {
+    names = Set.of(helpers.parse(menu).regions.map(region => region.name)).keys()
+    options = names.map(name => "--region '{name}'").join(" ")
+    group = each("game", "ads", "web", "ads web", "game ads web")
+    expect run_command("regions menu {group} {options}") == run_command("regions menu {group}")
+    whole = run_command("close menu {group}").stdout
+    expect run_command("close menu {group} {options}")
+      == printed("{whole}\nCounting only: {names.join(", ")}.")
+  })
+}
+
 test "a region's name has to be whole, with the same capitals" with scenarios {
   with_tool(() => {
     write_file("phone", named_regions)
+    command = each("regions phone", "close phone web")
     for name in ["libwebview", "Heap", "lib*", "web", "-x"] {
-      expect run_command("regions phone --region heap --region {name}")
+      expect run_command("{command} --region heap --region {name}")
         == refused(2, "the capture has no region \"{name}\"")
     }
   })

@@ -2,11 +2,12 @@
 part proofs/page_release
 
 import parallel
-import ./capture { Amount, Capture, Pid, Store, Stray, are_sorted, min_page_size }
+import ./capture { Amount, Capture, Pid, Store, Stray, are_sorted, min_page_size, stretch_of }
 import ./counting_sort { sort_by_small_key }
 import ./coverage { Coverage }
 import ./pages { Frame, frame_count, store_of_frame }
-import ./zones { Band, Zone, band_count, slot_count }
+import ./scope { Scope, by_group, by_survivor }
+import ./zones { Band, Block, Segment, Zone, band_count, slot_count }
 
 // The figures leave out the strays. No other single page is part of a large one, so none is pinned.
 pub data PageRelease {
@@ -15,15 +16,18 @@ pub data PageRelease {
   strays: List<Stray> = [],  // in order of stretch
 }
 
-// A slot's mark has a bit for each of these.
-const by_group: u8 = 1
-const by_survivor: u8 = 2
+// A slot's mark has the sides of its pages, and this bit if they're strays.
 const stray_mark: u8 = 4
 
 // A mark doesn't count processes, so a zone can't have too many.
 pub const max_processes = Size.largest()
 
-pub fn if_closed(capture: Capture, coverage: Coverage, group: Set<Pid>) -> PageRelease {
+pub fn if_closed(
+  capture: Capture,
+  coverage: Coverage,
+  group: Set<Pid>,
+  scope: Scope,
+) -> PageRelease {
   spec job = Job { capture, coverage, group }
   proved require capture.is_well_formed()
   claim result.is_of(job, 0, frame_count) and are_sorted(result.strays)
@@ -34,7 +38,7 @@ pub fn if_closed(capture: Capture, coverage: Coverage, group: Set<Pid>) -> PageR
     return total
   }
 
-  sides = capture.blocks.map(block => side_of(group, block.pid))
+  sides = sides_of(capture, group, scope)
   members: ProofOnly<Set<Pid>> = proof_only(group)
   bands = zones.bands_of(capture.blocks, band_count)
   parts = parallel.map(bands, band => release_of_band(capture, coverage, sides, band, members))
@@ -58,8 +62,14 @@ pub fn if_closed(capture: Capture, coverage: Coverage, group: Set<Pid>) -> PageR
   total
 }
 
-fn side_of(group: Set<Pid>, pid: Pid) -> u8 {
-  if group.has(pid) { by_group } else { by_survivor }
+// Returns what each stretch's pages are marked with.
+fn sides_of(capture: Capture, group: Set<Pid>, scope: Scope) -> List<u8> {
+  var sides = List.filled(capture.stretches.size, u8(0))
+  for region in capture.regions {
+    sides[region.first_stretch..region.end_stretch].fill(scope.role_of(region, group).side)
+  }
+
+  sides
 }
 
 fn PageRelease.add(edit self, other: PageRelease) {
@@ -70,7 +80,6 @@ fn PageRelease.add(edit self, other: PageRelease) {
   @strays.extend(other.strays)
 }
 
-// `sides` has the bit that each block's pages are marked with.
 fn release_of_band(
   capture: Capture,
   coverage: Coverage,
@@ -129,10 +138,9 @@ simd fn release_of_zone(
 
     spec (marks_before, strays_before) = (marks, found.strays)
     zone.prefetch_after(index, capture.blocks)
-    block = capture.blocks[segment.block]
-    slots = segment.slots_in(block)
-    if mark_all(edit marks, slots, sides[segment.block]) {
-      add_strays(edit found.strays, capture, block.first_account, zone.first_frame, slots, marks)
+    spec slots = segment.slots_in(capture.blocks[segment.block])
+    if mark_segment(edit marks, segment, capture.blocks[segment.block], sides) {
+      add_strays(edit found.strays, capture, segment, zone.first_frame, marks)
     }
 
     proof segment_is_marked(
@@ -145,6 +153,27 @@ simd fn release_of_zone(
   found.shared.add(store_of_frame(zone.first_frame), Int(shared) * min_page_size)
   proof zone_is_counted(job, zone, marks, found)
   found
+}
+
+// Returns whether any of its pages is a stray.
+inline fn mark_segment(
+  edit marks: [u8; slot_count],
+  segment: Segment,
+  block: Block<u8>,
+  sides: [u8],
+) -> Bool {
+  slots = segment.slots_in(block)
+  if block.tags.is_empty() {
+    return mark_all(edit marks, slots, sides[block.first_account])
+  }
+
+  var met: u8 = 0
+  for at, slot in slots {
+    met |= marks[slot]
+    marks[slot] |= sides[stretch_of(block, segment.start + at)]
+  }
+
+  met >= stray_mark
 }
 
 // Returns whether any of these slots is a stray's.
@@ -168,22 +197,15 @@ fn mark_all(edit marks: [u8; slot_count], slots: [u16], side: u8) -> Bool {
 fn add_strays(
   edit strays: List<Stray>,
   capture: Capture,
-  stretch: Size,
+  segment: Segment,
   first_frame: Frame,
-  slots: [u16],
   marks: [u8; slot_count],
 ) {
-  claim every pid: Pid {
-    every frame: Frame {
-      has_stray(capture, strays, pid, frame)
-        == (has_stray(capture, old strays, pid, frame)
-          or (capture.stretches.get(stretch)?.pid == pid
-            and is_stray_among(slots, marks, frame - first_frame)))
+  block = capture.blocks[segment.block]
+  for at, slot in segment.slots_in(block) {
+    if marks[slot] >= stray_mark {
+      strays.push(capture.stray(stretch_of(block, segment.start + at), first_frame + slot))
     }
-  }
-
-  for slot in slots {
-    if marks[slot] >= stray_mark { strays.push(capture.stray(stretch, first_frame + slot)) }
   }
 }
 

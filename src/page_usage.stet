@@ -8,7 +8,9 @@ import parallel
 import ./accounts {
   Account, Charge, are_sound, charge_of_page, figure_in, halves_for, join_halves, total_in,
 }
-import ./capture { Amount, Capture, Pid, Store, Stray, Stretch, are_sorted, min_page_size }
+import ./capture {
+  Amount, Capture, Pid, Store, Stray, Stretch, are_sorted, min_page_size, stretch_of,
+}
 import ./counting_sort { sort_by_small_key }
 import ./coverage { Coverage }
 import ./ownership { Figure, pid_limit }
@@ -231,14 +233,6 @@ inline fn count_segment(
 }
 
 inline fn with_user(tally: Tally, latest: Tally) -> Tally { latest | (u32(users_in(tally)) + 1) }
-
-inline fn stretch_of(block: Block<u8>, at: Size) -> Size {
-  claim block.first_account <= result < block.first_account + block.account_count
-
-  tag = block.tags.get(at) else 0
-  if tag >= block.account_count { panic("a tag should be one of its block's stretches") }
-  block.first_account + tag
-}
 
 fn divide(
   capture: Capture,

@@ -6,6 +6,7 @@ import ./coverage { Coverage }
 import ./ownership { Closing, Outcome, bytes_where, covers }
 import ./page_release { Job, PageRelease }
 import ./pages { Frame, is_on_frame }
+import ./scope { Role, Scope, by_group, by_survivor }
 import ./spans { Spans }
 
 // These three divide up the memory that the group maps.
@@ -18,15 +19,20 @@ pub data Release {
 pub fn Release.mapped(self) -> Amount { @released.plus(@shared).plus(@pinned) }
 
 type Mark {
-  page_bits: u8 = 0,      // of the largest page that the group has here, or 0 if it has none
-  is_kept: Bool = false,  // whether a process outside the group maps the span
+  page_bits: u8 = 0,  // of the largest page that the group has here, or 0 if it has none
+  sides: u8 = 0,      // of the regions that map the span. A Bool for each would slow the marking.
 } where page_bits <= 52
+
+inline fn Mark.is_kept(self) -> Bool { @sides & by_survivor != 0 }
+inline fn Mark.is_counted(self) -> Bool { @sides & by_group != 0 }
 
 data Extent { start: Location, end: Location }
 
-pub fn if_closed(take capture: Capture, group: Set<Pid>) -> Release {
+// The whole group closes, whatever the scope is. That only chooses which bytes are counted.
+pub fn if_closed(take capture: Capture, group: Set<Pid>, scope: Scope = :everything) -> Release {
   spec closing = Closing { capture: old capture, group }
   require capture.has_sorted_its_pages()
+  require scope is :everything or capture.has_tagged_its_pages()
   proved require capture.is_well_formed()
 
   // Each figure is exactly the number of bytes that have its outcome.
@@ -40,9 +46,9 @@ pub fn if_closed(take capture: Capture, group: Set<Pid>) -> Release {
 
   coverage = Coverage.for_singles_of(capture)
   spec job = Job { capture, coverage, group }
-  found = page_release.if_closed(capture, coverage, group)
+  found = page_release.if_closed(capture, coverage, group, scope)
   capture.keep_strays(found.strays)
-  rest = release_of_mappings(capture, group)
+  rest = release_of_mappings(capture, group, scope)
   proof singles.strays_leave_the_rest(job.singles(), found.strays, capture)
 
   release = Release {
@@ -74,13 +80,13 @@ pub spec fn Release.is_right(self, closing: Closing) -> Bool {
 }
 
 // This takes one pass over the mappings, and then sweeps the spans.
-fn release_of_mappings(capture: Capture, group: Set<Pid>) -> Release {
+fn release_of_mappings(capture: Capture, group: Set<Pid>, scope: Scope) -> Release {
   spec closing = Closing { capture, group }
   proved require capture.blocks.is_empty()
   claim result.is_right(closing)
 
   spans = Spans(capture.mappings)
-  marks = mark_spans(capture, spans, group)
+  marks = mark_spans(capture, spans, group, scope)
   var release = Release {}
   proof sweep_starts(closing, spans)
 
@@ -93,7 +99,7 @@ fn release_of_mappings(capture: Capture, group: Set<Pid>) -> Release {
 
     spec before = release
     extent = Extent { start: spans.edges[span], end: spans.edges[span + 1] }
-    if mark.is_kept {
+    if mark.is_kept() {
       unkept.start = extent.end
     } else if span >= next_kept {
       (next_kept, unkept.end) = find_kept(spans, marks, span)
@@ -112,7 +118,7 @@ fn find_kept(spans: Spans, marks: [Mark], span: Size) -> (Size, Location) {
   claim ends_unkept(spans, marks, span, result.0, result.1)
 
   for later in span..marks.size {
-    if marks[later].is_kept { return (later, spans.edges[later]) }
+    if marks[later].is_kept() { return (later, spans.edges[later]) }
   }
 
   (marks.size, 2 * physical_limit)
@@ -121,9 +127,9 @@ fn find_kept(spans: Spans, marks: [Mark], span: Size) -> (Size, Location) {
 inline fn Release.add_span(edit self, extent: Extent, mark: Mark, unkept: Extent) {
   claim adds_span(old self, self, extent, mark, unkept)
 
-  if mark.page_bits == 0 { return }
+  if not mark.is_counted() { return }
   (store, size) = (store_of(extent.start), extent.end - extent.start)
-  if mark.is_kept {
+  if mark.is_kept() {
     @shared.add(store, size)
   } else {
     freed = releasable_part(extent, 1 << mark.page_bits, unkept)
@@ -133,7 +139,7 @@ inline fn Release.add_span(edit self, extent: Extent, mark: Mark, unkept: Extent
 }
 
 // Pages are aligned, so the largest one at a span contains all the others that are there.
-fn mark_spans(capture: Capture, spans: Spans, group: Set<Pid>) -> List<Mark> {
+fn mark_spans(capture: Capture, spans: Spans, group: Set<Pid>, scope: Scope) -> List<Mark> {
   spec closing = Closing { capture, group }
   proved require are_spans_of(capture, spans)
   claim are_marked(closing, spans, result)
@@ -143,13 +149,13 @@ fn mark_spans(capture: Capture, spans: Spans, group: Set<Pid>) -> List<Mark> {
     // The marks are right for the regions before this one.
     invariant are_marked_up_to(closing, spans, marks, number, 0)
 
-    is_closing = group.has(region.pid)
+    role = scope.role_of(region, group)
     proof region_starts(closing, spans, marks, number)
     for index in region.first_mapping..region.end_mapping {
       spec before = marks
       spans.prefetch_after(index, marks)
       (first, end) = spans.range_of(capture.mappings, index)
-      mark_range(edit marks, first, end, is_closing, capture.mappings[index].page_bits)
+      mark_range(edit marks, first, end, role, capture.mappings[index].page_bits)
       proof mapping_is_marked(closing, spans, before, marks, number, index, first, end)
     }
 
@@ -160,25 +166,18 @@ fn mark_spans(capture: Capture, spans: Spans, group: Set<Pid>) -> List<Mark> {
   marks
 }
 
-inline fn mark_range(
-  edit marks: [Mark],
-  first: Size,
-  end: Size,
-  is_closing: Bool,
-  page_bits: PageBits,
-) {
+inline fn mark_range(edit marks: [Mark], first: Size, end: Size, role: Role, page_bits: PageBits) {
   claim every span, mark in old marks {
-    marks[span] == if first <= span < end { mark.with_page(is_closing, page_bits) } else { mark }
+    marks[span] == if first <= span < end { mark.with_page(role, page_bits) } else { mark }
   }
 
-  for span in first..end { marks[span] = marks[span].with_page(is_closing, page_bits) }
+  for span in first..end { marks[span] = marks[span].with_page(role, page_bits) }
 }
 
-inline fn Mark.with_page(self, is_closing: Bool, page_bits: PageBits) -> Mark {
-  if is_closing {
-    Mark { ..self, page_bits: max(@page_bits, page_bits) }
-  } else {
-    Mark { ..self, is_kept: true }
+inline fn Mark.with_page(self, role: Role, page_bits: PageBits) -> Mark {
+  Mark {
+    page_bits: if role is :surviving { @page_bits } else { max(@page_bits, page_bits) },
+    sides: @sides | role.side,
   }
 }
 

@@ -45,11 +45,15 @@ pub fn regions(take capture: Capture, chosen: Set<Pid>, scope: Scope) -> Text {
   table.text()
 }
 
-pub fn closing(take capture: Capture, group: Set<Pid>) -> Text {
+pub fn closing(take capture: Capture, group: Set<Pid>, scope: Scope) -> Text {
   proved require capture.is_well_formed()
 
   members = group.keys().sorted().map(pid => label(capture, pid)).join(", ")
-  release_text(members, release.if_closed(capture, group))
+  text = release_text(members, release.if_closed(capture, group, scope))
+  match scope {
+    :everything => text
+    :only(names) => text + "\nCounting only: {names.keys().join(", ")}.\n"
+  }
 }
 
 fn release_text(members: Str, found: Release) -> Text {

@@ -37,6 +37,10 @@ pub spec fn PageRelease.is_of(self, job: Job, first: Int, end: Int) -> Bool {
   }
 }
 
+spec fn side_of(group: Set<Pid>, pid: Pid) -> u8 {
+  if group.has(pid) { by_group } else { by_survivor }
+}
+
 spec fn Job.has_sides(self, sides: [u8]) -> Bool {
   @capture.is_well_formed()
     and every index, block in @capture.blocks { sides.get(index) == side_of(@group, block.pid) }

@@ -31,7 +31,7 @@ spec fn is_mark_up_to(closing: Closing, mark: Mark, byte: Int, number: Int, inde
     }
   }
 
-  mark.is_kept == is_kept and (mark.page_bits == 0 or has_page) and not has_larger
+  mark.is_kept() == is_kept and (mark.page_bits == 0 or has_page) and not has_larger
 }
 
 spec fn are_marked_up_to(
@@ -49,7 +49,7 @@ spec fn are_marked_up_to(
 }
 
 spec fn is_mark(closing: Closing, mark: Mark, byte: Int) -> Bool {
-  mark.is_kept == closing.survivor_maps(byte)
+  mark.is_kept() == closing.survivor_maps(byte)
     and (mark.page_bits > 0) == closing.group_maps(byte)
     and (mark.page_bits == 0
       or (mark.page_bits >= 12 and closing.group_has_page(byte, mark.page_bits)))
@@ -108,7 +108,7 @@ proof fn mapping_is_marked(
   require every span, mark in before {
     marks[span]
       == if first <= span < end {
-        mark.with_page(closing.group.has(region.pid), mapping.page_bits)
+        mark.with_page(Scope.everything.role_of(region, closing.group), mapping.page_bits)
       } else {
         mark
       }
@@ -166,11 +166,11 @@ spec fn is_unkept_since(closing: Closing, start: Int, limit: Int) -> Bool {
 
 spec fn ends_unkept(spans: Spans, marks: [Mark], span: Size, kept: Size, end: Int) -> Bool {
   kept <= marks.size
-    and (every later in span..kept { not marks[later].is_kept })
+    and (every later in span..kept { not marks[later].is_kept() })
     and if kept == marks.size {
       end == 2 * physical_limit
     } else {
-      marks[kept].is_kept and spans.edges.get(kept) == end
+      marks[kept].is_kept() and spans.edges.get(kept) == end
     }
 }
 
@@ -178,7 +178,7 @@ spec fn ends_unkept(spans: Spans, marks: [Mark], span: Size, kept: Size, end: In
 spec fn bytes_of_span(extent: Extent, mark: Mark, unkept: Extent, outcome: Outcome) -> Int {
   size = extent.end - extent.start
   if mark.page_bits == 0 { return 0 }
-  if mark.is_kept {
+  if mark.is_kept() {
     return if outcome is :shared { size } else { 0 }
   }
 
@@ -275,7 +275,7 @@ proof fn held_unless_inside(closing: Closing, unkept: Extent, byte: Location, bi
 }
 
 proof fn largest_page_decides(closing: Closing, mark: Mark, unkept: Extent, byte: Location) {
-  require is_mark(closing, mark, byte), mark.page_bits > 0, not mark.is_kept
+  require is_mark(closing, mark, byte), mark.page_bits > 0, not mark.is_kept()
   require is_unkept(closing, unkept), unkept.start <= byte < unkept.end
   claim closing.outcome_of(byte)
     == if is_page_inside(byte, 1 << mark.page_bits, unkept) { :released } else { :pinned }
@@ -299,14 +299,14 @@ proof fn span_is_counted(
 ) {
   require extent.start < extent.end, outcome is not :unaffected
   require every byte in extent.start..extent.end { is_mark(closing, mark, byte) }
-  require mark.is_kept
+  require mark.is_kept()
     or (is_unkept(closing, unkept) and unkept.start <= extent.start and extent.end <= unkept.end)
 
   spec bytes = range_list(extent.start, extent.end)
   claim bytes.count(byte => closing.outcome_of(byte) == outcome)
     == bytes_of_span(extent, mark, unkept, outcome)
 
-  if mark.page_bits > 0 and mark.is_kept {
+  if mark.page_bits > 0 and mark.is_kept() {
     prove every byte in extent.start..extent.end { closing.outcome_of(byte) is :shared }
   } else if mark.page_bits > 0 {
     freed = releasable_part(extent, 1 << mark.page_bits, unkept)
@@ -344,13 +344,13 @@ proof fn sweep_goes_on(
   spec extent = Extent { start: spans.edges[span], end: spans.edges[span + 1] }
   spec mark = marks[span]
 
-  require mark.is_kept or (span < kept and ends_unkept(spans, marks, span, kept, unkept.end))
-  require mark.is_kept or is_unkept_since(closing, unkept.start, extent.start)
+  require mark.is_kept() or (span < kept and ends_unkept(spans, marks, span, kept, unkept.end))
+  require mark.is_kept() or is_unkept_since(closing, unkept.start, extent.start)
   require is_swept(closing, before, extent.start), adds_span(before, after, extent, mark, unkept)
 
   claim is_swept(closing, after, extent.end)
 
-  if not mark.is_kept { unkept_is_found(closing, spans, marks, span, kept, unkept) }
+  if not mark.is_kept() { unkept_is_found(closing, spans, marks, span, kept, unkept) }
 
   if mark.page_bits > 0 { mapped_span_is_in_one_store(closing.capture, spans, span) }
 
