@@ -90,10 +90,17 @@ pub data Stretch {
 // Returns the stretch that a block's page is charged to.
 pub inline fn stretch_of(block: Block<u8>, at: Size) -> Size {
   claim block.first_account <= result < block.first_account + block.account_count
+  claim result == stretch_at(block, at)
 
   tag = block.tags.get(at) else 0
   if tag >= block.account_count { panic("a tag should be one of its block's stretches") }
   block.first_account + tag
+}
+
+// A tag that's too large stops any run that reads it, so it can stand for any of the stretches.
+pub spec fn stretch_at(block: Block<u8>, at: Int) -> Int {
+  tag = block.tags.get(at) else 0
+  block.first_account + if tag < block.account_count { tag } else { 0 }
 }
 
 // A page of a stretch that has to become a mapping after all. A block doesn't keep addresses,
@@ -188,6 +195,18 @@ pub spec fn Capture.has_mapping(self, pid: Int, mapping: Mapping) -> Bool {
   }
 }
 
+pub spec fn Capture.region_has(self, region: Region, mapping: Mapping) -> Bool {
+  is_among(mapping, @mappings, region.first_mapping, region.end_mapping)
+}
+
+// Whether a block has a page of this stretch on this frame.
+pub spec fn Capture.stretch_has(self, stretch: Int, frame: Int) -> Bool {
+  opaque
+  any block in @blocks {
+    any at: Size { block.has_at(at, frame) and stretch_at(block, at) == stretch }
+  }
+}
+
 spec fn is_among(mapping: Mapping, mappings: [Mapping], first: Int, end: Int) -> Bool {
   any index in first..end { mappings.get(index) == mapping }
 }
@@ -211,6 +230,11 @@ pub fn Capture.keep_strays(edit self, strays: [Stray]) {
             or any stray in strays { stray.is_of(old self, pid) and stray.mapping() == mapping })
       }
     }
+  }
+
+  // So does each region.
+  claim if (old self).is_well_formed() and are_sorted(strays) {
+    regions_gain(old self, self, strays)
   }
 
   @blocks = []

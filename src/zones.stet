@@ -50,6 +50,13 @@ pub spec fn Block.has(self, frame: Int) -> Bool {
   }
 }
 
+// Whether the page at this index is on this frame.
+pub spec fn Block.has_at(self, at: Int, frame: Int) -> Bool {
+  0 <= at < @slots.size and @slots[at] == frame % slot_count and any index, cut in @cuts {
+    cut.zone == frame / slot_count and start_of(@cuts, index) <= at < cut.end
+  }
+}
+
 pub spec fn has_slot(slots: [u16], start: Int, end: Int, slot: Int) -> Bool {
   any at in start..end { 0 <= at < slots.size and slots[at] == slot }
 }
@@ -277,6 +284,10 @@ pub spec fn Segment.has<Tag>(self, blocks: [Block<Tag>], slot: Int) -> Bool {
   blocks.get(@block) is some(block) and has_slot(block.slots, @start, @end, slot)
 }
 
+pub spec fn Segment.has_at<Tag>(self, block: Block<Tag>, at: Int, slot: Int) -> Bool {
+  @start <= at < @end and at < block.slots.size and block.slots[at] == slot
+}
+
 pub inline fn Segment.slots_in<Tag>(self, block: Block<Tag>) -> [u16] {
   claim @start <= @end <= block.slots.size and result == block.slots[@start..@end]
   claim every slot: u16 {
@@ -292,12 +303,26 @@ pub spec fn Zone.is_of<Tag>(self, blocks: [Block<Tag>]) -> Bool {
   @first_frame % slot_count == 0
     and @process_count == pids_in(blocks, blocks.size, @first_frame / slot_count).size
     and @is_numbered(blocks)
+    and @has_each_page(blocks)
     and every pid: Pid {
       every slot: u16 {
         has_page(blocks, pid, @first_frame + slot)
           == any segment in @segments { segment.pid(blocks) == pid and segment.has(blocks, slot) }
       }
     }
+}
+
+pub spec fn Zone.has_each_page<Tag>(self, blocks: [Block<Tag>]) -> Bool {
+  opaque
+  every number, block in blocks {
+    every at: Size {
+      every slot: u16 {
+        block.has_at(at, @first_frame + slot) == any segment in @segments {
+          segment.block == number and segment.has_at(block, at, slot)
+        }
+      }
+    }
+  }
 }
 
 pub spec fn Zone.is_numbered<Tag>(self, blocks: [Block<Tag>]) -> Bool {

@@ -56,6 +56,32 @@ spec fn are_alike(before: [Stretch], after: [Stretch]) -> Bool {
   }
 }
 
+pub proof fn stretch_has_one_region(capture: Capture, stretch: Int, earlier: Size, later: Size) {
+  require capture.is_well_formed(), earlier < later < capture.regions.size
+  claim not (capture.regions[earlier].has_stretch(stretch)
+    and capture.regions[later].has_stretch(stretch))
+}
+
+// A process has just the single pages of its stretches.
+pub proof fn pages_are_in_stretches(capture: Capture, pid: Pid, frame: Frame) {
+  require have_own_accounts(capture.blocks, capture.stretches)
+  claim zones.has_page(capture.blocks, pid, frame) == any stretch: Size {
+    capture.stretches.get(stretch)?.pid == pid and capture.stretch_has(stretch, frame)
+  }
+
+  prove every block in capture.blocks {
+    block.has(frame) == any at: Size { block.has_at(at, frame) }
+  }
+
+  prove every block in capture.blocks {
+    every at: Size {
+      stretch = stretch_at(block, at)
+      capture.stretches.get(stretch)?.pid == block.pid
+        and (capture.stretch_has(stretch, frame) or not block.has_at(at, frame))
+    }
+  }
+}
+
 // How strays are put in among the mappings.
 
 spec data Merge { mappings: [Mapping], stretches: [Stretch], strays: [Stray] }
@@ -110,6 +136,7 @@ spec fn come_before(strays: [Stray], count: Int, stretch: Int) -> Bool {
 
 spec fn is_moved(was: Region, now: Region, strays: [Stray]) -> Bool {
   now.pid == was.pid
+    and now.name == was.name
     and (not are_sorted(strays)
       or (come_before(strays, now.first_mapping - was.first_mapping, was.first_stretch)
         and come_before(strays, now.end_mapping - was.end_mapping, was.end_stretch)))
@@ -142,6 +169,19 @@ proof fn range_is_merged(
   }
 }
 
+pub spec fn regions_gain(was: Capture, now: Capture, strays: [Stray]) -> Bool {
+  opaque
+  now.regions.size == was.regions.size and every index, region in was.regions {
+    moved = now.regions[index]
+    moved.pid == region.pid and moved.name == region.name and every mapping: Mapping {
+      now.region_has(moved, mapping)
+        == (was.region_has(region, mapping) or any stray in strays {
+          region.has_stretch(stray.stretch) and stray.mapping() == mapping
+        })
+    }
+  }
+}
+
 proof fn strays_are_kept(was: Capture, now: Capture, strays: [Stray]) {
   spec merge = Merge { mappings: was.mappings, stretches: was.stretches, strays }
 
@@ -150,6 +190,7 @@ proof fn strays_are_kept(was: Capture, now: Capture, strays: [Stray]) {
   require not merge.is_possible() or merge.is_done_from(0, 0, now.mappings)
   require every index, region in was.regions { is_moved(region, now.regions[index], strays) }
 
+  claim regions_gain(was, now, strays)
   claim every pid: Pid {
     every mapping: Mapping {
       now.has_mapping(pid, mapping)
