@@ -1,7 +1,8 @@
 // What the figures mean, one byte at a time. The claims of `usage` and `release` are in these
 // words. None of this is ever run.
-import ./capture { Capture, Location, Mapping, PageBits, Pid, Store, physical_limit }
+import ./capture { Capture, Location, Mapping, PageBits, Pid, Region, Store, physical_limit }
 import ./pages { Frame, is_on_frame }
+import ./scope { Scope }
 import ./zones { has_page }
 
 // How many of a store's bytes pass a test. A byte is given by its location.
@@ -31,6 +32,23 @@ pub spec fn maps_in_page(capture: Capture, pid: Int, byte: Int, page_bits: Int) 
 pub spec fn maps(capture: Capture, pid: Int, byte: Int) -> Bool {
   opaque
   any page_bits in 12..=52 { maps_in_page(capture, pid, byte, page_bits) }
+}
+
+// Whether the region maps the byte, even if that's as an alias.
+pub spec fn region_maps(capture: Capture, region: Region, byte: Int) -> Bool {
+  is_in_mapping = any mapping: Mapping {
+    capture.region_has(region, mapping) and covers(mapping, byte)
+  }
+
+  is_in_block = any stretch: Size {
+    any frame: Frame {
+      region.has_stretch(stretch)
+        and capture.stretch_has(stretch, frame)
+        and is_on_frame(frame, byte)
+    }
+  }
+
+  is_in_mapping or is_in_block
 }
 
 pub spec fn is_in_use(capture: Capture, byte: Int) -> Bool {
@@ -74,8 +92,9 @@ pub spec fn figure_of(capture: Capture, pid: Int, figure: Figure) -> Int {
   bytes_where(figure.store, byte => counts_in(capture, pid, figure, byte))
 }
 
-// A group of a capture's processes that are to be closed. The others are the survivors.
-pub spec data Closing { capture: Capture, group: Set<Pid> }
+// A group of a capture's processes that are to be closed. The others are the survivors. The scope
+// says which bytes are counted, and has no part in their outcomes.
+pub spec data Closing { capture: Capture, group: Set<Pid>, scope: Scope = :everything }
 
 pub spec fn Closing.group_maps(self, byte: Int) -> Bool {
   any pid: Pid { @group.has(pid) and maps(@capture, pid, byte) }
@@ -110,4 +129,24 @@ pub spec fn Closing.outcome_of(self, byte: Int) -> Outcome {
 
 pub spec fn Closing.bytes(self, store: Store, outcome: Outcome) -> Int {
   bytes_where(store, byte => @outcome_of(byte) == outcome)
+}
+
+pub spec fn Closing.counts_region(self, region: Region) -> Bool {
+  @group.has(region.pid) and if @scope is :only(names) { names.has(region.name) } else { true }
+}
+
+pub spec fn Closing.counts(self, byte: Int) -> Bool {
+  opaque
+  any region in @capture.regions {
+    @counts_region(region) and region_maps(@capture, region, byte)
+  }
+}
+
+pub spec fn Closing.counted_as(self, byte: Int) -> Outcome {
+  opaque
+  if @counts(byte) { @outcome_of(byte) } else { :unaffected }
+}
+
+pub spec fn Closing.counted_bytes(self, store: Store, outcome: Outcome) -> Int {
+  bytes_where(store, byte => @counted_as(byte) == outcome)
 }

@@ -5,6 +5,7 @@ import parallel
 import ./capture { Amount, Capture, Pid, Store, Stray, are_sorted, min_page_size, stretch_of }
 import ./counting_sort { sort_by_small_key }
 import ./coverage { Coverage }
+import ./ownership { Closing }
 import ./pages { Frame, frame_count, store_of_frame }
 import ./scope { Scope, by_group, by_survivor }
 import ./zones { Band, Block, Segment, Zone, band_count, slot_count }
@@ -28,7 +29,7 @@ pub fn if_closed(
   group: Set<Pid>,
   scope: Scope,
 ) -> PageRelease {
-  spec job = Job { capture, coverage, group }
+  spec job = Job { capture, coverage, group, scope }
   proved require capture.is_well_formed()
   claim result.is_of(job, 0, frame_count) and are_sorted(result.strays)
 
@@ -39,9 +40,9 @@ pub fn if_closed(
   }
 
   sides = sides_of(capture, group, scope)
-  members: ProofOnly<Set<Pid>> = proof_only(group)
+  asked: ProofOnly<Closing> = proof_only(job.closing())
   bands = zones.bands_of(capture.blocks, band_count)
-  parts = parallel.map(bands, band => release_of_band(capture, coverage, sides, band, members))
+  parts = parallel.map(bands, band => release_of_band(capture, coverage, sides, band, asked))
   for index, part in parts {
     invariant total.is_of(job, 0, zones.end_of(bands, index) * slot_count)
 
@@ -64,11 +65,19 @@ pub fn if_closed(
 
 // Returns what each stretch's pages are marked with.
 fn sides_of(capture: Capture, group: Set<Pid>, scope: Scope) -> List<u8> {
+  spec closing = Closing { capture, group, scope }
+  proved require capture.is_well_formed()
+  claim are_sides(closing, result)
+
   var sides = List.filled(capture.stretches.size, u8(0))
-  for region in capture.regions {
+  for number, region in capture.regions {
+    invariant have_their_sides(closing, number, sides)
+
+    proof capture.regions_share_no_stretch(number)
     sides[region.first_stretch..region.end_stretch].fill(scope.role_of(region, group).side)
   }
 
+  proof sides_are_found(closing, sides)
   sides
 }
 
@@ -85,9 +94,9 @@ fn release_of_band(
   coverage: Coverage,
   sides: [u8],
   band: Band,
-  group: ProofOnly<Set<Pid>>,
+  asked: ProofOnly<Closing>,
 ) -> PageRelease {
-  spec job = Job { capture, coverage, group }
+  spec job = Job { capture, coverage, group: asked.group, scope: asked.scope }
   proved require job.has_sides(sides)
   claim result.is_of(job, band.first * slot_count, band.end * slot_count)
 
@@ -96,7 +105,7 @@ fn release_of_band(
     invariant total.is_of(job, band.first * slot_count, (band.first + index) * slot_count)
 
     spec before = total
-    part = release_of_zone(capture, coverage, sides, zone, group)
+    part = release_of_zone(capture, coverage, sides, zone, asked)
     total.add(part)
     proof parts_add_up(
       job,
@@ -117,9 +126,9 @@ simd fn release_of_zone(
   coverage: Coverage,
   sides: [u8],
   zone: Zone,
-  group: ProofOnly<Set<Pid>>,
+  asked: ProofOnly<Closing>,
 ) -> PageRelease {
-  spec job = Job { capture, coverage, group }
+  spec job = Job { capture, coverage, group: asked.group, scope: asked.scope }
   proved require job.has_sides(sides), zone.is_of(capture.blocks)
   claim result.is_of(job, zone.first_frame, zone.first_frame + slot_count)
 
@@ -133,25 +142,24 @@ simd fn release_of_zone(
   coverage.mark(zone, max_processes, edit marks, stray_mark)
   for index, segment in zone.segments {
     // The marks and the strays are right for the segments before this one.
-    invariant are_marked(job, zone, index, marks),
-      job.singles().are_strays_so_far(found.strays, zone, index)
+    invariant are_marked(job, zone, index, sides, marks),
+      job.are_strays_so_far(found.strays, zone, index)
 
     spec (marks_before, strays_before) = (marks, found.strays)
     zone.prefetch_after(index, capture.blocks)
-    spec slots = segment.slots_in(capture.blocks[segment.block])
     if mark_segment(edit marks, segment, capture.blocks[segment.block], sides) {
       add_strays(edit found.strays, capture, segment, zone.first_frame, marks)
     }
 
     proof segment_is_marked(
-      job, zone, index, slots, marks_before, marks, strays_before, found.strays,
+      job, zone, index, sides, marks_before, marks, strays_before, found.strays,
     )
   }
 
   (released, shared) = count_marks(marks)
   found.released.add(store_of_frame(zone.first_frame), Int(released) * min_page_size)
   found.shared.add(store_of_frame(zone.first_frame), Int(shared) * min_page_size)
-  proof zone_is_counted(job, zone, marks, found)
+  proof zone_is_counted(job, zone, sides, marks, found)
   found
 }
 
@@ -162,6 +170,12 @@ inline fn mark_segment(
   block: Block<u8>,
   sides: [u8],
 ) -> Bool {
+  proved require every side in sides { side <= by_survivor }
+  claim are_added(old marks, marks, block, segment.start, segment.end, sides)
+  claim result or every at in segment.start..segment.end {
+    block.slots.get(at) is some(slot) and marks[slot] < stray_mark
+  }
+
   slots = segment.slots_in(block)
   if block.tags.is_empty() {
     return mark_all(edit marks, slots, sides[block.first_account])
@@ -169,6 +183,9 @@ inline fn mark_segment(
 
   var met: u8 = 0
   for at, slot in slots {
+    invariant are_added(old marks, marks, block, segment.start, segment.start + at, sides)
+    invariant met >= stray_mark or every done in 0..at { marks[slots[done]] < stray_mark }
+
     met |= marks[slot]
     marks[slot] |= sides[stretch_of(block, segment.start + at)]
   }
@@ -201,8 +218,21 @@ fn add_strays(
   first_frame: Frame,
   marks: [u8; slot_count],
 ) {
+  claim capture.blocks.get(segment.block) is some(own)
+    and gain_strays(old strays, strays, own, segment.start, segment.end, first_frame, marks)
+
   block = capture.blocks[segment.block]
   for at, slot in segment.slots_in(block) {
+    invariant gain_strays(
+      old strays,
+      strays,
+      block,
+      segment.start,
+      segment.start + at,
+      first_frame,
+      marks,
+    )
+
     if marks[slot] >= stray_mark {
       strays.push(capture.stray(stretch_of(block, segment.start + at), first_frame + slot))
     }

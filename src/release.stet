@@ -30,13 +30,27 @@ data Extent { start: Location, end: Location }
 
 // The whole group closes, whatever the scope is. That only chooses which bytes are counted.
 pub fn if_closed(take capture: Capture, group: Set<Pid>, scope: Scope = :everything) -> Release {
-  spec closing = Closing { capture: old capture, group }
+  spec closing = Closing { capture: old capture, group, scope }
   require capture.has_sorted_its_pages()
   require scope is :everything or capture.has_tagged_its_pages()
   proved require capture.is_well_formed()
 
-  // Each figure is exactly the number of bytes that have its outcome.
-  claim result.is_right(closing)
+  // Each figure is exactly the number of counted bytes that have its outcome.
+  claim result.is_right_in_scope(closing)
+
+  // With no names, or with every name in the capture, that's all the bytes that have its outcome.
+  claim if every region in closing.capture.regions { scope.has(region) } {
+    result.is_right(Closing { capture: old capture, group })
+  }
+
+  // No choice of names puts more in a row than it has without them.
+  claim every store: Store {
+    every outcome: Outcome {
+      outcome is :unaffected
+        or result.bytes(store, outcome)
+          <= Closing { capture: old capture, group }.bytes(store, outcome)
+    }
+  }
 
   // No more is called releasable than the memory whose users are all in the group.
   claim every store: Store {
@@ -45,11 +59,15 @@ pub fn if_closed(take capture: Capture, group: Set<Pid>, scope: Scope = :everyth
   }
 
   coverage = Coverage.for_singles_of(capture)
-  spec job = Job { capture, coverage, group }
+  spec job = Job { capture, coverage, group, scope }
   found = page_release.if_closed(capture, coverage, group, scope)
   capture.keep_strays(found.strays)
   rest = release_of_mappings(capture, group, scope)
-  proof singles.strays_leave_the_rest(job.singles(), found.strays, capture)
+  proof {
+    page_release.strays_are_of_their_processes(job, found.strays)
+    singles.strays_leave_the_rest(job.singles(), found.strays, capture)
+    strays_stay_counted(job, found.strays, capture)
+  }
 
   release = Release {
     released: rest.released.plus(found.released),
@@ -59,6 +77,7 @@ pub fn if_closed(take capture: Capture, group: Set<Pid>, scope: Scope = :everyth
 
   proof both_ways_add_up(job, capture, found, rest, release)
   proof nothing_in_use_is_released(closing, release)
+  proof scope_only_narrows(closing, release)
   release
 }
 
@@ -79,11 +98,19 @@ pub spec fn Release.is_right(self, closing: Closing) -> Bool {
   }
 }
 
+pub spec fn Release.is_right_in_scope(self, closing: Closing) -> Bool {
+  every store: Store {
+    every outcome: Outcome {
+      outcome is :unaffected or @bytes(store, outcome) == closing.counted_bytes(store, outcome)
+    }
+  }
+}
+
 // This takes one pass over the mappings, and then sweeps the spans.
 fn release_of_mappings(capture: Capture, group: Set<Pid>, scope: Scope) -> Release {
-  spec closing = Closing { capture, group }
+  spec closing = Closing { capture, group, scope }
   proved require capture.blocks.is_empty()
-  claim result.is_right(closing)
+  claim result.is_right_in_scope(closing)
 
   spans = Spans(capture.mappings)
   marks = mark_spans(capture, spans, group, scope)
@@ -140,7 +167,7 @@ inline fn Release.add_span(edit self, extent: Extent, mark: Mark, unkept: Extent
 
 // Pages are aligned, so the largest one at a span contains all the others that are there.
 fn mark_spans(capture: Capture, spans: Spans, group: Set<Pid>, scope: Scope) -> List<Mark> {
-  spec closing = Closing { capture, group }
+  spec closing = Closing { capture, group, scope }
   proved require are_spans_of(capture, spans)
   claim are_marked(closing, spans, result)
 

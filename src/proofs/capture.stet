@@ -56,28 +56,31 @@ spec fn are_alike(before: [Stretch], after: [Stretch]) -> Bool {
   }
 }
 
-pub proof fn stretch_has_one_region(capture: Capture, stretch: Int, earlier: Size, later: Size) {
-  require capture.is_well_formed(), earlier < later < capture.regions.size
-  claim not (capture.regions[earlier].has_stretch(stretch)
-    and capture.regions[later].has_stretch(stretch))
+pub proof fn Capture.regions_share_no_stretch(self, later: Size) {
+  require @is_well_formed(), later < @regions.size
+  claim every earlier in 0..later {
+    every stretch: Size {
+      not (@regions[earlier].has_stretch(stretch) and @regions[later].has_stretch(stretch))
+    }
+  }
 }
 
 // A process has just the single pages of its stretches.
-pub proof fn pages_are_in_stretches(capture: Capture, pid: Pid, frame: Frame) {
-  require have_own_accounts(capture.blocks, capture.stretches)
-  claim zones.has_page(capture.blocks, pid, frame) == any stretch: Size {
-    capture.stretches.get(stretch)?.pid == pid and capture.stretch_has(stretch, frame)
+pub proof fn Capture.pages_are_in_stretches(self, pid: Pid, frame: Frame) {
+  require have_own_accounts(@blocks, @stretches)
+  claim zones.has_page(@blocks, pid, frame) == any stretch: Size {
+    @stretches.get(stretch)?.pid == pid and @stretch_has(stretch, frame)
   }
 
-  prove every block in capture.blocks {
+  prove every block in @blocks {
     block.has(frame) == any at: Size { block.has_at(at, frame) }
   }
 
-  prove every block in capture.blocks {
+  prove every block in @blocks {
     every at: Size {
       stretch = stretch_at(block, at)
-      capture.stretches.get(stretch)?.pid == block.pid
-        and (capture.stretch_has(stretch, frame) or not block.has_at(at, frame))
+      @stretches.get(stretch)?.pid == block.pid
+        and (@stretch_has(stretch, frame) or not block.has_at(at, frame))
     }
   }
 }

@@ -1,18 +1,33 @@
 // Why a zone's marks say who maps each of its frames.
 part of page_release
 
-import ./singles { Singles, has_stray, meets_whole_zone }
+import ../capture { stretch_at }
+import ./singles { Singles }
 
-pub spec data Job { capture: Capture, coverage: Coverage, group: Set<Pid> }
+pub spec data Job { capture: Capture, coverage: Coverage, group: Set<Pid>, scope: Scope }
+
+pub spec fn Job.closing(self) -> Closing {
+  Closing { capture: @capture, group: @group, scope: @scope }
+}
 
 pub spec fn Job.singles(self) -> Singles {
   Singles { capture: @capture, coverage: @coverage, max_processes }
 }
 
+pub spec fn is_counted(closing: Closing, stretch: Int) -> Bool {
+  opaque
+  any region in closing.capture.regions {
+    closing.counts_region(region) and region.has_stretch(stretch)
+  }
+}
+
 // The mark that a frame should end up with.
 pub spec fn Job.mark_of(self, frame: Int) -> Int {
   opaque
-  has_group = any pid: Pid { @group.has(pid) and @singles().has(pid, frame) }
+  has_group = any stretch: Size {
+    is_counted(@closing(), stretch) and @capture.stretch_has(stretch, frame)
+  }
+
   has_survivor = any pid: Pid { not @group.has(pid) and @singles().has(pid, frame) }
   mark_for(has_group, has_survivor, @singles().is_stray(frame))
 }
@@ -23,27 +38,84 @@ spec fn mark_for(has_group: Bool, has_survivor: Bool, is_stray: Bool) -> Int {
 
 // What a frame adds to the bytes of a store that are shared, or else to those that are released.
 pub spec fn Job.bytes_of(self, frame: Int, store: Store, is_shared: Bool) -> Int {
-  is_counted = 0 <= frame < frame_count
+  is_added = 0 <= frame < frame_count
     and store_of_frame(Frame(frame)) == store
     and @mark_of(frame) == mark_for(true, is_shared, false)
-  if is_counted { min_page_size } else { 0 }
+  if is_added { min_page_size } else { 0 }
+}
+
+pub spec fn has_stray(strays: [Stray], stretch: Int, frame: Int) -> Bool {
+  any stray in strays { stray.stretch == stretch and stray.frame == frame }
+}
+
+// Whether these are just the strays on the frames `first..end`, each with its own stretch.
+pub spec fn Job.are_strays(self, strays: [Stray], first: Int, end: Int) -> Bool {
+  every stretch: Size {
+    every frame: Frame {
+      has_stray(strays, stretch, frame)
+        == (first <= frame < end
+          and @singles().is_stray(frame)
+          and @capture.stretch_has(stretch, frame))
+    }
+  }
+}
+
+pub proof fn strays_are_of_their_processes(job: Job, strays: [Stray]) {
+  require job.capture.is_well_formed(), job.are_strays(strays, 0, frame_count)
+  claim job.singles().are_strays(strays, 0, frame_count)
+
+  prove every pid: Pid {
+    every frame: Frame {
+      singles.has_stray(job.capture, strays, pid, frame)
+        == (job.singles().is_stray(frame) and job.singles().has(pid, frame))
+    }
+  } by {
+    job.capture.pages_are_in_stretches(pid, frame)
+  }
 }
 
 // Whether this is the answer for the frames `first..end`.
 pub spec fn PageRelease.is_of(self, job: Job, first: Int, end: Int) -> Bool {
-  job.singles().are_strays(@strays, first, end) and every store: Store {
+  job.are_strays(@strays, first, end) and every store: Store {
     @released.of(store) == range_list(first, end).sum(frame => job.bytes_of(frame, store, false))
       and @shared.of(store) == range_list(first, end).sum(frame => job.bytes_of(frame, store, true))
   }
 }
 
-spec fn side_of(group: Set<Pid>, pid: Pid) -> u8 {
-  if group.has(pid) { by_group } else { by_survivor }
+// Whether the stretches of the first few regions have the sides of their regions' roles.
+spec fn have_their_sides(closing: Closing, count: Int, sides: [u8]) -> Bool {
+  sides.size == closing.capture.stretches.size and every number, region in closing.capture.regions {
+    every stretch, side in sides {
+      if number < count and region.has_stretch(stretch) {
+        side == closing.scope.role_of(region, closing.group).side
+      }
+    }
+  }
+}
+
+spec fn are_sides(closing: Closing, sides: [u8]) -> Bool {
+  (every side in sides { side <= by_survivor }) and every stretch: Size {
+    survives =
+      closing.capture.stretches.get(stretch) is some(own) and not closing.group.has(own.pid)
+    (sides.get(stretch) == by_group) == is_counted(closing, stretch)
+      and (sides.get(stretch) == by_survivor) == survives
+  }
+}
+
+proof fn sides_are_found(closing: Closing, sides: [u8]) {
+  require closing.capture.is_well_formed(),
+    have_their_sides(closing, closing.capture.regions.size, sides)
+  claim are_sides(closing, sides)
+
+  prove every stretch in 0..sides.size {
+    any region in closing.capture.regions {
+      region.has_stretch(stretch) and region.pid == closing.capture.stretches[stretch].pid
+    }
+  }
 }
 
 spec fn Job.has_sides(self, sides: [u8]) -> Bool {
-  @capture.is_well_formed()
-    and every index, block in @capture.blocks { sides.get(index) == side_of(@group, block.pid) }
+  @capture.is_well_formed() and are_sides(@closing(), sides)
 }
 
 spec fn is_sum(total: PageRelease, first: PageRelease, second: PageRelease) -> Bool {
@@ -70,8 +142,10 @@ proof fn parts_add_up(
 }
 
 proof fn nothing_is_found(job: Job, first: Int, end: Int) {
-  require every pid: Pid {
-    every frame: Frame { not (first <= frame < end and job.singles().has(pid, frame)) }
+  require every stretch: Size {
+    every frame: Frame {
+      not (first <= frame < end and job.capture.stretch_has(stretch, frame))
+    }
   }
 
   claim PageRelease {}.is_of(job, first, end)
@@ -87,41 +161,123 @@ proof fn empty_zone_has_nothing(job: Job, zone: Zone) {
   require zone.is_of(job.capture.blocks), zone.segments.is_empty()
   claim PageRelease {}.is_of(job, zone.first_frame, zone.first_frame + slot_count)
 
+  meets_whole_zone(job, zone)
   nothing_is_found(job, zone.first_frame, zone.first_frame + slot_count)
 }
 
+// Whether the stretch has this slot among the block's pages `start..end`.
+spec fn is_among(block: Block<u8>, start: Int, end: Int, stretch: Int, slot: Int) -> Bool {
+  any at in start..end {
+    block.slots.get(at) == slot and stretch_at(block, at) == stretch
+  }
+}
+
+// Whether the stretch has this slot in one of the zone's first few segments.
+spec fn Job.has_met(self, zone: Zone, count: Int, stretch: Int, slot: Int) -> Bool {
+  any index, segment in zone.segments {
+    index < count
+      and @capture.blocks.get(segment.block) is some(block)
+      and is_among(block, segment.start, segment.end, stretch, slot)
+  }
+}
+
+proof fn meets_whole_zone(job: Job, zone: Zone) {
+  require zone.is_of(job.capture.blocks)
+  claim every stretch: Size {
+    every frame: Frame {
+      job.has_met(zone, zone.segments.size, stretch, frame - zone.first_frame)
+        == (zone.first_frame <= frame < zone.first_frame + slot_count
+          and job.capture.stretch_has(stretch, frame))
+    }
+  }
+}
+
+spec fn Job.are_strays_so_far(self, strays: [Stray], zone: Zone, count: Int) -> Bool {
+  every stretch: Size {
+    every frame: Frame {
+      has_stray(strays, stretch, frame)
+        == (@singles().is_stray(frame) and @has_met(zone, count, stretch, frame - zone.first_frame))
+    }
+  }
+}
+
+spec fn Job.has_met_side(self, zone: Zone, count: Int, sides: [u8], side: u8, slot: Int) -> Bool {
+  any stretch: Size {
+    sides.get(stretch) == side and @has_met(zone, count, stretch, slot)
+  }
+}
+
 // A slot's mark after the zone's first few segments.
-spec fn mark_after(job: Job, zone: Zone, count: Int, slot: Int) -> Int {
-  has_group = any pid: Pid {
-    job.group.has(pid) and job.singles().has_met(zone, count, pid, slot)
-  }
-
-  has_survivor = any pid: Pid {
-    not job.group.has(pid) and job.singles().has_met(zone, count, pid, slot)
-  }
-
-  mark_for(has_group, has_survivor, job.singles().is_stray(zone.first_frame + slot))
+spec fn mark_after(job: Job, zone: Zone, count: Int, sides: [u8], slot: Int) -> Int {
+  mark_for(
+    job.has_met_side(zone, count, sides, by_group, slot),
+    job.has_met_side(zone, count, sides, by_survivor, slot),
+    job.singles().is_stray(zone.first_frame + slot),
+  )
 }
 
-spec fn are_marked(job: Job, zone: Zone, count: Int, marks: [u8; slot_count]) -> Bool {
-  every slot: u16 { marks[slot] == mark_after(job, zone, count, slot) }
+spec fn are_marked(job: Job, zone: Zone, count: Int, sides: [u8], marks: [u8; slot_count]) -> Bool {
+  every slot: u16 { marks[slot] == mark_after(job, zone, count, sides, slot) }
 }
 
-spec fn is_stray_among(slots: [u16], marks: [u8; slot_count], slot: Int) -> Bool {
-  any each in slots { each == slot and marks[each] >= stray_mark }
+// Returns the side if one of the block's pages `start..end` has it and this slot, and otherwise 0.
+spec fn side_among(block: Block<u8>, start: Int, end: Int, sides: [u8], side: u8, slot: Int) -> u8 {
+  is_found = any at in start..end {
+    block.slots.get(at) == slot and sides.get(stretch_at(block, at)) == side
+  }
+
+  if is_found { side } else { 0 }
+}
+
+spec fn are_added(
+  was: [u8; slot_count],
+  now: [u8; slot_count],
+  block: Block<u8>,
+  start: Int,
+  end: Int,
+  sides: [u8],
+) -> Bool {
+  every slot: u16 {
+    now[slot]
+      == was[slot]
+        | side_among(block, start, end, sides, by_group, slot)
+        | side_among(block, start, end, sides, by_survivor, slot)
+  }
+}
+
+spec fn gain_strays(
+  was: [Stray],
+  now: [Stray],
+  block: Block<u8>,
+  start: Int,
+  end: Int,
+  first_frame: Int,
+  marks: [u8; slot_count],
+) -> Bool {
+  every stretch: Size {
+    every frame: Frame {
+      slot = frame - first_frame
+      has_stray(now, stretch, frame)
+        == (has_stray(was, stretch, frame)
+          or (0 <= slot < slot_count
+            and marks[slot] >= stray_mark
+            and is_among(block, start, end, stretch, slot)))
+    }
+  }
 }
 
 proof fn sides_are_bits(mark: u8, has_group: Bool, has_survivor: Bool, is_stray: Bool) {
   require mark == mark_for(has_group, has_survivor, is_stray)
   claim mark | by_group == mark_for(true, has_survivor, is_stray)
   claim mark | by_survivor == mark_for(has_group, true, is_stray)
+  claim mark | by_group | by_survivor == mark_for(true, true, is_stray)
 }
 
 proof fn segment_is_marked(
   job: Job,
   zone: Zone,
   index: Size,
-  slots: [u16],
+  sides: [u8],
   was: [u8; slot_count],
   now: [u8; slot_count],
   strays: [Stray],
@@ -130,46 +286,33 @@ proof fn segment_is_marked(
   require index < zone.segments.size, zone.segments[index].block < job.capture.blocks.size
 
   spec segment = zone.segments[index]
-  spec own = job.capture.blocks[segment.block].pid
+  spec block = job.capture.blocks[segment.block]
 
-  require are_marked(job, zone, index, was), job.singles().are_strays_so_far(strays, zone, index)
-  require every slot: u16 { slots.has(slot) == segment.has(job.capture.blocks, slot) }
-  require every slot: u16 {
-    now[slot] == was[slot] | (if slots.has(slot) { side_of(job.group, own) } else { 0 })
-  }
+  require are_marked(job, zone, index, sides, was), job.are_strays_so_far(strays, zone, index)
+  require are_added(was, now, block, segment.start, segment.end, sides)
+  require gain_strays(strays, more, block, segment.start, segment.end, zone.first_frame, now)
 
-  require every pid: Pid {
-    every frame: Frame {
-      has_stray(job.capture, more, pid, frame)
-        == (has_stray(job.capture, strays, pid, frame)
-          or (pid == own and is_stray_among(slots, now, frame - zone.first_frame)))
-    }
-  }
+  claim are_marked(job, zone, index + 1, sides, now), job.are_strays_so_far(more, zone, index + 1)
 
-  claim are_marked(job, zone, index + 1, now),
-    job.singles().are_strays_so_far(more, zone, index + 1)
-
-  prove every pid: Pid {
+  prove every stretch: Size {
     every slot: Int {
-      job.singles().has_met(zone, index + 1, pid, slot)
-        == (job.singles().has_met(zone, index, pid, slot)
-          or (pid == own and segment.has(job.capture.blocks, slot)))
+      job.has_met(zone, index + 1, stretch, slot)
+        == (job.has_met(zone, index, stretch, slot)
+          or is_among(block, segment.start, segment.end, stretch, slot))
     }
   }
 
-  prove every slot: u16 { now[slot] == mark_after(job, zone, index + 1, slot) } by {
-    has_group = any pid: Pid {
-      job.group.has(pid) and job.singles().has_met(zone, index, pid, slot)
-    }
-
-    has_survivor = any pid: Pid {
-      not job.group.has(pid) and job.singles().has_met(zone, index, pid, slot)
-    }
-
+  prove every slot: u16 { now[slot] == mark_after(job, zone, index + 1, sides, slot) } by {
+    prove job.has_met_side(zone, index + 1, sides, by_group, slot)
+      == (job.has_met_side(zone, index, sides, by_group, slot)
+        or side_among(block, segment.start, segment.end, sides, by_group, slot) > 0)
+    prove job.has_met_side(zone, index + 1, sides, by_survivor, slot)
+      == (job.has_met_side(zone, index, sides, by_survivor, slot)
+        or side_among(block, segment.start, segment.end, sides, by_survivor, slot) > 0)
     sides_are_bits(
       was[slot],
-      has_group,
-      has_survivor,
+      job.has_met_side(zone, index, sides, by_group, slot),
+      job.has_met_side(zone, index, sides, by_survivor, slot),
       job.singles().is_stray(zone.first_frame + slot),
     )
   }
@@ -197,9 +340,15 @@ proof fn marks_are_counted(job: Job, first: Frame, marks: [u8], store: Store, is
   }
 }
 
-proof fn zone_is_counted(job: Job, zone: Zone, marks: [u8; slot_count], found: PageRelease) {
-  require zone.is_of(job.capture.blocks), are_marked(job, zone, zone.segments.size, marks)
-  require job.singles().are_strays_so_far(found.strays, zone, zone.segments.size)
+proof fn zone_is_counted(
+  job: Job,
+  zone: Zone,
+  sides: [u8],
+  marks: [u8; slot_count],
+  found: PageRelease,
+) {
+  require zone.is_of(job.capture.blocks), are_marked(job, zone, zone.segments.size, sides, marks)
+  require job.has_sides(sides), job.are_strays_so_far(found.strays, zone, zone.segments.size)
   require every store: Store {
     size = if store_of_frame(zone.first_frame) == store { min_page_size } else { 0 }
     found.released.of(store) == marks.count_of(by_group) * size
@@ -208,7 +357,17 @@ proof fn zone_is_counted(job: Job, zone: Zone, marks: [u8; slot_count], found: P
 
   claim found.is_of(job, zone.first_frame, zone.first_frame + slot_count)
 
-  meets_whole_zone(job.singles(), zone)
+  meets_whole_zone(job, zone)
+  prove every pid: Pid {
+    every frame: Frame {
+      job.singles().has(pid, frame) == any stretch: Size {
+        job.capture.stretches.get(stretch)?.pid == pid and job.capture.stretch_has(stretch, frame)
+      }
+    }
+  } by {
+    job.capture.pages_are_in_stretches(pid, frame)
+  }
+
   prove every slot: u16 { marks[slot] == job.mark_of(zone.first_frame + slot) }
   marks_are_counted(job, zone.first_frame, marks, :ram, false)
   marks_are_counted(job, zone.first_frame, marks, :ram, true)

@@ -1,11 +1,25 @@
 // Why the figures of a release count just the bytes that have each outcome.
 part of release
 
+import ../capture { Mapping, regions_gain }
 import ./counting { bytes_below, bytes_of_frame }
 import ./passes { are_spans_of, has_met }
 import ./singles
+import ../zones
 
 // First, the marks say who maps each byte.
+
+// This is `Closing.counts` for what comes before mapping `index` of region `number`.
+spec fn has_counted(closing: Closing, number: Int, index: Int, byte: Int) -> Bool {
+  opaque
+  any earlier, region in closing.capture.regions {
+    closing.counts_region(region) and any at in region.first_mapping..region.end_mapping {
+      (earlier < number or (earlier == number and at < index))
+        and at < closing.capture.mappings.size
+        and covers(closing.capture.mappings[at], byte)
+    }
+  }
+}
 
 spec fn is_mark_up_to(closing: Closing, mark: Mark, byte: Int, number: Int, index: Int) -> Bool {
   opaque
@@ -31,7 +45,10 @@ spec fn is_mark_up_to(closing: Closing, mark: Mark, byte: Int, number: Int, inde
     }
   }
 
-  mark.is_kept() == is_kept and (mark.page_bits == 0 or has_page) and not has_larger
+  mark.is_kept() == is_kept
+    and (mark.page_bits == 0 or has_page)
+    and not has_larger
+    and mark.is_counted() == has_counted(closing, number, index, byte)
 }
 
 spec fn are_marked_up_to(
@@ -50,6 +67,8 @@ spec fn are_marked_up_to(
 
 spec fn is_mark(closing: Closing, mark: Mark, byte: Int) -> Bool {
   mark.is_kept() == closing.survivor_maps(byte)
+    and mark.is_counted() == closing.counts(byte)
+    and (mark.page_bits > 0 or not mark.is_counted())
     and (mark.page_bits > 0) == closing.group_maps(byte)
     and (mark.page_bits == 0
       or (mark.page_bits >= 12 and closing.group_has_page(byte, mark.page_bits)))
@@ -85,6 +104,46 @@ proof fn region_ends(closing: Closing, spans: Spans, marks: [Mark], number: Size
   claim are_marked_up_to(closing, spans, marks, number + 1, 0)
 }
 
+proof fn sides_are_bits(mark: Mark, role: Role, page_bits: PageBits) {
+  claim mark.with_page(role, page_bits).is_kept() == (mark.is_kept() or role is :surviving)
+  claim mark.with_page(role, page_bits).is_counted() == (mark.is_counted() or role is :counted)
+}
+
+proof fn byte_is_marked(
+  closing: Closing,
+  was: Mark,
+  now: Mark,
+  byte: Location,
+  number: Size,
+  index: Size,
+) {
+  require number < closing.capture.regions.size, index < closing.capture.mappings.size
+
+  spec region = closing.capture.regions[number]
+  spec mapping = closing.capture.mappings[index]
+  spec role = closing.scope.role_of(region, closing.group)
+
+  require region.first_mapping <= index < region.end_mapping
+  require is_mark_up_to(closing, was, byte, number, index)
+  require now == if covers(mapping, byte) { was.with_page(role, mapping.page_bits) } else { was }
+
+  claim is_mark_up_to(closing, now, byte, number, index + 1)
+
+  passes.meets_a_mapping(closing.capture, number, index, byte)
+  sides_are_bits(was, role, mapping.page_bits)
+  prove has_counted(closing, number, index + 1, byte)
+    == (has_counted(closing, number, index, byte) or (role is :counted and covers(mapping, byte)))
+  if not covers(mapping, byte) {
+    prove is_mark_up_to(closing, now, byte, number, index + 1)
+  } else if closing.group.has(region.pid) {
+    prove now.page_bits == max(was.page_bits, mapping.page_bits) and now.is_kept() == was.is_kept()
+    prove is_mark_up_to(closing, now, byte, number, index + 1)
+  } else {
+    prove now.page_bits == was.page_bits and now.is_kept()
+    prove is_mark_up_to(closing, now, byte, number, index + 1)
+  }
+}
+
 proof fn mapping_is_marked(
   closing: Closing,
   spans: Spans,
@@ -108,7 +167,7 @@ proof fn mapping_is_marked(
   require every span, mark in before {
     marks[span]
       == if first <= span < end {
-        mark.with_page(Scope.everything.role_of(region, closing.group), mapping.page_bits)
+        mark.with_page(closing.scope.role_of(region, closing.group), mapping.page_bits)
       } else {
         mark
       }
@@ -123,7 +182,7 @@ proof fn mapping_is_marked(
   } by {
     prove covers(mapping, byte) == (first <= span < end)
     prove is_mark_up_to(closing, before[span], byte, number, index)
-    passes.meets_a_mapping(closing.capture, number, index, byte)
+    byte_is_marked(closing, before[span], mark, byte, number, index)
   }
 }
 
@@ -140,6 +199,8 @@ proof fn all_are_marked(closing: Closing, spans: Spans, marks: [Mark]) {
     }
   } by {
     passes.meets_everything(closing.capture, byte)
+    prove has_counted(closing, closing.capture.regions.size, 0, byte) == closing.counts(byte)
+    prove closing.group_maps(byte) or not closing.counts(byte)
   }
 }
 
@@ -151,7 +212,7 @@ spec fn is_swept(closing: Closing, release: Release, limit: Int) -> Bool {
     every outcome: Outcome {
       outcome is :unaffected
         or release.bytes(store, outcome)
-          == bytes_below(store, limit, byte => closing.outcome_of(byte) == outcome)
+          == bytes_below(store, limit, byte => closing.counted_as(byte) == outcome)
     }
   }
 }
@@ -177,7 +238,7 @@ spec fn ends_unkept(spans: Spans, marks: [Mark], span: Size, kept: Size, end: In
 // How many of a span's bytes `add_span` gives this outcome.
 spec fn bytes_of_span(extent: Extent, mark: Mark, unkept: Extent, outcome: Outcome) -> Int {
   size = extent.end - extent.start
-  if mark.page_bits == 0 { return 0 }
+  if not mark.is_counted() { return 0 }
   if mark.is_kept() {
     return if outcome is :shared { size } else { 0 }
   }
@@ -222,7 +283,7 @@ proof fn sweep_starts(closing: Closing, spans: Spans) {
   claim is_swept(closing, Release {}, first), is_unkept_since(closing, 0, first)
 
   prove every byte in 0..first {
-    closing.outcome_of(byte) is :unaffected and not closing.survivor_maps(byte)
+    closing.counted_as(byte) is :unaffected and not closing.survivor_maps(byte)
   } by {
     only_spans_are_mapped(closing.capture, spans, byte)
   }
@@ -233,9 +294,9 @@ proof fn sweep_ends(closing: Closing, spans: Spans, release: Release) {
 
   require are_spans_of(closing.capture, spans), is_swept(closing, release, last)
 
-  claim release.is_right(closing)
+  claim release.is_right_in_scope(closing)
 
-  prove every byte in last..2 * physical_limit { closing.outcome_of(byte) is :unaffected } by {
+  prove every byte in last..2 * physical_limit { closing.counted_as(byte) is :unaffected } by {
     only_spans_are_mapped(closing.capture, spans, byte)
   }
 }
@@ -303,15 +364,15 @@ proof fn span_is_counted(
     or (is_unkept(closing, unkept) and unkept.start <= extent.start and extent.end <= unkept.end)
 
   spec bytes = range_list(extent.start, extent.end)
-  claim bytes.count(byte => closing.outcome_of(byte) == outcome)
+  claim bytes.count(byte => closing.counted_as(byte) == outcome)
     == bytes_of_span(extent, mark, unkept, outcome)
 
-  if mark.page_bits > 0 and mark.is_kept() {
-    prove every byte in extent.start..extent.end { closing.outcome_of(byte) is :shared }
-  } else if mark.page_bits > 0 {
+  if mark.is_counted() and mark.is_kept() {
+    prove every byte in extent.start..extent.end { closing.counted_as(byte) is :shared }
+  } else if mark.is_counted() {
     freed = releasable_part(extent, 1 << mark.page_bits, unkept)
     prove every byte in extent.start..extent.end {
-      closing.outcome_of(byte) == if freed.start <= byte < freed.end { :released } else { :pinned }
+      closing.counted_as(byte) == if freed.start <= byte < freed.end { :released } else { :pinned }
     } by {
       largest_page_decides(closing, mark, unkept, byte)
     }
@@ -321,10 +382,10 @@ proof fn span_is_counted(
       extent.end,
       freed.start,
       freed.end,
-      byte => closing.outcome_of(byte) == :released,
+      byte => closing.counted_as(byte) == :released,
     )
-    prove bytes.count(byte => closing.outcome_of(byte) == :released)
-        + bytes.count(byte => closing.outcome_of(byte) == :pinned)
+    prove bytes.count(byte => closing.counted_as(byte) == :released)
+        + bytes.count(byte => closing.counted_as(byte) == :pinned)
       == bytes.size
   }
 }
@@ -352,13 +413,13 @@ proof fn sweep_goes_on(
 
   if not mark.is_kept() { unkept_is_found(closing, spans, marks, span, kept, unkept) }
 
-  if mark.page_bits > 0 { mapped_span_is_in_one_store(closing.capture, spans, span) }
+  if mark.is_counted() { mapped_span_is_in_one_store(closing.capture, spans, span) }
 
   prove every store: Store {
     every outcome: Outcome {
       if outcome is not :unaffected {
         after.bytes(store, outcome)
-          == bytes_below(store, extent.end, byte => closing.outcome_of(byte) == outcome)
+          == bytes_below(store, extent.end, byte => closing.counted_as(byte) == outcome)
       }
     }
   } by {
@@ -367,7 +428,7 @@ proof fn sweep_goes_on(
       store,
       extent.start,
       extent.end,
-      byte => closing.outcome_of(byte) == outcome,
+      byte => closing.counted_as(byte) == outcome,
     )
   }
 }
@@ -387,8 +448,8 @@ proof fn page_is_in_mapping(mapping: capture.Mapping, byte: Location, other: Loc
 
 // A page that has a byte outside the zones has none in them, so the same survivors hold it.
 proof fn outcome_is_left(job: Job, rest: Capture, byte: Location) {
-  spec whole = Closing { capture: job.capture, group: job.group }
-  spec left = Closing { capture: rest, group: job.group }
+  spec whole = job.closing()
+  spec left = Closing { ..whole, capture: rest }
 
   require job.singles().leaves(rest)
 
@@ -413,16 +474,70 @@ proof fn outcome_is_left(job: Job, rest: Capture, byte: Location) {
   }
 }
 
-proof fn outcome_in_zone(job: Job, rest: Capture, frame: Frame, byte: Location) {
-  spec whole = Closing { capture: job.capture, group: job.group }
+// Whether `rest` has just the memory that isn't counted in zones, in the regions that had it.
+spec fn leaves(job: Job, rest: Capture) -> Bool {
+  whole = job.closing()
+  job.capture.is_well_formed() and job.singles().leaves(rest) and every byte: Location {
+    Closing { ..whole, capture: rest }.counts(byte)
+      == (whole.counts(byte) and not job.singles().is_in_zone(byte))
+  }
+}
 
-  require job.singles().leaves(rest), is_on_frame(frame, byte), not job.singles().is_stray(frame)
+proof fn strays_stay_counted(job: Job, strays: [capture.Stray], rest: Capture) {
+  require job.capture.is_well_formed(), job.singles().leaves(rest), rest.blocks.is_empty()
+  require job.are_strays(strays, 0, pages.frame_count), regions_gain(job.capture, rest, strays)
+  claim leaves(job, rest)
 
-  claim whole.outcome_of(byte) is not :pinned
-  claim (whole.outcome_of(byte) is :released) == (job.bytes_of(frame, store_of(byte), false) > 0)
-  claim (whole.outcome_of(byte) is :shared) == (job.bytes_of(frame, store_of(byte), true) > 0)
+  prove every index, region in job.capture.regions {
+    every byte: Location {
+      ownership.region_maps(rest, rest.regions[index], byte)
+        == (ownership.region_maps(job.capture, region, byte) and not job.singles().is_in_zone(byte))
+    }
+  } by {
+    prove every stray in strays {
+      covers(stray.mapping(), byte) == is_on_frame(stray.frame, byte)
+        and (rest.region_has(rest.regions[index], stray.mapping())
+          or not region.has_stretch(stray.stretch))
+    }
+  }
+}
+
+proof fn counted_in_zone(job: Job, rest: Capture, frame: Frame, byte: Location) {
+  spec whole = job.closing()
+
+  require leaves(job, rest), is_on_frame(frame, byte), not job.singles().is_stray(frame)
+
+  claim whole.counts(byte) == any stretch: Size {
+    page_release.is_counted(whole, stretch) and job.capture.stretch_has(stretch, frame)
+  }
+
+  claim whole.group_maps(byte) or not whole.counts(byte)
 
   singles.zone_maps(job.singles(), rest, frame, byte)
+  prove every region in job.capture.regions {
+    ownership.region_maps(job.capture, region, byte) == any stretch: Size {
+      region.has_stretch(stretch) and job.capture.stretch_has(stretch, frame)
+    }
+  }
+
+  prove every region in job.capture.regions {
+    if ownership.region_maps(job.capture, region, byte) { job.singles().has(region.pid, frame) }
+  } by {
+    job.capture.pages_are_in_stretches(region.pid, frame)
+  }
+}
+
+proof fn outcome_in_zone(job: Job, rest: Capture, frame: Frame, byte: Location) {
+  spec whole = job.closing()
+
+  require leaves(job, rest), is_on_frame(frame, byte), not job.singles().is_stray(frame)
+
+  claim whole.counted_as(byte) is not :pinned
+  claim (whole.counted_as(byte) is :released) == (job.bytes_of(frame, store_of(byte), false) > 0)
+  claim (whole.counted_as(byte) is :shared) == (job.bytes_of(frame, store_of(byte), true) > 0)
+
+  singles.zone_maps(job.singles(), rest, frame, byte)
+  counted_in_zone(job, rest, frame, byte)
   prove every other: Location {
     if other >> 12 == byte >> 12 { whole.survivor_maps(other) == whole.survivor_maps(byte) }
   } by {
@@ -435,24 +550,24 @@ spec fn bytes_in_zone(job: Job, frame: Int, store: Store, outcome: Outcome) -> I
 }
 
 proof fn frame_adds_up(job: Job, rest: Capture, frame: Frame, outcome: Outcome) {
-  spec whole = Closing { capture: job.capture, group: job.group }
-  spec left = Closing { capture: rest, group: job.group }
+  spec whole = job.closing()
+  spec left = Closing { ..whole, capture: rest }
   spec in_zone = bytes_in_zone(job, frame, pages.store_of_frame(frame), outcome)
 
-  require job.singles().leaves(rest), outcome is not :unaffected
+  require leaves(job, rest), outcome is not :unaffected
 
-  claim bytes_of_frame(frame).count(byte => whole.outcome_of(byte) == outcome)
-    == bytes_of_frame(frame).count(byte => left.outcome_of(byte) == outcome) + in_zone
+  claim bytes_of_frame(frame).count(byte => whole.counted_as(byte) == outcome)
+    == bytes_of_frame(frame).count(byte => left.counted_as(byte) == outcome) + in_zone
 
   if job.singles().is_stray(frame) {
     prove every byte in bytes_of_frame(frame) {
-      left.outcome_of(byte) == whole.outcome_of(byte)
+      left.counted_as(byte) == whole.counted_as(byte)
     } by {
       outcome_is_left(job, rest, byte)
     }
   } else {
     prove every byte in bytes_of_frame(frame) {
-      left.outcome_of(byte) != outcome and (whole.outcome_of(byte) == outcome) == (in_zone > 0)
+      left.counted_as(byte) != outcome and (whole.counted_as(byte) == outcome) == (in_zone > 0)
     } by {
       outcome_in_zone(job, rest, frame, byte)
     }
@@ -466,20 +581,22 @@ proof fn both_ways_add_up(
   mapped: Release,
   total: Release,
 ) {
-  spec whole = Closing { capture: job.capture, group: job.group }
-  spec left = Closing { capture: rest, group: job.group }
+  spec whole = job.closing()
+  spec left = Closing { ..whole, capture: rest }
 
-  require job.singles().leaves(rest), found.is_of(job, 0, pages.frame_count), mapped.is_right(left)
+  require leaves(job, rest), found.is_of(job, 0, pages.frame_count), mapped.is_right_in_scope(left)
   require total.pinned == mapped.pinned and every store: Store {
     total.released.of(store) == mapped.released.of(store) + found.released.of(store)
       and total.shared.of(store) == mapped.shared.of(store) + found.shared.of(store)
   }
 
-  claim total.is_right(whole)
+  claim total.is_right_in_scope(whole)
 
   prove every store: Store {
     every outcome: Outcome {
-      if outcome is not :unaffected { total.bytes(store, outcome) == whole.bytes(store, outcome) }
+      if outcome is not :unaffected {
+        total.bytes(store, outcome) == whole.counted_bytes(store, outcome)
+      }
     }
   } by {
     prove total.bytes(store, outcome) - mapped.bytes(store, outcome)
@@ -490,18 +607,18 @@ proof fn both_ways_add_up(
 }
 
 proof fn outcome_adds_up(job: Job, rest: Capture, store: Store, outcome: Outcome) {
-  spec whole = Closing { capture: job.capture, group: job.group }
-  spec left = Closing { capture: rest, group: job.group }
+  spec whole = job.closing()
+  spec left = Closing { ..whole, capture: rest }
 
-  require job.singles().leaves(rest), outcome is not :unaffected
+  require leaves(job, rest), outcome is not :unaffected
 
-  claim whole.bytes(store, outcome)
-    == left.bytes(store, outcome)
+  claim whole.counted_bytes(store, outcome)
+    == left.counted_bytes(store, outcome)
       + range_list(0, pages.frame_count).sum(frame => bytes_in_zone(job, frame, store, outcome))
 
   prove every frame: Frame {
-    more = bytes_of_frame(frame).count(byte => whole.outcome_of(byte) == outcome)
-      - bytes_of_frame(frame).count(byte => left.outcome_of(byte) == outcome)
+    more = bytes_of_frame(frame).count(byte => whole.counted_as(byte) == outcome)
+      - bytes_of_frame(frame).count(byte => left.counted_as(byte) == outcome)
     bytes_in_zone(job, frame, store, outcome)
       == if pages.store_of_frame(frame) == store { more } else { 0 }
   } by {
@@ -509,23 +626,74 @@ proof fn outcome_adds_up(job: Job, rest: Capture, store: Store, outcome: Outcome
   }
 
   prove every byte in store.base + (1 << 40)..store.base + physical_limit {
-    left.outcome_of(byte) == whole.outcome_of(byte)
+    left.counted_as(byte) == whole.counted_as(byte)
   } by {
     outcome_is_left(job, rest, byte)
   }
 
   counting.frames_add_up(
     store,
-    byte => whole.outcome_of(byte) == outcome,
-    byte => left.outcome_of(byte) == outcome,
+    byte => whole.counted_as(byte) == outcome,
+    byte => left.counted_as(byte) == outcome,
     frame => bytes_in_zone(job, frame, store, outcome),
   )
 }
 
 proof fn nothing_in_use_is_released(closing: Closing, release: Release) {
-  require release.is_right(closing)
+  require release.is_right_in_scope(closing)
   claim every store: Store {
     release.bytes(store, :released)
       <= bytes_where(store, byte => closing.group_maps(byte) and not closing.survivor_maps(byte))
+  }
+}
+
+// Whatever a process maps is in one of its regions.
+proof fn byte_is_in_a_region(capture: Capture, pid: Pid, byte: Location) {
+  require capture.is_well_formed()
+  claim if ownership.maps(capture, pid, byte) {
+    any region in capture.regions {
+      region.pid == pid and ownership.region_maps(capture, region, byte)
+    }
+  }
+
+  prove every frame: Frame {
+    if zones.has_page(capture.blocks, pid, frame) {
+      any region in capture.regions {
+        any stretch: Size {
+          region.pid == pid and region.has_stretch(stretch) and capture.stretch_has(stretch, frame)
+        }
+      }
+    }
+  } by {
+    capture.pages_are_in_stretches(pid, frame)
+  }
+}
+
+proof fn scope_only_narrows(closing: Closing, release: Release) {
+  spec whole = Closing { ..closing, scope: :everything }
+  spec has_all = every region in closing.capture.regions { closing.scope.has(region) }
+
+  require closing.capture.is_well_formed(), release.is_right_in_scope(closing)
+
+  claim if has_all { release.is_right(whole) }
+  claim every store: Store {
+    every outcome: Outcome {
+      outcome is :unaffected or release.bytes(store, outcome) <= whole.bytes(store, outcome)
+    }
+  }
+
+  prove every byte: Location { closing.outcome_of(byte) == whole.outcome_of(byte) }
+  if has_all {
+    prove every byte: Location {
+      every pid: Pid {
+        if closing.group.has(pid) and ownership.maps(closing.capture, pid, byte) {
+          closing.counts(byte)
+        }
+      }
+    } by {
+      byte_is_in_a_region(closing.capture, pid, byte)
+    }
+
+    prove every byte: Location { closing.counted_as(byte) == whole.outcome_of(byte) }
   }
 }
