@@ -70,10 +70,7 @@ fn sides_of(capture: Capture, group: Set<Pid>, scope: Scope) -> List<u8> {
   claim are_sides(closing, result)
 
   var sides = List.filled(capture.stretches.size, u8(0))
-  for number, region in capture.regions {
-    invariant have_their_sides(closing, number, sides)
-
-    proof capture.regions_share_no_stretch(number)
+  for region in capture.regions {
     sides[region.first_stretch..region.end_stretch].fill(scope.role_of(region, group).side)
   }
 
@@ -104,18 +101,8 @@ fn release_of_band(
   for index, zone in band.zones(capture.blocks) {
     invariant total.is_of(job, band.first * slot_count, (band.first + index) * slot_count)
 
-    spec before = total
     part = release_of_zone(capture, coverage, sides, zone, asked)
     total.add(part)
-    proof parts_add_up(
-      job,
-      band.first * slot_count,
-      zone.first_frame,
-      zone.first_frame + slot_count,
-      before,
-      part,
-      total,
-    )
   }
 
   total
@@ -223,16 +210,6 @@ fn add_strays(
 
   block = capture.blocks[segment.block]
   for at, slot in segment.slots_in(block) {
-    invariant gain_strays(
-      old strays,
-      strays,
-      block,
-      segment.start,
-      segment.start + at,
-      first_frame,
-      marks,
-    )
-
     if marks[slot] >= stray_mark {
       strays.push(capture.stray(stretch_of(block, segment.start + at), first_frame + slot))
     }

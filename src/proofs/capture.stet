@@ -56,24 +56,11 @@ spec fn are_alike(before: [Stretch], after: [Stretch]) -> Bool {
   }
 }
 
-pub proof fn Capture.regions_share_no_stretch(self, later: Size) {
-  require @is_well_formed(), later < @regions.size
-  claim every earlier in 0..later {
-    every stretch: Size {
-      not (@regions[earlier].has_stretch(stretch) and @regions[later].has_stretch(stretch))
-    }
-  }
-}
-
 // A process has just the single pages of its stretches.
 pub proof fn Capture.pages_are_in_stretches(self, pid: Pid, frame: Frame) {
   require have_own_accounts(@blocks, @stretches)
   claim zones.has_page(@blocks, pid, frame) == any stretch: Size {
     @stretches.get(stretch)?.pid == pid and @stretch_has(stretch, frame)
-  }
-
-  prove every block in @blocks {
-    block.has(frame) == any at: Size { block.has_at(at, frame) }
   }
 
   prove every block in @blocks {
@@ -203,11 +190,6 @@ proof fn strays_are_kept(was: Capture, now: Capture, strays: [Stray]) {
   }
 
   prove merge.is_possible()
-  prove every stray in strays {
-    any region in was.regions {
-      region.has_stretch(stray.stretch) and stray.is_of(was, region.pid)
-    }
-  }
 
   prove every index, region in was.regions {
     every mapping: Mapping {

@@ -106,12 +106,6 @@ proof fn sides_are_found(closing: Closing, sides: [u8]) {
   require closing.capture.is_well_formed(),
     have_their_sides(closing, closing.capture.regions.size, sides)
   claim are_sides(closing, sides)
-
-  prove every stretch in 0..sides.size {
-    any region in closing.capture.regions {
-      region.has_stretch(stretch) and region.pid == closing.capture.stretches[stretch].pid
-    }
-  }
 }
 
 spec fn Job.has_sides(self, sides: [u8]) -> Bool {
@@ -137,8 +131,6 @@ proof fn parts_add_up(
   require first <= middle <= end, is_sum(total, low, high)
   require low.is_of(job, first, middle), high.is_of(job, middle, end)
   claim total.is_of(job, first, end)
-
-  range_list_join(first, middle, end)
 }
 
 proof fn nothing_is_found(job: Job, first: Int, end: Int) {
@@ -149,19 +141,12 @@ proof fn nothing_is_found(job: Job, first: Int, end: Int) {
   }
 
   claim PageRelease {}.is_of(job, first, end)
-
-  prove every store: Store {
-    every frame in first..end {
-      job.bytes_of(frame, store, false) == 0 and job.bytes_of(frame, store, true) == 0
-    }
-  }
 }
 
 proof fn empty_zone_has_nothing(job: Job, zone: Zone) {
   require zone.is_of(job.capture.blocks), zone.segments.is_empty()
   claim PageRelease {}.is_of(job, zone.first_frame, zone.first_frame + slot_count)
 
-  meets_whole_zone(job, zone)
   nothing_is_found(job, zone.first_frame, zone.first_frame + slot_count)
 }
 
@@ -294,31 +279,20 @@ proof fn segment_is_marked(
 
   claim are_marked(job, zone, index + 1, sides, now), job.are_strays_so_far(more, zone, index + 1)
 
-  prove every stretch: Size {
-    every slot: Int {
-      job.has_met(zone, index + 1, stretch, slot)
-        == (job.has_met(zone, index, stretch, slot)
-          or is_among(block, segment.start, segment.end, stretch, slot))
-    }
-  }
-
   prove every slot: u16 { now[slot] == mark_after(job, zone, index + 1, sides, slot) } by {
-    prove job.has_met_side(zone, index + 1, sides, by_group, slot)
-      == (job.has_met_side(zone, index, sides, by_group, slot)
-        or side_among(block, segment.start, segment.end, sides, by_group, slot) > 0)
+    // Each side has been met if it had been before, or if this segment has it.
     prove job.has_met_side(zone, index + 1, sides, by_survivor, slot)
       == (job.has_met_side(zone, index, sides, by_survivor, slot)
         or side_among(block, segment.start, segment.end, sides, by_survivor, slot) > 0)
+    prove job.has_met_side(zone, index + 1, sides, by_group, slot)
+      == (job.has_met_side(zone, index, sides, by_group, slot)
+        or side_among(block, segment.start, segment.end, sides, by_group, slot) > 0)
     sides_are_bits(
       was[slot],
       job.has_met_side(zone, index, sides, by_group, slot),
       job.has_met_side(zone, index, sides, by_survivor, slot),
       job.singles().is_stray(zone.first_frame + slot),
     )
-  }
-
-  prove every slot: u16 {
-    (now[slot] >= stray_mark) == job.singles().is_stray(zone.first_frame + slot)
   }
 }
 

@@ -133,14 +133,13 @@ proof fn byte_is_marked(
   sides_are_bits(was, role, mapping.page_bits)
   prove has_counted(closing, number, index + 1, byte)
     == (has_counted(closing, number, index, byte) or (role is :counted and covers(mapping, byte)))
-  if not covers(mapping, byte) {
-    prove is_mark_up_to(closing, now, byte, number, index + 1)
-  } else if closing.group.has(region.pid) {
-    prove now.page_bits == max(was.page_bits, mapping.page_bits) and now.is_kept() == was.is_kept()
-    prove is_mark_up_to(closing, now, byte, number, index + 1)
-  } else {
-    prove now.page_bits == was.page_bits and now.is_kept()
-    prove is_mark_up_to(closing, now, byte, number, index + 1)
+  if covers(mapping, byte) {
+    if closing.group.has(region.pid) {
+      prove now.page_bits == max(was.page_bits, mapping.page_bits)
+        and now.is_kept() == was.is_kept()
+    } else {
+      prove now.page_bits == was.page_bits and now.is_kept()
+    }
   }
 }
 
@@ -180,8 +179,6 @@ proof fn mapping_is_marked(
       if spans.holds(span, byte) { is_mark_up_to(closing, mark, byte, number, index + 1) }
     }
   } by {
-    prove covers(mapping, byte) == (first <= span < end)
-    prove is_mark_up_to(closing, before[span], byte, number, index)
     byte_is_marked(closing, before[span], mark, byte, number, index)
   }
 }
@@ -284,8 +281,6 @@ proof fn sweep_starts(closing: Closing, spans: Spans) {
 
   prove every byte in 0..first {
     closing.counted_as(byte) is :unaffected and not closing.survivor_maps(byte)
-  } by {
-    only_spans_are_mapped(closing.capture, spans, byte)
   }
 }
 
@@ -325,8 +320,6 @@ proof fn unkept_is_found(
 
   if span < kept {
     unkept_is_found(closing, spans, marks, span + 1, kept, unkept)
-  } else if kept == marks.size {
-    prove every byte in spans.edges[span]..unkept.end { not closing.survivor_maps(byte) }
   }
 }
 
@@ -514,16 +507,9 @@ proof fn counted_in_zone(job: Job, rest: Capture, frame: Frame, byte: Location) 
   claim whole.group_maps(byte) or not whole.counts(byte)
 
   singles.zone_maps(job.singles(), rest, frame, byte)
-  prove every region in job.capture.regions {
-    ownership.region_maps(job.capture, region, byte) == any stretch: Size {
-      region.has_stretch(stretch) and job.capture.stretch_has(stretch, frame)
-    }
-  }
 
   prove every region in job.capture.regions {
     if ownership.region_maps(job.capture, region, byte) { job.singles().has(region.pid, frame) }
-  } by {
-    job.capture.pages_are_in_stretches(region.pid, frame)
   }
 }
 

@@ -62,15 +62,6 @@ pub spec fn Singles.has_met(self, zone: Zone, count: Int, pid: Int, slot: Int) -
   }
 }
 
-pub spec fn Singles.are_strays_so_far(self, strays: [Stray], zone: Zone, count: Int) -> Bool {
-  every pid: Pid {
-    every frame: Frame {
-      has_stray(@capture, strays, pid, frame)
-        == (@is_stray(frame) and @has_met(zone, count, pid, frame - zone.first_frame))
-    }
-  }
-}
-
 pub proof fn meets_whole_zone(singles: Singles, zone: Zone) {
   require zone.is_of(singles.capture.blocks)
   claim every pid: Pid {

@@ -79,12 +79,4 @@ proof fn segment_is_added<Tag>(
 proof fn zone_is_finished<Tag>(blocks: [Block<Tag>], zone: Zone, number: Size) {
   require zone.is_built(blocks, blocks.size, number)
   claim zone.first_frame == number * slot_count, zone.is_of(blocks) or not are_in_order(blocks)
-
-  prove zone.has_each_page(blocks)
-  prove every pid: Pid {
-    every slot: u16 {
-      has_page(blocks, pid, zone.first_frame + slot)
-        == any segment in zone.segments { segment.pid(blocks) == pid and segment.has(blocks, slot) }
-    }
-  }
 }
