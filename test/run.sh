@@ -42,3 +42,4 @@ expect_exit 0 "$PROGRAM" --help
 expect_text out usage
 expect_text out 'free CAPTURE AMOUNT PROCESS...'
 expect_text out 'up to 20 candidates'
+expect_text out '--region NAME'
