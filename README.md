@@ -10,6 +10,7 @@ explains the growth between two captures.
     tmp/whoowns processes examples/menu.capture
     tmp/whoowns regions examples/menu.capture web
     tmp/whoowns close examples/menu.capture ads 523
+    tmp/whoowns regions examples/menu.capture --region libwebview.so
     tmp/whoowns free examples/menu.capture 100M ads web
     tmp/whoowns growth examples/menu.capture examples/video-ad.capture
 
@@ -48,6 +49,33 @@ what's held because it's the rest of a large page that another process uses part
 `growth` compares each process's pages at each virtual address. It puts every change in a
 proportional share down to a region and a cause, such as new private pages, swapping, a copy on
 write, or another process letting go of a shared page.
+
+## Choosing regions by name
+
+`regions` and `close` take `--region NAME`, anywhere after the command's name. Repeat it to choose
+several names. NAME chooses every region whose whole name is exactly that, with the same capitals, and
+there are no patterns. A name that no region in the capture has is a bad argument.
+
+`regions` then lists and totals only the chosen regions, of the processes that you name if there are
+any. Each row is the same as without the option.
+
+`close` counts only the memory that the group maps in the chosen regions. This is from
+`close examples/menu.capture ads web --region heap`:
+
+    Closing 522 ads, 523 web would release 69,206,016 bytes (66.0 MiB) of RAM and 4,194,304 bytes (4.0 MiB) of swap.
+
+                                                        RAM       SWAP
+    released                                     69,206,016  4,194,304
+    still used by other processes                         0          0
+    held in large pages that others use part of           0          0
+    total that the group maps                    69,206,016  4,194,304
+
+    Counting only: heap.
+
+The whole group still closes, and other processes keep what they map under any name, so each byte is
+in the same row as without the option. A page counts once if the group maps it in any chosen region,
+even as an alias. So the figures for separate names can overlap: web's `jit code` and `jit writable`
+give 8 MiB each, and 8 MiB together.
 
 ## Freeing an amount
 
@@ -119,6 +147,8 @@ They were taken before the counting was proved and the reading checked, which ad
 | `close tmp/before helper1` | 33 ms | 46 ms | 52 MB |
 | `growth tmp/before tmp/after` | 108 ms | 140 ms | 128 MB |
 
+With `--region`, `regions` takes the same time, and `close` up to about 40% longer.
+
 All cores read the text, a chunk at a time. A mapping then goes one of two ways, which give the same
 figures.
 
@@ -172,6 +202,9 @@ on `freeing.plan` and `choice.Need.choose`, which `free` calls. Their lemmas are
 - Dealing gives each user of a shared page an equal part of it, to within a byte.
 - A byte is called releasable only if every process that maps it is in the group. The figures for
   what's released, still used and held are exact.
+- With `--region`, `close` counts exactly the bytes that the group maps in the chosen regions, each once
+  and in the row that it has without the option. Choosing every name gives the same figures as leaving
+  the option out. Recording which region a single page is in is only tested.
 - A group that `free` offers has only candidates, and releases the amount by `close`'s rules. Its
   figures for what's released, still used and held are exact.
 - `free` says "Not enough" only when no group of the candidates is enough.
@@ -197,6 +230,7 @@ on `freeing.plan` and `choice.Need.choose`, which `free` calls. Their lemmas are
   The proofs rely on that check.
 - In `processes` and `regions`, the bytes in use, which are counted separately, equal the total of
   the shares.
+- In `close --region`, the capture was read with its single pages' regions.
 - In `free`, the group's lots add up to the RAM that `close` releases for it.
 - In `growth`, the causes add up to the change in the bytes in use.
 
@@ -214,7 +248,9 @@ on `freeing.plan` and `choice.Need.choose`, which `free` calls. Their lemmas are
   leaves a valid capture isn't noticed.
 - A file that changes while it's read is refused, so that two captures are never mixed. That goes by
   its size and modification time, and doesn't cover a pipe or standard input that's partly read.
-- Finding the processes that the command line names, and reading its amount.
+- Finding the processes and regions that the command line names, and reading its amount.
+- Which rows `regions --region` lists, and their total.
 - Each command's output, on the examples and on four million mappings. `processes` and `regions` are
   also run on a page with 65,534 users and `growth` on one with 1,022, which are the most that their
-  tallies count, and each with one user more. `free` is also run with 1,000 candidates.
+  tallies count, and each with one user more. `free` is also run with 1,000 candidates, and
+  `--region` with 10,000 regions.
