@@ -193,52 +193,49 @@ src/ownership.stet says what each figure means, one byte at a time. The main cla
 `usage.survey`, which `processes` and `regions` call, on `release.if_closed`, which `close` calls, and
 on `freeing.plan` and `choice.Need.choose`, which `free` calls. Their lemmas are in src/proofs/.
 
-**Proved,** for every capture, with its single pages and its other mappings together:
+**Proved,** for every capture:
 - The proportional shares add up exactly to the bytes of RAM that any process maps, and the swap
   shares to the bytes of swap.
 - A page that a process maps twice counts once for it. Each process's resident, private, proportional,
   swapped and swap share figures are exactly as the table above defines them, so no swap is counted as
-  RAM. Its regions add up to those figures.
-- Dealing gives each user of a shared page an equal part of it, to within a byte.
+  RAM. Its regions add up to those figures, but how they're split among its regions is only tested.
+- Each user of a shared page pays an equal part of it, to within a byte.
 - A byte is called releasable only if every process that maps it is in the group. The figures for
-  what's released, still used and held are exact.
-- With `--region`, `close` counts exactly the bytes that the group maps in the chosen regions, each once
-  and in the row that it has without the option. Choosing every name gives the same figures as leaving
-  the option out. Recording which region a single page is in is only tested.
-- A group that `free` offers has only candidates, and releases the amount by `close`'s rules. Its
-  figures for what's released, still used and held are exact.
-- `free` says "Not enough" only when no group of the candidates is enough.
-- None of the counters that are packed into one word carries into another, in any command. That's
-  the tallies of a zone's users, and the accounts of what a stretch is charged.
+  what's released, still used and held are exact, in `close` and in `free`.
+- `close --region` counts exactly the bytes that the group maps in the chosen regions, each once and in
+  the row that it has without the option. With every name, it gives the same figures as with none.
+- A group that `free` offers has only candidates.
+- Where several counts are packed into one word for speed, none spills into another, in any command.
 
 **Where the proofs stop:**
-- They start from the capture as it's held in memory, and end at the figures. Sorting frames into a
-  block is proved to lose none, but reading the text and printing the tables are only tested.
-- They cover the runs that finish. A bug could still stop one, as an account would if it were given
-  more than the 65,535 pages that a block can have.
-- For `free`, the rest is proved of the lots that were found: no member can be spared, and each
-  process's "less" or "more" is the difference that it makes. With up to 20 candidates, no smaller
-  group is enough, and none of the same size releases more. Finding the lots is only tested.
-- For `growth`, they cover the users and shares of the mappings that are walked, the share of a single
-  page given its users and rank, and each step of a tally. Its figures as a whole aren't proved.
+- They start from the capture as it's held in memory, and end at the figures. Reading the text, which
+  includes noting each page's region, and printing the tables are only tested.
+- They cover the runs that finish. A bug could still stop one.
+- The search in `free` is proved for whatever lots (see Speed) and amount it's given. No member of its
+  group can be spared, and each process's "less" or "more" is the difference that it makes. With up to
+  20 candidates, no smaller group is enough, and none of the same size releases more. Finding the lots,
+  handing the search the amount and turning its answer into rows are only tested.
+- For `growth`, they cover only steps in counting a page's users and working out its shares. The
+  figures and causes that it prints aren't proved.
 
-**Checked on every run,** which stops with exit code 101 and no figures:
-- In every command, the first and last line of each decoded run are read again by the plain parser,
-  and as many pages are sorted as were decoded. That wouldn't notice a line that the decoder misread
+**Checked on every run.** If a check fails, the command stops with exit code 101 and no figures.
+- A group that `free` offers really releases the amount, and it says "Not enough" only when no group
+  of the candidates is enough. Both are proved only because it runs `close`'s proved code on its group,
+  and stops if the search had a different figure.
+- In every command, the first and last line of each run that's decoded the fast way are read again the
+  plain way, and as many pages are sorted as were decoded. That wouldn't notice a line that was misread
   or skipped in the middle of a run.
-- Except in `growth`, a block has only one process's pages, and is only charged to its own stretches.
-  The proofs rely on that check.
+- Except in `growth`, each batch of single pages belongs to one process, and is charged only to it. The
+  proofs rely on that check.
 - In `processes` and `regions`, the bytes in use, which are counted separately, equal the total of
   the shares.
-- In `close --region`, the capture was read with its single pages' regions.
-- In `free`, the group's lots add up to the RAM that `close` releases for it.
+- In `close --region`, the capture was read in enough detail to tell each page's region.
 - In `growth`, the causes add up to the change in the bytes in use.
 
 **Only tested:**
-- The aliased column, which of a process's regions pays for a page, and all that `growth` reports.
-  These match a slow model that looks at one 4K page at a time, on generated machines with aliases,
-  large pages and swap, and so do the proved figures. Each process's growth is also compared with the
-  change in its proved share.
+- The aliased column, each row of `regions`, and all that `growth` reports. These match a slow model
+  that looks at one 4K page at a time, on generated machines with aliases, large pages and swap, and so
+  do the proved figures. Each process's growth is also compared with the change in its proved share.
 - The lots give the same figures as `close`, for every group of the candidates on such machines. The
   whole answer of `free`, with its ties, its order of sparing and its rows, matches a slow search that
   asks `close` about each group.
@@ -246,8 +243,9 @@ on `freeing.plan` and `choice.Need.choose`, which `free` calls. Their lemmas are
   with damage, and wherever the text is cut into chunks.
 - A capture that breaks the format or is cut short is refused. There's no checksum, so damage that
   leaves a valid capture isn't noticed.
-- A file that changes while it's read is refused, so that two captures are never mixed. That goes by
-  its size and modification time, and doesn't cover a pipe or standard input that's partly read.
+- A file whose size or modification time changes while it's read is refused. A change that leaves both
+  alone, as a write through a memory map can, may mix two captures with no warning. A pipe isn't
+  checked, and nor is standard input that was partly read before the command started.
 - Finding the processes and regions that the command line names, and reading its amount.
 - Which rows `regions --region` lists, and their total.
 - Each command's output, on the examples and on four million mappings. `processes` and `regions` are
