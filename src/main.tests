@@ -422,6 +422,68 @@ test "free spares the highest pid on a tie" with scenarios {
   })
 }
 
+test "free closes one of 21 candidates, and not the twenty that share a bit more" with scenarios {
+  with_tool(() => {
+    sharers = List.filled_by(20, index => process_of("{index + 1} web", ["ram 100000 4K 101"]))
+    write_file("phone", phone(sharers + [process_of("21 ads", ["ram 200000 4K 100"])]))
+    expect run_command("free phone 400K web ads") == printed("""
+      Closing 21 ads would release 409,600 bytes (0.4 MiB) of RAM and 0 bytes (0.0 MiB) of swap.
+
+                                                       RAM  SWAP
+      released                                     409,600     0
+      still used by other processes                      0     0
+      held in large pages that others use part of        0     0
+      total that the group maps                    409,600     0
+
+      PROCESS  LESS IF IT STAYS
+      21 ads            409,600
+      """)
+  })
+}
+
+// What free prints for these helpers of the file "phone", if they all have the same stake.
+fn offer_of(pids: [Int], stake: Str) -> Text {
+  closed = run_command("close phone {pids.map(pid => "{pid}").join(" ")}").stdout
+  rows = pids.map(pid => "{pid} helper  {stake.pad_start(16)}")
+  "{closed}\nPROCESS   LESS IF IT STAYS\n{rows.join("\n")}"
+}
+
+const doubt = "\n\nWith more than 20 candidates, a smaller group may exist."
+
+test "free tries groups of three among 100 candidates, but not among 101" with scenarios {
+  with_tool(() => {
+    var processes = List<Text>()
+    for pid in 1..=100 {
+      processes.push(match pid {
+        1..=5 => process_of("{pid} helper", ["ram 100000 4K 20"])
+        6..=8 => process_of("{pid} helper", ["ram 2{pid}0000 4K 4"])
+        9 => process_of("9 helper", ["ram 290000 4K 4", "ram 300000 4K 1"])
+        else => "process {pid} helper\n"
+      })
+    }
+
+    write_file("phone", phone(processes + [process_of("101 video", ["ram 300000 4K 1"])]))
+    expect run_command("free phone 48K helper") == printed(offer_of([6, 7, 8], "16,384"))
+    expect run_command("free phone 48K helper video")
+      == printed(offer_of([1, 2, 3, 4, 5], "81,920") + doubt)
+    expect run_command("free phone 16K helper video") == printed(offer_of([6], "16,384"))
+  })
+}
+
+test "free doesn't try groups of four among 21 candidates, and says so" with scenarios {
+  with_tool(() => {
+    var processes = List<Text>()
+    for pid in 1..=21 {
+      mapping = if pid <= 5 { "ram 100000 4K 100" } else { "ram {(0x40 + pid).hex(2)}0000 4K 4" }
+      processes.push(process_of("{pid} helper", [mapping]))
+    }
+
+    write_file("phone", phone(processes))
+    expect run_command("free phone 64K helper")
+      == printed(offer_of([1, 2, 3, 4, 5], "409,600") + doubt)
+  })
+}
+
 test "free quotes a bad amount, and has close's other errors" with scenarios {
   with_tool(() => {
     for amount in ["1.5G", "0", "-5M", "-M", "web"] {
