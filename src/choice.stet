@@ -49,6 +49,15 @@ pub fn Need.choose(self) -> List<Bool> {
     every number in 0..@candidate_count { result[number] }
   }
 
+  // It never overlooks one candidate that's enough, or three among a hundred.
+  claim every few: List<Bool> {
+    if @allows(few)
+        and @is_met_by(few)
+        and few.count_of(true) <= (if @candidate_count <= 100 { 3 } else { 1 }) {
+      @is_best_met_by(result)
+    }
+  }
+
   candidates = List.filled_by(@process_count, number => number < @candidate_count)
   if lots.released_by(@lots, candidates) < @bytes { return candidates }
   if @candidate_count <= exact_limit { @fewest() } else { @spare_in_turn(candidates) }

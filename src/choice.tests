@@ -14,12 +14,14 @@ fn Need.slow_release(self, group: [Int]) -> Int {
   @lots.filter(lot => lot.holders.all(holder => group.has(holder))).sum(lot => lot.bytes)
 }
 
-fn Need.slow_fewest(self) -> List<Int> {
+fn Need.slow_fewest(self, max_size: Int) -> List<Int>? {
   var groups: List<List<Int>> = [[]]
-  for number in 0..@candidate_count { groups += groups.map(group => group + [number]) }
+  for number in 0..@candidate_count {
+    groups += groups.filter(group => group.size < max_size).map(group => group + [number])
+  }
 
   enough = groups.filter(group => @slow_release(group) >= @bytes)
-  enough.min_by(group => (group.size, -@slow_release(group), group[..])) else @everyone()
+  enough.min_by(group => (group.size, -@slow_release(group), group[..]))
 }
 
 fn Need.slow_sparing(self) -> List<Int> {
@@ -42,7 +44,7 @@ test "a few candidates give the best of all their groups, for any amount" (seed:
   drawn = random_lots(seed, 7)
   for bytes in 1..=drawn.sum(lot => lot.bytes) + 1 {
     need = Need { lots: drawn, process_count: 7, candidate_count: 7 - seed % 4, bytes }
-    expect members(need.choose()) == need.slow_fewest()
+    expect members(need.choose()) == (need.slow_fewest(7) else need.everyone())
   }
 }
 
@@ -52,9 +54,21 @@ test "a tie goes by the first difference, and not by the last" {
   expect members(need.choose()) == [0, 19]
 }
 
-test "many candidates are spared one at a time, with fresh figures" (seed: u32, percent: u8) {
+test "many candidates are spared one at a time, unless three are enough" (seed: u32, percent: u8) {
   drawn = random_lots(seed, 24)
   bytes = 1 + drawn.sum(lot => lot.bytes) * (percent % 101) / 100
   need = Need { lots: drawn, process_count: 24, candidate_count: 24 - seed % 4, bytes }
-  expect members(need.choose()) == need.slow_sparing()
+  expect members(need.choose()) == (need.slow_fewest(3) else need.slow_sparing())
+}
+
+test "a small amount gives the best group of up to three, among over 20 candidates" (seed: u32) {
+  (drawn, bytes) = (random_lots(seed, 24), 1 + seed % 9)
+  need = Need { lots: drawn, process_count: 24, candidate_count: 24 - seed % 4, bytes }
+  expect members(need.choose()) == (need.slow_fewest(3) else need.slow_sparing())
+}
+
+test "over 100 candidates are spared one at a time, unless one is enough" {
+  (drawn, bytes) = (random_lots(u32(each(0..3)), 103), each(1, 3, 5, 8))
+  need = Need { lots: drawn, process_count: 103, candidate_count: 101, bytes }
+  expect members(need.choose()) == (need.slow_fewest(1) else need.slow_sparing())
 }

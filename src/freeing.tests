@@ -11,11 +11,20 @@ fn by_close(capture: Capture, group: [Pid]) -> Int {
 fn all_but(group: [Pid], spared: Pid) -> List<Pid> { group.filter(pid => pid != spared) }
 
 fn slow_group(capture: Capture, candidates: [Pid], bytes: Int) -> List<Pid> {
-  if candidates.size <= 20 {
-    var groups: List<List<Pid>> = [[]]
-    for pid in candidates { groups += groups.map(each => each + [pid]) }
-    enough = groups.filter(each => by_close(capture, each) >= bytes)
-    return enough.min_by(each => (each.size, -by_close(capture, each), each[..])) else candidates
+  max_size = match candidates.size {
+    0..=20 => 20
+    21..=100 => 3
+    else => 1
+  }
+
+  var groups: List<List<Pid>> = [[]]
+  for pid in candidates {
+    groups += groups.filter(each => each.size < max_size).map(each => each + [pid])
+  }
+
+  for size in 1..=max_size {
+    enough = groups.filter(each => each.size == size and by_close(capture, each) >= bytes)
+    if enough.min_by(each => (-by_close(capture, each), each[..])) is some(best) { return best }
   }
 
   var group = copy candidates

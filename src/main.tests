@@ -346,7 +346,7 @@ test "free says what else would help, if the candidates aren't enough" with scen
   })
 }
 
-test "free tries every group of 20 candidates, and spares 21 in turn" with scenarios {
+test "free finds the one that's enough, among 20 candidates or 21" with scenarios {
   with_tool(() => {
     var processes: List<Text> = [
       process_of("1 helper", ["ram 0 4K 1024"]),
@@ -372,21 +372,7 @@ test "free tries every group of 20 candidates, and spares 21 in turn" with scena
       PROCESS   LESS IF IT STAYS
       1 helper         4,194,304
       """)
-    expect run_command("free phone 4M helper video") == printed("""
-      Closing 2 helper, 3 helper would release 6,291,456 bytes (6.0 MiB) of RAM and 0 bytes (0.0 MiB) of swap.
-
-                                                         RAM  SWAP
-      released                                     6,291,456     0
-      still used by other processes                        0     0
-      held in large pages that others use part of          0     0
-      total that the group maps                    6,291,456     0
-
-      PROCESS   LESS IF IT STAYS
-      2 helper         6,291,456
-      3 helper         6,291,456
-
-      With more than 20 candidates, a smaller group may exist.
-      """)
+    expect run_command("free phone 4M helper video") == run_command("free phone 4M helper")
 
     // A candidate that's named twice counts once, and a shortfall has no note about smaller groups.
     expect run_command("free phone 4M helper 20") == run_command("free phone 4M helper")
@@ -416,9 +402,8 @@ test "free spares the highest pid on a tie" with scenarios {
       PROCESS   LESS IF IT STAYS
       1 helper             4,096
       2 helper             4,096
-
-      With more than 20 candidates, a smaller group may exist.
       """)
+    expect run_command("free phone 16K helper") == printed(offer_of([1, 2, 3, 4], "4,096") + doubt)
   })
 }
 
