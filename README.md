@@ -103,9 +103,11 @@ stays open.
 
 - **With up to 20 candidates,** it chooses the fewest that are enough. A tie goes to the group that
   releases most RAM, and then to the one with the lower pid at the first difference.
-- **With more than 20,** it starts from them all, and spares the one whose staying open leaves most RAM
-  released, or the highest pid on a tie. It repeats that with fresh figures while the rest are enough.
-  A smaller group may exist, and the answer says so.
+- **With 21 to 100,** it first tries every group of up to three, and **with more than 100,** every single
+  candidate. If any of those is enough, it chooses among them in the same way.
+- **If none of those is enough,** it starts from all the candidates, and spares the one whose staying
+  open leaves most RAM released, or the highest pid on a tie. It repeats that with fresh figures while
+  the rest are enough. A smaller group may exist, and the answer says so.
 - **If all the candidates aren't enough,** it prints what `close` does for them all, how much more each
   other process would release by closing too (leaving out zeros), and the shortfall. It exits with 4.
 
@@ -212,9 +214,10 @@ on `freeing.plan` and `choice.Need.choose`, which `free` calls. Their lemmas are
   includes noting each page's region, and printing the tables are only tested.
 - They cover the runs that finish. A bug could still stop one.
 - The search in `free` is proved for whatever lots (see Speed) and amount it's given. No member of its
-  group can be spared, and each process's "less" or "more" is the difference that it makes. With up to
-  20 candidates, no smaller group is enough, and none of the same size releases more. Finding the lots,
-  handing the search the amount and turning its answer into rows are only tested.
+  group can be spared, and each process's "less" or "more" is the difference that it makes. No smaller
+  group is enough, and none of the same size releases more, if there are up to 20 candidates, or three
+  of up to 100 are enough, or any one is. Finding the lots, handing the search the amount, and turning
+  its answer into rows and the sentence about a smaller group are only tested.
 - For `growth`, they cover only steps in counting a page's users and working out its shares. The
   figures and causes that it prints aren't proved.
 
@@ -250,5 +253,5 @@ on `freeing.plan` and `choice.Need.choose`, which `free` calls. Their lemmas are
 - Which rows `regions --region` lists, and their total.
 - Each command's output, on the examples and on four million mappings. `processes` and `regions` are
   also run on a page with 65,534 users and `growth` on one with 1,022, which are the most that their
-  tallies count, and each with one user more. `free` is also run with 1,000 candidates, and
+  tallies count, and each with one user more. `free` is also run with 100 and 1,000 candidates, and
   `--region` with 10,000 regions.

@@ -6,6 +6,13 @@ import ./lots { Lot, release_of, stake_of }
 // Every group is tried if there are no more candidates than this.
 pub const exact_limit = 20
 
+// Every group with up to this many members is tried. If a larger one is chosen, it may not be the
+// smallest that's enough.
+pub fn largest_tried(candidate_count: Size) -> Size {
+  if candidate_count <= exact_limit { return candidate_count }
+  if candidate_count <= 100 { 3 } else { 1 }
+}
+
 // The candidates are the processes that are numbered below `candidate_count`.
 pub data Need { lots: [Lot], process_count: Size, candidate_count: Size, bytes: Int }
   where candidate_count <= process_count
@@ -44,7 +51,9 @@ pub spec fn Need.is_best_met_by(self, group: [Bool]) -> Bool {
 pub fn Need.choose(self) -> List<Bool> {
   claim @allows(result)
   claim if @is_met_by(result) {
-    @takes_all_of(result) and (@candidate_count > 20 or @is_best_met_by(result))
+    @takes_all_of(result)
+      and (@candidate_count > 20 or @is_best_met_by(result))
+      and (result.count_of(true) > largest_tried(@candidate_count) or @is_best_met_by(result))
   } else {
     every number in 0..@candidate_count { result[number] }
   }
@@ -60,7 +69,8 @@ pub fn Need.choose(self) -> List<Bool> {
 
   candidates = List.filled_by(@process_count, number => number < @candidate_count)
   if lots.released_by(@lots, candidates) < @bytes { return candidates }
-  if @candidate_count <= exact_limit { @fewest() } else { @spare_in_turn(candidates) }
+  if @candidate_count <= exact_limit { return @fewest() }
+  @fewest_up_to(largest_tried(@candidate_count)) else @spare_in_turn(candidates)
 }
 
 // A group of a few candidates, with bit n set if it has number n.
@@ -175,6 +185,111 @@ fn gain_without(edit released: [Int], number: Bit) {
     mask = Mask(index)
     if has_bit(mask, number) { released[mask] += released[without_bit(mask, number)] }
   }
+}
+
+// Returns none if no group with up to `limit` members is enough.
+fn Need.fewest_up_to(self, limit: Size) -> List<Bool>? {
+  require limit <= @candidate_count
+  claim if result is some(best) {
+    @allows(best) and @is_best_met_by(best)
+  } else {
+    @takes_at_least(limit + 1)
+  }
+
+  // The search leaves out the other processes, and the lots that no group this small releases.
+  count = @candidate_count
+  small = @lots.filter(lot => is_small(lot, limit, count))
+  for size in 0..limit + 1 {
+    invariant @takes_at_least(size)
+
+    group = best_with_more(small, List.filled(count, false), size)
+    whole = group + List.filled(@process_count - count, false)
+    proof small_lots_decide(self, limit, size, small, group, whole)
+    if lots.released_by(small, group) >= @bytes { return whole }
+  }
+
+  none
+}
+
+fn is_small(lot: Lot, limit: Size, candidate_count: Size) -> Bool {
+  lot.holders.size <= limit and lot.holders.all(holder => holder < candidate_count)
+}
+
+// Adds the `more` members with which the group releases most. It tries the lower numbers first, so
+// a tie goes to the lower number at the first difference.
+fn best_with_more(all_lots: [Lot], group: [Bool], more: Size) -> List<Bool> {
+  claim is_best_with_more(all_lots, group, more, result)
+
+  if more == 0 {
+    proof no_more_is_the_same(group)
+    return group
+  }
+
+  if more == 1 {
+    stakes = lots.stakes_of(all_lots, group)
+    added = best_to_add(group, stakes)
+    proof greatest_stake_is_best(all_lots, group, stakes, added)
+    return with_member(group, added)
+  }
+
+  in_reach = all_lots.filter(lot => count_open(lot, group) <= more)
+  proof the_rest_are_out_of_reach(all_lots, group, more, in_reach)
+  var best = List<Bool>(), most = -1
+  for number, is_member in group {
+    invariant most == -1 or (has_more(group, more, best) and most == release_of(in_reach, best))
+    invariant every other: List<Bool> {
+      every tried in 0..number {
+        if has_more(group, more, other) and other[tried] and not group[tried] {
+          release_of(in_reach, other) <= most
+        }
+      }
+    }
+
+    if is_member { continue }
+    found = best_with_more(in_reach, with_member(group, number), more - 1)
+    proof one_is_added_first(group, more, number)
+    bytes = lots.released_by(in_reach, found)
+    if bytes > most { (best, most) = (found, bytes) }
+  }
+
+  if most < 0 { panic("a small group leaves some candidate out") }
+  proof some_member_is_new(group, more)
+  best
+}
+
+// Counts the holders that stay open.
+fn count_open(lot: Lot, group: [Bool]) -> Int {
+  claim result == open_among(lot.holders, group)
+
+  lot.holders.count(holder => group.get(holder) != true)
+}
+
+// Returns the process outside the group that has the greatest stake, and the lowest on a tie.
+fn best_to_add(group: [Bool], stakes: [Int]) -> Size {
+  require stakes.size == group.size
+  claim is_greatest_stake(group, stakes, result)
+
+  var found: Size? = none
+  for number, is_member in group {
+    invariant if found is some(best) {
+      is_greatest_stake(group[..number], stakes[..number], best)
+    } else {
+      every earlier in 0..number { group[earlier] }
+    }
+
+    if is_member or (found is some(best) and stakes[best] >= stakes[number]) { continue }
+    found = number
+  }
+
+  found else panic("a small group leaves some candidate out")
+}
+
+fn with_member(group: [Bool], number: Size) -> List<Bool> {
+  claim result == group.with_item_at(number, true)
+
+  var larger = copy group
+  larger[number] = true
+  larger
 }
 
 // Spares the member with the least stake, for as long as the rest are enough.

@@ -18,7 +18,8 @@ import ./scope { Scope }
 //
 // free chooses which of the processes to close to release an amount of RAM, in bytes or with K, M
 // or G, as in `whoowns free menu.capture 100M ads web`. With up to 20 candidates it finds the
-// fewest, and with more a smaller group may exist. It exits with 4 if they aren't enough.
+// fewest. With up to 100 it does if three are enough, and with more, if one is. Otherwise it says
+// that a smaller group may exist. It exits with 4 if all the candidates aren't enough.
 type Command =
   | processes(capture: cli.FileOrDash)  // show what each process uses
   // show what each region uses

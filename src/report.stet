@@ -1,7 +1,7 @@
 // Words each command's answer. Figures are in exact bytes, so that the columns add up.
 import ./capture { Amount, Capture, Pid }
 import ./causes { Cause }
-import ./choice { exact_limit }
+import ./choice { exact_limit, largest_tried }
 import ./freeing { Stake }
 import ./growth { Change }
 import ./pairing { Paired }
@@ -76,7 +76,7 @@ pub fn what_to_close(take capture: Capture, candidates: Set<Pid>, bytes: Int) ->
   var parts: List<Text> = [release_text(members, plan.release)]
   if plan.is_enough {
     parts.push(stake_table("LESS IF IT STAYS", plan.stakes, labels))
-    if candidates.size > exact_limit {
+    if plan.group.size > largest_tried(candidates.size) {
       parts.push("With more than {exact_limit} candidates, a smaller group may exist.\n")
     }
   } else {

@@ -1,6 +1,6 @@
 #!/bin/sh
 # Runs free, of the built program $PROGRAM, with 20 and with 1,000 candidates that have a hundred
-# mappings each, and checks its figures against close.
+# mappings each, and with 100 that share in every way, and checks its figures against close.
 set -eu
 
 # Process 1001 is the game. Each process has one large page, and the rest are scattered over the same
@@ -52,3 +52,26 @@ check 0 1000000 few
 check 4 1000000000 few
 check 0 100000000 few many
 check 4 1000000000 few many
+
+# Every group of up to three has a page that only it maps, which gives the search of small groups the
+# most to do. So any three release 7 pages, and any four 14.
+awk 'BEGIN {
+  for (pid = 1; pid <= 100; pid++) {
+    print "process " pid " many\nregion 0 100000000 heap"
+    for (low = 1; low <= 100; low++) for (high = low; high <= 100; high++) {
+      if (low != high && (low == pid || high == pid)) continue
+      first = pid < low ? pid : low
+      last = pid > high ? pid : high
+      middle = low == high ? 0 : pid + low + high - first - last
+      printf "ram %x000 %x%02x%02x000 4K\n", low * 256 + high, first, middle, last
+    }
+  }
+  print "end"
+}' > capture
+
+check 0 $((7 * 4096)) many
+seq 3 | cmp - group
+tail -n 1 out | grep -q '^3 many'
+check 0 $((8 * 4096)) many
+seq 4 | cmp - group
+tail -n 1 out | grep -q 'a smaller group may exist'

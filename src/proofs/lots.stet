@@ -6,7 +6,7 @@ spec fn Lot.depends_on(self, group: [Bool], number: Int) -> Bool {
   @has(number) and every holder in @holders { holder == number or group.get(holder) == true }
 }
 
-proof fn holders_rise(lot: Lot) {
+pub proof fn holders_rise(lot: Lot) {
   claim every later in 0..lot.holders.size {
     every earlier in 0..later { lot.holders[earlier] < lot.holders[later] }
   }
