@@ -560,6 +560,44 @@ test "no number of any length finds a process by its name" (number: u64, zeros: 
   }
 }
 
+test "a mark of text direction in a name doesn't refuse the capture" with scenarios {
+  with_tool(() => {
+    write_file(
+      "phone",
+      """
+        process 7 \u{200f}game
+         region 10000 20000 heap
+          ram 10000 0 4K 2
+         region 20000 30000 level \u{200e}1.pak\u{61c}
+          ram 20000 8000 4K 3
+        process 8 ads
+         region 20000 30000 level 1.pak
+          ram 20000 8000 4K 1
+        process 9 web
+         region 20000 30000 level 1.pak
+          ram 20000 20000 4K 1
+        end
+        """,
+    )
+    expect run_command("regions phone game ads\u{200f} --region 'level 1.pak'") == printed("""
+      PROCESS  REGION       ADDRESSES          RESIDENT  PRIVATE  PROPORTIONAL  ALIASED  SWAPPED  SWAP SHARE
+      7 game   level 1.pak  00020000-00030000    12,288    8,192        10,240        0        0           0
+      8 ads    level 1.pak  00020000-00030000     4,096        0         2,048        0        0           0
+      total                                      16,384    8,192        12,288        0        0           0
+      """)
+  })
+}
+
+test "the error for a name gives the first character that's refused" with scenarios {
+  with_tool(() => {
+    text = "process 7 game\nregion 10000 20000 le\u{200f}vel\u{202e}1\u{2028}.pak\nend\n"
+    expect run_command("processes -", input: text) == refused(
+      1,
+      "-: line 2: expected a name in UTF-8, with no control characters, but it has U+202E",
+    )
+  })
+}
+
 test "a capture can come from standard input, with CR LF or without a last newline" with scenarios {
   with_tool(() => {
     text = menu.utf8_lossy().trim().replace("\n", "\r\n")
