@@ -1,4 +1,5 @@
 // These tests run the real main on a simulated machine.
+import random
 import sim
 import server/scenarios { CommandResult, run_command, start_command, write_file }
 import ./crowd { crowd }
@@ -585,6 +586,68 @@ test "a mark of text direction in a name doesn't refuse the capture" with scenar
       8 ads    level 1.pak  00020000-00030000     4,096        0         2,048        0        0           0
       total                                      16,384    8,192        12,288        0        0           0
       """)
+  })
+}
+
+// Puts up to two marks of text direction in place of each ~.
+fn with_marks(text: Str, edit rng: random.Rng) -> Text {
+  var marked = ""
+  for c in text.chars {
+    if c == '~' {
+      for _ in 0..rng.below(3) {
+        marked.add(["\u{200e}", "\u{200f}", "\u{61c}"][rng.below(3)])
+      }
+    } else {
+      marked.push_char(c)
+    }
+  }
+
+  marked
+}
+
+const markable = """
+  process 7 ~ ~ga~me~\t~
+   region 10000 20000 ~he~ap~ ~
+    ram 10000 0 4K 2
+   region 20000 30000 ~שלב~ ~1~
+    ram 20000 8000 4K 3
+  process 18 ~إع~لان~
+   region 20000 30000 ~שלב~ ~1~
+    ram 20000 8000 4K 1
+  process 9 ~game~
+   region 20000 30000 ~heap~
+    ram 20000 20000 4K 1
+  end
+  """
+
+test "marks in names change nothing that any command prints" with scenarios {
+  with_tool(() => {
+    command = each(
+      "processes one",
+      "regions one ~g~ame~ --region '~של~ב ~1~'",
+      "close one ~إعل~ان~ ~7~ --region ~h~eap~ --region=~hea~p~",
+      "free one 24K ~1~8~ ~gam~e~",
+      "growth one other",
+      "close one ~ga~m~",
+      "close one game --region ~hea~",
+      "regions one '~~'",
+      "regions one --region '~~'",
+      "processes nameless",
+    )
+
+    files = [
+      ("one", "{markable}"),
+      ("other", markable.replace("4K 1", "4K 2")),
+      ("nameless", "process 1 a\nregion 0 1000 ~ ~\nend"),
+    ]
+
+    for (name, text) in files { write_file(name, text.replace("~", "")) }
+    unmarked = run_command(command.replace("~", ""))
+    var rng = random.new(1)
+    for _ in 0..10 {
+      for (name, text) in files { write_file(name, with_marks(text, edit rng)) }
+      expect run_command(with_marks(command, edit rng)) == unmarked
+    }
   })
 }
 

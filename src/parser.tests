@@ -62,6 +62,36 @@ test problem_with {
   "process 1 b"               => :conflict(:repeated_pid)
 }
 
+// Returns the name as it's read, or else the error.
+fn read_name(name: [u8]) -> Text {
+  capture = parse(concat(["process 1 ", name, "\nend"])) catch e { return "{e}" }
+  capture.name_of(1)
+}
+
+const name_error = "line 1: expected a name in UTF-8, with no control characters"
+
+test "each character of a name is kept, left out as a mark, or given in the error" {
+  for code in 0..=0x10_ffff {
+    c = Char.of(u32(code)) else continue
+    expected = match c {
+      '\n' => continue
+      '\u{200e}' | '\u{200f}' | '\u{61c}' => "ab"
+      _ if c.is_unsafe_to_print() => "{name_error}, but it has U+{code.hex(4).upper_ascii()}"
+      else => "a{c}b"
+    }
+
+    expect read_name("a{c}b") == expected
+  }
+}
+
+test "a name that's missing or isn't UTF-8 has no character in its error" {
+  expect read_name("") == name_error and read_name("\u{200e} \u{200f}\t\u{61c}") == name_error
+  expect read_name(concat(["\u{202e}", [0xff]])) == name_error
+
+  // These bytes would be an é if the mark were left out first.
+  expect read_name(concat([[0xc3], "\u{200f}", [0xa9]])) == name_error
+}
+
 test "only comments and blank lines may follow the end" {
   expect parse("end\n\n# done\n").pids().is_empty()
   expect parse("end\nprocess 1 a") fails BadCapture { line_number: 2, problem: :syntax(:after_end) }
