@@ -54,4 +54,8 @@ The rest are our own choices:
   together can't exceed 2^62 bytes, so that no total overflows.
 - A file whose size or modification time changes while it's read is refused, with exit code 2. One
   that's renamed over or removed is read as it was.
-- Names are UTF-8, with no control characters.
+- The three marks are left out of a word on the command line before it's taken as a pid or a name, so
+  digits with a mark are a pid. A word with nothing else is an empty name, which matches nothing. Marks
+  still count in an option's own name, a path or an amount, and outside a capture's names.
+- Only a capture's error gives a character as `U+202E`. On the command line, a name with a refused
+  character is just an unknown process or region.

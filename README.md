@@ -133,6 +133,12 @@ Addresses are hexadecimal, with or without `0x`, and a name is the rest of its l
 power of two from 4K up, such as `16K`, `2M` or `1G`, and both of a mapping's addresses are multiples
 of it. A process's regions and mappings go up in address, and don't overlap.
 
+Names are UTF-8. In a capture and on the command line, they're read as if the invisible marks U+200E,
+U+200F and U+061C weren't there. So those are never printed, names that differ only in them are the
+same, and a name that has nothing else is missing. Any other character that changes the direction of
+text refuses the capture, as does a control character or a line or paragraph separator. The error gives
+the first one, as in `U+202E`.
+
 ## Speed
 
 bench/phone.stet prints two captures of a busy phone, each with over 16 million scattered mappings
@@ -250,6 +256,7 @@ on `freeing.plan` and `choice.Need.choose`, which `free` calls. Their lemmas are
   alone, as a write through a memory map can, may mix two captures with no warning. A pipe isn't
   checked, and nor is standard input that was partly read before the command started.
 - Finding the processes and regions that the command line names, and reading its amount.
+- The three marks in names change nothing that any command prints.
 - Which rows `regions --region` lists, and their total.
 - Each command's output, on the examples and on four million mappings. `processes` and `regions` are
   also run on a page with 65,534 users and `growth` on one with 1,022, which are the most that their

@@ -11,7 +11,8 @@ import ./scanner { Detail }
 import ./scope { Scope }
 
 // Shows who owns the memory in a capture of page tables. A capture is a file, or - for standard
-// input, and a process is a pid or a name.
+// input, and a process is a pid or a name. Names are read as if the invisible marks U+200E, U+200F
+// and U+061C weren't in them.
 //
 // regions and close take --region NAME, to count only the regions that have exactly that name, as
 // in `whoowns close menu.capture ads web --region heap`. Repeat it to choose several names.
@@ -62,7 +63,7 @@ fn failure_of(error: LoadError) -> Failure {
 fn find_processes(capture: Capture, words: [Text]) -> Set<Pid> {
   pids = capture.pids()
   var found = Set<Pid>()
-  for word in words {
+  for word in words.map(given => parser.without_marks(given)) {
     matches = if word.bytes.all(byte => byte.is_digit()) {
       wanted = parser.parse_pid(word)
       pids.filter(pid => pid == wanted)
@@ -83,7 +84,7 @@ fn find_processes(capture: Capture, words: [Text]) -> Set<Pid> {
 fn find_scope(capture: Capture, narrowing: Narrowing) -> Scope {
   if narrowing.names.is_empty() { return :everything }
 
-  names = narrowing.names.map(name => name.text())
+  names = narrowing.names.map(name => parser.without_marks(name.text()))
   scope = Scope.only(Set.of(names))
   var found = Set<Text>()
   for region in capture.regions {

@@ -15,14 +15,15 @@ pub table Syntax | message: Str {
   cut_short      | "the capture stops without an end line, so it may have been cut short"
 }
 
-pub type Problem = syntax(Syntax) | conflict(Conflict)
+pub type Problem = syntax(Syntax) | bad_character(Char) | conflict(Conflict)
 
 pub data BadCapture { line_number: Int, problem: Problem }
 
 BadCapture is Shown {
   fn text(self) -> Text {
-    message = match @problem {
+    message: Text = match @problem {
       :syntax(syntax) => syntax.message
+      :bad_character(c) => "{Syntax.bad_name.message}, but it has U+{Int(c).hex(4).upper_ascii()}"
       :conflict(conflict) => conflict.message
     }
 
@@ -38,7 +39,7 @@ pub type Statement =
   | pages(Pages)                           // stands for a line for each page
   | block(Block<u8>, stretch_count: Size)  // has no line, and sorts the latest few `pages`
   | end
-  | mistake(Syntax)
+  | mistake(Problem)
 
 // Consecutive lines of a capture. Each statement comes with how many of those lines are before it.
 pub data Passage { statements: List<(Int, Statement)> = [], line_count: Int = 0 }
@@ -66,6 +67,7 @@ pub fn Parser.add(edit self, take passage: Passage) {
       problem: Problem = match e {
         Syntax(syntax) => :syntax(syntax)
         Conflict(conflict) => :conflict(conflict)
+        Problem(mistake) => mistake
       }
 
       fail BadCapture { line_number, problem }
@@ -106,7 +108,7 @@ fn Parser.apply(edit self, take statement: Statement, edit line_number: Int) {
       @builder.end_process()
       @has_ended = true
     }
-    :mistake(syntax) => fail syntax
+    :mistake(problem) => fail problem
   }
 }
 
@@ -115,7 +117,12 @@ pub fn parse_line(line: [u8]) -> Statement? {
   var words = Words { rest: line }
   keyword = words.next()
   if keyword.is_empty() or keyword[0] == '#' { return none }
-  parse_statement(keyword, edit words) catch syntax { Statement.mistake(syntax) }
+  parse_statement(keyword, edit words) catch e {
+    match e {
+      Syntax(syntax) => Statement.mistake(:syntax(syntax))
+      Problem(problem) => Statement.mistake(problem)
+    }
+  }
 }
 
 fn parse_statement(keyword: [u8], edit words: Words) -> Statement {
@@ -169,10 +176,22 @@ fn is_blank(byte: u8) -> Bool { byte is ' ' | '\t' }
 
 pub fn parse_pid(word: [u8]) -> Pid? { Pid.of(try word.parse_digits(10)) }
 
-fn parse_name(rest: [u8]) -> Str {
-  name = rest.trim().utf8() else fail Syntax.bad_name
-  if name.is_empty() or name.chars.any(c => c.is_unsafe_to_print()) { fail Syntax.bad_name }
+// It's trimmed last, since there may be blanks between a mark and the rest of the name.
+fn parse_name(rest: [u8]) -> Text {
+  unmarked = without_marks(rest.utf8() else fail Syntax.bad_name)
+  name = unmarked.trim()
+  if name.is_empty() { fail Syntax.bad_name }
+  if name.chars.first_where(c => c.is_unsafe_to_print()) is some(refused) {
+    fail Problem.bad_character(refused)
+  }
+
   name
+}
+
+// Leaves out the invisible marks of text direction that Hebrew and Arabic labels can have.
+pub fn without_marks(name: Str) -> Text {
+  if name.is_ascii() { return name }
+  name.replace("\u{200e}", "").replace("\u{200f}", "").replace("\u{61c}", "")
 }
 
 fn parse_address(word: [u8]) -> Int {

@@ -40,7 +40,7 @@ test problem_with {
   "process 0 idle"            => :syntax(:bad_pid)
   "process 4294967296 a"      => :syntax(:bad_pid)
   "process 2"                 => :syntax(:bad_name)
-  "process 2 a\u{1b}[2J"      => :syntax(:bad_name)
+  "process 2 a\u{1b}[2J"      => :bad_character('\u{1b}')
   "region 100000 200000"      => :syntax(:bad_name)
   "ram 0"                     => :syntax(:bad_address)
   "ram 0x 0 4K"               => :syntax(:bad_address)
