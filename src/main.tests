@@ -661,6 +661,49 @@ test "the error for a name gives the first character that's refused" with scenar
   })
 }
 
+test "a region's long name puts only its own row out of line" with scenarios {
+  with_tool(() => {
+    write_file(
+      "phone",
+      """
+        process 410 game
+         region 10000 20000 heap
+          ram 10000 0 4K 2
+         region 20000 30000 /data/app/com.studio.game-1/split_config.arm64_v8a.apk!/lib/arm64-v8a/libil2cpp.so
+          ram 20000 8000 4K 3
+         region 30000 40000 frame buffers
+          ram 30000 20000 4K 1
+        end
+        """,
+    )
+    expect run_command("regions phone") == printed("""
+      PROCESS   REGION         ADDRESSES          RESIDENT  PRIVATE  PROPORTIONAL  ALIASED  SWAPPED  SWAP SHARE
+      410 game  heap           00010000-00020000     8,192    8,192         8,192        0        0           0
+      410 game  /data/app/com.studio.game-1/split_config.arm64_v8a.apk!/lib/arm64-v8a/libil2cpp.so  00020000-00030000    12,288   12,288        12,288        0        0           0
+      410 game  frame buffers  00030000-00040000     4,096    4,096         4,096        0        0           0
+      total                                         24,576   24,576        24,576        0        0           0
+      """)
+  })
+}
+
+test "a process's cell widens its column up to 60 terminal columns, with its pid" with scenarios {
+  with_tool(() => {
+    write_file("phone", phone([
+      process_of("1 é{"a".repeat(57)}", ["ram 1000 4K 3"]),
+      process_of("2 {"b".repeat(59)}", ["ram 8000 4K 2"]),
+      process_of("3 ads", ["ram 10000 4K 1"]),
+    ]))
+    closed = run_command("close phone 1 2 3").stdout
+    expect run_command("free phone 24K 1 2 3") == printed("""
+      {closed}
+      PROCESS                                                       LESS IF IT STAYS
+      1 éaaaaaaaaaaaaaaaaaaaaaaaaaaaaaaaaaaaaaaaaaaaaaaaaaaaaaaaaa            12,288
+      2 bbbbbbbbbbbbbbbbbbbbbbbbbbbbbbbbbbbbbbbbbbbbbbbbbbbbbbbbbbb             8,192
+      3 ads                                                                    4,096
+      """)
+  })
+}
+
 test "a capture can come from standard input, with CR LF or without a last newline" with scenarios {
   with_tool(() => {
     text = menu.utf8_lossy().trim().replace("\n", "\r\n")
