@@ -38,6 +38,9 @@ The first command prints this. All figures are in bytes.
 | Aliased | Further mappings of RAM that the process has at a lower address. No other column counts them. |
 | Swapped, swap share | The same as resident and proportional, for swap. |
 
+In every table, a cell that's wider than 60 terminal columns doesn't widen its column. It's printed
+whole, so only its own row is out of line. A process's cell includes its pid.
+
 Shared bytes are dealt like cards: with n users ranked by pid, the byte at physical address x goes to
 user x mod n. Swap is dealt in the same way, by offset.
 

@@ -1,7 +1,10 @@
 // Lays out a table of labels and figures, without making a text for each cell.
-import unicode { Align }
+import unicode
 
 const gap = 2
+
+// A label that's wider than this doesn't widen its column, so only its own row is out of line.
+const max_width = 60
 
 // Each row has its labels, and then at least one figure.
 pub type Table {
@@ -30,46 +33,44 @@ pub fn Table.add(edit self, labels: [Str], figures: [Int]) {
 
 // Labels are aligned left, and figures right.
 pub fn Table.text(self) -> Text {
-  if not @labels.all(label => label.bytes.all(byte => byte is ' '..='~')) { return @plain_text() }
-
-  // Every byte is one column wide, so each cell has a known place in a sheet of spaces.
-  ends = @column_ends()
-  line_size = ends[ends.size - 1] + 1
-  var sheet = List.filled((@row_count() + 1) * line_size, u8(' '))
+  widths = List.filled_by(@headings.size, column => @column_width(column))
+  var sheet = List<u8>()
+  sheet.reserve((@row_count() + 1) * widths.sum(width => width + gap))
   for column, heading in @headings {
-    start = if column < @label_columns {
-      start_of(ends, column)
-    } else {
-      ends[column] - heading.size
-    }
-
-    sheet[start..start + heading.size].copy_from(heading)
+    cell = if column < @label_columns { heading } else { heading.pad_start(widths[column]) }
+    add_label(edit sheet, cell, widths[column])
   }
 
+  end_line(edit sheet)
   for row in 0..@row_count() {
-    edit line = sheet.chunk(row + 1, line_size)
-    for column, label in @labels_of(row) {
-      line[start_of(ends, column)..][..label.size].copy_from(label)
-    }
+    for column, label in @labels_of(row) { add_label(edit sheet, label, widths[column]) }
 
     for column, figure in @figures_of(row) {
-      @write_figure(edit line[..ends[@label_columns + column]], figure)
+      end = sheet.size + widths[@label_columns + column]
+      sheet.grow_to(end + gap, ' ')
+      @write_figure(edit sheet[..end], figure)
     }
+
+    end_line(edit sheet)
   }
 
-  for end in line_size..=sheet.size by line_size { sheet[end - 1] = '\n' }
-  sheet.into_text() else panic("the table is all ASCII")
+  sheet.into_text() else panic("the table has only whole labels and ASCII")
 }
 
-fn Table.plain_text(self) -> Text {
-  var rows: List<List<Text>> = [@headings]
-  for row in 0..@row_count() {
-    rows.push(@labels_of(row).map(label => "{label}") + @figures_of(row).map(each => @shown(each)))
-  }
+fn add_label(edit sheet: List<u8>, label: Str, width: Int) {
+  sheet.extend(label)
+  sheet.grow_by(max(width - width_of(label), 0) + gap, ' ')
+}
 
-  var alignments = List.filled(@label_columns, Align.left)
-  alignments.grow_to(@headings.size, :right)
-  unicode.format_table(rows, alignments)
+// Every cell is written with a gap after it, which the last of a line doesn't keep.
+fn end_line(edit sheet: List<u8>) {
+  sheet.truncate(sheet.size - gap)
+  sheet.push('\n')
+}
+
+// No label has a control character, since a capture's names can't.
+fn width_of(label: Str) -> Int {
+  if label.is_ascii() { label.size } else { unicode.display_width(label) }
 }
 
 fn Table.figure_columns(self) -> Int { @headings.size - @label_columns }
@@ -104,29 +105,18 @@ fn Table.write_figure(self, edit cell: [u8], figure: Int) {
 const thousands = List.filled_by(1000, number => ",{number.zero_pad(3)}".bytes.load_le32(0))
 
 // A column's widest figure is its lowest or its highest.
-fn Table.column_ends(self) -> List<Int> {
-  var ends = List<Int>()
-  for column, heading in @headings {
-    var width = heading.size, lowest = 0, highest = 0
-    for row in 0..@row_count() {
-      if column < @label_columns {
-        width = max(width, @labels_of(row)[column].size)
-      } else {
-        figure = @figures_of(row)[column - @label_columns]
-        (lowest, highest) = (min(lowest, figure), max(highest, figure))
-      }
+fn Table.column_width(self, column: Size) -> Int {
+  var width = @headings[column].size, lowest = 0, highest = 0
+  for row in 0..@row_count() {
+    if column < @label_columns {
+      label_width = width_of(@labels_of(row)[column])
+      if label_width <= max_width { width = max(width, label_width) }
+    } else {
+      figure = @figures_of(row)[column - @label_columns]
+      (lowest, highest) = (min(lowest, figure), max(highest, figure))
     }
-
-    if column >= @label_columns {
-      width = max(width, max(@shown(lowest).size, @shown(highest).size))
-    }
-
-    ends.push(start_of(ends, column) + width)
   }
 
-  ends
-}
-
-fn start_of(ends: [Int], column: Size) -> Int {
-  if column == 0 { 0 } else { ends[column - 1] + gap }
+  if column < @label_columns { return width }
+  max(width, max(@shown(lowest).size, @shown(highest).size))
 }

@@ -1,10 +1,29 @@
+import unicode { Align }
+
 // No capture can map more bytes than this.
 type Figure = Int where -(1 << 62) <= it <= 1 << 62
 
-test "a table is laid out as the library would" (
-  rows: List<(Text, Figure, i16)>,
+fn Table.plain_text(self) -> Text {
+  var rows: List<List<Text>> = [@headings]
+  for row in 0..@row_count() {
+    rows.push(@labels_of(row).map(label => "{label}") + @figures_of(row).map(each => @shown(each)))
+  }
+
+  var alignments = List.filled(@label_columns, Align.left)
+  alignments.grow_to(@headings.size, :right)
+  unicode.format_table(rows, alignments)
+}
+
+// Leaves out the characters that a capture's names can't have, and cuts the rest to 60 columns.
+fn short_name(text: Str) -> Text {
+  unicode.truncate(unicode.split_where(text, c => c.is_unsafe_to_print()).join(""), 60)
+}
+
+test "a table with no long label is laid out as the library would" (
+  drawn: List<(Text, Figure, i16)>,
   shows_plus: Bool,
 ) {
+  rows = drawn.map(((text, first, second)) => (short_name(text), first, second))
   var table = Table(["", "NAME", "A", "BYTES"], 2, shows_plus)
   var ascii_table = copy table
   for (label, first, second) in rows {
