@@ -3,10 +3,12 @@
 # and the time limit only leaves room for a slow machine.
 set -eu
 
+# The first 100,000 have names of their own, and the other 400,000 are all called idle.
 awk 'BEGIN {
   for (pid = 1; pid <= 100000; pid++) {
     printf "process %d app%d\nregion 0 1000 heap\nram 0 %x000 4K\n", pid, pid, pid
   }
+  for (; pid <= 500000; pid++) print "process " pid " idle"
   print "end"
 }' > capture
 
@@ -19,4 +21,11 @@ check() {
   grep -q "^$expected" plain || { echo "$1 with $# words didn't print '$expected'"; exit 1; }
 }
 
-check 'released 409600000 ' close capture $(seq -f 'app%.0f' 100000)
+for words in "$(seq 100000)" "$(seq -f 'app%.0f' 100000)"; do
+  check 'released 409600000 ' close capture $words
+  check 'total 409600000 ' regions capture $words
+  check 'Closing 1 app1 would' free capture 4K $words
+done
+
+# A name that many processes have mustn't cost that much again each time that it's repeated.
+check 'released 4096 ' close capture app7 $(seq 100000 | sed 's/.*/idle/')
