@@ -263,5 +263,5 @@ on `freeing.plan` and `choice.Need.choose`, which `free` calls. Their lemmas are
 - Which rows `regions --region` lists, and their total.
 - Each command's output, on the examples and on four million mappings. `processes` and `regions` are
   also run on a page with 65,534 users and `growth` on one with 1,022, which are the most that their
-  tallies count, and each with one user more. `free` is also run with 100 and 1,000 candidates, and
-  `--region` with 10,000 regions.
+  tallies count, and each with one user more. `free` is also run with 100 and 1,000 candidates,
+  `--region` with 10,000 regions, and `regions`, `close` and `free` with 100,000 names or pids.

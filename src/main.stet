@@ -61,21 +61,21 @@ fn failure_of(error: LoadError) -> Failure {
 
 // A number is a pid, and any other word stands for every process that has that name.
 fn find_processes(capture: Capture, words: [Text]) -> Set<Pid> {
-  pids = capture.pids()
-  var found = Set<Pid>()
-  for word in words.map(given => parser.without_marks(given)) {
-    matches = if word.bytes.all(byte => byte.is_digit()) {
-      wanted = parser.parse_pid(word)
-      pids.filter(pid => pid == wanted)
-    } else {
-      pids.filter(pid => capture.name_of(pid) == word)
-    }
+  pids = Set.of(capture.pids())
+  var by_name = Map<Text, List<Pid>>()
+  for pid in pids { by_name.get_or_insert(capture.name_of(pid), []).push(pid) }
 
-    if matches.is_empty() {
+  // A word that's repeated is looked up once, since it may stand for many processes.
+  var found = Set<Pid>()
+  for word in Set.of(words.map(given => parser.without_marks(given))) {
+    is_number = word.bytes.all(byte => byte.is_digit())
+    if is_number and parser.parse_pid(word) is some(pid) and pids.has(pid) {
+      found.add(pid)
+    } else if not is_number and by_name.get(word) is some(named) {
+      found.extend(named)
+    } else {
       fail Failure { fault: :bad_argument, message: "the capture has no process \"{word}\"" }
     }
-
-    found.extend(matches)
   }
 
   found
