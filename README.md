@@ -192,11 +192,15 @@ mappings do, and two million of them take 1.3 GB.
 | All 39 | 0.7 s | 180 MB |
 | 1,000, with a hundred scattered pages each | 0.05 s | 20 MB |
 | 1,000, with a hundred long mappings each that overlap most of the others' | 3.6 s | 780 MB |
-| 100,000, with two mappings each | 7 s | 100 MB |
 
-Sparing looks at every candidate in each round, so its time grows with the square of their number.
 Finely cut mappings take many steps here too, and more than in `close`. If 100,000 long mappings
 nearly all overlap each other, at different edges, `close` takes 13 s and `free` 22 s.
+
+**Very many processes.** These times are from a machine on which `close tmp/before helper1` takes 32 ms.
+On 100,000 processes with a page each, `regions`, `close` and `free` take 0.1 to 0.3 s when they're given
+every name or pid. Each round of sparing looks at all the candidates between the lowest and highest pids
+whose figures changed. So if those 100,000 share their pages at random, `free` takes 4 s, and that grows
+with the square of their number.
 
 ## What's proved, and what isn't
 

@@ -300,36 +300,79 @@ fn Need.spare_in_turn(self, take group: List<Bool>) -> List<Bool> {
   held = lots_by_holder(@lots, @process_count)
   var stakes = lots.stakes_of(@lots, group), released = lots.released_by(@lots, group)
   var is_released = @lots.map(lot => lot.is_released_by(group))
-  while least_stake(group[..@candidate_count], stakes) is some(spared)
-      and released - stakes[spared] >= @bytes {
+  var picks: List<Size?> = List.filled(@process_count.ceil_div(batch_size), none)
+  pick_again(edit picks, group, stakes, 0, @process_count)
+  while least_stake(picks, stakes) is some(spared) and released - stakes[spared] >= @bytes {
     invariant @allows(group), released == release_of(@lots, group), released >= @bytes
 
-    // The members' stakes are what they'd be if they were worked out again.
-    invariant are_fresh(@lots, group, is_released, stakes)
+    // The members' stakes and the picks are what they'd be if they were worked out again.
+    invariant are_fresh(@lots, group, is_released, stakes), are_picked(picks, group, stakes, 0, 0)
 
     spec (was, was_released, old_stakes) = (group, is_released, stakes)
     released -= stakes[spared]
     group[spared] = false
-    keep_lots(@lots, held[spared], edit is_released, edit stakes)
+    (first, end) = keep_lots(@lots, held[spared], edit is_released, edit stakes)
     proof stakes_stay_fresh(@lots, was, spared, was_released, is_released, old_stakes, stakes)
+    pick_again(edit picks, group, stakes, min(first, spared), max(end, spared + 1))
   }
 
   proof members_lose_their_stakes(@lots, group)
   group
 }
 
-// Returns the highest number on a tie, or none if the group is empty.
-fn least_stake(group: [Bool], stakes: [Int]) -> Size? {
-  claim is_least_stake(group, stakes, result)
+// Processes are in batches, by number, so that a round needn't look at them all. A batch's *pick*
+// is its member with the least stake, and the highest number on a tie.
+const batch_size = 256
 
-  var found: Size? = none, least = Int.max_value()
-  for number, is_member in group {
-    invariant if found is some(at) { stakes.get(at) == least } else { least == Int.max_value() }
+// Brings the batches that have any of the numbers `first..end` up to date.
+fn pick_again(edit picks: [Size?], group: [Bool], stakes: [Int], first: Size, end: Size) {
+  claim if are_picked(old picks, group, stakes, first, end) {
+    are_picked(picks, group, stakes, 0, 0)
+  }
 
-    if is_member and stakes[number] <= least { (found, least) = (number, stakes[number]) }
+  for batch in first / batch_size..end.ceil_div(batch_size) {
+    picks[batch] = pick_of(group, stakes, batch * batch_size)
+  }
+}
+
+fn pick_of(group: [Bool], stakes: [Int], first: Size) -> Size? {
+  require stakes.size == group.size
+  claim is_least_stake(group, stakes, first, first + batch_size, result)
+
+  var found: Size? = none
+  for number in first..min(first + batch_size, group.size) {
+    invariant is_least_stake(group, stakes, first, number, found)
+
+    if group[number] { found = lesser(stakes, found, number) }
   }
 
   found
+}
+
+// Returns the highest number on a tie, or none if the group is empty.
+fn least_stake(picks: [Size?], stakes: [Int]) -> Size? {
+  claim every group: List<Bool> {
+    if are_picked(picks, group, stakes, 0, 0) {
+      is_least_stake(group, stakes, 0, group.size, result)
+    }
+  }
+
+  var found: Size? = none
+  for batch, pick in picks {
+    invariant every group: List<Bool> {
+      if are_picked(picks, group, stakes, 0, 0) {
+        is_least_stake(group, stakes, 0, batch * batch_size, found)
+      }
+    }
+
+    if pick is some(number) { found = lesser(stakes, found, number) }
+  }
+
+  found
+}
+
+fn lesser(stakes: [Int], earlier: Size?, later: Size) -> Size {
+  if earlier is some(number) and stakes[number] < stakes[later] { number } else { later }
 }
 
 // The lots `first..end`. A long mapping holds many lots in a row, where others overlap it.
@@ -372,13 +415,23 @@ inline fn add_to_runs(edit runs: List<Run>, index: u32) {
 }
 
 // Takes a spared process's lots out of their holders' stakes, which happens just once to each lot.
-fn keep_lots(all_lots: [Lot], kept: [Run], edit is_released: [Bool], edit stakes: [Int]) {
+// Returns a range of numbers that has all of those holders.
+fn keep_lots(
+  all_lots: [Lot],
+  kept: [Run],
+  edit is_released: [Bool],
+  edit stakes: [Int],
+) -> (Size, Size) {
   claim every index, was in old is_released {
     is_released[index] == (was and not is_in_runs(kept, index))
   }
 
   claim keep_pace(all_lots, old is_released, is_released, old stakes, stakes)
+  claim every number, stake in old stakes {
+    result.0 <= number < result.1 or stakes[number] == stake
+  }
 
+  var first: Size = stakes.size, end: Size = 0
   for run in kept {
     for index in run.first..run.end {
       if not is_released[index] { continue }
@@ -386,6 +439,11 @@ fn keep_lots(all_lots: [Lot], kept: [Run], edit is_released: [Bool], edit stakes
       proof lot_is_kept(all_lots, is_released, index)
       is_released[index] = false
       lots.add_to_each(edit stakes, lot, -lot.bytes)
+      proof lots.holders_rise(lot)
+      first = min(first, Int(lot.holders[0]))
+      end = max(end, Int(lot.holders[lot.holders.size - 1]) + 1)
     }
   }
+
+  (first, end)
 }

@@ -72,3 +72,19 @@ test "over 100 candidates are spared one at a time, unless one is enough" {
   need = Need { lots: drawn, process_count: 103, candidate_count: 101, bytes }
   expect members(need.choose()) == (need.slow_fewest(1) else need.slow_sparing())
 }
+
+// The candidates in between hold nothing, so they're all spared and change no figure.
+test "candidates that are in different batches are spared in the same order" (
+  seed: u32,
+  percent: u8,
+) {
+  drawn = random_lots(seed, 24)
+  bytes = drawn.sum(lot => lot.bytes) * (percent % 101) / 100
+  near = Need { lots: drawn, process_count: 24, candidate_count: 24, bytes }
+  spread = drawn.map(lot => Lot { ..lot, holders: lot.holders.map(holder => u32(apart(holder))) })
+  need = Need { lots: spread, process_count: 1600, candidate_count: apart(23) + 1, bytes }
+  expect members(need.choose()) == (near.slow_fewest(1) else near.slow_sparing()).map(apart)
+}
+
+// Some of these are the last number of one batch and the first of the next.
+fn apart(number: Int) -> Int { number / 2 * 128 + 127 + number % 2 }

@@ -25,6 +25,7 @@ for words in "$(seq 100000)" "$(seq -f 'app%.0f' 100000)"; do
   check 'released 409600000 ' close capture $words
   check 'total 409600000 ' regions capture $words
   check 'Closing 1 app1 would' free capture 4K $words
+  check 'Closing 1 app1 2 app2 would' free capture 8K $words
 done
 
 # A name that many processes have mustn't cost that much again each time that it's repeated.

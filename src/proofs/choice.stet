@@ -365,12 +365,24 @@ proof fn small_lots_decide(
 
 // Sparing one at a time
 
-spec fn is_least_stake(group: [Bool], stakes: [Int], found: Size?) -> Bool {
-  least = found else return every is_member in group { not is_member }
-  group.get(least) == true and least < stakes.size and every number, is_member in group {
-    not is_member
-      or (stakes.get(number) is some(stake)
-        and (stakes[least] < stake or (stakes[least] == stake and number <= least)))
+// Whether it's the one to spare, of the members that are numbered `first..end`.
+spec fn is_least_stake(group: [Bool], stakes: [Int], first: Int, end: Int, found: Size?) -> Bool {
+  least = found else return every number in first..end { group.get(number) != true }
+  first <= least < end
+    and group.get(least) == true
+    and least < stakes.size
+    and every number in first..end {
+      group.get(number) != true
+        or (stakes.get(number) is some(stake)
+          and (stakes[least] < stake or (stakes[least] == stake and number <= least)))
+    }
+}
+
+// Whether each batch has its pick, apart from those that have any of the numbers `first..end`.
+spec fn are_picked(picks: [Size?], group: [Bool], stakes: [Int], first: Int, end: Int) -> Bool {
+  group.size <= picks.size * batch_size and every batch, pick in picks {
+    (low, high) = (batch * batch_size, (batch + 1) * batch_size)
+    (first < high and low < end) or is_least_stake(group, stakes, low, high, pick)
   }
 }
 
