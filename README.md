@@ -202,6 +202,16 @@ every name or pid. Each round of sparing looks at all the candidates between the
 whose figures changed. So if those 100,000 share their pages at random, `free` takes 4 s, and that grows
 with the square of their number.
 
+**Overlapping mappings can take minutes.** A long mapping takes a step for each part that other mappings
+cut it into, so the time grows with the square of their number. Here each process has 20 long mappings,
+whose ends are drawn at random in 4 GB, and `growth` compares two such captures. These times are from the
+same machine as the last, and a slower one has taken 76 s for `processes` on 5,000.
+
+| Processes | `processes` | `regions` | `growth` |
+|-|-|-|-|
+| 1,000 | 1.2 s | 1.2 s | 9 s |
+| 5,000 | 26 s | 27 s | 3.5 minutes |
+
 ## What's proved, and what isn't
 
 src/ownership.stet says what each figure means, one byte at a time. The main claims are on
