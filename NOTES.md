@@ -20,12 +20,14 @@ None.
 12. Choosing every name in the capture gives the same figures as leaving `--region` out.
 
 ## Other rules
-The owner has settled these five:
+The owner has settled these six:
 - Captures are text, in the format that README.md defines.
 - No part of a large page is releasable if a survivor uses any part of it.
 - If a process maps a page in two regions, the one with the lower virtual address pays for it.
 - A finely cut mapping may take many steps: one for each part that other mappings cut it into.
 - A capture has no checksum, so damage that leaves it valid gives wrong figures with no warning.
+- A file that's rewritten through a memory map while it's read isn't noticed, if its size and
+  modification time stay the same.
 
 The rest are our own choices:
 - `close --region` counts a byte once if any member maps it in a chosen region, even as an alias that

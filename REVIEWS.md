@@ -67,3 +67,8 @@ The three questions above are still open. These aren't counted as bugs either.
    exit code 1. So does U+2028. The error gives the line, but the mark is invisible there.
 3. **Should one long name widen every row?** With 1.5 million regions, giving one of them a name of
    1,024 characters took the report of `growth` from 250 MB to 3 GB, and its memory from 2.9 to 5.7 GB.
+
+## The owner's decisions, 2027-01-08
+All six questions above are answered. It's accepted that a rewrite through a memory map isn't noticed,
+and the rule on finely cut mappings stands, with a warning in README.md. The other four were faults,
+and are fixed.
