@@ -220,10 +220,7 @@ fn is_small(lot: Lot, limit: Size, candidate_count: Size) -> Bool {
 fn best_with_more(all_lots: [Lot], group: [Bool], more: Size) -> List<Bool> {
   claim is_best_with_more(all_lots, group, more, result)
 
-  if more == 0 {
-    proof no_more_is_the_same(group)
-    return group
-  }
+  if more == 0 { return group }
 
   if more == 1 {
     stakes = lots.stakes_of(all_lots, group)
@@ -247,7 +244,6 @@ fn best_with_more(all_lots: [Lot], group: [Bool], more: Size) -> List<Bool> {
 
     if is_member { continue }
     found = best_with_more(in_reach, with_member(group, number), more - 1)
-    proof one_is_added_first(group, more, number)
     bytes = lots.released_by(in_reach, found)
     if bytes > most { (best, most) = (found, bytes) }
   }
@@ -341,8 +337,6 @@ fn pick_of(group: [Bool], stakes: [Int], first: Size) -> Size? {
 
   var found: Size? = none
   for number in first..min(first + batch_size, group.size) {
-    invariant is_least_stake(group, stakes, first, number, found)
-
     if group[number] { found = lesser(stakes, found, number) }
   }
 

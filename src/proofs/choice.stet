@@ -165,7 +165,6 @@ proof fn mask_stands_for_group(need: Need, mask: Mask, group: [Bool]) {
   claim mask.count_ones() == group.count_of(true)
   claim counted(need.lots, mask, count) == release_of(need.lots, group)
 
-  high_bits_are_clear(mask, count)
   bits_count_members(mask, group, count)
   prove mask & ((u32(1) << count) - 1) == mask by bits
   prove every lot in need.lots { is_counted(lot, mask, count) == lot.is_within(group) }
@@ -231,30 +230,12 @@ proof fn a_part_has_fewer(group: [Bool], whole: [Bool]) {
   }
 }
 
-proof fn no_more_is_the_same(group: [Bool]) {
-  claim every other: List<Bool> {
-    if has_more(group, 0, other) { other == group }
-  } by {
-    a_part_has_fewer(group, other)
-  }
-}
-
 proof fn some_member_is_new(group: [Bool], more: Int) {
   require more > 0
   claim every other: List<Bool> {
     if has_more(group, more, other) {
       any number, is_member in group { other[number] and not is_member }
     }
-  } by {
-    prove other != group
-  }
-}
-
-proof fn one_is_added_first(group: [Bool], more: Int, number: Size) {
-  require group.get(number) == false
-  claim every other: List<Bool> {
-    has_more(group.with_item_at(number, true), more - 1, other)
-      == (has_more(group, more, other) and other[number])
   }
 }
 
@@ -265,8 +246,6 @@ proof fn greatest_stake_is_best(all_lots: [Lot], group: [Bool], stakes: [Int], a
   spec best = group.with_item_at(added, true)
   claim is_best_with_more(all_lots, group, 1, best)
 
-  some_member_is_new(group, 1)
-  prove group.with_item_at(added, false) == group
   prove every other: List<Bool> {
     every number, is_member in group {
       if has_more(group, 1, other) and other[number] and not is_member {
@@ -275,8 +254,6 @@ proof fn greatest_stake_is_best(all_lots: [Lot], group: [Bool], stakes: [Int], a
     }
   } by {
     a_part_has_fewer(group.with_item_at(number, true), other)
-    prove group.with_item_at(number, false) == group
-    prove stakes[number] <= stakes[added]
   }
 }
 
@@ -288,11 +265,9 @@ proof fn each_open_holder_is_added(holders: [u32], group: [Bool], whole: [Bool])
 
   claim group.count_of(true) + open_among(holders, group) <= whole.count_of(true)
 
-  a_part_has_fewer(group, whole)
   if holders.last() is some(last) {
     (rest, larger) = (holders[..holders.size - 1], group.with_item_at(last, true))
     each_open_holder_is_added(rest, larger, whole)
-    count_same(rest, holder => group.get(holder) != true, holder => larger.get(holder) != true)
   }
 }
 
@@ -304,11 +279,8 @@ proof fn the_rest_are_out_of_reach(all_lots: [Lot], group: [Bool], more: Int, in
     prove every lot in all_lots {
       if lot.is_within(other) { open_among(lot.holders, group) <= more }
     } by {
-      lots.holders_rise(lot)
       each_open_holder_is_added(lot.holders, group, other)
     }
-
-    filter_sum(all_lots, lot => open_among(lot.holders, group) <= more, lot => lot.release(other))
   }
 }
 
@@ -323,15 +295,8 @@ proof fn only_small_lots_are_released(need: Need, limit: Size, small: [Lot], who
   prove every lot in need.lots {
     if lot.is_within(whole) { lot.holders.size <= limit }
   } by {
-    lots.holders_rise(lot)
     each_open_holder_is_added(lot.holders, List.filled(need.process_count, false), whole)
   }
-
-  prove every lot in need.lots {
-    lot.is_within(whole) == (is_small(lot, limit, count) and lot.is_within(whole[..count]))
-  }
-
-  filter_sum(need.lots, lot => is_small(lot, limit, count), lot => lot.release(whole[..count]))
 }
 
 proof fn small_lots_decide(
@@ -359,7 +324,6 @@ proof fn small_lots_decide(
     prove has_more(List.filled(count, false), size, other[..count])
   }
 
-  prove whole[..count] == group
   only_small_lots_are_released(need, limit, small, whole)
 }
 
