@@ -12,12 +12,15 @@ None.
 6. The causes of growth add up exactly to the change between the two captures.
 7. A capture that breaks the format or is cut short is refused, and never gives figures.
 8. A group that `free` offers has only candidates, really releases the amount by `close`'s rules, and
-   has no member that could be spared. Unless it says that a smaller group may exist, none is enough.
+   has no member that could be spared. Unless it says that a smaller group may exist, no smaller
+   group is enough.
 9. `free` says "Not enough" only when no group of the candidates is enough.
 10. Every figure of `free` agrees with `close` on the same capture, with aliases, large pages and swap.
 11. `--region` only chooses what's counted. It never changes a row of `regions`, or which of `close`'s
     rows a byte is in.
 12. Choosing every name in the capture gives the same figures as leaving `--region` out.
+13. The marks U+200E, U+200F and U+061C in a name never change a figure, or which processes and regions
+    are matched.
 
 ## Other rules
 The owner has settled these six:
