@@ -125,6 +125,22 @@ test "close counts only what the group maps in the chosen regions" with scenario
   })
 }
 
+test "close counts a page that a chosen region has only as an alias" with scenarios {
+  with_tool(() => {
+    expect run_command("close tangled web --region 'jit writable'") == printed("""
+      Closing 523 web would release 12,288 bytes (0.0 MiB) of RAM and 0 bytes (0.0 MiB) of swap.
+
+                                                      RAM  SWAP
+      released                                     12,288     0
+      still used by other processes                 4,096     0
+      held in large pages that others use part of       0     0
+      total that the group maps                    16,384     0
+
+      Counting only: jit writable.
+      """)
+  })
+}
+
 test "choosing every name gives the same figures as leaving the option out" with scenarios {
   with_tool(() => {
     names = Set.of(helpers.parse(menu).regions.map(region => region.name)).keys()
@@ -145,6 +161,13 @@ test "a region's name has to be whole, with the same capitals" with scenarios {
       expect run_command("{command} --region heap --region {name}")
         == refused(2, "the capture has no region \"{name}\"")
     }
+  })
+}
+
+test "an unknown process is reported before an unknown region" with scenarios {
+  with_tool(() => {
+    expect run_command("close tangled --region stack video")
+      == refused(2, "the capture has no process \"video\"")
   })
 }
 

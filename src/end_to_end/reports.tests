@@ -1,5 +1,5 @@
-// What processes, regions, close and growth print.
-import server/scenarios { run_command, write_file }
+// What processes, regions and close print.
+import server/scenarios { run_command }
 import ./tool { printed, refused, with_tool }
 
 test "processes lists each process, and what's really in use" with scenarios {
@@ -12,6 +12,21 @@ test "processes lists each process, and what's really in use" with scenarios {
       total     866,385,920  396,099,584   580,911,104  8,388,608  12,582,912  12,582,912
 
       In use: 580,911,104 bytes (554.0 MiB) of RAM and 12,582,912 bytes (12.0 MiB) of swap.
+      """)
+  })
+}
+
+test "processes deals the odd bytes by pid, and counts an alias once" with scenarios {
+  with_tool(() => {
+    expect run_command("processes tangled") == printed("""
+      PROCESS    RESIDENT    PRIVATE  PROPORTIONAL  ALIASED  SWAPPED  SWAP SHARE
+      9 idle            0          0             0        0        0           0
+      410 game  2,101,248  2,093,056     2,096,469        0    4,096       2,048
+      522 410      12,288          0         5,461        0        0           0
+      523 web      20,480     12,288        15,702   16,384    8,192       6,144
+      total     2,134,016  2,105,344     2,117,632   16,384   12,288       8,192
+
+      In use: 2,117,632 bytes (2.0 MiB) of RAM and 8,192 bytes (0.0 MiB) of swap.
       """)
   })
 }
@@ -50,37 +65,16 @@ test "close says what would be released, and why the rest wouldn't" with scenari
   })
 }
 
-test "growth explains the change by cause, and then by process and region" with scenarios {
+test "close takes a number as a pid, and not as another process's name" with scenarios {
   with_tool(() => {
-    expect run_command("growth menu video-ad") == printed("""
-      Before: 580,911,104 bytes (554.0 MiB) of RAM and 12,582,912 bytes (12.0 MiB) of swap.
-      After:  685,768,704 bytes (654.0 MiB) of RAM and 29,360,128 bytes (28.0 MiB) of swap.
+    expect run_command("close tangled 410") == printed("""
+      Closing 410 game would release 0 bytes (0.0 MiB) of RAM and 0 bytes (0.0 MiB) of swap.
 
-      CAUSE                                        RAM         SWAP
-      process started                      +75,497,472            0
-      mapped private pages                 +62,914,560            0
-      shared pages became private copies    +4,194,304            0
-      shared with fewer processes           +4,194,304            0
-      swapped out                          -16,777,216  +16,777,216
-      shared with more processes           -25,165,824            0
-      total                               +104,857,600  +16,777,216
-
-      PROCESS    REGION            CAUSE                                       RAM         SWAP
-      640 video                    total                               +75,497,472            0
-                 decoder buffers   process started                     +50,331,648            0
-                 system libraries  process started                     +25,165,824            0
-      522 ads                      total                               +58,720,256            0
-                 heap              mapped private pages                +62,914,560            0
-                 heap              shared pages became private copies   +4,194,304            0
-                 system libraries  shared with more processes           -8,388,608            0
-      523 web                      total                                -4,194,304            0
-                 heap              shared with fewer processes          +4,194,304            0
-                 system libraries  shared with more processes           -8,388,608            0
-      410 game                     total                               -25,165,824  +16,777,216
-                 system libraries  shared with more processes           -8,388,608            0
-                 heap              swapped out                         -16,777,216  +16,777,216
+                                                         RAM   SWAP
+      released                                             0      0
+      still used by other processes                    8,192  4,096
+      held in large pages that others use part of  2,093,056      0
+      total that the group maps                    2,101,248  4,096
       """)
-    expect run_command("growth menu menu").stdout.ends_with("No region's share has changed.\n")
-    expect run_command("growth - -") == refused(2, "only one capture can be standard input")
   })
 }
