@@ -1,4 +1,5 @@
-// The slow model here is written from the ticket. Its groups are lists of numbers in rising order.
+// The slow model here follows "Freeing an amount" in README.md. Its groups are lists of numbers in
+// rising order.
 import random
 
 // The sizes are small, so that groups often tie.

@@ -1,3 +1,4 @@
+import ./helpers { with_margins }
 import ./pages { Pages, address_of_frame, store_of_frame }
 import ./parser { Passage, Statement, parse_line }
 import ./styles { Style }
@@ -8,10 +9,10 @@ const base = 0x70_1000_0000
 fn decode(lines: [u8]) -> (Pages, List<u8>) {
   var decoder = Decoder(0), is_aligned = false
   layout = Layout.learn(lines.cut('\n').0, edit is_aligned) else panic("it should have a layout")
-  text = concat(["\n".repeat(margin), lines, "\n".repeat(margin)])
-  (count, end) = decoder.read(layout, text, margin, margin + lines.size, 0)
+  (text, start, end) = with_margins(lines)
+  (count, stop) = decoder.read(layout, text, start, end, 0)
   found = Pages { base, offsets: decoder.offsets[..count], frames: decoder.frames[..count] }
-  (found, lines[end - margin..])
+  (found, text[stop..end])
 }
 
 test "lines in each common style are decoded" (style: Style, seed: u32) {

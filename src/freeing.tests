@@ -1,12 +1,9 @@
-// These tests follow the ticket's words, and ask `close` about each group that they try.
+// The slow search here follows "Freeing an amount" in README.md, and asks `close` about each group
+// that it tries.
 import random
 import ./crowd { crowd }
-import ./helpers { parse, parse_fast }
+import ./helpers { parse, parse_fast, ram_released_by }
 import ./model { machine_of, random_entries }
-
-fn by_close(capture: Capture, group: [Pid]) -> Int {
-  release.if_closed(capture, Set.of(group)).released.ram
-}
 
 fn all_but(group: [Pid], spared: Pid) -> List<Pid> { group.filter(pid => pid != spared) }
 
@@ -23,12 +20,14 @@ fn slow_group(capture: Capture, candidates: [Pid], bytes: Int) -> List<Pid> {
   }
 
   for size in 1..=max_size {
-    enough = groups.filter(each => each.size == size and by_close(capture, each) >= bytes)
-    if enough.min_by(each => (-by_close(capture, each), each[..])) is some(best) { return best }
+    enough = groups.filter(each => each.size == size and ram_released_by(capture, each) >= bytes)
+    if enough.min_by(each => (-ram_released_by(capture, each), each[..])) is some(best) {
+      return best
+    }
   }
 
   var group = copy candidates
-  while group.map(pid => (by_close(capture, all_but(group, pid)), pid)).max()
+  while group.map(pid => (ram_released_by(capture, all_but(group, pid)), pid)).max()
         is some((left, spared))
       and left >= bytes {
     group = all_but(group, spared)
@@ -39,12 +38,12 @@ fn slow_group(capture: Capture, candidates: [Pid], bytes: Int) -> List<Pid> {
 
 fn slow_plan(capture: Capture, candidates: [Pid], bytes: Int) -> Plan {
   group = slow_group(capture, candidates, bytes)
-  released = by_close(capture, group)
+  released = ram_released_by(capture, group)
   stakes = if released >= bytes {
-    group.map(pid => Stake { pid, bytes: released - by_close(capture, all_but(group, pid)) })
+    group.map(pid => Stake { pid, bytes: released - ram_released_by(capture, all_but(group, pid)) })
   } else {
     capture.pids()
-      .map(pid => Stake { pid, bytes: by_close(capture, group + [pid]) - released })
+      .map(pid => Stake { pid, bytes: ram_released_by(capture, group + [pid]) - released })
       .filter(stake => stake.bytes != 0)
   }
 
@@ -57,23 +56,15 @@ fn slow_plan(capture: Capture, candidates: [Pid], bytes: Int) -> Plan {
 }
 
 // Asks for a byte, for a part of what the candidates release, for all of it, and for a byte more.
-fn check_against_close(text: Str, seed: u32) {
+fn check_against_slow_plan(text: Str, seed: u32) {
   var rng = random.new(seed)
   capture = parse(text)
   candidates = capture.pids().filter(_ => rng.below(5) > 0)
-  most = by_close(capture, candidates)
+  most = ram_released_by(capture, candidates)
   for bytes in [1, 1 + rng.below(most + 1), max(most, 1), most + 1] {
     expect plan(parse_fast(text, :process), Set.of(candidates), bytes)
       == slow_plan(capture, candidates, bytes)
   }
-}
-
-test "a plan agrees with close, with aliases, large pages and swap" (seed: u32) {
-  check_against_close(machine_of(random_entries(seed)).text, seed)
-}
-
-test "a plan agrees with close on single pages" (seed: u32) {
-  check_against_close(crowd(seed), seed)
 }
 
 // Returns a capture of 40 processes, which aren't in order of pid.
@@ -92,7 +83,15 @@ fn many_helpers(seed: u32) -> Text {
   text + "end\n"
 }
 
+test "a plan agrees with close, with aliases, large pages and swap" (seed: u32) {
+  check_against_slow_plan(machine_of(random_entries(seed)).text, seed)
+}
+
+test "a plan agrees with close on single pages" (seed: u32) {
+  check_against_slow_plan(crowd(seed), seed)
+}
+
 test "a plan for more than 20 candidates agrees with close" {
   seed = u32(each(0..10))
-  check_against_close(many_helpers(seed), seed)
+  check_against_slow_plan(many_helpers(seed), seed)
 }

@@ -1,9 +1,12 @@
+// Helpers that the tests of several modules share.
 import sim
 import tasks
-import ./capture { Capture, Mapping, Region, Stray }
+import ./capture { Capture, Mapping, Pid, Region, Stray }
 import ./decoder { margin }
+import ./intervals { Interval, View, line_up }
 import ./pairing { Paired, Pairer, Pairing }
 import ./parser { Parser, Passage, parse_line }
+import ./release
 import ./scanner { Detail, Scanner, Tuning }
 
 pub fn finish(take parser: Parser) -> Capture {
@@ -19,10 +22,15 @@ pub fn parse(text: [u8]) -> Capture {
   finish(parser)
 }
 
+// Returns a text with the margins that the decoder needs, and where the lines start and end in it.
+pub fn with_margins(lines: [u8]) -> (List<u8>, Size, Size) {
+  (concat(["\n".repeat(margin), lines, "\n".repeat(margin)]), margin, margin + lines.size)
+}
+
 pub fn scan(lines: [u8], detail: Detail, tuning: Tuning) -> Passage {
   var scanner = Scanner(detail, tuning)
-  text = concat(["\n".repeat(margin), lines, "\n".repeat(margin)])
-  scanner.add_chunk(text, margin, margin + lines.size)
+  (text, start, end) = with_margins(lines)
+  scanner.add_chunk(text, start, end)
   scanner.finish()
 }
 
@@ -41,6 +49,20 @@ pub fn pair(before: [u8], after: [u8]) -> Paired {
 
 pub fn pair_fast(before: [u8], after: [u8]) -> Paired {
   Pairer().finish(read_fast(before, :address).builder, read_fast(after, :address).builder)
+}
+
+// Each capture has just one process.
+pub fn intervals_of(before: Capture, after: Capture) -> List<Interval> {
+  line_up(
+    1,
+    View { capture: before, name: "a", regions: before.regions },
+    View { capture: after, name: "a", regions: after.regions },
+  )
+}
+
+// Asks `close`.
+pub fn ram_released_by(capture: Capture, group: [Pid]) -> Int {
+  release.if_closed(capture, Set.of(group)).released.ram
 }
 
 // Returns all that a capture says, with a mapping for each page of its stretches.

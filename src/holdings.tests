@@ -1,41 +1,32 @@
 import ./crowd { crowd }
-import ./helpers { parse, parse_fast }
+import ./helpers { parse, parse_fast, ram_released_by }
 import ./model { Entry, machine_of, random_entries }
-import ./release
 
 // Tries every group of the candidates, and every process's stake in it.
-fn check_against_close(capture: Capture, is_candidate: [Bool; 8]) {
+fn check_every_group(capture: Capture, is_candidate: [Bool; 8]) {
   candidates = Set.of(capture.pids().filter(pid => is_candidate[pid]))
   held = Holdings(capture, candidates)
   for mask in 0..1 << candidates.size {
     group = List.filled_by(held.pids.size, number => (mask >> number) & 1 == 1)
-    expect lots.released_by(held.lots, group) == by_close(capture, held, group)
+    expect lots.released_by(held.lots, group) == ram_released_by(capture, held.members(group))
 
     for number, stake in lots.stakes_of(held.lots, group) {
       var closed = copy group, open = copy group
       (closed[number], open[number]) = (true, false)
-      expect stake == by_close(capture, held, closed) - by_close(capture, held, open)
+      expect stake
+        == ram_released_by(capture, held.members(closed))
+          - ram_released_by(capture, held.members(open))
     }
   }
 }
 
-fn by_close(capture: Capture, held: Holdings, group: [Bool]) -> Int {
-  var pids = Set<Pid>()
-  for number, pid in held.pids {
-    if group[number] { pids.add(pid) }
+fn Holdings.members(self, group: [Bool]) -> List<Pid> {
+  var pids = List<Pid>()
+  for number, pid in @pids {
+    if group[number] { pids.push(pid) }
   }
 
-  release.if_closed(capture, pids).released.ram
-}
-
-test "the lots give what close does" (entries: List<Entry>, is_candidate: [Bool; 8]) {
-  check_against_close(parse(machine_of(entries).text), is_candidate)
-}
-
-test "the lots give what close does on a busy machine" (seed: u32, is_candidate: [Bool; 8]) {
-  text = machine_of(random_entries(seed)).text
-  check_against_close(parse(text), is_candidate)
-  check_singles_against_mappings(text, is_candidate)
+  pids
 }
 
 fn check_singles_against_mappings(text: Str, is_candidate: [Bool; 8]) {
@@ -44,6 +35,16 @@ fn check_singles_against_mappings(text: Str, is_candidate: [Bool; 8]) {
   plain = Holdings(parse(text), candidates)
   expect fast.pids == plain.pids
   expect fast.lots.sorted_by(lot => lot.holders[..]) == plain.lots.sorted_by(lot => lot.holders[..])
+}
+
+test "the lots give what close does" (entries: List<Entry>, is_candidate: [Bool; 8]) {
+  check_every_group(parse(machine_of(entries).text), is_candidate)
+}
+
+test "the lots give what close does on a busy machine" (seed: u32, is_candidate: [Bool; 8]) {
+  text = machine_of(random_entries(seed)).text
+  check_every_group(parse(text), is_candidate)
+  check_singles_against_mappings(text, is_candidate)
 }
 
 test "single pages make the same lots as mappings would" (seed: u32, is_candidate: [Bool; 8]) {

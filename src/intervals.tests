@@ -1,13 +1,12 @@
 import random
 import ./growth { explain }
-import ./helpers { pair, pair_fast, parse_fast }
+import ./helpers { intervals_of, pair, pair_fast, parse_fast }
 
 // Each capture is a process's lines, with semicolons between them. Addresses are shown in pages.
 fn lined_up(before: Str, after: Str) -> Text {
   captures =
     [before, after].map(lines => parse_fast("process 1 a;{lines};end".replace(";", "\n"), :address))
-  views = captures.map(each => View { capture: each, name: "a", regions: each.regions })
-  line_up(1, views[0], views[1])
+  intervals_of(captures[0], captures[1])
     .map(each => {
       sides = each.stretches.map(stretch => if stretch is some(number) { "{number}" } else { "-" })
       "{each.start >> 12}..{each.end >> 12} {sides.join(if each.becomes_mappings { "!" } else { "/" })}"
@@ -33,14 +32,6 @@ fn spaced(count: Size, stride: Size) -> Text {
   })
 
   "process 1 a\nregion 0 1000000000000 heap\n{lines.join("")}end"
-}
-
-fn intervals_of(before: Capture, after: Capture) -> List<Interval> {
-  line_up(
-    1,
-    View { capture: before, name: "a", regions: before.regions },
-    View { capture: after, name: "a", regions: after.regions },
-  )
 }
 
 test "eight pages that are far apart take one interval" {

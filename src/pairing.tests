@@ -1,5 +1,4 @@
-import ./helpers { parse_fast }
-import ./intervals { View, line_up }
+import ./helpers { intervals_of, parse_fast }
 
 // Page n is in swap if its frame is negative, and isn't mapped if that's 0.
 fn capture_of(frames: [Int]) -> Capture {
@@ -17,16 +16,7 @@ fn capture_of(frames: [Int]) -> Capture {
 fn paired(old_frames: [Int], new_frames: [Int]) -> Pairing {
   (before, after) = (capture_of(old_frames), capture_of(new_frames))
   var pairing = Pairing {}
-  pairing.add(
-    before,
-    after,
-    line_up(
-      1,
-      View { capture: before, name: "a", regions: before.regions },
-      View { capture: after, name: "a", regions: after.regions },
-    ),
-  )
-
+  pairing.add(before, after, intervals_of(before, after))
   pairing
 }
 

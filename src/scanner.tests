@@ -1,11 +1,16 @@
 import ./capture { Capture }
-import ./helpers { contents, does_panic, parse, parse_fast, scan }
+import ./helpers { contents, does_panic, parse, parse_fast, scan, with_margins }
 import ./parser { BadCapture }
 
 fn lines_of(offsets: [Int]) -> Text {
   offsets
     .map(offset => "ram {(0xfff0 + offset).hex(1)}000 {(900 - offset).hex(1)}000 4K\n")
     .join("")
+}
+
+fn mistake_in(load: fn() -> Capture fails BadCapture) -> BadCapture? {
+  _ = load() catch e { return e }
+  none
 }
 
 test "ordinary lines are decoded, and a few on their own aren't" {
@@ -30,11 +35,6 @@ test "a mistake among decoded lines is found on its own line" (
   text = "process 1 a\n{region}\n{lines_of(offsets)}end\n"
   expect mistake_in(() => parse(text)) is not none
   expect mistake_in(() => parse_fast(text, :region)) == mistake_in(() => parse(text))
-}
-
-fn mistake_in(load: fn() -> Capture fails BadCapture) -> BadCapture? {
-  _ = load() catch e { return e }
-  none
 }
 
 test "a run of lines whose addresses are all unaligned is refused" {
@@ -72,8 +72,8 @@ test "lines that all have the same byte changed are read or refused as the parse
 test "a first or last line that was decoded wrongly stops the run" {
   lines = lines_of([1, 2, 3])
   var scanner = Scanner(:address, Tuning { min_pages: 1 })
-  padding = "\n".repeat(decoder.margin)
-  scanner.add_chunk(padding + lines + padding, padding.size, padding.size + lines.size)
+  (text, start, end) = with_margins(lines)
+  scanner.add_chunk(text, start, end)
 
   expect not does_panic(() => scanner.check_ends(lines, 0, 3))
   expect does_panic(() => scanner.check_ends(lines_of([0, 2, 3]), 0, 3))
