@@ -2,6 +2,7 @@
 # Runs each command of the built program, $PROGRAM, on four million scattered mappings, and checks
 # figures that follow from how they were made.
 set -eu
+. "$(dirname "$0")/helpers.sh"
 
 # Prints a capture of eight processes. Each has $1 private pages, 80,000 that all of them share,
 # 10,000 aliases of those, 10,000 swapped pages and the same 1G page, of which process 1 maps just 4K.
@@ -27,16 +28,6 @@ make_capture() {
     }'
 }
 
-# Runs a command, and keeps its output in the file out, without commas or runs of spaces.
-run() {
-  "$PROGRAM" "$@" > raw
-  tr -d , < raw | tr -s ' ' > out
-}
-
-expect_text() {
-  grep -qF -- "$1" out || { echo "expected '$1', but got: $(cat out)"; exit 1; }
-}
-
 make_capture 400000 > before
 make_capture 410000 > after
 large=$((1 << 30))
@@ -47,26 +38,26 @@ resident=$((8 * private + 8 * shared + 7 * large + 4096))
 total="total $resident $((8 * private)) $((8 * private + shared + large)) $((80000 * 4096))"
 
 run processes before
-expect_text "$total $((8 * swapped)) $((8 * swapped))"
+expect_text out "$total $((8 * swapped)) $((8 * swapped))"
 
 run regions before
-expect_text "$total"
+expect_text out "$total"
 
 run close before 2 3 4 5 6 7 8
-expect_text "released $((7 * private)) $((7 * swapped))"
-expect_text "others use part of $((large - 4096)) 0"
+expect_text out "released $((7 * private)) $((7 * swapped))"
+expect_text out "others use part of $((large - 4096)) 0"
 
 # The shared pages and the large one are only released if all eight close.
 run free before $((7 * private + 1)) helper
-expect_text "released $((8 * private + shared + large)) $((8 * swapped))"
-expect_text "1 helper $((private + shared + large))"
+expect_text out "released $((8 * private + shared + large)) $((8 * swapped))"
+expect_text out "1 helper $((private + shared + large))"
 
 run free before $((private + 1)) helper
-expect_text "Closing 1 helper 2 helper would release $((2 * private)) bytes"
+expect_text out "Closing 1 helper 2 helper would release $((2 * private)) bytes"
 
 run growth before after
-expect_text "mapped private pages +$((8 * 10000 * 4096)) 0"
-expect_text "total +$((8 * 10000 * 4096)) 0"
+expect_text out "mapped private pages +$((8 * 10000 * 4096)) 0"
+expect_text out "total +$((8 * 10000 * 4096)) 0"
 
 # The decoder leaves lines that end like this to the parser, so each becomes a mapping and is walked.
 # That compares the zones, on real threads, with the plain code. So does reading from a pipe.

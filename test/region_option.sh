@@ -2,6 +2,7 @@
 # Runs --region of the built program, $PROGRAM, on four million scattered mappings in 10,000 regions,
 # and checks figures that follow from how they were made.
 set -eu
+. "$(dirname "$0")/helpers.sh"
 
 # Each of four processes has 500 rounds of five regions, with 400 pages each. Its heap is private, and
 # its mirror is an alias of that. All four share the libraries. A large page of process 4's is on the
@@ -34,31 +35,21 @@ awk '
     print "process 5 game\nregion 0 1000 banner\nram 0 4fffff000 4K\nend"
   }' > capture
 
-# Runs a command, and keeps its output in the file out, without commas or runs of spaces.
-run() {
-  "$PROGRAM" "$@" > raw
-  tr -d , < raw | tr -s ' ' > out
-}
-
-expect_line() {
-  grep -qxF -- "$1" out || { echo "expected '$1', but got: $(tail out)"; exit 1; }
-}
-
 # Takes the RAM and the swap that are released, and the RAM that's still used and that's held.
 expect_release() {
-  expect_line "released $1 $2"
-  expect_line "still used by other processes $3 0"
-  expect_line "held in large pages that others use part of $4 0"
+  expect_line out "released $1 $2"
+  expect_line out "still used by other processes $3 0"
+  expect_line out "held in large pages that others use part of $4 0"
 }
 
 region=$((400 * 4096))
 kind=$((500 * region))
 
 run regions capture --region lib7.so
-expect_line "total $((4 * region)) 0 $region 0 0 0"
+expect_line out "total $((4 * region)) 0 $region 0 0 0"
 
 run regions capture 2 3 --region mirror --region 'cold heap'
-expect_line "total 0 0 0 $((2 * kind)) $((2 * kind)) $((2 * kind))"
+expect_line out "total 0 0 0 $((2 * kind)) $((2 * kind)) $((2 * kind))"
 
 run close capture 1 2 --region mirror --region lib7.so
 expect_release $((2 * kind)) 0 $region 0
