@@ -1,8 +1,8 @@
 // What a stretch is charged for its single pages in one store.
-import ./capture { min_page_size }
 import ./ownership { Figure }
 import ./proofs/counting { part_of_figure }
 import ./shares { ZoneNumber, page_address, page_share }
+import ./units { min_page_size }
 
 // In bytes. Only `aliased` counts a page that the process has at a lower address too.
 pub data Charge { counted: Int = 0, private: Int = 0, share: Int = 0, aliased: Int = 0 }

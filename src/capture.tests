@@ -1,4 +1,5 @@
 import ./helpers { does_panic }
+import ./units { address_of, store_of }
 
 fn with_heap(start: Int, end: Int) -> Builder {
   var builder = Builder()

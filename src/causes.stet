@@ -1,5 +1,5 @@
 // The reasons why a page can cost a process more or less than it did.
-import ./capture { Store }
+import ./units { Store }
 
 pub table Cause  | description: Str {
   started        | "process started"

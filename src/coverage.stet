@@ -1,7 +1,8 @@
 // Finds the single pages that can't be counted in their zones.
-import ./capture { Capture, Location, Mapping, address_of, min_page_bits, store_of }
+import ./capture { Capture, Mapping }
 import ./ownership { covers }
 import ./pages { Frame, is_on_frame, swap_flag }
+import ./units { Location, address_of, min_page_bits, store_of }
 import ./zones { Block, Zone, pids_in, slot_count }
 
 data Frames { start: u32, end: u32 } where start < end

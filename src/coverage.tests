@@ -1,4 +1,4 @@
-import ./capture { Pid, physical_limit }
+import ./units { Pid, physical_limit }
 import ./zones { Band }
 
 // Each process has a page on the zone's first frame.

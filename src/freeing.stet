@@ -1,12 +1,13 @@
 // Works out which of some processes to close, to release an amount of RAM.
 part proofs/freeing
 
-import ./capture { Capture, Location, Pid }
+import ./capture { Capture }
 import ./choice { Need }
 import ./holdings { Holdings }
 import ./lots
 import ./ownership { Closing }
 import ./release { Release }
+import ./units { Location, Pid }
 
 // A stake is the RAM whose release depends on just this process.
 pub data Stake { pid: Pid, bytes: Int }

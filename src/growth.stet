@@ -3,10 +3,11 @@
 // It walks both captures' mappings side by side, and compares what's at each virtual address. Every
 // byte of either capture's shares goes to exactly one cause, so the causes add up to the whole
 // change.
-import ./capture { Amount, Capture, Pid, Store }
+import ./capture { Capture }
 import ./causes { Cause }
 import ./page_growth
 import ./pairing { Paired }
+import ./units { Amount, Pid, Store }
 import ./walk { Piece, Walk }
 
 // Regions grow and move, and pids are reused, so the two captures are matched by names as well.

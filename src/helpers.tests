@@ -1,13 +1,14 @@
 // Helpers that the tests of several modules share.
 import sim
 import tasks
-import ./capture { Capture, Mapping, Pid, Region, Stray }
+import ./capture { Capture, Mapping, Region, Stray }
 import ./decoder { margin }
 import ./intervals { Interval, View, line_up }
 import ./pairing { Paired, Pairer, Pairing }
 import ./parser { Parser, Passage, parse_line }
 import ./release
 import ./scanner { Detail, Scanner, Tuning }
+import ./units { Pid }
 
 pub fn finish(take parser: Parser) -> Capture {
   parser.check_ended()

@@ -4,11 +4,12 @@
 // aligned, so that page contains all the others that are there, and `close` releases the byte just
 // if all of its holders are in the group.
 import parallel
-import ./capture { Capture, Location, Mapping, Pid, Stray, min_page_size, store_of }
+import ./capture { Capture, Mapping, Stray }
 import ./counting_sort { sort_by_small_key }
 import ./coverage { Coverage }
 import ./lots { Lot }
 import ./spans { Spans }
+import ./units { Location, Pid, min_page_size, store_of }
 import ./zones { Zone, band_count, slot_count }
 
 // The candidates are numbered first, in order of pid. RAM that two of the other processes hold is

@@ -1,5 +1,6 @@
 // Lines up one process's stretches in two captures, by virtual address.
-import ./capture { Capture, Pid, Region, Virtual, min_page_size, virtual_limit }
+import ./capture { Capture, Region }
+import ./units { Pid, Virtual, min_page_size, virtual_limit }
 
 // The most pages that an interval has in each capture. If they're far apart, it spans many more.
 pub const max_interval_pages = 4096

@@ -3,12 +3,13 @@ import cli
 import cores
 import io
 import system
-import ./capture { Capture, Pid }
+import ./capture { Capture }
 import ./input { LoadError, Named }
 import ./parser
 import ./report
 import ./scanner { Detail }
 import ./scope { Scope }
+import ./units { Pid }
 
 // Shows who owns the memory in a capture of page tables. A capture is a file, or - for standard
 // input, and a process is a pid or a name. Names are read as if the invisible marks U+200E, U+200F

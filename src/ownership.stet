@@ -1,8 +1,9 @@
 // What the figures mean, one byte at a time. The claims of `usage` and `release` are in these
 // words. None of this is ever run.
-import ./capture { Capture, Location, Mapping, PageBits, Pid, Region, Store, physical_limit }
+import ./capture { Capture, Mapping, Region }
 import ./pages { Frame, is_on_frame }
 import ./scope { Scope }
+import ./units { Location, PageBits, Pid, Store, physical_limit }
 import ./zones { has_page }
 
 // How many of a store's bytes pass a test. A byte is given by its location.

@@ -2,12 +2,13 @@
 // down to an interval and a cause.
 part zone_growth
 
-import ./capture { Amount, Store, Stray, min_page_size }
+import ./capture { Stray }
 import ./causes { Cause }
 import ./counting_sort { sort_by_small_key }
 import ./coverage { Coverage }
 import ./pages { Frame, store_of_frame }
 import ./pairing { Fate, Paired, Pairing, Tag, fate_of, max_processes, tag_numbers }
+import ./units { Amount, Store, min_page_size }
 import ./walk { Piece }
 import ./zones { Block, Zone, lanes, slot_count }
 

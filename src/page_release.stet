@@ -2,12 +2,13 @@
 part proofs/page_release
 
 import parallel
-import ./capture { Amount, Capture, Pid, Store, Stray, are_sorted, min_page_size, stretch_of }
+import ./capture { Capture, Stray, are_sorted, stretch_of }
 import ./counting_sort { sort_by_small_key }
 import ./coverage { Coverage }
 import ./ownership { Closing }
 import ./pages { Frame, frame_count, store_of_frame }
 import ./scope { Scope, by_group, by_survivor }
+import ./units { Amount, Pid, Store, min_page_size }
 import ./zones { Band, Block, Segment, Zone, band_count, slot_count }
 
 // The figures leave out the strays. No other single page is part of a large one, so none is pinned.

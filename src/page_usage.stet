@@ -8,14 +8,13 @@ import parallel
 import ./accounts {
   Account, Charge, are_sound, charge_of_page, figure_in, halves_for, join_halves, total_in,
 }
-import ./capture {
-  Amount, Capture, Pid, Store, Stray, Stretch, are_sorted, min_page_size, stretch_of,
-}
+import ./capture { Capture, Stray, Stretch, are_sorted, stretch_of }
 import ./counting_sort { sort_by_small_key }
 import ./coverage { Coverage }
 import ./ownership { Figure, pid_limit }
 import ./pages { Frame, frame_count }
 import ./shares { ZoneNumber, page_share }
+import ./units { Amount, Pid, Store, min_page_size }
 import ./zones { Band, Block, Zone, lanes, slot_count }
 
 // A slot's users are in the low half, and the number of the latest of them is in the high half.

@@ -1,5 +1,5 @@
 // A compact form for the commonest mappings, which are of a single 4K page.
-import ./capture { Location, Store, Virtual, min_page_bits, min_page_size }
+import ./units { Location, Store, Virtual, min_page_bits, min_page_size }
 
 // The number of a 4K page in the first terabyte of a store, plus `swap_flag` if that's swap.
 pub type Frame = u32 where it < frame_count

@@ -3,9 +3,10 @@
 // Most pages are on the same frame in both, so they're sorted once, and later counted once.
 import masks
 import parallel
-import ./capture { Builder, Capture, Pid, Stray, min_page_size }
+import ./capture { Builder, Capture, Stray }
 import ./intervals { Interval, View, line_up, max_interval_pages }
 import ./pages { Frame, Pages, store_of_frame }
+import ./units { Pid, min_page_size }
 import ./zones { Block, max_block_size }
 
 // What became of a page. If its frame changed, the old frame and the new are listed separately.

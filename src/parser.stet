@@ -1,6 +1,7 @@
 // Turns a capture's lines into statements, and those into a capture. README.md has the format.
-import ./capture { Builder, Capture, Conflict, PageBits, PageCount, Pid, Store, min_page_bits }
+import ./capture { Builder, Capture, Conflict }
 import ./pages { Pages }
+import ./units { PageBits, PageCount, Pid, Store, min_page_bits }
 import ./zones { Block }
 
 pub table Syntax | message: Str {

@@ -1,5 +1,6 @@
-import ./capture { Mapping, physical_limit }
+import ./capture { Mapping }
 import ./helpers { parse }
+import ./units { physical_limit }
 
 const sample = """
   # Every kind of line.

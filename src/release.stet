@@ -1,13 +1,14 @@
 // Works out what closing a group of processes would release.
 part proofs/release
 
-import ./capture { Amount, Capture, Location, PageBits, Pid, Store, physical_limit, store_of }
+import ./capture { Capture }
 import ./coverage { Coverage }
 import ./ownership { Closing, Outcome, bytes_where, covers }
 import ./page_release { Job, PageRelease }
 import ./pages { Frame, is_on_frame }
 import ./scope { Role, Scope, by_group, by_survivor }
 import ./spans { Spans }
+import ./units { Amount, Location, PageBits, Pid, Store, physical_limit, store_of }
 
 // These three divide up the memory that the group maps.
 pub data Release {

@@ -1,5 +1,5 @@
 // Words each command's answer. Figures are in exact bytes, so that the columns add up.
-import ./capture { Amount, Capture, Pid }
+import ./capture { Capture }
 import ./causes { Cause }
 import ./choice { exact_limit, largest_tried }
 import ./freeing { Stake }
@@ -8,6 +8,7 @@ import ./pairing { Paired }
 import ./release { Release }
 import ./scope { Scope }
 import ./tables { Table }
+import ./units { Amount, Pid }
 import ./usage { Usage }
 
 const usage_headings: List<Text> = [

@@ -1,9 +1,9 @@
 // Finds the statements in a capture's text, with the decoder where it can and else with the parser.
-import ./capture { Virtual, are_aligned, min_page_bits }
 import ./decoder { Decoder }
 import ./layout { Layout }
 import ./pages { Frame, Pages, address_of_frame, base_of, has_frame, store_of_frame }
 import ./parser { Passage, Statement, parse_line }
+import ./units { Virtual, are_aligned, min_page_bits }
 import ./zones { Block, max_block_size }
 
 // None of these changes an answer. Tests make them small.

@@ -1,5 +1,6 @@
 // Which regions a report counts.
-import ./capture { Pid, Region }
+import ./capture { Region }
+import ./units { Pid }
 
 // The names are in the order that they were first given.
 pub type Scope = everything | only(names: Set<Text>)

@@ -6,7 +6,8 @@
 // or scattered the addresses are.
 part proofs/spans
 
-import ./capture { Location, Mapping, min_page_bits, min_page_size }
+import ./capture { Mapping }
+import ./units { Location, min_page_bits, min_page_size }
 
 const pages_per_block = 64
 

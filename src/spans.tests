@@ -1,4 +1,4 @@
-import ./capture { physical_limit }
+import ./units { physical_limit }
 
 fn pages(location: Location, count: u32, page_bits: u8 = 12) -> Mapping {
   Mapping { virtual: 0, location, count, page_bits }

@@ -2,13 +2,14 @@
 part proofs/usage
 
 import ./accounts { Charge }
-import ./capture { Amount, Capture, Location, Pid, Region, Store, physical_limit }
+import ./capture { Capture, Region }
 import ./coverage { Coverage }
 import ./ownership {
   Figure, bytes_where, counts_in, figure_of, is_in_use, maps, pid_limit, rank_of, users_of,
 }
 import ./page_usage { PageUsage, figure_if_own }
 import ./pages { Frame, frame_count }
+import ./units { Amount, Location, Pid, Store, physical_limit }
 import ./walk { Piece, Walk, is_step }
 
 // All in bytes. Only `aliased` counts a page that the process has at a lower address too.

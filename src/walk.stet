@@ -6,13 +6,13 @@
 // latest visitor to recognize an alias.
 part proofs/walk
 
-import ./capture {
-  Amount, Capture, Location, PageBits, Pid, Store, Virtual, address_of, are_in_order,
-  physical_limit, store_of,
-}
+import ./capture { Capture, are_in_order }
 import ./ownership { covers, maps, pid_limit, rank_of, users_of }
 import ./shares { Users }
 import ./spans { Spans }
+import ./units {
+  Amount, Location, PageBits, Pid, Store, Virtual, address_of, physical_limit, store_of,
+}
 
 // A stretch of one mapping, all of whose pages have the same users.
 pub data Piece {

@@ -7,9 +7,9 @@ part proofs/blocks, proofs/zones
 
 import cores
 import parallel
-import ./capture { Pid, Store }
 import ./pages { Frame, store_of_frame, swap_flag }
 import ./shares
+import ./units { Pid, Store }
 
 const slot_bits = 16
 pub const slot_count = 1 << slot_bits

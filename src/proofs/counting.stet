@@ -1,10 +1,9 @@
 // Lemmas about counting bytes.
-import ../capture {
-  Capture, Location, Pid, Store, address_of, min_page_size, physical_limit, store_of,
-}
+import ../capture { Capture }
 import ../ownership { Figure, bytes_where, counts_in, maps, rank_of, users_of }
 import ../pages { Frame, frame_count, location_of, store_of_frame, swap_flag }
 import ../shares { Users, exact_share }
+import ../units { Location, Pid, Store, address_of, min_page_size, physical_limit, store_of }
 
 // How many of a store's bytes below `limit` pass a test.
 pub spec fn bytes_below(store: Store, limit: Int, passes: fn(Int) -> Bool) -> Int {

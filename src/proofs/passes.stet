@@ -1,7 +1,8 @@
 // Lemmas about a pass over a capture's mappings.
-import ../capture { Capture, PageBits, Pid }
+import ../capture { Capture }
 import ../ownership { covers, maps_in_page }
 import ../spans { Spans }
+import ../units { PageBits, Pid }
 
 // Whether the spans have all of the capture's memory.
 pub spec fn are_spans_of(capture: Capture, spans: Spans) -> Bool {

@@ -1,8 +1,9 @@
 // How a capture's single pages are divided into those that are counted in zones, and the strays.
-import ../capture { Capture, Location, Mapping, PageBits, Pid, Stray }
+import ../capture { Capture, Mapping, Stray }
 import ../coverage { Coverage }
 import ../ownership { Figure, covers, maps, maps_in_page, pid_limit }
 import ../pages { Frame, address_of_frame, is_on_frame }
+import ../units { Location, PageBits, Pid }
 import ../zones { Zone, has_page, slot_count }
 import ./counting { part_of_figure }
 
