@@ -1,4 +1,4 @@
-// Finds the single pages that can't be counted in their zones.
+// Finds the strays among a zone's pages. strays.stet has all the reasons why a page becomes one.
 import ./capture { Capture, Mapping }
 import ./ownership { covers }
 import ./pages { Frame, is_on_frame, swap_flag }
@@ -7,8 +7,7 @@ import ./zones { Block, Zone, pids_in, slot_count }
 
 data Frames { start: u32, end: u32 } where start < end
 
-// The frames that mappings cover. Zones know nothing of mappings, so a single page that's on one of
-// these is a *stray*, and has to be counted as a mapping too.
+// The frames that mappings cover. A single page that's on one of these is a stray.
 pub type Coverage { ranges: List<Frames> }
   claim are_apart(@ranges)
 

@@ -8,15 +8,13 @@ pub const max_interval_pages = 4096
 // One process in one capture. It has no name and no regions if it isn't there.
 pub data View { capture: read Capture, name: Str?, regions: [Region] }
 
-// A range of addresses, and the stretch that has one owner's pages there in each capture. If the
-// other capture has mappings there, the pages have to become mappings too, to be compared with
-// them.
+// A range of addresses, and the stretch that has one owner's pages there in each capture.
 pub data Interval {
   pid: Pid,
   start: Virtual,
   end: Virtual,
   stretches: [Size?; 2],
-  becomes_mappings: Bool = false,
+  is_unpaired: Bool = false,  // whether its pages are strays (see strays.stet)
 }
 
 pub fn Interval.stretch(self, side: Size) -> Size {
@@ -45,7 +43,7 @@ pub fn line_up(pid: Pid, before: View, after: View) -> List<Interval> {
     }
 
     stretches = [here[0]?.stretch, here[1]?.stretch]
-    becomes_mappings = here.any(each => each is some(Extent { stretch: none, .. }))
+    is_unpaired = here.any(each => each is some(Extent { stretch: none, .. }))
     has_one_owner = here is [some(was), some(now)]
       and before.name == after.name
       and before.regions[was.region].name == after.regions[now.region].name
@@ -57,7 +55,7 @@ pub fn line_up(pid: Pid, before: View, after: View) -> List<Interval> {
 
     for part in parts {
       if part != [none, none] {
-        intervals.push(Interval { pid, start, end, stretches: part, becomes_mappings })
+        intervals.push(Interval { pid, start, end, stretches: part, is_unpaired })
       }
     }
 

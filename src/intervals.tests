@@ -9,7 +9,7 @@ fn lined_up(before: Str, after: Str) -> Text {
   intervals_of(captures[0], captures[1])
     .map(each => {
       sides = each.stretches.map(stretch => if stretch is some(number) { "{number}" } else { "-" })
-      "{each.start >> 12}..{each.end >> 12} {sides.join(if each.becomes_mappings { "!" } else { "/" })}"
+      "{each.start >> 12}..{each.end >> 12} {sides.join(if each.is_unpaired { "!" } else { "/" })}"
     })
     .join(", ")
 }

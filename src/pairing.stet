@@ -46,7 +46,7 @@ pub data Pairing {
   first_moves: List<Size> = [0],  // one for each interval, and then the end of the last
   blocks: List<Block<Tag>> = [],
 
-  // Each capture's pages that have to be compared as mappings.
+  // Each capture's pages that are in no block, and are compared as mappings (see strays.stet).
   unpaired: [List<Stray>; 2] = [[], []],
   page_counts: [Int; 2] = [0, 0],  // how many of each capture's pages are in the blocks
 }
@@ -105,7 +105,7 @@ fn Pairer.pair_processes(edit self, edit before: Builder, edit after: Builder, p
     var own = line_up(pid, view_of(before, pid), view_of(after, pid))
     @process_count += Int(not own.is_empty())
     if @process_count > max_processes {
-      for edit interval in own { interval.becomes_mappings = true }
+      for edit interval in own { interval.is_unpaired = true }
     }
 
     lined_up.append(own)
@@ -163,7 +163,7 @@ fn pair(before: Capture, after: Capture, intervals: [Interval]) -> Pairing {
   var pairing = Pairing {}, batch = Batch()
   for interval in intervals {
     parts = [part_of(before, interval, 0), part_of(after, interval, 1)]
-    if interval.becomes_mappings {
+    if interval.is_unpaired {
       for side, part in parts {
         stretch = interval.stretches[side] else continue
         for index, frame in part.frames {
