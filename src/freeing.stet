@@ -14,7 +14,13 @@ pub data Stake { pid: Pid, bytes: Int }
 
 // A plan that's enough has the stakes of its members. One that falls short has all the candidates
 // as its group, and the stakes of the other processes.
-pub data Plan { group: Set<Pid>, release: Release, is_enough: Bool, stakes: List<Stake> }
+pub data Plan {
+  group: Set<Pid>,
+  release: Release,
+  is_enough: Bool,
+  smaller_may_exist: Bool,  // whether it's enough, but the search didn't rule out a smaller group
+  stakes: List<Stake>,
+}
 
 // The RAM that `close` would release.
 pub spec fn ram_released(capture: Capture, group: Set<Pid>) -> Int {
@@ -44,12 +50,12 @@ pub fn plan(take capture: Capture, candidates: Set<Pid>, bytes: Int) -> Plan {
   }
 
   chosen = need.choose()
-  group = pids_of(held.pids, chosen)
+  group = pids_of(held.pids, chosen.group)
   proof a_part_releases_no_more(capture, group)
 
   // The verdict and the group's own figures come from the code that `close` runs.
   found = release.if_closed(capture, group)
-  if found.released.ram != lots.released_by(held.lots, chosen) {
+  if found.released.ram != lots.released_by(held.lots, chosen.group) {
     panic("the lots should add up to what close releases")
   }
 
@@ -58,7 +64,8 @@ pub fn plan(take capture: Capture, candidates: Set<Pid>, bytes: Int) -> Plan {
     group,
     release: found,
     is_enough,
-    stakes: list_stakes(held, chosen, of_members: is_enough),
+    smaller_may_exist: is_enough and not chosen.is_known_best,
+    stakes: list_stakes(held, chosen.group, of_members: is_enough),
   }
 }
 

@@ -7,13 +7,17 @@ import ./model { machine_of, random_entries }
 
 fn all_but(group: [Pid], spared: Pid) -> List<Pid> { group.filter(pid => pid != spared) }
 
-fn slow_group(capture: Capture, candidates: [Pid], bytes: Int) -> List<Pid> {
-  max_size = match candidates.size {
+// Every group with up to this many members should be tried.
+fn max_size_for(candidates: [Pid]) -> Int {
+  match candidates.size {
     0..=20 => 20
     21..=100 => 3
     else => 1
   }
+}
 
+fn slow_group(capture: Capture, candidates: [Pid], bytes: Int) -> List<Pid> {
+  max_size = max_size_for(candidates)
   var groups: List<List<Pid>> = [[]]
   for pid in candidates {
     groups += groups.filter(each => each.size < max_size).map(each => each + [pid])
@@ -51,6 +55,7 @@ fn slow_plan(capture: Capture, candidates: [Pid], bytes: Int) -> Plan {
     group: Set.of(group),
     release: release.if_closed(capture, Set.of(group)),
     is_enough: released >= bytes,
+    smaller_may_exist: released >= bytes and group.size > max_size_for(candidates),
     stakes: stakes.sorted_by(stake => -stake.bytes),
   }
 }

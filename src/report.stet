@@ -1,7 +1,7 @@
 // Words each command's answer. Figures are in exact bytes, so that the columns add up.
 import ./capture { Capture }
 import ./causes { Cause }
-import ./choice { exact_limit, largest_tried }
+import ./choice_by_masks { exact_limit }
 import ./freeing { Stake }
 import ./growth { Change }
 import ./pairing { Paired }
@@ -77,7 +77,7 @@ pub fn what_to_close(take capture: Capture, candidates: Set<Pid>, bytes: Int) ->
   var parts: List<Text> = [release_text(members, plan.release)]
   if plan.is_enough {
     parts.push(stake_table("LESS IF IT STAYS", plan.stakes, labels))
-    if plan.group.size > largest_tried(candidates.size) {
+    if plan.smaller_may_exist {
       parts.push("With more than {exact_limit} candidates, a smaller group may exist.\n")
     }
   } else {
