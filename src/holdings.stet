@@ -3,14 +3,14 @@
 // A process *holds* a byte if it maps any part of the largest page that the byte is in. Pages are
 // aligned, so that page contains all the others that are there, and `close` releases the byte just
 // if all of its holders are in the group.
-import parallel
 import ./capture { Capture, Mapping, Stray }
 import ./counting_sort { sort_by_small_key }
 import ./coverage { Coverage }
 import ./lots { Lot }
 import ./spans { Spans }
+import ./sweeps { usual_band_count }
 import ./units { Location, Pid, min_page_size, store_of }
-import ./zones { Zone, band_count, slot_count }
+import ./zones { Zone, slot_count }
 
 // The candidates are numbered first, in order of pid. RAM that two of the other processes hold is
 // left out, since `free` never asks about closing two of those.
@@ -58,24 +58,24 @@ fn Ledger.into_lots(take self) -> List<Lot> {
 fn Ledger.add_single_pages(edit self, capture: Capture, numbers: Map<Pid, u32>) -> List<Stray> {
   (coverage, candidate_count) = (Coverage.for_singles_of(capture), @candidate_count)
   owners = capture.blocks.map(block => number_in(numbers, block.pid))
-  bands = zones.bands_of(capture.blocks, band_count).filter(band => band.store() is :ram)
-  parts = parallel.map(bands, band => {
-    var part = Ledger { candidate_count }, found = List<Stray>()
+  swept = sweeps.by_band(capture, usual_band_count, band => {
+    var part = Ledger { candidate_count }, strays = List<Stray>()
+    if band.store() is :swap { return (part, strays) }  // Lots are only of RAM.
+
     for zone in band.zones(capture.blocks) {
-      if not zone.segments.is_empty() { part.add_zone(capture, coverage, owners, zone, edit found) }
+      if not zone.segments.is_empty() {
+        part.add_zone(capture, coverage, owners, zone, edit strays)
+      }
     }
 
-    (part, found)
+    (part, strays)
   })
 
-  var strays = List<Stray>()
-  for (part, found) in take parts {
+  for part in take swept.parts {
     for holders, bytes in part.bytes { @add(holders, bytes) }
-    strays.extend(found)
   }
 
-  sort_by_small_key(edit strays, capture.stretches.size, stray => stray.stretch)
-  strays
+  swept.strays
 }
 
 data SinglePage { slot: u16, holder: u32 }

@@ -8,6 +8,7 @@ import ./counting_sort { sort_by_small_key }
 import ./coverage { Coverage }
 import ./pages { Frame, store_of_frame }
 import ./pairing { Fate, Paired, Pairing, Tag, fate_of, max_processes, tag_numbers }
+import ./sweeps
 import ./units { Amount, Store, min_page_size }
 import ./walk { Piece }
 import ./zones { Block, Zone, lanes, slot_count }
@@ -87,7 +88,7 @@ pub type PageGrowth {
 pub fn count(paired: Paired) -> PageGrowth {
   pairing = paired.pairing
   coverage = if pairing.blocks.is_empty() { Coverage.of([]) } else { coverage_of(paired) }
-  workers = zones.sweep(
+  workers = sweeps.in_any_order(
     pairing.blocks,
     store => Worker { found: Count(store, pairing) },
     (edit worker, zone) => worker.add_zone(pairing, coverage, zone),

@@ -1,22 +1,17 @@
 // Finds which single pages a group maps, and which of those a survivor maps too.
 part proofs/page_release
 
-import parallel
 import ./capture { Capture, Stray, are_sorted, stretch_of }
-import ./counting_sort { sort_by_small_key }
 import ./coverage { Coverage }
 import ./ownership { Closing }
 import ./pages { Frame, frame_count, store_of_frame }
 import ./scope { Scope, by_group, by_survivor }
+import ./sweeps { Swept, usual_band_count }
 import ./units { Amount, Pid, Store, min_page_size }
-import ./zones { Band, Block, Segment, Zone, band_count, slot_count }
+import ./zones { Band, Block, Segment, Zone, slot_count }
 
 // The figures leave out the strays. No other single page is part of a large one, so none is pinned.
-pub data PageRelease {
-  released: Amount = Amount {},
-  shared: Amount = Amount {},
-  strays: List<Stray> = [],  // in order of stretch
-}
+pub data PageRelease { released: Amount = Amount {}, shared: Amount = Amount {} }
 
 // A slot's mark has the sides of its pages, and this bit if they're strays.
 const stray_mark: u8 = 4
@@ -24,44 +19,41 @@ const stray_mark: u8 = 4
 // A mark doesn't count processes, so a zone can't have too many.
 pub const max_processes = Size.largest()
 
+// Also returns the strays, in order of stretch.
 pub fn if_closed(
   capture: Capture,
   coverage: Coverage,
   group: Set<Pid>,
   scope: Scope,
-) -> PageRelease {
+) -> (PageRelease, List<Stray>) {
   spec job = Job { capture, coverage, group, scope }
   proved require capture.is_well_formed()
-  claim result.is_of(job, 0, frame_count) and are_sorted(result.strays)
+  claim result.0.is_of(job, 0, frame_count)
+  claim job.are_strays(result.1, 0, frame_count) and are_sorted(result.1)
 
   var total = PageRelease {}
   if capture.blocks.is_empty() {
     proof nothing_is_found(job, 0, frame_count)
-    return total
+    return (total, [])
   }
 
   sides = sides_of(capture, group, scope)
   asked: ProofOnly<Closing> = proof_only(job.closing())
-  bands = zones.bands_of(capture.blocks, band_count)
-  parts = parallel.map(bands, band => release_of_band(capture, coverage, sides, band, asked))
-  for index, part in parts {
-    invariant total.is_of(job, 0, zones.end_of(bands, index) * slot_count)
+  swept = sweeps.by_band(
+    capture,
+    usual_band_count,
+    band => release_of_band(capture, coverage, sides, band, asked),
+  )
+  for index, part in swept.parts {
+    invariant total.is_of(job, 0, zones.end_of(swept.bands, index) * slot_count)
 
-    spec before = total
+    spec (before, band) = (total, swept.bands[index])
     total.add(part)
-    proof parts_add_up(
-      job,
-      0,
-      bands[index].first * slot_count,
-      bands[index].end * slot_count,
-      before,
-      part,
-      total,
-    )
+    proof parts_add_up(job, 0, band.first * slot_count, band.end * slot_count, before, part, total)
   }
 
-  sort_by_small_key(edit total.strays, capture.stretches.size, stray => stray.stretch)
-  total
+  proof strays_are_gathered(job, swept)
+  (total, swept.strays)
 }
 
 // Returns what each stretch's pages are marked with.
@@ -84,7 +76,6 @@ fn PageRelease.add(edit self, other: PageRelease) {
 
   @released = @released.plus(other.released)
   @shared = @shared.plus(other.shared)
-  @strays.extend(other.strays)
 }
 
 fn release_of_band(
@@ -93,20 +84,24 @@ fn release_of_band(
   sides: [u8],
   band: Band,
   asked: ProofOnly<Closing>,
-) -> PageRelease {
+) -> (PageRelease, List<Stray>) {
   spec job = Job { capture, coverage, group: asked.group, scope: asked.scope }
+  spec first = band.first * slot_count
   proved require job.has_sides(sides)
-  claim result.is_of(job, band.first * slot_count, band.end * slot_count)
+  claim result.0.is_of(job, first, band.end * slot_count)
+  claim job.are_strays(result.1, first, band.end * slot_count)
 
-  var total = PageRelease {}
+  var total = PageRelease {}, strays = List<Stray>()
   for index, zone in band.zones(capture.blocks) {
-    invariant total.is_of(job, band.first * slot_count, (band.first + index) * slot_count)
+    invariant total.is_of(job, first, first + index * slot_count)
+    invariant job.are_strays(strays, first, first + index * slot_count)
 
-    part = release_of_zone(capture, coverage, sides, zone, asked)
+    (part, more) = release_of_zone(capture, coverage, sides, zone, asked)
     total.add(part)
+    strays.extend(more)
   }
 
-  total
+  (total, strays)
 }
 
 simd fn release_of_zone(
@@ -115,40 +110,38 @@ simd fn release_of_zone(
   sides: [u8],
   zone: Zone,
   asked: ProofOnly<Closing>,
-) -> PageRelease {
+) -> (PageRelease, List<Stray>) {
   spec job = Job { capture, coverage, group: asked.group, scope: asked.scope }
   proved require job.has_sides(sides), zone.is_of(capture.blocks)
-  claim result.is_of(job, zone.first_frame, zone.first_frame + slot_count)
+  claim result.0.is_of(job, zone.first_frame, zone.first_frame + slot_count)
+  claim job.are_strays(result.1, zone.first_frame, zone.first_frame + slot_count)
 
-  var found = PageRelease {}
+  var found = PageRelease {}, strays = List<Stray>()
   if zone.segments.is_empty() {
     proof empty_zone_has_nothing(job, zone)
-    return found
+    return (found, strays)
   }
 
   var marks = [u8(0); slot_count]
   coverage.mark(zone, max_processes, edit marks, stray_mark)
   for index, segment in zone.segments {
     // The marks and the strays are right for the segments before this one.
-    invariant are_marked(job, zone, index, sides, marks),
-      job.are_strays_so_far(found.strays, zone, index)
+    invariant are_marked(job, zone, index, sides, marks), job.are_strays_so_far(strays, zone, index)
 
-    spec (marks_before, strays_before) = (marks, found.strays)
+    spec (marks_before, strays_before) = (marks, strays)
     zone.prefetch_after(index, capture.blocks)
     if mark_segment(edit marks, segment, capture.blocks[segment.block], sides) {
-      add_strays(edit found.strays, capture, segment, zone.first_frame, marks)
+      add_strays(edit strays, capture, segment, zone.first_frame, marks)
     }
 
-    proof segment_is_marked(
-      job, zone, index, sides, marks_before, marks, strays_before, found.strays,
-    )
+    proof segment_is_marked(job, zone, index, sides, marks_before, marks, strays_before, strays)
   }
 
   (released, shared) = count_marks(marks)
   found.released.add(store_of_frame(zone.first_frame), Int(released) * min_page_size)
   found.shared.add(store_of_frame(zone.first_frame), Int(shared) * min_page_size)
-  proof zone_is_counted(job, zone, sides, marks, found)
-  found
+  proof zone_is_counted(job, zone, sides, marks, found, strays)
+  (found, strays)
 }
 
 // Returns whether any of its pages is a stray.

@@ -4,16 +4,15 @@
 // divides the pages. Both go in order of pid, as a Walk does over the mappings.
 part proofs/page_users, proofs/page_charges
 
-import parallel
 import ./accounts {
   Account, Charge, are_sound, charge_of_page, figure_in, halves_for, join_halves, total_in,
 }
 import ./capture { Capture, Stray, Stretch, are_sorted, stretch_of }
-import ./counting_sort { sort_by_small_key }
 import ./coverage { Coverage }
 import ./ownership { Figure, pid_limit }
 import ./pages { Frame, frame_count }
 import ./shares { ZoneNumber, page_share }
+import ./sweeps { Swept }
 import ./units { Amount, Pid, Store, min_page_size }
 import ./zones { Band, Block, Zone, lanes, slot_count }
 
@@ -24,8 +23,9 @@ pub const max_processes = 0xfffe
 
 inline fn users_in(tally: Tally) -> u16 { u16(tally % 0x1_0000) }
 
-// Each band has an account for every stretch, so a capture whose stretches are short gets fewer.
-fn band_count(capture: Capture) -> Size {
+// Each band has an account for every stretch, so there are fewer bands than usual, and fewest if
+// the stretches are short.
+fn affordable_band_count(capture: Capture) -> Size {
   page_count = capture.blocks.sum(block => block.page_count())
   (page_count / (2 * capture.stretches.size)).clamp(4, 16)
 }
@@ -89,25 +89,25 @@ pub fn count(capture: Capture, coverage: Coverage) -> PageUsage {
   proved require capture.is_well_formed()
   claim result.is_of(singles) and are_sorted(result.strays)
 
-  var by_store = Store.all.map(_ => Count(capture.stretches.size)), strays = List<Stray>()
+  var by_store = Store.all.map(_ => Count(capture.stretches.size))
   proof counts_start_empty(singles, by_store)
-  if capture.blocks.is_empty() { return PageUsage { by_store, strays } }
+  if capture.blocks.is_empty() { return PageUsage { by_store, strays: [] } }
 
-  bands = zones.bands_of(capture.blocks, band_count(capture))
-  parts = parallel.map(bands, band => count_band(capture, coverage, band))
-  for index, part in parts {
-    spec done = zones.end_of(bands, index) * slot_count
-
-    invariant are_charged(singles, by_store, done), singles.are_strays(strays, 0, done)
+  swept = sweeps.by_band(
+    capture,
+    affordable_band_count(capture),
+    band => count_band(capture, coverage, band),
+  )
+  for index, band in swept.bands {
+    invariant are_charged(singles, by_store, zones.end_of(swept.bands, index) * slot_count)
 
     spec before = by_store
-    by_store[Int(bands[index].store())].add(part.0)
-    proof band_is_added(singles, bands[index], part.0, before, by_store)
-    strays.extend(part.1)
+    by_store[Int(band.store())].add(swept.parts[index])
+    proof band_is_added(singles, band, swept.parts[index], before, by_store)
   }
 
-  sort_by_small_key(edit strays, capture.stretches.size, stray => stray.stretch)
-  PageUsage { by_store, strays }
+  proof strays_are_gathered(singles, swept)
+  PageUsage { by_store, strays: swept.strays }
 }
 
 fn count_band(capture: Capture, coverage: Coverage, band: Band) -> (Count, List<Stray>) {

@@ -61,13 +61,13 @@ pub fn if_closed(take capture: Capture, group: Set<Pid>, scope: Scope = :everyth
 
   coverage = Coverage.for_singles_of(capture)
   spec job = Job { capture, coverage, group, scope }
-  found = page_release.if_closed(capture, coverage, group, scope)
-  capture.keep_strays(found.strays)
+  (found, strays) = page_release.if_closed(capture, coverage, group, scope)
+  capture.keep_strays(strays)
   rest = release_of_mappings(capture, group, scope)
   proof {
-    page_release.strays_are_of_their_processes(job, found.strays)
-    singles.strays_leave_the_rest(job.singles(), found.strays, capture)
-    strays_stay_counted(job, found.strays, capture)
+    page_release.strays_are_of_their_processes(job, strays)
+    singles.strays_leave_the_rest(job.singles(), strays, capture)
+    strays_stay_counted(job, strays, capture)
   }
 
   release = Release {

@@ -2,11 +2,9 @@
 // cache.
 //
 // A zone is 256 MB of one store, and a page's slot is its place in its zone. Zones share nothing,
-// so each core can take its own.
+// so each core can take its own (see sweeps.stet).
 part proofs/blocks, proofs/zones
 
-import cores
-import parallel
 import ./pages { Frame, store_of_frame, swap_flag }
 import ./shares
 import ./units { Pid, Store }
@@ -19,9 +17,6 @@ pub const max_block_size = 0xffff
 
 // Pages are divided this many at a time, so a block's lists have as many spare items at the end.
 pub const lanes = 16
-
-// About how many jobs to make of the zones.
-pub const band_count = 64
 
 // How many segments ahead to prefetch. Each is short, and in a different block.
 const lookahead = 2
@@ -164,46 +159,6 @@ inline fn place(
     placed(index, at)
   }
 }
-
-// Visits every zone that has pages, on all cores. A worker keeps its tables and its sums from zone
-// to zone of one store. Which zones it gets differs from run to run, so only their total means
-// anything. The blocks are in order of pid, and then of address.
-pub fn sweep<Tag, Worker: Owned>(
-  blocks: [Block<Tag>],
-  new_worker: pure fn(Store) -> Worker,
-  visit: pure fn(edit Worker, Zone),
-) -> List<Worker> {
-  if blocks.is_empty() { return [] }
-
-  finished = parallel.work_through(
-    Agenda<Worker> {
-      bands: bands_of(blocks, band_count).filter(band => band.has_pages),
-      idle: [[], []],
-    },
-    at_once: cores.count(),
-    next: (edit agenda) => {
-      band = try agenda.bands.pop()
-      some((band, agenda.idle[Int(band.store())].pop()))
-    },
-    run: (take job) => {
-      band = job.0
-      var worker = take job.1 else new_worker(band.store())
-      for zone in band.zones(blocks) {
-        if not zone.segments.is_empty() { visit(edit worker, zone) }
-      }
-
-      (band, worker)
-    },
-    finish: (edit agenda, take done) => agenda.idle[Int(done.0.store())].push(take done.1),
-  )
-
-  var workers = List<Worker>()
-  for idle in take finished.idle { workers.append(idle) }
-  workers
-}
-
-// There's a list of idle workers for each store.
-type Agenda<Worker> { bands: List<Band>, idle: List<List<Worker>> }
 
 // Consecutive zones of one store, which are one job.
 pub data Band { first: Size, end: Size, has_pages: Bool = false } where first < end <= zone_count

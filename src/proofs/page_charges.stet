@@ -386,3 +386,17 @@ pub proof fn stretches_are_charged(singles: Singles, found: PageUsage, pid: Pid,
     stretch => owed_at(stretches, totals, stretch, pid, figure),
   )
 }
+
+proof fn strays_are_gathered(singles: Singles, swept: Swept<Count>) {
+  require swept.is_whole()
+  require every index, band in swept.bands {
+    singles.are_strays(swept.found[index].1, band.first * slot_count, band.end * slot_count)
+  }
+
+  claim singles.are_strays(swept.strays, 0, frame_count)
+
+  prove every done in 0..=swept.bands.size {
+    end = zones.end_of(swept.bands, done) * slot_count
+    singles.are_strays(sweeps.strays_of(swept.found, done), 0, end)
+  }
+}

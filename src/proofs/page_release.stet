@@ -74,9 +74,9 @@ pub proof fn strays_are_of_their_processes(job: Job, strays: [Stray]) {
   }
 }
 
-// Whether this is the answer for the frames `first..end`.
+// Whether these are the figures for the frames `first..end`.
 pub spec fn PageRelease.is_of(self, job: Job, first: Int, end: Int) -> Bool {
-  job.are_strays(@strays, first, end) and every store: Store {
+  every store: Store {
     @released.of(store) == range_list(first, end).sum(frame => job.bytes_of(frame, store, false))
       and @shared.of(store) == range_list(first, end).sum(frame => job.bytes_of(frame, store, true))
   }
@@ -113,7 +113,7 @@ spec fn Job.has_sides(self, sides: [u8]) -> Bool {
 }
 
 spec fn is_sum(total: PageRelease, first: PageRelease, second: PageRelease) -> Bool {
-  total.strays == first.strays + second.strays and every store: Store {
+  every store: Store {
     total.released.of(store) == first.released.of(store) + second.released.of(store)
       and total.shared.of(store) == first.shared.of(store) + second.shared.of(store)
   }
@@ -140,12 +140,13 @@ proof fn nothing_is_found(job: Job, first: Int, end: Int) {
     }
   }
 
-  claim PageRelease {}.is_of(job, first, end)
+  claim PageRelease {}.is_of(job, first, end), job.are_strays([], first, end)
 }
 
 proof fn empty_zone_has_nothing(job: Job, zone: Zone) {
   require zone.is_of(job.capture.blocks), zone.segments.is_empty()
   claim PageRelease {}.is_of(job, zone.first_frame, zone.first_frame + slot_count)
+  claim job.are_strays([], zone.first_frame, zone.first_frame + slot_count)
 
   nothing_is_found(job, zone.first_frame, zone.first_frame + slot_count)
 }
@@ -320,9 +321,10 @@ proof fn zone_is_counted(
   sides: [u8],
   marks: [u8; slot_count],
   found: PageRelease,
+  strays: [Stray],
 ) {
   require zone.is_of(job.capture.blocks), are_marked(job, zone, zone.segments.size, sides, marks)
-  require job.has_sides(sides), job.are_strays_so_far(found.strays, zone, zone.segments.size)
+  require job.has_sides(sides), job.are_strays_so_far(strays, zone, zone.segments.size)
   require every store: Store {
     size = if store_of_frame(zone.first_frame) == store { min_page_size } else { 0 }
     found.released.of(store) == marks.count_of(by_group) * size
@@ -330,6 +332,7 @@ proof fn zone_is_counted(
   }
 
   claim found.is_of(job, zone.first_frame, zone.first_frame + slot_count)
+  claim job.are_strays(strays, zone.first_frame, zone.first_frame + slot_count)
 
   meets_whole_zone(job, zone)
   prove every pid: Pid {
@@ -347,4 +350,18 @@ proof fn zone_is_counted(
   marks_are_counted(job, zone.first_frame, marks, :ram, true)
   marks_are_counted(job, zone.first_frame, marks, :swap, false)
   marks_are_counted(job, zone.first_frame, marks, :swap, true)
+}
+
+proof fn strays_are_gathered(job: Job, swept: Swept<PageRelease>) {
+  require swept.is_whole()
+  require every index, band in swept.bands {
+    job.are_strays(swept.found[index].1, band.first * slot_count, band.end * slot_count)
+  }
+
+  claim job.are_strays(swept.strays, 0, frame_count)
+
+  prove every done in 0..=swept.bands.size {
+    end = zones.end_of(swept.bands, done) * slot_count
+    job.are_strays(sweeps.strays_of(swept.found, done), 0, end)
+  }
 }

@@ -1,3 +1,7 @@
+import ./pages { Frame, store_of_frame }
+import ./units { Pid }
+import ./zones { slot_count }
+
 test "zones give back every page in order" (lists: List<List<Frame>>) {
   var blocks = List<Block<Int>>(), expected = List<(Frame, Int, Int)>()
   for number, frames in lists {
@@ -7,7 +11,7 @@ test "zones give back every page in order" (lists: List<List<Frame>>) {
     for index, frame in frames { expected.push((frame, number, index)) }
   }
 
-  workers = sweep(
+  workers = in_any_order(
     blocks,
     store => (store, List<(Frame, Int, Int)>()),
     (edit worker, zone) => {
