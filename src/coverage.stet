@@ -92,28 +92,31 @@ fn join(take ranges: List<Frames>) -> List<Frames> {
   merged
 }
 
+// The process limit of a table that doesn't number a zone's processes, and so can't have too many.
+pub const no_process_limit = Size.largest()
+
 // All of a zone's pages are strays, if it has more processes than its table can tell apart.
 pub spec fn Coverage.is_stray<Tag>(
   self,
   blocks: [Block<Tag>],
-  max_processes: Int,
+  process_limit: Int,
   frame: Int,
 ) -> Bool {
-  is_in_any(@ranges, frame) or pids_in(blocks, blocks.size, frame / slot_count).size > max_processes
+  is_in_any(@ranges, frame) or pids_in(blocks, blocks.size, frame / slot_count).size > process_limit
 }
 
-pub spec fn Coverage.marks(self, zone: Zone, max_processes: Int, slot: Int) -> Bool {
-  is_in_any(@ranges, zone.first_frame + slot) or zone.process_count > max_processes
+pub spec fn Coverage.marks(self, zone: Zone, process_limit: Int, slot: Int) -> Bool {
+  is_in_any(@ranges, zone.first_frame + slot) or zone.process_count > process_limit
 }
 
 // Puts `mark` in each slot whose pages are strays.
-pub fn Coverage.mark<T: Plain>(self, zone: Zone, max_processes: Size, edit table: [T], mark: T) {
+pub fn Coverage.mark<T: Plain>(self, zone: Zone, process_limit: Size, edit table: [T], mark: T) {
   require table.size == slot_count
   claim every slot, item in old table {
-    identical(table[slot], if @marks(zone, max_processes, slot) { mark } else { item })
+    identical(table[slot], if @marks(zone, process_limit, slot) { mark } else { item })
   }
 
-  if zone.process_count > max_processes {
+  if zone.process_count > process_limit {
     table.fill(mark)
     return
   }

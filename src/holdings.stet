@@ -3,9 +3,9 @@
 // A process *holds* a byte if it maps any part of the largest page that the byte is in. Pages are
 // aligned, so that page contains all the others that are there, and `close` releases the byte just
 // if all of its holders are in the group.
-import ./capture { Capture, Mapping, Stray }
+import ./capture { Capture, Mapping, Stray, stretch_of }
 import ./counting_sort { sort_by_small_key }
-import ./coverage { Coverage }
+import ./coverage { Coverage, no_process_limit }
 import ./lots { Lot }
 import ./spans { Spans }
 import ./sweeps { usual_band_count }
@@ -90,12 +90,12 @@ fn Ledger.add_zone(
   edit strays: List<Stray>,
 ) {
   var is_stray = [false; slot_count], pages = List<SinglePage>()
-  coverage.mark(zone, Size.largest(), edit is_stray, true)
+  coverage.mark(zone, no_process_limit, edit is_stray, true)
   for segment in zone.segments.sorted_by(each => owners[each.block]) {
     block = capture.blocks[segment.block]
-    for slot in segment.slots_in(block) {
+    for at, slot in segment.slots_in(block) {
       if is_stray[slot] {
-        strays.push(capture.stray(block.first_account, zone.first_frame + slot))
+        strays.push(capture.stray(stretch_of(block, segment.start + at), zone.first_frame + slot))
       } else {
         pages.push(SinglePage { slot, holder: owners[segment.block] })
       }

@@ -7,7 +7,7 @@ import ./causes { Cause }
 import ./counting_sort { sort_by_small_key }
 import ./coverage { Coverage }
 import ./pages { Frame, store_of_frame }
-import ./pairing { Fate, Paired, Pairing, Tag, fate_of, max_processes, tag_numbers }
+import ./pairing { Fate, Paired, Pairing, Tag, fate_of, tag_numbers }
 import ./sweeps
 import ./units { Amount, Store, min_page_size }
 import ./walk { Piece }

@@ -2,7 +2,7 @@
 part proofs/page_release
 
 import ./capture { Capture, Stray, are_sorted, stretch_of }
-import ./coverage { Coverage }
+import ./coverage { Coverage, no_process_limit }
 import ./ownership { Closing }
 import ./pages { Frame, frame_count, store_of_frame }
 import ./scope { Scope, by_group, by_survivor }
@@ -15,9 +15,6 @@ pub data PageRelease { released: Amount = Amount {}, shared: Amount = Amount {} 
 
 // A slot's mark has the sides of its pages, and this bit if they're strays.
 const stray_mark: u8 = 4
-
-// A mark doesn't count processes, so a zone can't have too many.
-pub const max_processes = Size.largest()
 
 // Also returns the strays, in order of stretch.
 pub fn if_closed(
@@ -123,7 +120,7 @@ simd fn release_of_zone(
   }
 
   var marks = [u8(0); slot_count]
-  coverage.mark(zone, max_processes, edit marks, stray_mark)
+  coverage.mark(zone, no_process_limit, edit marks, stray_mark)
   for index, segment in zone.segments {
     // The marks and the strays are right for the segments before this one.
     invariant are_marked(job, zone, index, sides, marks), job.are_strays_so_far(strays, zone, index)

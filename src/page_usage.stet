@@ -19,7 +19,9 @@ import ./zones { Band, Block, Zone, lanes, slot_count }
 // A slot's users are in the low half, and the number of the latest of them is in the high half.
 type Tally = u32
 const stray_tally: Tally = 0xffff_0000
-pub const max_processes = 0xfffe
+
+// Processes are numbered from 1, and the highest number that fits is kept for the strays.
+pub const max_tallied_processes = 0xfffe
 
 inline fn users_in(tally: Tally) -> u16 { u16(tally % 0x1_0000) }
 
@@ -85,7 +87,7 @@ pub spec fn PageUsage.is_of(self, singles: Singles) -> Bool {
 }
 
 pub fn count(capture: Capture, coverage: Coverage) -> PageUsage {
-  spec singles = Singles { capture, coverage, max_processes }
+  spec singles = Singles { capture, coverage, process_limit: max_tallied_processes }
   proved require capture.is_well_formed()
   claim result.is_of(singles) and are_sorted(result.strays)
 
@@ -111,7 +113,7 @@ pub fn count(capture: Capture, coverage: Coverage) -> PageUsage {
 }
 
 fn count_band(capture: Capture, coverage: Coverage, band: Band) -> (Count, List<Stray>) {
-  spec singles = Singles { capture, coverage, max_processes }
+  spec singles = Singles { capture, coverage, process_limit: max_tallied_processes }
   spec first = band.first * slot_count
   proved require capture.is_well_formed()
   claim is_charged(singles, result.0.accounts, first, band.end * slot_count)
@@ -130,7 +132,7 @@ fn count_band(capture: Capture, coverage: Coverage, band: Band) -> (Count, List<
     }
 
     pass: ProofOnly<Pass> = proof_only(Pass { singles, zone })
-    coverage.mark(zone, max_processes, edit tallies, stray_tally)
+    coverage.mark(zone, max_tallied_processes, edit tallies, stray_tally)
     places.grow_to(zone.page_count + lanes, 0)
     proof pass_starts(pass, tallies)
     strays.append(count_users(capture, zone, edit tallies, edit places, edit found.aliases, pass))
@@ -208,7 +210,7 @@ inline fn count_segment(
   segment = zone.segments[index]
   block = capture.blocks[segment.block]
   slots = segment.slots_in(block)
-  latest = min(segment.process, max_processes) << 16
+  latest = min(segment.process, max_tallied_processes) << 16
   for at, slot in slots {
     invariant pass.are_tallied(tallies, index, at), pass.has_strays(strays, index, at)
 

@@ -5,6 +5,7 @@ import masks
 import parallel
 import ./capture { Builder, Capture, Stray }
 import ./intervals { Interval, View, line_up, max_interval_pages }
+import ./page_growth { max_paired_processes }
 import ./pages { Frame, Pages, store_of_frame }
 import ./units { Pid, min_page_size }
 import ./zones { Block, max_block_size }
@@ -33,9 +34,6 @@ fn tag_for(fate: Fate, number: Size) -> Tag {
 
   Tag(Int(fate) * tag_numbers + number)
 }
-
-// A zone's table for two captures can count this many processes. Any others are left unpaired.
-pub const max_processes = 1022
 
 // About how many pages of the two captures make one job.
 const job_pages = 100_000
@@ -104,7 +102,7 @@ fn Pairer.pair_processes(edit self, edit before: Builder, edit after: Builder, p
   for pid in pids {
     var own = line_up(pid, view_of(before, pid), view_of(after, pid))
     @process_count += Int(not own.is_empty())
-    if @process_count > max_processes {
+    if @process_count > max_paired_processes {
       for edit interval in own { interval.is_unpaired = true }
     }
 

@@ -121,7 +121,7 @@ fn charge_regions(edit capture: Capture) -> (List<Usage>, Amount) {
   claim are_right(old capture, result.0) and have_same_pids(old capture.regions, capture.regions)
 
   coverage = Coverage.for_singles_of(capture)
-  spec all = Singles { capture, coverage, max_processes: page_usage.max_processes }
+  spec all = Singles { capture, coverage, process_limit: page_usage.max_tallied_processes }
   found = page_usage.count(capture, coverage)
   var by_region = capture.regions.map(region => usage_of_singles(found, region))
   proof singles_are_charged(all, found, by_region)

@@ -13,6 +13,10 @@ const process_shift = seen_shift + 2
 const counts_mask: Tally = (1 << seen_shift) - 1
 const stray_tally: Tally = ~counts_mask
 
+// Processes are numbered from 1, and the highest number that fits is kept for the strays, which
+// leaves 1,022. The pages of any other processes are left unpaired.
+pub const max_paired_processes = (1 << (32 - process_shift)) - 2
+
 inline fn count_in(tally: Tally, side: Size) -> u16 {
   u16((tally >> (side * count_bits)) % (1 << count_bits))
 }
@@ -24,7 +28,7 @@ spec fn is_sound(tally: Tally) -> Bool {
   opaque
   number = tally >> process_shift
   tally == stray_tally
-    or (number <= max_processes
+    or (number <= max_paired_processes
       and every side in 0..2 { count_in(tally, side) <= number + Int(is_seen(tally, side)) })
 }
 
@@ -48,7 +52,7 @@ type Worker {
   claim every tally in @tallies { tally == 0 }
 
 fn Worker.add_zone(edit self, pairing: Pairing, coverage: Coverage, zone: Zone) {
-  coverage.mark(zone, max_processes, edit @tallies, stray_tally)
+  coverage.mark(zone, max_paired_processes, edit @tallies, stray_tally)
   @places.grow_to(zone.page_count + lanes, 0)
   @found.count_users(pairing, zone, edit @tallies, edit @places)
   @found.divide(pairing, zone, @tallies, @places)
@@ -73,7 +77,7 @@ simd fn Count.count_users(
     slots = block.slots[segment.start..segment.end]
     tags = block.tags[segment.start..segment.end]
     edit own_places = places[pages_before..][..slots.size]
-    latest = min(segment.process, max_processes) << process_shift
+    latest = min(segment.process, max_paired_processes) << process_shift
     for index, slot in slots {
       tally = tallies[slot]
       if tally < latest {
@@ -96,7 +100,7 @@ simd fn Count.count_users(
 // Counts a process's first page in a slot. `latest` is the process's number, in its place.
 inline fn count_first(tally: Tally, latest: Tally, tag: Tag) -> Tally {
   proved require is_sound(tally), tally < latest
-  proved require latest % (1 << process_shift) == 0, latest >> process_shift <= max_processes
+  proved require latest % (1 << process_shift) == 0, latest >> process_shift <= max_paired_processes
   claim is_sound(result) and result >> process_shift == latest >> process_shift
 
   // It adds one user in each capture that has the page.

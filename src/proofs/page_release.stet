@@ -11,7 +11,7 @@ pub spec fn Job.closing(self) -> Closing {
 }
 
 pub spec fn Job.singles(self) -> Singles {
-  Singles { capture: @capture, coverage: @coverage, max_processes }
+  Singles { capture: @capture, coverage: @coverage, process_limit: no_process_limit }
 }
 
 pub spec fn is_counted(closing: Closing, stretch: Int) -> Bool {

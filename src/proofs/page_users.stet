@@ -8,7 +8,7 @@ spec data Pass { singles: Singles, zone: Zone }
 
 spec fn Pass.is_valid(self) -> Bool {
   @singles.capture.is_well_formed()
-    and @singles.max_processes == max_processes
+    and @singles.process_limit == max_tallied_processes
     and @zone.is_of(@singles.capture.blocks)
     and not @zone.segments.is_empty()
 }
@@ -63,7 +63,7 @@ spec fn Pass.is_tally(self, tally: Tally, index: Int, at: Int, slot: Int) -> Boo
   if @is_stray(slot) { return tally == stray_tally }
   latest = tally / 0x1_0000
   users_in(tally) == range_list(1, pid_limit).count(pid => @has_seen(index, at, pid, slot))
-    and users_in(tally) <= latest <= max_processes
+    and users_in(tally) <= latest <= max_tallied_processes
     and every later, segment in @zone.segments {
       later < index
         or (latest <= segment.process
@@ -135,7 +135,11 @@ proof fn pass_starts(pass: Pass, tallies: [Tally]) {
   require pass.is_valid(), tallies.size == slot_count
   require every slot, tally in tallies {
     tally
-      == if pass.singles.coverage.marks(pass.zone, max_processes, slot) { stray_tally } else { 0 }
+      == if pass.singles.coverage.marks(pass.zone, max_tallied_processes, slot) {
+        stray_tally
+      } else {
+        0
+      }
   }
 
   claim pass.are_tallied(tallies, 0, 0)
@@ -145,7 +149,7 @@ proof fn page_is_tallied(pass: Pass, tallies: [Tally], index: Size, at: Size) {
   require pass.is_valid(), at < pass.slots(index).size, pass.are_tallied(tallies, index, at)
 
   spec slot = pass.slots(index)[at]
-  spec latest = u32(min(pass.zone.segments[index].process, max_processes) << 16)
+  spec latest = u32(min(pass.zone.segments[index].process, max_tallied_processes) << 16)
   spec is_first = tallies[slot] < latest
   spec tally = with_user(tallies[slot], latest)
   claim pass.are_tallied(
@@ -167,7 +171,7 @@ proof fn slot_is_tallied(pass: Pass, tally: Tally, index: Size, at: Size) {
   require pass.is_valid(), at < pass.slots(index).size
 
   spec slot = pass.slots(index)[at]
-  spec latest = u32(min(pass.zone.segments[index].process, max_processes) << 16)
+  spec latest = u32(min(pass.zone.segments[index].process, max_tallied_processes) << 16)
 
   require pass.is_tally(tally, index, at, slot)
 
@@ -185,7 +189,7 @@ proof fn slot_is_tallied(pass: Pass, tally: Tally, index: Size, at: Size) {
   page_is_seen(pass, index, at)
   unfold pass.is_tally(tally, index, at, slot)
   if not pass.is_stray(slot) {
-    prove pass.zone.process_count <= max_processes
+    prove pass.zone.process_count <= max_tallied_processes
     prove (tally < latest) == not pass.has_seen(index, at, own, slot)
   }
 

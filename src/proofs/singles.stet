@@ -7,12 +7,12 @@ import ../units { Location, PageBits, Pid }
 import ../zones { Zone, has_page, slot_count }
 import ./counting { part_of_figure }
 
-pub spec data Singles { capture: Capture, coverage: Coverage, max_processes: Int }
+pub spec data Singles { capture: Capture, coverage: Coverage, process_limit: Int }
 
 // Whether the frame is left to the mappings. With no blocks, every frame is.
 pub spec fn Singles.is_stray(self, frame: Int) -> Bool {
   opaque
-  @capture.blocks.is_empty() or @coverage.is_stray(@capture.blocks, @max_processes, frame)
+  @capture.blocks.is_empty() or @coverage.is_stray(@capture.blocks, @process_limit, frame)
 }
 
 pub spec fn Singles.has(self, pid: Int, frame: Int) -> Bool {
