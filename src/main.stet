@@ -72,8 +72,8 @@ fn find_processes(capture: Capture, words: [Text]) -> Set<Pid> {
     is_number = word.bytes.all(byte => byte.is_digit())
     if is_number and parser.parse_pid(word) is some(pid) and pids.has(pid) {
       found.add(pid)
-    } else if not is_number and by_name.get(word) is some(named) {
-      found.extend(named)
+    } else if not is_number and by_name.get(word) is some(namesakes) {
+      found.extend(namesakes)
     } else {
       fail Failure { fault: :bad_argument, message: "the capture has no process \"{word}\"" }
     }
@@ -114,50 +114,52 @@ fn parse_amount(word: [u8]) -> Int? {
   if 1 <= units <= max_amount / unit { units * unit } else { none }
 }
 
+fn named(file: cli.FileOrDash) -> Named { Named { name: file.text(), path: file.path() } }
+
 fn answer(command: Command) -> Answer {
-  text = match command {
-    :processes(file) =>
-      report.processes(input.load(Named { name: file.text(), path: file.path() }, :process))
-    :regions(file, words, narrowing) => {
-      capture = input.load(Named { name: file.text(), path: file.path() }, :region)
-      chosen = if words.is_empty() {
-        Set.of(capture.pids())
-      } else {
-        find_processes(capture, words)
-      }
+  match command {
+    :processes(file) => answer_processes(file)
+    :regions(file, words, narrowing) => answer_regions(file, words, narrowing)
+    :close(file, words, narrowing) => answer_close(file, words, narrowing)
+    :free(file, amount, words) => answer_free(file, amount.text(), words)
+    :growth(before, after) => answer_growth(before, after)
+  }
+}
 
-      report.regions(capture, chosen, find_scope(capture, narrowing))
-    }
-    :close(file, words, narrowing) => {
-      detail: Detail = if narrowing.names.is_empty() { :process } else { :region }
-      capture = input.load(Named { name: file.text(), path: file.path() }, detail)
-      report.closing(capture, find_processes(capture, words), find_scope(capture, narrowing))
-    }
-    :free(file, amount, words) => {
-      bytes = parse_amount(amount.text()) else fail Failure {
-        fault: :bad_argument,
-        message: "\"{amount.text()}\" isn't an amount from 1 to 2^62 bytes, such as 4096 or 100M",
-      }
+fn answer_processes(file: cli.FileOrDash) -> Answer {
+  Answer { text: report.processes(input.load(named(file), :process)) }
+}
 
-      capture = input.load(Named { name: file.text(), path: file.path() }, :process)
-      (advice, is_enough) = report.what_to_close(capture, find_processes(capture, words), bytes)
-      return Answer { text: advice, exit_code: if is_enough { 0 } else { not_enough_code } }
-    }
-    :growth(before, after) => {
-      if before.file() is none and after.file() is none {
-        fail Failure { fault: :bad_argument, message: "only one capture can be standard input" }
-      }
+fn answer_regions(file: cli.FileOrDash, words: [Text], narrowing: Narrowing) -> Answer {
+  capture = input.load(named(file), :region)
+  chosen = if words.is_empty() { Set.of(capture.pids()) } else { find_processes(capture, words) }
+  Answer { text: report.regions(capture, chosen, find_scope(capture, narrowing)) }
+}
 
-      report.comparison(
-        input.load_pair(
-          Named { name: before.text(), path: before.path() },
-          Named { name: after.text(), path: after.path() },
-        )
-      )
-    }
+fn answer_close(file: cli.FileOrDash, words: [Text], narrowing: Narrowing) -> Answer {
+  detail: Detail = if narrowing.names.is_empty() { :process } else { :region }
+  capture = input.load(named(file), detail)
+  group = find_processes(capture, words)
+  Answer { text: report.closing(capture, group, find_scope(capture, narrowing)) }
+}
+
+fn answer_free(file: cli.FileOrDash, amount: Str, words: [Text]) -> Answer {
+  bytes = parse_amount(amount) else fail Failure {
+    fault: :bad_argument,
+    message: "\"{amount}\" isn't an amount from 1 to 2^62 bytes, such as 4096 or 100M",
   }
 
-  Answer { text }
+  capture = input.load(named(file), :process)
+  advice = report.what_to_close(capture, find_processes(capture, words), bytes)
+  Answer { text: advice.text, exit_code: if advice.is_enough { 0 } else { not_enough_code } }
+}
+
+fn answer_growth(before: cli.FileOrDash, after: cli.FileOrDash) -> Answer {
+  if before.file() is none and after.file() is none {
+    fail Failure { fault: :bad_argument, message: "only one capture can be standard input" }
+  }
+
+  Answer { text: report.comparison(input.load_pair(named(before), named(after))) }
 }
 
 // Returns the exit code.

@@ -18,10 +18,10 @@ const usage_headings: List<Text> = [
 pub fn processes(take capture: Capture) -> Text {
   proved require capture.is_well_formed()
 
-  labels = labels_of(capture)
+  labels = Labels(capture, capture.pids())
   survey = usage.survey(capture)
   var table = Table(["PROCESS"] + usage_headings, label_columns: 1)
-  for pid, used in survey.by_process { table.add([label_in(labels, pid)], usage_figures(used)) }
+  for pid, used in survey.by_process { table.add([labels.of(pid)], usage_figures(used)) }
   table.add(["total"], usage_figures(survey.total))
 
   table.text() + "\nIn use: {describe(survey.in_use)}.\n"
@@ -30,7 +30,7 @@ pub fn processes(take capture: Capture) -> Text {
 pub fn regions(take capture: Capture, chosen: Set<Pid>, scope: Scope) -> Text {
   proved require capture.is_well_formed()
 
-  (labels, listed) = (labels_of(capture), copy capture.regions)
+  (labels, listed) = (Labels(capture, capture.pids()), copy capture.regions)
   addresses = listed.map(region => "{region.start.hex(8)}-{region.end.hex(8)}")
   survey = usage.survey(capture)
   var table = Table(["PROCESS", "REGION", "ADDRESSES"] + usage_headings, label_columns: 3)
@@ -38,7 +38,7 @@ pub fn regions(take capture: Capture, chosen: Set<Pid>, scope: Scope) -> Text {
   for index, region in listed {
     if not chosen.has(region.pid) or not scope.has(region) { continue }
     used = survey.by_region[index]
-    table.add([label_in(labels, region.pid), region.name, addresses[index]], usage_figures(used))
+    table.add([labels.of(region.pid), region.name, addresses[index]], usage_figures(used))
     total.add(used)
   }
 
@@ -49,8 +49,8 @@ pub fn regions(take capture: Capture, chosen: Set<Pid>, scope: Scope) -> Text {
 pub fn closing(take capture: Capture, group: Set<Pid>, scope: Scope) -> Text {
   proved require capture.is_well_formed()
 
-  members = group.keys().sorted().map(pid => label(capture, pid)).join(", ")
-  text = release_text(members, release.if_closed(capture, group, scope))
+  labels = Labels(capture, group.keys())
+  text = release_text(labels.list(group), release.if_closed(capture, group, scope))
   match scope {
     :everything => text
     :only(names) => text + "\nCounting only: {names.keys().join(", ")}.\n"
@@ -67,14 +67,14 @@ fn release_text(members: Str, found: Release) -> Text {
   "Closing {members} would release {describe(found.released)}.\n\n" + table.text()
 }
 
-// Also returns whether the candidates are enough.
-pub fn what_to_close(take capture: Capture, candidates: Set<Pid>, bytes: Int) -> (Text, Bool) {
+pub data Advice { text: Text, is_enough: Bool }
+
+pub fn what_to_close(take capture: Capture, candidates: Set<Pid>, bytes: Int) -> Advice {
   proved require capture.is_well_formed()
 
-  labels = labels_of(capture)
+  labels = Labels(capture, capture.pids())
   plan = freeing.plan(capture, candidates, bytes)
-  members = plan.group.keys().sorted().map(pid => label_in(labels, pid)).join(", ")
-  var parts: List<Text> = [release_text(members, plan.release)]
+  var parts: List<Text> = [release_text(labels.list(plan.group), plan.release)]
   if plan.is_enough {
     parts.push(stake_table("LESS IF IT STAYS", plan.stakes, labels))
     if plan.smaller_may_exist {
@@ -88,12 +88,12 @@ pub fn what_to_close(take capture: Capture, candidates: Set<Pid>, bytes: Int) ->
     parts.push("Not enough: {with_mebibytes(bytes - plan.release.released.ram)} short.\n")
   }
 
-  (parts.join("\n"), plan.is_enough)
+  Advice { text: parts.join("\n"), is_enough: plan.is_enough }
 }
 
-fn stake_table(heading: Str, stakes: [Stake], labels: Map<Pid, Text>) -> Text {
+fn stake_table(heading: Str, stakes: [Stake], labels: Labels) -> Text {
   var table = Table(["PROCESS", heading], label_columns: 1)
-  for stake in stakes { table.add([label_in(labels, stake.pid)], [stake.bytes]) }
+  for stake in stakes { table.add([labels.of(stake.pid)], [stake.bytes]) }
   table.text()
 }
 
@@ -125,7 +125,7 @@ fn cause_table(changes: [Change]) -> Text {
 fn change_table(changes: [Change]) -> Text {
   var by_process = Map<Text, List<Change>>()
   for run in changes.chunks_by(change => (change.owner.pid, change.owner.process[..])) {
-    by_process.get_or_insert("{run[0].owner.pid} {run[0].owner.process}", []).extend(run)
+    by_process.get_or_insert(label(run[0].owner.pid, run[0].owner.process), []).extend(run)
   }
 
   for _, edit own in by_process { own.sort_by_int(change => -change.amount.ram) }
@@ -151,14 +151,19 @@ fn total_of(changes: [Change]) -> Amount {
   }
 }
 
-fn label(capture: Capture, pid: Pid) -> Text { "{pid} {capture.name_of(pid)}" }
+fn label(pid: Pid, name: Str) -> Text { "{pid} {name}" }
 
-fn labels_of(capture: Capture) -> Map<Pid, Text> {
-  Map.of(capture.pids(), pid => (pid, label(capture, pid)))
+// Counting uses up the capture, so a report first keeps the labels that it may need.
+type Labels { by_pid: Map<Pid, Text> }
+
+fn Labels.new(capture: Capture, pids: [Pid]) -> Labels {
+  Labels { by_pid: Map.of(pids, pid => (pid, label(pid, capture.name_of(pid)))) }
 }
 
-fn label_in(labels: Map<Pid, Text>, pid: Pid) -> Str {
-  labels.get(pid) else panic("every process has a label")
+fn Labels.of(self, pid: Pid) -> Str { @by_pid.get(pid) else panic("every process has a label") }
+
+fn Labels.list(self, group: Set<Pid>) -> Text {
+  group.keys().sorted().map(pid => @of(pid)).join(", ")
 }
 
 fn usage_figures(used: Usage) -> [Int; 6] {
