@@ -60,7 +60,7 @@ pub fn explain(take paired: Paired) -> Growth {
   growth
 }
 
-// Each step takes the lowest stretch of addresses over which neither capture's piece changes.
+// Each step takes the lowest range of addresses over which neither capture's piece changes.
 fn compare(edit earlier: Side, edit later: Side, edit ledger: Ledger) {
   loop {
     if size_alone(earlier, later) is some(size) {

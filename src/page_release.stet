@@ -13,7 +13,7 @@ import ./zones { Band, Block, Segment, Zone, slot_count }
 // The figures leave out the strays. No other single page is part of a large one, so none is pinned.
 pub data PageRelease { released: Amount = Amount {}, shared: Amount = Amount {} }
 
-// A slot's mark has the sides of its pages, and this bit if they're strays.
+// A slot's mark has the bits of its pages' roles, and this bit if they're strays.
 const stray_mark: u8 = 4
 
 // Also returns the strays, in order of stretch.
@@ -34,12 +34,12 @@ pub fn if_closed(
     return (total, [])
   }
 
-  sides = sides_of(capture, group, scope)
+  role_bits = role_bits_of(capture, group, scope)
   asked: ProofOnly<Closing> = proof_only(job.closing())
   swept = sweeps.by_band(
     capture,
     usual_band_count,
-    band => release_of_band(capture, coverage, sides, band, asked),
+    band => release_of_band(capture, coverage, role_bits, band, asked),
   )
   for index, part in swept.parts {
     invariant total.is_of(job, 0, zones.end_of(swept.bands, index) * slot_count)
@@ -54,18 +54,18 @@ pub fn if_closed(
 }
 
 // Returns what each stretch's pages are marked with.
-fn sides_of(capture: Capture, group: Set<Pid>, scope: Scope) -> List<u8> {
+fn role_bits_of(capture: Capture, group: Set<Pid>, scope: Scope) -> List<u8> {
   spec closing = Closing { capture, group, scope }
   proved require capture.is_well_formed()
-  claim are_sides(closing, result)
+  claim are_role_bits(closing, result)
 
-  var sides = List.filled(capture.stretches.size, u8(0))
+  var role_bits = List.filled(capture.stretches.size, u8(0))
   for region in capture.regions {
-    sides[region.first_stretch..region.end_stretch].fill(scope.role_of(region, group).side)
+    role_bits[region.first_stretch..region.end_stretch].fill(scope.role_of(region, group).bit)
   }
 
-  proof sides_are_found(closing, sides)
-  sides
+  proof role_bits_are_found(closing, role_bits)
+  role_bits
 }
 
 fn PageRelease.add(edit self, other: PageRelease) {
@@ -78,13 +78,13 @@ fn PageRelease.add(edit self, other: PageRelease) {
 fn release_of_band(
   capture: Capture,
   coverage: Coverage,
-  sides: [u8],
+  role_bits: [u8],
   band: Band,
   asked: ProofOnly<Closing>,
 ) -> (PageRelease, List<Stray>) {
   spec job = Job { capture, coverage, group: asked.group, scope: asked.scope }
   spec first = band.first * slot_count
-  proved require job.has_sides(sides)
+  proved require job.has_role_bits(role_bits)
   claim result.0.is_of(job, first, band.end * slot_count)
   claim job.are_strays(result.1, first, band.end * slot_count)
 
@@ -93,7 +93,7 @@ fn release_of_band(
     invariant total.is_of(job, first, first + index * slot_count)
     invariant job.are_strays(strays, first, first + index * slot_count)
 
-    (part, more) = release_of_zone(capture, coverage, sides, zone, asked)
+    (part, more) = release_of_zone(capture, coverage, role_bits, zone, asked)
     total.add(part)
     strays.extend(more)
   }
@@ -104,12 +104,12 @@ fn release_of_band(
 simd fn release_of_zone(
   capture: Capture,
   coverage: Coverage,
-  sides: [u8],
+  role_bits: [u8],
   zone: Zone,
   asked: ProofOnly<Closing>,
 ) -> (PageRelease, List<Stray>) {
   spec job = Job { capture, coverage, group: asked.group, scope: asked.scope }
-  proved require job.has_sides(sides), zone.is_of(capture.blocks)
+  proved require job.has_role_bits(role_bits), zone.is_of(capture.blocks)
   claim result.0.is_of(job, zone.first_frame, zone.first_frame + slot_count)
   claim job.are_strays(result.1, zone.first_frame, zone.first_frame + slot_count)
 
@@ -123,21 +123,22 @@ simd fn release_of_zone(
   coverage.mark(zone, no_process_limit, edit marks, stray_mark)
   for index, segment in zone.segments {
     // The marks and the strays are right for the segments before this one.
-    invariant are_marked(job, zone, index, sides, marks), job.are_strays_so_far(strays, zone, index)
+    invariant are_marked(job, zone, index, role_bits, marks),
+      job.are_strays_so_far(strays, zone, index)
 
     spec (marks_before, strays_before) = (marks, strays)
     zone.prefetch_after(index, capture.blocks)
-    if mark_segment(edit marks, segment, capture.blocks[segment.block], sides) {
+    if mark_segment(edit marks, segment, capture.blocks[segment.block], role_bits) {
       add_strays(edit strays, capture, segment, zone.first_frame, marks)
     }
 
-    proof segment_is_marked(job, zone, index, sides, marks_before, marks, strays_before, strays)
+    proof segment_is_marked(job, zone, index, role_bits, marks_before, marks, strays_before, strays)
   }
 
   (released, shared) = count_marks(marks)
   found.released.add(store_of_frame(zone.first_frame), Int(released) * min_page_size)
   found.shared.add(store_of_frame(zone.first_frame), Int(shared) * min_page_size)
-  proof zone_is_counted(job, zone, sides, marks, found, strays)
+  proof zone_is_counted(job, zone, role_bits, marks, found, strays)
   (found, strays)
 }
 
@@ -146,36 +147,36 @@ inline fn mark_segment(
   edit marks: [u8; slot_count],
   segment: Segment,
   block: Block<u8>,
-  sides: [u8],
+  role_bits: [u8],
 ) -> Bool {
-  proved require every side in sides { side <= by_survivor }
-  claim are_added(old marks, marks, block, segment.start, segment.end, sides)
+  proved require every bit in role_bits { bit <= by_survivor }
+  claim are_added(old marks, marks, block, segment.start, segment.end, role_bits)
   claim result or every at in segment.start..segment.end {
     block.slots.get(at) is some(slot) and marks[slot] < stray_mark
   }
 
   slots = segment.slots_in(block)
   if block.tags.is_empty() {
-    return mark_all(edit marks, slots, sides[block.first_account])
+    return mark_all(edit marks, slots, role_bits[block.first_account])
   }
 
   var met: u8 = 0
   for at, slot in slots {
-    invariant are_added(old marks, marks, block, segment.start, segment.start + at, sides)
+    invariant are_added(old marks, marks, block, segment.start, segment.start + at, role_bits)
     invariant met >= stray_mark or every done in 0..at { marks[slots[done]] < stray_mark }
 
     met |= marks[slot]
-    marks[slot] |= sides[stretch_of(block, segment.start + at)]
+    marks[slot] |= role_bits[stretch_of(block, segment.start + at)]
   }
 
   met >= stray_mark
 }
 
 // Returns whether any of these slots is a stray's.
-fn mark_all(edit marks: [u8; slot_count], slots: [u16], side: u8) -> Bool {
-  proved require side < stray_mark
+fn mark_all(edit marks: [u8; slot_count], slots: [u16], bit: u8) -> Bool {
+  proved require bit < stray_mark
   claim every slot: u16 {
-    marks[slot] == (old marks)[slot] | (if slots.has(slot) { side } else { 0 })
+    marks[slot] == (old marks)[slot] | (if slots.has(slot) { bit } else { 0 })
   }
 
   claim result or every slot in slots { marks[slot] < stray_mark }
@@ -183,7 +184,7 @@ fn mark_all(edit marks: [u8; slot_count], slots: [u16], side: u8) -> Bool {
   var met: u8 = 0
   for slot in slots {
     met |= marks[slot]
-    marks[slot] |= side
+    marks[slot] |= bit
   }
 
   met >= stray_mark

@@ -21,11 +21,11 @@ pub fn Release.mapped(self) -> Amount { @released.plus(@shared).plus(@pinned) }
 
 type Mark {
   page_bits: u8 = 0,  // of the largest page that the group has here, or 0 if it has none
-  sides: u8 = 0,      // of the regions that map the span. A Bool for each would slow the marking.
+  role_bits: u8 = 0,  // of the regions that map the span. A Bool for each would slow the marking.
 } where page_bits <= 52
 
-inline fn Mark.is_kept(self) -> Bool { @sides & by_survivor != 0 }
-inline fn Mark.is_counted(self) -> Bool { @sides & by_group != 0 }
+inline fn Mark.is_kept(self) -> Bool { @role_bits & by_survivor != 0 }
+inline fn Mark.is_counted(self) -> Bool { @role_bits & by_group != 0 }
 
 data Extent { start: Location, end: Location }
 
@@ -118,7 +118,7 @@ fn release_of_mappings(capture: Capture, group: Set<Pid>, scope: Scope) -> Relea
   var release = Release {}
   proof sweep_starts(closing, spans)
 
-  // `unkept` is the stretch around the span that no survivor maps. It ends at span `next_kept`.
+  // `unkept` is the extent around the span that no survivor maps. It ends at span `next_kept`.
   var unkept = Extent { start: 0, end: 0 }, next_kept: Size = 0
   for span, mark in marks {
     // The figures are right for all the bytes below this span.
@@ -205,7 +205,7 @@ inline fn mark_range(edit marks: [Mark], first: Size, end: Size, role: Role, pag
 inline fn Mark.with_page(self, role: Role, page_bits: PageBits) -> Mark {
   Mark {
     page_bits: if role is :surviving { @page_bits } else { max(@page_bits, page_bits) },
-    sides: @sides | role.side,
+    role_bits: @role_bits | role.bit,
   }
 }
 

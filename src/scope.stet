@@ -17,7 +17,7 @@ pub const by_group: u8 = 1     // the group maps it in a region of the scope
 pub const by_survivor: u8 = 2  // a process outside the group maps it, in any region
 
 // What a region is to `close`. An uncounted one closes with the rest of the group.
-pub table Role | side: u8 {
+pub table Role | bit: u8 {
   surviving    | by_survivor
   counted      | by_group
   uncounted    | 0

@@ -14,7 +14,7 @@ import ./units {
   Amount, Location, PageBits, Pid, Store, Virtual, address_of, physical_limit, store_of,
 }
 
-// A stretch of one mapping, all of whose pages have the same users.
+// A part of one mapping, all of whose pages have the same users.
 pub data Piece {
   region: Size,  // an index into the capture's regions
   virtual: Virtual,

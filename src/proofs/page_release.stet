@@ -82,34 +82,35 @@ pub spec fn PageRelease.is_of(self, job: Job, first: Int, end: Int) -> Bool {
   }
 }
 
-// Whether the stretches of the first few regions have the sides of their regions' roles.
-spec fn have_their_sides(closing: Closing, count: Int, sides: [u8]) -> Bool {
-  sides.size == closing.capture.stretches.size and every number, region in closing.capture.regions {
-    every stretch, side in sides {
-      if number < count and region.has_stretch(stretch) {
-        side == closing.scope.role_of(region, closing.group).side
+// Whether the stretches of the first few regions have the bits of their regions' roles.
+spec fn have_their_bits(closing: Closing, count: Int, role_bits: [u8]) -> Bool {
+  role_bits.size == closing.capture.stretches.size
+    and every number, region in closing.capture.regions {
+      every stretch, bit in role_bits {
+        if number < count and region.has_stretch(stretch) {
+          bit == closing.scope.role_of(region, closing.group).bit
+        }
       }
     }
-  }
 }
 
-spec fn are_sides(closing: Closing, sides: [u8]) -> Bool {
-  (every side in sides { side <= by_survivor }) and every stretch: Size {
+spec fn are_role_bits(closing: Closing, role_bits: [u8]) -> Bool {
+  (every bit in role_bits { bit <= by_survivor }) and every stretch: Size {
     survives =
       closing.capture.stretches.get(stretch) is some(own) and not closing.group.has(own.pid)
-    (sides.get(stretch) == by_group) == is_counted(closing, stretch)
-      and (sides.get(stretch) == by_survivor) == survives
+    (role_bits.get(stretch) == by_group) == is_counted(closing, stretch)
+      and (role_bits.get(stretch) == by_survivor) == survives
   }
 }
 
-proof fn sides_are_found(closing: Closing, sides: [u8]) {
+proof fn role_bits_are_found(closing: Closing, role_bits: [u8]) {
   require closing.capture.is_well_formed(),
-    have_their_sides(closing, closing.capture.regions.size, sides)
-  claim are_sides(closing, sides)
+    have_their_bits(closing, closing.capture.regions.size, role_bits)
+  claim are_role_bits(closing, role_bits)
 }
 
-spec fn Job.has_sides(self, sides: [u8]) -> Bool {
-  @capture.is_well_formed() and are_sides(@closing(), sides)
+spec fn Job.has_role_bits(self, role_bits: [u8]) -> Bool {
+  @capture.is_well_formed() and are_role_bits(@closing(), role_bits)
 }
 
 spec fn is_sum(total: PageRelease, first: PageRelease, second: PageRelease) -> Bool {
@@ -187,32 +188,45 @@ spec fn Job.are_strays_so_far(self, strays: [Stray], zone: Zone, count: Int) -> 
   }
 }
 
-spec fn Job.has_met_side(self, zone: Zone, count: Int, sides: [u8], side: u8, slot: Int) -> Bool {
+spec fn Job.has_met_bit(self, zone: Zone, count: Int, role_bits: [u8], bit: u8, slot: Int) -> Bool {
   any stretch: Size {
-    sides.get(stretch) == side and @has_met(zone, count, stretch, slot)
+    role_bits.get(stretch) == bit and @has_met(zone, count, stretch, slot)
   }
 }
 
 // A slot's mark after the zone's first few segments.
-spec fn mark_after(job: Job, zone: Zone, count: Int, sides: [u8], slot: Int) -> Int {
+spec fn mark_after(job: Job, zone: Zone, count: Int, role_bits: [u8], slot: Int) -> Int {
   mark_for(
-    job.has_met_side(zone, count, sides, by_group, slot),
-    job.has_met_side(zone, count, sides, by_survivor, slot),
+    job.has_met_bit(zone, count, role_bits, by_group, slot),
+    job.has_met_bit(zone, count, role_bits, by_survivor, slot),
     job.singles().is_stray(zone.first_frame + slot),
   )
 }
 
-spec fn are_marked(job: Job, zone: Zone, count: Int, sides: [u8], marks: [u8; slot_count]) -> Bool {
-  every slot: u16 { marks[slot] == mark_after(job, zone, count, sides, slot) }
+spec fn are_marked(
+  job: Job,
+  zone: Zone,
+  count: Int,
+  role_bits: [u8],
+  marks: [u8; slot_count],
+) -> Bool {
+  every slot: u16 { marks[slot] == mark_after(job, zone, count, role_bits, slot) }
 }
 
-// Returns the side if one of the block's pages `start..end` has it and this slot, and otherwise 0.
-spec fn side_among(block: Block<u8>, start: Int, end: Int, sides: [u8], side: u8, slot: Int) -> u8 {
+// Returns the bit if one of the block's pages `start..end` has it and this slot, and otherwise 0.
+spec fn bit_among(
+  block: Block<u8>,
+  start: Int,
+  end: Int,
+  role_bits: [u8],
+  bit: u8,
+  slot: Int,
+) -> u8 {
   is_found = any at in start..end {
-    block.slots.get(at) == slot and sides.get(stretch_at(block, at)) == side
+    block.slots.get(at) == slot and role_bits.get(stretch_at(block, at)) == bit
   }
 
-  if is_found { side } else { 0 }
+  if is_found { bit } else { 0 }
 }
 
 spec fn are_added(
@@ -221,13 +235,13 @@ spec fn are_added(
   block: Block<u8>,
   start: Int,
   end: Int,
-  sides: [u8],
+  role_bits: [u8],
 ) -> Bool {
   every slot: u16 {
     now[slot]
       == was[slot]
-        | side_among(block, start, end, sides, by_group, slot)
-        | side_among(block, start, end, sides, by_survivor, slot)
+        | bit_among(block, start, end, role_bits, by_group, slot)
+        | bit_among(block, start, end, role_bits, by_survivor, slot)
   }
 }
 
@@ -252,7 +266,7 @@ spec fn gain_strays(
   }
 }
 
-proof fn sides_are_bits(mark: u8, has_group: Bool, has_survivor: Bool, is_stray: Bool) {
+proof fn role_bits_are_separate(mark: u8, has_group: Bool, has_survivor: Bool, is_stray: Bool) {
   require mark == mark_for(has_group, has_survivor, is_stray)
   claim mark | by_group == mark_for(true, has_survivor, is_stray)
   claim mark | by_survivor == mark_for(has_group, true, is_stray)
@@ -263,7 +277,7 @@ proof fn segment_is_marked(
   job: Job,
   zone: Zone,
   index: Size,
-  sides: [u8],
+  role_bits: [u8],
   was: [u8; slot_count],
   now: [u8; slot_count],
   strays: [Stray],
@@ -274,24 +288,27 @@ proof fn segment_is_marked(
   spec segment = zone.segments[index]
   spec block = job.capture.blocks[segment.block]
 
-  require are_marked(job, zone, index, sides, was), job.are_strays_so_far(strays, zone, index)
-  require are_added(was, now, block, segment.start, segment.end, sides)
+  require are_marked(job, zone, index, role_bits, was), job.are_strays_so_far(strays, zone, index)
+  require are_added(was, now, block, segment.start, segment.end, role_bits)
   require gain_strays(strays, more, block, segment.start, segment.end, zone.first_frame, now)
 
-  claim are_marked(job, zone, index + 1, sides, now), job.are_strays_so_far(more, zone, index + 1)
+  claim are_marked(job, zone, index + 1, role_bits, now),
+    job.are_strays_so_far(more, zone, index + 1)
 
-  prove every slot: u16 { now[slot] == mark_after(job, zone, index + 1, sides, slot) } by {
-    // Each side has been met if it had been before, or if this segment has it.
-    prove job.has_met_side(zone, index + 1, sides, by_survivor, slot)
-      == (job.has_met_side(zone, index, sides, by_survivor, slot)
-        or side_among(block, segment.start, segment.end, sides, by_survivor, slot) > 0)
-    prove job.has_met_side(zone, index + 1, sides, by_group, slot)
-      == (job.has_met_side(zone, index, sides, by_group, slot)
-        or side_among(block, segment.start, segment.end, sides, by_group, slot) > 0)
-    sides_are_bits(
+  prove every slot: u16 {
+    now[slot] == mark_after(job, zone, index + 1, role_bits, slot)
+  } by {
+    // Each bit has been met if it had been before, or if this segment has it.
+    prove job.has_met_bit(zone, index + 1, role_bits, by_survivor, slot)
+      == (job.has_met_bit(zone, index, role_bits, by_survivor, slot)
+        or bit_among(block, segment.start, segment.end, role_bits, by_survivor, slot) > 0)
+    prove job.has_met_bit(zone, index + 1, role_bits, by_group, slot)
+      == (job.has_met_bit(zone, index, role_bits, by_group, slot)
+        or bit_among(block, segment.start, segment.end, role_bits, by_group, slot) > 0)
+    role_bits_are_separate(
       was[slot],
-      job.has_met_side(zone, index, sides, by_group, slot),
-      job.has_met_side(zone, index, sides, by_survivor, slot),
+      job.has_met_bit(zone, index, role_bits, by_group, slot),
+      job.has_met_bit(zone, index, role_bits, by_survivor, slot),
       job.singles().is_stray(zone.first_frame + slot),
     )
   }
@@ -318,13 +335,14 @@ proof fn marks_are_counted(job: Job, first: Frame, marks: [u8], store: Store, is
 proof fn zone_is_counted(
   job: Job,
   zone: Zone,
-  sides: [u8],
+  role_bits: [u8],
   marks: [u8; slot_count],
   found: PageRelease,
   strays: [Stray],
 ) {
-  require zone.is_of(job.capture.blocks), are_marked(job, zone, zone.segments.size, sides, marks)
-  require job.has_sides(sides), job.are_strays_so_far(strays, zone, zone.segments.size)
+  require zone.is_of(job.capture.blocks),
+    are_marked(job, zone, zone.segments.size, role_bits, marks)
+  require job.has_role_bits(role_bits), job.are_strays_so_far(strays, zone, zone.segments.size)
   require every store: Store {
     size = if store_of_frame(zone.first_frame) == store { min_page_size } else { 0 }
     found.released.of(store) == marks.count_of(by_group) * size

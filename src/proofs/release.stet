@@ -104,7 +104,7 @@ proof fn region_ends(closing: Closing, spans: Spans, marks: [Mark], number: Size
   claim are_marked_up_to(closing, spans, marks, number + 1, 0)
 }
 
-proof fn sides_are_bits(mark: Mark, role: Role, page_bits: PageBits) {
+proof fn role_bits_are_separate(mark: Mark, role: Role, page_bits: PageBits) {
   claim mark.with_page(role, page_bits).is_kept() == (mark.is_kept() or role is :surviving)
   claim mark.with_page(role, page_bits).is_counted() == (mark.is_counted() or role is :counted)
 }
@@ -130,7 +130,7 @@ proof fn byte_is_marked(
   claim is_mark_up_to(closing, now, byte, number, index + 1)
 
   passes.meets_a_mapping(closing.capture, number, index, byte)
-  sides_are_bits(was, role, mapping.page_bits)
+  role_bits_are_separate(was, role, mapping.page_bits)
   prove has_counted(closing, number, index + 1, byte)
     == (has_counted(closing, number, index, byte) or (role is :counted and covers(mapping, byte)))
   if covers(mapping, byte) {
