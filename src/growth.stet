@@ -7,6 +7,7 @@ import ./capture { Capture }
 import ./causes { Cause }
 import ./page_growth
 import ./pairing { Paired }
+import ./sides { after_side, before_side, side_count }
 import ./units { Amount, Pid, Store }
 import ./walk { Piece, Walk }
 
@@ -25,18 +26,18 @@ pub fn Growth.total(self) -> Amount {
 pub fn explain(take paired: Paired) -> Growth {
   var singles = page_growth.count(paired)
   var before = take paired.before, after = take paired.after
-  before.keep_strays(singles.strays_in(paired.pairing, 0))
-  after.keep_strays(singles.strays_in(paired.pairing, 1))
+  before.keep_strays(singles.strays_in(paired.pairing, before_side))
+  after.keep_strays(singles.strays_in(paired.pairing, after_side))
 
   (owners, by_region) = find_owners(before, after)
-  var earlier = Side(before, by_region[0]), later = Side(after, by_region[1])
+  var earlier = Cursor(before, by_region[before_side]), later = Cursor(after, by_region[after_side])
   var ledger = Ledger { amounts: List.filled(owners.size * Cause.all.size, Amount {}) }
   compare(edit earlier, edit later, edit ledger)
 
   singles.settle(paired.pairing, earlier.stand_ins, later.stand_ins)
   origins = [earlier.stretch_origins(before), later.stretch_origins(after)]
   for number, interval in paired.pairing.intervals {
-    side = if interval.stretches[0] is none { 1 } else { 0 }
+    side = if interval.stretches[before_side] is none { after_side } else { before_side }
     origin = origins[side][interval.stretch(side)]
     singles.visit_changes(number, (cause, store, bytes) => ledger.post(origin, cause, store, bytes))
   }
@@ -51,8 +52,8 @@ pub fn explain(take paired: Paired) -> Growth {
   }
 
   growth = Growth {
-    before: earlier.walk.in_use().plus(singles.in_use[0]),
-    after: later.walk.in_use().plus(singles.in_use[1]),
+    before: earlier.walk.in_use().plus(singles.in_use[before_side]),
+    after: later.walk.in_use().plus(singles.in_use[after_side]),
     changes,
   }
 
@@ -61,7 +62,7 @@ pub fn explain(take paired: Paired) -> Growth {
 }
 
 // Each step takes the lowest range of addresses over which neither capture's piece changes.
-fn compare(edit earlier: Side, edit later: Side, edit ledger: Ledger) {
+fn compare(edit earlier: Cursor, edit later: Cursor, edit ledger: Ledger) {
   loop {
     if size_alone(earlier, later) is some(size) {
       (origin, piece) = earlier.advance(size)
@@ -85,11 +86,11 @@ fn compare(edit earlier: Side, edit later: Side, edit ledger: Ledger) {
   }
 }
 
-// Returns how much of this side's piece comes before the other side's, if any does.
-fn size_alone(side: Side, other: Side) -> Size? {
-  piece = try side.piece
+// Returns how much of this cursor's piece comes before the other's, if any does.
+fn size_alone(cursor: Cursor, other: Cursor) -> Size? {
+  piece = try cursor.piece
   next = other.piece else return piece.size
-  pid = side.origins[piece.region].pid
+  pid = cursor.origins[piece.region].pid
   next_pid = other.origins[next.region].pid
   if pid < next_pid { return piece.size }
   if pid > next_pid or piece.virtual >= next.virtual { return none }
@@ -110,8 +111,8 @@ data Origin { pid: Pid, owner: Size, is_process_in_both: Bool }
 fn find_owners(before: Capture, after: Capture) -> (List<Frozen<Owner>>, [List<Origin>; 2]) {
   var owners = List<Frozen<Owner>>(), origins: [List<Origin>; 2] = [[], []]
   var numbers = Map<(Pid, Str, Str), Size>()
-  for side in 0..2 {
-    whole = if side == 0 { before } else { after }
+  for side in 0..side_count {
+    whole = if side == before_side { before } else { after }
     for own in whole.regions.chunks_by(region => region.pid) {
       pid = own[0].pid
       process = whole.name_of(pid)
@@ -131,15 +132,15 @@ fn find_owners(before: Capture, after: Capture) -> (List<Frozen<Owner>>, [List<O
 }
 
 // One capture's walk, and the part of its current piece that hasn't been compared yet.
-type Side { walk: Walk, origins: [Origin], piece: Piece? = none, stand_ins: List<Piece> = [] }
+type Cursor { walk: Walk, origins: [Origin], piece: Piece? = none, stand_ins: List<Piece> = [] }
 
-fn Side.new(capture: Capture, origins: [Origin]) -> Side {
-  var side = Side { walk: Walk(capture), origins }
-  side.next_piece()
-  side
+fn Cursor.new(capture: Capture, origins: [Origin]) -> Cursor {
+  var cursor = Cursor { walk: Walk(capture), origins }
+  cursor.next_piece()
+  cursor
 }
 
-fn Side.stretch_origins(self, capture: Capture) -> List<Origin> {
+fn Cursor.stretch_origins(self, capture: Capture) -> List<Origin> {
   var regions = List.filled(capture.stretches.size, 0)
   for index, region in capture.regions {
     regions[region.first_stretch..region.end_stretch].fill(index)
@@ -149,7 +150,7 @@ fn Side.stretch_origins(self, capture: Capture) -> List<Origin> {
 }
 
 // A stand-in has been compared already, as a single page, so its piece is only set aside.
-fn Side.next_piece(edit self) {
+fn Cursor.next_piece(edit self) {
   @piece = @walk.next()
   while @piece is some(piece) and piece.is_stand_in {
     @stand_ins.push(piece)
@@ -158,8 +159,8 @@ fn Side.next_piece(edit self) {
 }
 
 // Takes the first `size` bytes of the current piece.
-fn Side.advance(edit self, size: Size) -> (Origin, Piece) {
-  piece = @piece else panic("only a side that has a piece advances")
+fn Cursor.advance(edit self, size: Size) -> (Origin, Piece) {
+  piece = @piece else panic("only a cursor that has a piece advances")
   if size == piece.size { @next_piece() } else { @piece = piece.without_first(size) }
   (@origins[piece.region], Piece { ..piece, size })
 }

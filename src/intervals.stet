@@ -1,5 +1,6 @@
 // Lines up one process's stretches in two captures, by virtual address.
 import ./capture { Capture, Region }
+import ./sides { Side, after_side, before_side, side_count }
 import ./units { Pid, Virtual, min_page_size, virtual_limit }
 
 // The most pages that an interval has in each capture. If they're far apart, it spans many more.
@@ -17,7 +18,7 @@ pub data Interval {
   is_unpaired: Bool = false,  // whether its pages are strays (see strays.stet)
 }
 
-pub fn Interval.stretch(self, side: Size) -> Size {
+pub fn Interval.stretch(self, side: Side) -> Size {
   @stretches[side] else panic("the interval should have pages in that capture")
 }
 
@@ -31,7 +32,7 @@ pub fn line_up(pid: Pid, before: View, after: View) -> List<Interval> {
   while start < virtual_limit {
     // The interval goes on until an extent of either side starts or ends.
     var here: [Extent?; 2] = [none, none], end: Virtual = virtual_limit
-    for side in 0..2 {
+    for side in 0..side_count {
       if extents[side].get(next[side]) is some(passed) and passed.end == start { next[side] += 1 }
       extent = extents[side].get(next[side]) else continue
       if extent.start <= start { here[side] = extent }
@@ -42,7 +43,7 @@ pub fn line_up(pid: Pid, before: View, after: View) -> List<Interval> {
       end = min(end, start + max_interval_pages * min_page_size)
     }
 
-    stretches = [here[0]?.stretch, here[1]?.stretch]
+    stretches = [here[before_side]?.stretch, here[after_side]?.stretch]
     is_unpaired = here.any(each => each is some(Extent { stretch: none, .. }))
     has_one_owner = here is [some(was), some(now)]
       and before.name == after.name
@@ -50,7 +51,7 @@ pub fn line_up(pid: Pid, before: View, after: View) -> List<Interval> {
     parts: [[Size?; 2]; 2] = if has_one_owner {
       [stretches, [none, none]]
     } else {
-      [[stretches[0], none], [none, stretches[1]]]
+      [[stretches[before_side], none], [none, stretches[after_side]]]
     }
 
     for part in parts {

@@ -8,6 +8,7 @@ import ./counting_sort { sort_by_small_key }
 import ./coverage { Coverage }
 import ./pages { Frame, store_of_frame }
 import ./pairing { Fate, Paired, Pairing, Tag, fate_of, tag_numbers }
+import ./sides { Side, after_side, before_side, side_count }
 import ./sweeps
 import ./units { Amount, Store, min_page_size }
 import ./walk { Piece }
@@ -100,7 +101,7 @@ pub fn count(paired: Paired) -> PageGrowth {
   for worker in take workers {
     part = take worker.found
     for (number, end) in part.move_ends { move_ends[number] = end }
-    for side in 0..2 {
+    for side in 0..side_count {
       in_use[side].add(part.store, part.frames_in_use[side] * min_page_size)
     }
 
@@ -134,7 +135,7 @@ fn StrayPage.interval(self, pairing: Pairing) -> Size {
 }
 
 // Returns the pages that have to be mappings in one of the captures, in order of stretch.
-pub fn PageGrowth.strays_in(self, pairing: Pairing, side: Size) -> List<Stray> {
+pub fn PageGrowth.strays_in(self, pairing: Pairing, side: Side) -> List<Stray> {
   var found = copy pairing.unpaired[side]
   for stray in @strays {
     if not fate_of(stray.tag).sides[side] { continue }
@@ -162,7 +163,13 @@ pub fn PageGrowth.settle(edit self, pairing: Pairing, earlier: [Piece], later: [
     }
 
     edit total = @by_store[Int(store_of_frame(stray.frame))]
-    total.charge(pairing, pairing.blocks[stray.block], stray.tag, uses[0], uses[1])
+    total.charge(
+      pairing,
+      pairing.blocks[stray.block],
+      stray.tag,
+      uses[before_side],
+      uses[after_side],
+    )
     if total.move_ends.pop() is some((number, end)) { @move_ends[number] = end }
   }
 

@@ -7,6 +7,7 @@ import ./capture { Builder, Capture, Stray }
 import ./intervals { Interval, View, line_up, max_interval_pages }
 import ./page_growth { max_paired_processes }
 import ./pages { Frame, Pages, store_of_frame }
+import ./sides { Side, after_side, before_side, side_count }
 import ./units { Pid, min_page_size }
 import ./zones { Block, max_block_size }
 
@@ -67,8 +68,8 @@ pub fn Pairer.new() -> Pairer { Pairer {} }
 
 pub fn Pairer.catch_up(edit self, edit before: Builder, edit after: Builder) {
   var ready = List<Pid>()
-  @find_ready(before, 0, edit ready)
-  @find_ready(after, 1, edit ready)
+  @find_ready(before, before_side, edit ready)
+  @find_ready(after, after_side, edit ready)
   @pair_processes(edit before, edit after, ready)
 }
 
@@ -76,8 +77,8 @@ pub fn Pairer.catch_up(edit self, edit before: Builder, edit after: Builder) {
 pub fn Pairer.finish(take self, take before: Builder, take after: Builder) -> Paired {
   @catch_up(edit before, edit after)
   @pair_processes(edit before, edit after, @waiting.keys())
-  for side in 0..2 {
-    whole = if side == 0 { before.capture } else { after.capture }
+  for side in 0..side_count {
+    whole = if side == before_side { before.capture } else { after.capture }
     kept = @pairing.page_counts[side] + @pairing.unpaired[side].size
     if kept != @pages_dropped[side] or not whole.has_sorted_its_pages() {
       panic("the pairing should have each page that was read")
@@ -88,7 +89,7 @@ pub fn Pairer.finish(take self, take before: Builder, take after: Builder) -> Pa
   Paired { before: before.finish(), after: after.finish(), pairing: @pairing }
 }
 
-fn Pairer.find_ready(edit self, builder: Builder, side: Size, edit ready: List<Pid>) {
+fn Pairer.find_ready(edit self, builder: Builder, side: Side, edit ready: List<Pid>) {
   for index in @seen[side]..builder.complete.size {
     pid = builder.complete.key_at(index)
     if @waiting.swap_remove(pid) { ready.push(pid) } else { @waiting.add(pid) }
@@ -111,8 +112,8 @@ fn Pairer.pair_processes(edit self, edit before: Builder, edit after: Builder, p
 
   @pairing.add(before.capture, after.capture, lined_up)
   for pid in pids {
-    @pages_dropped[0] += before.drop_pages(pid)
-    @pages_dropped[1] += after.drop_pages(pid)
+    @pages_dropped[before_side] += before.drop_pages(pid)
+    @pages_dropped[after_side] += after.drop_pages(pid)
   }
 }
 
@@ -129,7 +130,7 @@ fn Pairing.add(edit self, before: Capture, after: Capture, intervals: [Interval]
   for own in intervals.chunks_by(interval => interval.pid) {
     var first = 0, pages = 0
     for index, interval in own {
-      pages += most_pages(before, interval, 0) + most_pages(after, interval, 1)
+      pages += most_pages(before, interval, before_side) + most_pages(after, interval, after_side)
       if pages >= job_pages or index == own.size - 1 {
         jobs.push(own[first..index + 1])
         (first, pages) = (index + 1, 0)
@@ -140,7 +141,7 @@ fn Pairing.add(edit self, before: Capture, after: Capture, intervals: [Interval]
   for part in take parallel.map(jobs, job => pair(before, after, job)) { @append(part) }
 }
 
-fn most_pages(capture: Capture, interval: Interval, side: Size) -> Int {
+fn most_pages(capture: Capture, interval: Interval, side: Side) -> Int {
   stretch = interval.stretches[side] else return 0
   min(capture.stretches[stretch].pages.size(), interval.end - interval.start) / min_page_size
 }
@@ -151,7 +152,7 @@ fn Pairing.append(edit self, take part: Pairing) {
   @intervals.extend(part.intervals)
   earlier_moves = @move_count()
   for end in part.first_moves[1..] { @first_moves.push(earlier_moves + end) }
-  for side in 0..2 {
+  for side in 0..side_count {
     @unpaired[side].extend(part.unpaired[side])
     @page_counts[side] += part.page_counts[side]
   }
@@ -160,7 +161,7 @@ fn Pairing.append(edit self, take part: Pairing) {
 fn pair(before: Capture, after: Capture, intervals: [Interval]) -> Pairing {
   var pairing = Pairing {}, batch = Batch()
   for interval in intervals {
-    parts = [part_of(before, interval, 0), part_of(after, interval, 1)]
+    parts = [part_of(before, interval, before_side), part_of(after, interval, after_side)]
     if interval.is_unpaired {
       for side, part in parts {
         stretch = interval.stretches[side] else continue
@@ -175,7 +176,9 @@ fn pair(before: Capture, after: Capture, intervals: [Interval]) -> Pairing {
 
     if not batch.has_room() { pairing.add_block(replace(edit batch, Batch())) }
     pairing.intervals.push(interval)
-    pairing.first_moves.push(pairing.move_count() + batch.add(parts[0], parts[1]))
+    pairing.first_moves.push(
+      pairing.move_count() + batch.add(parts[before_side], parts[after_side])
+    )
   }
 
   pairing.add_block(batch)
@@ -190,11 +193,11 @@ fn Pairing.add_block(edit self, batch: Batch) {
   block.account_count = batch.interval_count
   block.pid = @intervals[block.first_account].pid
   @blocks.push(block)
-  for side in 0..2 { @page_counts[side] += count_pages(batch.tags, side) }
+  for side in 0..side_count { @page_counts[side] += count_pages(batch.tags, side) }
 }
 
 // Returns how many of the tags are of pages in one of the captures.
-simd fn count_pages(tags: [Tag], side: Size) -> Int {
+simd fn count_pages(tags: [Tag], side: Side) -> Int {
   require tags.size <= max_block_size
 
   fates = u32(Fate.all.sum(fate => Int(fate.sides[side]) << Int(fate)))
@@ -211,7 +214,7 @@ inline fn Part.prefetch(self, at: Size) {
   @frames.prefetch(at + 256)
 }
 
-fn part_of(capture: Capture, interval: Interval, side: Size) -> Part {
+fn part_of(capture: Capture, interval: Interval, side: Side) -> Part {
   from capture
 
   whole = capture.stretches[interval.stretches[side] else return Part {}].pages

@@ -17,11 +17,11 @@ const stray_tally: Tally = ~counts_mask
 // leaves 1,022. The pages of any other processes are left unpaired.
 pub const max_paired_processes = (1 << (32 - process_shift)) - 2
 
-inline fn count_in(tally: Tally, side: Size) -> u16 {
+inline fn count_in(tally: Tally, side: Side) -> u16 {
   u16((tally >> (side * count_bits)) % (1 << count_bits))
 }
 
-inline fn is_seen(tally: Tally, side: Size) -> Bool { tally & (u32(1) << (seen_shift + side)) != 0 }
+inline fn is_seen(tally: Tally, side: Side) -> Bool { tally & (u32(1) << (seen_shift + side)) != 0 }
 
 // A slot's users are limited by the number of its latest process, so they fit in their bits.
 spec fn is_sound(tally: Tally) -> Bool {
@@ -29,7 +29,7 @@ spec fn is_sound(tally: Tally) -> Bool {
   number = tally >> process_shift
   tally == stray_tally
     or (number <= max_paired_processes
-      and every side in 0..2 { count_in(tally, side) <= number + Int(is_seen(tally, side)) })
+      and every side: Side { count_in(tally, side) <= number + Int(is_seen(tally, side)) })
 }
 
 spec fn are_sound(tallies: [Tally]) -> Bool {
@@ -37,12 +37,13 @@ spec fn are_sound(tallies: [Tally]) -> Bool {
 }
 
 // What a process's first page in a slot adds to the tally, for one of the captures.
-fn step_for(side: Size) -> Tally {
+fn step_for(side: Side) -> Tally {
   Tally((1 << (side * count_bits)) | (1 << (seen_shift + side)))
 }
 
-const steps_by_fate: List<Tally> =
-  Fate.all.map(fate => Tally([0, 1].sum(side => Int(fate.sides[side]) * step_for(side))))
+const steps_by_fate: List<Tally> = Fate.all.map(
+  fate => Tally([before_side, after_side].sum(side => Int(fate.sides[side]) * step_for(side)))
+)
 
 type Worker {
   found: Count,
@@ -104,7 +105,7 @@ inline fn count_first(tally: Tally, latest: Tally, tag: Tag) -> Tally {
   claim is_sound(result) and result >> process_shift == latest >> process_shift
 
   // It adds one user in each capture that has the page.
-  claim every side in 0..2 {
+  claim every side: Side {
     is_there = fate_of(tag).sides[side]
     count_in(result, side) == count_in(tally, side) + Int(is_there)
       and is_seen(result, side) == is_there
@@ -116,7 +117,8 @@ inline fn count_first(tally: Tally, latest: Tally, tag: Tag) -> Tally {
 
 inline fn step_of(tag: Tag) -> Tally {
   claim result
-    == Int(fate_of(tag).sides[0]) * step_for(0) + Int(fate_of(tag).sides[1]) * step_for(1)
+    == Int(fate_of(tag).sides[before_side]) * step_for(before_side)
+      + Int(fate_of(tag).sides[after_side]) * step_for(after_side)
 
   steps_by_fate[tag / tag_numbers]
 }
@@ -128,7 +130,7 @@ fn count_again(edit tally: Tally, fate: Fate) -> Tally {
   claim is_sound(tally) and tally >> process_shift == (old tally) >> process_shift
 
   // An alias adds no user, and has no place.
-  claim every side in 0..2 {
+  claim every side: Side {
     is_new = fate.sides[side] and not is_seen(old tally, side)
     count_in(tally, side) == count_in(old tally, side) + Int(is_new)
       and is_seen(tally, side) == (is_new or is_seen(old tally, side))
@@ -136,7 +138,7 @@ fn count_again(edit tally: Tally, fate: Fate) -> Tally {
   }
 
   var places: Tally = 0
-  for side in 0..2 {
+  for side in 0..side_count {
     if fate.sides[side] and tally & step_for(side) & ~counts_mask == 0 {
       tally += step_for(side)
       places |= Tally(count_in(tally, side)) << (side * count_bits)
@@ -198,7 +200,7 @@ simd fn Counted.find_postings(self, words: [u32; 3], edit accounts: [u32], edit 
   require accounts.size >= @slots.size, changes.size >= @slots.size
 
   for group in 0..@slots.size / lanes {
-    was = @shares(group * lanes, 0)
+    was = @shares(group * lanes, before_side)
     for k in 0..lanes { changes[group * lanes + k] = was[k] }
   }
 
@@ -208,21 +210,26 @@ simd fn Counted.find_postings(self, words: [u32; 3], edit accounts: [u32], edit 
     var account = [u32(0); lanes]
     for k in 0..lanes {
       (tally, tag) = (@finals[at + k], u32(@tags[at + k]))
-      old_users: u32 = if is_seen(@places[at + k], 0) { count_in(tally, 0) } else { 1 }
-      users: u32 = count_in(tally, 1)
+      old_users: u32 = if is_seen(@places[at + k], before_side) {
+        count_in(tally, before_side)
+      } else {
+        1
+      }
+
+      users: u32 = count_in(tally, after_side)
       word = if users < old_users { fewer } else if users == old_users { as_many } else { more }
       account[k] =
         tag % tag_numbers * u32(Cause.all.size) + (word >> Int(tag / tag_numbers * 4)) % 16
     }
 
-    now = @shares(at, 1)
+    now = @shares(at, after_side)
     for k in 0..lanes { accounts[at + k] = account[k] }
     for k in 0..lanes { changes[at + k] = now[k] - changes[at + k] }
   }
 }
 
 // Returns the shares of the pages from `at` on, in one of the captures.
-inline fn Counted.shares(self, at: Size, side: Size) -> [i32; lanes] {
+inline fn Counted.shares(self, at: Size, side: Side) -> [i32; lanes] {
   var share = [i32(0); lanes]
   for k in 0..lanes {
     (users, place) = (count_in(@finals[at + k], side), count_in(@places[at + k], side))
@@ -256,9 +263,16 @@ simd fn Count.charge_unusual(
       unusual = masks.clear_first_set_bit(unusual)
       (place, tag) = (counted.places[index], counted.tags[index])
       if place <= counts_mask {
-        @charge(pairing, block, tag, counted.repeated_use(index, 0), counted.repeated_use(index, 1))
+        @charge(
+          pairing,
+          block,
+          tag,
+          counted.repeated_use(index, before_side),
+          counted.repeated_use(index, after_side),
+        )
       } else if place != stray_tally {
-        users = count_in(counted.finals[index], Int(is_seen(place, 1)))
+        side = if is_seen(place, after_side) { after_side } else { before_side }
+        users = count_in(counted.finals[index], side)
         @add_move_end(pairing, block, tag, Use { users, share: postings.changes[index].abs() })
       }
 
@@ -277,7 +291,7 @@ inline fn Counted.unusual(self, at: Size) -> u16 {
 }
 
 // For a page whose places came from `count_again`.
-inline fn Counted.repeated_use(self, index: Size, side: Size) -> Use {
+inline fn Counted.repeated_use(self, index: Size, side: Side) -> Use {
   (users, place) = (count_in(@finals[index], side), count_in(@places[index], side))
   if place == 0 { return Use { users, is_alias: true } }
   Use { users, share: page_share(@zone, @slots[index], users, place) }
@@ -296,11 +310,11 @@ simd fn Count.clear(edit self, edit tallies: [Tally]) {
 
   var before: u32 = 0, after: u32 = 0
   for edit tally in tallies {
-    before += u32(Int(count_in(tally, 0) != 0))
-    after += u32(Int(count_in(tally, 1) != 0))
+    before += u32(Int(count_in(tally, before_side) != 0))
+    after += u32(Int(count_in(tally, after_side) != 0))
     tally = 0
   }
 
-  @frames_in_use[0] += before
-  @frames_in_use[1] += after
+  @frames_in_use[before_side] += before
+  @frames_in_use[after_side] += after
 }
