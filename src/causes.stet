@@ -1,6 +1,7 @@
 // The reasons why a page can cost a process more or less than it did.
 import ./units { Store }
 
+// The order of the rows breaks ties in the report. There can be at most 16 (see `cause_bits`).
 pub table Cause  | description: Str {
   started        | "process started"
   exited         | "process exited"
@@ -16,6 +17,11 @@ pub table Cause  | description: Str {
   more_users     | "shared with more processes"
   rounding       | "rounding among different sharers"
 }
+
+// `cause_words` in zone_growth.stet packs a cause into this many bits.
+pub const cause_bits = 4
+
+claim every cause: Cause { Int(cause) < 1 << cause_bits }
 
 // The page is at an address that had none.
 pub fn of_new_page(users: Int) -> Cause {

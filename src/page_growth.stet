@@ -3,11 +3,11 @@
 part zone_growth
 
 import ./capture { Stray }
-import ./causes { Cause }
+import ./causes { Cause, cause_bits }
 import ./counting_sort { sort_by_small_key }
 import ./coverage { Coverage }
 import ./pages { Frame, store_of_frame }
-import ./pairing { Fate, Paired, Pairing, Tag, fate_of, tag_numbers }
+import ./pairing { Fate, Paired, Pairing, Tag, fate_of, first_move_tag, tag_numbers }
 import ./sides { Side, after_side, before_side, side_count }
 import ./sweeps
 import ./units { Amount, Store, min_page_size }

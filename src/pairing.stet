@@ -12,6 +12,8 @@ import ./units { Pid, min_page_size }
 import ./zones { Block, max_block_size }
 
 // What became of a page. If its frame changed, the old frame and the new are listed separately.
+// The two ends of a move have to come last (see `first_move_tag`), and a tag has room for eight
+// fates.
 pub table Fate  | sides: [Bool; 2] {
   kept          | [true, true]
   unmapped      | [true, false]
@@ -26,6 +28,13 @@ pub table Fate  | sides: [Bool; 2] {
 // the same store, and otherwise its interval's.
 pub type Tag = u16
 pub const tag_numbers = 1 << 13
+
+// One comparison tells whether a tag is a move's, so that vectors can pick those out.
+pub const first_move_tag = Tag(Int(Fate.moved_from) * tag_numbers)
+
+claim every fate: Fate {
+  (Int(fate) * tag_numbers >= first_move_tag) == (fate is :moved_from | :moved_to)
+}
 
 pub fn fate_of(tag: Tag) -> Fate { Fate.all[tag / tag_numbers] }
 
@@ -289,9 +298,13 @@ simd fn Batch.add(edit self, was: Part, now: Part) -> Size {
       (size, old_at, new_at) = (size + 1, old_at + 1, new_at + 1)
     } else {
       is_move = store_of_frame(old_frame) == store_of_frame(new_frame)
-      tag = if is_move { tag_for(:moved_from, moves) } else { tag_for(:left_store, number) }
       (frames[size], frames[size + 1]) = (old_frame, new_frame)
-      (tags[size], tags[size + 1]) = (tag, tag + tag_numbers)  // The next fate is the new frame's.
+      (tags[size], tags[size + 1]) = if is_move {
+        (tag_for(:moved_from, moves), tag_for(:moved_to, moves))
+      } else {
+        (tag_for(:left_store, number), tag_for(:entered_store, number))
+      }
+
       moves += Int(is_move)
       (size, old_at, new_at) = (size + 2, old_at + 1, new_at + 1)
     }

@@ -148,13 +148,13 @@ fn count_again(edit tally: Tally, fate: Fate) -> Tally {
   places
 }
 
-// Four bits for each fate hold its cause. There's a word for each comparison of the users.
+// A word holds the cause of each fate. There's one for each comparison of the users.
 fn cause_words(store: Store) -> [u32; 3] {
   var words = [u32(0); 3]
   for users in 0..3 {
     for fate in Fate.all {
       cause = cause_of(fate, store, Use { users: 1 }, Use { users }) else continue
-      words[users] |= u32(Int(cause) << (Int(fate) * 4))
+      words[users] |= u32(Int(cause) << (Int(fate) * cause_bits))
     }
   }
 
@@ -218,8 +218,8 @@ simd fn Counted.find_postings(self, words: [u32; 3], edit accounts: [u32], edit 
 
       users: u32 = count_in(tally, after_side)
       word = if users < old_users { fewer } else if users == old_users { as_many } else { more }
-      account[k] =
-        tag % tag_numbers * u32(Cause.all.size) + (word >> Int(tag / tag_numbers * 4)) % 16
+      cause = (word >> Int(tag / tag_numbers * cause_bits)) % (1 << cause_bits)
+      account[k] = tag % tag_numbers * u32(Cause.all.size) + cause
     }
 
     now = @shares(at, after_side)
@@ -280,8 +280,6 @@ simd fn Count.charge_unusual(
     }
   }
 }
-
-const first_move_tag = Tag(Int(Fate.moved_from) * tag_numbers)
 
 // Has a bit for each move, each stray, and each page that isn't its process's first in its slot.
 inline fn Counted.unusual(self, at: Size) -> u16 {
