@@ -87,21 +87,16 @@ pub spec fn exact_share(start: Int, size: Int, users: Users, rank: Int) -> Int {
   dealt_below(start + size, users, rank) - dealt_below(start, users, rank)
 }
 
-// The shares of all the users add up to the size.
-pub proof fn shares_add_up(start: Size, size: Size, users: Users) {
-  claim range_list(0, users).sum(rank => exact_share(start, size, users, rank)) == size
-
-  first_shares_add_up(start, size, users, users)
-}
-
-// A share is what dealing one byte at a time gives.
+// A share is what dealing one byte at a time gives. The proof of `usage.survey` calls this.
 pub proof fn one_more_byte(start: Size, size: Size, users: Users, rank: Int) {
   require 0 <= rank < users
   claim exact_share(start, size + 1, users, rank)
     == exact_share(start, size, users, rank) + Int((start + size) % users == rank)
 }
 
-// Cutting a range in two doesn't change anyone's share of it.
+// Cutting a range in two doesn't change anyone's share of it. No proof calls this. It stays because
+// `growth` cuts its pieces wherever the other capture's end, which `usage.survey`'s claims don't
+// cover.
 pub proof fn cuts_change_nothing(start: Size, front: Size, back: Size, users: Users, rank: Int) {
   claim exact_share(start, front, users, rank) + exact_share(start + front, back, users, rank)
     == exact_share(start, front + back, users, rank)
