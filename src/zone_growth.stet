@@ -29,7 +29,7 @@ spec fn is_sound(tally: Tally) -> Bool {
   number = tally >> process_shift
   tally == stray_tally
     or (number <= max_paired_processes
-      and every side: Side { count_in(tally, side) <= number + Int(is_seen(tally, side)) })
+      and every side in 0..2 { count_in(tally, side) <= number + Int(is_seen(tally, side)) })
 }
 
 spec fn are_sound(tallies: [Tally]) -> Bool {
@@ -105,7 +105,7 @@ inline fn count_first(tally: Tally, latest: Tally, tag: Tag) -> Tally {
   claim is_sound(result) and result >> process_shift == latest >> process_shift
 
   // It adds one user in each capture that has the page.
-  claim every side: Side {
+  claim every side in 0..2 {
     is_there = fate_of(tag).sides[side]
     count_in(result, side) == count_in(tally, side) + Int(is_there)
       and is_seen(result, side) == is_there
@@ -130,7 +130,7 @@ fn count_again(edit tally: Tally, fate: Fate) -> Tally {
   claim is_sound(tally) and tally >> process_shift == (old tally) >> process_shift
 
   // An alias adds no user, and has no place.
-  claim every side: Side {
+  claim every side in 0..2 {
     is_new = fate.sides[side] and not is_seen(old tally, side)
     count_in(tally, side) == count_in(old tally, side) + Int(is_new)
       and is_seen(tally, side) == (is_new or is_seen(old tally, side))
