@@ -108,6 +108,8 @@ pub fn Capture.has_tagged_its_pages(self) -> Bool {
   @blocks.all(block => block.account_count == 1 or not block.tags.is_empty())
 }
 
+pub fn Capture.has_pid(self, pid: Pid) -> Bool { @names.has(pid) }
+
 pub fn Capture.has_process(self, pid: Pid, name: Str) -> Bool {
   @names.get(pid) is some(found) and found == name
 }

@@ -62,15 +62,14 @@ fn failure_of(error: LoadError) -> Failure {
 
 // A number is a pid, and any other word stands for every process that has that name.
 fn find_processes(capture: Capture, words: [Text]) -> Set<Pid> {
-  pids = Set.of(capture.pids())
   var by_name = Map<Text, List<Pid>>()
-  for pid in pids { by_name.get_or_insert(capture.name_of(pid), []).push(pid) }
+  for pid in capture.pids() { by_name.get_or_insert(capture.name_of(pid), []).push(pid) }
 
   // A word that's repeated is looked up once, since it may stand for many processes.
   var found = Set<Pid>()
   for word in Set.of(words.map(given => parser.without_marks(given))) {
     is_number = word.bytes.all(byte => byte.is_digit())
-    if is_number and parser.parse_pid(word) is some(pid) and pids.has(pid) {
+    if is_number and parser.parse_pid(word) is some(pid) and capture.has_pid(pid) {
       found.add(pid)
     } else if not is_number and by_name.get(word) is some(namesakes) {
       found.extend(namesakes)
