@@ -95,8 +95,8 @@ pub proof fn one_more_byte(start: Size, size: Size, users: Users, rank: Int) {
 }
 
 // Cutting a range in two doesn't change anyone's share of it. No proof calls this. It stays because
-// `growth` cuts its pieces wherever the other capture's end, which `usage.survey`'s claims don't
-// cover.
+// `growth` relies on it, when it cuts one capture's pieces to line up with the other's. The claims
+// of `usage.survey` say nothing about `growth`.
 pub proof fn cuts_change_nothing(start: Size, front: Size, back: Size, users: Users, rank: Int) {
   claim exact_share(start, front, users, rank) + exact_share(start + front, back, users, rank)
     == exact_share(start, front + back, users, rank)
