@@ -29,10 +29,7 @@ pub fn if_closed(
   claim job.are_strays(result.1, 0, frame_count) and are_sorted(result.1)
 
   var total = PageRelease {}
-  if capture.blocks.is_empty() {
-    proof nothing_is_found(job, 0, frame_count)
-    return (total, [])
-  }
+  if capture.blocks.is_empty() { return (total, []) }
 
   role_bits = role_bits_of(capture, group, scope)
   asked: ProofOnly<Closing> = proof_only(job.closing())

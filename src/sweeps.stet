@@ -43,7 +43,6 @@ fn gather<Part>(
   var parts = List<Part>(), strays = List<Stray>()
   for index, (part, own) in take found {
     invariant parts.size == index, strays == strays_of(old found, index)
-    invariant every done, each in parts { identical(each, (old found)[done].0) }
 
     parts.push(part)
     strays.extend(own)

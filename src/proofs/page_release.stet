@@ -298,10 +298,12 @@ proof fn segment_is_marked(
   prove every slot: u16 {
     now[slot] == mark_after(job, zone, index + 1, role_bits, slot)
   } by {
-    // Each bit has been met if it had been before, or if this segment has it.
+    // The survivors' bit has been met if it had been before, or if this segment has it.
     prove job.has_met_bit(zone, index + 1, role_bits, by_survivor, slot)
       == (job.has_met_bit(zone, index, role_bits, by_survivor, slot)
         or bit_among(block, segment.start, segment.end, role_bits, by_survivor, slot) > 0)
+
+    // So has the group's.
     prove job.has_met_bit(zone, index + 1, role_bits, by_group, slot)
       == (job.has_met_bit(zone, index, role_bits, by_group, slot)
         or bit_among(block, segment.start, segment.end, role_bits, by_group, slot) > 0)
