@@ -92,7 +92,8 @@ whole, so only its own row is out of line. A process's cell includes its pid.
 ### Closing processes
 
 `close` divides what the group maps into three rows. A page is released only if every process that
-uses it is in the group, and no part of a large page is released if another process uses any part of it.
+uses it is in the group, and no part of a large page is released if a process outside the group uses
+any part of it.
 
     $ tmp/whoowns close examples/menu.capture game
     Closing 410 game would release 333,447,168 bytes (318.0 MiB) of RAM and 8,388,608 bytes (8.0 MiB) of swap.
